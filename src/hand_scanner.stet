@@ -1,0 +1,126 @@
+// The hand-written scanner. Vector code picks out the places where a bearing could start, and
+// ordinary code parses from each of them.
+import masks
+import ./phrases { BearingPhrase, Marked, Part, Span }
+import ./vocabulary { Word, angle_figures, angle_gap, digits, gap_after_mark, is_word_end }
+
+const block_size = 32
+
+pub fn each_phrase(text: [u8], visit: fn(BearingPhrase)) {
+  var bearing = next_bearing(text, 0)
+  while bearing is some(phrase) {
+    visit(phrase)
+    bearing = next_bearing(text, phrase.span.end)
+  }
+}
+
+fn next_bearing(text: [u8], from: Size) -> BearingPhrase? {
+  var at = from
+  loop {
+    start = try next_possible_bearing(text, at)
+    if bearing_at(text, start) is some(phrase) { return phrase }
+    at = start + 1
+  }
+}
+
+simd fn next_possible_bearing(text: [u8], from: Size) -> Size? {
+  // The start of the text has no byte before it to test.
+  if from == 0 and text.size > 0 { return 0 }
+
+  var at = from
+  while at + block_size + 2 <= text.size {
+    window = text[at - 1..at + block_size + 2]
+    found = masks.bitmask_x32(k => {
+      may_start_bearing(window[k], window[k + 1], window[k + 2], window[k + 3])
+    })
+
+    if found != 0 { return at + found.trailing_zeros() }
+    at += block_size
+  }
+
+  if at < text.size { at } else { none }
+}
+
+// Rules out most words that begin with N or S, with no branches, so that it can be vectorized.
+inline fn may_start_bearing(before: u8, first: u8, second: u8, third: u8) -> Bool {
+  is_meridian = (fold(first) == 'n') | (fold(first) == 's')
+  starts_word = (fold(before) < 'a') | (fold(before) > 'z')
+  is_alone = (fold(second) < 'a') | (fold(second) > 'z') | (second == 'O') | (second == 'l')
+  is_spelled_out = (second == 'o') & ((fold(third) == 'r') | (fold(third) == 'u'))
+  is_meridian & starts_word & (is_alone | is_spelled_out)
+}
+
+// Makes a letter lower case. Any other byte may change, but doesn't become a letter.
+inline fn fold(byte: u8) -> u8 { byte | 0x20 }
+
+fn bearing_at(text: [u8], start: Size) -> BearingPhrase? {
+  if start > 0 and vocabulary.is_letter_or_digit(text[start - 1]) { return none }
+  var cursor = Cursor { text, at: start }
+  meridian = try cursor.word(meridians)
+  if cursor.is_at(".") { cursor.at += 1 }
+  cursor.skip(angle_gap)
+
+  first = try cursor.part()
+  second = cursor.part_after(first)
+  third = if second is some(previous) { cursor.part_after(previous) } else { none }
+  side = try cursor.word(sides)
+  if not is_word_end(text, cursor.at) { return none }
+  BearingPhrase { span: Span { start, end: cursor.at }, meridian, first, second, third, side }
+}
+
+// For each first byte, the words that begin with it, longest first.
+type Lexicon<T> { by_first_byte: List<List<Word<T>>> }
+
+fn lexicon<T: Plain>(words: [Word<T>]) -> Lexicon<T> {
+  longest_first = words.sorted_by(word => -word.bytes.size)
+  Lexicon {
+    by_first_byte: List.filled_by(256, byte => {
+      longest_first.filter(word => word.bytes[0] == u8(byte).lower_ascii())
+    }),
+  }
+}
+
+const meridians = lexicon(vocabulary.meridians)
+const sides = lexicon(vocabulary.sides)
+const marks = lexicon(vocabulary.marks)
+const glyphs = lexicon(vocabulary.glyphs)
+
+type Cursor { text: [u8], at: Size } where at <= text.size
+
+inline fn Cursor.is_at(self, set: AsciiSet) -> Bool { @at < @text.size and set.has(@text[@at]) }
+
+inline fn Cursor.skip(edit self, set: AsciiSet) {
+  while @is_at(set) { @at += 1 }
+}
+
+// Passes over the longest of the words that comes next, and returns its meaning.
+inline fn Cursor.word<T: Plain>(edit self, words: Lexicon<T>) -> T? {
+  rest = @text[@at..]
+  for word in words.by_first_byte[try rest.first()] {
+    if rest.starts_with_no_case_ascii(word.bytes) {
+      @at += word.bytes.size
+      return word.meaning
+    }
+  }
+
+  none
+}
+
+fn Cursor.part(edit self) -> Part? {
+  start = @at
+  if @is_at(digits) { @skip(angle_figures) }
+  _ = @word(glyphs)
+  if @at == start { return none }
+  number = Span { start, end: @at }
+
+  @skip(angle_gap)
+  mark_start = @at
+  kind = (if @is_at(digits) { none } else { @word(marks) }) else return Part { number, mark: none }
+  mark = Marked { kind, span: Span { start: mark_start, end: @at } }
+  @skip(gap_after_mark)
+  Part { number, mark }
+}
+
+fn Cursor.part_after(edit self, previous: Part) -> Part? {
+  if @at == previous.number.end { none } else { @part() }
+}

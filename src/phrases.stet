@@ -1,0 +1,26 @@
+// What a scanner finds: text in the shape of a call, whose numbers haven't been read yet.
+//
+//   bearing = meridian "."? gap part{1,3} side
+//   part    = number gap (mark gap)?
+//   number  = digit (digit | "." | "/")* glyph?  |  glyph
+//
+// A bearing doesn't follow a letter or a digit, and no letter follows it. Something has to come
+// between two numbers. The leftmost phrase wins, and phrases don't overlap.
+import ./vocabulary { Mark, Meridian, Side }
+
+pub data Span { start: Size, end: Size } where start <= end
+
+pub fn Span.size(self) -> Size { @end - @start }
+
+// A number in a bearing, and the mark after it, if there is one.
+pub data Part { number: Span, mark: Marked? }
+pub data Marked { kind: Mark, span: Span }
+
+pub data BearingPhrase {
+  span: Span,
+  meridian: Meridian,
+  first: Part,
+  second: Part?,
+  third: Part?,
+  side: Side,
+}

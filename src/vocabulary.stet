@@ -1,0 +1,61 @@
+// The bytes and words that calls are made of. Both scanners take them from here.
+
+// A true digit, or a letter that is misread for one: O for 0, or l for 1.
+pub const digits = ascii_set("0123456789Ol")
+pub const spaces = ascii_set(" \t\r\n\u{c}")
+
+pub const angle_figures = ascii_set("0123456789Ol./")
+pub const angle_gap = ascii_set(" \t\r\n\u{c}-")
+pub const gap_after_mark = ascii_set(" \t\r\n\u{c}-,")
+
+// In each table, the spellings are separated by spaces, and match in any case.
+pub table Meridian | letter: Str | spellings: [u8] {
+  north            | "N"         | "n north"
+  south            | "S"         | "s south"
+}
+
+pub table Side | letter: Str | spellings: [u8] {
+  east         | "E"         | "e east"
+  west         | "W"         | "w west"
+}
+
+// What may follow a number in a bearing. The byte b0 by itself is Latin-1's degree sign.
+pub table Mark | spellings: [u8] {
+  degree_sign  | concat(["° ", [0xb0]])
+  degree_word  | "d deg deg. degs degs. degree degrees"
+  stray        | "* ^ ~ ? % # @ º ˚ ⁰ ∘ • · ® © ª � Â°"
+  letter_o     | "o"  // This one is only lower case, since a capital O is a digit.
+  single_quote | "' ` ‘ ’ ′ ´"
+  double_quote | "\" '' ’’ “ ” \u{2033}"
+  minute_word  | "min min. mins mins. minute minutes"
+  second_word  | "sec sec. secs secs. second seconds"
+}
+
+// A fraction that is a single character.
+pub table Glyph | spellings: [u8] | numerator: Int | denominator: Int {
+  half          | "½"             | 1              | 2
+  third         | "⅓"             | 1              | 3
+  two_thirds    | "⅔"             | 2              | 3
+  quarter       | "¼"             | 1              | 4
+  three_fourths | "¾"             | 3              | 4
+  eighth        | "⅛"             | 1              | 8
+  three_eighths | "⅜"             | 3              | 8
+  five_eighths  | "⅝"             | 5              | 8
+  seven_eighths | "⅞"             | 7              | 8
+}
+
+pub data Word<T> { bytes: List<u8>, meaning: T }
+
+fn words_of<T: Plain>(meanings: [T], spellings: fn(T) -> List<u8>) -> List<Word<T>> {
+  meanings.flat_map(meaning => spellings(meaning).words().map(bytes => Word { bytes, meaning }))
+}
+
+pub const meridians = words_of(Meridian.all, meridian => meridian.spellings)
+pub const sides = words_of(Side.all, side => side.spellings)
+pub const marks = words_of(Mark.all, mark => mark.spellings)
+pub const glyphs = words_of(Glyph.all, glyph => glyph.spellings)
+
+pub fn is_letter_or_digit(byte: u8) -> Bool { byte.is_letter() or byte.is_digit() }
+
+// Whether a word can end just before this offset.
+pub fn is_word_end(text: [u8], at: Size) -> Bool { at >= text.size or not text[at].is_letter() }
