@@ -12,6 +12,12 @@ pub data Span { start: Size, end: Size } where start <= end
 
 pub fn Span.size(self) -> Size { @end - @start }
 
+pub fn Span.of_text(self, text: [u8]) -> [u8] {
+  require @end <= text.size
+
+  text[@start..@end]
+}
+
 // A number in a bearing, and the mark after it, if there is one.
 pub data Part { number: Span, mark: Marked? }
 pub data Marked { kind: Mark, span: Span }

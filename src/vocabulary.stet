@@ -59,3 +59,12 @@ pub fn is_letter_or_digit(byte: u8) -> Bool { byte.is_letter() or byte.is_digit(
 
 // Whether a word can end just before this offset.
 pub fn is_word_end(text: [u8], at: Size) -> Bool { at >= text.size or not text[at].is_letter() }
+
+const before_a_word = ascii_set(" \t\r\n\u{c}([,;:\"")
+
+// Whether what starts here is plainly a word of its own, and not the end of one such as "we'll".
+pub fn stands_apart(text: [u8], at: Size) -> Bool {
+  require at <= text.size
+
+  at == 0 or before_a_word.has(text[at - 1])
+}

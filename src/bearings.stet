@@ -1,0 +1,138 @@
+// Decides whether a phrase is a bearing, reads its angle, and lists the repairs that took.
+import ./calls { Angle, Bearing, Call, Reading, Refusal, Repair }
+import ./numbers
+import ./phrases { BearingPhrase, Marked, Part, Span }
+import ./vocabulary { Mark }
+
+pub fn read(text: [u8], found: BearingPhrase) -> Reading {
+  if is_prose(text, found) { return :prose }
+  span = found.span
+  phrase = split_off_degree_sign(text, found)
+  (angle, degree_mark) = whole_angle(text, phrase)
+    else fractional_angle(text, phrase)
+    else return :refused(Refusal { span, reason: :unclear_bearing })
+  bearing = Bearing.checked(phrase.meridian, angle, phrase.side)
+    else return :refused(Refusal { span, reason: :out_of_range })
+
+  var repairs = List<Repair>()
+  add_repairs(edit repairs, text, phrase.first, degree_mark)
+  if phrase.second is some(part) { add_repairs(edit repairs, text, part, degree_mark) }
+  if phrase.third is some(part) { add_repairs(edit repairs, text, part, degree_mark) }
+  :call(Call { span, value: :bearing(bearing), repairs })
+}
+
+fn is_prose(text: [u8], phrase: BearingPhrase) -> Bool {
+  first = phrase.first
+  degrees = first.number.of_text(text)
+  if first.mark?.kind == :degree_sign { return false }
+  if first.mark is not none and has_marked_minutes(phrase) { return false }
+
+  if numbers.has_no_true_digit(degrees) {
+    // NOW, Slow, or LOT NO 5 EAST
+    if first.number.start > 0 and text[first.number.start - 1].is_letter() { return true }
+
+    // N O W, in a heading
+    if degrees.size == 1 and first.mark is none and phrase.second is none { return true }
+  }
+
+  if first.mark is not none or phrase.second?.mark is not none { return false }
+
+  // With no marks, it could be U.S. 40 East, or a part of a section: the N 1/2 E 1/2, or N2 E2.
+  not vocabulary.stands_apart(text, phrase.span.start)
+    or numbers.final_fraction(degrees) is some((_, 0))
+    or text.get(phrase.span.end) is some('0'..='9')
+}
+
+fn has_marked_minutes(phrase: BearingPhrase) -> Bool {
+  phrase.second?.mark is some(mark) and is_minute_mark(mark.kind)
+}
+
+fn is_minute_mark(kind: Mark) -> Bool { kind is :single_quote | :minute_word }
+
+// A degree sign is often read as a zero, as in 450 30' or 45030'. Degrees never have a third digit,
+// so before marked minutes, that zero becomes the mark.
+fn split_off_degree_sign(text: [u8], phrase: BearingPhrase) -> BearingPhrase {
+  number = phrase.first.number
+  if number.size() < 3 or text[number.start + 2] is not '0' | 'O' { return phrase }
+  sign = Span { start: number.start + 2, end: number.start + 3 }
+  first = Part {
+    number: Span { start: number.start, end: sign.start },
+    mark: Marked { kind: :stray, span: sign },
+  }
+
+  match phrase.first.mark {
+    none if number.size() == 3 and has_marked_minutes(phrase) => BearingPhrase { ..phrase, first }
+    some(mark) if number.size() == 5 and is_minute_mark(mark.kind) and phrase.third is none => {
+      second = Part { number: Span { start: sign.end, end: number.end }, mark }
+      BearingPhrase { ..phrase, first, second, third: phrase.second }
+    }
+    else => phrase
+  }
+}
+
+// Reads degrees, minutes and seconds, and also returns the mark that stands for the degree sign.
+fn whole_angle(text: [u8], phrase: BearingPhrase) -> (Angle, Marked?)? {
+  if not has_degree_mark(phrase.first, has_marked_minutes(phrase)) { return none }
+  var angle = Angle {
+    degrees: try field(phrase.first.number.of_text(text)),
+    minutes: 0,
+    seconds: 0,
+  }
+
+  if phrase.second is some(part) {
+    if part.mark is some(mark) and not is_minute_mark(mark.kind) { return none }
+    angle.minutes = try field(part.number.of_text(text))
+  }
+
+  if phrase.third is some(part) {
+    if part.mark is some(mark) and mark.kind is not :double_quote | :second_word { return none }
+    angle.seconds = try field(part.number.of_text(text))
+  }
+
+  (angle, phrase.first.mark)
+}
+
+// Reads degrees with a fraction, such as 45½° or 45 3/4, if that makes a whole number of seconds.
+fn fractional_angle(text: [u8], phrase: BearingPhrase) -> (Angle, Marked?)? {
+  last = phrase.second else phrase.first
+  if phrase.third is not none or not has_degree_mark(last, false) { return none }
+  (fraction, start) = try numbers.final_fraction(last.number.of_text(text))
+  if 3600 % fraction.denominator != 0 { return none }
+  seconds = 3600 / fraction.denominator * fraction.numerator
+
+  first = phrase.first.number.of_text(text)
+  degrees = if phrase.second is none {
+    if start == 0 { 0 } else { try field(first[..start]) }
+  } else {
+    if start > 0 or phrase.first.mark is not none { return none }
+    try field(first)
+  }
+
+  (Angle { degrees, minutes: seconds / 60, seconds: seconds % 60 }, last.mark)
+}
+
+// Whether a number's mark, or its lack of one, lets it be degrees.
+fn has_degree_mark(part: Part, has_minutes: Bool) -> Bool {
+  mark = part.mark else return true
+  match mark.kind {
+    :degree_sign | :degree_word | :stray => true
+    :letter_o => part.number.size() > 1           // 4o could be 4° or 40.
+    :single_quote | :double_quote => has_minutes  // Otherwise it may mean minutes, or feet.
+    :minute_word | :second_word => false
+  }
+}
+
+// A padded third digit isn't read, since 010 could be 10, or 01°.
+fn field(bytes: [u8]) -> Int? {
+  value = try numbers.whole(bytes)
+  if bytes.size > 2 and value < 100 { none } else { value }
+}
+
+fn add_repairs(edit repairs: List<Repair>, text: [u8], part: Part, degree_mark: Marked?) {
+  calls.add_digit_repairs(edit repairs, text, part.number)
+  if part.mark is some(mark)
+      and degree_mark == mark
+      and mark.kind is not :degree_sign | :degree_word {
+    repairs.push(Repair { span: mark.span, fix: :degree_sign })
+  }
+}

@@ -1,0 +1,91 @@
+import ./hand_scanner
+
+// Describes the text's one phrase: its bearing and repairs, or why it has none.
+fn reading(text: [u8]) -> Text {
+  var readings = List<Reading>()
+  hand_scanner.each_phrase(text, phrase => readings.push(read(text, phrase)))
+  [only] = readings else return "{readings.size} phrases"
+  match only {
+    :call(call) => {
+      :bearing(bearing) = call.value
+      "{bearing}" + call.repairs.map(repair => " {repair.span.start}>{repair.fix.text}").join("")
+    }
+    :refused(refusal) => refusal.reason.message
+    :prose => "prose"
+  }
+}
+
+test "clean bearings need no repairs" {
+  expect reading("N 45°30'15\" E") == "N 45°30'15\" E"
+  expect reading("south 5 degrees, 7 min. west") == "S 05°07'00\" W"
+  expect reading("N-45-30-15-W") == "N 45°30'15\" W"
+  expect reading("thence S. 45 E. 20 poles") == "S 45°00'00\" E"
+  expect reading(concat(["N 45", [0xb0], " E"])) == "N 45°00'00\" E"
+}
+
+test "letters in numbers are repaired" {
+  expect reading("N 4O°l5'Ol\" E") == "N 40°15'01\" E 3>0 6>1 9>0 10>1"
+  expect reading(each("N lO E", "N.lO°E")) == "N 10°00'00\" E 2>1 3>0"
+  expect reading("NO°E") == "N 00°00'00\" E 1>0"
+  expect reading("SlO*30'W") == "S 10°30'00\" W 1>1 2>0 3>°"
+}
+
+test "whatever stands for the degree sign is repaired" {
+  mark = each("*", "^", "?", "º", "˚", "Â°", "o", "O", "0", "'", "\"", "”")
+  expect reading("N 45{mark}{each("", " ")}30'15\" E") == "N 45°30'15\" E 4>°"
+}
+
+test "a fraction of a degree becomes minutes and seconds" {
+  expect reading(each("N 45½° E", "N 45 ½ E", "N 45 1/2° E", "N 45-1/2 E")) == "N 45°30'00\" E"
+  expect reading("N ⅛° E") == "N 00°07'30\" E"
+  expect reading("N 45 l/4* E") == "N 45°15'00\" E 5>1 8>°"
+}
+
+test "each field is accepted up to its limit, and no further" {
+  expect reading("N 89°59'59\" E") == "N 89°59'59\" E"
+  expect reading("N 90°00'00\" E") == "N 90°00'00\" E"
+  angle = each("91°", "100°", "9l*", "45°60'", "45°6O'", "45°30'60\"", "90°00'01\"", "90½°", "450")
+  expect reading("N {angle} E") == "bearing out of range"
+
+  // Splitting these degrees at the zero would make four fields.
+  expect reading("N 45030'15'10\" E") == "bearing out of range"
+}
+
+test "an angle that could be read in two ways is refused" {
+  angle = each(
+    "4o 30'",
+    "30'",
+    "45°15\"",
+    "45°30'15'",
+    "45.30",
+    "010",
+    "451/2°",
+    "45° 1/2",
+    "45 1/7°",
+    "45 min",
+    "45°30°",
+    "99999999999999999999°",
+  )
+
+  expect reading("N {angle} E") == "unclear bearing"
+}
+
+test "words, roads and parts of a section aren't bearings" {
+  text = each(
+    "NOW THEREFORE",
+    "SOW",
+    "Slow",
+    "SOlE",
+    "N O W",
+    "LOT NO 5 EAST",
+    "NO? E",
+    "NO DEGREES EAST",
+    "U.S. 40 East",
+    "Smith's 40 east",
+    "the N 1/2 E 1/2",
+    "the S½ W½",
+    "N2 E2",
+  )
+
+  expect reading(text) == "prose"
+}

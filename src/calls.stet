@@ -1,0 +1,62 @@
+// The calls that a scan reports.
+import ./phrases { Span }
+import ./vocabulary { Meridian, Side }
+
+pub data Call { span: Span, value: Value, repairs: List<Repair> }
+pub type Value = bearing(Bearing)
+
+// A stretch of the original text, and what it was read as.
+pub data Repair { span: Span, fix: Fix }
+
+pub table Fix | text: Str {
+  zero        | "0"
+  one         | "1"
+  degree_sign | "°"
+}
+
+// What a phrase turns out to be. Prose only had the shape of a call, as the word NOW does.
+pub type Reading = call(Call) | refused(Refusal) | prose
+
+// Text that was meant as a call but can't be trusted, and that a person should look at.
+pub data Refusal { span: Span, reason: Reason }
+
+pub table Reason  | message: Str {
+  out_of_range    | "bearing out of range"
+  unclear_bearing | "unclear bearing"
+}
+
+pub data Angle { degrees: Int, minutes: Int, seconds: Int }
+
+pub type Bearing {
+  pub readonly meridian: Meridian,
+  pub readonly angle: Angle,
+  pub readonly side: Side,
+}
+  claim 0 <= @angle.degrees <= 90 and 0 <= @angle.minutes < 60 and 0 <= @angle.seconds < 60
+  // No bearing leaves its quadrant.
+  claim @angle.degrees * 3600 + @angle.minutes * 60 + @angle.seconds <= 90 * 3600
+
+pub fn Bearing.checked(meridian: Meridian, angle: Angle, side: Side) -> Bearing? {
+  is_acute = 0 <= angle.degrees < 90 and 0 <= angle.minutes < 60 and 0 <= angle.seconds < 60
+  is_right = angle == Angle { degrees: 90, minutes: 0, seconds: 0 }
+  if is_acute or is_right { Bearing { meridian, angle, side } } else { none }
+}
+
+Bearing is Shown {
+  fn text(self) -> Text {
+    minutes = @angle.minutes.zero_pad(2)
+    seconds = @angle.seconds.zero_pad(2)
+    "{@meridian.letter} {@angle.degrees.zero_pad(2)}°{minutes}'{seconds}\" {@side.letter}"
+  }
+}
+
+// Adds a repair for each letter that stands for a digit in a number.
+pub fn add_digit_repairs(edit repairs: List<Repair>, text: [u8], number: Span) {
+  require number.end <= text.size
+
+  for at in number.start..number.end {
+    span = Span { start: at, end: at + 1 }
+    if text[at] == 'O' { repairs.push(Repair { span, fix: :zero }) }
+    if text[at] == 'l' { repairs.push(Repair { span, fix: :one }) }
+  }
+}
