@@ -1,0 +1,40 @@
+// Writes calls as CSV, and words the warnings about refused ones.
+import csv
+import ./calls { Call, Refusal, Repair }
+
+pub const header = "file,offset,length,kind,call,quadrant,degrees,minutes,seconds,repairs\n"
+
+pub fn rows(file_name: Str, text: [u8], found: [Call]) -> Text {
+  var writer = csv.Writer.for_programs(',', :lf)
+  for call in found {
+    writer.write_cell(file_name)
+    writer.write_cell("{call.span.start}")
+    writer.write_cell("{call.span.size()}")
+    match call.value {
+      :bearing(bearing) => {
+        writer.write_cell("bearing")
+        writer.write_cell("{bearing}")
+        writer.write_cell("{bearing.meridian.letter}{bearing.side.letter}")
+        writer.write_cell("{bearing.angle.degrees}")
+        writer.write_cell("{bearing.angle.minutes}")
+        writer.write_cell("{bearing.angle.seconds}")
+      }
+    }
+
+    writer.write_cell(call.repairs.map(repair => describe(repair, text)).join(" "))
+    writer.end_row()
+  }
+
+  writer.take_text()
+}
+
+// For example, 17:O>0 says that the O at byte 17 was read as 0.
+fn describe(repair: Repair, text: [u8]) -> Text {
+  "{repair.span.start}:{repair.span.of_text(text).utf8_lossy()}>{repair.fix.text}"
+}
+
+// Quotes the original text on one line, even if it was broken over several.
+pub fn warning(file_name: Str, text: [u8], refusal: Refusal) -> Text {
+  quoted = refusal.span.of_text(text).utf8_lossy().words().list().join(" ")
+  "{file_name}: byte {refusal.span.start}: {refusal.reason.message}: {quoted}"
+}
