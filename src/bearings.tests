@@ -1,25 +1,10 @@
-import ./hand_scanner
-
-// Describes the text's one phrase: its bearing and repairs, or why it has none.
-fn reading(text: [u8]) -> Text {
-  var readings = List<Reading>()
-  hand_scanner.each_phrase(text, phrase => readings.push(read(text, phrase)))
-  [only] = readings else return "{readings.size} phrases"
-  match only {
-    :call(call) => {
-      :bearing(bearing) = call.value
-      "{bearing}" + call.repairs.map(repair => " {repair.span.start}>{repair.fix.text}").join("")
-    }
-    :refused(refusal) => refusal.reason.message
-    :prose => "prose"
-  }
-}
+import ./helpers { reading }
 
 test "clean bearings need no repairs" {
   expect reading("N 45°30'15\" E") == "N 45°30'15\" E"
   expect reading("south 5 degrees, 7 min. west") == "S 05°07'00\" W"
   expect reading("N-45-30-15-W") == "N 45°30'15\" W"
-  expect reading("thence S. 45 E. 20 poles") == "S 45°00'00\" E"
+  expect reading("thence S. 45 E. to") == "S 45°00'00\" E"
   expect reading(concat(["N 45", [0xb0], " E"])) == "N 45°00'00\" E"
 }
 
@@ -87,5 +72,5 @@ test "words, roads and parts of a section aren't bearings" {
     "N2 E2",
   )
 
-  expect reading(text) == "prose"
+  expect reading(text) == ""
 }

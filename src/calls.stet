@@ -1,9 +1,10 @@
 // The calls that a scan reports.
+import ./numbers { Amount }
 import ./phrases { Span }
-import ./vocabulary { Meridian, Side }
+import ./vocabulary { Meridian, Side, Unit }
 
 pub data Call { span: Span, value: Value, repairs: List<Repair> }
-pub type Value = bearing(Bearing)
+pub type Value = bearing(Bearing) | distance(Distance)
 
 // A stretch of the original text, and what it was read as.
 pub data Repair { span: Span, fix: Fix }
@@ -20,9 +21,16 @@ pub type Reading = call(Call) | refused(Refusal) | prose
 // Text that was meant as a call but can't be trusted, and that a person should look at.
 pub data Refusal { span: Span, reason: Reason }
 
-pub table Reason  | message: Str {
-  out_of_range    | "bearing out of range"
-  unclear_bearing | "unclear bearing"
+pub table Reason   | message: Str {
+  out_of_range     | "bearing out of range"
+  unclear_bearing  | "unclear bearing"
+  unclear_distance | "unclear distance"
+}
+
+pub data Distance { amount: Amount, unit: Unit }
+
+Distance is Shown {
+  fn text(self) -> Text { "{@amount} {@unit.name}" }
 }
 
 pub data Angle { degrees: Int, minutes: Int, seconds: Int }

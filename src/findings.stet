@@ -1,8 +1,9 @@
 // Turns a scanner's phrases into the list of calls.
 import ./bearings
-import ./calls { Call, Refusal }
+import ./calls { Call, Reading, Refusal }
+import ./distances
 import ./hand_scanner
-import ./phrases { BearingPhrase }
+import ./phrases { Phrase }
 
 // Both lists are in the order of the text.
 pub data Findings { calls: List<Call> = [], refusals: List<Refusal> = [] }
@@ -13,8 +14,13 @@ pub fn scan(text: [u8]) -> Findings {
   findings
 }
 
-fn Findings.add(edit self, text: [u8], phrase: BearingPhrase) {
-  match take bearings.read(text, phrase) {
+fn Findings.add(edit self, text: [u8], phrase: Phrase) {
+  reading: Reading = match phrase {
+    :bearing(bearing) => bearings.read(text, bearing)
+    :distance(distance) => distances.read(text, distance, @calls.last())
+  }
+
+  match take reading {
     :call(call) => @calls.push(call)
     :refused(refusal) => @refusals.push(refusal)
     :prose => {}

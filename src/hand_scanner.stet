@@ -1,17 +1,58 @@
 // The hand-written scanner. Vector code picks out the places where a bearing could start, and
-// ordinary code parses from each of them.
+// ordinary code parses from each of them. A distance is found by its unit, and parsed backward.
 import masks
-import ./phrases { BearingPhrase, Marked, Part, Span }
+import extra/multi_search
+import ./numbers { run_start }
+import ./phrases { BearingPhrase, DistancePhrase, Marked, Part, Phrase, Span }
 import ./vocabulary { Word, angle_figures, angle_gap, digits, gap_after_mark, is_word_end }
 
 const block_size = 32
 
-pub fn each_phrase(text: [u8], visit: fn(BearingPhrase)) {
-  var bearing = next_bearing(text, 0)
-  while bearing is some(phrase) {
-    visit(phrase)
-    bearing = next_bearing(text, phrase.span.end)
+const unit_search = multi_search.compile(
+  vocabulary.units.map(word => word.bytes[..]),
+  :longest,
+  ignore_case: true,
+) else panic("no unit has an empty spelling")
+
+pub fn each_phrase(text: [u8], visit: fn(Phrase)) {
+  var bearing = next_bearing(text, 0), distance = next_distance(text, 0)
+  loop {
+    next_distance_start = distance?.span.start else text.size
+    if bearing is some(phrase) and phrase.span.start < next_distance_start {
+      visit(:bearing(phrase))
+      bearing = next_bearing(text, phrase.span.end)
+    } else {
+      phrase = distance else return
+      visit(:distance(phrase))
+      distance = next_distance(text, phrase.span.end)
+    }
   }
+}
+
+fn next_distance(text: [u8], from: Size) -> DistancePhrase? {
+  var at = from
+  loop {
+    unit = try unit_search.find(text, at)
+    if is_word_end(text, unit.end) and number_before(text, unit.start) is some(number) {
+      span = Span { start: number.start, end: unit.end }
+      return DistancePhrase { span, number, unit: vocabulary.units[unit.index].meaning }
+    }
+
+    at = unit.start + 1
+  }
+}
+
+fn number_before(text: [u8], unit_start: Size) -> Span? {
+  var end = run_start(text, unit_start, vocabulary.spaces)
+  if text[..end].ends_with(")") { end -= 1 }
+  last = try text[..end].last()
+  figures_end = if digits.has(last) {
+    end
+  } else {
+    end - (try numbers.final_glyph(text[..end])).spellings.size
+  }
+
+  Span { start: run_start(text, figures_end, vocabulary.amount_figures), end }
 }
 
 fn next_bearing(text: [u8], from: Size) -> BearingPhrase? {

@@ -1,6 +1,14 @@
 fn found(text: Str) -> List<Text> {
   var texts = List<Text>()
-  each_phrase(text, phrase => texts.push(text[phrase.span.start..phrase.span.end]))
+  each_phrase(text, phrase => {
+    span = match phrase {
+      :bearing(bearing) => bearing.span
+      :distance(distance) => distance.span
+    }
+
+    texts.push(text[span.start..span.end])
+  })
+
   texts
 }
 
@@ -50,4 +58,20 @@ test "a phrase says where its numbers and marks are" {
     third: none,
     side: :west,
   }
+}
+
+test "each way of writing a distance is found whole" {
+  distance =
+    each("1,32O.5O feet", "12links", "l2\nCHAINS", ".5 mile", "12½ rods", "¾ Perch", "5) ft")
+  expect found(distance) == [distance]
+  expect found("thence {distance}.") == [distance]
+}
+
+test "a unit needs a number before it, and has to be a whole word" {
+  expect found(each("feet", "5 square feet", "5 chairs", "3rd", "Lot 5 in", "Lot 5. Chains")) == []
+}
+
+test "bearings and distances come in the order of the text" {
+  expect found("1 rod, North 2 rods, N 3 E 4 ch 5 lks S 6 W")
+    == ["1 rod", "2 rods", "N 3 E", "4 ch", "5 lks", "S 6 W"]
 }

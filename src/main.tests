@@ -10,12 +10,15 @@ fn with_tool(scene: fn()) {
   scenarios.run(main, autostart: false, files: files, scene)
 }
 
-const row_of_a = `a.txt,18,10,bearing,"N 40°30'00"" E",NE,40,30,0,21:O>0 22:*>° 24:O>0` + "\n"
+const row_of_a = `a.txt,18,10,bearing,"N 40°30'00"" E",NE,40,30,0,,,21:O>0 22:*>° 24:O>0` + "\n"
 
 test "scan lists each file's calls, and warns of those that it refuses" with scenarios {
   with_tool(() => {
     expect run_command("scan a.txt b,c.txt") == CommandResult {
-      stdout: report.header + row_of_a + `"b,c.txt",0,7,bearing,"S 05°00'00"" W",SW,5,0,0,` + "\n",
+      stdout: report.header
+        + row_of_a
+        + `"b,c.txt",0,7,bearing,"S 05°00'00"" W",SW,5,0,0,,,`
+        + "\n",
       stderr: "b,c.txt: byte 14: bearing out of range: N 95° 3O' E\n",
     }
   })
@@ -26,7 +29,7 @@ test "scan reads standard input" with scenarios {
     command = each("scan", "scan -")
     expect run_command(command, input: "") == CommandResult { stdout: report.header }
     expect run_command(command, input: "N 1° E").stdout
-      == report.header + `-,0,7,bearing,"N 01°00'00"" E",NE,1,0,0,` + "\n"
+      == report.header + `-,0,7,bearing,"N 01°00'00"" E",NE,1,0,0,,,` + "\n"
   })
 }
 
@@ -45,5 +48,12 @@ test "lost output is reported" with scenarios {
     process = start_command("scan a.txt")
     process.close_output()
     expect process.wait_for_exit(1m) == 3
+  })
+}
+
+test "a distance fills the columns that a bearing leaves empty" with scenarios {
+  with_tool(() => {
+    expect run_command("scan", input: "for 1,32O.5 ft.").stdout
+      == report.header + "-,4,10,distance,1320.5 feet,,,,,1320.5,feet,8:O>0\n"
   })
 }

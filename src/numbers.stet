@@ -3,6 +3,18 @@ import ./vocabulary { Glyph, digits }
 
 pub data Fraction { numerator: Int, denominator: Int } where 0 < numerator < denominator
 
+// A decimal number, which is `scaled` divided by ten to the power of `places`.
+pub data Amount { scaled: Int, places: Size } where scaled >= 0
+
+Amount is Shown {
+  fn text(self) -> Text {
+    if @places == 0 { return "{@scaled}" }
+    figures = "{@scaled}".pad_start(@places + 1, '0')
+    point = figures.size - @places
+    "{figures[..point]}.{figures[point..]}"
+  }
+}
+
 pub fn digit_value(byte: u8) -> u8? {
   match byte {
     '0'..='9' => byte - '0'
@@ -14,20 +26,57 @@ pub fn digit_value(byte: u8) -> u8? {
 
 // Returns none unless the bytes are all digits, and their value fits in an Int.
 pub fn whole(bytes: [u8]) -> Int? {
-  if bytes.is_empty() { return none }
-  var value = 0
+  if bytes.is_empty() { none } else { append_digits(0, bytes) }
+}
+
+fn append_digits(start: Int, bytes: [u8]) -> Int? {
+  var value = start
   for byte in bytes {
-    value = try (try value.checked_mul(10)).checked_add(try digit_value(byte))
+    shifted = try value.checked_mul(10)
+    value = try shifted.checked_add(try digit_value(byte))
   }
 
   value
 }
 
+// Reads a whole number that may have commas between its thousands.
+pub fn grouped(bytes: [u8]) -> Int? {
+  var at = bytes.find_or_end(',')
+  if at > 3 and at < bytes.size { return none }
+  var value = try whole(bytes[..at])
+  while at < bytes.size {
+    if bytes[at] != ',' { return none }
+    value = try append_digits(value, try bytes.slice(at + 1, at + 4))
+    at += 4
+  }
+
+  value
+}
+
+// Reads a number such as 1,320.50 or .5, and keeps as many places as it has.
+pub fn decimal(bytes: [u8]) -> Amount? {
+  (before, after) = bytes.cut('.')
+  places = after else return Amount { scaled: try grouped(before), places: 0 }
+  if places.is_empty() { return none }
+  integer = if before.is_empty() { 0 } else { try grouped(before) }
+  Amount { scaled: try append_digits(integer, places), places: places.size }
+}
+
+// Adds a fraction to a whole number. One such as ⅓ is rounded to six places.
+pub fn mixed(integer: Int, fraction: Fraction) -> Amount? {
+  require integer >= 0
+
+  millionths = try fraction.numerator.mul_div(1_000_000, fraction.denominator, :half_even)
+  shifted = try integer.checked_mul(1_000_000)
+  var scaled = try shifted.checked_add(millionths), places = 6
+  while places > 0 and scaled % 10 == 0 { (scaled, places) = (scaled / 10, places - 1) }
+  Amount { scaled, places }
+}
+
 // Takes a fraction such as ½ or 3/4 off the end of a number, and returns it and where it starts.
 // An improper one isn't read, since 121/2 is more likely to be 12 1/2 than 60.5.
 pub fn final_fraction(bytes: [u8]) -> (Fraction, Size)? {
-  if bytes.last() is some(last) and not digits.has(last) {
-    glyph = try Glyph.all.first_where(glyph => bytes.ends_with(glyph.spellings))
+  if final_glyph(bytes) is some(glyph) {
     fraction = Fraction { numerator: glyph.numerator, denominator: glyph.denominator }
     return (fraction, bytes.size - glyph.spellings.size)
   }
@@ -37,6 +86,11 @@ pub fn final_fraction(bytes: [u8]) -> (Fraction, Size)? {
   numerator = try whole(bytes[start..slash])
   denominator = try whole(bytes[slash + 1..])
   if 0 < numerator < denominator { (Fraction { numerator, denominator }, start) } else { none }
+}
+
+pub fn final_glyph(bytes: [u8]) -> Glyph? {
+  if (try bytes.last()) < 0x80 { return none }
+  Glyph.all.first_where(glyph => bytes.ends_with(glyph.spellings))
 }
 
 // Returns where the run of a set's bytes that ends at this offset starts.

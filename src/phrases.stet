@@ -1,12 +1,15 @@
 // What a scanner finds: text in the shape of a call, whose numbers haven't been read yet.
 //
-//   bearing = meridian "."? gap part{1,3} side
-//   part    = number gap (mark gap)?
-//   number  = digit (digit | "." | "/")* glyph?  |  glyph
+//   bearing  = meridian "."? gap part{1,3} side
+//   part     = (digit (digit | "." | "/")* glyph? | glyph) gap (mark gap)?
+//   distance = (digit | "." | "/" | ",")* (digit | glyph) ")"? space* unit
 //
-// A bearing doesn't follow a letter or a digit, and no letter follows it. Something has to come
-// between two numbers. The leftmost phrase wins, and phrases don't overlap.
-import ./vocabulary { Mark, Meridian, Side }
+// A bearing doesn't follow a letter or a digit, and something has to come between its numbers. A
+// distance takes in all the figures before it, even the ll of "all rods". No letter follows either.
+// The leftmost phrase wins, and phrases don't overlap.
+import ./vocabulary { Mark, Meridian, Side, Unit }
+
+pub type Phrase = bearing(BearingPhrase) | distance(DistancePhrase)
 
 pub data Span { start: Size, end: Size } where start <= end
 
@@ -30,3 +33,5 @@ pub data BearingPhrase {
   third: Part?,
   side: Side,
 }
+
+pub data DistancePhrase { span: Span, number: Span, unit: Unit }

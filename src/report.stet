@@ -2,7 +2,8 @@
 import csv
 import ./calls { Call, Refusal, Repair }
 
-pub const header = "file,offset,length,kind,call,quadrant,degrees,minutes,seconds,repairs\n"
+pub const header =
+  "file,offset,length,kind,call,quadrant,degrees,minutes,seconds,distance,unit,repairs\n"
 
 pub fn rows(file_name: Str, text: [u8], found: [Call]) -> Text {
   var writer = csv.Writer.for_programs(',', :lf)
@@ -18,6 +19,14 @@ pub fn rows(file_name: Str, text: [u8], found: [Call]) -> Text {
         writer.write_cell("{bearing.angle.degrees}")
         writer.write_cell("{bearing.angle.minutes}")
         writer.write_cell("{bearing.angle.seconds}")
+        for _ in 0..2 { writer.write_cell("") }
+      }
+      :distance(distance) => {
+        writer.write_cell("distance")
+        writer.write_cell("{distance}")
+        for _ in 0..4 { writer.write_cell("") }
+        writer.write_cell("{distance.amount}")
+        writer.write_cell(distance.unit.name)
       }
     }
 

@@ -4,6 +4,7 @@
 pub const digits = ascii_set("0123456789Ol")
 pub const spaces = ascii_set(" \t\r\n\u{c}")
 
+pub const amount_figures = ascii_set("0123456789Ol./,")
 pub const angle_figures = ascii_set("0123456789Ol./")
 pub const angle_gap = ascii_set(" \t\r\n\u{c}-")
 pub const gap_after_mark = ascii_set(" \t\r\n\u{c}-,")
@@ -31,6 +32,21 @@ pub table Mark | spellings: [u8] {
   second_word  | "sec sec. secs secs. second seconds"
 }
 
+// "in", "rd" and "m" are left out, because of "Lot 5 in", "3rd" and "9 a m".
+pub table Unit | spellings: [u8] {
+  feet         | "feet foot ft"
+  inches       | "inch inches"
+  yards        | "yard yards yds"
+  miles        | "mile miles"
+  chains       | "chain chains ch chs"
+  links        | "link links lks"
+  rods         | "rod rods rds"
+  poles        | "pole poles"
+  perches      | "perch perches"
+  varas        | "vara varas vrs"
+  meters       | "meter meters metre metres"
+}
+
 // A fraction that is a single character.
 pub table Glyph | spellings: [u8] | numerator: Int | denominator: Int {
   half          | "½"             | 1              | 2
@@ -53,6 +69,7 @@ fn words_of<T: Plain>(meanings: [T], spellings: fn(T) -> List<u8>) -> List<Word<
 pub const meridians = words_of(Meridian.all, meridian => meridian.spellings)
 pub const sides = words_of(Side.all, side => side.spellings)
 pub const marks = words_of(Mark.all, mark => mark.spellings)
+pub const units = words_of(Unit.all, unit => unit.spellings)
 pub const glyphs = words_of(Glyph.all, glyph => glyph.spellings)
 
 pub fn is_letter_or_digit(byte: u8) -> Bool { byte.is_letter() or byte.is_digit() }

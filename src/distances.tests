@@ -1,0 +1,67 @@
+import ./helpers { reading }
+
+test "an amount keeps its places, and loses its commas" {
+  expect reading("1,234,567.50 ft.") == "1234567.50 feet"
+  expect reading("12 Chains 7links") == "12 chains; 7 links"
+  expect reading("about .05 mile") == "0.05 miles"
+  expect reading(each("one hundred (100) feet", "one hundred(100)feet")) == "100 feet"
+}
+
+test "every spelling names its unit" {
+  for word in vocabulary.units {
+    expect reading(concat(["5 ", word.bytes])) == "5 {word.meaning.name}"
+  }
+}
+
+test "letters in amounts are repaired" {
+  expect reading("l,32O.5O feet") == "1320.50 feet 0>1 4>0 7>0"
+  expect reading("the Old lot lO rods") == "10 rods 12>1 13>0"
+  expect reading("ll l/2 poles") == "11.5 poles 0>1 1>1 3>1"
+}
+
+test "a fraction is added to the whole number before it" {
+  expect reading(
+    "{each("12½", "12 ½", "12 1/2", "12-1/2", "12 and 1/2", "12 & ½", "(12 1/2)")} rods"
+  ) == "12.5 rods"
+  expect reading("33 1/3 varas, 16⅔ feet") == "33.333333 varas; 16.666667 feet"
+  expect reading("{each("the well", "Lot 5,", "stake and")} 1/2 mile") == "0.5 miles"
+}
+
+test "a bearing's punctuation isn't part of the amount" {
+  expect reading("N.45°E{each(".", ",", ".,", "")}120 feet") == "N 45°00'00\" E; 120 feet"
+  expect reading("N 45° E,.5 chains") == "N 45°00'00\" E; 0.5 chains"
+}
+
+test "a piece of a damaged number is refused" {
+  amount = each(
+    "1S0",
+    "1o5",
+    "12B,320",
+    "1S.5",
+    "1,32",
+    "1234,567",
+    "1.2.3",
+    "1·5",
+    "10-20",
+    "121/2",
+    "1.5 1/2",
+    "1S2 1/2",
+    "...120",
+    "99999999999999999999",
+  )
+  expect reading("{amount} feet") == "unclear distance"
+}
+
+test "words aren't distances" {
+  text = each(
+    "all rods",
+    "a steel chain",
+    "we'll chain it",
+    "we’ll chain it",
+    "Oft",
+    "John O Miles",
+    "TWO POLES",
+    "(see note 5) links",
+  )
+  expect reading(text) == ""
+}
