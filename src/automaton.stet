@@ -1,0 +1,198 @@
+// Compiles a pattern to a table of states, and searches text with it. It knows nothing of deeds.
+//
+// A pattern also matches the byte before a phrase and the byte after it, which is how it says what
+// a phrase may touch. Beyond each end of the text there's taken to be a space.
+import ./phrases { Span }
+
+pub type Pattern =
+  | one_of(List<u8>)  // one of these bytes
+  | run_of(List<u8>)  // any number of them, or none
+  | sequence(List<Pattern>)
+  | choice(List<Pattern>)
+  | optional(Pattern)
+  | note(Note)  // no bytes, but a match records that it passed here
+
+// Only one note can be passed after any one byte.
+pub data Note { slot: u8, value: u8 }
+
+// For each slot, the latest of its notes that a search has passed, and the offset where it did.
+pub type Trail { ends: [Size; 257] = [0; 257], values: [u8; 257] = [0; 257] }
+
+pub fn Trail.end(self, slot: u8) -> Size { @ends[slot] }
+pub fn Trail.value(self, slot: u8) -> u8 { @values[slot] }
+
+// A state is the offset of its row in the table. The row has the slot and the value of the state's
+// note, and then the next state for each class of bytes.
+type State = u16
+
+const slot_column = 0
+const value_column = 1
+const first_class_column = 2
+const no_slot = 256
+
+// There's room for any state and column, so that lookups need no bounds checks.
+const table_size = (1 << 16) + 256
+const dead: State = 0
+
+pub type Automaton { columns: [u8; 256], table: [u16; table_size], accepted: State, start: State }
+
+// A place in a pattern, with the bytes that it takes and the places that can come after it.
+data Place { bytes: List<u8> = [], next: List<Size> = [], note: Note? = none }
+
+const final_place: Size = 0
+
+// Adds a pattern's places, given those that come after it, and returns the ones that it starts at.
+fn add_places(edit places: List<Place>, pattern: Pattern, after: [Size]) -> List<Size> {
+  place = places.size
+  match pattern {
+    :one_of(bytes) => {
+      places.push(Place { bytes, next: copy after })
+      [place]
+    }
+    :run_of(bytes) => {
+      places.push(Place { bytes, next: [place] + after })
+      [place] + after
+    }
+    :note(note) => {
+      places.push(Place { note })
+      [place] + after
+    }
+    :optional(inner) => add_places(edit places, inner, after) + after
+    :choice(options) => options.flat_map(option => add_places(edit places, option, after))
+    :sequence(items) => {
+      var first = copy after
+      for item in reverse items { first = add_places(edit places, item, first) }
+      first
+    }
+  }
+}
+
+// Puts bytes that no place tells apart in one class. Returns each byte's class, and a byte of each.
+fn byte_classes(places: [Place]) -> (List<Size>, List<u8>) {
+  var takers = List.filled(256, List<Size>())
+  for index, place in places {
+    for byte in place.bytes { takers[byte].push(index) }
+  }
+
+  var known = Map<List<Size>, Size>(), classes = List<Size>(), samples = List<u8>()
+  for byte in 0..256 {
+    class = known.get_or_insert(takers[byte], samples.size)
+    if class == samples.size { samples.push(u8(byte)) }
+    classes.push(class)
+  }
+
+  (classes, samples)
+}
+
+// This is the subset construction: each state stands for the places that a match could be at.
+pub fn compile(pattern: Pattern) -> Automaton {
+  var places: List<Place> = [Place {}]
+  first = in_order(add_places(edit places, pattern, [final_place]))
+  (classes, samples) = byte_classes(places)
+  width = first_class_column + samples.size
+
+  var subsets: List<List<Size>> = [[], [final_place], first]
+  var rows = Map.of_pairs([(subsets[0], 0), (subsets[1], 1), (subsets[2], 2)])
+  var table = [dead; table_size], row = 0
+  while row < subsets.size {
+    subset = subsets[row]
+    note = only_note(subset, places)
+    table[row * width + slot_column] = if note is some(known) { known.slot } else { no_slot }
+    table[row * width + value_column] = note?.value else 0
+
+    for class, byte in samples {
+      next = advance(subset, places, byte)
+      next_row = rows.get_or_insert(next, subsets.size)
+      if next_row == subsets.size { subsets.push(next) }
+      table[row * width + first_class_column + class] =
+        State.of(next_row * width) else panic("the pattern has too many states")
+    }
+
+    row += 1
+  }
+
+  var columns = [u8(0); 256]
+  for byte, class in classes { columns[byte] = u8(first_class_column + class) }
+  Automaton { columns, table, accepted: State(width), start: State(2 * width) }
+}
+
+// Once a match is complete, it stays so, and no longer one is looked for.
+fn advance(subset: [Size], places: [Place], byte: u8) -> List<Size> {
+  var next = List<Size>()
+  for place in subset {
+    if places[place].bytes.has(byte) { next.extend(places[place].next) }
+  }
+
+  if subset.has(final_place) or next.has(final_place) { [final_place] } else { in_order(next) }
+}
+
+fn in_order(take subset: List<Size>) -> List<Size> {
+  subset.sort()
+  subset.dedup()
+  subset
+}
+
+fn only_note(subset: [Size], places: [Place]) -> Note? {
+  notes = subset.filter_map(place => places[place].note)
+  first = try notes.first()
+  if notes.any(note => note != first) { panic("the pattern has two notes after one byte") }
+  first
+}
+
+inline fn Automaton.step(self, state: State, byte: u8) -> State {
+  @table[Int(state) + @columns[byte]]
+}
+
+// Finds the leftmost phrase that starts at `from` or later, and adds its notes to the trail. Notes
+// of earlier phrases, and of other ways that this one might have gone, can be there too.
+pub fn Automaton.find(self, text: [u8], from: Size, edit trail: Trail) -> Span? {
+  var at = from
+  loop {
+    start = try @next_possible_start(text, at)
+    if @end_of_phrase(text, start, (_, _) => {}) is some(end) {
+      _ = @end_of_phrase(text, start, (state, offset) => {
+        slot = @table[Int(state) + slot_column]
+        trail.ends[slot] = offset
+        trail.values[slot] = u8(@table[Int(state) + value_column])
+      })
+
+      return Span { start, end }
+    }
+
+    at = start + 1
+  }
+}
+
+// Finds where the automaton survives four bytes, counting the one before the phrase. It runs four
+// overlapping attempts at once, so that no lookup waits long for another, and few branches miss.
+fn Automaton.next_possible_start(self, text: [u8], from: Size) -> Size? {
+  if from == 0 and text.size > 0 { return 0 }
+  if from >= text.size { return none }
+
+  var after_one = dead, after_two = dead, after_three = dead
+  for at in from - 1..text.size {
+    byte = text[at]
+    if @step(after_three, byte) != dead { return at - 2 }
+    after_three = @step(after_two, byte)
+    after_two = @step(after_one, byte)
+    after_one = @step(@start, byte)
+  }
+
+  // The last two places have too few bytes left for that test.
+  max(from, text.size - 2)
+}
+
+// Passes each state to `visit`, with the offset after the byte that led to it.
+inline fn Automaton.end_of_phrase(self, text: [u8], start: Size, visit: fn(State, Size)) -> Size? {
+  var state = @step(@start, if start == 0 { ' ' } else { text[start - 1] })
+  for at in start..text.size {
+    state = @step(state, text[at])
+    if state <= @accepted {
+      return if state == dead { none } else { at }
+    }
+
+    visit(state, at + 1)
+  }
+
+  if @step(state, ' ') == @accepted { text.size } else { none }
+}
