@@ -18,6 +18,7 @@ pub data Note { slot: u8, value: u8 }
 // For each slot, the latest of its notes that a search has passed, and the offset where it did.
 pub type Trail { ends: [Size; 257] = [0; 257], values: [u8; 257] = [0; 257] }
 
+pub fn Trail.new() -> Trail { Trail {} }
 pub fn Trail.end(self, slot: u8) -> Size { @ends[slot] }
 pub fn Trail.value(self, slot: u8) -> u8 { @values[slot] }
 

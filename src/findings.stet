@@ -4,13 +4,31 @@ import ./calls { Call, Reading, Refusal }
 import ./distances
 import ./hand_scanner
 import ./phrases { Phrase }
+import ./table_scanner
 
 // Both lists are in the order of the text.
 pub data Findings { calls: List<Call> = [], refusals: List<Refusal> = [] }
 
-pub fn scan(text: [u8]) -> Findings {
+pub type Scanner = hand | table
+
+pub fn scan(text: [u8], scanner: Scanner) -> Findings {
+  match scanner {
+    :hand => scan_by_hand(text)
+    :table => scan_by_table(text)
+  }
+}
+
+fn scan_by_hand(text: [u8]) -> Findings {
   var findings = Findings {}
   hand_scanner.each_phrase(text, phrase => findings.add(text, phrase))
+  findings
+}
+
+fn scan_by_table(text: [u8]) -> Findings {
+  tested claim same as scan_by_hand
+
+  var findings = Findings {}
+  table_scanner.each_phrase(text, phrase => findings.add(text, phrase))
   findings
 }
 

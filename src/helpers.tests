@@ -1,8 +1,9 @@
 import ./findings
 
-// Describes what a scan finds: each call with its repairs, and then the reason for each refusal.
+// Describes what both scanners find: each call with its repairs, and then each refusal's reason.
 pub fn reading(text: [u8]) -> Text {
-  found = findings.scan(text)
+  found = findings.scan(text, :hand)
+  expect findings.scan(text, :table) == found
   described = found.calls.map(call => {
     value = match call.value {
       :bearing(bearing) => "{bearing}"

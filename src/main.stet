@@ -2,7 +2,7 @@
 import cli
 import io
 import system
-import ./findings
+import ./findings { Scanner }
 import ./report
 
 // The calls are printed this many at a time, so that a large file's CSV isn't all in memory.
@@ -12,9 +12,14 @@ const rows_per_write = 1024
 data Options { command: Command }
 
 type Command =
-  | scan(files: List<cli.FileOrDash>)  // list the calls as CSV, from standard input if no files
+  | scan(files: List<cli.FileOrDash>, Scan)  // list the calls in files or standard input, as CSV
+
+data Scan {
+  scanner: Scanner = :hand,  // which scanner to use
+}
 
 Options is cli.Cli { command as "COMMAND" }
+Scan is cli.Cli { scanner as "--scanner" }
 
 data Deed { name: Text, text: List<u8> }
 
@@ -37,10 +42,10 @@ fn print(text: Str) {
   io.write_stdout(text) catch e { fail Failure.write_failed("the output is incomplete: {e}") }
 }
 
-fn scan(files: [cli.FileOrDash]) {
+fn scan(files: [cli.FileOrDash], scanner: Scanner) {
   print(report.header)
   each_deed(files, (take deed) => {
-    found = findings.scan(deed.text)
+    found = findings.scan(deed.text, scanner)
     for calls in found.calls.chunks(rows_per_write) {
       print(report.rows(deed.name, deed.text, calls))
     }
@@ -53,7 +58,7 @@ fn scan(files: [cli.FileOrDash]) {
 
 fn run(command: Command) {
   match command {
-    :scan(files) => scan(files)
+    :scan(files, options) => scan(files, options.scanner)
   }
 }
 

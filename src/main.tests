@@ -14,7 +14,8 @@ const row_of_a = `a.txt,18,10,bearing,"N 40°30'00"" E",NE,40,30,0,,,21:O>0 22:*
 
 test "scan lists each file's calls, and warns of those that it refuses" with scenarios {
   with_tool(() => {
-    expect run_command("scan a.txt b,c.txt") == CommandResult {
+    options = each("", "--scanner hand ", "--scanner table ")
+    expect run_command("scan {options}a.txt b,c.txt") == CommandResult {
       stdout: report.header
         + row_of_a
         + `"b,c.txt",0,7,bearing,"S 05°00'00"" W",SW,5,0,0,,,`
