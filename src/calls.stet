@@ -6,6 +6,15 @@ import ./vocabulary { Meridian, Side, Unit }
 pub data Call { span: Span, value: Value, repairs: List<Repair> }
 pub type Value = bearing(Bearing) | distance(Distance)
 
+Value is Shown {
+  fn text(self) -> Text {
+    match self {
+      :bearing(bearing) => "{bearing}"
+      :distance(distance) => "{distance}"
+    }
+  }
+}
+
 // A stretch of the original text, and what it was read as.
 pub data Repair { span: Span, fix: Fix }
 

@@ -1,14 +1,6 @@
 fn found(text: Str) -> List<Text> {
   var texts = List<Text>()
-  each_phrase(text, phrase => {
-    span = match phrase {
-      :bearing(bearing) => bearing.span
-      :distance(distance) => distance.span
-    }
-
-    texts.push(text[span.start..span.end])
-  })
-
+  each_phrase(text, phrase => texts.push(text[phrase.span().start..phrase.span().end]))
   texts
 }
 

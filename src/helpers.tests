@@ -5,12 +5,7 @@ pub fn reading(text: [u8]) -> Text {
   found = findings.scan(text, :hand)
   expect findings.scan(text, :table) == found
   described = found.calls.map(call => {
-    value = match call.value {
-      :bearing(bearing) => "{bearing}"
-      :distance(distance) => "{distance}"
-    }
-
-    value + call.repairs.map(repair => " {repair.span.start}>{repair.fix.text}").join("")
+    "{call.value}" + call.repairs.map(repair => " {repair.span.start}>{repair.fix.text}").join("")
   })
 
   (described + found.refusals.map(refusal => "{refusal.reason.message}")).join("; ")

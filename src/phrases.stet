@@ -11,6 +11,13 @@ import ./vocabulary { Mark, Meridian, Side, Unit }
 
 pub type Phrase = bearing(BearingPhrase) | distance(DistancePhrase)
 
+pub fn Phrase.span(self) -> Span {
+  match self {
+    :bearing(bearing) => bearing.span
+    :distance(distance) => distance.span
+  }
+}
+
 pub data Span { start: Size, end: Size } where start <= end
 
 pub fn Span.size(self) -> Size { @end - @start }
