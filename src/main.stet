@@ -2,6 +2,7 @@
 import cli
 import io
 import system
+import ./bench
 import ./findings { Scanner }
 import ./report
 
@@ -12,18 +13,24 @@ const rows_per_write = 1024
 data Options { command: Command }
 
 type Command =
-  | scan(files: List<cli.FileOrDash>, Scan)  // list the calls in files or standard input, as CSV
+  | scan(files: List<cli.FileOrDash>, Scan)    // list the calls in files or standard input, as CSV
+  | bench(files: List<cli.FileOrDash>, Bench)  // check that the scanners agree, and time them
 
 data Scan {
   scanner: Scanner = :hand,  // which scanner to use
 }
 
+data Bench {
+  rounds: bench.Rounds = 20,  // time each scanner N times
+}
+
 Options is cli.Cli { command as "COMMAND" }
 Scan is cli.Cli { scanner as "--scanner" }
+Bench is cli.Cli { rounds as "--rounds" }
 
 data Deed { name: Text, text: List<u8> }
 
-type Failure = read_failed(Text) | write_failed(Text)
+type Failure = read_failed(Text) | write_failed(Text) | no_text | disagreement(file: Text)
 
 fn read_deed(name: Str, path: Path?) -> Deed {
   text = io.reader_or_stdin(path).read_all() catch e { fail Failure.read_failed("{e}") }
@@ -56,9 +63,26 @@ fn scan(files: [cli.FileOrDash], scanner: Scanner) {
   })
 }
 
+fn compare_scanners(files: [cli.FileOrDash], rounds: bench.Rounds) {
+  var texts = List<List<u8>>(), call_count = 0
+  each_deed(files, (take deed) => {
+    found = findings.scan(deed.text, :hand)
+    if found != findings.scan(deed.text, :table) { fail Failure.disagreement(deed.name) }
+    call_count += found.calls.size
+    texts.push(take deed.text)
+  })
+
+  size = texts.sum(text => text.size)
+  if size == 0 { fail Failure.no_text }
+  calls = call_count.with_noun("call", "calls")
+  print("The scanners agree on {calls} in {size.with_noun("byte", "bytes")}.\n")
+  print(bench.summary(bench.measure(texts, rounds), size))
+}
+
 fn run(command: Command) {
   match command {
     :scan(files, options) => scan(files, options.scanner)
+    :bench(files, options) => compare_scanners(files, options.rounds)
   }
 }
 
@@ -70,6 +94,8 @@ fn main() -> u8 {
   options = cli.read<Options>("deedscan") catch e { return cli.report(e) }
   run(options.command) catch failure {
     return match failure {
+      :disagreement(file) => report_error(1, "the scanners disagree on {file}, which is a bug")
+      :no_text => report_error(2, "there's no text to time")
       :read_failed(message) => report_error(2, message)
       :write_failed(message) => report_error(3, message)
     }

@@ -58,3 +58,11 @@ test "a distance fills the columns that a bearing leaves empty" with scenarios {
       == report.header + "-,4,10,distance,1320.5 feet,,,,,1320.5,feet,8:O>0\n"
   })
 }
+
+test "bench needs some text, and at least one round" with scenarios {
+  with_tool(() => {
+    expect run_command("bench", input: "")
+      == CommandResult { exit_code: 2, stderr: "deedscan: there's no text to time\n" }
+    expect run_command("bench --rounds 0 a.txt").exit_code == 2
+  })
+}

@@ -23,6 +23,11 @@ expect_exit 0 "$PROGRAM" scan deed.txt
 expect_text out 'deed.txt,20,7,bearing,'
 expect_text err 'deed.txt: byte 47: bearing out of range: S 95* W'
 
+expect_exit 0 "$PROGRAM" bench deed.txt deed.txt
+expect_text out 'The scanners agree on 2 calls in 108 bytes.'
+grep -Eq '^hand +[0-9.]+ +[0-9.]+ +[0-9.]+%$' out
+grep -Eq '^table +[0-9.]+ +[0-9.]+ +[0-9.]+%$' out
+
 expect_exit 2 "$PROGRAM" scan missing
 expect_text err 'no such file or folder'
 
