@@ -2,11 +2,12 @@
 import ./calls { Call, Distance, Reading, Refusal, Repair }
 import ./numbers { Amount, run_start }
 import ./phrases { DistancePhrase, Span }
-import ./vocabulary { amount_figures, digits, is_letter_or_digit, spaces }
+import ./vocabulary { amount_figures, angle_gap, digits, is_letter_or_digit, spaces }
+
+const spaces_and_punctuation = ascii_set(" \t\r\n\u{c}.,-")
 
 pub fn read(text: [u8], phrase: DistancePhrase, previous: read Call?) -> Reading {
-  touches_bearing =
-    previous is some(call) and call.value is :bearing(_) and call.span.end == phrase.number.start
+  touches_bearing = ends_bearing(previous, phrase.number.start)
   last = if touches_bearing { without_punctuation(text, phrase.number) } else { phrase.number }
   integer = integer_before_fraction(text, last)
   number = Span { start: (integer else last).start, end: last.end }
@@ -16,11 +17,17 @@ pub fn read(text: [u8], phrase: DistancePhrase, previous: read Call?) -> Reading
   if is_bracketed and not text[..number.start].ends_with("(") { return :prose }
   span = Span { start: number.start - Int(is_bracketed), end: phrase.span.end }
 
+  has_foot_mark = not text[span.end - 1].is_letter()
+  if has_foot_mark and not is_place_for_distance(text, span.start, previous) { return :prose }
+
   amount = read_amount(text, integer, last)
   if is_word(text, number, amount) { return :prose }
   refusal = Refusal { span, reason: :unclear_distance }
   has_clear_start = touches_bearing or is_bracketed or not continues_something(text, span.start)
-  if not has_clear_start { return :refused(refusal) }
+  if not has_clear_start or (has_foot_mark and has_inches_at(text, span.end)) {
+    return :refused(refusal)
+  }
+
   distance = Distance { amount: amount else return :refused(refusal), unit: phrase.unit }
 
   var repairs = List<Repair>()
@@ -41,18 +48,39 @@ fn without_punctuation(text: [u8], number: Span) -> Span {
 // "12 and ½".
 fn integer_before_fraction(text: [u8], number: Span) -> Span? {
   if numbers.final_fraction(number.of_text(text)) is not some((_, 0)) { return none }
-  var end = run_start(text, number.start, vocabulary.angle_gap)
-  if text[..end].ends_with_no_case_ascii("and") {
-    end = run_start(text, end - 3, spaces)
-  } else if text[..end].ends_with("&") {
-    end = run_start(text, end - 1, spaces)
-  }
-
+  gap = run_start(text, number.start, angle_gap)
+  end = before_word(text, gap, "and") else before_word(text, gap, "&") else gap
   if not digits.has(try text[..end].last()) { return none }
   integer = Span { start: run_start(text, end, amount_figures), end }
   is_end_of_word = numbers.has_no_true_digit(integer.of_text(text))
     and not vocabulary.stands_apart(text, integer.start)
   if is_end_of_word { none } else { integer }
+}
+
+// If the word ends at this offset, returns where the spaces before it start.
+fn before_word(text: [u8], end: Size, word: Str) -> Size? {
+  if not text[..end].ends_with_no_case_ascii(word) { return none }
+  run_start(text, end - word.size, spaces)
+}
+
+// A foot mark is also a minute mark and a quote, so it only counts where a distance is expected:
+// straight after a bearing, or after "distance of".
+fn is_place_for_distance(text: [u8], start: Size, previous: read Call?) -> Bool {
+  gap = run_start(text, start, spaces_and_punctuation)
+  ends_bearing(previous, gap)
+    or (before_word(text, gap, "of") is some(end)
+      and before_word(text, end, "distance") is not none)
+}
+
+fn ends_bearing(previous: read Call?, at: Size) -> Bool {
+  previous is some(call) and call.value is :bearing(_) and call.span.end == at
+}
+
+// The inches of 10' 6" aren't read, and the feet alone would be too short.
+fn has_inches_at(text: [u8], at: Size) -> Bool {
+  start = text.skip(at, angle_gap)
+  end = text.skip(start, digits)
+  end > start and (start == at or text[end..].starts_with("\"") or text[end..].starts_with("”"))
 }
 
 fn read_amount(text: [u8], integer: Span?, last: Span) -> Amount? {

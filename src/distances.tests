@@ -9,7 +9,7 @@ test "an amount keeps its places, and loses its commas" {
 
 test "every spelling names its unit" {
   for word in vocabulary.units {
-    expect reading(concat(["5 ", word.bytes])) == "5 {word.meaning.name}"
+    expect reading(concat(["a distance of 5 ", word.bytes])) == "5 {word.meaning.name}"
   }
 }
 
@@ -64,4 +64,19 @@ test "words aren't distances" {
     "(see note 5) links",
   )
   expect reading(text) == ""
+}
+
+test "a foot mark counts where a distance is expected" {
+  expect reading("N 45°30' E{each(" ", ", ", ".", " a distance\nof ")}120.5{each("'", "’")} to")
+    == "N 45°30'00\" E; 120.5 feet"
+  expect reading("N 45° E 12 1/2'") == "N 45°00'00\" E; 12.5 feet"
+}
+
+test "a foot mark elsewhere isn't a distance" {
+  expect reading(each("a delta of 12° 30' 15\"", "N 45° 30' F", "the 1920's", "'Lot 5'")) == ""
+  expect reading("N 45° E to a 6' fence") == "N 45°00'00\" E"
+}
+
+test "feet and inches in marks are refused, and not cut short" {
+  expect reading("a distance of 10'{each("6\"", " 6\"", "-6”", "6")}") == "unclear distance"
 }

@@ -21,6 +21,9 @@ pub fn each_phrase(text: [u8], visit: fn(Phrase)) {
     if bearing is some(phrase) and phrase.span.start < next_distance_start {
       visit(:bearing(phrase))
       bearing = next_bearing(text, phrase.span.end)
+
+      // A bearing's minutes look like feet.
+      if next_distance_start < phrase.span.end { distance = next_distance(text, phrase.span.end) }
     } else {
       phrase = distance else return
       visit(:distance(phrase))

@@ -34,7 +34,7 @@ pub table Mark | spellings: [u8] {
 
 // "in", "rd" and "m" are left out, because of "Lot 5 in", "3rd" and "9 a m".
 pub table Unit | spellings: [u8] {
-  feet         | "feet foot ft"
+  feet         | "feet foot ft ' ’ ′"
   inches       | "inch inches"
   yards        | "yard yards yds"
   miles        | "mile miles"
