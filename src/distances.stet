@@ -6,11 +6,14 @@ import ./vocabulary { amount_figures, angle_gap, digits, is_letter_or_digit, spa
 
 const spaces_and_punctuation = ascii_set(" \t\r\n\u{c}.,-")
 
+const word_or_figures =
+  ascii_set_where(byte => is_letter_or_digit(byte) or amount_figures.has(byte))
+
 pub fn read(text: [u8], phrase: DistancePhrase, previous: read Call?) -> Reading {
-  touches_bearing = ends_bearing(previous, phrase.number.start)
-  last = if touches_bearing { without_punctuation(text, phrase.number) } else { phrase.number }
-  integer = integer_before_fraction(text, last)
-  number = Span { start: (integer else last).start, end: last.end }
+  start = integer_before_fraction(text, phrase.number, previous) else phrase.number.start
+  touches_bearing = ends_bearing(previous, start)
+  found = Span { start, end: phrase.number.end }
+  number = if touches_bearing { without_punctuation(text, found) } else { found }
 
   // Deeds often give a number twice, as in "one hundred (100) feet".
   is_bracketed = text[number.end] == ')'
@@ -20,19 +23,19 @@ pub fn read(text: [u8], phrase: DistancePhrase, previous: read Call?) -> Reading
   has_foot_mark = not text[span.end - 1].is_letter()
   if has_foot_mark and not is_place_for_distance(text, span.start, previous) { return :prose }
 
-  amount = read_amount(text, integer, last)
-  if is_word(text, number, amount) { return :prose }
-  refusal = Refusal { span, reason: :unclear_distance }
-  has_clear_start = touches_bearing or is_bracketed or not continues_something(text, span.start)
-  if not has_clear_start or (has_foot_mark and has_inches_at(text, span.end)) {
-    return :refused(refusal)
+  amount = read_amount(number.of_text(text))
+  if not touches_bearing and is_word(text, number, amount) { return :prose }
+
+  refusal = Reading.refused(Refusal { span, reason: :unclear_distance })
+  if not touches_bearing and not is_bracketed and continues_something(text, start) {
+    return refusal
   }
 
-  distance = Distance { amount: amount else return :refused(refusal), unit: phrase.unit }
+  if has_foot_mark and has_inches_at(text, span.end) { return refusal }
+  distance = Distance { amount: amount else return refusal, unit: phrase.unit }
 
   var repairs = List<Repair>()
-  if integer is some(first) { calls.add_digit_repairs(edit repairs, text, first) }
-  calls.add_digit_repairs(edit repairs, text, last)
+  calls.add_digit_repairs(edit repairs, text, number)
   :call(Call { span, value: :distance(distance), repairs })
 }
 
@@ -44,17 +47,22 @@ fn without_punctuation(text: [u8], number: Span) -> Span {
   Span { start: number.end - rest.size, end: number.end }
 }
 
-// If a number is only a fraction, finds the whole number that goes with it: the 12 of "12 1/2" or
-// "12 and ½".
-fn integer_before_fraction(text: [u8], number: Span) -> Span? {
+// If a number is only a fraction, finds the start of the whole number that goes with it: the 12 of
+// "12 1/2" or "12 and ½". A damaged one such as 12S counts, so that the amount is refused.
+fn integer_before_fraction(text: [u8], number: Span, previous: read Call?) -> Size? {
   if numbers.final_fraction(number.of_text(text)) is not some((_, 0)) { return none }
   gap = run_start(text, number.start, angle_gap)
   end = before_word(text, gap, "and") else before_word(text, gap, "&") else gap
-  if not digits.has(try text[..end].last()) { return none }
-  integer = Span { start: run_start(text, end, amount_figures), end }
-  is_end_of_word = numbers.has_no_true_digit(integer.of_text(text))
-    and not vocabulary.stands_apart(text, integer.start)
-  if is_end_of_word { none } else { integer }
+  if end == number.start { return none }
+
+  start = max(run_start(text, end, word_or_figures), previous?.span.end else 0)
+  if start >= end or not is_letter_or_digit(text[end - 1]) { return none }
+  word = text[start..end]
+  if word.any(byte => byte.is_digit()) or word.all(byte => amount_figures.has(byte)) {
+    start
+  } else {
+    none
+  }
 }
 
 // If the word ends at this offset, returns where the spaces before it start.
@@ -76,18 +84,19 @@ fn ends_bearing(previous: read Call?, at: Size) -> Bool {
   previous is some(call) and call.value is :bearing(_) and call.span.end == at
 }
 
-// The inches of 10' 6" aren't read, and the feet alone would be too short.
+// The inches of 10' 6" aren't read, and the feet alone would be too short. 10'' is inches too.
 fn has_inches_at(text: [u8], at: Size) -> Bool {
+  if text.get(at) is some('0'..='9' | '\'') { return true }
   start = text.skip(at, angle_gap)
   end = text.skip(start, digits)
-  end > start and (start == at or text[end..].starts_with("\"") or text[end..].starts_with("”"))
+  end > start and (text[end..].starts_with("\"") or text[end..].starts_with("”"))
 }
 
-fn read_amount(text: [u8], integer: Span?, last: Span) -> Amount? {
-  bytes = last.of_text(text)
+fn read_amount(bytes: [u8]) -> Amount? {
   (fraction, start) = numbers.final_fraction(bytes) else return numbers.decimal(bytes)
-  before = if integer is some(span) { span.of_text(text) } else { bytes[..start] }
-  numbers.mixed(if before.is_empty() { 0 } else { try numbers.grouped(before) }, fraction)
+  if start == 0 { return numbers.mixed(0, fraction) }
+  integer = bytes[..min(start, bytes.skip(0, word_or_figures))]
+  numbers.mixed(try numbers.grouped(integer), fraction)
 }
 
 // A number that is all letters has to stand by itself, unlike those in "all rods", "we'll chain"

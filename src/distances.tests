@@ -25,11 +25,14 @@ test "a fraction is added to the whole number before it" {
   ) == "12.5 rods"
   expect reading("33 1/3 varas, 16⅔ feet") == "33.333333 varas; 16.666667 feet"
   expect reading("{each("the well", "Lot 5,", "stake and")} 1/2 mile") == "0.5 miles"
+  expect reading("10ft 1/2 inch") == "10 feet; 0.5 inches"
 }
 
 test "a bearing's punctuation isn't part of the amount" {
   expect reading("N.45°E{each(".", ",", ".,", "")}120 feet") == "N 45°00'00\" E; 120 feet"
   expect reading("N 45° E,.5 chains") == "N 45°00'00\" E; 0.5 chains"
+  expect reading("N.45°E.12 1/2 poles") == "N 45°00'00\" E; 12.5 poles"
+  expect reading("N.45°E.lO poles") == "N 45°00'00\" E; 10 poles 8>1 9>0"
 }
 
 test "a piece of a damaged number is refused" {
@@ -46,6 +49,7 @@ test "a piece of a damaged number is refused" {
     "121/2",
     "1.5 1/2",
     "1S2 1/2",
+    "12S 1/2",
     "...120",
     "99999999999999999999",
   )
@@ -78,5 +82,5 @@ test "a foot mark elsewhere isn't a distance" {
 }
 
 test "feet and inches in marks are refused, and not cut short" {
-  expect reading("a distance of 10'{each("6\"", " 6\"", "-6”", "6")}") == "unclear distance"
+  expect reading("a distance of 10'{each("6\"", " 6\"", "-6”", "6", "'")}") == "unclear distance"
 }
