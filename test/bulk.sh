@@ -1,0 +1,42 @@
+#!/bin/sh
+# Runs the built program on about 10,000 pages of deeds, and on texts that are made to stall it.
+set -eu
+export LC_ALL=C
+
+# Prints a text this many times, with nothing between.
+repeat() {
+  yes "$2" | head -n "$1" | tr -d '\n'
+}
+
+# Scans a file with both scanners, which must be quick and print the same.
+scan_with_both() {
+  for scanner in hand table; do
+    timeout 60 "$PROGRAM" scan --scanner "$scanner" "$1" > "$scanner.csv" 2> "$scanner.err"
+  done
+  cmp hand.csv table.csv
+  cmp hand.err table.err
+}
+
+call="N 4O*3O'l5\" E"
+repeat 200000 "NOW, from an iron pin on the south line of the Old Mill lot, sold to John O Miles, \
+thence $call l,32O.5 feet to a stake, with all rods and chains; " > deeds.txt
+scan_with_both deeds.txt
+[ ! -s hand.err ]
+[ "$(grep -c ',NE,40,30,15,,,' hand.csv)" = 200000 ]
+[ "$(grep -c ',1320.5,feet,' hand.csv)" = 200000 ]
+[ "$(wc -l < hand.csv)" = 400001 ]
+
+# The last bearing's offset and length lead back to its text.
+row=$(grep ,bearing, hand.csv | tail -n 1)
+offset=$(echo "$row" | cut -d, -f2)
+length=$(echo "$row" | cut -d, -f3)
+[ "$(tail -c "+$((offset + 1))" deeds.txt | head -c "$length")" = "$call" ]
+
+"$PROGRAM" bench --rounds 3 deeds.txt > bench.txt
+grep -q 'agree on 400,000 calls' bench.txt
+
+# A scanner that went back over the text for each piece would take hours on these.
+for piece in 1 1l 1,111 ' ' 'N 1 ' "½'" "1'" 1/2ft '½ft' '.-' 'and 1/2 ft'; do
+  { printf 'N 1° E N '; repeat 300000 "$piece"; printf ' feet'; } > hard.txt
+  scan_with_both hard.txt
+done
