@@ -55,14 +55,14 @@ fn integer_before_fraction(text: [u8], number: Span, previous: read Call?) -> Si
   end = before_word(text, gap, "and") else before_word(text, gap, "&") else gap
   if end == number.start { return none }
 
-  start = max(run_start(text, end, word_or_figures), previous?.span.end else 0)
+  previous_end = previous?.span.end else 0
+  start = max(run_start(text, end, word_or_figures), previous_end)
   if start >= end or not is_letter_or_digit(text[end - 1]) { return none }
   word = text[start..end]
-  if word.any(byte => byte.is_digit()) or word.all(byte => amount_figures.has(byte)) {
-    start
-  } else {
-    none
-  }
+  is_apart = start == previous_end or vocabulary.stands_apart(text, start)
+  is_number =
+    word.any(byte => byte.is_digit()) or (is_apart and word.all(byte => amount_figures.has(byte)))
+  if is_number { start } else { none }
 }
 
 // If the word ends at this offset, returns where the spaces before it start.

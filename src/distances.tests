@@ -24,7 +24,7 @@ test "a fraction is added to the whole number before it" {
     "{each("12½", "12 ½", "12 1/2", "12-1/2", "12 and 1/2", "12 & ½", "(12 1/2)")} rods"
   ) == "12.5 rods"
   expect reading("33 1/3 varas, 16⅔ feet") == "33.333333 varas; 16.666667 feet"
-  expect reading("{each("the well", "Lot 5,", "stake and")} 1/2 mile") == "0.5 miles"
+  expect reading("{each("the well", "we'll", "Lot 5,", "stake and")} 1/2 mile") == "0.5 miles"
   expect reading("10ft 1/2 inch") == "10 feet; 0.5 inches"
 }
 
@@ -32,6 +32,7 @@ test "a bearing's punctuation isn't part of the amount" {
   expect reading("N.45°E{each(".", ",", ".,", "")}120 feet") == "N 45°00'00\" E; 120 feet"
   expect reading("N 45° E,.5 chains") == "N 45°00'00\" E; 0.5 chains"
   expect reading("N.45°E.12 1/2 poles") == "N 45°00'00\" E; 12.5 poles"
+  expect reading("N.45°E.l 1/2 poles") == "N 45°00'00\" E; 1.5 poles 8>1"
   expect reading("N.45°E.lO poles") == "N 45°00'00\" E; 10 poles 8>1 9>0"
 }
 
