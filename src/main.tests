@@ -66,3 +66,10 @@ test "bench needs some text, and at least one round" with scenarios {
     expect run_command("bench --rounds 0 a.txt").exit_code == 2
   })
 }
+
+test "a warning quotes the whole of a damaged number" with scenarios {
+  with_tool(() => {
+    expect run_command("scan", input: "thence 1S0 feet")
+      == CommandResult { stdout: report.header, stderr: "-: byte 7: unclear distance: 1S0 feet\n" }
+  })
+}

@@ -42,8 +42,14 @@ fn describe(repair: Repair, text: [u8]) -> Text {
   "{repair.span.start}:{repair.span.of_text(text).utf8_lossy()}>{repair.fix.text}"
 }
 
-// Quotes the original text on one line, even if it was broken over several.
+const max_lead_bytes = 16
+
+// Quotes the original text on one line, even if it was broken over several. The quote goes back to
+// the start of the word if that's near, so as to show "1S0 feet" and not just "0 feet".
 pub fn warning(file_name: Str, text: [u8], refusal: Refusal) -> Text {
-  quoted = refusal.span.of_text(text).utf8_lossy().words().list().join(" ")
-  "{file_name}: byte {refusal.span.start}: {refusal.reason.message}: {quoted}"
+  lead = text[..refusal.span.start].last_items(max_lead_bytes)
+  word_start = if lead.find_last_where(byte => byte.is_space()) is some(at) { at + 1 } else { 0 }
+  start = refusal.span.start - lead.size + word_start
+  quoted = text[start..refusal.span.end].utf8_lossy().words().list().join(" ")
+  "{file_name}: byte {start}: {refusal.reason.message}: {quoted}"
 }
