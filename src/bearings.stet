@@ -5,6 +5,16 @@ import ./phrases { BearingPhrase, Marked, Part, Span }
 import ./vocabulary { Mark }
 
 pub fn read(text: [u8], found: BearingPhrase) -> Reading {
+  require found.span.end <= text.size
+  claim if result is :call(call) { call.span == found.span and call.points_into(text) }
+
+  // Only a letter in one of the bearing's numbers becomes a digit.
+  claim if result is :call(call) {
+    every repair in call.repairs {
+      repair.fix is :degree_sign or is_in_number(found, repair.span)
+    }
+  }
+
   if is_prose(text, found) { return :prose }
   span = found.span
   phrase = split_off_degree_sign(text, found)
@@ -19,6 +29,12 @@ pub fn read(text: [u8], found: BearingPhrase) -> Reading {
   if phrase.second is some(part) { add_repairs(edit repairs, text, part, degree_mark) }
   if phrase.third is some(part) { add_repairs(edit repairs, text, part, degree_mark) }
   :call(Call { span, value: :bearing(bearing), repairs })
+}
+
+spec fn is_in_number(phrase: BearingPhrase, span: Span) -> Bool {
+  phrase.first.number.holds(span)
+    or (phrase.second is some(second) and second.number.holds(span))
+    or (phrase.third is some(third) and third.number.holds(span))
 }
 
 fn is_prose(text: [u8], phrase: BearingPhrase) -> Bool {

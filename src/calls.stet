@@ -54,6 +54,15 @@ pub type Bearing {
   claim @angle.degrees * 3600 + @angle.minutes * 60 + @angle.seconds <= 90 * 3600
 
 pub fn Bearing.checked(meridian: Meridian, angle: Angle, side: Side) -> Bearing? {
+  // Every angle that's in range is accepted, as it is.
+  claim if result is some(bearing) {
+    bearing.meridian == meridian and bearing.angle == angle and bearing.side == side
+  }
+
+  claim if angle.degrees >= 0 and 0 <= angle.minutes <= 59 and 0 <= angle.seconds <= 59 {
+    (result is not none) == (angle.degrees * 3600 + angle.minutes * 60 + angle.seconds <= 324_000)
+  }
+
   is_acute = 0 <= angle.degrees < 90 and 0 <= angle.minutes < 60 and 0 <= angle.seconds < 60
   is_right = angle == Angle { degrees: 90, minutes: 0, seconds: 0 }
   if is_acute or is_right { Bearing { meridian, angle, side } } else { none }
@@ -67,9 +76,27 @@ Bearing is Shown {
   }
 }
 
+// A call lies within the text, and its repairs lie within the call. A repair to a digit is of just
+// one letter, and the right one.
+pub spec fn Call.points_into(self, text: [u8]) -> Bool {
+  @span.end <= text.size
+    and every repair in @repairs { @span.holds(repair.span) and repair.fits(text) }
+}
+
+pub spec fn Repair.fits(self, text: [u8]) -> Bool {
+  match @fix {
+    :zero => @span.size() == 1 and text.get(@span.start) == 'O'
+    :one => @span.size() == 1 and text.get(@span.start) == 'l'
+    :degree_sign => true
+  }
+}
+
 // Adds a repair for each letter that stands for a digit in a number.
 pub fn add_digit_repairs(edit repairs: List<Repair>, text: [u8], number: Span) {
   require number.end <= text.size
+  claim every repair in repairs {
+    (old repairs).has(repair) or (number.holds(repair.span) and repair.fits(text))
+  }
 
   for at in number.start..number.end {
     span = Span { start: at, end: at + 1 }

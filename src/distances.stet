@@ -10,6 +10,14 @@ const word_or_figures =
   ascii_set_where(byte => is_letter_or_digit(byte) or amount_figures.has(byte))
 
 pub fn read(text: [u8], phrase: DistancePhrase, previous: read Call?) -> Reading {
+  require phrase.span.end <= text.size
+  claim if result is :call(call) { call.span.end == phrase.span.end and call.points_into(text) }
+
+  // Only a letter in the amount becomes a digit, and never one in the unit.
+  claim if result is :call(call) {
+    every repair in call.repairs { repair.span.end <= phrase.number.end }
+  }
+
   start = integer_before_fraction(text, phrase.number, previous) else phrase.number.start
   touches_bearing = ends_bearing(previous, start)
   found = Span { start, end: phrase.number.end }

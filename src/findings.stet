@@ -12,6 +12,8 @@ pub data Findings { calls: List<Call> = [], refusals: List<Refusal> = [] }
 pub type Scanner = hand | table
 
 pub fn scan(text: [u8], scanner: Scanner) -> Findings {
+  claim every call in result.calls { call.points_into(text) }
+
   match scanner {
     :hand => scan_by_hand(text)
     :table => scan_by_table(text)

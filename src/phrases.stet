@@ -22,6 +22,8 @@ pub data Span { start: Size, end: Size } where start <= end
 
 pub fn Span.size(self) -> Size { @end - @start }
 
+pub fn Span.holds(self, inner: Span) -> Bool { @start <= inner.start and inner.end <= @end }
+
 pub fn Span.of_text(self, text: [u8]) -> [u8] {
   require @end <= text.size
 
@@ -39,6 +41,12 @@ pub data BearingPhrase {
   second: Part?,
   third: Part?,
   side: Side,
+} where has_part(span, first) and has_part(span, second) and has_part(span, third)
+
+// A part that's there lies within its phrase.
+fn has_part(span: Span, part: Part?) -> Bool {
+  known = part else return true
+  span.holds(known.number) and (if known.mark is some(mark) { span.holds(mark.span) } else { true })
 }
 
-pub data DistancePhrase { span: Span, number: Span, unit: Unit }
+pub data DistancePhrase { span: Span, number: Span, unit: Unit } where span.holds(number)
