@@ -2,6 +2,7 @@ import sim
 import ./calls { Fix, Repair }
 import ./phrases { Span }
 import ./plain_scanner
+import ./report
 import ./vocabulary { Unit }
 
 // The scanners have to agree on phrases, even those that turn out to be prose.
@@ -11,7 +12,33 @@ fn expect_agreement(text: [u8]) {
   table_scanner.each_phrase(text, phrase => by_table.push(phrase))
   expect by_hand == by_table
   expect by_hand.map(phrase => phrase.span()) == plain_scanner.spans(text)
-  expect scan(text, :table) == scan(text, :hand)
+
+  found = scan(text, :hand)
+  expect scan(text, :table) == found
+  expect_calls_lead_back(text, found.calls)
+
+  // Whatever was found can be reported.
+  _ = report.rows("deed", text, found.calls)
+  for refusal in found.refusals { _ = report.warning("deed", text, refusal) }
+}
+
+// The text at each call's offset, once its repairs are made, is the same call with none to make.
+fn expect_calls_lead_back(text: [u8], found: [Call]) {
+  var previous_end = 0
+  for call in found {
+    expect call.span.start >= previous_end
+    previous_end = call.span.end
+
+    var repaired = copy "a distance of ".bytes, at = call.span.start
+    for repair in call.repairs {
+      repaired.extend(concat([text[at..repair.span.start], repair.fix.text]))
+      at = repair.span.end
+    }
+
+    repaired.extend(text[at..call.span.end])
+    expect scan(repaired, :hand).calls.map(again => (again.value, again.repairs.size))
+      == [(call.value, 0)]
+  }
 }
 
 const pieces: List<Text> = [
