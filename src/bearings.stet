@@ -15,9 +15,9 @@ pub fn read(text: [u8], found: BearingPhrase) -> Reading {
     }
   }
 
-  if is_prose(text, found) { return :prose }
   span = found.span
   phrase = split_off_degree_sign(text, found)
+  if is_prose(text, phrase) { return :prose }
   (angle, degree_mark) = whole_angle(text, phrase)
     else fractional_angle(text, phrase)
     else return :refused(Refusal { span, reason: :unclear_bearing })

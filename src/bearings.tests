@@ -13,6 +13,7 @@ test "letters in numbers are repaired" {
   expect reading(each("N lO E", "N.lO°E")) == "N 10°00'00\" E 2>1 3>0"
   expect reading("NO°E") == "N 00°00'00\" E 1>0"
   expect reading("SlO*30'W") == "S 10°30'00\" W 1>1 2>0 3>°"
+  expect reading("NOOOOO'O\"E") == "N 00°00'00\" E 1>0 2>0 3>° 4>0 5>0 7>0"
 }
 
 test "whatever stands for the degree sign is repaired" {
