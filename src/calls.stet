@@ -79,8 +79,9 @@ Bearing is Shown {
 // A call lies within the text, and its repairs lie within the call. A repair to a digit is of just
 // one letter, and the right one.
 pub spec fn Call.points_into(self, text: [u8]) -> Bool {
-  @span.end <= text.size
-    and every repair in @repairs { @span.holds(repair.span) and repair.fits(text) }
+  @span.end <= text.size and every repair in @repairs {
+    @span.start <= repair.span.start and repair.span.end <= @span.end and repair.fits(text)
+  }
 }
 
 pub spec fn Repair.fits(self, text: [u8]) -> Bool {

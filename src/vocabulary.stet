@@ -32,7 +32,7 @@ pub table Mark | spellings: [u8] {
   second_word  | "sec sec. secs secs. second seconds"
 }
 
-// "in", "rd" and "m" are left out, because of "Lot 5 in", "3rd" and "9 a m".
+// "in" and "rd" are left out, because of "Lot 5 in Block 2" and "3rd".
 pub table Unit | spellings: [u8] {
   feet         | "feet foot ft ' ’ ′"
   inches       | "inch inches"
