@@ -3,6 +3,10 @@
 ## Open questions
 - SPEC.md allows degrees of at most 90, which would let 90°30' through. No quadrant bearing is over
   a right angle, so anything past 90°00'00" is refused.
+- SPEC.md names only O/0 and l/1. So I, S and a lower-case o never become digits: `1S0 feet` is
+  refused with a warning, and `12S feet` and `1oo feet` aren't found at all. Should more be repaired?
+- `N 50 30' E` could be 5°30' with its degree sign read as a zero. Nothing in the text can tell, so
+  it's taken as written, 50°30'.
 
 ## Rules that must always hold
 1. Both scanners give me the same calls, offsets and repairs, whatever the input.
@@ -10,5 +14,29 @@
    are never altered.
 3. No bearing in my list is over 90 degrees, or has 60 or more minutes or seconds.
 4. Each offset and length points back to the call's original text.
-5. A piece of a damaged number is never passed off as the whole: "1S0 feet" isn't 0 feet.
+5. A piece of a damaged word is never passed off as the whole number: "1S0 feet" isn't 0 feet.
 6. No input crashes or stalls a scan.
+
+## Other rules
+- Words match in any case, and a call may run over a line or page break. src/vocabulary.stet lists
+  the units, and the marks that may stand for a degree sign.
+- Text is UTF-8 or ASCII. Other bytes do no harm, and Latin-1's degree sign is understood.
+- A quote counts as a degree sign only before marked minutes. So does a 0 or an O after two digits
+  of degrees, as in `450 30'` and `45030'`. A lower-case o counts after two digits.
+- A bearing is refused if a field has the wrong mark (`45°15"`), a decimal point, or a padded third
+  digit (`045`). A fraction of a degree has to come to a whole number of seconds.
+- Degrees that are all letters and touch the N or S need a true degree sign, or another mark and
+  then marked minutes. A lone letter needs a mark or minutes, because of `N O W`.
+- A bearing with no marks is passed over if it looks like a road (`U.S. 40 East`) or part of a
+  section (`N 1/2 E 1/2`, `N2 E2`). `the North 40 East` is still read as a bearing.
+- An amount that is all letters, as in `lO feet`, has to be a word of its own, and more than zero.
+- A space ends a number unless a fraction follows, so `1 320 feet` is 320 feet.
+- A range (`10-20 feet`), an improper fraction (`121/2`), misplaced commas, or an amount with more
+  digits than 63 bits hold is refused. A fraction is rounded to six places.
+- Units aren't converted or added up: `12 chains 50 links` is two rows. Any length is listed, even
+  the size of a monument, as in `1/2 inch pin`.
+- A foot mark (`120.5'`) counts only straight after a bearing, or after "distance of". One that's
+  followed by inches (`10' 6"`) is refused.
+- Numbers in words, and `due north`, aren't read. `one hundred (100) feet` is read by its figures.
+- A file that can't be read stops the run, after the rows of the files before it.
+- `scan` holds one file in memory at a time. `bench` holds them all, and times them as one batch.
