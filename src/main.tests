@@ -73,3 +73,35 @@ test "a warning quotes the whole of a damaged number" with scenarios {
       == CommandResult { stdout: report.header, stderr: "-: byte 7: unclear distance: 1S0 feet\n" }
   })
 }
+
+// Scans standard input with each scanner, and checks the rows after the header, and the warnings.
+fn expect_scan(input: Str, rows: [Str], warnings: Str = "") {
+  stdout = report.header + rows.map(row => "{row}\n").join("")
+  expect run_command("scan --scanner {each("hand", "table")}", input: input)
+    == CommandResult { stdout, stderr: warnings }
+}
+
+test "a broken word doesn't turn a bearing east" with scenarios {
+  with_tool(() => expect_scan("thence South 45 de-\ngrees 30 minutes West 120 feet\n", [
+    `-,7,34,bearing,"S 45°30'00"" W",SW,45,30,0,,,`,
+    `-,42,8,distance,120 feet,,,,,120,feet,`,
+  ]))
+}
+
+test "a call covers its broken words, and a break isn't a repair" with scenarios {
+  input = "North 4O degrees l5 min-\r\n  utes 30 sec-\r\nonds West 12 perch-\r\nes to a stone\r\n"
+  with_tool(() => expect_scan(input, [
+    `-,0,51,bearing,"N 40°15'30"" W",NW,40,15,30,,,7:O>0 17:l>1`,
+    `-,52,13,distance,12 perches,,,,,12,perches,`,
+  ]))
+}
+
+test "a foot mark counts after a broken \"distance of\"" with scenarios {
+  input = "SOUTH 12 DE-\nGREES WEST, a dis-\ntance of 120.5' to a pin; N 3° E 20 va-\nras\n"
+  with_tool(() => expect_scan(input, [
+    `-,0,23,bearing,"S 12°00'00"" W",SW,12,0,0,,,`,
+    `-,41,6,distance,120.5 feet,,,,,120.5,feet,`,
+    `-,58,7,bearing,"N 03°00'00"" E",NE,3,0,0,,,`,
+    `-,66,10,distance,20 varas,,,,,20,varas,`,
+  ]))
+}
