@@ -43,7 +43,7 @@ fn expect_calls_lead_back(text: [u8], found: [Call]) {
 
 const pieces: List<Text> = [
   "N|S|north|SOUTH|E|w|East| | |\n|-|.|,|/|(|)|0|4|45|95|O|l|o|½|1/2|°|*|'|\"|’|d|deg|min|sec|secOnds",
-  "feet|ft|links|inks|inch|ch|rOd|and|x|é| a plain run of words ",
+  "feet|ft|links|inks|inch|ch|rOd|and|x|é| a plain run of words |-\n|\r",
 ].flat_map(line => line.split('|').map(piece => "{piece}"))
 
 const samples: List<Text> = [
@@ -53,12 +53,15 @@ const samples: List<Text> = [
   "S 45030’l5'' W 12links",
   "n-4-3-2-w ¾ mile",
   "N 45o 3O' E l2.5' ",
+  "So-\nuth 4de-\r\n grees We-\nst 2li-\nnks",
+  "N 4 3 2 sec-\nOnds E 1 ch-\n\tains",
 ]
 
-test "the scanners agree on samples that are damaged at random" (count: u8) {
+// Writes some samples, with random pieces in them and between them.
+fn damaged(originals: [Text], count: u8) -> List<u8> {
   var text = List<u8>()
   for _ in 0..=count % 8 {
-    var sample = copy sim.one_of(samples).bytes
+    var sample = copy sim.one_of(originals).bytes
     for _ in 0..Sim.below(4) {
       start = Sim.below(sample.size + 1)
       end = min(start + Sim.below(3), sample.size)
@@ -69,6 +72,11 @@ test "the scanners agree on samples that are damaged at random" (count: u8) {
     text.extend(sim.one_of(pieces))
   }
 
+  text
+}
+
+test "the scanners agree on samples that are damaged at random" (count: u8) {
+  text = damaged(samples, count)
   trace(text.utf8_lossy())
   expect_agreement(text)
 }
@@ -161,4 +169,85 @@ test "every call is found with just the misreads that were put in it" (are_beari
   found = scan(deed.text, each(Scanner.all))
   expect found.calls.map(call => (call.span, "{call.value}", call.repairs)) == deed.calls
   expect found.refusals == []
+}
+
+const breakable = (plain_scanner.spelled_out + " distance").words().map(word => "{word}")
+const word_breaks: List<Text> = ["-\n", "-\r\n", "-\n   ", "-\r\n\t "]
+
+// Puts a break in before each of these offsets, which must change nothing but where things are.
+fn expect_same_when_broken(text: [u8], offsets: [Size], word_break: Str) {
+  var broken = List<u8>(), moved = List<Size>()
+  for at in 0..=text.size {
+    if offsets.has(at) { broken.extend(word_break) }
+    moved.push(broken.size)
+    if at < text.size { broken.push(text[at]) }
+  }
+
+  var expected = scan(text, :hand)
+  for edit call in expected.calls {
+    call.span = call.span.moved_by(moved)
+    for edit repair in call.repairs { repair.span = repair.span.moved_by(moved) }
+  }
+
+  for edit refusal in expected.refusals { refusal.span = refusal.span.moved_by(moved) }
+
+  trace(broken.utf8_lossy())
+  for scanner in Scanner.all { expect scan(broken, scanner) == expected }
+}
+
+fn Span.moved_by(self, moved: [Size]) -> Span {
+  Span { start: moved[@start], end: moved[@end - 1] + 1 }
+}
+
+// What comes before and after a word: each place that it could have in a call, and some others.
+const settings: List<(Text, Text)> = [
+  ("", " 4O° E 12'"),
+  ("", "lO°E"),
+  ("N 45° ", ".12 1/2 rods"),
+  ("N 45 ", " 3O min. West"),
+  ("N45", " from the line"),
+  ("N 45°30 ", ", 15\" W"),
+  ("N 45°30'l5", " W"),
+  ("N 45 ", " 30' 15 10 E"),
+  ("N 45° E l2 ", " to"),
+  ("12l", " 1/2 link"),
+  ("1S5", " 1/2 link"),
+  ("a ", " of 12.5'"),
+]
+
+test "a word reads the same wherever it's broken" {
+  word = each(breakable)
+  for (before, after) in settings {
+    for spelling in [word, word.upper_ascii()] {
+      for split in 2..word.size - 1 {
+        for word_break in word_breaks {
+          text = concat([before, spelling, after])
+          expect_same_when_broken(text, [before.size + split], word_break)
+        }
+      }
+    }
+  }
+}
+
+const spelled_out_samples: List<Text> = [
+  " North 4O degrees l5 minutes 30 seconds West 12 perches ",
+  " SOUTH 1 DEGREE, 1 MINUTE, 1 SECOND EAST, a distance of 120.5' ",
+  " south 45degrees east 12chains 1/2 link ",
+  " North 95 degrees West 1S0feet 1/2 inches ",
+]
+
+test "a damaged deed reads the same with its words broken" (count: u8) {
+  text = damaged(spelled_out_samples, count)
+  var offsets = List<Size>(), start = 0
+  while start < text.size {
+    size = text[start..].find_where(byte => not byte.is_letter()) else (text.size - start)
+    is_breakable = breakable.any(word => text[start..start + size].equals_no_case_ascii(word))
+    if is_breakable and size >= 4 and Sim.below(3) > 0 {
+      offsets.push(start + 2 + Sim.below(size - 3))
+    }
+
+    start += size + 1
+  }
+
+  expect_same_when_broken(text, offsets, sim.one_of(word_breaks))
 }
