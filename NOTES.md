@@ -16,10 +16,14 @@
 4. Each offset and length points back to the call's original text.
 5. A piece of a damaged word is never passed off as the whole number: "1S0 feet" isn't 0 feet.
 6. No input crashes or stalls a scan.
+7. A deed whose words are broken, as README.md describes, gives the same bearings and distances as
+   it does unbroken.
 
 ## Other rules
 - Words match in any case, and a call may run over a line or page break. src/vocabulary.stet lists
   the units, and the marks that may stand for a degree sign.
+- A break is a hyphen, then at once LF or CR LF, then any spaces or tabs. Any other hyphen joins
+  nothing, so `120 feet-⏎thence` is 120 feet and `12 perch-⏎established` is 12 perches.
 - Text is UTF-8 or ASCII. Other bytes do no harm, and Latin-1's degree sign is understood.
 - A quote counts as a degree sign only before marked minutes. So does a 0 or an O after two digits
   of degrees, as in `450 30'` and `45030'`. A lower-case o counts after two digits.

@@ -34,6 +34,11 @@ It reads bearings such as `N 45°30'15" E`, `South 12 degrees, 45 minutes East`,
 inches, yards, miles, chains, links, rods, poles, perches, varas and meters. NOTES.md has the
 finer points.
 
+A word may be hyphenated at the end of a line (⏎ here), as in `de-⏎grees` or `perch-⏎es`, if it has
+one break and at least two letters on each side of it. That goes for North, South, East and West,
+degrees, minutes and seconds, the units, and the "distance" of "distance of", but not for
+abbreviations. The call's length covers the whole word, and the break isn't listed as a repair.
+
 ## Timing the scanners
 
     $ out/deedscan bench deeds.txt
@@ -64,5 +69,7 @@ For every input, and with either scanner:
 - That calls are found and told apart from words, that their numbers are marked and read correctly,
   and that each offset and length covers just the call. Generated deeds with planted misreads check
   these.
+- That breaking words changes nothing but offsets and lengths. Each word is tried at every place
+  where it can break, and damaged deeds are broken at random.
 - The CSV, the warnings and the timing report.
 - That no input crashes or stalls a scan. Indexes and sums that aren't proved are checked at run time.

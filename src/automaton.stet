@@ -11,6 +11,7 @@ pub type Pattern =
   | choice(List<Pattern>)
   | optional(Pattern)
   | note(Note)  // no bytes, but a match records that it passed here
+  | commit      // no bytes, but once a search has passed here, no shorter match counts
 
 // Only one note can be passed after any one byte.
 pub data Note { slot: u8, value: u8 }
@@ -23,24 +24,31 @@ pub fn Trail.end(self, slot: u8) -> Size { @ends[slot] }
 pub fn Trail.value(self, slot: u8) -> u8 { @values[slot] }
 
 // A state is the offset of its row in the table. The row has the slot and the value of the state's
-// note, and then the next state for each class of bytes.
+// note, whether a match has just ended, whether one ended earlier, and then the next state for each
+// class of bytes.
 type State = u16
 
 const slot_column = 0
 const value_column = 1
-const first_class_column = 2
+const is_match_column = 2
+const had_match_column = 3
+const first_class_column = 4
 const no_slot = 256
 
 // There's room for any state and column, so that lookups need no bounds checks.
 const table_size = (1 << 16) + 256
 const dead: State = 0
 
+// In the states after `dead` and up to `accepted`, there's been a match and can be no longer one.
 pub type Automaton { columns: [u8; 256], table: [u16; table_size], accepted: State, start: State }
 
 // A place in a pattern, with the bytes that it takes and the places that can come after it.
 data Place { bytes: List<u8> = [], next: List<Size> = [], note: Note? = none }
 
+// These places take no bytes. They only tell the states that have them from the others.
 const final_place: Size = 0
+const after_match_place: Size = 1
+const commit_place: Size = 2
 
 // Adds a pattern's places, given those that come after it, and returns the ones that it starts at.
 fn add_places(edit places: List<Place>, pattern: Pattern, after: [Size]) -> List<Size> {
@@ -58,6 +66,7 @@ fn add_places(edit places: List<Place>, pattern: Pattern, after: [Size]) -> List
       places.push(Place { note })
       [place] + after
     }
+    :commit => [commit_place] + after
     :optional(inner) => add_places(edit places, inner, after) + after
     :choice(options) => options.flat_map(option => add_places(edit places, option, after))
     :sequence(items) => {
@@ -87,19 +96,21 @@ fn byte_classes(places: [Place]) -> (List<Size>, List<u8>) {
 
 // This is the subset construction: each state stands for the places that a match could be at.
 pub fn compile(pattern: Pattern) -> Automaton {
-  var places: List<Place> = [Place {}]
+  var places: List<Place> = [Place {}, Place {}, Place {}]
   first = in_order(add_places(edit places, pattern, [final_place]))
   (classes, samples) = byte_classes(places)
   width = first_class_column + samples.size
 
-  var subsets: List<List<Size>> = [[], [final_place], first]
-  var rows = Map.of_pairs([(subsets[0], 0), (subsets[1], 1), (subsets[2], 2)])
+  var subsets: List<List<Size>> = [[], [after_match_place], [final_place], first]
+  var rows = Map.of_pairs(List.filled_by(subsets.size, row => (subsets[row], row)))
   var table = [dead; table_size], row = 0
   while row < subsets.size {
     subset = subsets[row]
     note = only_note(subset, places)
     table[row * width + slot_column] = if note is some(known) { known.slot } else { no_slot }
     table[row * width + value_column] = note?.value else 0
+    table[row * width + is_match_column] = u16(Int(subset.has(final_place)))
+    table[row * width + had_match_column] = u16(Int(subset.has(after_match_place)))
 
     for class, byte in samples {
       next = advance(subset, places, byte)
@@ -114,17 +125,22 @@ pub fn compile(pattern: Pattern) -> Automaton {
 
   var columns = [u8(0); 256]
   for byte, class in classes { columns[byte] = u8(first_class_column + class) }
-  Automaton { columns, table, accepted: State(width), start: State(2 * width) }
+  Automaton { columns, table, accepted: State(2 * width), start: State(3 * width) }
 }
 
-// Once a match is complete, it stays so, and no longer one is looked for.
+// A match is remembered while a longer one is looked for, unless the search commits to that.
 fn advance(subset: [Size], places: [Place], byte: u8) -> List<Size> {
   var next = List<Size>()
   for place in subset {
     if places[place].bytes.has(byte) { next.extend(places[place].next) }
   }
 
-  if subset.has(final_place) or next.has(final_place) { [final_place] } else { in_order(next) }
+  has_matched = subset.has(final_place) or subset.has(after_match_place)
+  if has_matched and not next.has(final_place) and not next.has(commit_place) {
+    next.push(after_match_place)
+  }
+
+  in_order(next)
 }
 
 fn in_order(take subset: List<Size>) -> List<Size> {
@@ -144,14 +160,18 @@ inline fn Automaton.step(self, state: State, byte: u8) -> State {
   @table[Int(state) + @columns[byte]]
 }
 
-// Finds the leftmost phrase that starts at `from` or later, and adds its notes to the trail. Notes
-// of earlier phrases, and of other ways that this one might have gone, can be there too.
+inline fn Automaton.is_match(self, state: State) -> Bool {
+  @table[Int(state) + is_match_column] != 0
+}
+
+// Finds the leftmost, longest phrase from this offset on, and adds its notes to the trail. Notes of
+// earlier phrases, and of other ways that this one might have gone, can be there too.
 pub fn Automaton.find(self, text: [u8], from: Size, edit trail: Trail) -> Span? {
   var at = from
   loop {
     start = try @next_possible_start(text, at)
     if @end_of_phrase(text, start, (_, _) => {}) is some(end) {
-      _ = @end_of_phrase(text, start, (state, offset) => {
+      _ = @end_of_phrase(text[..end], start, (state, offset) => {
         slot = @table[Int(state) + slot_column]
         trail.ends[slot] = offset
         trail.values[slot] = u8(@table[Int(state) + value_column])
@@ -186,14 +206,18 @@ fn Automaton.next_possible_start(self, text: [u8], from: Size) -> Size? {
 // Passes each state to `visit`, with the offset after the byte that led to it.
 inline fn Automaton.end_of_phrase(self, text: [u8], start: Size, visit: fn(State, Size)) -> Size? {
   var state = @step(@start, if start == 0 { ' ' } else { text[start - 1] })
+  var end = start
   for at in start..text.size {
     state = @step(state, text[at])
+    if @is_match(state) { end = at }
     if state <= @accepted {
-      return if state == dead { none } else { at }
+      return if state == dead { none } else { end }
     }
 
     visit(state, at + 1)
   }
 
-  if @step(state, ' ') == @accepted { text.size } else { none }
+  state = @step(state, ' ')
+  if @is_match(state) { return text.size }
+  if @table[Int(state) + had_match_column] != 0 { end } else { none }
 }

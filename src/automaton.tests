@@ -40,3 +40,32 @@ test "the trail says where each note was passed" {
   expect word.find("ba aaac a", 0, edit trail) == Span { start: 3, end: 7 }
   expect trail.end(0) == 6 and trail.end(1) == 7 and trail.value(1) == 8
 }
+
+// The word "a", or the longer "a bc" or "a de". Once there's a d, it can only be the last.
+const longest = compile(:sequence([
+  one_of(" "),
+  one_of("a"),
+  :optional(:choice([
+    :sequence([one_of(" "), one_of("b"), note(0, 0), one_of("c")]),
+    :sequence([one_of(" "), one_of("d"), :commit, one_of("e")]),
+  ])),
+  one_of(" "),
+]))
+
+fn longest_in(text: Str) -> Str? {
+  var trail = Trail {}
+  span = try longest.find(text, 0, edit trail)
+  expect trail.end(0) <= span.end
+  text[span.start..span.end]
+}
+
+test "the longest match wins, and a shorter one stands if that comes to nothing" {
+  lead = each("", "x ")
+  expect longest_in("{lead}a bc{each("", " a")}") == "a bc"
+  expect longest_in("{lead}a{each("", " ", " b", " b ", " x xx", " bcx")}") == "a"
+}
+
+test "no shorter match stands after a commit" {
+  expect longest_in("a de") == "a de"
+  expect longest_in(each("a d", "a dx", "a dex")) is none
+}

@@ -75,3 +75,25 @@ test "words, roads and parts of a section aren't bearings" {
 
   expect reading(text) == ""
 }
+
+test "a broken word may touch the next one" {
+  expect reading("Nor-\nth45de-\ngreesWe-\nst") == "N 45°00'00\" W"
+  expect reading("N45dE-\nthence") == "N 45°00'00\" E"
+}
+
+test "only one break, in a word that is spelled out, is joined" {
+  text = each(
+    "N-\north 45° W",
+    "Nort-\nh 45° W",
+    "So-\nu-\nth 45° W",
+    "Sou-th 45° W",
+    "Sou- \nth 45° W",
+    "Sou-\rth 45° W",
+    "Sou-\n\nth 45° W",
+    "N 45 deg-\nre-\nes W",
+    "N 45° 30 mi-\nns W",
+    "N 45° 30' 15 se-\ncs W",
+  )
+
+  expect reading(text) == ""
+}

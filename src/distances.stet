@@ -3,7 +3,9 @@ import ./calls { Call, Distance, Reading, Refusal, Repair }
 import ./numbers { Amount, run_start }
 import ./phrases { DistancePhrase, Span }
 import ./vocabulary { amount_figures, angle_gap, digits, is_letter_or_digit, spaces }
+import ./word_breaks
 
+const letters = ascii_set_where(byte => byte.is_letter())
 const spaces_and_punctuation = ascii_set(" \t\r\n\u{c}.,-")
 
 const word_or_figures =
@@ -64,13 +66,23 @@ fn integer_before_fraction(text: [u8], number: Span, previous: read Call?) -> Si
   if end == number.start { return none }
 
   previous_end = previous?.span.end else 0
-  start = max(run_start(text, end, word_or_figures), previous_end)
+  start = max(word_start(text, end), previous_end)
   if start >= end or not is_letter_or_digit(text[end - 1]) { return none }
   word = text[start..end]
   is_apart = start == previous_end or vocabulary.stands_apart(text, start)
   is_number =
     word.any(byte => byte.is_digit()) or (is_apart and word.all(byte => amount_figures.has(byte)))
   if is_number { start } else { none }
+}
+
+// Returns where the letters and figures that end at this offset start. A broken word is one word.
+fn word_start(text: [u8], end: Size) -> Size {
+  var start = run_start(text, end, word_or_figures)
+  while word_breaks.broken_at(text, start, vocabulary.breakable) is some(word) {
+    start = run_start(text, word.start, word_or_figures)
+  }
+
+  start
 }
 
 // If the word ends at this offset, returns where the spaces before it start.
@@ -84,8 +96,13 @@ fn before_word(text: [u8], end: Size, word: Str) -> Size? {
 fn is_place_for_distance(text: [u8], start: Size, previous: read Call?) -> Bool {
   gap = run_start(text, start, spaces_and_punctuation)
   ends_bearing(previous, gap)
-    or (before_word(text, gap, "of") is some(end)
-      and before_word(text, end, "distance") is not none)
+    or (before_word(text, gap, "of") is some(end) and ends_word(text, end, "distance"))
+}
+
+// Whether the word ends at this offset, whole or broken.
+fn ends_word(text: [u8], end: Size, word: [u8]) -> Bool {
+  text[..end].ends_with_no_case_ascii(word)
+    or word_breaks.broken_at(text, run_start(text, end, letters), [word])?.end == end
 }
 
 fn ends_bearing(previous: read Call?, at: Size) -> Bool {

@@ -85,3 +85,23 @@ test "a foot mark elsewhere isn't a distance" {
 test "feet and inches in marks are refused, and not cut short" {
   expect reading("a distance of 10'{each("6\"", " 6\"", "-6”", "6", "'")}") == "unclear distance"
 }
+
+test "a hyphen after a unit doesn't join it to another word" {
+  expect reading("120 feet-\nthence") == "120 feet"
+  expect reading("12 perch-\n{each("", "established", "e", "\nes")}") == "12 perches"
+  expect reading(each("12 ch-\nairs", "12 ch-\ns", "12 chain-\ns")) == "12 chains"
+}
+
+test "a unit or \"distance of\" that is broken in another way isn't read" {
+  text = each(
+    "12 f-\neet",
+    "12 ro-\nd",
+    "12 yd-\ns",
+    "12 me-\nte-\nrs",
+    "12 fe-\nettle",
+    "a d-\nistance of 12'",
+    "a dis-\ntances of 12'",
+  )
+
+  expect reading(text) == ""
+}

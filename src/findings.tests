@@ -191,7 +191,6 @@ fn expect_same_when_broken(text: [u8], offsets: [Size], word_break: Str) {
 
   for edit refusal in expected.refusals { refusal.span = refusal.span.moved_by(moved) }
 
-  trace(broken.utf8_lossy())
   for scanner in Scanner.all { expect scan(broken, scanner) == expected }
 }
 
@@ -249,5 +248,6 @@ test "a damaged deed reads the same with its words broken" (count: u8) {
     start += size + 1
   }
 
+  trace((text.utf8_lossy(), offsets))
   expect_same_when_broken(text, offsets, sim.one_of(word_breaks))
 }

@@ -4,12 +4,23 @@ import masks
 import extra/multi_search
 import ./numbers { run_start }
 import ./phrases { BearingPhrase, DistancePhrase, Marked, Part, Phrase, Span }
-import ./vocabulary { Word, angle_figures, angle_gap, digits, gap_after_mark, is_word_end }
+import ./vocabulary { Unit, Word, angle_figures, angle_gap, digits, gap_after_mark, is_word_end }
+import ./word_breaks
 
 const block_size = 32
 
+// Each unit, and then each way that a broken one can begin. The search is much slower with over 64.
+fn unit_needles() -> List<List<u8>> {
+  var needles = vocabulary.units.map(word => word.bytes)
+  for word in vocabulary.units {
+    for split in word.splits() { needles.push_unique(concat([word.bytes[..split], "-"])) }
+  }
+
+  needles
+}
+
 const unit_search = multi_search.compile(
-  vocabulary.units.map(word => word.bytes[..]),
+  unit_needles().map(bytes => bytes[..]),
   :longest,
   ignore_case: true,
 ) else panic("no unit has an empty spelling")
@@ -35,14 +46,30 @@ pub fn each_phrase(text: [u8], visit: fn(Phrase)) {
 fn next_distance(text: [u8], from: Size) -> DistancePhrase? {
   var at = from
   loop {
-    unit = try unit_search.find(text, at)
-    if is_word_end(text, unit.end) and number_before(text, unit.start) is some(number) {
-      span = Span { start: number.start, end: unit.end }
-      return DistancePhrase { span, number, unit: vocabulary.units[unit.index].meaning }
+    found = try unit_search.find(text, at)
+    if unit_at(text, found) is some((unit, end))
+        and number_before(text, found.start) is some(number) {
+      return DistancePhrase { span: Span { start: number.start, end }, number, unit }
     }
 
-    at = unit.start + 1
+    at = found.start + 1
   }
+}
+
+// Returns the longest unit that starts at a match and is a whole word, and where it ends.
+inline fn unit_at(text: [u8], found: multi_search.Match) -> (Unit, Size)? {
+  if vocabulary.units.get(found.index) is some(word) {
+    return if is_word_end(text, found.end) { (word.meaning, found.end) } else { none }
+  }
+
+  // The match ends in a hyphen, which may or may not be a break.
+  for word in units.by_first_byte[text[found.start]] {
+    if end_of_word(text, found.start, word) is some(end) and is_word_end(text, end) {
+      return (word.meaning, end)
+    }
+  }
+
+  none
 }
 
 fn number_before(text: [u8], unit_start: Size) -> Span? {
@@ -90,7 +117,7 @@ inline fn may_start_bearing(before: u8, first: u8, second: u8, third: u8) -> Boo
   is_meridian = (fold(first) == 'n') | (fold(first) == 's')
   starts_word = (fold(before) < 'a') | (fold(before) > 'z')
   is_alone = (fold(second) < 'a') | (fold(second) > 'z') | (second == 'O') | (second == 'l')
-  is_spelled_out = (second == 'o') & ((fold(third) == 'r') | (fold(third) == 'u'))
+  is_spelled_out = (second == 'o') & ((fold(third) == 'r') | (fold(third) == 'u') | (third == '-'))
   is_meridian & starts_word & (is_alone | is_spelled_out)
 }
 
@@ -128,6 +155,13 @@ const meridians = lexicon(vocabulary.meridians)
 const sides = lexicon(vocabulary.sides)
 const marks = lexicon(vocabulary.marks)
 const glyphs = lexicon(vocabulary.glyphs)
+const units = lexicon(vocabulary.units)
+
+// If the word starts at this offset, whole or broken, returns where it ends.
+inline fn end_of_word<T>(text: [u8], start: Size, word: Word<T>) -> Size? {
+  if text[start..].starts_with_no_case_ascii(word.bytes) { return start + word.bytes.size }
+  if word.may_break { word_breaks.broken_end(text, start, word.bytes) } else { none }
+}
 
 type Cursor { text: [u8], at: Size } where at <= text.size
 
@@ -139,10 +173,9 @@ inline fn Cursor.skip(edit self, set: AsciiSet) {
 
 // Passes over the longest of the words that comes next, and returns its meaning.
 inline fn Cursor.word<T: Plain>(edit self, words: Lexicon<T>) -> T? {
-  rest = @text[@at..]
-  for word in words.by_first_byte[try rest.first()] {
-    if rest.starts_with_no_case_ascii(word.bytes) {
-      @at += word.bytes.size
+  for word in words.by_first_byte[try @text.get(@at)] {
+    if end_of_word(@text, @at, word) is some(end) {
+      @at = end
       return word.meaning
     }
   }

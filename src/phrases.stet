@@ -6,7 +6,8 @@
 //
 // A bearing doesn't follow a letter or a digit, and something has to come between its numbers. A
 // distance takes in all the figures before it, even the ll of "all rods". No letter follows either.
-// The leftmost phrase wins, and phrases don't overlap.
+// A word that is spelled out may have a break in it, and no piece of a broken mark is a side. The
+// leftmost phrase wins, then the longest, and phrases don't overlap.
 import ./vocabulary { Mark, Meridian, Side, Unit }
 
 pub type Phrase = bearing(BearingPhrase) | distance(DistancePhrase)

@@ -37,7 +37,10 @@ fn bearing() -> Pattern {
 fn parts_from(part: PartIndex) -> Pattern {
   figures = Pattern.sequence([one_of(vocabulary.digits), run_of(vocabulary.angle_figures)])
   number = Pattern.choice([:sequence([figures, :optional(any_word(glyphs))]), any_word(glyphs)])
-  mark = Pattern.sequence([run_of(vocabulary.angle_gap), noted_word(marks, mark_slot(part))])
+
+  // Once a mark is read whole, no piece of it is a side, as the e of "de-⏎grees" would be.
+  mark =
+    Pattern.sequence([run_of(vocabulary.angle_gap), noted_word(marks, mark_slot(part)), :commit])
 
   var endings: List<Pattern> = [
     :sequence([
@@ -83,7 +86,6 @@ fn gap(set: AsciiSet, before_part: PartIndex) -> Pattern {
 }
 
 fn spelling(bytes: [u8]) -> Pattern {
-  if bytes == "o" { return one_of("o") }  // By itself, a capital O is a digit.
   :sequence(bytes.map(byte => Pattern.one_of([byte, byte.upper_ascii()])))
 }
 
@@ -92,8 +94,32 @@ fn any_word<T>(words: [Word<T>]) -> Pattern { :choice(words.map(word => spelling
 // The note's value is the word's place in the list.
 fn noted_word<T>(words: [Word<T>], slot: u8) -> Pattern {
   :choice(List.filled_by(words.size, index => {
-    Pattern.sequence([spelling(words[index].bytes), note(slot, u8(index))])
+    Pattern.sequence([whole_or_broken(words[index]), note(slot, u8(index))])
   }))
+}
+
+fn whole_or_broken<T>(word: Word<T>) -> Pattern {
+  if word.bytes[..] == "o" { return one_of("o") }  // By itself, a capital O is a digit.
+  splits = word.splits()
+  last_split = splits.last() else return spelling(word.bytes)
+  word_break = Pattern.sequence([
+    one_of("-"),
+    :optional(one_of("\r")),
+    one_of("\n"),
+    run_of(vocabulary.indent),
+  ])
+
+  // This matches the letters up to `split`, with a break among them or after them. Each split
+  // shares the letters after it with the earlier ones, which keeps the table small.
+  var broken = Pattern.choice([])
+  for split in splits {
+    broken = :choice([
+      :sequence([broken, spelling(word.bytes[split - 1..split])]),
+      :sequence([spelling(word.bytes[..split]), word_break]),
+    ])
+  }
+
+  :choice([spelling(word.bytes), :sequence([broken, spelling(word.bytes[last_split..])])])
 }
 
 pub fn each_phrase(text: [u8], visit: fn(Phrase)) {
@@ -102,37 +128,40 @@ pub fn each_phrase(text: [u8], visit: fn(Phrase)) {
     is_distance = trail.end(unit_slot) == span.end
     visit(
       if is_distance {
-        :distance(distance_in(trail, span))
+        :distance(distance_in(text, trail, span))
       } else {
-        :bearing(bearing_in(trail, span))
+        :bearing(bearing_in(text, trail, span))
       }
     )
     at = span.end
   }
 }
 
-fn distance_in(trail: Trail, span: Span) -> DistancePhrase {
+fn distance_in(text: [u8], trail: Trail, span: Span) -> DistancePhrase {
   unit = units[trail.value(unit_slot)]
 
   // The l of "12links" is noted as a digit before it turns out to start the unit.
-  end = min(trail.end(amount_slot), span.end - unit.bytes.size)
+  noted = trail.end(amount_slot)
+  unbroken = unit.bytes.first_items(vocabulary.min_half)
+  end = if text[noted - 1..].starts_with_no_case_ascii(unbroken) { noted - 1 } else { noted }
   DistancePhrase { span, number: Span { start: span.start, end }, unit: unit.meaning }
 }
 
-fn bearing_in(trail: Trail, span: Span) -> BearingPhrase {
+fn bearing_in(text: [u8], trail: Trail, span: Span) -> BearingPhrase {
   var at = trail.end(meridian_slot)
   BearingPhrase {
     span,
     meridian: meridians[trail.value(meridian_slot)].meaning,
-    first: next_part(trail, 0, edit at) else panic("the grammar gives every bearing a number"),
-    second: next_part(trail, 1, edit at),
-    third: next_part(trail, 2, edit at),
+    first: next_part(text, trail, 0, edit at)
+      else panic("the grammar gives every bearing a number"),
+    second: next_part(text, trail, 1, edit at),
+    third: next_part(text, trail, 2, edit at),
     side: sides[trail.value(side_slot)].meaning,
   }
 }
 
 // `at` is where the last field ended. A note that isn't after it is stale, so its field is missing.
-fn next_part(trail: Trail, part: PartIndex, edit at: Size) -> Part? {
+fn next_part(text: [u8], trail: Trail, part: PartIndex, edit at: Size) -> Part? {
   if trail.end(number_slot(part)) <= at { return none }
   number = Span { start: max(at, trail.end(gap_slot(part))), end: trail.end(number_slot(part)) }
   at = number.end
@@ -140,8 +169,6 @@ fn next_part(trail: Trail, part: PartIndex, edit at: Size) -> Part? {
 
   at = trail.end(mark_slot(part))
   mark = marks[trail.value(mark_slot(part))]
-  Part {
-    number,
-    mark: Marked { kind: mark.meaning, span: Span { start: at - mark.bytes.size, end: at } },
-  }
+  span = Span { start: text.skip(number.end, vocabulary.angle_gap), end: at }
+  Part { number, mark: Marked { kind: mark.meaning, span } }
 }

@@ -60,10 +60,34 @@ pub table Glyph | spellings: [u8] | numerator: Int | denominator: Int {
   seven_eighths | "⅞"             | 7              | 8
 }
 
-pub data Word<T> { bytes: List<u8>, meaning: T }
+// These words may be broken at the end of a line. An abbreviation may not.
+const spelled_out = """
+  north south east west degree degrees minute minutes second seconds distance
+  feet foot inch inches yard yards mile miles chain chains link links rods pole poles
+  perch perches vara varas meter meters metre metres
+  """
+
+pub const breakable = spelled_out.bytes.words().map(word => copy word)
+pub const min_half = 2  // The fewest letters on each side of a break.
+pub const indent = ascii_set(" \t")
+
+pub data Word<T> { bytes: List<u8>, may_break: Bool, meaning: T }
+
+// How many of the word's letters can come before a break, from the fewest to the most.
+pub fn Word.splits(self) -> List<Size> {
+  if @may_break {
+    List.filled_by(@bytes.size - 2 * min_half + 1, index => min_half + index)
+  } else {
+    []
+  }
+}
 
 fn words_of<T: Plain>(meanings: [T], spellings: fn(T) -> List<u8>) -> List<Word<T>> {
-  meanings.flat_map(meaning => spellings(meaning).words().map(bytes => Word { bytes, meaning }))
+  meanings.flat_map(meaning => {
+    spellings(meaning)
+      .words()
+      .map(bytes => Word { bytes, may_break: breakable.has(bytes), meaning })
+  })
 }
 
 pub const meridians = words_of(Meridian.all, meridian => meridian.spellings)

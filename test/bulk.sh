@@ -3,9 +3,9 @@
 set -eu
 export LC_ALL=C
 
-# Prints a text this many times, with nothing between.
+# Prints a text this many times, with nothing between. A | in it becomes a line break.
 repeat() {
-  yes "$2" | head -n "$1" | tr -d '\n'
+  yes "$2" | head -n "$1" | tr -d '\n' | tr '|' '\n'
 }
 
 # Scans a file with both scanners, which must be quick and print the same.
@@ -36,7 +36,8 @@ length=$(echo "$row" | cut -d, -f3)
 grep -q 'agree on 400,000 calls' bench.txt
 
 # A scanner that went back over the text for each piece would take hours on these.
-for piece in 1 1l 1,111 ' ' 'N 1 ' "½'" "1'" 1/2ft '½ft' '.-' 'and 1/2 ft'; do
+for piece in 1 1l 1,111 ' ' 'N 1 ' "½'" "1'" 1/2ft '½ft' '.-' 'and 1/2 ft' \
+  '1 ch-|' 'N1de-|' '1fe-|et 1/2ft' 'fe-|et'; do
   { printf 'N 1° E N '; repeat 300000 "$piece"; printf ' feet'; } > hard.txt
   scan_with_both hard.txt
 done
