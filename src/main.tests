@@ -105,3 +105,14 @@ test "a foot mark counts after a broken \"distance of\"" with scenarios {
     `-,66,10,distance,20 varas,,,,,20,varas,`,
   ]))
 }
+
+test "the first half of \"de grees\" isn't degrees East" with scenarios {
+  rows = [
+    `-,23,8,distance,120 feet,,,,,120,feet,`,
+    `-,33,5,bearing,"N 45°00'00"" E",NE,45,0,0,,,`,
+    `-,39,7,distance,10 feet,,,,,10,feet,`,
+  ]
+
+  warning = "-: byte 0: unclear bearing: South 45 de\n"
+  with_tool(() => expect_scan("South 45 de grees West 120 feet; N45dE 10 feet\n", rows, warning))
+}
