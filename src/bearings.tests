@@ -97,3 +97,25 @@ test "only one break, in a word that is spelled out, is joined" {
 
   expect reading(text) == ""
 }
+
+test "no split in a word turns a bearing to the other side" {
+  for angle in ["45 degrees", "4O\nDEGREES 30 MINUTES", "45 1/2 Degrees", "1-degree 1 second"] {
+    bearing = "South {angle} West"
+    for at in 1..bearing.size {
+      for gap in [" ", "\n", "-", "- \n", "-\n\n", ".", ",", "'", "·"] {
+        expect not reading(concat([bearing[..at], gap, bearing[at..]])).contains("\" E")
+      }
+    }
+  }
+}
+
+test "a d that touches its number, or stands apart from the E, means degrees" {
+  expect reading(each("N45dE", "n 45de", "N 45DEast", "N 45 d E", "N 45 degE", "N 45 degreeE"))
+    == "N 45°00'00\" E"
+  expect reading("N 45 dW") == "N 45°00'00\" W"
+}
+
+test "a loose d with an e straight after it is refused" {
+  expect reading("N {each("45 ", "45\n", "45-", "45 1/2 ")}{each("de", "dE", "De", "DE", "dEast")}")
+    == "unclear bearing"
+}
