@@ -18,9 +18,10 @@ pub fn read(text: [u8], found: BearingPhrase) -> Reading {
   span = found.span
   phrase = split_off_degree_sign(text, found)
   if is_prose(text, phrase) { return :prose }
-  (angle, degree_mark) = whole_angle(text, phrase)
-    else fractional_angle(text, phrase)
-    else return :refused(Refusal { span, reason: :unclear_bearing })
+  unclear = Reading.refused(Refusal { span, reason: :unclear_bearing })
+  (angle, degree_mark) =
+    whole_angle(text, phrase) else fractional_angle(text, phrase) else return unclear
+  if degree_mark is some(mark) and is_piece_of_degrees(text, mark.span) { return unclear }
   bearing = Bearing.checked(phrase.meridian, angle, phrase.side)
     else return :refused(Refusal { span, reason: :out_of_range })
 
@@ -57,6 +58,13 @@ fn is_prose(text: [u8], phrase: BearingPhrase) -> Bool {
   not vocabulary.stands_apart(text, phrase.span.start)
     or numbers.final_fraction(degrees) is some((_, 0))
     or text.get(phrase.span.end) is some('0'..='9')
+}
+
+// The "de" of "45 de grees West" isn't a d and then East, though that of N45dE is.
+fn is_piece_of_degrees(text: [u8], mark: Span) -> Bool {
+  mark.size() == 1
+    and text[mark.start..].starts_with_no_case_ascii("de")
+    and vocabulary.angle_gap.has(text[mark.start - 1])
 }
 
 fn has_marked_minutes(phrase: BearingPhrase) -> Bool {
