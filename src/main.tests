@@ -116,3 +116,40 @@ test "the first half of \"de grees\" isn't degrees East" with scenarios {
   warning = "-: byte 0: unclear bearing: South 45 de\n"
   with_tool(() => expect_scan("South 45 de grees West 120 feet; N45dE 10 feet\n", rows, warning))
 }
+
+test "a split number gets a warning and no row" with scenarios {
+  rows = [`-,7,8,bearing,"N 45°00'00"" E",NE,45,0,0,,,`]
+  warning = "-: byte 16: unclear distance: 120. 50 feet\n"
+  with_tool(() => expect_scan("thence N 45° E 120. 50 feet to a stone\n", rows, warning))
+}
+
+test "each split number gets one warning, which quotes all of its pieces" with scenarios {
+  input = "S 10° W, a distance of 1,\n32O.5 feet; N 5° E l 20 poles; N 6° E 120 .50 feet; "
+    + "N 7° E 30 feet\n"
+  rows = [
+    `-,0,8,bearing,"S 10°00'00"" W",SW,10,0,0,,,`,
+    `-,39,7,bearing,"N 05°00'00"" E",NE,5,0,0,,,`,
+    `-,59,7,bearing,"N 06°00'00"" E",NE,6,0,0,,,`,
+    `-,81,7,bearing,"N 07°00'00"" E",NE,7,0,0,,,`,
+    `-,89,7,distance,30 feet,,,,,30,feet,`,
+  ]
+
+  warnings = "-: byte 24: unclear distance: 1, 32O.5 feet\n"
+    + "-: byte 47: unclear distance: l 20 poles\n"
+    + "-: byte 67: unclear distance: 120 .50 feet\n"
+  with_tool(() => expect_scan(input, rows, warnings))
+}
+
+test "fractions, lot numbers and other hyphens aren't splits or breaks" with scenarios {
+  input = "N 45° E 12 1/2 rods; S 5° W with Lot 5, 120 feet-\n"
+    + "thence N-45-30-\n15-W 12 chains 50 links\n"
+  with_tool(() => expect_scan(input, [
+    `-,0,8,bearing,"N 45°00'00"" E",NE,45,0,0,,,`,
+    `-,9,11,distance,12.5 rods,,,,,12.5,rods,`,
+    `-,22,7,bearing,"S 05°00'00"" W",SW,5,0,0,,,`,
+    `-,42,8,distance,120 feet,,,,,120,feet,`,
+    `-,59,13,bearing,"N 45°30'15"" W",NW,45,30,15,,,`,
+    `-,73,9,distance,12 chains,,,,,12,chains,`,
+    `-,83,8,distance,50 links,,,,,50,links,`,
+  ]))
+}
