@@ -1,3 +1,6 @@
+import sim
+import ./calls { Reason }
+import ./findings
 import ./helpers { reading }
 
 test "an amount keeps its places, and loses its commas" {
@@ -104,4 +107,61 @@ test "a unit or \"distance of\" that is broken in another way isn't read" {
   )
 
   expect reading(text) == ""
+}
+
+const places_for_distance: List<Text> = ["N 45° E ", "N.45°E.", "N 4 Ea-\nst,\n", "a distance of "]
+const splits: List<Text> = [" ", "\n", "\r\n\t", "\u{c}", ". ", " ,", " / ", "-\n"]
+
+// Where a distance is expected, the amount is read as it was whole, or refused with all its pieces.
+fn expect_no_piece(place: Str, whole: [u8], pieces: [u8], unit: Str) {
+  text = concat([place, pieces, unit])
+  found = findings.scan(text, :hand)
+  expect findings.scan(text, :table) == found
+  values = found.calls.map(call => call.value)
+  if found.refusals.is_empty() {
+    expect values
+      == findings.scan(concat([place, whole, unit]), :hand).calls.map(call => call.value)
+    return
+  }
+
+  expect values == findings.scan(place, :hand).calls.map(call => call.value)
+  expect found.refusals.map(refusal => (refusal.reason, refusal.span))
+    == [(Reason.unclear_distance, Span { start: place.size, end: text.size })]
+}
+
+test "a piece of a split number is never listed as the whole" (number: u16, cents: u8) {
+  integer = Int(number) + 1
+  amount = sim.one_of(["{integer}", integer.with_commas()])
+    + sim.one_of(["", ".{cents}", " 1/2", "-3/16", "½"])
+  whole = sim.one_of([amount, amount.replace("0", "O").replace("1", "l")]).bytes
+
+  // There can be a split anywhere but inside a character.
+  var pieces = copy whole[..1]
+  for byte in whole[1..] {
+    if byte != 0xbd and Sim.below(3) == 0 { pieces.extend(sim.one_of(splits)) }
+    pieces.push(byte)
+  }
+
+  trace(pieces.utf8_lossy())
+  expect_no_piece(sim.one_of(places_for_distance), whole, pieces, sim.one_of([" feet", "'"]))
+}
+
+test "a split fraction, or a figure after one, is refused" {
+  pieces = each("12 1/ 2", "12 3/1 6", "1 2 1/2", "12, 1/2", "12½ 5", "12 and 1/ 2", "1 2 & 3/1 6")
+  expect reading("a distance of {pieces}{each(" rods", "'")}") == "unclear distance"
+}
+
+test "a last piece that is all letters is refused too" {
+  expect reading("a distance of 12 {each("O feet", "l feet", "Oft")}") == "unclear distance"
+}
+
+test "an amount in brackets may follow other figures" {
+  expect reading("N 45° E 120 (120) feet") == "N 45°00'00\" E; 120 feet"
+}
+
+test "figures before an amount only count where a distance is expected" {
+  expect reading(each("Lot 5, 120 feet", "1 120 feet", "a distance 5 120 feet")) == "120 feet"
+  expect reading("N 45° E {each("all", "5;", "5 and", "5 and 6,", "along Lot 5,", ", -")} 120 feet")
+    == "N 45°00'00\" E; 120 feet"
+  expect reading("N 95° E 1 120 feet") == "120 feet; bearing out of range"
 }

@@ -13,6 +13,9 @@ pub type Scanner = hand | table
 
 pub fn scan(text: [u8], scanner: Scanner) -> Findings {
   claim every call in result.calls { call.points_into(text) }
+  claim every at in 1..result.calls.size {
+    not result.calls[at].is_piece_after(result.calls[at - 1], text)
+  }
 
   match scanner {
     :hand => scan_by_hand(text)
