@@ -18,6 +18,7 @@
 6. No input crashes or stalls a scan.
 7. A deed whose words are broken, as README.md describes, gives the same bearings and distances as
    it does unbroken.
+8. Where a distance is expected, a piece of a split number is never listed as the whole.
 
 ## Other rules
 - Words match in any case, and a call may run over a line or page break. src/vocabulary.stet lists
@@ -36,13 +37,16 @@
 - A bearing with no marks is passed over if it looks like a road (`U.S. 40 East`) or part of a
   section (`N 1/2 E 1/2`, `N2 E2`). `the North 40 East` is still read as a bearing.
 - An amount that is all letters, as in `lO feet`, has to be a word of its own, and more than zero.
-- A space ends a number unless a fraction follows, so `1 320 feet` is 320 feet.
+- A distance is expected straight after a listed bearing, or after "distance of". There, it's
+  refused if other figures stand before its amount, with only spaces, line breaks, periods, commas,
+  slashes or hyphens among them. O, l and fractions such as ½ count as figures. `12 and 1/ 2 rods` is
+  refused too. A whole number with its fraction is still read, and so is an amount in brackets.
 - A range (`10-20 feet`), an improper fraction (`121/2`), misplaced commas, or an amount with more
   digits than 63 bits hold is refused. A fraction is rounded to six places.
 - Units aren't converted or added up: `12 chains 50 links` is two rows. Any length is listed, even
   the size of a monument, as in `1/2 inch pin`.
-- A foot mark (`120.5'`) counts only straight after a bearing, or after "distance of". One that's
-  followed by inches (`10' 6"`) is refused.
+- A foot mark (`120.5'`) counts only where a distance is expected. One that's followed by inches
+  (`10' 6"`) is refused.
 - Numbers in words, and `due north`, aren't read. `one hundred (100) feet` is read by its figures.
 - A file that can't be read stops the run, after the rows of the files before it.
 - `scan` holds one file in memory at a time. `bench` holds them all, and times them as one batch.

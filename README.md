@@ -39,6 +39,13 @@ one break and at least two letters on each side of it. That goes for North, Sout
 degrees, minutes and seconds, the units, and the "distance" of "distance of", but not for
 abbreviations. The call's length covers the whole word, and the break isn't listed as a repair.
 
+Straight after a listed bearing, or after "distance of", a number that's split by a space or a line
+break is refused. `N 45° E 120. 50 feet` gives the bearing, and a warning that quotes `120. 50 feet`.
+
+Some damage can't be told from sound text, and gives a wrong call with no warning:
+- Anywhere else, a split number looks like `Lot 5, 120 feet`, so only its last piece is listed:
+  `along the road 1 320 feet` is 320 feet.
+
 ## Timing the scanners
 
     $ out/deedscan bench deeds.txt
@@ -62,6 +69,9 @@ For every input, and with either scanner:
 - Every call lies within the text, and every repair within its call.
 - A repair to 0 is at an O, and a repair to 1 is at an l. In a bearing it's inside one of the numbers
   that the scanner marked, and in a distance it's no later than the end of the amount.
+- No distance is listed straight after a bearing with digits, O or l left between the two, and only
+  spaces, line breaks, periods, commas, slashes or hyphens among them. An amount in brackets is the
+  exception.
 
 ## What's only tested
 - That the two scanners agree. They're compared with each other, and with a slow, plain scanner, on
@@ -71,5 +81,7 @@ For every input, and with either scanner:
   these.
 - That breaking words changes nothing but offsets and lengths. Each word is tried at every place
   where it can break, and damaged deeds are broken at random.
+- That a split number gets one warning with all of its pieces, and that it's also refused after
+  "distance of", or when ½ or "and" is among the pieces.
 - The CSV, the warnings and the timing report.
 - That no input crashes or stalls a scan. Indexes and sums that aren't proved are checked at run time.

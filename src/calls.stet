@@ -92,15 +92,16 @@ pub spec fn Repair.fits(self, text: [u8]) -> Bool {
   }
 }
 
-// Whether this is a distance that has left other figures behind, straight after a bearing. An amount
-// in brackets may repeat the figures before it.
+// Whether this is a distance that has left other figures behind, straight after a bearing. An
+// amount in brackets may repeat the figures before it.
 pub spec fn Call.is_piece_after(self, previous: Call, text: [u8]) -> Bool {
   @value is :distance(_)
     and previous.value is :bearing(_)
     and text.get(@span.start) != '('
     and (any at in previous.span.end..@span.start { text.get(at) is some('0'..='9' | 'O' | 'l') })
     and every at in previous.span.end..@span.start {
-      text.get(at) is some('0'..='9' | 'O' | 'l' | '.' | ',' | '/' | '-' | ' ' | '\t' | '\r' | '\n' | 0x0c)
+      text.get(at)
+        is some('0'..='9' | 'O' | 'l' | '.' | ',' | '/' | '-' | ' ' | '\t' | '\r' | '\n' | 0x0c)
     }
 }
 

@@ -7,6 +7,8 @@ import ./word_breaks
 
 const letters = ascii_set_where(byte => byte.is_letter())
 const spaces_and_punctuation = ascii_set(" \t\r\n\u{c}.,-")
+const between_pieces = ascii_set(" \t\r\n\u{c}.,-/")
+const in_split_number = ascii_set_where(byte => digits.has(byte) or between_pieces.has(byte))
 
 const word_or_figures =
   ascii_set_where(byte => is_letter_or_digit(byte) or amount_figures.has(byte))
@@ -20,6 +22,10 @@ pub fn read(text: [u8], phrase: DistancePhrase, previous: read Call?) -> Reading
     every repair in call.repairs { repair.span.end <= phrase.number.end }
   }
 
+  claim if result is :call(call) and previous is some(before) {
+    not call.is_piece_after(before, text)
+  }
+
   start = integer_before_fraction(text, phrase.number, previous) else phrase.number.start
   touches_bearing = ends_bearing(previous, start)
   found = Span { start, end: phrase.number.end }
@@ -29,6 +35,11 @@ pub fn read(text: [u8], phrase: DistancePhrase, previous: read Call?) -> Reading
   is_bracketed = text[number.end] == ')'
   if is_bracketed and not text[..number.start].ends_with("(") { return :prose }
   span = Span { start: number.start - Int(is_bracketed), end: phrase.span.end }
+
+  if not is_bracketed and first_piece(text, span.start, previous) is some(first) {
+    pieces = Span { start: first, end: span.end }
+    return :refused(Refusal { span: pieces, reason: :unclear_distance })
+  }
 
   has_foot_mark = not text[span.end - 1].is_letter()
   if has_foot_mark and not is_place_for_distance(text, span.start, previous) { return :prose }
@@ -62,7 +73,7 @@ fn without_punctuation(text: [u8], number: Span) -> Span {
 fn integer_before_fraction(text: [u8], number: Span, previous: read Call?) -> Size? {
   if numbers.final_fraction(number.of_text(text)) is not some((_, 0)) { return none }
   gap = run_start(text, number.start, angle_gap)
-  end = before_word(text, gap, "and") else before_word(text, gap, "&") else gap
+  end = before_and(text, gap) else gap
   if end == number.start { return none }
 
   previous_end = previous?.span.end else 0
@@ -91,12 +102,49 @@ fn before_word(text: [u8], end: Size, word: Str) -> Size? {
   run_start(text, end - word.size, spaces)
 }
 
+// If other figures stand before an amount where a distance is expected, as in "E 120. 50 feet",
+// returns where they start. Anywhere else, they could be those of "Lot 5, 120 feet".
+fn first_piece(text: [u8], amount_start: Size, previous: read Call?) -> Size? {
+  previous_end = previous?.span.end else 0
+  var start = pieces_start(text, amount_start)
+
+  // A split fraction may come after its whole number and a word, as in "12 and 1/ 2".
+  if text[start..amount_start].has('/') and before_and(text, start) is some(end) {
+    integer = pieces_start(text, end)
+    if text.skip(integer, between_pieces) < end { start = integer }
+  }
+
+  start = max(start, previous_end)
+  first = text.skip(start, between_pieces)
+  if first < amount_start and expects_distance(text, start, previous) { first } else { none }
+}
+
+// Goes back from this offset over figures, fractions such as ½, and what may come between them.
+fn pieces_start(text: [u8], end: Size) -> Size {
+  claim result <= end and (result == 0 or not in_split_number.has(text[result - 1]))
+
+  var start = run_start(text, end, in_split_number)
+  while numbers.final_glyph(text[..start]) is some(glyph) {
+    start = run_start(text, start - glyph.spellings.size, in_split_number)
+  }
+
+  start
+}
+
+fn before_and(text: [u8], end: Size) -> Size? {
+  before_word(text, end, "and") else before_word(text, end, "&")
+}
+
 // A foot mark is also a minute mark and a quote, so it only counts where a distance is expected:
 // straight after a bearing, or after "distance of".
 fn is_place_for_distance(text: [u8], start: Size, previous: read Call?) -> Bool {
-  gap = run_start(text, start, spaces_and_punctuation)
-  ends_bearing(previous, gap)
-    or (before_word(text, gap, "of") is some(end) and ends_word(text, end, "distance"))
+  expects_distance(text, run_start(text, start, spaces_and_punctuation), previous)
+}
+
+// Whether a listed bearing or "distance of" ends at this offset.
+fn expects_distance(text: [u8], at: Size, previous: read Call?) -> Bool {
+  ends_bearing(previous, at)
+    or (before_word(text, at, "of") is some(end) and ends_word(text, end, "distance"))
 }
 
 // Whether the word ends at this offset, whole or broken.

@@ -13,14 +13,16 @@ pub type Scanner = hand | table
 
 pub fn scan(text: [u8], scanner: Scanner) -> Findings {
   claim every call in result.calls { call.points_into(text) }
-  claim every at in 1..result.calls.size {
-    not result.calls[at].is_piece_after(result.calls[at - 1], text)
-  }
+  claim has_no_pieces(result.calls, text)
 
   match scanner {
     :hand => scan_by_hand(text)
     :table => scan_by_table(text)
   }
+}
+
+spec fn has_no_pieces(found: [Call], text: [u8]) -> Bool {
+  every at in 1..found.size { not found[at].is_piece_after(found[at - 1], text) }
 }
 
 fn scan_by_hand(text: [u8]) -> Findings {
@@ -38,6 +40,8 @@ fn scan_by_table(text: [u8]) -> Findings {
 }
 
 fn Findings.add(edit self, text: [u8], phrase: Phrase) {
+  claim if has_no_pieces(old @calls, text) { has_no_pieces(@calls, text) }
+
   reading: Reading = match phrase {
     :bearing(bearing) => bearings.read(text, bearing)
     :distance(distance) => distances.read(text, distance, @calls.last())
