@@ -1,12 +1,8 @@
 # Notes
 
 ## Open questions
-- SPEC.md allows degrees of at most 90, which would let 90°30' through. No quadrant bearing is over
-  a right angle, so anything past 90°00'00" is refused.
-- SPEC.md names only O/0 and l/1. So I, S and a lower-case o never become digits: `1S0 feet` is
-  refused with a warning, and `12S feet` and `1oo feet` aren't found at all. Should more be repaired?
-- `N 50 30' E` could be 5°30' with its degree sign read as a zero. Nothing in the text can tell, so
-  it's taken as written, 50°30'.
+- `N 45° E . 5 chains` could be `.5` split after its point, or 5 after the bearing's period. No other
+  figure stands before the amount, so it's listed as 5 chains. Should a loose period be refused?
 
 ## Rules that must always hold
 1. Both scanners give me the same calls, offsets and repairs, whatever the input.
@@ -21,6 +17,10 @@
 8. Where a distance is expected, a piece of a split number is never listed as the whole.
 
 ## Other rules
+- Settled: anything past 90°00'00" is refused, though SPEC.md's wording would let 90°30' through.
+- Settled: only O and l ever become digits. `1S0 feet` is refused with a warning, and `12S feet` and
+  `1oo feet` aren't found at all.
+- Settled: `N 50 30' E` is taken as written, though its 0 could be a misread degree sign.
 - Words match in any case, and a call may run over a line or page break. src/vocabulary.stet lists
   the units, and the marks that may stand for a degree sign.
 - A break is a hyphen, then at once LF or CR LF, then any spaces or tabs. Any other hyphen joins

@@ -38,13 +38,16 @@ A word may be hyphenated at the end of a line (⏎ here), as in `de-⏎grees` or
 one break and at least two letters on each side of it. That goes for North, South, East and West,
 degrees, minutes and seconds, the units, and the "distance" of "distance of", but not for
 abbreviations. The call's length covers the whole word, and the break isn't listed as a repair.
+`South 45 de grees West`, with no hyphen, is refused as an unclear bearing.
 
-Straight after a listed bearing, or after "distance of", a number that's split by a space or a line
-break is refused. `N 45° E 120. 50 feet` gives the bearing, and a warning that quotes `120. 50 feet`.
+A distance is expected straight after a listed bearing, or after "distance of". There, a number
+that's split by a space or a line break is refused. `N 45° E 120. 50 feet` gives the bearing, and a
+warning that quotes `120. 50 feet`.
 
 Some damage can't be told from sound text, and gives a wrong call with no warning:
-- Anywhere else, a split number looks like `Lot 5, 120 feet`, so only its last piece is listed:
-  `along the road 1 320 feet` is 320 feet.
+- Where no distance is expected, a split number looks like two numbers, so only its last piece is
+  listed. `along the road 1 320 feet` is 320 feet, just as `Lot 5, 120 feet` is 120 feet.
+- `N 50 30' E` is taken as written, 50°30', though it could be 5°30' with its degree sign read as 0.
 
 ## Timing the scanners
 
@@ -69,9 +72,9 @@ For every input, and with either scanner:
 - Every call lies within the text, and every repair within its call.
 - A repair to 0 is at an O, and a repair to 1 is at an l. In a bearing it's inside one of the numbers
   that the scanner marked, and in a distance it's no later than the end of the amount.
-- No distance is listed straight after a bearing with digits, O or l left between the two, and only
-  spaces, line breaks, periods, commas, slashes or hyphens among them. An amount in brackets is the
-  exception.
+- The last piece of a split number is never listed straight after a bearing. That is, if only
+  figures (digits, O or l), spaces, line breaks, periods, commas, slashes and hyphens lie between a
+  bearing and the next distance, then none of them is a figure, unless the amount is in brackets.
 
 ## What's only tested
 - That the two scanners agree. They're compared with each other, and with a slow, plain scanner, on
