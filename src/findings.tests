@@ -228,6 +228,12 @@ test "a word reads the same wherever it's broken" {
   }
 }
 
+test "a second break isn't joined, so the call ends with the word before it" {
+  found = scan("12 in-\nch-\nes", each(Scanner.all))
+  expect found.calls.map(call => (call.span, "{call.value}"))
+    == [(Span { start: 0, end: 9 }, "12 inches")]
+}
+
 const spelled_out_samples: List<Text> = [
   " North 4O degrees l5 minutes 30 seconds West 12 perches ",
   " SOUTH 1 DEGREE, 1 MINUTE, 1 SECOND EAST, a distance of 120.5' ",
@@ -241,7 +247,11 @@ test "a damaged deed reads the same with its words broken" (count: u8) {
   while start < text.size {
     size = text[start..].find_where(byte => not byte.is_letter()) else (text.size - start)
     is_breakable = breakable.any(word => text[start..start + size].equals_no_case_ascii(word))
-    if is_breakable and size >= 4 and Sim.below(3) > 0 {
+
+    // The damage may have made "inch-⏎es" or "perch-⏎es", and a word can only have one break.
+    is_broken = text[start + size..].strip_prefix("-") is some(rest)
+      and rest.trim_start().starts_with_no_case_ascii("es")
+    if is_breakable and not is_broken and size >= 4 and Sim.below(3) > 0 {
       offsets.push(start + 2 + Sim.below(size - 3))
     }
 
