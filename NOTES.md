@@ -1,8 +1,8 @@
 # Notes
 
 ## Open questions
-- `N 45° E . 5 chains` could be `.5` split after its point, or 5 after the bearing's period. No other
-  figure stands before the amount, so it's listed as 5 chains. Should a loose period be refused?
+- `N 45° E . 5 chains` could be `.5` split after its point, or 5 after the bearing's period. No
+  other figure stands before the amount, so it's 5 chains. Should a loose period be refused?
 
 ## Rules that must always hold
 1. Both scanners give me the same calls, offsets and repairs, whatever the input.
@@ -39,8 +39,8 @@
 - An amount that is all letters, as in `lO feet`, has to be a word of its own, and more than zero.
 - A distance is expected straight after a listed bearing, or after "distance of". There, it's
   refused if other figures stand before its amount, with only spaces, line breaks, periods, commas,
-  slashes or hyphens among them. O, l and fractions such as ½ count as figures. `12 and 1/ 2 rods` is
-  refused too. A whole number with its fraction is still read, and so is an amount in brackets.
+  slashes or hyphens among them. O, l and fractions such as ½ count as figures. `12 and 1/ 2 rods`
+  is refused too. A whole number with its fraction is still read, and so is an amount in brackets.
 - A range (`10-20 feet`), an improper fraction (`121/2`), misplaced commas, or an amount with more
   digits than 63 bits hold is refused. A fraction is rounded to six places.
 - Units aren't converted or added up: `12 chains 50 links` is two rows. Any length is listed, even
