@@ -18,7 +18,8 @@ fn expect_agreement(text: [u8]) {
   expect_calls_lead_back(text, found.calls)
 
   // Whatever was found can be reported.
-  _ = report.rows("deed", text, found.calls)
+  var rows = report.Rows.new()
+  rows.add("deed", 0, text, found.calls)
   for refusal in found.refusals { _ = report.warning("deed", text, refusal) }
 }
 

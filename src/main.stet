@@ -45,16 +45,19 @@ fn each_deed<E>(files: [cli.FileOrDash], handle: fn(take Deed) fails E | Failure
   }
 }
 
-fn print(text: Str) {
+fn print(text: [u8]) {
   io.write_stdout(text) catch e { fail Failure.write_failed("the output is incomplete: {e}") }
 }
 
 fn scan(files: [cli.FileOrDash], scanner: Scanner) {
   print(report.header)
+  var rows = report.Rows.new()
   each_deed(files, (take deed) => {
     found = findings.scan(deed.text, scanner)
     for calls in found.calls.chunks(rows_per_write) {
-      print(report.rows(deed.name, deed.text, calls))
+      rows.add(deed.name, 0, deed.text, calls)
+      print(rows.bytes())
+      rows.clear()
     }
 
     for refusal in found.refusals {

@@ -1,45 +1,250 @@
 // Writes calls as CSV, and words the warnings about refused ones.
+//
+// A row is put together from stores of a fixed size, each of which may run on past its own text.
+// The next one overwrites the excess, so few branches depend on how long a cell is.
+import arrays
 import csv
-import ./calls { Call, Refusal, Repair }
+import hint
+import ./calls { Bearing, Call, Distance, Refusal, Repair, Value }
+import ./vocabulary { Unit }
 
 pub const header =
   "file,offset,length,kind,call,quadrant,degrees,minutes,seconds,distance,unit,repairs\n"
 
-pub fn rows(file_name: Str, text: [u8], found: [Call]) -> Text {
-  var writer = csv.Writer.for_programs(',', :lf)
+// Enough for a usual row after its file's name, or for a repair, and for the excess of a store.
+const room = 160
+const lead_step = 32
+
+// Only the first `size` bytes are rows. The rest are room for more.
+pub type Rows { buffer: List<u8> = [], size: Size = 0 }
+
+pub fn Rows.new() -> Rows { Rows {} }
+pub fn Rows.bytes(self) -> [u8] { @buffer[..@size] }
+pub fn Rows.clear(edit self) { @size = 0 }
+
+// `origin` is the text's offset in its file.
+pub simd fn Rows.add(edit self, file_name: Str, origin: Size, text: [u8], found: [Call]) {
+  var lead = first_cell(file_name)
+  lead_size = lead.size
+  lead.grow_to(lead_size.round_up(lead_step), 0)
+
+  var size = @size
   for call in found {
-    writer.write_cell(file_name)
-    writer.write_cell("{call.span.start}")
-    writer.write_cell("{call.span.size()}")
-    match call.value {
-      :bearing(bearing) => {
-        writer.write_cell("bearing")
-        writer.write_cell("{bearing}")
-        writer.write_cell("{bearing.meridian.letter}{bearing.side.letter}")
-        writer.write_cell("{bearing.angle.degrees}")
-        writer.write_cell("{bearing.angle.minutes}")
-        writer.write_cell("{bearing.angle.seconds}")
-        for _ in 0..2 { writer.write_cell("") }
-      }
-      :distance(distance) => {
-        writer.write_cell("distance")
-        writer.write_cell("{distance}")
-        for _ in 0..4 { writer.write_cell("") }
-        writer.write_cell("{distance.amount}")
-        writer.write_cell(distance.unit.name)
-      }
+    make_room(edit @buffer, size + lead.size + room)
+    for at in 0..lead.size by lead_step {
+      @buffer[size + at..][..lead_step].copy_from(lead[at..][..lead_step])
     }
 
-    writer.write_cell(call.repairs.map(repair => describe(repair, text)).join(" "))
-    writer.end_row()
+    size += lead_size
+    if put_usual_cells(edit @buffer[size..][..room], origin, call) is some(count) {
+      size += count
+    } else {
+      size = put_text(edit @buffer, size, unusual_cells(origin, call))
+    }
+
+    if not call.repairs.is_empty() {
+      size = put_repairs(edit @buffer, size, origin, text, call.repairs)
+    }
+
+    @buffer[size] = '\n'
+    size += 1
   }
 
-  writer.take_text()
+  @size = size
+}
+
+// The file's name, quoted if it has to be, and a comma.
+fn first_cell(file_name: Str) -> List<u8> {
+  var writer = csv.Writer.for_programs(',', :lf)
+  writer.write_cell(file_name)
+  writer.write_cell("")
+  writer.end_row()
+  concat([writer.take_text().trim_suffix("\n")])
+}
+
+const growth_step = 4096
+
+inline fn make_room(edit buffer: List<u8>, size: Size) {
+  if buffer.size < size { buffer.grow_to(size + growth_step, 0) }
+}
+
+// Each function that puts something at an offset returns the offset after it.
+fn put_text(edit buffer: List<u8>, at: Size, text: [u8]) -> Size {
+  make_room(edit buffer, at + text.size + room)
+  buffer[at..][..text.size].copy_from(text)
+  at + text.size
+}
+
+// The cells between the file's name and the repairs, however long their numbers are.
+fn unusual_cells(origin: Size, call: Call) -> Text {
+  hint.no_inline()
+  "{origin + call.span.start},{call.span.size()}," + match call.value {
+    :bearing(bearing) => {
+      var row = [u8(0); room]
+      size = put_bearing(edit row, 0, bearing)
+      row[..size].utf8_lossy()
+    }
+    :distance(distance) => "distance,{distance},,,,,{distance.amount},{distance.unit.name},"
+  }
+}
+
+// Returns none if the length has more than two digits, or the amount more than eight.
+inline fn put_usual_cells(edit row: [u8], origin: Size, call: Call) -> Size? {
+  require row.size == room
+
+  length = try TwoDigits.of(call.span.size())
+  comma = put_offset(edit row, origin + call.span.start)
+  row[comma] = ','
+  at = put_cell(edit row, comma + 1, length)
+  match call.value {
+    :bearing(bearing) => put_bearing(edit row, at, bearing)
+    :distance(distance) => put_distance(edit row, at, distance)
+  }
+}
+
+inline fn put(edit row: [u8], at: Size, text: [u8]) -> Size {
+  row[at..at + text.size].copy_from(text)
+  at + text.size
+}
+
+type TwoDigits = Int where 0 <= it < 100
+
+const padded_numbers: [u16; 100] = arrays.filled_by(number => number.zero_pad(2).bytes.load_le16(0))
+
+// Puts a number, and a comma.
+inline fn put_cell(edit row: [u8], at: Size, number: TwoDigits) -> Size {
+  padding = Int(number < 10)
+  row.store_le32(at, (u32(padded_numbers[number]) | (u32(',') << 16)) >> (8 * padding))
+  at + 3 - padding
+}
+
+inline fn put_bearing(edit row: [u8], start: Size, bearing: Bearing) -> Size {
+  meridian = if bearing.meridian is :north { u8('N') } else { 'S' }
+  side = if bearing.side is :east { u8('E') } else { 'W' }
+  degrees = TwoDigits(bearing.angle.degrees)
+  minutes = TwoDigits(bearing.angle.minutes)
+  seconds = TwoDigits(bearing.angle.seconds)
+
+  _ = put(edit row, start, `bearing,"N 00°00'00"" E",NE,   `)
+  row[start + 9] = meridian
+  row.store_le16(start + 11, padded_numbers[degrees])
+  row.store_le16(start + 15, padded_numbers[minutes])
+  row.store_le16(start + 18, padded_numbers[seconds])
+  row[start + 23] = side
+  row[start + 26] = meridian
+  row[start + 27] = side
+
+  after_degrees = put_cell(edit row, start + 29, degrees)
+  after_minutes = put_cell(edit row, after_degrees, minutes)
+  put(edit row, put_cell(edit row, after_minutes, seconds), ",,")
+}
+
+const eight_digits = 100_000_000
+const ascii_zeros: u64 = 0x3030_3030_3030_3030
+
+// Returns the number's eight digits as the bytes 0 to 9, with the first in the lowest byte.
+inline fn spread_digits(number: Int) -> u64 {
+  require 0 <= number < eight_digits
+
+  // Each line splits every lane in two. The multiplications and shifts divide by 100 and by 10.
+  fours = u64(number / 10_000) | (u64(number % 10_000) << 32)
+  hundreds = ((fours *% 5243) >> 19) & 0x0000_007f_0000_007f
+  twos = hundreds | ((fours -% hundreds *% 100) <<% 16)
+  tens = ((twos *% 103) >> 10) & 0x000f_000f_000f_000f
+  tens | ((twos -% tens *% 10) <<% 8)
+}
+
+// How many of the digits are leading zeros, if at least `kept` of them have to stay.
+inline fn count_padding(digits: u64, kept: Int) -> Int {
+  require 1 <= kept <= 8
+
+  min(digits.trailing_zeros() >> 3, 8 - kept)
+}
+
+inline fn put_short_number(edit row: [u8], at: Size, number: Int) -> Size {
+  digits = spread_digits(number)
+  padding = count_padding(digits, 1)
+  row.store_le64(at, (digits | ascii_zeros) >> (8 * padding))
+  at + 8 - padding
+}
+
+// Puts an offset at the start of the row.
+inline fn put_offset(edit row: [u8], offset: Size) -> Size {
+  if offset < eight_digits { return put_short_number(edit row, 0, offset) }
+  high = offset / eight_digits
+  at = if high < 10 {
+    row[0] = '0' + u8(high)
+    1
+  } else {
+    put(edit row, 0, "{high}")
+  }
+
+  row.store_le64(at, spread_digits(offset % eight_digits) | ascii_zeros)
+  at + 8
+}
+
+type Word { bytes: u64, size: Int } where 0 <= size <= 8
+
+const unit_names = Unit.all.map(unit => {
+  Word { bytes: unit.name.bytes.load_le64_padded(), size: unit.name.size }
+})
+
+inline fn put_word(edit row: [u8], at: Size, word: Word) -> Size {
+  row.store_le64(at, word.bytes)
+  at + word.size
+}
+
+inline fn put_distance(edit row: [u8], start: Size, distance: Distance) -> Size? {
+  (scaled, places) = (distance.amount.scaled, distance.amount.places)
+  if scaled >= eight_digits or places >= 8 { return none }
+  digits = spread_digits(scaled)
+  padding = count_padding(digits, places + 1)
+  integer = Word { bytes: (digits | ascii_zeros) >> (8 * padding), size: 8 - places - padding }
+  fraction = Word {
+    bytes: (((digits | ascii_zeros) >> (56 - 8 * places)) & ~u64(0xff)) | '.',
+    size: places + Int(places > 0),
+  }
+
+  unit = unit_names[Int(distance.unit)]
+  call = put(edit row, start, "distance,")
+  space = put_word(edit row, put_word(edit row, call, integer), fraction)
+  row[space] = ' '
+  amount = put(edit row, put_word(edit row, space + 1, unit), ",,,,,,,,") - 3
+  comma = put_word(edit row, put_word(edit row, amount, integer), fraction)
+  row[comma] = ','
+  put(edit row, put_word(edit row, comma + 1, unit), ",")
 }
 
 // For example, 17:O>0 says that the O at byte 17 was read as 0.
-fn describe(repair: Repair, text: [u8]) -> Text {
-  "{repair.span.start}:{repair.span.of_text(text).utf8_lossy()}>{repair.fix.text}"
+inline fn put_repairs(
+  edit buffer: List<u8>,
+  start: Size,
+  origin: Size,
+  text: [u8],
+  repairs: [Repair],
+) -> Size {
+  // Of all that's ever repaired, only the mark " calls for quotes.
+  is_quoted = repairs.any(repair => text[repair.span.start] == '"')
+  buffer[start] = '"'
+  var size = start + Int(is_quoted)
+  for repair in repairs {
+    make_room(edit buffer, size + room)
+    edit row = buffer[size..][..room]
+    colon = put_offset(edit row, origin + repair.span.start)
+    size += match repair.fix {
+      :zero => put(edit row, colon, ":O>0 ")
+      :one => put(edit row, colon, ":l>1 ")
+      :degree_sign => {
+        mark = repair.span.of_text(text)
+        _ = put(edit row, colon, `:""`)
+        for at, byte in mark { row[colon + 1 + at] = byte }
+        put(edit row, colon + 1 + mark.size + Int(mark[0] == '"'), ">° ")
+      }
+    }
+  }
+
+  buffer[size - 1] = '"'
+  size - 1 + Int(is_quoted)
 }
 
 const max_lead_bytes = 16
