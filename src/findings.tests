@@ -1,6 +1,7 @@
 import sim
 import ./calls { Fix, Repair }
 import ./phrases { Span }
+import ./pieces as cuts
 import ./plain_scanner
 import ./report
 import ./vocabulary { Unit }
@@ -16,11 +17,25 @@ fn expect_agreement(text: [u8]) {
   found = scan(text, :hand)
   expect scan(text, :table) == found
   expect_calls_lead_back(text, found.calls)
+  expect_same_in_pieces(text, found)
+}
 
-  // Whatever was found can be reported.
-  var rows = report.Rows.new()
-  rows.add("deed", 0, text, found.calls)
-  for refusal in found.refusals { _ = report.warning("deed", text, refusal) }
+// Cutting the text wherever it can be cut changes none of its rows or warnings.
+fn expect_same_in_pieces(text: [u8], whole: Findings) {
+  var rows = report.Rows.new(), warnings = List<Text>(), start = 0
+  while start < text.size {
+    end = cuts.next_cut(text, start + 1) else text.size
+    piece = text[start..end]
+    found = scan(piece, :hand)
+    rows.add("deed", start, piece, found.calls)
+    for refusal in found.refusals { warnings.push(report.warning("deed", start, piece, refusal)) }
+    start = end
+  }
+
+  var whole_rows = report.Rows.new()
+  whole_rows.add("deed", 0, text, whole.calls)
+  expect rows.bytes() == whole_rows.bytes()
+  expect warnings == whole.refusals.map(refusal => report.warning("deed", 0, text, refusal))
 }
 
 // The text at each call's offset, once its repairs are made, is the same call with none to make.
@@ -44,7 +59,7 @@ fn expect_calls_lead_back(text: [u8], found: [Call]) {
 
 const pieces: List<Text> = [
   "N|S|north|SOUTH|E|w|East| | |\n|-|.|,|/|(|)|0|4|45|95|O|l|o|½|1/2|°|*|'|\"|’|d|deg|min|sec|secOnds",
-  "feet|ft|links|inks|inch|ch|rOd|and|x|é| a plain run of words |-\n|\r",
+  "feet|ft|links|inks|inch|ch|rOd|and|x|é| a plain run of words |-\n|\r| to | N|\nth|th",
 ].flat_map(line => line.split('|').map(piece => "{piece}"))
 
 const samples: List<Text> = [
@@ -91,6 +106,19 @@ test "the scanners agree on every small change to a sample" {
     for piece in pieces {
       for end in at..=min(at + 1, sample.size) {
         expect_agreement(concat([sample[..at], piece, sample[end..]]))
+      }
+    }
+  }
+}
+
+test "a word after a cut is read the same whatever came before it" {
+  for before in ["N 4 E", "N 4 E 1", "N 4", "1'", "1 and", "distance of", "distance", "1Nor-"] {
+    for gap in [" ", "\n", "\r\n", "\n "] {
+      for word in ["th", "b", "band", "hof", "N", "N 4 E", "tdistance of", "t1", "th-\nfe-\net"] {
+        for after in [" 1/2 rod", " 1 2'", "1 ft", ".1 ft", " l rod", " 6\""] {
+          text = concat([before, gap, word, after])
+          expect_same_in_pieces(text, scan(text, :hand))
+        }
       }
     }
   }

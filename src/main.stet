@@ -61,7 +61,7 @@ fn scan(files: [cli.FileOrDash], scanner: Scanner) {
     }
 
     for refusal in found.refusals {
-      io.print_error(report.warning(deed.name, deed.text, refusal))
+      io.print_error(report.warning(deed.name, 0, deed.text, refusal))
     }
   })
 }

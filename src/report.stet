@@ -251,10 +251,10 @@ const max_lead_bytes = 16
 
 // Quotes the original text on one line, even if it was broken over several. The quote goes back to
 // the start of the word if that's near, so as to show "1S0 feet" and not just "0 feet".
-pub fn warning(file_name: Str, text: [u8], refusal: Refusal) -> Text {
+pub fn warning(file_name: Str, origin: Size, text: [u8], refusal: Refusal) -> Text {
   lead = text[..refusal.span.start].last_items(max_lead_bytes)
   word_start = if lead.find_last_where(byte => byte.is_space()) is some(at) { at + 1 } else { 0 }
   start = refusal.span.start - lead.size + word_start
   quoted = text[start..refusal.span.end].utf8_lossy().words().list().join(" ")
-  "{file_name}: byte {start}: {refusal.reason.message}: {quoted}"
+  "{file_name}: byte {origin + start}: {refusal.reason.message}: {quoted}"
 }
