@@ -1,9 +1,9 @@
 import sim
+import ./batches { Batch }
 import ./calls { Fix, Repair }
 import ./phrases { Span }
 import ./pieces as cuts
 import ./plain_scanner
-import ./report
 import ./vocabulary { Unit }
 
 // The scanners have to agree on phrases, even those that turn out to be prose.
@@ -22,20 +22,16 @@ fn expect_agreement(text: [u8]) {
 
 // Cutting the text wherever it can be cut changes none of its rows or warnings.
 fn expect_same_in_pieces(text: [u8], whole: Findings) {
-  var rows = report.Rows.new(), warnings = List<Text>(), start = 0
+  var in_pieces = Batch.new(), at_once = Batch.new(), start = 0
   while start < text.size {
     end = cuts.next_cut(text, start + 1) else text.size
-    piece = text[start..end]
-    found = scan(piece, :hand)
-    rows.add("deed", start, piece, found.calls)
-    for refusal in found.refusals { warnings.push(report.warning("deed", start, piece, refusal)) }
+    in_pieces.add("deed", start, text[start..end], scan(text[start..end], :hand))
     start = end
   }
 
-  var whole_rows = report.Rows.new()
-  whole_rows.add("deed", 0, text, whole.calls)
-  expect rows.bytes() == whole_rows.bytes()
-  expect warnings == whole.refusals.map(refusal => report.warning("deed", 0, text, refusal))
+  at_once.add("deed", 0, text, whole)
+  expect in_pieces.rows.bytes() == at_once.rows.bytes()
+  expect in_pieces.warnings.bytes() == at_once.warnings.bytes()
 }
 
 // The text at each call's offset, once its repairs are made, is the same call with none to make.

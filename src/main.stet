@@ -1,13 +1,10 @@
-// The command line. Only this module reads files or prints.
+// The command line.
 import cli
 import io
 import system
 import ./bench
 import ./findings { Scanner }
-import ./report
-
-// The calls are printed this many at a time, so that a large file's CSV isn't all in memory.
-const rows_per_write = 1024
+import ./listing { Failure, print }
 
 // Finds the bearings and distances in recognized deed text.
 data Options { command: Command }
@@ -30,8 +27,6 @@ Bench is cli.Cli { rounds as "--rounds" }
 
 data Deed { name: Text, text: List<u8> }
 
-type Failure = read_failed(Text) | write_failed(Text) | no_text | disagreement(file: Text)
-
 fn read_deed(name: Str, path: Path?) -> Deed {
   text = io.reader_or_stdin(path).read_all() catch e { fail Failure.read_failed("{e}") }
   Deed { name, text }
@@ -43,27 +38,6 @@ fn each_deed<E>(files: [cli.FileOrDash], handle: fn(take Deed) fails E | Failure
     name = if file.file() is some(named) { named.setting()[..] } else { "-" }
     handle(read_deed(name, file.path()))
   }
-}
-
-fn print(text: [u8]) {
-  io.write_stdout(text) catch e { fail Failure.write_failed("the output is incomplete: {e}") }
-}
-
-fn scan(files: [cli.FileOrDash], scanner: Scanner) {
-  print(report.header)
-  var rows = report.Rows.new()
-  each_deed(files, (take deed) => {
-    found = findings.scan(deed.text, scanner)
-    for calls in found.calls.chunks(rows_per_write) {
-      rows.add(deed.name, 0, deed.text, calls)
-      print(rows.bytes())
-      rows.clear()
-    }
-
-    for refusal in found.refusals {
-      io.print_error(report.warning(deed.name, 0, deed.text, refusal))
-    }
-  })
 }
 
 fn compare_scanners(files: [cli.FileOrDash], rounds: bench.Rounds) {
@@ -84,7 +58,7 @@ fn compare_scanners(files: [cli.FileOrDash], rounds: bench.Rounds) {
 
 fn run(command: Command) {
   match command {
-    :scan(files, options) => scan(files, options.scanner)
+    :scan(files, options) => listing.list_calls(files, options.scanner, listing.usual_sizes())
     :bench(files, options) => compare_scanners(files, options.rounds)
   }
 }

@@ -5,7 +5,7 @@
 import arrays
 import csv
 import hint
-import ./calls { Bearing, Call, Distance, Refusal, Repair, Value }
+import ./calls { Bearing, Call, Distance, Reason, Refusal, Repair, Value }
 import ./vocabulary { Unit }
 
 pub const header =
@@ -249,12 +249,41 @@ inline fn put_repairs(
 
 const max_lead_bytes = 16
 
+// A large file's warnings are all held until its rows have been printed, so they're kept short.
+// Each is its offset in 7 bytes, its reason in one, its quote, and a line break.
+pub type Warnings { records: List<u8> = [] }
+
+pub fn Warnings.new() -> Warnings { Warnings {} }
+pub fn Warnings.bytes(self) -> [u8] { @records }
+pub fn Warnings.size(self) -> Size { @records.size }
+pub fn Warnings.clear(edit self) { @records.clear() }
+
 // Quotes the original text on one line, even if it was broken over several. The quote goes back to
 // the start of the word if that's near, so as to show "1S0 feet" and not just "0 feet".
-pub fn warning(file_name: Str, origin: Size, text: [u8], refusal: Refusal) -> Text {
+pub fn Warnings.add(edit self, origin: Size, text: [u8], refusal: Refusal) {
   lead = text[..refusal.span.start].last_items(max_lead_bytes)
   word_start = if lead.find_last_where(byte => byte.is_space()) is some(at) { at + 1 } else { 0 }
   start = refusal.span.start - lead.size + word_start
-  quoted = text[start..refusal.span.end].utf8_lossy().words().list().join(" ")
-  "{file_name}: byte {origin + start}: {refusal.reason.message}: {quoted}"
+  @records.put_le64(u64(origin + start) << 8 | u64(Int(refusal.reason)))
+  @records.extend(text[start..refusal.span.end].utf8_lossy().words().list().join(" "))
+  @records.push('\n')
+}
+
+const paragraph_bytes = 16 * 1024
+
+// Words some warnings, and passes them on many lines at a time, with no line break after the last.
+pub fn each_paragraph(file_name: Str, records: [u8], visit: fn(Str)) {
+  var lines = "", rest = records
+  while rest.le64(0) is some(head) {
+    (quote, after) = rest[8..].cut('\n')
+    rest = after else panic("a record ends with a line break")
+    reason = Reason.all[Int(head & 0xff)]
+    lines.add("{file_name}: byte {head >> 8}: {reason.message}: {quote.utf8_lossy()}")
+    if lines.size < paragraph_bytes and not rest.is_empty() {
+      lines.push('\n')
+    } else {
+      visit(lines)
+      lines.clear()
+    }
+  }
 }

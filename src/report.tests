@@ -2,44 +2,8 @@ import sim
 import ./findings
 import ./numbers { Amount }
 import ./phrases { Span }
+import ./plain_report
 import ./vocabulary { marks }
-
-// The slow and obvious way to write the rows.
-fn plain_rows(file_name: Str, origin: Size, text: [u8], found: [Call]) -> Text {
-  var writer = csv.Writer.for_programs(',', :lf)
-  for call in found {
-    writer.write_cell(file_name)
-    writer.write_cell("{origin + call.span.start}")
-    writer.write_cell("{call.span.size()}")
-    match call.value {
-      :bearing(bearing) => {
-        writer.write_cell("bearing")
-        writer.write_cell("{bearing}")
-        writer.write_cell("{bearing.meridian.letter}{bearing.side.letter}")
-        writer.write_cell("{bearing.angle.degrees}")
-        writer.write_cell("{bearing.angle.minutes}")
-        writer.write_cell("{bearing.angle.seconds}")
-        for _ in 0..2 { writer.write_cell("") }
-      }
-      :distance(distance) => {
-        writer.write_cell("distance")
-        writer.write_cell("{distance}")
-        for _ in 0..4 { writer.write_cell("") }
-        writer.write_cell("{distance.amount}")
-        writer.write_cell(distance.unit.name)
-      }
-    }
-
-    writer.write_cell(call.repairs.map(repair => describe(repair, origin, text)).join(" "))
-    writer.end_row()
-  }
-
-  writer.take_text()
-}
-
-fn describe(repair: Repair, origin: Size, text: [u8]) -> Text {
-  "{origin + repair.span.start}:{repair.span.of_text(text).utf8_lossy()}>{repair.fix.text}"
-}
 
 const names: List<Text> = ["-", "", "\\.", "a,\"b\"\n.txt", "é".repeat(10), "long/".repeat(60)]
 
@@ -49,7 +13,7 @@ const origins: List<Size> = [0, 9_990, 99_999_990, 199_999_990, 999_999_990, 1 <
 fn expect_plain_rows(name: Str, origin: Size, text: [u8], found: [Call]) {
   var rows = Rows.new()
   rows.add(name, origin, text, found)
-  expect rows.bytes() == plain_rows(name, origin, text, found).bytes
+  expect rows.bytes() == plain_report.rows(name, origin, text, found).bytes
 }
 
 test "rows are written as the plain version writes them" {

@@ -32,6 +32,25 @@ offset=$(echo "$row" | cut -d, -f2)
 length=$(echo "$row" | cut -d, -f3)
 [ "$(tail -c "+$((offset + 1))" deeds.txt | head -c "$length")" = "$call" ]
 
+# The list is the same on one core, from a pipe, and from a named one.
+STET_CORES=1 "$PROGRAM" scan deeds.txt | cmp - hand.csv
+sed 's/^deeds.txt,/-,/' hand.csv > piped.csv
+cat deeds.txt | "$PROGRAM" scan | cmp - piped.csv
+mkdir pipes
+mkfifo pipes/deeds.txt
+timeout 60 sh -c 'cat deeds.txt > pipes/deeds.txt' &
+(cd pipes && "$PROGRAM" scan deeds.txt) | cmp - hand.csv
+wait
+
+# Each file's warnings come after all of its rows, and before the next file's.
+{ printf 'N 95 E '; head -c 1000000 deeds.txt; } > large.txt
+printf 'N 96 E, N 6 E' > small.txt
+for file in large.txt small.txt small.txt large.txt; do
+  "$PROGRAM" scan "$file" 2> one.err | tail -n +2
+  cat one.err
+done > expected.txt
+"$PROGRAM" scan large.txt small.txt small.txt large.txt 2>&1 | tail -n +2 | cmp - expected.txt
+
 "$PROGRAM" bench --rounds 3 deeds.txt > bench.txt
 grep -q 'agree on 400,000 calls' bench.txt
 

@@ -1,0 +1,218 @@
+// The `scan` command. Each core reads a piece of text, scans it and writes out its rows, and the
+// cores take turns to print them.
+import cli { FileOrDash }
+import cores
+import io
+import system { Stat }
+import ./agenda { Agenda, Job, Jobs, Sizes, Stream, Ticket, Turn }
+import ./batches { Batch }
+import ./findings { Scanner }
+import ./pieces
+import ./report { Warnings }
+
+pub type Failure = read_failed(Text) | write_failed(Text) | no_text | disagreement(file: Text)
+
+// One core's printing can't keep up with more than this.
+const max_cores = 8
+
+// A small input is done before other cores could be started.
+const turns_alone = 8
+
+// A turn usually comes sooner than a sleeping core can be woken.
+const tries_before_sleep = 2000
+
+// How far past its end a range is read at first, to find the next cut.
+const overlap_bytes = 512
+
+pub fn usual_sizes() -> Sizes {
+  Sizes {
+    piece_bytes: 64 * 1024,
+    files_per_job: 3,
+    batches_ahead: 2 * min(cores.count(), max_cores),
+  }
+}
+
+// With no files, it reads standard input.
+pub fn list_calls(files: [FileOrDash], scanner: Scanner, sizes: Sizes) {
+  print(report.header)
+  first: Job = if files.is_empty() {
+    :stream(Stream { file: 0, reader: none })
+  } else {
+    :files(0, files.size)
+  }
+
+  with Jobs = Agenda.new(first, sizes), Held = HeldWarnings {} {
+    if not take_turns(files, scanner, sizes, turns_alone) {
+      cores.each(min(cores.count(), max_cores), _ => {
+        _ = take_turns(files, scanner, sizes, Int.max_value())
+      })
+    }
+  }
+}
+
+pub fn print(text: [u8]) {
+  io.write_stdout(text) catch e { fail Failure.write_failed("the output is incomplete: {e}") }
+}
+
+// Returns whether all the work has ended.
+fn take_turns(files: [FileOrDash], scanner: Scanner, sizes: Sizes, count: Int) -> Bool {
+  var worker = Worker { files, scanner, piece_bytes: sizes.piece_bytes }
+  for _ in 0..count {
+    match take wait_for_turn() {
+      :fill(ticket, job, spare) => {
+        var batch = spare
+        worker.fill(ticket, job, edit batch) catch e { batch.failure = "{e}" }
+        Jobs.hand_in(ticket, batch)
+      }
+      :print(full) => {
+        var batch = full
+        print_batch(files, batch)
+        batch.clear()
+        Jobs.recycle(batch)
+      }
+      :all_done => return true
+    }
+  }
+
+  false
+}
+
+// A wait is only canceled when another core has failed.
+fn wait_for_turn() -> Turn {
+  for _ in 0..tries_before_sleep {
+    if take Jobs.next_turn() is some(turn) { return turn }
+  }
+
+  :ok(turn) = agenda.changed.wait_for_item(() => Jobs.next_turn()) else return :all_done
+  turn
+}
+
+fn name_of(files: [FileOrDash], file: Size) -> Str {
+  if files.is_empty() { "-" } else { files[file].text() }
+}
+
+// The warnings of a file whose rows haven't all been printed.
+locked port Held = HeldWarnings { add, take_all }
+
+type HeldWarnings { parts: List<u8> = [] }
+
+fn HeldWarnings.add(edit self, warnings: [u8]) { @parts.extend(warnings) }
+fn HeldWarnings.take_all(edit self) -> List<u8> { @parts.take() }
+
+fn print_batch(files: [FileOrDash], batch: Batch) {
+  (rows, warnings) = (batch.rows.bytes(), batch.warnings.bytes())
+  var printed = 0, warned = 0
+  for end in batch.file_ends {
+    Held.add(warnings[warned..end.warnings])
+    warned = end.warnings
+    held = Held.take_all()
+    if held.is_empty() { continue }
+    print(rows[printed..end.rows])
+    printed = end.rows
+    report.each_paragraph(name_of(files, end.file), held, lines => io.print_error(lines))
+  }
+
+  if printed < rows.size { print(rows[printed..]) }
+  if warned < warnings.size { Held.add(warnings[warned..]) }
+  if batch.failure is some(message) { fail Failure.read_failed(message) }
+}
+
+// One core's state. It keeps its buffer from job to job, and a large file open.
+type Worker {
+  files: [FileOrDash],
+  scanner: Scanner,
+  piece_bytes: Size,
+  buffer: List<u8> = [],
+  large_file: (Size, io.File)? = none,
+}
+
+fn Worker.fill(edit self, ticket: Ticket, take job: Job, edit batch: Batch) {
+  match take job {
+    :files(from, to) => for file in from..to {
+      rest = @scan_if_small(file, edit batch) else continue
+      if file + 1 < to { Jobs.put_back(ticket, :files(file + 1, to)) }
+      Jobs.put_back(ticket, rest)
+      return
+    }
+    :range(file, stat, from, to) => @scan_range(file, stat, from, to, edit batch)
+    :stream(stream) => @scan_stream(ticket, stream, edit batch)
+  }
+}
+
+// Scans a file that's no larger than a piece. For any other, returns the job of scanning it.
+fn Worker.scan_if_small(edit self, file: Size, edit batch: Batch) -> Job? {
+  path = @files[file].path() else return :stream(Stream { file, reader: none })
+  opened = io.open(path)
+  stat = opened.stat()
+  if stat.kind is :file and stat.size > @piece_bytes { return :range(file, stat, 0, stat.size) }
+
+  // Some files, such as those in /proc and /sys, don't have the size that they report.
+  if stat.kind is not :file or stat.size == 0 or not read_into(edit @buffer, opened, 0, stat.size) {
+    return :stream(Stream { file, reader: opened.into_reader() })
+  }
+
+  @scan_piece(file, 0, @buffer[..stat.size], edit batch)
+  batch.end_file(file)
+  none
+}
+
+// Returns false if the file ends too soon.
+fn read_into(edit buffer: List<u8>, file: io.File, at: Size, size: Size) -> Bool {
+  buffer.grow_to(size, 0)
+  file.read_at(at, edit buffer[..size]) == size
+}
+
+fn Worker.scan_piece(self, file: Size, origin: Size, text: [u8], edit batch: Batch) {
+  batch.add(name_of(@files, file), origin, text, findings.scan(text, @scanner))
+}
+
+fn Worker.scan_range(edit self, file: Size, stat: Stat, from: Size, to: Size, edit batch: Batch) {
+  if @large_file?.0 != file {
+    opened = io.open(@files[file].path() else panic("standard input is a stream"))
+    if not opened.stat().is_same_file(stat) { fail opened.error(:changed) }
+    @large_file = (file, opened)
+  }
+
+  (_, opened) = @large_file else panic("it was just opened")
+  origin = max(from - pieces.lookback, 0)
+  var size = min(to + max(overlap_bytes, pieces.lookahead), stat.size) - origin
+  loop {
+    if not read_into(edit @buffer, opened, origin, size) { fail opened.error(:busy) }
+    text = @buffer[..size]
+
+    // If there's no cut in this range, it's all part of an earlier range's piece.
+    start = if from == 0 { 0 } else { pieces.next_cut(text, from - origin) else break }
+    if origin + start >= to { break }
+    end = pieces.next_cut(text, to - origin) else size
+    if end < size or origin + size == stat.size {
+      @scan_piece(file, origin + start, text[start..end], edit batch)
+      break
+    }
+
+    size = min(2 * size, stat.size - origin)
+  }
+
+  if to == stat.size { batch.end_file(file) }
+}
+
+// Reads a piece, and lets another core go on reading while this one scans it.
+fn Worker.scan_stream(edit self, ticket: Ticket, take stream: Stream, edit batch: Batch) {
+  Stream { file, reader, origin, pending } = take stream
+  var input = reader else io.stdin(), searched = @piece_bytes
+  @buffer.clear()
+  @buffer.extend(pending)
+  while input.fill(1) > 0 {
+    @buffer.extend(input.buffered())
+    input.skip(input.buffered().size)
+    if pieces.next_cut(@buffer, searched) is some(end) {
+      rest = Stream { file, reader: input, origin: origin + end, pending: copy @buffer[end..] }
+      Jobs.put_back(ticket, :stream(rest))
+      return @scan_piece(file, origin, @buffer[..end], edit batch)
+    }
+
+    searched = max(searched, @buffer.size - pieces.lookahead)
+  }
+
+  @scan_piece(file, origin, @buffer, edit batch)
+  batch.end_file(file)
+}

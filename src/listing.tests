@@ -1,0 +1,83 @@
+// These tests run a scan on a simulated machine, with pieces so small that the cores share the
+// work.
+import sim
+import server/scenarios { CommandResult, run_command }
+import ./plain_report
+
+data Options { files: List<FileOrDash>, piece_bytes: u16 }
+
+Options is cli.Cli { files as "FILE", piece_bytes as "--piece" }
+
+fn small_scan() -> u8 {
+  options = cli.read<Options>("scan") catch e { return cli.report(e) }
+  sizes = Sizes { piece_bytes: options.piece_bytes, files_per_job: 2, batches_ahead: 4 }
+  list_calls(options.files, :hand, sizes) catch _ { return 2 }
+  0
+}
+
+// What scanning each text whole gives.
+fn plain_scan(named_texts: [(Text, Text)]) -> CommandResult {
+  var stdout: Text = report.header, stderr = ""
+  for (name, text) in named_texts {
+    found = findings.scan(text, :hand)
+    stdout += plain_report.rows(name, 0, text, found.calls)
+    for refusal in found.refusals { stderr += plain_report.warning(name, text, refusal) }
+  }
+
+  CommandResult { stdout, stderr }
+}
+
+const passages: List<Text> = [
+  "thence N 4O*3O' E ",
+  "l2.5 feet to a stake; ",
+  "S 95° W ",
+  "the 1S0\n feet ",
+  "Nor-\nth 5 W 1 20 rods\n",
+  "5 rods ".repeat(90),  // This has no cut, and is longer than `overlap_bytes`.
+]
+
+fn any_text() -> Text {
+  List.filled_by(Sim.below(7), _ => sim.one_of(passages)).join("")
+}
+
+fn with_files(named_texts: [(Text, Text)], scene: fn()) {
+  files = named_texts.map(((name, text)) => (name[..], text.bytes))
+  scenarios.run(small_scan, autostart: false, files: files, scene)
+}
+
+test "files and standard input are listed in order, however they're cut" (count: u8)
+    with scenarios {
+  var texts = List.filled_by(count % 8, index => ("{index}.txt", any_text()))
+  with_files(copy texts, () => {
+    input = any_text()
+    texts.insert(Sim.below(texts.size + 1), ("-", input))
+    names = texts.map(((name, _)) => name).join(" ")
+    command = "--piece {sim.one_of([7, 20, 64, 1000])} {names} -"
+    expect run_command(command, input: input) == plain_scan(texts)
+  })
+}
+
+test "a piece may end at any byte" with scenarios {
+  text = passages[..5].join("").repeat(2)
+  with_files(
+    [("a", text)],
+    () => for size in 1..=24 {
+      expect run_command("--piece {size} a") == plain_scan([("a", text)])
+      expect run_command("--piece {size}", input: text) == plain_scan([("-", text)])
+    },
+  )
+}
+
+test "nothing is listed after a file that can't be read" with scenarios {
+  text = passages.join("")
+  with_files([("a", text)], () => {
+    before = each(0..=3)
+    expect run_command("--piece 40 {"a ".repeat(before)}{each("missing", ".")} a a")
+      == CommandResult { ..plain_scan(List.filled(before, ("a", text))), exit_code: 2 }
+  })
+}
+
+test "many warnings are printed whole, and in order" with scenarios {
+  text = "the N 95 E ".repeat(1000)
+  with_files([("a", text)], () => expect run_command("--piece 4000 a") == plain_scan([("a", text)]))
+}
