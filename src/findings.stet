@@ -25,7 +25,7 @@ spec fn has_no_pieces(found: [Call], text: [u8]) -> Bool {
   every at in 1..found.size { not found[at].is_piece_after(found[at - 1], text) }
 }
 
-fn scan_by_hand(text: [u8]) -> Findings {
+simd fn scan_by_hand(text: [u8]) -> Findings {
   var findings = Findings {}
   hand_scanner.each_phrase(text, phrase => findings.add(text, phrase))
   findings

@@ -1,0 +1,48 @@
+// Where each bearing or number starts that the sieve lets through.
+fn starts_in(text: [u8]) -> List<Size> {
+  var starts = List<Size>()
+  each_place(text, place => {
+    starts.push(match place {
+      :bearing(start) => start
+      :distance(number, _) => number.start
+    })
+
+    none
+  })
+
+  starts
+}
+
+test "a place is found at the edges of blocks and sections, and at the end of the text" {
+  phrase = each("N1E", "South 1 W", "1'", "1,234,567,890,123.45  feet")
+  edge = each(places_per_read, block_size, section_size, 2 * section_size)
+  for start in edge - 30..edge + 2 {
+    for after in ["", ";".repeat(70)] {
+      expect starts_in(concat([";".repeat(start), phrase, after])) == [start]
+    }
+  }
+}
+
+test "the places of one section aren't found again in the next" {
+  text = "N1E ".repeat(section_size / 4) + ";".repeat(each(1, 7, 8, 63, 64, 65, 130))
+  expect starts_in(text) == List.filled_by(section_size / 4, index => 4 * index)
+}
+
+test "every unit is let through after a number, in any case, whole or broken" {
+  for word in vocabulary.units {
+    broken = word.splits().map(split => concat([word.bytes[..split], "-\n", word.bytes[split..]]))
+    for spelling in broken + [copy word.bytes, word.bytes.upper_ascii()] {
+      for number in ["1", "O ", "l\r\n", "⅞\u{c}", "1) \t "] {
+        expect starts_in(concat([number, spelling])).first() == 0
+      }
+    }
+  }
+}
+
+test "most prose is passed over" {
+  expect starts_in("on the 4th day of May, 1901, said John Smith sold all of Lot 12 for $300") == []
+}
+
+test "the vector test for a figure is the vocabulary's" {
+  for byte in 0..256 { expect is_figure(u8(byte)) == amount_figures.has(u8(byte)) }
+}
