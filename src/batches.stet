@@ -1,5 +1,7 @@
 // What one job has found, ready to be printed.
-import ./findings { Findings }
+import cpu/simd512
+import ./calls { Call }
+import ./findings { Outcome, Scanner }
 import ./report { Rows, Warnings }
 
 // A file's warnings are printed after all of its rows, which may take up many batches.
@@ -22,9 +24,30 @@ pub fn Batch.clear(edit self) {
 }
 
 // `origin` is the text's offset in its file.
-pub fn Batch.add(edit self, file_name: Str, origin: Size, text: [u8], found: Findings) {
-  @rows.add(file_name, origin, text, found.calls)
-  for refusal in found.refusals { @warnings.add(origin, text, refusal) }
+pub fn Batch.scan(edit self, file_name: Str, origin: Size, text: [u8], scanner: Scanner) {
+  @rows.start_text(file_name, origin)
+  match scanner {
+    :hand => @scan_by_hand(origin, text)
+    :table => @scan_by_table(origin, text)
+  }
+}
+
+// Each call is written as soon as it's read, while its branches still predict the writer's.
+simd fn Batch.scan_by_hand(edit self, origin: Size, text: [u8]) {
+  simd512.enable()
+  findings.each_by_hand(text, (outcome, latest) => @add(origin, text, outcome, latest))
+}
+
+simd fn Batch.scan_by_table(edit self, origin: Size, text: [u8]) {
+  findings.each_by_table(text, (outcome, latest) => @add(origin, text, outcome, latest))
+}
+
+inline fn Batch.add(edit self, origin: Size, text: [u8], outcome: Outcome, latest: Call) {
+  match outcome {
+    :listed => @rows.add(text, latest)
+    :refused(refusal) => @warnings.add(origin, text, refusal)
+    :prose => {}
+  }
 }
 
 pub fn Batch.end_file(edit self, file: Size) {

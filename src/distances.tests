@@ -115,8 +115,7 @@ const splits: List<Text> = [" ", "\n", "\r\n\t", "\u{c}", ". ", " ,", " / ", "-\
 // Where a distance is expected, the amount is read as it was whole, or refused with all its pieces.
 fn expect_no_piece(place: Str, whole: [u8], pieces: [u8], unit: Str) {
   text = concat([place, pieces, unit])
-  found = findings.scan(text, :hand)
-  expect findings.scan(text, :table) == found
+  found = helpers.checked_scan(text)
   values = found.calls.map(call => call.value)
   if found.refusals.is_empty() {
     expect values

@@ -1,37 +1,41 @@
 import sim
 import ./batches { Batch }
 import ./calls { Fix, Repair }
+import ./helpers
 import ./phrases { Span }
 import ./pieces as cuts
+import ./plain_report
 import ./plain_scanner
+import ./report
 import ./vocabulary { Unit }
 
 // The scanners have to agree on phrases, even those that turn out to be prose.
 fn expect_agreement(text: [u8]) {
-  var by_hand = List<Phrase>(), by_table = List<Phrase>()
-  hand_scanner.each_phrase(text, phrase => by_hand.push(phrase))
+  by_hand = helpers.phrases_by_hand(text)
+  var by_table = List<Phrase>()
   table_scanner.each_phrase(text, phrase => by_table.push(phrase))
   expect by_hand == by_table
   expect by_hand.map(phrase => phrase.span()) == plain_scanner.spans(text)
 
-  found = scan(text, :hand)
-  expect scan(text, :table) == found
+  found = helpers.checked_scan(text)
   expect_calls_lead_back(text, found.calls)
   expect_same_in_pieces(text, found)
 }
 
 // Cutting the text wherever it can be cut changes none of its rows or warnings.
 fn expect_same_in_pieces(text: [u8], whole: Findings) {
-  var in_pieces = Batch.new(), at_once = Batch.new(), start = 0
+  var batch = Batch.new(), start = 0
   while start < text.size {
     end = cuts.next_cut(text, start + 1) else text.size
-    in_pieces.add("deed", start, text[start..end], scan(text[start..end], :hand))
+    batch.scan("deed", start, text[start..end], :hand)
     start = end
   }
 
-  at_once.add("deed", 0, text, whole)
-  expect in_pieces.rows.bytes() == at_once.rows.bytes()
-  expect in_pieces.warnings.bytes() == at_once.warnings.bytes()
+  var warnings = ""
+  report.each_paragraph("deed", batch.warnings.bytes(), lines => warnings.add("{lines}\n"))
+  expect batch.rows.bytes() == plain_report.rows("deed", 0, text, whole.calls).bytes
+  expect warnings
+    == whole.refusals.map(refusal => plain_report.warning("deed", text, refusal)).join("")
 }
 
 // The text at each call's offset, once its repairs are made, is the same call with none to make.

@@ -1,41 +1,109 @@
 // The hand-written scanner. It parses a bearing from each place where one could start, and looks
 // for a unit after each number that could have one.
+import arrays
+import ./lexicon { Lexicon, WordSize }
 import ./phrases { BearingPhrase, DistancePhrase, Marked, Part, Phrase, Span }
-import ./sieve
-import ./vocabulary { Unit, Word, angle_figures, angle_gap, digits, gap_after_mark, is_word_end }
-import ./word_breaks
+import ./sieve { Place }
+import ./usual { Layout, Run }
+import ./vocabulary { Mark, angle_figures, angle_gap, digits, gap_after_mark, is_word_end }
 
-pub inline fn each_phrase(text: [u8], visit: fn(Phrase)) {
-  sieve.each_place(text, place => match place {
-    :bearing(start) => {
-      phrase = try bearing_at(text, start)
-      visit(:bearing(phrase))
-      phrase.span.end
-    }
+pub fn phrase_at(text: [u8], place: Place) -> Phrase? {
+  match place {
+    :bearing(start) => :bearing(try bearing_at(text, start))
     :distance(number, unit_start) => {
-      (unit, end) = try unit_at(text, unit_start)
-      visit(:distance(DistancePhrase { span: Span { start: number.start, end }, number, unit }))
-      end
-    }
-  })
-}
-
-// Returns the longest unit that starts here and is a whole word, and where it ends.
-inline fn unit_at(text: [u8], start: Size) -> (Unit, Size)? {
-  for word in units.by_first_byte[text[start]] {
-    if end_of_word(text, start, word) is some(end) and is_word_end(text, end) {
-      return (word.meaning, end)
+      (unit, end) = try units.find(text, unit_start, end => is_word_end(text, end))
+      :distance(DistancePhrase { span: Span { start: number.start, end }, number, unit })
     }
   }
-
-  none
 }
+
+// Finds the unit after a number, unless it could be broken.
+pub inline fn usual_distance_at(text: [u8], number: Span, unit_start: Size) -> DistancePhrase? {
+  window = try text.slice(unit_start, unit_start + 9)
+  (unit, size) = try units.find_whole(window.load_le64(0))
+  if is_a[window[size]].letter_or_hyphen { return none }
+  DistancePhrase { span: Span { start: number.start, end: unit_start + size }, number, unit }
+}
+
+// Parses a bearing that has marked degrees and minutes, perhaps marked seconds, short gaps and no
+// hyphen. That needs no bounds checks. If it returns none, there may be a bearing of another shape.
+pub inline fn usual_bearing_in(window: [u8]) -> Layout? {
+  if is_a[window[0]].letter_or_digit { return none }
+  (meridian, size) = try meridians.find_whole(window.load_le64(1))
+  degrees = try short_number(window, after_gap(window, 1 + size + Int(window[1 + size] == '.')))
+
+  sign_start = after_gap(window, degrees.end)
+  (sign, sign_size) = try mark_at(window, sign_start, degree_marks)
+  minutes = try short_number(window, after_gap(window, sign_start + sign_size, or_comma: true))
+
+  var at = try after_mark(window, minutes.end, minute_marks)
+  var seconds = Run { start: minutes.end, end: minutes.end }
+  if short_number(window, at) is some(number) {
+    seconds = number
+    at = try after_mark(window, number.end, second_marks)
+  }
+
+  (side, side_size) = try sides.find_whole(window.load_le64(at))
+  if is_a[window[at + side_size]].letter_or_hyphen { return none }
+  sign_at = Run { start: sign_start, end: sign_start + sign_size }
+  Layout { meridian, degrees, sign, sign_at, minutes, seconds, side, end: at + side_size }
+}
+
+// Passes over up to two bytes of a gap.
+inline fn after_gap(window: [u8], start: Int, or_comma: Bool = false) -> Int {
+  for at in start..start + 2 {
+    kind = is_a[window[at]]
+    if not (if or_comma { kind.space_or_comma } else { kind.space }) { return at }
+  }
+
+  start + 2
+}
+
+inline fn short_number(window: [u8], start: Int) -> Run? {
+  if not is_a[window[start]].digit { return none }
+  Run { start, end: start + 1 + Int(is_a[window[start + 1]].digit) }
+}
+
+// An O is a digit, though an o is a mark.
+inline fn mark_at(window: [u8], start: Int, words: Lexicon<Mark>) -> (Mark, WordSize)? {
+  if window[start] == 'O' { none } else { words.find_whole(window.load_le64(start)) }
+}
+
+inline fn after_mark(window: [u8], number_end: Int, words: Lexicon<Mark>) -> Int? {
+  start = after_gap(window, number_end)
+  (_, size) = try words.find_whole(window.load_le64(start))
+  after_gap(window, start + size, or_comma: true)
+}
+
+data Kinds {
+  digit: Bool,
+  space: Bool,
+  space_or_comma: Bool,
+  letter_or_digit: Bool,
+  letter_or_hyphen: Bool,
+  padding: [u8; 3] = [0; 3],  // An index into records of eight bytes needs no multiplication.
+}
+
+const is_a: [Kinds; 256] = arrays.filled_by(index => {
+  byte = u8(index)
+  Kinds {
+    digit: digits.has(byte),
+    space: vocabulary.spaces.has(byte),
+    space_or_comma: vocabulary.spaces.has(byte) or byte == ',',
+    letter_or_digit: vocabulary.is_letter_or_digit(byte),
+    letter_or_hyphen: byte.is_letter() or byte == '-',
+  }
+})
+
+const degree_marks = Lexicon.of(vocabulary.marks.filter(usual.is_degree_mark))
+const minute_marks = Lexicon.of(vocabulary.marks.filter(usual.is_minute_mark))
+const second_marks = Lexicon.of(vocabulary.marks.filter(usual.is_second_mark))
 
 fn bearing_at(text: [u8], start: Size) -> BearingPhrase? {
   if start > 0 and vocabulary.is_letter_or_digit(text[start - 1]) { return none }
   var cursor = Cursor { text, at: start }
   meridian = try cursor.word(meridians)
-  if cursor.is_at(".") { cursor.at += 1 }
+  if text.get(cursor.at) == '.' { cursor.at += 1 }
   cursor.skip(angle_gap)
 
   first = try cursor.part()
@@ -46,29 +114,11 @@ fn bearing_at(text: [u8], start: Size) -> BearingPhrase? {
   BearingPhrase { span: Span { start, end: cursor.at }, meridian, first, second, third, side }
 }
 
-// For each first byte, the words that begin with it, longest first.
-type Lexicon<T> { by_first_byte: List<List<Word<T>>> }
-
-fn lexicon<T: Plain>(words: [Word<T>]) -> Lexicon<T> {
-  longest_first = words.sorted_by(word => -word.bytes.size)
-  Lexicon {
-    by_first_byte: List.filled_by(256, byte => {
-      longest_first.filter(word => word.bytes[0] == u8(byte).lower_ascii())
-    }),
-  }
-}
-
-const meridians = lexicon(vocabulary.meridians)
-const sides = lexicon(vocabulary.sides)
-const marks = lexicon(vocabulary.marks)
-const glyphs = lexicon(vocabulary.glyphs)
-const units = lexicon(vocabulary.units)
-
-// If the word starts at this offset, whole or broken, returns where it ends.
-inline fn end_of_word<T>(text: [u8], start: Size, word: Word<T>) -> Size? {
-  if text[start..].starts_with_no_case_ascii(word.bytes) { return start + word.bytes.size }
-  if word.may_break { word_breaks.broken_end(text, start, word.bytes) } else { none }
-}
+const meridians = Lexicon.of(vocabulary.meridians)
+const sides = Lexicon.of(vocabulary.sides)
+const marks = Lexicon.of(vocabulary.marks)
+const glyphs = Lexicon.of(vocabulary.glyphs)
+const units = Lexicon.of(vocabulary.units)
 
 type Cursor { text: [u8], at: Size } where at <= text.size
 
@@ -80,20 +130,23 @@ inline fn Cursor.skip(edit self, set: AsciiSet) {
 
 // Passes over the longest of the words that comes next, and returns its meaning.
 inline fn Cursor.word<T: Plain>(edit self, words: Lexicon<T>) -> T? {
-  for word in words.by_first_byte[try @text.get(@at)] {
-    if end_of_word(@text, @at, word) is some(end) {
-      @at = end
-      return word.meaning
-    }
-  }
-
-  none
+  (meaning, end) = try words.find(@text, @at, _ => true)
+  @at = end
+  meaning
 }
 
-fn Cursor.part(edit self) -> Part? {
+// This rules out a degree sign, which begins as some glyphs do.
+inline fn Cursor.may_be_at_glyph(self) -> Bool {
+  @text.get(@at + 1) is some(byte) and is_second_of_glyph[byte]
+}
+
+const is_second_of_glyph: [Bool; 256] =
+  arrays.filled_by(byte => vocabulary.glyphs.any(glyph => Int(glyph.bytes[1]) == byte))
+
+inline fn Cursor.part(edit self) -> Part? {
   start = @at
   if @is_at(digits) { @skip(angle_figures) }
-  _ = @word(glyphs)
+  if @may_be_at_glyph() { _ = @word(glyphs) }
   if @at == start { return none }
   number = Span { start, end: @at }
 
@@ -105,6 +158,6 @@ fn Cursor.part(edit self) -> Part? {
   Part { number, mark }
 }
 
-fn Cursor.part_after(edit self, previous: Part) -> Part? {
+inline fn Cursor.part_after(edit self, previous: Part) -> Part? {
   if @at == previous.number.end { none } else { @part() }
 }

@@ -1,7 +1,7 @@
+import ./helpers
+
 fn found(text: Str) -> List<Text> {
-  var texts = List<Text>()
-  each_phrase(text, phrase => texts.push(text[phrase.span().start..phrase.span().end]))
-  texts
+  helpers.phrases_by_hand(text).map(phrase => "{text[phrase.span().start..phrase.span().end]}")
 }
 
 test "each way of writing a bearing is found whole" {

@@ -1,9 +1,58 @@
-import ./findings
+import ./bearings
+import ./calls { Reading }
+import ./distances
+import ./findings { Findings }
+import ./hand_scanner
+import ./phrases { Phrase }
+import ./sieve
+
+pub fn phrases_by_hand(text: [u8]) -> List<Phrase> {
+  var found = List<Phrase>()
+  sieve.each_place(text, place => {
+    phrase = try hand_scanner.phrase_at(text, place)
+    found.push(phrase)
+    phrase.span().end
+  })
+
+  found
+}
+
+// The plain version of a scan, in which every phrase is parsed and read in full.
+fn plain_scan(text: [u8]) -> Findings {
+  var found = Findings {}
+  for phrase in phrases_by_hand(text) {
+    outcome: Reading = match phrase {
+      :bearing(bearing) => bearings.read(text, bearing)
+      :distance(distance) => distances.read(text, distance, found.calls.last())
+    }
+
+    match take outcome {
+      :call(call) => found.calls.push(call)
+      :refused(refusal) => found.refusals.push(refusal)
+      :prose => {}
+    }
+  }
+
+  found
+}
+
+// Returns what both scanners and the plain version find. The quick ways to read a call aren't taken
+// near the ends of a text, so they're also compared with some words around it.
+pub fn checked_scan(text: [u8]) -> Findings {
+  _ = agreed_scan(concat(["with words before it ", text, " and words after it".repeat(4)]))
+  agreed_scan(text)
+}
+
+fn agreed_scan(text: [u8]) -> Findings {
+  found = plain_scan(text)
+  expect findings.scan(text, :hand) == found
+  expect findings.scan(text, :table) == found
+  found
+}
 
 // Describes what both scanners find: each call with its repairs, and then each refusal's reason.
 pub fn reading(text: [u8]) -> Text {
-  found = findings.scan(text, :hand)
-  expect findings.scan(text, :table) == found
+  found = checked_scan(text)
   described = found.calls.map(call => {
     "{call.value}" + call.repairs.map(repair => " {repair.span.start}>{repair.fix.text}").join("")
   })

@@ -163,7 +163,7 @@ fn read_into(edit buffer: List<u8>, file: io.File, at: Size, size: Size) -> Bool
 }
 
 fn Worker.scan_piece(self, file: Size, origin: Size, text: [u8], edit batch: Batch) {
-  batch.add(name_of(@files, file), origin, text, findings.scan(text, @scanner))
+  batch.scan(name_of(@files, file), origin, text, @scanner)
 }
 
 fn Worker.scan_range(edit self, file: Size, stat: Stat, from: Size, to: Size, edit batch: Batch) {

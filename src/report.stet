@@ -5,7 +5,7 @@
 import arrays
 import csv
 import hint
-import ./calls { Bearing, Call, Distance, Reason, Refusal, Repair, Value }
+import ./calls { Bearing, Call, Distance, Fix, Reason, Refusal, Repair, Value }
 import ./vocabulary { Unit }
 
 pub const header =
@@ -15,42 +15,45 @@ pub const header =
 const room = 160
 const lead_step = 32
 
-// Only the first `size` bytes are rows. The rest are room for more.
-pub type Rows { buffer: List<u8> = [], size: Size = 0 }
+pub type Rows {
+  buffer: List<u8> = [],
+  size: Size = 0,       // Only this much of the buffer is rows. The rest is room for more.
+  lead: List<u8> = [],  // The first cell and its comma, padded to a multiple of `lead_step`.
+  lead_size: Size = 0,
+  origin: Size = 0,
+}
 
 pub fn Rows.new() -> Rows { Rows {} }
 pub fn Rows.bytes(self) -> [u8] { @buffer[..@size] }
 pub fn Rows.clear(edit self) { @size = 0 }
 
-// `origin` is the text's offset in its file.
-pub simd fn Rows.add(edit self, file_name: Str, origin: Size, text: [u8], found: [Call]) {
-  var lead = first_cell(file_name)
-  lead_size = lead.size
-  lead.grow_to(lead_size.round_up(lead_step), 0)
+// Says which file the next calls are from, and the offset there of the text that they're in.
+pub fn Rows.start_text(edit self, file_name: Str, origin: Size) {
+  @lead = first_cell(file_name)
+  @lead_size = @lead.size
+  @lead.grow_to(@lead_size.round_up(lead_step), 0)
+  @origin = origin
+}
 
+pub simd fn Rows.add(edit self, text: [u8], call: Call) {
   var size = @size
-  for call in found {
-    make_room(edit @buffer, size + lead.size + room)
-    for at in 0..lead.size by lead_step {
-      @buffer[size + at..][..lead_step].copy_from(lead[at..][..lead_step])
-    }
+  make_room(edit @buffer, size + @lead.size + room)
+  @buffer[size..][..lead_step].copy_from(@lead[..lead_step])
+  if @lead_size > lead_step { _ = put_text(edit @buffer, size, @lead) }
+  size += @lead_size
 
-    size += lead_size
-    if put_usual_cells(edit @buffer[size..][..room], origin, call) is some(count) {
-      size += count
-    } else {
-      size = put_text(edit @buffer, size, unusual_cells(origin, call))
-    }
-
-    if not call.repairs.is_empty() {
-      size = put_repairs(edit @buffer, size, origin, text, call.repairs)
-    }
-
-    @buffer[size] = '\n'
-    size += 1
+  if put_usual_cells(edit @buffer[size..][..room], @origin, call) is some(count) {
+    size += count
+  } else {
+    size = put_text(edit @buffer, size, unusual_cells(@origin, call))
   }
 
-  @size = size
+  if not call.repairs.is_empty() {
+    size = put_repairs(edit @buffer, size, @origin, text, call.repairs)
+  }
+
+  @buffer[size] = '\n'
+  @size = size + 1
 }
 
 // The file's name, quoted if it has to be, and a comma.
@@ -185,9 +188,10 @@ inline fn put_offset(edit row: [u8], offset: Size) -> Size {
 
 type Word { bytes: u64, size: Int } where 0 <= size <= 8
 
-const unit_names = Unit.all.map(unit => {
-  Word { bytes: unit.name.bytes.load_le64_padded(), size: unit.name.size }
-})
+fn Word.of(text: [u8]) -> Word { Word { bytes: text.load_le64_padded(), size: text.size } }
+
+const unit_names = Unit.all.map(unit => Word.of(unit.name))
+const fix_endings = Fix.all.map(fix => Word.of(">{fix.text} "))
 
 inline fn put_word(edit row: [u8], at: Size, word: Word) -> Size {
   row.store_le64(at, word.bytes)
@@ -224,23 +228,21 @@ inline fn put_repairs(
   repairs: [Repair],
 ) -> Size {
   // Of all that's ever repaired, only the mark " calls for quotes.
-  is_quoted = repairs.any(repair => text[repair.span.start] == '"')
+  is_quoted = repairs.count(repair => text[repair.span.start] == '"') > 0
   buffer[start] = '"'
   var size = start + Int(is_quoted)
   for repair in repairs {
     make_room(edit buffer, size + room)
     edit row = buffer[size..][..room]
     colon = put_offset(edit row, origin + repair.span.start)
-    size += match repair.fix {
-      :zero => put(edit row, colon, ":O>0 ")
-      :one => put(edit row, colon, ":l>1 ")
-      :degree_sign => {
-        mark = repair.span.of_text(text)
-        _ = put(edit row, colon, `:""`)
-        for at, byte in mark { row[colon + 1 + at] = byte }
-        put(edit row, colon + 1 + mark.size + Int(mark[0] == '"'), ">° ")
-      }
-    }
+    row[colon] = ':'
+
+    // A mark has up to six bytes. A quote is doubled by starting the row's copy one byte later.
+    original = text.le64(repair.span.start) else text[repair.span.start..].load_le64_padded()
+    row[colon + 1] = '"'
+    at = colon + 1 + Int(u8.wrap(original) == '"')
+    after = put_word(edit row, at, Word { bytes: original, size: repair.span.size() })
+    size += put_word(edit row, after, fix_endings[Int(repair.fix)])
   }
 
   buffer[size - 1] = '"'

@@ -12,7 +12,8 @@ const origins: List<Size> = [0, 9_990, 99_999_990, 199_999_990, 999_999_990, 1 <
 
 fn expect_plain_rows(name: Str, origin: Size, text: [u8], found: [Call]) {
   var rows = Rows.new()
-  rows.add(name, origin, text, found)
+  rows.start_text(name, origin)
+  for call in found { rows.add(text, call) }
   expect rows.bytes() == plain_report.rows(name, origin, text, found).bytes
 }
 

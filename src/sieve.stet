@@ -1,6 +1,7 @@
 // Passes over the text that can't hold a phrase, 64 bytes at a time, so that a scanner only has to
 // look at a few places. It lets through some that hold none, but misses none.
 import arrays
+import hint
 import masks
 import cpu/simd512
 import ./numbers { run_start }
@@ -12,23 +13,16 @@ pub type Place = bearing(start: Size) | distance(number: Span, unit_start: Size)
 
 // `visit` returns the end of the phrase at a place, if there is one. Places inside it are left out.
 pub inline fn each_place(text: [u8], visit: fn(Place) -> Size?) {
-  var section = Section {}, at = 0
-  while at < text.size {
-    start = at
-    size = section.sift(text, start)
-    while at < start + size {
-      found = section.places_from(at - start)
-      if found == 0 {
-        at = min(at + places_per_read, start + size)
-        continue
-      }
-
-      place = at + found.trailing_zeros()
-      at = place + 1
-      if text[place] | 0x20 is 'n' | 's' {
-        at = visit(:bearing(place)) else continue
+  var section = Section {}, end = 0
+  for start in 0..text.size by section_size {
+    count = section.sift(text, start)
+    for offset in section.offsets[..count] {
+      at = start + offset
+      if at < end { continue }
+      if text[at] | 0x20 is 'n' | 's' {
+        end = visit(:bearing(at)) else continue
       } else {
-        at = visit(:distance(number_before(text, place) else continue, place)) else continue
+        end = visit(:distance(number_before(text, at) else continue, at)) else continue
       }
     }
   }
@@ -84,12 +78,12 @@ fn groups_if(condition: Bool, groups: u8) -> u8 {
 
 // Any grouping would be right. In this one, mixing a group's letters makes few common words.
 table unit_group(first_byte: u8, second_byte: u8?) -> u8 {
-  '\''              | _   => 0b0000_1000
-  'c'               | _   => 0b0001_0000
-  'f'               | 't' => 0b0001_0000
-  'f'               | _   => 0b0010_0000
-  'i' or 'l' or 'm' | _   => 0b0100_0000
-  _                 | _   => 0b1000_0000
+  '\''       | _   => 0b0000_1000
+  'c'        | _   => 0b0001_0000
+  'f' or 'm' | 't' => 0b0001_0000
+  'f'        | _   => 0b0010_0000
+  'i' or 'l' | _   => 0b0100_0000
+  _          | _   => 0b1000_0000
 }
 
 // The groups with a unit that can have this byte at this index, or just after its end.
@@ -142,20 +136,18 @@ const outside: u8 = ';'
 
 const block_size = 64
 const section_size = 64 * block_size
-const places_per_read = 57
 
 // A part of the text. `classes` starts a block before it and ends a block after it.
 type Section {
   classes: [u8; section_size + 2 * block_size] = [0; section_size + 2 * block_size],
-  places: [u8; section_size / 8 + 8] = [0; section_size / 8 + 8],  // a bit for each byte
+  places: [u64; 65] = [0; 65],  // a bit for each place
+  offsets: [u16; section_size + offsets_per_block] = [0; section_size + offsets_per_block],
 }
 
-// At least `places_per_read` of these bits are real, and the rest are zeros.
-inline fn Section.places_from(self, offset: Size) -> u64 {
-  @places.load_le64(offset / 8) >> (offset % 8)
-}
+// Few blocks have more places than this, so this many are stored without asking if they're there.
+const offsets_per_block = 4
 
-// Finds the places in the section that starts at this offset, and returns its size.
+// Finds the places in the section that starts at this offset, and returns how many there are.
 simd fn Section.sift(edit self, text: [u8], start: Size) -> Size {
   simd512.enable()
   size = min(text.size - start, section_size)
@@ -167,7 +159,7 @@ simd fn Section.sift(edit self, text: [u8], start: Size) -> Size {
   blocks = size.ceil_div(block_size)
   for block in 0..blocks {
     window = @classes[(block + 1) * block_size - lookback..][..lookback + block_size + lookahead]
-    @places.store_le64(8 * block, masks.bitmask_x64(k => {
+    @places[block] = masks.bitmask_x64(k => {
       previous = window[k + 1] % class_count
       lead = before[previous] | (after_number[previous] & two_before[window[k] % class_count])
       lead
@@ -175,13 +167,32 @@ simd fn Section.sift(edit self, text: [u8], start: Size) -> Size {
           & second[window[k + 3] % class_count]
           & third[window[k + 4] % class_count]
         != 0
-    }))
+    })
   }
 
   // What's past the end was left by an earlier section.
-  last_places = @places.load_le64(size / 8) & ((u64(1) << (size % 8)) - 1)
-  @places.store_le64(size / 8, last_places)
-  size
+  @places[size / block_size] &= (u64(1) << (size % block_size)) - 1
+  @places[blocks..].fill(0)
+
+  var busy_blocks = masks.bitmask_x64(block => @places[block] != 0), count = 0
+  while busy_blocks != 0 {
+    block = busy_blocks.trailing_zeros()
+    var found = @places[block]
+    after = count + found.count_ones()
+    while count < after {
+      for edit offset in @offsets[count..][..offsets_per_block] {
+        offset = u16(block * block_size + found.trailing_zeros())
+        found = masks.clear_first_set_bit(found)
+      }
+
+      count += offsets_per_block
+    }
+
+    count = after
+    busy_blocks = masks.clear_first_set_bit(busy_blocks)
+  }
+
+  count
 }
 
 inline fn Section.classify_beyond(edit self, text: [u8], start: Size, offset: Int) {
@@ -194,9 +205,24 @@ inline fn classify(byte: u8) -> u8 {
   if byte < 64 { low } else { high }
 }
 
-const figure_bytes = 16
+const usual_number_size = 16
 
 inline fn number_before(text: [u8], unit_start: Size) -> Span? {
+  // The usual number ends in a digit and is near, and masks find it with no loop to mispredict.
+  if text.slice(unit_start - usual_number_size, unit_start) is some(window) {
+    gap = (~masks.bitmask_x16(k => (window[k] == ' ') | (window[k] == '\n'))).leading_zeros()
+    size = (~(masks.bitmask_x16(k => is_figure(window[k])) <<% (gap % 16))).leading_zeros()
+    end = unit_start - gap
+    if (size > 0) & (gap + size < usual_number_size) and text[end - 1] >= '0' {
+      return Span { start: end - size, end }
+    }
+  }
+
+  any_number_before(text, unit_start)
+}
+
+fn any_number_before(text: [u8], unit_start: Size) -> Span? {
+  hint.no_inline()
   var end = run_start(text, unit_start, spaces)
   if text[..end].ends_with(")") { end -= 1 }
   last = try text[..end].last()
@@ -204,14 +230,6 @@ inline fn number_before(text: [u8], unit_start: Size) -> Span? {
     end
   } else {
     end - (try numbers.final_glyph(text[..end])).spellings.size
-  }
-
-  // A loop would often mispredict where the figures start.
-  if text.slice(figures_end - figure_bytes, figures_end) is some(window) {
-    others = ~masks.bitmask_x16(k => is_figure(window[k]))
-    if others != 0 {
-      return Span { start: figures_end - others.leading_zeros(), end }
-    }
   }
 
   Span { start: run_start(text, figures_end, amount_figures), end }

@@ -15,7 +15,7 @@ fn starts_in(text: [u8]) -> List<Size> {
 
 test "a place is found at the edges of blocks and sections, and at the end of the text" {
   phrase = each("N1E", "South 1 W", "1'", "1,234,567,890,123.45  feet")
-  edge = each(places_per_read, block_size, section_size, 2 * section_size)
+  edge = each(block_size, section_size, 2 * section_size)
   for start in edge - 30..edge + 2 {
     for after in ["", ";".repeat(70)] {
       expect starts_in(concat([";".repeat(start), phrase, after])) == [start]

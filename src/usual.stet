@@ -1,0 +1,219 @@
+// Reads the calls that have nothing odd about them, which is nearly all, with few branches and no
+// allocation. Each function gives what the full reader would, or leaves the phrase to it.
+import arrays
+import masks
+import ./calls { Angle, Bearing, Call, Distance, Fix, Repair }
+import ./numbers { Amount }
+import ./phrases { DistancePhrase, Span }
+import ./vocabulary { Mark, Meridian, Side, Word, digits, spaces }
+
+// The byte before a bearing, and enough after it to load a word from any offset up to 64.
+pub const window_size = 72
+
+pub inline fn window_at(text: [u8], start: Size) -> [u8]? {
+  text.slice(start - 1, start - 1 + window_size)
+}
+
+pub type Offset = Int where 0 <= it <= 64
+pub data Run { start: Offset, end: Offset }
+
+inline fn Run.size(self) -> Int { @end - @start }
+
+// Where a bearing's fields are in its window. Each number has one or two digits, and a mark
+// that the function for its field accepts.
+pub data Layout {
+  meridian: Meridian,
+  degrees: Run,
+  sign: Mark,
+  sign_at: Run,
+  minutes: Run,
+  seconds: Run,  // If there are none, this is empty, and where the minutes end.
+  side: Side,
+  end: Offset,
+}
+
+// A d is left out, since the full reader has a rule for it, and it could be the start of a break.
+pub fn is_degree_mark(word: Word<Mark>) -> Bool {
+  word.meaning is not :minute_word | :second_word and word.bytes[..] != "d"
+}
+
+pub fn is_minute_mark(word: Word<Mark>) -> Bool { word.meaning is :single_quote | :minute_word }
+pub fn is_second_mark(word: Word<Mark>) -> Bool { word.meaning is :double_quote | :second_word }
+
+// Overwrites the call with the bearing that starts at this offset, if it's clear and in range.
+pub inline fn read_bearing(start: Size, window: [u8], layout: Layout, edit call: Call) -> Bool {
+  (degrees, minutes, seconds) = (layout.degrees, layout.minutes, layout.seconds)
+
+  // 4o could be 4° or 40.
+  if layout.sign is :letter_o and degrees.size() == 1 { return false }
+  angle = Angle {
+    degrees: field(window, degrees),
+    minutes: field(window, minutes),
+    seconds: if seconds.size() == 0 { 0 } else { field(window, seconds) },
+  }
+
+  bearing = Bearing.checked(layout.meridian, angle, layout.side) else return false
+  call.span = Span { start, end: start - 1 + layout.end }
+  call.value = :bearing(bearing)
+  call.repairs.clear()
+
+  // No mark before the last number has an O or an l in it.
+  in_numbers = bit(seconds.end) -% bit(degrees.start)
+  is_misread = u64(Int(layout.sign is not :degree_sign | :degree_word))
+  var repairs = (masks.bitmask_x64(k => (window[k] == 'O') | (window[k] == 'l')) & in_numbers)
+    | (is_misread *% bit(layout.sign_at.start))
+  while repairs != 0 {
+    at = repairs.trailing_zeros()
+    end = if at == layout.sign_at.start { layout.sign_at.end } else { at + 1 }
+    span = Span { start: start - 1 + at, end: start - 1 + end }
+    call.repairs.push(Repair { span, fix: fixes[window[at]] })
+    repairs = masks.clear_first_set_bit(repairs)
+  }
+
+  true
+}
+
+// A field is never at 64, since the side comes after it.
+inline fn bit(offset: Offset) -> u64 { u64(1) << (offset % 64) }
+
+const fixes: [Fix; 256] = arrays.filled_by(byte => match u8(byte) {
+  'O' => :zero
+  'l' => :one
+  else => :degree_sign
+})
+
+fn digit_values(weight: u8) -> [u8; 256] {
+  arrays.filled_by(byte => weight * (numbers.digit_value(u8(byte)) else 0))
+}
+
+const tens = digit_values(10)
+const ones = digit_values(1)
+
+// The byte before a single digit counts for nothing.
+inline fn field(window: [u8], run: Run) -> Int {
+  Int(tens[window[run.end - 2]]) + ones[window[run.end - 1]]
+}
+
+// Of the figures, only O and l have this bit.
+const letter_bit: u8 = 0x40
+
+// Overwrites the call with the distance, if that has a plain amount of up to eight bytes, which
+// stands apart from other figures, and its unit is a word.
+pub inline fn read_distance(text: [u8], phrase: DistancePhrase, edit call: Call) -> Bool {
+  require phrase.span.end <= text.size
+
+  number = phrase.number
+  if number.start < 8 or not 1 <= number.size() <= 8 { return false }
+  if text[number.end] == ')' or (text[phrase.span.end - 1] | 0x20) -% 'a' >= 26 { return false }
+  if not stands_alone(text[number.start - 4..number.start]) { return false }
+
+  // The bytes before the number become zeros.
+  others = (u64(1) << (64 - 8 * number.size())) - 1
+  bytes = text.load_le64(number.end - 8) & ~others
+  amount = read_amount(bytes, number.size()) else return false
+  call.span = Span { start: number.start, end: phrase.span.end }
+  call.value = :distance(Distance { amount, unit: phrase.unit })
+  call.repairs.clear()
+  var letters = bytes & each_byte(letter_bit)
+  while letters != 0 {
+    at = number.end - 8 + letters.trailing_zeros() / 8
+    call.repairs.push(Repair { span: Span { start: at, end: at + 1 }, fix: fixes[text[at]] })
+    letters = masks.clear_first_set_bit(letters)
+  }
+
+  true
+}
+
+// What a byte before a number tells us: that no figures come before it, or to look further back.
+const ends_search: u8 = 1
+const goes_on: u8 = 2
+const is_space: u8 = 4
+
+const lookback: [u8; 256] = arrays.filled_by(index => match u8(index) {
+  byte if spaces.has(byte) => goes_on | is_space
+  '.' | ',' | '-' => goes_on
+  byte if digits.has(byte) or byte == '/' or byte >= 0x80 => 0
+  else => ends_search
+})
+
+// Whether these four bytes end in a space, and show that no piece of a split number is before it.
+inline fn stands_alone(before: [u8]) -> Bool {
+  var is_clear = lookback[before[0]]
+  for at in 1..3 {
+    is_clear = lookback[before[at]] | ((lookback[before[at]] >> 1) & is_clear)
+  }
+
+  is_clear & (lookback[before[3]] >> 2) & ends_search != 0
+}
+
+inline fn each_byte(byte: u8) -> u64 { 0x0101_0101_0101_0101 * u64(byte) }
+
+// Where the comma and the point stand in some amounts. Each mask has the bytes before one of them.
+data Punctuation {
+  bytes: u64 = 0,
+  before_comma: u64 = 0,
+  before_point: u64 = 0,
+  places: u8 = 0,
+  sizes: u16 = 0,  // a bit for each size that such an amount can have
+}
+
+// Hashes an amount's bytes, with zeros in place of its digits. No two forms share a slot.
+inline fn slot_of(signs: u64) -> u8 { u8((signs *% 0xbf58_476d_1ce4_e5b9) >> 59) }
+
+fn all_punctuation() -> List<Punctuation> {
+  var all = List<Punctuation>()
+  for places in 0..8 {
+    point = 7 - places
+    var plain = Punctuation { places: u8(places), sizes: 0x1ff }
+    if places > 0 {
+      plain.bytes = u64('.') << (8 * point)
+      plain.before_point = (u64(1) << (8 * point)) - 1
+    }
+
+    all.push(plain)
+
+    // One to three digits come before a comma, and three after it.
+    comma = (if places == 0 { 8 } else { point }) - 4
+    if comma < 1 { continue }
+    all.push(Punctuation {
+      ..plain,
+      bytes: plain.bytes | (u64(',') << (8 * comma)),
+      before_comma: (u64(1) << (8 * comma)) - 1,
+      sizes: u16(0b111 << (9 - comma)),
+    })
+  }
+
+  all
+}
+
+const punctuation: [Punctuation; 32] = arrays.filled_by(slot => {
+  all_punctuation().first_where(form => Int(slot_of(form.bytes)) == slot) else Punctuation {}
+})
+
+// Reads the figures in the highest `size` bytes, if they're like 1,320.50 and have a true digit.
+inline fn read_amount(bytes: u64, size: Int) -> Amount? {
+  // One bit tells a true digit, 0x30 to 0x39, from the other figures, and another tells O and l.
+  true_digits = (bytes >> 4) & each_byte(1)
+  letters = (bytes >> 6) & each_byte(1)
+  signs = bytes & ~((true_digits | letters) *% 0xff)
+  form = punctuation[slot_of(signs)]
+  if signs != form.bytes or bytes & each_byte(0x80) != 0 { return none }
+  if true_digits == 0 or (form.sizes >> size) & 1 == 0 { return none }
+
+  // An O is 0x4f, and an l is 0x6c.
+  values = (bytes & (true_digits *% 0x0f)) | (letters & (bytes >> 5))
+  Amount {
+    scaled: join_digits(move_up(move_up(values, form.before_comma), form.before_point)),
+    places: form.places,
+  }
+}
+
+// Moves the mask's bytes up by one, onto a byte that's zero.
+inline fn move_up(bytes: u64, mask: u64) -> u64 { (bytes & ~mask) | ((bytes & mask) <<% 8) }
+
+// The bytes are 0 to 9, with the first digit in the lowest. Each line joins them in pairs.
+inline fn join_digits(values: u64) -> Int {
+  twos = (values *% 10 +% (values >> 8)) & 0x00ff_00ff_00ff_00ff
+  fours = (twos *% 100 +% (twos >> 16)) & 0x0000_ffff_0000_ffff
+  Int((fours *% 10_000 +% (fours >> 32)) & 0xffff_ffff)
+}

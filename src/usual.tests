@@ -1,0 +1,74 @@
+import sim
+import ./helpers { checked_scan }
+import ./numbers
+import ./vocabulary { marks, meridians, sides, units }
+
+test "every short run of figures that's read quickly is read as a decimal would be" {
+  set_time_limit(120s)
+  var count = 0
+  for size in 1..=8 {
+    for code in 0..1 << (2 * size) {
+      figures = List.filled_by(size, at => ["17l5O39l"[at], ',', '.', '/'][(code >> (2 * at)) & 3])
+      bytes = figures.load_le64_padded() << (64 - 8 * size)
+      if read_amount(bytes, size) is some(amount) {
+        expect amount == numbers.decimal(figures)
+        count += 1
+      }
+    }
+  }
+
+  // None is left to the full reader: 8 are whole, 28 have a point, 3 have a comma and 3 have both.
+  expect count == 42
+}
+
+test "every mark is read as the full reader would, in every place" {
+  for mark in marks {
+    for gap in ["", " ", ", "] {
+      for degrees in ["4", "4O"] {
+        _ = checked_scan(concat(["N ", degrees, gap, mark.bytes, gap, "3l' 5\" E"]))
+      }
+
+      _ = checked_scan(concat(["N 45° 3l", gap, mark.bytes, gap, "E"]))
+      _ = checked_scan(concat(["N 45° 30' l", gap, mark.bytes.upper_ascii(), gap, "W"]))
+    }
+  }
+}
+
+fn any_gap() -> Text {
+  sim.one_of(["", " ", " ", " ", "\n", "\r\n", ", ", "   ", "-", ". "])
+}
+
+fn any_figures(count: Int) -> List<u8> { List.filled_by(count, _ => sim.one_of("01459Ol".bytes)) }
+
+fn any_spelling<T>(words: [Word<T>]) -> List<u8> {
+  word = words[Sim.below(words.size)].bytes
+  if Sim.below(4) == 0 { word.upper_ascii() } else { word }
+}
+
+fn any_part(words: [Word<Mark>]) -> List<u8> {
+  figures = any_figures(sim.one_of([1, 2, 2, 2, 2, 3]))
+  concat([figures, sim.one_of(["", "", " ", "\r\n"]), any_spelling(words), any_gap()])
+}
+
+fn any_course() -> List<u8> {
+  concat([
+    any_spelling(meridians),
+    any_gap(),
+    any_part(marks.filter(is_degree_mark)),
+    any_part(marks.filter(is_minute_mark)),
+    if Sim.below(2) == 0 { any_part(marks.filter(is_second_mark)) } else { [] },
+    any_spelling(sides),
+    sim.one_of([" ", "., ", ".", " a distance of ", " 1 ", " 1, - ", "½ ", " (", " 1/ "]),
+    any_figures(1 + Sim.below(4)),
+    sim.one_of(["", "", ",000", ".5", ",l20.5O", ")"]),
+    any_gap(),
+    any_spelling(units),
+    sim.one_of([" ", "; ", "-\nes ", "x"]),
+  ])
+}
+
+test "courses of the usual kind, and those that nearly are, are read as in full" (count: u8) {
+  text = List.filled_by(1 + count % 16, _ => any_course()).flatten()
+  trace(text.utf8_lossy())
+  _ = checked_scan(text)
+}
