@@ -1,8 +1,8 @@
-// Compiles a pattern to a table of states, and searches text with it. It knows nothing of deeds.
+// Compiles a pattern to a table of states, and matches text with it. It knows nothing of deeds.
 //
 // A pattern also matches the byte before a phrase and the byte after it, which is how it says what
 // a phrase may touch. Beyond each end of the text there's taken to be a space.
-import ./phrases { Span }
+import hint
 
 pub type Pattern =
   | one_of(List<u8>)  // one of these bytes
@@ -14,26 +14,26 @@ pub type Pattern =
   | commit      // no bytes, but once a search has passed here, no shorter match counts
 
 // Only one note can be passed after any one byte.
-pub data Note { slot: u8, value: u8 }
+pub data Note { slot: u8, value: u8 } where slot != no_slot
 
-// For each slot, the latest of its notes that a search has passed, and the offset where it did.
-pub type Trail { ends: [Size; 257] = [0; 257], values: [u8; 257] = [0; 257] }
+// For each slot, the offset where a match last passed one of its notes, and the state there.
+pub type Trail { ends: [Size; 256] = [0; 256], states: [State; 256] = [0; 256] }
 
 pub fn Trail.new() -> Trail { Trail {} }
-pub fn Trail.end(self, slot: u8) -> Size { @ends[slot] }
-pub fn Trail.value(self, slot: u8) -> u8 { @values[slot] }
+pub inline fn Trail.clear(edit self, slot_count: u8) { @ends[..slot_count].fill(0) }
+pub inline fn Trail.end(self, slot: u8) -> Size { @ends[slot] }
 
 // A state is the offset of its row in the table. The row has the slot and the value of the state's
 // note, whether a match has just ended, whether one ended earlier, and then the next state for each
 // class of bytes.
-type State = u16
+pub type State = u16
 
 const slot_column = 0
 const value_column = 1
 const is_match_column = 2
 const had_match_column = 3
 const first_class_column = 4
-const no_slot = 256
+const no_slot: u8 = 255
 
 // There's room for any state and column, so that lookups need no bounds checks.
 const table_size = (1 << 16) + 256
@@ -164,43 +164,65 @@ inline fn Automaton.is_match(self, state: State) -> Bool {
   @table[Int(state) + is_match_column] != 0
 }
 
-// Finds the leftmost, longest phrase from this offset on, and adds its notes to the trail. Notes of
-// earlier phrases, and of other ways that this one might have gone, can be there too.
-pub fn Automaton.find(self, text: [u8], from: Size, edit trail: Trail) -> Span? {
-  var at = from
-  loop {
-    start = try @next_possible_start(text, at)
-    if @end_of_phrase(text, start, (_, _) => {}) is some(end) {
-      _ = @end_of_phrase(text[..end], start, (state, offset) => {
-        slot = @table[Int(state) + slot_column]
-        trail.ends[slot] = offset
-        trail.values[slot] = u8(@table[Int(state) + value_column])
-      })
+// The value of the latest note that was passed for this slot.
+pub inline fn Automaton.value(self, trail: Trail, slot: u8) -> u8 { @value_in(trail.states[slot]) }
 
-      return Span { start, end }
-    }
-
-    at = start + 1
-  }
+inline fn Automaton.value_in(self, state: State) -> u8 {
+  u8.wrap(@table[Int(state) + value_column])
 }
 
-// Finds where the automaton survives four bytes, counting the one before the phrase. It runs four
-// overlapping attempts at once, so that no lookup waits long for another, and few branches miss.
-fn Automaton.next_possible_start(self, text: [u8], from: Size) -> Size? {
-  if from == 0 and text.size > 0 { return 0 }
-  if from >= text.size { return none }
+inline fn Automaton.pass(self, state: State, offset: Size, edit trail: Trail) {
+  slot = u8.wrap(@table[Int(state) + slot_column])
+  trail.ends[slot] = offset
+  trail.states[slot] = state
+}
 
-  var after_one = dead, after_two = dead, after_three = dead
-  for at in from - 1..text.size {
-    byte = text[at]
-    if @step(after_three, byte) != dead { return at - 2 }
-    after_three = @step(after_two, byte)
-    after_two = @step(after_one, byte)
-    after_one = @step(@start, byte)
+// Returns the end of the longest phrase that starts here, and adds its notes to the trail. Notes of
+// earlier phrases, and of other ways that this one might have gone, can be there too.
+pub fn Automaton.match_at(self, text: [u8], start: Size, edit trail: Trail) -> Size? {
+  hint.no_inline()
+  end = try @end_of_phrase(text, start, (_, _) => {})
+  _ = @end_of_phrase(text[..end], start, (state, offset) => @pass(state, offset, edit trail))
+  end
+}
+
+// Like `match_at` from a window's second byte, but in one pass. It also returns none if the phrase
+// doesn't plainly end in the window. The offsets are the window's, so clear the trail first.
+pub inline fn Automaton.match_in(self, window: [u8], edit trail: Trail) -> Size? {
+  var state = @step(@start, window[0])
+  for at in 1..window.size {
+    state = @step(state, window[at])
+    if state <= @accepted {
+      return if state == @accepted { at } else { none }
+    }
+
+    @pass(state, at + 1, edit trail)
   }
 
-  // The last two places have too few bytes left for that test.
-  max(from, text.size - 2)
+  none
+}
+
+// The state after these bytes, the first of which is the one before a phrase.
+pub fn Automaton.state_after(self, bytes: [u8]) -> State {
+  var state = @start
+  for byte in bytes { state = @step(state, byte) }
+  state
+}
+
+// Goes on from a state. If a phrase plainly ends in the window, returns where, and the value of the
+// note at its end.
+pub inline fn Automaton.finish_in(self, from: State, window: [u8]) -> (Size, u8)? {
+  var state = from
+  for at, byte in window {
+    next = @step(state, byte)
+    if next <= @accepted {
+      return if next == @accepted { (at, @value_in(state)) } else { none }
+    }
+
+    state = next
+  }
+
+  none
 }
 
 // Passes each state to `visit`, with the offset after the byte that led to it.

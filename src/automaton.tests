@@ -1,5 +1,20 @@
+import ./phrases { Span }
+
 fn one_of(bytes: [u8]) -> Pattern { :one_of(bytes) }
 fn note(slot: u8, value: u8) -> Pattern { :note(Note { slot, value }) }
+
+// Finds the leftmost, longest phrase from this offset on.
+fn Automaton.find(self, text: [u8], from: Size, edit trail: Trail) -> Span? {
+  for start in from..text.size {
+    var scratch = Trail {}
+    quick_end = @match_in(concat([" ", text])[start..], edit scratch)
+    end = @match_at(text, start, edit trail)
+    if quick_end is some(offset) { expect end == start - 1 + offset }
+    if end is some(known) { return Span { start, end: known } }
+  }
+
+  none
+}
 
 // A word of one or more a's, and then perhaps a b or a c.
 const word = compile(:sequence([
@@ -38,7 +53,7 @@ test "a search finds just the words that match, in every short text" {
 test "the trail says where each note was passed" {
   var trail = Trail {}
   expect word.find("ba aaac a", 0, edit trail) == Span { start: 3, end: 7 }
-  expect trail.end(0) == 6 and trail.end(1) == 7 and trail.value(1) == 8
+  expect trail.end(0) == 6 and trail.end(1) == 7 and word.value(trail, 1) == 8
 }
 
 // The word "a", or the longer "a bc" or "a de". Once there's a d, it can only be the last.

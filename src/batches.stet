@@ -2,6 +2,8 @@
 import cpu/simd512
 import ./calls { Call }
 import ./findings { Outcome, Scanner }
+import ./hand_scanner { HandScanner }
+import ./table_scanner { TableScanner }
 import ./report { Rows, Warnings }
 
 // A file's warnings are printed after all of its rows, which may take up many batches.
@@ -35,11 +37,20 @@ pub fn Batch.scan(edit self, file_name: Str, origin: Size, text: [u8], scanner: 
 // Each call is written as soon as it's read, while its branches still predict the writer's.
 simd fn Batch.scan_by_hand(edit self, origin: Size, text: [u8]) {
   simd512.enable()
-  findings.each_by_hand(text, (outcome, latest) => @add(origin, text, outcome, latest))
+  findings.each_outcome(
+    text,
+    HandScanner {},
+    (outcome, latest) => @add(origin, text, outcome, latest),
+  )
 }
 
 simd fn Batch.scan_by_table(edit self, origin: Size, text: [u8]) {
-  findings.each_by_table(text, (outcome, latest) => @add(origin, text, outcome, latest))
+  simd512.enable()
+  findings.each_outcome(
+    text,
+    TableScanner.new(),
+    (outcome, latest) => @add(origin, text, outcome, latest),
+  )
 }
 
 inline fn Batch.add(edit self, origin: Size, text: [u8], outcome: Outcome, latest: Call) {

@@ -3,11 +3,12 @@ import hint
 import ./bearings
 import ./calls { Call, Distance, Reading, Refusal }
 import ./distances
-import ./hand_scanner
+import ./hand_scanner { HandScanner }
 import ./numbers { Amount }
+import ./parsers { Parser }
 import ./phrases { Phrase, Span }
-import ./sieve
-import ./table_scanner
+import ./sieve { Place }
+import ./table_scanner { TableScanner }
 import ./usual
 
 // Both lists are in the order of the text.
@@ -31,7 +32,7 @@ spec fn has_no_pieces(found: [Call], text: [u8]) -> Bool {
 
 simd fn scan_by_hand(text: [u8]) -> Findings {
   var findings = Findings {}
-  each_by_hand(text, (outcome, latest) => findings.add(outcome, latest))
+  each_outcome(text, HandScanner {}, (outcome, latest) => findings.add(outcome, latest))
   findings
 }
 
@@ -39,37 +40,38 @@ simd fn scan_by_table(text: [u8]) -> Findings {
   tested claim same as scan_by_hand
 
   var findings = Findings {}
-  each_by_table(text, (outcome, latest) => findings.add(outcome, latest))
+  each_outcome(text, TableScanner.new(), (outcome, latest) => findings.add(outcome, latest))
   findings
 }
 
 // Passes on what each phrase turns out to be, and the latest call, which a listed phrase replaces.
-pub inline fn each_by_hand(text: [u8], visit: fn(Outcome, Call)) {
-  var latest = no_call()
+pub inline fn each_outcome<S: Parser>(text: [u8], take scanner: S, visit: fn(Outcome, Call)) {
+  var parser = scanner, latest = no_call()
   sieve.each_place(text, place => {
-    is_usual = match place {
-      :bearing(start) => usual.window_at(text, start) is some(window)
-        and hand_scanner.usual_bearing_in(window) is some(layout)
-        and usual.read_bearing(start, window, layout, edit latest)
-      :distance(number, unit_start) => hand_scanner.usual_distance_at(text, number, unit_start)
-          is some(phrase)
-        and usual.read_distance(text, phrase, edit latest)
-    }
-
-    if is_usual {
+    if read_usual(text, place, edit parser, edit latest) {
       visit(:listed, latest)
       return latest.span.end
     }
 
-    phrase = try hand_scanner.phrase_at(text, place)
+    phrase = try parser.phrase_at(text, place)
     visit(read_in_full(text, phrase, edit latest), latest)
     phrase.span().end
   })
 }
 
-pub inline fn each_by_table(text: [u8], visit: fn(Outcome, Call)) {
-  var latest = no_call()
-  table_scanner.each_phrase(text, phrase => visit(read_in_full(text, phrase, edit latest), latest))
+// Returns false, and leaves the call alone, unless this place has a call of the usual kind.
+inline fn read_usual<S: Parser>(text: [u8], place: Place, edit parser: S, edit call: Call) -> Bool {
+  match place {
+    :bearing(start) => {
+      window = usual.window_at(text, start) else return false
+      layout = parser.usual_bearing_in(window) else return false
+      usual.read_bearing(start, window, layout, edit call)
+    }
+    :distance(number, unit_start) => {
+      phrase = parser.usual_distance_at(text, number, unit_start) else return false
+      usual.read_distance(text, phrase, edit call)
+    }
+  }
 }
 
 fn Findings.add(edit self, outcome: Outcome, latest: Call) {

@@ -11,10 +11,8 @@ import ./vocabulary { Unit }
 
 // The scanners have to agree on phrases, even those that turn out to be prose.
 fn expect_agreement(text: [u8]) {
-  by_hand = helpers.phrases_by_hand(text)
-  var by_table = List<Phrase>()
-  table_scanner.each_phrase(text, phrase => by_table.push(phrase))
-  expect by_hand == by_table
+  by_hand = helpers.phrases_in(text, HandScanner {})
+  expect helpers.phrases_in(text, TableScanner.new()) == by_hand
   expect by_hand.map(phrase => phrase.span()) == plain_scanner.spans(text)
 
   found = helpers.checked_scan(text)

@@ -2,51 +2,57 @@
 // for a unit after each number that could have one.
 import arrays
 import ./lexicon { Lexicon, WordSize }
+import ./parsers { Parser }
 import ./phrases { BearingPhrase, DistancePhrase, Marked, Part, Phrase, Span }
 import ./sieve { Place }
 import ./usual { Layout, Run }
 import ./vocabulary { Mark, angle_figures, angle_gap, digits, gap_after_mark, is_word_end }
 
-pub fn phrase_at(text: [u8], place: Place) -> Phrase? {
-  match place {
-    :bearing(start) => :bearing(try bearing_at(text, start))
-    :distance(number, unit_start) => {
-      (unit, end) = try units.find(text, unit_start, end => is_word_end(text, end))
-      :distance(DistancePhrase { span: Span { start: number.start, end }, number, unit })
+pub data HandScanner {}
+
+pub HandScanner is Parser {
+  fn phrase_at(edit self, text: [u8], place: Place) -> Phrase? {
+    match place {
+      :bearing(start) => :bearing(try bearing_at(text, start))
+      :distance(number, unit_start) => {
+        (unit, end) = try units.find(text, unit_start, end => is_word_end(text, end))
+        :distance(DistancePhrase { span: Span { start: number.start, end }, number, unit })
+      }
     }
   }
-}
 
-// Finds the unit after a number, unless it could be broken.
-pub inline fn usual_distance_at(text: [u8], number: Span, unit_start: Size) -> DistancePhrase? {
-  window = try text.slice(unit_start, unit_start + 9)
-  (unit, size) = try units.find_whole(window.load_le64(0))
-  if is_a[window[size]].letter_or_hyphen { return none }
-  DistancePhrase { span: Span { start: number.start, end: unit_start + size }, number, unit }
-}
+  // Parses a bearing that has marked degrees and minutes, perhaps marked seconds, short gaps and no
+  // hyphen. That needs no bounds checks. If it returns none, there may be a bearing of another
+  // shape.
+  inline fn usual_bearing_in(edit self, window: [u8]) -> Layout? {
+    if is_a[window[0]].letter_or_digit { return none }
+    (meridian, size) = try meridians.find_whole(window.load_le64(1))
+    degrees = try short_number(window, after_gap(window, 1 + size + Int(window[1 + size] == '.')))
 
-// Parses a bearing that has marked degrees and minutes, perhaps marked seconds, short gaps and no
-// hyphen. That needs no bounds checks. If it returns none, there may be a bearing of another shape.
-pub inline fn usual_bearing_in(window: [u8]) -> Layout? {
-  if is_a[window[0]].letter_or_digit { return none }
-  (meridian, size) = try meridians.find_whole(window.load_le64(1))
-  degrees = try short_number(window, after_gap(window, 1 + size + Int(window[1 + size] == '.')))
+    sign_start = after_gap(window, degrees.end)
+    (sign, sign_size) = try mark_at(window, sign_start, degree_marks)
+    minutes = try short_number(window, after_gap(window, sign_start + sign_size, or_comma: true))
 
-  sign_start = after_gap(window, degrees.end)
-  (sign, sign_size) = try mark_at(window, sign_start, degree_marks)
-  minutes = try short_number(window, after_gap(window, sign_start + sign_size, or_comma: true))
+    var at = try after_mark(window, minutes.end, minute_marks)
+    var seconds = Run { start: minutes.end, end: minutes.end }
+    if short_number(window, at) is some(number) {
+      seconds = number
+      at = try after_mark(window, number.end, second_marks)
+    }
 
-  var at = try after_mark(window, minutes.end, minute_marks)
-  var seconds = Run { start: minutes.end, end: minutes.end }
-  if short_number(window, at) is some(number) {
-    seconds = number
-    at = try after_mark(window, number.end, second_marks)
+    (side, side_size) = try sides.find_whole(window.load_le64(at))
+    if is_a[window[at + side_size]].letter_or_hyphen { return none }
+    sign_at = Run { start: sign_start, end: sign_start + sign_size }
+    Layout { meridian, degrees, sign, sign_at, minutes, seconds, side, end: at + side_size }
   }
 
-  (side, side_size) = try sides.find_whole(window.load_le64(at))
-  if is_a[window[at + side_size]].letter_or_hyphen { return none }
-  sign_at = Run { start: sign_start, end: sign_start + sign_size }
-  Layout { meridian, degrees, sign, sign_at, minutes, seconds, side, end: at + side_size }
+  // Finds the unit after a number, unless it could be broken.
+  inline fn usual_distance_at(self, text: [u8], number: Span, unit_start: Size) -> DistancePhrase? {
+    window = try text.slice(unit_start, unit_start + 9)
+    (unit, size) = try units.find_whole(window.load_le64(0))
+    if is_a[window[size]].letter_or_hyphen { return none }
+    DistancePhrase { span: Span { start: number.start, end: unit_start + size }, number, unit }
+  }
 }
 
 // Passes over up to two bytes of a gap.

@@ -1,7 +1,8 @@
 import ./helpers
 
 fn found(text: Str) -> List<Text> {
-  helpers.phrases_by_hand(text).map(phrase => "{text[phrase.span().start..phrase.span().end]}")
+  helpers.phrases_in(text, HandScanner {})
+    .map(phrase => "{text[phrase.span().start..phrase.span().end]}")
 }
 
 test "each way of writing a bearing is found whole" {

@@ -2,14 +2,15 @@ import ./bearings
 import ./calls { Reading }
 import ./distances
 import ./findings { Findings }
-import ./hand_scanner
+import ./hand_scanner { HandScanner }
+import ./parsers { Parser }
 import ./phrases { Phrase }
 import ./sieve
 
-pub fn phrases_by_hand(text: [u8]) -> List<Phrase> {
-  var found = List<Phrase>()
+pub fn phrases_in<S: Parser>(text: [u8], take scanner: S) -> List<Phrase> {
+  var parser = scanner, found = List<Phrase>()
   sieve.each_place(text, place => {
-    phrase = try hand_scanner.phrase_at(text, place)
+    phrase = try parser.phrase_at(text, place)
     found.push(phrase)
     phrase.span().end
   })
@@ -20,7 +21,7 @@ pub fn phrases_by_hand(text: [u8]) -> List<Phrase> {
 // The plain version of a scan, in which every phrase is parsed and read in full.
 fn plain_scan(text: [u8]) -> Findings {
   var found = Findings {}
-  for phrase in phrases_by_hand(text) {
+  for phrase in phrases_in(text, HandScanner {}) {
     outcome: Reading = match phrase {
       :bearing(bearing) => bearings.read(text, bearing)
       :distance(distance) => distances.read(text, distance, found.calls.last())

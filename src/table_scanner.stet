@@ -1,8 +1,12 @@
 // The table-driven scanner. Its grammar is compiled to a table of states when the program is built,
 // and the notes in the grammar say where each field of a phrase ends.
+import arrays
 import ./automaton { Note, Pattern, Trail }
+import ./parsers { Parser }
 import ./phrases { BearingPhrase, DistancePhrase, Marked, Part, Phrase, Span }
-import ./vocabulary { Word, glyphs, marks, meridians, sides, units }
+import ./sieve { Place }
+import ./usual { Layout, Run }
+import ./vocabulary { Mark, Word, glyphs, marks, meridians, sides, units }
 
 const max_parts = 3
 
@@ -11,6 +15,8 @@ const meridian_slot: u8 = 0
 const side_slot: u8 = 1
 const amount_slot: u8 = 2
 const unit_slot: u8 = 3
+
+const slot_count: u8 = 4 + 3 * max_parts
 
 type PartIndex = u8 where it < max_parts
 
@@ -122,23 +128,91 @@ fn whole_or_broken<T>(word: Word<T>) -> Pattern {
   :choice([spelling(word.bytes), :sequence([broken, spelling(word.bytes[last_split..])])])
 }
 
-pub fn each_phrase(text: [u8], visit: fn(Phrase)) {
-  var trail = Trail.new(), at: Size = 0
-  while machine.find(text, at, edit trail) is some(span) {
-    is_distance = trail.end(unit_slot) == span.end
-    visit(
-      if is_distance {
-        :distance(distance_in(text, trail, span))
-      } else {
-        :bearing(bearing_in(text, trail, span))
-      }
-    )
-    at = span.end
+// This holds the trail, which is too large to make for each phrase.
+pub type TableScanner { trail: Trail }
+
+pub fn TableScanner.new() -> TableScanner { TableScanner { trail: Trail.new() } }
+
+pub TableScanner is Parser {
+  fn phrase_at(edit self, text: [u8], place: Place) -> Phrase? {
+    start = match place {
+      :bearing(start) => start
+      :distance(number, _) => number.start
+    }
+
+    @trail.clear(slot_count)
+    span = Span { start, end: try machine.match_at(text, start, edit @trail) }
+    match place {
+      :bearing(_) => :bearing(bearing_in(text, @trail, span))
+      :distance(_, _) => :distance(distance_in(text, @trail, span))
+    }
+  }
+
+  // Returns none unless there's a bearing of the usual shape.
+  inline fn usual_bearing_in(edit self, window: [u8]) -> Layout? {
+    @trail.clear(slot_count)
+    end = try machine.match_in(window[..64], edit @trail)
+    degrees = try @usual_number(window, 0, after: @trail.end(meridian_slot))
+    sign_end = @trail.end(mark_slot(0))
+    (sign, sign_size) = try degree_marks[machine.value(@trail, mark_slot(0))]
+    minutes = try @usual_number(window, 1, after: sign_end)
+    _ = try minute_marks[machine.value(@trail, mark_slot(1))]
+
+    var seconds = Run { start: minutes.end, end: minutes.end }
+    if @trail.end(number_slot(2)) > minutes.end {
+      seconds = try @usual_number(window, 2, after: @trail.end(mark_slot(1)))
+      _ = try second_marks[machine.value(@trail, mark_slot(2))]
+    }
+
+    Layout {
+      meridian: try meridian_meanings[machine.value(@trail, meridian_slot)],
+      degrees,
+      sign,
+      sign_at: Run { start: sign_end - sign_size, end: sign_end },
+      minutes,
+      seconds,
+      side: try side_meanings[machine.value(@trail, side_slot)],
+      end,
+    }
+  }
+
+  // Finds the unit after a number, if it plainly ends nearby.
+  inline fn usual_distance_at(self, text: [u8], number: Span, unit_start: Size) -> DistancePhrase? {
+    (size, value) = try machine.finish_in(after_number, try text.slice(unit_start, unit_start + 16))
+    span = Span { start: number.start, end: unit_start + size }
+    DistancePhrase { span, number, unit: try unit_meanings[value] }
   }
 }
 
+const after_number = machine.state_after(" 1 ")
+const unit_meanings = by_value(units, unit => some(unit.meaning))
+
+// Something about each of the words, by the value of its note.
+fn by_value<T, R: Plain>(words: [Word<T>], about: fn(Word<T>) -> R?) -> [R?; 256] {
+  arrays.filled_by(value => about(try words.get(value)))
+}
+
+const meridian_meanings = by_value(meridians, word => some(word.meaning))
+const side_meanings = by_value(sides, word => some(word.meaning))
+const degree_marks = by_value(marks, word => mark_if(usual.is_degree_mark(word), word))
+const minute_marks = by_value(marks, word => mark_if(usual.is_minute_mark(word), word))
+const second_marks = by_value(marks, word => mark_if(usual.is_second_mark(word), word))
+
+fn mark_if(is_usual: Bool, word: Word<Mark>) -> (Mark, u8)? {
+  if is_usual { (word.meaning, u8(word.bytes.size)) } else { none }
+}
+
+// Returns a part's number if it has one or two digits, and a mark.
+inline fn TableScanner.usual_number(self, window: [u8], part: PartIndex, after: Size) -> Run? {
+  (start, end) = (max(after, @trail.end(gap_slot(part))), @trail.end(number_slot(part)))
+  if end - start is not 1 | 2 or @trail.end(mark_slot(part)) <= end { return none }
+  if is_digit[window[end - 1]] { Run { start, end } } else { none }
+}
+
+const is_digit: [Bool; 256] = arrays.filled_by(byte => vocabulary.digits.has(u8(byte)))
+
 fn distance_in(text: [u8], trail: Trail, span: Span) -> DistancePhrase {
-  unit = units[trail.value(unit_slot)]
+  unit = units[machine.value(trail, unit_slot)]
 
   // The l of "12links" is noted as a digit before it turns out to start the unit.
   noted = trail.end(amount_slot)
@@ -151,12 +225,12 @@ fn bearing_in(text: [u8], trail: Trail, span: Span) -> BearingPhrase {
   var at = trail.end(meridian_slot)
   BearingPhrase {
     span,
-    meridian: meridians[trail.value(meridian_slot)].meaning,
+    meridian: meridians[machine.value(trail, meridian_slot)].meaning,
     first: next_part(text, trail, 0, edit at)
       else panic("the grammar gives every bearing a number"),
     second: next_part(text, trail, 1, edit at),
     third: next_part(text, trail, 2, edit at),
-    side: sides[trail.value(side_slot)].meaning,
+    side: sides[machine.value(trail, side_slot)].meaning,
   }
 }
 
@@ -168,7 +242,7 @@ fn next_part(text: [u8], trail: Trail, part: PartIndex, edit at: Size) -> Part? 
   if trail.end(mark_slot(part)) <= at { return Part { number, mark: none } }
 
   at = trail.end(mark_slot(part))
-  mark = marks[trail.value(mark_slot(part))]
+  mark = marks[machine.value(trail, mark_slot(part))]
   span = Span { start: text.skip(number.end, vocabulary.angle_gap), end: at }
   Part { number, mark: Marked { kind: mark.meaning, span } }
 }

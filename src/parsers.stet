@@ -1,0 +1,13 @@
+// What each of the two scanners does at the places that the sieve lets through.
+import ./phrases { DistancePhrase, Phrase, Span }
+import ./sieve { Place }
+import ./usual { Layout }
+
+pub trait Parser {
+  // Returns the longest phrase at the place, whatever its shape.
+  phrase_at(edit self, text: [u8], place: Place) -> Phrase?
+
+  // These are quicker, and may return none for any phrase. Otherwise they agree with `phrase_at`.
+  usual_bearing_in(edit self, window: [u8]) -> Layout?
+  usual_distance_at(self, text: [u8], number: Span, unit_start: Size) -> DistancePhrase?
+}
