@@ -18,18 +18,13 @@ const max_cores = 8
 // A small input is done before other cores could be started.
 const turns_alone = 8
 
-// A turn usually comes sooner than a sleeping core can be woken.
-const tries_before_sleep = 2000
-
 // How far past its end a range is read at first, to find the next cut.
 const overlap_bytes = 512
 
+fn core_count() -> Int { min(cores.count(), max_cores) }
+
 pub fn usual_sizes() -> Sizes {
-  Sizes {
-    piece_bytes: 64 * 1024,
-    files_per_job: 3,
-    batches_ahead: 2 * min(cores.count(), max_cores),
-  }
+  Sizes { piece_bytes: 128 * 1024, files_per_job: 8, batches_ahead: 2 * core_count() + 2 }
 }
 
 // With no files, it reads standard input.
@@ -43,9 +38,7 @@ pub fn list_calls(files: [FileOrDash], scanner: Scanner, sizes: Sizes) {
 
   with Jobs = Agenda.new(first, sizes), Held = HeldWarnings {} {
     if not take_turns(files, scanner, sizes, turns_alone) {
-      cores.each(min(cores.count(), max_cores), _ => {
-        _ = take_turns(files, scanner, sizes, Int.max_value())
-      })
+      cores.each(core_count(), _ => { _ = take_turns(files, scanner, sizes, Int.max_value()) })
     }
   }
 }
@@ -79,10 +72,6 @@ fn take_turns(files: [FileOrDash], scanner: Scanner, sizes: Sizes, count: Int) -
 
 // A wait is only canceled when another core has failed.
 fn wait_for_turn() -> Turn {
-  for _ in 0..tries_before_sleep {
-    if take Jobs.next_turn() is some(turn) { return turn }
-  }
-
   :ok(turn) = agenda.changed.wait_for_item(() => Jobs.next_turn()) else return :all_done
   turn
 }

@@ -15,6 +15,9 @@ pub const header =
 const room = 160
 const lead_step = 32
 
+const never_quoted =
+  ascii_set_where(byte => byte.is_letter() or byte.is_digit() or "./_- ".has(byte))
+
 pub type Rows {
   buffer: List<u8> = [],
   size: Size = 0,       // Only this much of the buffer is rows. The rest is room for more.
@@ -29,7 +32,14 @@ pub fn Rows.clear(edit self) { @size = 0 }
 
 // Says which file the next calls are from, and the offset there of the text that they're in.
 pub fn Rows.start_text(edit self, file_name: Str, origin: Size) {
-  @lead = first_cell(file_name)
+  @lead.clear()
+  if file_name.bytes.skip(0, never_quoted) == file_name.size {
+    @lead.extend(file_name)
+    @lead.push(',')
+  } else {
+    @lead.extend(first_cell(file_name))
+  }
+
   @lead_size = @lead.size
   @lead.grow_to(@lead_size.round_up(lead_step), 0)
   @origin = origin
@@ -57,12 +67,12 @@ pub simd fn Rows.add(edit self, text: [u8], call: Call) {
 }
 
 // The file's name, quoted if it has to be, and a comma.
-fn first_cell(file_name: Str) -> List<u8> {
+fn first_cell(file_name: Str) -> Text {
   var writer = csv.Writer.for_programs(',', :lf)
   writer.write_cell(file_name)
   writer.write_cell("")
   writer.end_row()
-  concat([writer.take_text().trim_suffix("\n")])
+  copy writer.take_text().trim_suffix("\n")
 }
 
 const growth_step = 4096
@@ -267,8 +277,13 @@ pub fn Warnings.add(edit self, origin: Size, text: [u8], refusal: Refusal) {
   word_start = if lead.find_last_where(byte => byte.is_space()) is some(at) { at + 1 } else { 0 }
   start = refusal.span.start - lead.size + word_start
   @records.put_le64(u64(origin + start) << 8 | u64(Int(refusal.reason)))
-  @records.extend(text[start..refusal.span.end].utf8_lossy().words().list().join(" "))
-  @records.push('\n')
+  for word in text[start..refusal.span.end].words() {
+    @records.extend(word)
+    @records.push(' ')
+  }
+
+  // The quote has a word, since a call does. Its last space becomes the line break.
+  @records[@records.size - 1] = '\n'
 }
 
 const paragraph_bytes = 16 * 1024
@@ -280,7 +295,8 @@ pub fn each_paragraph(file_name: Str, records: [u8], visit: fn(Str)) {
     (quote, after) = rest[8..].cut('\n')
     rest = after else panic("a record ends with a line break")
     reason = Reason.all[Int(head & 0xff)]
-    lines.add("{file_name}: byte {head >> 8}: {reason.message}: {quote.utf8_lossy()}")
+    lines.add("{file_name}: byte {head >> 8}: {reason.message}: ")
+    if quote.utf8() is some(valid) { lines.add(valid) } else { lines.add(quote.utf8_lossy()) }
     if lines.size < paragraph_bytes and not rest.is_empty() {
       lines.push('\n')
     } else {
