@@ -1,7 +1,7 @@
 // The hand-written scanner. It parses a bearing from each place where one could start, and looks
 // for a unit after each number that could have one.
 import arrays
-import ./lexicon { Lexicon, WordSize }
+import ./lexicon { Lexicon }
 import ./parsers { Parser }
 import ./phrases { BearingPhrase, DistancePhrase, Marked, Part, Phrase, Span }
 import ./sieve { Place }
@@ -29,10 +29,7 @@ pub HandScanner is Parser {
     (meridian, size) = try meridians.find_whole(window.load_le64(1))
     degrees = try short_number(window, after_gap(window, 1 + size + Int(window[1 + size] == '.')))
 
-    sign_start = after_gap(window, degrees.end)
-    (sign, sign_size) = try mark_at(window, sign_start, degree_marks)
-    minutes = try short_number(window, after_gap(window, sign_start + sign_size, or_comma: true))
-
+    (sign, sign_at, minutes) = try sign_and_minutes(window, degrees.end)
     var at = try after_mark(window, minutes.end, minute_marks)
     var seconds = Run { start: minutes.end, end: minutes.end }
     if short_number(window, at) is some(number) {
@@ -42,7 +39,6 @@ pub HandScanner is Parser {
 
     (side, side_size) = try sides.find_whole(window.load_le64(at))
     if is_a[window[at + side_size]].letter_or_hyphen { return none }
-    sign_at = Run { start: sign_start, end: sign_start + sign_size }
     Layout { meridian, degrees, sign, sign_at, minutes, seconds, side, end: at + side_size }
   }
 
@@ -70,9 +66,18 @@ inline fn short_number(window: [u8], start: Int) -> Run? {
   Run { start, end: start + 1 + Int(is_a[window[start + 1]].digit) }
 }
 
-// An O is a digit, though an o is a mark.
-inline fn mark_at(window: [u8], start: Int, words: Lexicon<Mark>) -> (Mark, WordSize)? {
-  if window[start] == 'O' { none } else { words.find_whole(window.load_le64(start)) }
+inline fn sign_and_minutes(window: [u8], degrees_end: Int) -> (Mark, Run, Run)? {
+  start = after_gap(window, degrees_end)
+  if not is_a[window[start]].digit {
+    (sign, size) = try degree_marks.find_whole(window.load_le64(start))
+    minutes = try short_number(window, after_gap(window, start + size, or_comma: true))
+    return (sign, Run { start, end: start + size }, minutes)
+  }
+
+  // The degree sign of 450 30' or 45030' was read as a zero.
+  if start > degrees_end or window[start] is not '0' | 'O' { return none }
+  minutes = try short_number(window, after_gap(window, start + 1))
+  if minutes.end == start + 2 { none } else { (:stray, Run { start, end: start + 1 }, minutes) }
 }
 
 inline fn after_mark(window: [u8], number_end: Int, words: Lexicon<Mark>) -> Int? {

@@ -3,7 +3,7 @@ import hint
 import ./vocabulary { Word }
 import ./word_breaks
 
-pub type WordSize = Int where 0 <= it <= 7
+type WordSize = Int where 0 <= it <= 7
 
 type Index = u16 where it < entry_count
 

@@ -45,7 +45,7 @@ pub fn Rows.start_text(edit self, file_name: Str, origin: Size) {
   @origin = origin
 }
 
-pub simd fn Rows.add(edit self, text: [u8], call: Call) {
+pub inline fn Rows.add(edit self, text: [u8], call: Call) {
   var size = @size
   make_room(edit @buffer, size + @lead.size + room)
   @buffer[size..][..lead_step].copy_from(@lead[..lead_step])
@@ -83,6 +83,7 @@ inline fn make_room(edit buffer: List<u8>, size: Size) {
 
 // Each function that puts something at an offset returns the offset after it.
 fn put_text(edit buffer: List<u8>, at: Size, text: [u8]) -> Size {
+  hint.no_inline()
   make_room(edit buffer, at + text.size + room)
   buffer[at..][..text.size].copy_from(text)
   at + text.size
@@ -124,11 +125,15 @@ type TwoDigits = Int where 0 <= it < 100
 
 const padded_numbers: [u16; 100] = arrays.filled_by(number => number.zero_pad(2).bytes.load_le16(0))
 
-// Puts a number, and a comma.
+// Each has a number and a comma, and their size in its last byte.
+const cells: [u32; 100] = arrays.filled_by(number => {
+  cell = "{number},"
+  u32(cell.bytes.load_le64_padded()) | (u32(cell.size) << 24)
+})
+
 inline fn put_cell(edit row: [u8], at: Size, number: TwoDigits) -> Size {
-  padding = Int(number < 10)
-  row.store_le32(at, (u32(padded_numbers[number]) | (u32(',') << 16)) >> (8 * padding))
-  at + 3 - padding
+  row.store_le32(at, cells[number])
+  at + Int((cells[number] >> 24) % 4)
 }
 
 inline fn put_bearing(edit row: [u8], start: Size, bearing: Bearing) -> Size {
@@ -155,16 +160,20 @@ inline fn put_bearing(edit row: [u8], start: Size, bearing: Bearing) -> Size {
 const eight_digits = 100_000_000
 const ascii_zeros: u64 = 0x3030_3030_3030_3030
 
-// Returns the number's eight digits as the bytes 0 to 9, with the first in the lowest byte.
-inline fn spread_digits(number: Int) -> u64 {
-  require 0 <= number < eight_digits
+const four_digits: [u32; 10_000] = arrays.filled_by(number => {
+  u32(
+    (number / 1000)
+      | ((number / 100 % 10) << 8)
+      | ((number / 10 % 10) << 16)
+      | ((number % 10) << 24)
+  )
+})
 
-  // Each line splits every lane in two. The multiplications and shifts divide by 100 and by 10.
-  fours = u64(number / 10_000) | (u64(number % 10_000) << 32)
-  hundreds = ((fours *% 5243) >> 19) & 0x0000_007f_0000_007f
-  twos = hundreds | ((fours -% hundreds *% 100) <<% 16)
-  tens = ((twos *% 103) >> 10) & 0x000f_000f_000f_000f
-  tens | ((twos -% tens *% 10) <<% 8)
+// Returns the number's eight digits as the bytes 0 to 9, with the first in the lowest byte.
+inline fn spread_digits(number: u32) -> u64 {
+  require number < eight_digits
+
+  u64(four_digits[number / 10_000]) | (u64(four_digits[number % 10_000]) << 32)
 }
 
 // How many of the digits are leading zeros, if at least `kept` of them have to stay.
@@ -175,11 +184,13 @@ inline fn count_padding(digits: u64, kept: Int) -> Int {
 }
 
 inline fn put_short_number(edit row: [u8], at: Size, number: Int) -> Size {
-  digits = spread_digits(number)
+  digits = spread_digits(u32(number))
   padding = count_padding(digits, 1)
   row.store_le64(at, (digits | ascii_zeros) >> (8 * padding))
   at + 8 - padding
 }
+
+type LongSize = Int where 1 <= it <= 9
 
 // Puts an offset at the start of the row.
 inline fn put_offset(edit row: [u8], offset: Size) -> Size {
@@ -189,11 +200,20 @@ inline fn put_offset(edit row: [u8], offset: Size) -> Size {
     row[0] = '0' + u8(high)
     1
   } else {
-    put(edit row, 0, "{high}")
+    put_long_number(edit row, high)
   }
 
-  row.store_le64(at, spread_digits(offset % eight_digits) | ascii_zeros)
+  row.store_le64(at, spread_digits(u32(offset % eight_digits)) | ascii_zeros)
   at + 8
+}
+
+fn put_long_number(edit row: [u8], number: Size) -> LongSize {
+  hint.no_inline()
+  if number < eight_digits {
+    put_short_number(edit row, 0, number)
+  } else {
+    put(edit row, 0, "{number}")
+  }
 }
 
 type Word { bytes: u64, size: Int } where 0 <= size <= 8
@@ -211,7 +231,7 @@ inline fn put_word(edit row: [u8], at: Size, word: Word) -> Size {
 inline fn put_distance(edit row: [u8], start: Size, distance: Distance) -> Size? {
   (scaled, places) = (distance.amount.scaled, distance.amount.places)
   if scaled >= eight_digits or places >= 8 { return none }
-  digits = spread_digits(scaled)
+  digits = spread_digits(u32(scaled))
   padding = count_padding(digits, places + 1)
   integer = Word { bytes: (digits | ascii_zeros) >> (8 * padding), size: 8 - places - padding }
   fraction = Word {
@@ -230,7 +250,7 @@ inline fn put_distance(edit row: [u8], start: Size, distance: Distance) -> Size?
 }
 
 // For example, 17:O>0 says that the O at byte 17 was read as 0.
-inline fn put_repairs(
+simd fn put_repairs(
   edit buffer: List<u8>,
   start: Size,
   origin: Size,

@@ -105,6 +105,8 @@ fn units_with(byte: u8, index: Size) -> u8 {
 // Bytes that fit alike share a class, so that each table is small enough for a vector's shuffle.
 const class_count = 32
 
+type Class = u8 where it < class_count
+
 fn distinct_fits() -> List<Fit> {
   var fits = List<Fit>()
   for byte in 0..=high_byte { fits.push_unique(fit_of(byte)) }
@@ -114,7 +116,7 @@ fn distinct_fits() -> List<Fit> {
 
 const class_fits = distinct_fits()
 
-fn class_of(byte: Int) -> u8 {
+fn class_of(byte: Int) -> Class {
   u8(class_fits.find(fit_of(u8(byte))) else panic("every fit is listed"))
 }
 
@@ -122,8 +124,8 @@ fn by_class(groups: fn(Fit) -> u8) -> [u8; class_count] {
   arrays.filled_by(class => if class_fits.get(class) is some(fit) { groups(fit) } else { 0 })
 }
 
-const low_classes: [u8; 64] = arrays.filled_by(byte => class_of(byte))
-const high_classes: [u8; 64] = arrays.filled_by(byte => class_of(64 + byte))
+const low_classes: [Class; 64] = arrays.filled_by(byte => class_of(byte))
+const high_classes: [Class; 64] = arrays.filled_by(byte => class_of(64 + byte))
 const two_before = by_class(fit => fit.two_before)
 const after_number = by_class(fit => fit.after_number)
 const before = by_class(fit => fit.before)
@@ -139,7 +141,7 @@ const section_size = 64 * block_size
 
 // A part of the text. `classes` starts a block before it and ends a block after it.
 type Section {
-  classes: [u8; section_size + 2 * block_size] = [0; section_size + 2 * block_size],
+  classes: [Class; section_size + 2 * block_size] = [0; section_size + 2 * block_size],
   places: [u64; 65] = [0; 65],  // a bit for each place
   offsets: [u16; section_size + offsets_per_block] = [0; section_size + offsets_per_block],
 }
@@ -160,13 +162,9 @@ simd fn Section.sift(edit self, text: [u8], start: Size) -> Size {
   for block in 0..blocks {
     window = @classes[(block + 1) * block_size - lookback..][..lookback + block_size + lookahead]
     @places[block] = masks.bitmask_x64(k => {
-      previous = window[k + 1] % class_count
-      lead = before[previous] | (after_number[previous] & two_before[window[k] % class_count])
-      lead
-          & first[window[k + 2] % class_count]
-          & second[window[k + 3] % class_count]
-          & third[window[k + 4] % class_count]
-        != 0
+      previous = window[k + 1]
+      lead = before[previous] | (after_number[previous] & two_before[window[k]])
+      lead & first[window[k + 2]] & second[window[k + 3]] & third[window[k + 4]] != 0
     })
   }
 
@@ -199,7 +197,7 @@ inline fn Section.classify_beyond(edit self, text: [u8], start: Size, offset: In
   @classes[block_size + offset] = classify(text.get(start + offset) else outside)
 }
 
-inline fn classify(byte: u8) -> u8 {
+inline fn classify(byte: u8) -> Class {
   index = min(byte, high_byte) % 64
   (low, high) = (low_classes[index], high_classes[index])
   if byte < 64 { low } else { high }

@@ -64,9 +64,17 @@ pub inline fn read_bearing(start: Size, window: [u8], layout: Layout, edit call:
     | (is_misread *% bit(layout.sign_at.start))
   while repairs != 0 {
     at = repairs.trailing_zeros()
-    end = if at == layout.sign_at.start { layout.sign_at.end } else { at + 1 }
-    span = Span { start: start - 1 + at, end: start - 1 + end }
-    call.repairs.push(Repair { span, fix: fixes[window[at]] })
+    is_sign = at == layout.sign_at.start
+    span = Span {
+      start: start - 1 + at,
+      end: start - 1 + (if is_sign { layout.sign_at.end } else { at + 1 }),
+    }
+
+    call.repairs.push(Repair {
+      span,
+      fix: if is_sign { :degree_sign } else { digit_fix(window[at]) },
+    })
+
     repairs = masks.clear_first_set_bit(repairs)
   }
 
@@ -76,11 +84,9 @@ pub inline fn read_bearing(start: Size, window: [u8], layout: Layout, edit call:
 // A field is never at 64, since the side comes after it.
 inline fn bit(offset: Offset) -> u64 { u64(1) << (offset % 64) }
 
-const fixes: [Fix; 256] = arrays.filled_by(byte => match u8(byte) {
-  'O' => :zero
-  'l' => :one
-  else => :degree_sign
-})
+inline fn digit_fix(letter: u8) -> Fix {
+  if letter == 'O' { :zero } else { :one }
+}
 
 fn digit_values(weight: u8) -> [u8; 256] {
   arrays.filled_by(byte => weight * (numbers.digit_value(u8(byte)) else 0))
@@ -117,7 +123,7 @@ pub inline fn read_distance(text: [u8], phrase: DistancePhrase, edit call: Call)
   var letters = bytes & each_byte(letter_bit)
   while letters != 0 {
     at = number.end - 8 + letters.trailing_zeros() / 8
-    call.repairs.push(Repair { span: Span { start: at, end: at + 1 }, fix: fixes[text[at]] })
+    call.repairs.push(Repair { span: Span { start: at, end: at + 1 }, fix: digit_fix(text[at]) })
     letters = masks.clear_first_set_bit(letters)
   }
 

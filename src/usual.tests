@@ -34,6 +34,16 @@ test "every mark is read as the full reader would, in every place" {
   }
 }
 
+test "a zero is a degree sign just where the full reader takes it for one" {
+  for degrees in ["4", "45", "O5", "45 "] {
+    for sign in ["0", "O", "1", "00"] {
+      for minutes in ["3'", "3O'", " 3'", " 30' l\"", ", 30'", "30'15\"", "30'15\" 5", "30 min"] {
+        _ = checked_scan(concat(["N ", degrees, sign, minutes, " E"]))
+      }
+    }
+  }
+}
+
 fn any_gap() -> Text {
   sim.one_of(["", " ", " ", " ", "\n", "\r\n", ", ", "   ", "-", ". "])
 }
@@ -54,7 +64,11 @@ fn any_course() -> List<u8> {
   concat([
     any_spelling(meridians),
     any_gap(),
-    any_part(marks.filter(is_degree_mark)),
+    if Sim.below(4) == 0 {
+      concat([any_figures(3), any_gap()])
+    } else {
+      any_part(marks.filter(is_degree_mark))
+    },
     any_part(marks.filter(is_minute_mark)),
     if Sim.below(2) == 0 { any_part(marks.filter(is_second_mark)) } else { [] },
     any_spelling(sides),
