@@ -30,7 +30,8 @@ CLAUSES = [
     "TO HAVE AND TO HOLD the same, together with all and singular the rights, privileges and"
     " appurtenances thereto belonging, unto the said grantee and his successors forever.",
     "The grantor covenants that he is lawfully seized of said premises in fee simple, that they are"
-    " free from all encumbrances, and that he will warrant and defend the title against all claims.",
+    " free from all encumbrances, and that he will warrant and defend the title against all"
+    " claims.",
     "Subject to the taxes for the year {year}, and to a note for ${sum} payable in {day} annual"
     " installments, with interest at six per cent.",
     "NOW, THEREFORE, in witness whereof the said {name} has hereunto set his hand and seal the day"
@@ -78,7 +79,8 @@ def distance(rng, unit):
     if unit == "feet":
         amount = f"{rng.randint(10, 2600):,}" + rng.choice(["", f".{rng.randrange(100):02}"])
     else:
-        part = rng.choice(["", "", "", f".{rng.randrange(10)}", f".{rng.randrange(100):02}", " 1/2"])
+        tenths, hundredths = f".{rng.randrange(10)}", f".{rng.randrange(100):02}"
+        part = rng.choice(["", "", "", tenths, hundredths, " 1/2"])
         amount = f"{rng.randint(2, 400)}{part}"
     return f"{misread(rng, amount)} {unit}"
 
@@ -93,7 +95,8 @@ def deed(rng):
         for _ in range(rng.randint(4, 12))
     ]
     acres = f"containing {rng.randint(1, 640)} acres, more or less."
-    parts = [fill(rng, rng.choice(OPENINGS)), *clauses[:3], "Beginning at a stake;", *courses, acres]
+    opening = fill(rng, rng.choice(OPENINGS))
+    parts = [opening, *clauses[:3], "Beginning at a stake;", *courses, acres]
     return wrap(rng, " ".join(parts + clauses[3:]).split(), rng.randint(60, 80))
 
 

@@ -165,6 +165,7 @@ fn Worker.scan_range(edit self, file: Size, stat: Stat, from: Size, to: Size, ed
   (_, opened) = @large_file else panic("it was just opened")
   origin = max(from - pieces.lookback, 0)
   var size = min(to + max(overlap_bytes, pieces.lookahead), stat.size) - origin
+  var searched = to - origin
   loop {
     if not read_into(edit @buffer, opened, origin, size) { fail opened.error(:busy) }
     text = @buffer[..size]
@@ -172,12 +173,13 @@ fn Worker.scan_range(edit self, file: Size, stat: Stat, from: Size, to: Size, ed
     // If there's no cut in this range, it's all part of an earlier range's piece.
     start = if from == 0 { 0 } else { pieces.next_cut(text, from - origin) else break }
     if origin + start >= to { break }
-    end = pieces.next_cut(text, to - origin) else size
+    end = pieces.next_cut(text, searched) else size
     if end < size or origin + size == stat.size {
       @scan_piece(file, origin + start, text[start..end], edit batch)
       break
     }
 
+    searched = max(searched, size - pieces.lookahead)
     size = min(2 * size, stat.size - origin)
   }
 

@@ -14,15 +14,19 @@ pub const lookahead = 8
 
 // Returns the first cut at or after this offset. More text after the end wouldn't change that one.
 pub fn next_cut(text: [u8], from: Size) -> Size? {
-  for at in max(from, lookback)..text.size {
+  var at = max(from, lookback)
+  while at < text.size {
+    at += try text[at..].find_in(first_letters)
     if is_cut(text, at) { return at }
+    at += 1
   }
 
   none
 }
 
+// The byte at this offset is one of the first letters.
 fn is_cut(text: [u8], at: Size) -> Bool {
-  if not first_letters.has(text[at]) or text[at - 1] is not ' ' | '\n' { return false }
+  if text[at - 1] is not ' ' | '\n' { return false }
 
   // After a hyphen or more space, the word could be the second half of a broken one.
   if angle_gap.has(text[at - 2]) { return false }

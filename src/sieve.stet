@@ -36,8 +36,14 @@ const lookahead = 2
 const bearing_groups: u8 = 0b0000_0111
 const unit_groups: u8 = 0b1111_1000
 
-// Every byte above 127 is treated as 127 is.
+// Bytes above 127 are all treated as 127 is, except the one that the foot marks ’ and ′ begin with.
+// Otherwise every byte of Greek or Russian text would be a place.
 const high_byte: u8 = 127
+const mark_byte: u8 = 0xe2
+
+fn stand_in(byte: u8) -> u8 {
+  if byte == mark_byte { byte } else { min(byte, high_byte) }
+}
 
 // The groups that a byte fits, at each offset from a place.
 data Fit {
@@ -50,6 +56,7 @@ data Fit {
 }
 
 fn fit_of(byte: u8) -> Fit {
+  starts_number = digits.has(byte) or byte >= high_byte
   ends_number = digits.has(byte) or byte is ')' or byte == high_byte
   is_gap = angle_gap.has(byte) or byte == '.'
   lower = byte.lower_ascii()
@@ -62,12 +69,12 @@ fn fit_of(byte: u8) -> Fit {
       | groups_if(not vocabulary.is_letter_or_digit(byte), bearing_groups),
     first: units_with(byte, 0) | groups_if(lower is 'n' | 's', bearing_groups),
     second: units_with(byte, 1)
-      | groups_if(digits.has(byte) or byte == high_byte, 0b001)
+      | groups_if(starts_number, 0b001)
       | groups_if(is_gap, 0b010)
       | groups_if(lower == 'o', 0b100),
     third: units_with(byte, 2)
       | 0b001
-      | groups_if(is_gap or digits.has(byte) or byte == high_byte, 0b010)
+      | groups_if(is_gap or starts_number, 0b010)
       | groups_if(lower is 'r' | 'u' | '-', 0b100),
   }
 }
@@ -91,7 +98,7 @@ fn units_with(byte: u8, index: Size) -> u8 {
   var groups: u8 = 0
   for word in vocabulary.units {
     fits = if word.bytes.get(index) is some(wanted) {
-      byte.lower_ascii() == min(wanted, high_byte) or (byte == '-' and word.splits().has(index))
+      byte.lower_ascii() == stand_in(wanted) or (byte == '-' and word.splits().has(index))
     } else {
       index > word.bytes.size or not byte.is_letter()
     }
@@ -109,7 +116,7 @@ type Class = u8 where it < class_count
 
 fn distinct_fits() -> List<Fit> {
   var fits = List<Fit>()
-  for byte in 0..=high_byte { fits.push_unique(fit_of(byte)) }
+  for byte in 0..256 { fits.push_unique(fit_of(stand_in(u8(byte)))) }
   if fits.size > class_count { panic("there are too many classes") }
   fits
 }
@@ -126,6 +133,7 @@ fn by_class(groups: fn(Fit) -> u8) -> [u8; class_count] {
 
 const low_classes: [Class; 64] = arrays.filled_by(byte => class_of(byte))
 const high_classes: [Class; 64] = arrays.filled_by(byte => class_of(64 + byte))
+const mark_class = class_of(mark_byte)
 const two_before = by_class(fit => fit.two_before)
 const after_number = by_class(fit => fit.after_number)
 const before = by_class(fit => fit.before)
@@ -200,7 +208,7 @@ inline fn Section.classify_beyond(edit self, text: [u8], start: Size, offset: In
 inline fn classify(byte: u8) -> Class {
   index = min(byte, high_byte) % 64
   (low, high) = (low_classes[index], high_classes[index])
-  if byte < 64 { low } else { high }
+  if byte == mark_byte { mark_class } else if byte < 64 { low } else { high }
 }
 
 const usual_number_size = 16

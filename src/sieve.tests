@@ -41,6 +41,7 @@ test "every unit is let through after a number, in any case, whole or broken" {
 
 test "most prose is passed over" {
   expect starts_in("on the 4th day of May, 1901, said John Smith sold all of Lot 12 for $300") == []
+  expect starts_in("от дуба 12 шагов, καὶ 1 δύο") == []
 }
 
 test "the vector test for a figure is the vocabulary's" {
