@@ -3,8 +3,8 @@ import cpu/simd512
 import ./calls { Call }
 import ./findings { Outcome, Scanner }
 import ./hand_scanner { HandScanner }
-import ./table_scanner { TableScanner }
 import ./report { Rows, Warnings }
+import ./table_scanner { TableScanner }
 
 // A file's warnings are printed after all of its rows, which may take up many batches.
 pub data Batch {

@@ -10,7 +10,7 @@ import ./findings { Scanner }
 import ./pieces
 import ./report { Warnings }
 
-pub type Failure = read_failed(Text) | write_failed(Text) | no_text | disagreement(file: Text)
+pub type Failure = read_failed(Text) | write_failed(Text)
 
 // One core's printing can't keep up with more than this.
 const max_cores = 8

@@ -25,6 +25,8 @@ Options is cli.Cli { command as "COMMAND" }
 Scan is cli.Cli { scanner as "--scanner" }
 Bench is cli.Cli { rounds as "--rounds" }
 
+type BenchFailure = no_text | disagreement(file: Text)
+
 data Deed { name: Text, text: List<u8> }
 
 fn read_deed(name: Str, path: Path?) -> Deed {
@@ -44,13 +46,13 @@ fn compare_scanners(files: [cli.FileOrDash], rounds: bench.Rounds) {
   var texts = List<List<u8>>(), call_count = 0
   each_deed(files, (take deed) => {
     found = findings.scan(deed.text, :hand)
-    if found != findings.scan(deed.text, :table) { fail Failure.disagreement(deed.name) }
+    if found != findings.scan(deed.text, :table) { fail BenchFailure.disagreement(deed.name) }
     call_count += found.calls.size
     texts.push(take deed.text)
   })
 
   size = texts.sum(text => text.size)
-  if size == 0 { fail Failure.no_text }
+  if size == 0 { fail BenchFailure.no_text }
   calls = call_count.with_noun("call", "calls")
   print("The scanners agree on {calls} in {size.with_noun("byte", "bytes")}.\n")
   print(bench.summary(bench.measure(texts, rounds), size))
@@ -71,10 +73,11 @@ fn main() -> u8 {
   options = cli.read<Options>("deedscan") catch e { return cli.report(e) }
   run(options.command) catch failure {
     return match failure {
-      :disagreement(file) => report_error(1, "the scanners disagree on {file}, which is a bug")
-      :no_text => report_error(2, "there's no text to time")
-      :read_failed(message) => report_error(2, message)
-      :write_failed(message) => report_error(3, message)
+      BenchFailure.disagreement(file) =>
+        report_error(1, "the scanners disagree on {file}, which is a bug")
+      BenchFailure.no_text => report_error(2, "there's no text to time")
+      Failure.read_failed(message) => report_error(2, message)
+      Failure.write_failed(message) => report_error(3, message)
     }
   }
 
