@@ -11,6 +11,13 @@ import ./vocabulary { amount_figures, angle_gap, digits, spaces }
 // Where a bearing may start, or a number and what may be its unit.
 pub type Place = bearing(start: Size) | distance(number: Span, unit_start: Size)
 
+pub fn Place.is_in(self, text: [u8]) -> Bool {
+  match self {
+    :bearing(start) => start < text.size
+    :distance(number, unit_start) => number.end <= unit_start < text.size
+  }
+}
+
 // `visit` returns the end of the phrase at a place, if there is one. Places inside it are left out.
 pub inline fn each_place(text: [u8], visit: fn(Place) -> Size?) {
   var section = Section {}, end = 0

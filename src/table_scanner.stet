@@ -142,9 +142,10 @@ pub TableScanner is Parser {
 
     @trail.clear(slot_count)
     span = Span { start, end: try machine.match_at(text, start, edit @trail) }
-    match place {
-      :bearing(_) => :bearing(bearing_in(text, @trail, span))
-      :distance(_, _) => :distance(distance_in(text, @trail, span))
+    if @trail.end(meridian_slot) > 0 {
+      :bearing(bearing_in(text, @trail, span))
+    } else {
+      :distance(distance_in(text, @trail, span))
     }
   }
 
