@@ -2,7 +2,6 @@
 //
 // A pattern also matches the byte before a phrase and the byte after it, which is how it says what
 // a phrase may touch. Beyond each end of the text there's taken to be a space.
-import hint
 
 pub type Pattern =
   | one_of(List<u8>)  // one of these bytes
@@ -180,7 +179,6 @@ inline fn Automaton.pass(self, state: State, offset: Size, edit trail: Trail) {
 // Returns the end of the longest phrase that starts here, and adds its notes to the trail. Notes of
 // earlier phrases, and of other ways that this one might have gone, can be there too.
 pub fn Automaton.match_at(self, text: [u8], start: Size, edit trail: Trail) -> Size? {
-  hint.no_inline()
   end = try @end_of_phrase(text, start, (_, _) => {})
   _ = @end_of_phrase(text[..end], start, (state, offset) => @pass(state, offset, edit trail))
   end

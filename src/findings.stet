@@ -1,5 +1,4 @@
 // Turns a scanner's phrases into the list of calls.
-import hint
 import ./bearings
 import ./calls { Call, Distance, Reading, Refusal }
 import ./distances
@@ -92,7 +91,6 @@ fn no_call() -> Call {
 
 // If the phrase is listed, its call takes the place of the latest one, and reuses its memory.
 fn read_in_full(text: [u8], phrase: Phrase, edit latest: Call) -> Outcome {
-  hint.no_inline()
   reading: Reading = match phrase {
     :bearing(bearing) => bearings.read(text, bearing)
     :distance(distance) => distances.read(text, distance, latest)

@@ -1,7 +1,7 @@
 // The hand-written scanner. It parses a bearing from each place where one could start, and looks
 // for a unit after each number that could have one.
-import arrays
 import ./lexicon { Lexicon }
+import ./lookup { table_of }
 import ./parsers { Parser }
 import ./phrases { BearingPhrase, DistancePhrase, Marked, Part, Phrase, Span }
 import ./sieve { Place }
@@ -95,7 +95,7 @@ data Kinds {
   padding: [u8; 3] = [0; 3],  // An index into records of eight bytes needs no multiplication.
 }
 
-const is_a: [Kinds; 256] = arrays.filled_by(index => {
+const is_a: [Kinds; 256] = table_of(index => {
   byte = u8(index)
   Kinds {
     digit: digits.has(byte),
@@ -152,7 +152,7 @@ inline fn Cursor.may_be_at_glyph(self) -> Bool {
 }
 
 const is_second_of_glyph: [Bool; 256] =
-  arrays.filled_by(byte => vocabulary.glyphs.any(glyph => Int(glyph.bytes[1]) == byte))
+  table_of(byte => vocabulary.glyphs.any(glyph => Int(glyph.bytes[1]) == byte))
 
 inline fn Cursor.part(edit self) -> Part? {
   start = @at

@@ -1,5 +1,4 @@
 // Looks words up by their first byte, and compares each with eight bytes of the text at once.
-import hint
 import ./vocabulary { Word }
 import ./word_breaks
 
@@ -79,7 +78,6 @@ pub inline fn Lexicon.find<T: Plain>(
     if window & entry.mask == entry.bytes {
       if is_end(start + entry.size) { return (entry.meaning, start + entry.size) }
     } else if entry.may_break and has_hyphen(window) {
-      hint.cold_path()
       spelling = entry.bytes.le_bytes()
       if word_breaks.broken_end(text, start, spelling[..entry.size]) is some(end) and is_end(end) {
         return (entry.meaning, end)
@@ -93,10 +91,7 @@ pub inline fn Lexicon.find<T: Plain>(
 }
 
 // No word has a zero in it, so the padding matches none.
-fn last_bytes(text: [u8], start: Size) -> u64 {
-  hint.no_inline()
-  text[start..].load_le64_padded()
-}
+fn last_bytes(text: [u8], start: Size) -> u64 { text[start..].load_le64_padded() }
 
 const each_byte: u64 = 0x0101_0101_0101_0101
 

@@ -2,10 +2,9 @@
 //
 // A row is put together from stores of a fixed size, each of which may run on past its own text.
 // The next one overwrites the excess, so few branches depend on how long a cell is.
-import arrays
 import csv
-import hint
 import ./calls { Bearing, Call, Distance, Fix, Reason, Refusal, Repair, Value }
+import ./lookup { table_of }
 import ./vocabulary { Unit }
 
 pub const header =
@@ -83,7 +82,6 @@ inline fn make_room(edit buffer: List<u8>, size: Size) {
 
 // Each function that puts something at an offset returns the offset after it.
 fn put_text(edit buffer: List<u8>, at: Size, text: [u8]) -> Size {
-  hint.no_inline()
   make_room(edit buffer, at + text.size + room)
   buffer[at..][..text.size].copy_from(text)
   at + text.size
@@ -91,7 +89,6 @@ fn put_text(edit buffer: List<u8>, at: Size, text: [u8]) -> Size {
 
 // The cells between the file's name and the repairs, however long their numbers are.
 fn unusual_cells(origin: Size, call: Call) -> Text {
-  hint.no_inline()
   "{origin + call.span.start},{call.span.size()}," + match call.value {
     :bearing(bearing) => {
       var row = [u8(0); room]
@@ -123,10 +120,10 @@ inline fn put(edit row: [u8], at: Size, text: [u8]) -> Size {
 
 type TwoDigits = Int where 0 <= it < 100
 
-const padded_numbers: [u16; 100] = arrays.filled_by(number => number.zero_pad(2).bytes.load_le16(0))
+const padded_numbers: [u16; 100] = table_of(number => number.zero_pad(2).bytes.load_le16(0))
 
 // Each has a number and a comma, and their size in its last byte.
-const cells: [u32; 100] = arrays.filled_by(number => {
+const cells: [u32; 100] = table_of(number => {
   cell = "{number},"
   u32(cell.bytes.load_le64_padded()) | (u32(cell.size) << 24)
 })
@@ -160,7 +157,7 @@ inline fn put_bearing(edit row: [u8], start: Size, bearing: Bearing) -> Size {
 const eight_digits = 100_000_000
 const ascii_zeros: u64 = 0x3030_3030_3030_3030
 
-const four_digits: [u32; 10_000] = arrays.filled_by(number => {
+const four_digits: [u32; 10_000] = table_of(number => {
   u32(
     (number / 1000)
       | ((number / 100 % 10) << 8)
@@ -208,7 +205,6 @@ inline fn put_offset(edit row: [u8], offset: Size) -> Size {
 }
 
 fn put_long_number(edit row: [u8], number: Size) -> LongSize {
-  hint.no_inline()
   if number < eight_digits {
     put_short_number(edit row, 0, number)
   } else {

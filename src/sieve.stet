@@ -1,9 +1,8 @@
 // Passes over the text that can't hold a phrase, 64 bytes at a time, so that a scanner only has to
 // look at a few places. It lets through some that hold none, but misses none.
-import arrays
-import hint
 import masks
 import cpu/simd512
+import ./lookup { table_of }
 import ./numbers { run_start }
 import ./phrases { Span }
 import ./vocabulary { amount_figures, angle_gap, digits, spaces }
@@ -135,11 +134,11 @@ fn class_of(byte: Int) -> Class {
 }
 
 fn by_class(groups: fn(Fit) -> u8) -> [u8; class_count] {
-  arrays.filled_by(class => if class_fits.get(class) is some(fit) { groups(fit) } else { 0 })
+  table_of(class => if class_fits.get(class) is some(fit) { groups(fit) } else { 0 })
 }
 
-const low_classes: [Class; 64] = arrays.filled_by(byte => class_of(byte))
-const high_classes: [Class; 64] = arrays.filled_by(byte => class_of(64 + byte))
+const low_classes: [Class; 64] = table_of(byte => class_of(byte))
+const high_classes: [Class; 64] = table_of(byte => class_of(64 + byte))
 const mark_class = class_of(mark_byte)
 const two_before = by_class(fit => fit.two_before)
 const after_number = by_class(fit => fit.after_number)
@@ -235,7 +234,6 @@ inline fn number_before(text: [u8], unit_start: Size) -> Span? {
 }
 
 fn any_number_before(text: [u8], unit_start: Size) -> Span? {
-  hint.no_inline()
   var end = run_start(text, unit_start, spaces)
   if text[..end].ends_with(")") { end -= 1 }
   last = try text[..end].last()

@@ -1,7 +1,7 @@
 // The table-driven scanner. Its grammar is compiled to a table of states when the program is built,
 // and the notes in the grammar say where each field of a phrase ends.
-import arrays
 import ./automaton { Note, Pattern, Trail }
+import ./lookup { table_of }
 import ./parsers { Parser }
 import ./phrases { BearingPhrase, DistancePhrase, Marked, Part, Phrase, Span }
 import ./sieve { Place }
@@ -190,7 +190,7 @@ const unit_meanings = by_value(units, unit => some(unit.meaning))
 
 // Something about each of the words, by the value of its note.
 fn by_value<T, R: Plain>(words: [Word<T>], about: fn(Word<T>) -> R?) -> [R?; 256] {
-  arrays.filled_by(value => about(try words.get(value)))
+  table_of(value => about(try words.get(value)))
 }
 
 const meridian_meanings = by_value(meridians, word => some(word.meaning))
@@ -210,7 +210,7 @@ inline fn TableScanner.usual_number(self, window: [u8], part: PartIndex, after: 
   if is_digit[window[end - 1]] { Run { start, end } } else { none }
 }
 
-const is_digit: [Bool; 256] = arrays.filled_by(byte => vocabulary.digits.has(u8(byte)))
+const is_digit: [Bool; 256] = table_of(byte => vocabulary.digits.has(u8(byte)))
 
 fn distance_in(text: [u8], trail: Trail, span: Span) -> DistancePhrase {
   unit = units[machine.value(trail, unit_slot)]

@@ -1,8 +1,8 @@
 // Reads the calls that have nothing odd about them, which is nearly all, with few branches and no
 // allocation. Each function gives what the full reader would, or leaves the phrase to it.
-import arrays
 import masks
 import ./calls { Angle, Bearing, Call, Distance, Fix, Repair }
+import ./lookup { table_of }
 import ./numbers { Amount }
 import ./phrases { DistancePhrase, Span }
 import ./vocabulary { Mark, Meridian, Side, Word, digits, spaces }
@@ -89,7 +89,7 @@ inline fn digit_fix(letter: u8) -> Fix {
 }
 
 fn digit_values(weight: u8) -> [u8; 256] {
-  arrays.filled_by(byte => weight * (numbers.digit_value(u8(byte)) else 0))
+  table_of(byte => weight * (numbers.digit_value(u8(byte)) else 0))
 }
 
 const tens = digit_values(10)
@@ -135,7 +135,7 @@ const ends_search: u8 = 1
 const goes_on: u8 = 2
 const is_space: u8 = 4
 
-const lookback: [u8; 256] = arrays.filled_by(index => match u8(index) {
+const lookback: [u8; 256] = table_of(index => match u8(index) {
   byte if spaces.has(byte) => goes_on | is_space
   '.' | ',' | '-' => goes_on
   byte if digits.has(byte) or byte == '/' or byte >= 0x80 => 0
@@ -192,7 +192,7 @@ fn all_punctuation() -> List<Punctuation> {
   all
 }
 
-const punctuation: [Punctuation; 32] = arrays.filled_by(slot => {
+const punctuation: [Punctuation; 32] = table_of(slot => {
   all_punctuation().first_where(form => Int(slot_of(form.bytes)) == slot) else Punctuation {}
 })
 
