@@ -15,6 +15,7 @@
 7. A deed whose words are broken, as README.md describes, gives the same bearings and distances as
    it does unbroken.
 8. Where a distance is expected, a piece of a split number is never listed as the whole.
+9. The list and the warnings are the same however the input is cut, and on any number of cores.
 
 ## Other rules
 - Settled: anything past 90°00'00" is refused, though SPEC.md's wording would let 90°30' through.
@@ -48,5 +49,9 @@
 - A foot mark (`120.5'`) counts only where a distance is expected. One that's followed by inches
   (`10' 6"`) is refused.
 - Numbers in words, and `due north`, aren't read. `one hundred (100) feet` is read by its figures.
-- A file that can't be read stops the run, after the rows of the files before it.
-- `scan` holds one file in memory at a time. `bench` holds them all, and times them as one batch.
+- A file that can't be read stops the run, after the rows of the files before it. If it fails or
+  shrinks part of the way through, some of its own rows may have been printed too.
+- A file's warnings come after all of its rows, and are held in memory until then.
+- `scan` holds a few pieces of 128 KB for each core, and cuts them before plain words such as "the".
+  A stretch with no such word is held whole. `bench` holds all its files, and times them as one
+  batch.

@@ -49,18 +49,31 @@ Some damage can't be told from sound text, and gives a wrong call with no warnin
   listed. `along the road 1 320 feet` is 320 feet, just as `Lot 5, 120 feet` is 120 feet.
 - `N 50 30' E` is taken as written, 50°30', though it could be 5°30' with its degree sign read as 0.
 
+## Speed
+`scan` uses up to eight cores. On four, with AVX-512, it lists the calls in 500 MB of generated
+deeds in about these times. Without AVX-512 it's slower.
+
+| Input        | Hand-written | Table-driven | Memory |
+| ------------ | ------------ | ------------ | ------ |
+| One file     | 0.17 s       | 0.20 s       | 6 MB   |
+| 20,000 files | 0.29 s       | 0.31 s       | 20 MB  |
+
+`python3 bench/make_deeds.py FOLDER` writes those deeds.
+
 ## Timing the scanners
 
     $ out/deedscan bench deeds.txt
-    The scanners agree on 200,000 calls in 26,217,736 bytes.
+    The scanners agree on 218,925 calls in 26,000,000 bytes.
     scanner       MB/s     ms/MB    spread
-    hand         354.2     2.823     10.4%
-    table        343.3     2.913      6.6%
-    These rounds don't show which scanner is faster.
+    hand        1172.5     0.853      2.0%
+    table        962.7     1.039      3.1%
+    The hand-written scanner is 1.23 times as fast.
 
 That was 26 MB of generated deeds. Your figures will depend on your machine and your text. Each is
-the median of 20 rounds (`--rounds N`), and covers finding, reading and repairing the calls, but not
-reading files or printing. A megabyte is a million bytes.
+the median of 20 rounds (`--rounds N`) on one core, and covers finding, reading and repairing the
+calls, but not reading files or printing. A megabyte is a million bytes. The scanners share a first
+pass that picks out the places where a call could be, and the code that reads a call's numbers. They
+differ in how they recognize a call and mark its fields.
 
 The exit code is 0 even if there were warnings, 1 if `bench` finds that the scanners disagree, 2 for
 a wrong option, a file that can't be read or no text to time, and 3 if output was lost.
@@ -69,16 +82,21 @@ a wrong option, a file that can't be read or no text to time, and 3 if output wa
 For every input, and with either scanner:
 - No accepted bearing is over 90°, or has 60 or more minutes or seconds. The range check refuses no
   angle that is within those limits.
-- Every call lies within the text, and every repair within its call.
+
+Most calls have a usual shape, and are read by a quick reader. The rest go to the full reader. These
+are proved of each call that the full reader gives, and are only tested for the list as a whole:
+- The call lies within the text, and every repair within its call.
 - A repair to 0 is at an O, and a repair to 1 is at an l. In a bearing it's inside one of the numbers
   that the scanner marked, and in a distance it's no later than the end of the amount.
-- The last piece of a split number is never listed straight after a bearing. That is, if only
+- The call isn't the last piece of a split number, straight after a bearing. That is, if only
   figures (digits, O or l), spaces, line breaks, periods, commas, slashes and hyphens lie between a
   bearing and the next distance, then none of them is a figure, unless the amount is in brackets.
 
 ## What's only tested
 - That the two scanners agree. They're compared with each other, and with a slow, plain scanner, on
   generated and damaged text. `bench` also checks it on your files.
+- That the quick reader gives just what the full one would. They're compared on the same text.
+- That cutting the input into pieces for several cores changes nothing, and keeps the order.
 - That calls are found and told apart from words, that their numbers are marked and read correctly,
   and that each offset and length covers just the call. Generated deeds with planted misreads check
   these.
