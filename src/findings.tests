@@ -22,18 +22,22 @@ fn expect_agreement(text: [u8]) {
 
 // Cutting the text wherever it can be cut changes none of its rows or warnings.
 fn expect_same_in_pieces(text: [u8], whole: Findings) {
-  var batch = Batch.new(), start = 0
-  while start < text.size {
-    end = cuts.next_cut(text, start + 1) else text.size
-    batch.scan("deed", start, text[start..end], :hand)
-    start = end
-  }
+  expected_rows = plain_report.rows("deed", 0, text, whole.calls)
+  expected_warnings =
+    whole.refusals.map(refusal => plain_report.warning("deed", text, refusal)).join("")
+  for scanner in Scanner.all {
+    var batch = Batch.new(), start = 0
+    while start < text.size {
+      end = cuts.next_cut(text, start + 1) else text.size
+      batch.scan("deed", start, text[start..end], scanner)
+      start = end
+    }
 
-  var warnings = ""
-  report.each_paragraph("deed", batch.warnings.bytes(), lines => warnings.add("{lines}\n"))
-  expect batch.rows.bytes() == plain_report.rows("deed", 0, text, whole.calls).bytes
-  expect warnings
-    == whole.refusals.map(refusal => plain_report.warning("deed", text, refusal)).join("")
+    var warnings = ""
+    report.each_paragraph("deed", batch.warnings.bytes(), lines => warnings.add("{lines}\n"))
+    expect batch.rows.bytes() == expected_rows.bytes
+    expect warnings == expected_warnings
+  }
 }
 
 // The text at each call's offset, once its repairs are made, is the same call with none to make.
@@ -117,6 +121,21 @@ test "a word after a cut is read the same whatever came before it" {
           text = concat([before, gap, word, after])
           expect_same_in_pieces(text, scan(text, :hand))
         }
+      }
+    }
+  }
+}
+
+test "a cut changes nothing at any place in a call, whatever letter its word begins with" {
+  set_time_limit(120s)
+  sample = each(samples + ["a dis-\ntance of 1 20 feet", "N 4 E 12 and 1/ 2 rods"]).bytes
+  for at in 0..=sample.size {
+    for letter in "abcdefghijklmnopqrstuvwxyzABCDEFGHIJKLMNOPQRSTUVWXYZ".bytes {
+      for text in [
+        concat([sample[..at], " ", [letter], " ", sample[at..]]),
+        concat([sample[..at], "\n", [letter], sample[at..], " "]),
+      ] {
+        if cuts.next_cut(text, 0) is not none { expect_same_in_pieces(text, scan(text, :hand)) }
       }
     }
   }

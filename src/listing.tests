@@ -4,15 +4,23 @@ import sim
 import server/scenarios { CommandResult, run_command }
 import ./plain_report
 
-data Options { files: List<FileOrDash>, piece_bytes: u16 }
+data Options { files: List<FileOrDash>, piece_bytes: u16, scanner: Scanner }
 
-Options is cli.Cli { files as "FILE", piece_bytes as "--piece" }
+Options is cli.Cli {
+  files as "FILE", piece_bytes as "--piece", scanner as "--scanner"
+}
 
 fn small_scan() -> u8 {
   options = cli.read<Options>("scan") catch e { return cli.report(e) }
   sizes = Sizes { piece_bytes: options.piece_bytes, files_per_job: 2, batches_ahead: 4 }
-  list_calls(options.files, :hand, sizes) catch _ { return 2 }
+  list_calls(options.files, options.scanner, sizes) catch _ { return 2 }
   0
+}
+
+fn expect_from_both(arguments: Str, expected: CommandResult, input: Str = "") {
+  for scanner in Scanner.all {
+    expect run_command("--scanner {scanner.name} {arguments}", input: input) == expected
+  }
 }
 
 // What scanning each text whole gives.
@@ -53,7 +61,7 @@ test "files and standard input are listed in order, however they're cut" (count:
     texts.insert(Sim.below(texts.size + 1), ("-", input))
     names = texts.map(((name, _)) => name).join(" ")
     command = "--piece {sim.one_of([7, 20, 64, 1000])} {names} -"
-    expect run_command(command, input: input) == plain_scan(texts)
+    expect_from_both(command, plain_scan(texts), input)
   })
 }
 
@@ -62,8 +70,8 @@ test "a piece may end at any byte" with scenarios {
   with_files(
     [("a", text)],
     () => for size in 1..=24 {
-      expect run_command("--piece {size} a") == plain_scan([("a", text)])
-      expect run_command("--piece {size}", input: text) == plain_scan([("-", text)])
+      expect_from_both("--piece {size} a", plain_scan([("a", text)]))
+      expect_from_both("--piece {size}", plain_scan([("-", text)]), input: text)
     },
   )
 }
@@ -72,12 +80,14 @@ test "nothing is listed after a file that can't be read" with scenarios {
   text = passages.join("")
   with_files([("a", text)], () => {
     before = each(0..=3)
-    expect run_command("--piece 40 {"a ".repeat(before)}{each("missing", ".")} a a")
-      == CommandResult { ..plain_scan(List.filled(before, ("a", text))), exit_code: 2 }
+    expect_from_both("--piece 40 {"a ".repeat(before)}{each("missing", ".")} a a", CommandResult {
+      ..plain_scan(List.filled(before, ("a", text))),
+      exit_code: 2,
+    })
   })
 }
 
 test "many warnings are printed whole, and in order" with scenarios {
   text = "the N 95 E ".repeat(1000)
-  with_files([("a", text)], () => expect run_command("--piece 4000 a") == plain_scan([("a", text)]))
+  with_files([("a", text)], () => expect_from_both("--piece 4000 a", plain_scan([("a", text)])))
 }
