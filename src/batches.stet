@@ -1,9 +1,10 @@
 // What one job has found, ready to be printed.
 import cpu/simd512
-import ./calls { Call }
-import ./findings { Outcome, Scanner }
+import ./calls { Call, Refusal }
+import ./findings { Collector, Scanner }
 import ./hand_scanner { HandScanner }
 import ./report { Rows, Warnings }
+import ./rules
 import ./table_scanner { TableScanner }
 
 // A file's warnings are printed after all of its rows, which may take up many batches.
@@ -27,37 +28,36 @@ pub fn Batch.clear(edit self) {
 
 // `origin` is the text's offset in its file.
 pub fn Batch.scan(edit self, file_name: Str, origin: Size, text: [u8], scanner: Scanner) {
+  claim rules.is_sound(@rows.calls, text)
+
   @rows.start_text(file_name, origin)
   match scanner {
-    :hand => @scan_by_hand(origin, text)
-    :table => @scan_by_table(origin, text)
+    :hand => @scan_by_hand(text)
+    :table => @scan_by_table(text)
   }
 }
 
+simd fn Batch.scan_by_hand(edit self, text: [u8]) {
+  proved require @rows.calls == []
+
+  simd512.enable()
+  findings.collect(text, HandScanner {}, edit self)
+}
+
+simd fn Batch.scan_by_table(edit self, text: [u8]) {
+  proved require @rows.calls == []
+
+  simd512.enable()
+  findings.collect(text, TableScanner.new(), edit self)
+}
+
 // Each call is written as soon as it's read, while its branches still predict the writer's.
-simd fn Batch.scan_by_hand(edit self, origin: Size, text: [u8]) {
-  simd512.enable()
-  findings.each_outcome(
-    text,
-    HandScanner {},
-    (outcome, latest) => @add(origin, text, outcome, latest),
-  )
-}
+Batch is Collector {
+  spec fn listed(self) -> [Call] { @rows.calls }
+  inline fn add_call(edit self, text: [u8], call: Call) { @rows.add(text, call) }
 
-simd fn Batch.scan_by_table(edit self, origin: Size, text: [u8]) {
-  simd512.enable()
-  findings.each_outcome(
-    text,
-    TableScanner.new(),
-    (outcome, latest) => @add(origin, text, outcome, latest),
-  )
-}
-
-inline fn Batch.add(edit self, origin: Size, text: [u8], outcome: Outcome, latest: Call) {
-  match outcome {
-    :listed => @rows.add(text, latest)
-    :refused(refusal) => @warnings.add(origin, text, refusal)
-    :prose => {}
+  inline fn add_refusal(edit self, text: [u8], refusal: Refusal) {
+    @warnings.add(@rows.origin, text, refusal)
   }
 }
 

@@ -2,11 +2,12 @@
 import ./calls { Angle, Bearing, Call, Reading, Refusal, Repair }
 import ./numbers
 import ./phrases { BearingPhrase, Marked, Part, Span }
+import ./rules
 import ./vocabulary { Mark }
 
 pub fn read(text: [u8], found: BearingPhrase) -> Reading {
   require found.span.end <= text.size
-  claim if result is :call(call) { call.span == found.span and call.points_into(text) }
+  claim if result is :call(call) { call.span == found.span and rules.points_into(call, text) }
 
   // Only a letter in one of the bearing's numbers becomes a digit.
   claim if result is :call(call) {

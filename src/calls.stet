@@ -1,6 +1,7 @@
 // The calls that a scan reports.
 import ./numbers { Amount }
 import ./phrases { Span }
+import ./rules
 import ./vocabulary { Meridian, Side, Unit }
 
 pub data Call { span: Span, value: Value, repairs: List<Repair> }
@@ -76,40 +77,11 @@ Bearing is Shown {
   }
 }
 
-// A call lies within the text, and its repairs lie within the call. A repair to a digit is of just
-// one letter, and the right one.
-pub spec fn Call.points_into(self, text: [u8]) -> Bool {
-  @span.end <= text.size and every repair in @repairs {
-    @span.start <= repair.span.start and repair.span.end <= @span.end and repair.fits(text)
-  }
-}
-
-pub spec fn Repair.fits(self, text: [u8]) -> Bool {
-  match @fix {
-    :zero => @span.size() == 1 and text.get(@span.start) == 'O'
-    :one => @span.size() == 1 and text.get(@span.start) == 'l'
-    :degree_sign => true
-  }
-}
-
-// Whether this is a distance that has left other figures behind, straight after a bearing. An
-// amount in brackets may repeat the figures before it.
-pub spec fn Call.is_piece_after(self, previous: Call, text: [u8]) -> Bool {
-  @value is :distance(_)
-    and previous.value is :bearing(_)
-    and text.get(@span.start) != '('
-    and (any at in previous.span.end..@span.start { text.get(at) is some('0'..='9' | 'O' | 'l') })
-    and every at in previous.span.end..@span.start {
-      text.get(at)
-        is some('0'..='9' | 'O' | 'l' | '.' | ',' | '/' | '-' | ' ' | '\t' | '\r' | '\n' | 0x0c)
-    }
-}
-
 // Adds a repair for each letter that stands for a digit in a number.
 pub fn add_digit_repairs(edit repairs: List<Repair>, text: [u8], number: Span) {
   require number.end <= text.size
   claim every repair in repairs {
-    (old repairs).has(repair) or (number.holds(repair.span) and repair.fits(text))
+    (old repairs).has(repair) or (number.holds(repair.span) and rules.fits(repair, text))
   }
 
   for at in number.start..number.end {

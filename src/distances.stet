@@ -2,6 +2,7 @@
 import ./calls { Call, Distance, Reading, Refusal, Repair }
 import ./numbers { Amount, run_start }
 import ./phrases { DistancePhrase, Span }
+import ./rules
 import ./vocabulary { amount_figures, angle_gap, digits, is_letter_or_digit, spaces }
 import ./word_breaks
 
@@ -13,17 +14,16 @@ const in_split_number = ascii_set_where(byte => digits.has(byte) or between_piec
 const word_or_figures =
   ascii_set_where(byte => is_letter_or_digit(byte) or amount_figures.has(byte))
 
-pub fn read(text: [u8], phrase: DistancePhrase, previous: read Call?) -> Reading {
+pub fn read(text: [u8], phrase: DistancePhrase, previous: Call) -> Reading {
   require phrase.span.end <= text.size
-  claim if result is :call(call) { call.span.end == phrase.span.end and call.points_into(text) }
+  proved require previous.span.end <= phrase.span.start
+  claim if result is :call(call) {
+    call.span.end == phrase.span.end and rules.may_follow(call, previous, text)
+  }
 
   // Only a letter in the amount becomes a digit, and never one in the unit.
   claim if result is :call(call) {
     every repair in call.repairs { repair.span.end <= phrase.number.end }
-  }
-
-  claim if result is :call(call) and previous is some(before) {
-    not call.is_piece_after(before, text)
   }
 
   start = integer_before_fraction(text, phrase.number, previous) else phrase.number.start
@@ -33,7 +33,7 @@ pub fn read(text: [u8], phrase: DistancePhrase, previous: read Call?) -> Reading
 
   // Deeds often give a number twice, as in "one hundred (100) feet".
   is_bracketed = text[number.end] == ')'
-  if is_bracketed and not text[..number.start].ends_with("(") { return :prose }
+  if is_bracketed and not text[previous.span.end..number.start].ends_with("(") { return :prose }
   span = Span { start: number.start - Int(is_bracketed), end: phrase.span.end }
 
   if not is_bracketed and first_piece(text, span.start, previous) is some(first) {
@@ -70,17 +70,16 @@ fn without_punctuation(text: [u8], number: Span) -> Span {
 
 // If a number is only a fraction, finds the start of the whole number that goes with it: the 12 of
 // "12 1/2" or "12 and ½". A damaged one such as 12S counts, so that the amount is refused.
-fn integer_before_fraction(text: [u8], number: Span, previous: read Call?) -> Size? {
+fn integer_before_fraction(text: [u8], number: Span, previous: Call) -> Size? {
   if numbers.final_fraction(number.of_text(text)) is not some((_, 0)) { return none }
   gap = run_start(text, number.start, angle_gap)
   end = before_and(text, gap) else gap
   if end == number.start { return none }
 
-  previous_end = previous?.span.end else 0
-  start = max(word_start(text, end), previous_end)
+  start = max(word_start(text, end), previous.span.end)
   if start >= end or not is_letter_or_digit(text[end - 1]) { return none }
   word = text[start..end]
-  is_apart = start == previous_end or vocabulary.stands_apart(text, start)
+  is_apart = start == previous.span.end or vocabulary.stands_apart(text, start)
   is_number =
     word.any(byte => byte.is_digit()) or (is_apart and word.all(byte => amount_figures.has(byte)))
   if is_number { start } else { none }
@@ -104,8 +103,7 @@ fn before_word(text: [u8], end: Size, word: Str) -> Size? {
 
 // If other figures stand before an amount where a distance is expected, as in "E 120. 50 feet",
 // returns where they start. Anywhere else, they could be those of "Lot 5, 120 feet".
-fn first_piece(text: [u8], amount_start: Size, previous: read Call?) -> Size? {
-  previous_end = previous?.span.end else 0
+fn first_piece(text: [u8], amount_start: Size, previous: Call) -> Size? {
   var start = pieces_start(text, amount_start)
 
   // A split fraction may come after its whole number and a word, as in "12 and 1/ 2".
@@ -114,7 +112,7 @@ fn first_piece(text: [u8], amount_start: Size, previous: read Call?) -> Size? {
     if text.skip(integer, between_pieces) < end { start = integer }
   }
 
-  start = max(start, previous_end)
+  start = max(start, previous.span.end)
   first = text.skip(start, between_pieces)
   if first < amount_start and expects_distance(text, start, previous) { first } else { none }
 }
@@ -137,12 +135,12 @@ fn before_and(text: [u8], end: Size) -> Size? {
 
 // A foot mark is also a minute mark and a quote, so it only counts where a distance is expected:
 // straight after a bearing, or after "distance of".
-fn is_place_for_distance(text: [u8], start: Size, previous: read Call?) -> Bool {
+fn is_place_for_distance(text: [u8], start: Size, previous: Call) -> Bool {
   expects_distance(text, run_start(text, start, spaces_and_punctuation), previous)
 }
 
 // Whether a listed bearing or "distance of" ends at this offset.
-fn expects_distance(text: [u8], at: Size, previous: read Call?) -> Bool {
+fn expects_distance(text: [u8], at: Size, previous: Call) -> Bool {
   ends_bearing(previous, at)
     or (before_word(text, at, "of") is some(end) and ends_word(text, end, "distance"))
 }
@@ -153,8 +151,8 @@ fn ends_word(text: [u8], end: Size, word: [u8]) -> Bool {
     or word_breaks.broken_at(text, run_start(text, end, letters), [word])?.end == end
 }
 
-fn ends_bearing(previous: read Call?, at: Size) -> Bool {
-  previous is some(call) and call.value is :bearing(_) and call.span.end == at
+fn ends_bearing(previous: Call, at: Size) -> Bool {
+  previous.value is :bearing(_) and previous.span.end == at
 }
 
 // The inches of 10' 6" aren't read, and the feet alone would be too short. 10'' is inches too.

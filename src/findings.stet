@@ -6,6 +6,7 @@ import ./hand_scanner { HandScanner }
 import ./numbers { Amount }
 import ./parsers { Parser }
 import ./phrases { Phrase, Span }
+import ./rules
 import ./sieve { Place }
 import ./table_scanner { TableScanner }
 import ./usual
@@ -15,9 +16,25 @@ pub data Findings { calls: List<Call> = [], refusals: List<Refusal> = [] }
 
 pub type Scanner = hand | table
 
+// Where a scan puts what it finds, in the order of the text.
+pub trait Collector {
+  spec listed(self) -> [Call]
+
+  add_call(edit self, text: [u8], call: Call)
+    claim @listed() == (old self).listed() + [call]
+
+  add_refusal(edit self, text: [u8], refusal: Refusal)
+    claim @listed() == (old self).listed()
+}
+
+Findings is Collector {
+  spec fn listed(self) -> [Call] { @calls }
+  fn add_call(edit self, _text: [u8], call: Call) { @calls.push(call) }
+  fn add_refusal(edit self, _text: [u8], refusal: Refusal) { @refusals.push(refusal) }
+}
+
 pub fn scan(text: [u8], scanner: Scanner) -> Findings {
-  tested claim every call in result.calls { call.points_into(text) }
-  tested claim has_no_pieces(result.calls, text)
+  claim rules.is_sound(result.calls, text)
 
   match scanner {
     :hand => scan_by_hand(text)
@@ -25,13 +42,9 @@ pub fn scan(text: [u8], scanner: Scanner) -> Findings {
   }
 }
 
-spec fn has_no_pieces(found: [Call], text: [u8]) -> Bool {
-  every at in 1..found.size { not found[at].is_piece_after(found[at - 1], text) }
-}
-
 simd fn scan_by_hand(text: [u8]) -> Findings {
   var findings = Findings {}
-  each_outcome(text, HandScanner {}, (outcome, latest) => findings.add(outcome, latest))
+  collect(text, HandScanner {}, edit findings)
   findings
 }
 
@@ -39,32 +52,47 @@ simd fn scan_by_table(text: [u8]) -> Findings {
   tested claim same as scan_by_hand
 
   var findings = Findings {}
-  each_outcome(text, TableScanner.new(), (outcome, latest) => findings.add(outcome, latest))
+  collect(text, TableScanner.new(), edit findings)
   findings
 }
 
-// Passes on what each phrase turns out to be, and the latest call, which a listed phrase replaces.
-pub inline fn each_outcome<S: Parser>(text: [u8], take scanner: S, visit: fn(Outcome, Call)) {
-  var parser = scanner, latest = no_call()
-  sieve.each_place(text, place => {
+// Reads each phrase of the text, and passes on those that are calls or are refused.
+pub inline fn collect<S: Parser, C: Collector>(text: [u8], take scanner: S, edit found: C) {
+  proved require found.listed() == []
+  claim rules.is_sound(found.listed(), text)
+
+  var parser = scanner, latest = no_call(), end = 0
+  sieve.each_offset(text, at => {
+    invariant rules.is_sound(found.listed(), text)
+    invariant latest == (found.listed().last() else no_call()) and latest.span.end <= end
+
+    place = sieve.place_at(text, at, end) else return
     if read_usual(text, place, edit parser, edit latest) {
-      visit(:listed, latest)
-      return latest.span.end
+      found.add_call(text, latest)
+      end = latest.span.end
+      return
     }
 
-    phrase = try parser.phrase_at(text, place)
-    visit(read_in_full(text, phrase, edit latest), latest)
-    phrase.span().end
+    phrase = parser.phrase_at(text, place) else return
+    end = phrase.span().end
+    match read_in_full(text, phrase, edit latest) {
+      :listed => found.add_call(text, latest)
+      :refused(refusal) => found.add_refusal(text, refusal)
+      :prose => {}
+    }
   })
 }
 
 // Returns false, and leaves the call alone, unless this place has a call of the usual kind.
 inline fn read_usual<S: Parser>(text: [u8], place: Place, edit parser: S, edit call: Call) -> Bool {
+  proved require call.span.end <= place.start() and place.is_number_in(text)
+  claim if result { rules.may_follow(call, old call, text) } else { call == old call }
+
   match place {
     :bearing(start) => {
       window = usual.window_at(text, start) else return false
       layout = parser.usual_bearing_in(window) else return false
-      usual.read_bearing(start, window, layout, edit call)
+      usual.read_bearing(text, start, window, layout, edit call)
     }
     :distance(number, unit_start) => {
       phrase = parser.usual_distance_at(text, number, unit_start) else return false
@@ -73,24 +101,23 @@ inline fn read_usual<S: Parser>(text: [u8], place: Place, edit parser: S, edit c
   }
 }
 
-fn Findings.add(edit self, outcome: Outcome, latest: Call) {
-  match outcome {
-    :listed => @calls.push(latest)
-    :refused(refusal) => @refusals.push(refusal)
-    :prose => {}
-  }
-}
-
-pub type Outcome = listed | refused(Refusal) | prose
+type Outcome = listed | refused(Refusal) | prose
 
 // The readers treat an empty distance at the start of the text as they would no earlier call.
-fn no_call() -> Call {
+pub fn no_call() -> Call {
   nothing = Distance { amount: Amount { scaled: 0, places: 0 }, unit: :feet }
   Call { span: Span { start: 0, end: 0 }, value: :distance(nothing), repairs: [] }
 }
 
 // If the phrase is listed, its call takes the place of the latest one, and reuses its memory.
 fn read_in_full(text: [u8], phrase: Phrase, edit latest: Call) -> Outcome {
+  proved require latest.span.end <= phrase.span().start
+  claim if result is :listed {
+    rules.may_follow(latest, old latest, text) and latest.span.end == phrase.span().end
+  } else {
+    latest == old latest
+  }
+
   reading: Reading = match phrase {
     :bearing(bearing) => bearings.read(text, bearing)
     :distance(distance) => distances.read(text, distance, latest)

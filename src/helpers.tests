@@ -9,10 +9,9 @@ import ./sieve
 
 pub fn phrases_in<S: Parser>(text: [u8], take scanner: S) -> List<Phrase> {
   var parser = scanner, found = List<Phrase>()
-  sieve.each_place(text, place => {
-    phrase = try parser.phrase_at(text, place)
-    found.push(phrase)
-    phrase.span().end
+  sieve.each_offset(text, at => {
+    place = sieve.place_at(text, at, found.last()?.span().end else 0) else return
+    if parser.phrase_at(text, place) is some(phrase) { found.push(phrase) }
   })
 
   found
@@ -24,7 +23,8 @@ fn plain_scan(text: [u8]) -> Findings {
   for phrase in phrases_in(text, HandScanner {}) {
     outcome: Reading = match phrase {
       :bearing(bearing) => bearings.read(text, bearing)
-      :distance(distance) => distances.read(text, distance, found.calls.last())
+      :distance(distance) =>
+        distances.read(text, distance, found.calls.last() else findings.no_call())
     }
 
     match take outcome {

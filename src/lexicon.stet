@@ -2,7 +2,7 @@
 import ./vocabulary { Word }
 import ./word_breaks
 
-type WordSize = Int where 0 <= it <= 7
+type WordSize = Int where 1 <= it <= 7
 
 type Index = u16 where it < entry_count
 
@@ -19,7 +19,7 @@ pub fn Lexicon.of<T: Plain>(words: [Word<T>]) -> Lexicon<T> {
   nothing = Entry {
     bytes: 1,
     mask: 0,
-    size: 0,
+    size: 1,
     may_break: false,
     next: 0,
     meaning: words[0].meaning,
@@ -29,7 +29,7 @@ pub fn Lexicon.of<T: Plain>(words: [Word<T>]) -> Lexicon<T> {
   for word in reverse words.sorted_by(word => -word.bytes.size) {
     first = word.bytes[0]
     var next: Index = 0
-    if entries[first].size > 0 {
+    if entries[first].mask != 0 {
       (entries[unused], next) = (entries[first], unused)
       unused += 1
     }

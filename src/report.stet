@@ -22,7 +22,10 @@ pub type Rows {
   size: Size = 0,       // Only this much of the buffer is rows. The rest is room for more.
   lead: List<u8> = [],  // The first cell and its comma, padded to a multiple of `lead_step`.
   lead_size: Size = 0,
-  origin: Size = 0,
+  pub readonly origin: Size = 0,
+
+  // The calls of the latest text that have been given a row.
+  pub readonly calls: ProofOnly<List<Call>> = proof_only([]),
 }
 
 pub fn Rows.new() -> Rows { Rows {} }
@@ -42,6 +45,7 @@ pub fn Rows.start_text(edit self, file_name: Str, origin: Size) {
   @lead_size = @lead.size
   @lead.grow_to(@lead_size.round_up(lead_step), 0)
   @origin = origin
+  @calls = proof_only([])
 }
 
 pub inline fn Rows.add(edit self, text: [u8], call: Call) {
@@ -63,6 +67,7 @@ pub inline fn Rows.add(edit self, text: [u8], call: Call) {
 
   @buffer[size] = '\n'
   @size = size + 1
+  @calls = proof_only(@calls + [call])
 }
 
 // The file's name, quoted if it has to be, and a comma.

@@ -5,10 +5,19 @@ import cpu/simd512
 import ./lookup { table_of }
 import ./numbers { run_start }
 import ./phrases { Span }
+import ./rules
 import ./vocabulary { amount_figures, angle_gap, digits, spaces }
 
 // Where a bearing may start, or a number and what may be its unit.
 pub type Place = bearing(start: Size) | distance(number: Span, unit_start: Size)
+
+// Where the phrase at this place would start.
+pub fn Place.start(self) -> Size {
+  match self {
+    :bearing(start) => start
+    :distance(number, _) => number.start
+  }
+}
 
 pub fn Place.is_in(self, text: [u8]) -> Bool {
   match self {
@@ -17,21 +26,28 @@ pub fn Place.is_in(self, text: [u8]) -> Bool {
   }
 }
 
-// `visit` returns the end of the phrase at a place, if there is one. Places inside it are left out.
-pub inline fn each_place(text: [u8], visit: fn(Place) -> Size?) {
-  var section = Section {}, end = 0
+pub spec fn Place.is_number_in(self, text: [u8]) -> Bool {
+  if self is :distance(number, _) { rules.are_figures(text, number) }
+}
+
+// Visits each offset where a bearing or a unit could start, in order.
+pub inline fn each_offset(text: [u8], visit: fn(Size)) {
+  var section = Section {}
   for start in 0..text.size by section_size {
     count = section.sift(text, start)
-    for offset in section.offsets[..count] {
-      at = start + offset
-      if at < end { continue }
-      if text[at] | 0x20 is 'n' | 's' {
-        end = visit(:bearing(at)) else continue
-      } else {
-        end = visit(:distance(number_before(text, at) else continue, at)) else continue
-      }
-    }
+    for offset in section.offsets[..count] { visit(start + offset) }
   }
+}
+
+// Returns the place at such an offset, unless its phrase would start before the last one's end.
+pub inline fn place_at(text: [u8], at: Size, last_end: Size) -> Place? {
+  require at < text.size
+  claim if result is some(place) { last_end <= place.start() and place.is_number_in(text) }
+
+  if at < last_end { return none }
+  if text[at] | 0x20 is 'n' | 's' { return :bearing(at) }
+  number = try number_before(text, at)
+  if number.start < last_end { none } else { :distance(number, at) }
 }
 
 // A place is tested by the two bytes before it and the three from it on. Each byte is looked up to
@@ -220,6 +236,8 @@ inline fn classify(byte: u8) -> Class {
 const usual_number_size = 16
 
 inline fn number_before(text: [u8], unit_start: Size) -> Span? {
+  claim if result is some(number) { rules.are_figures(text, number) }
+
   // The usual number ends in a digit and is near, and masks find it with no loop to mispredict.
   if text.slice(unit_start - usual_number_size, unit_start) is some(window) {
     gap = (~masks.bitmask_x16(k => (window[k] == ' ') | (window[k] == '\n'))).leading_zeros()
@@ -234,6 +252,8 @@ inline fn number_before(text: [u8], unit_start: Size) -> Span? {
 }
 
 fn any_number_before(text: [u8], unit_start: Size) -> Span? {
+  claim if result is some(number) { rules.are_figures(text, number) }
+
   var end = run_start(text, unit_start, spaces)
   if text[..end].ends_with(")") { end -= 1 }
   last = try text[..end].last()

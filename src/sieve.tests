@@ -1,14 +1,7 @@
 // Where each bearing or number starts that the sieve lets through.
 fn starts_in(text: [u8]) -> List<Size> {
   var starts = List<Size>()
-  each_place(text, place => {
-    starts.push(match place {
-      :bearing(start) => start
-      :distance(number, _) => number.start
-    })
-
-    none
-  })
+  each_offset(text, at => if place_at(text, at, 0) is some(place) { starts.push(place.start()) })
 
   starts
 }

@@ -135,11 +135,7 @@ pub fn TableScanner.new() -> TableScanner { TableScanner { trail: Trail.new() } 
 
 pub TableScanner is Parser {
   fn phrase_at(edit self, text: [u8], place: Place) -> Phrase? {
-    start = match place {
-      :bearing(start) => start
-      :distance(number, _) => number.start
-    }
-
+    start = place.start()
     @trail.clear(slot_count)
     span = Span { start, end: try machine.match_at(text, start, edit @trail) }
     if @trail.end(meridian_slot) > 0 {
@@ -165,7 +161,7 @@ pub TableScanner is Parser {
       _ = try second_marks[machine.value(@trail, mark_slot(2))]
     }
 
-    Layout {
+    layout = Layout {
       meridian: try meridian_meanings[machine.value(@trail, meridian_slot)],
       degrees,
       sign,
@@ -175,6 +171,9 @@ pub TableScanner is Parser {
       side: try side_meanings[machine.value(@trail, side_slot)],
       end,
     }
+
+    // Nothing is proved of the table, so its notes are checked.
+    if layout.is_in_order() { layout } else { none }
   }
 
   // Finds the unit after a number, if it plainly ends nearby.

@@ -5,6 +5,7 @@ import ./calls { Angle, Bearing, Call, Distance, Fix, Repair }
 import ./lookup { table_of }
 import ./numbers { Amount }
 import ./phrases { DistancePhrase, Span }
+import ./rules
 import ./vocabulary { Mark, Meridian, Side, Word, digits, spaces }
 
 // The byte before a bearing, and enough after it to load a word from any offset up to 64.
@@ -32,6 +33,12 @@ pub data Layout {
   end: Offset,
 }
 
+// Whether the fields come one after another, inside the bearing.
+pub inline fn Layout.is_in_order(self) -> Bool {
+  1 < @degrees.start < @degrees.end <= @sign_at.start < @sign_at.end <= @minutes.start
+    and @minutes.start < @minutes.end <= @seconds.start <= @seconds.end < @end
+}
+
 // A d is left out, since the full reader has a rule for it, and it could be the start of a break.
 pub fn is_degree_mark(word: Word<Mark>) -> Bool {
   word.meaning is not :minute_word | :second_word and word.bytes[..] != "d"
@@ -41,7 +48,18 @@ pub fn is_minute_mark(word: Word<Mark>) -> Bool { word.meaning is :single_quote 
 pub fn is_second_mark(word: Word<Mark>) -> Bool { word.meaning is :double_quote | :second_word }
 
 // Overwrites the call with the bearing that starts at this offset, if it's clear and in range.
-pub inline fn read_bearing(start: Size, window: [u8], layout: Layout, edit call: Call) -> Bool {
+pub inline fn read_bearing(
+  text: [u8],
+  start: Size,
+  window: [u8],
+  layout: Layout,
+  edit call: Call,
+) -> Bool {
+  proved require window_at(text, start) == window
+    and layout.is_in_order()
+    and call.span.end <= start
+  claim if result { rules.may_follow(call, old call, text) } else { call == old call }
+
   (degrees, minutes, seconds) = (layout.degrees, layout.minutes, layout.seconds)
 
   // 4o could be 4° or 40.
@@ -63,6 +81,13 @@ pub inline fn read_bearing(start: Size, window: [u8], layout: Layout, edit call:
   var repairs = (masks.bitmask_x64(k => (window[k] == 'O') | (window[k] == 'l')) & in_numbers)
     | (is_misread *% bit(layout.sign_at.start))
   while repairs != 0 {
+    invariant rules.points_into(call, text)
+    invariant every k in 0..64 {
+      if has_bit(repairs, k) {
+        k == layout.sign_at.start or (degrees.start <= k < seconds.end and window[k] is 'O' | 'l')
+      }
+    }
+
     at = repairs.trailing_zeros()
     is_sign = at == layout.sign_at.start
     span = Span {
@@ -107,27 +132,57 @@ const letter_bit: u8 = 0x40
 // stands apart from other figures, and its unit is a word.
 pub inline fn read_distance(text: [u8], phrase: DistancePhrase, edit call: Call) -> Bool {
   require phrase.span.end <= text.size
+  proved require call.span.end <= phrase.number.start and rules.are_figures(text, phrase.number)
+  claim if result { rules.may_follow(call, old call, text) } else { call == old call }
 
   number = phrase.number
   if number.start < 8 or not 1 <= number.size() <= 8 { return false }
   if text[number.end] == ')' or (text[phrase.span.end - 1] | 0x20) -% 'a' >= 26 { return false }
   if not stands_alone(text[number.start - 4..number.start]) { return false }
 
-  // The bytes before the number become zeros.
-  others = (u64(1) << (64 - 8 * number.size())) - 1
-  bytes = text.load_le64(number.end - 8) & ~others
+  bytes = load_number(text, number)
   amount = read_amount(bytes, number.size()) else return false
   call.span = Span { start: number.start, end: phrase.span.end }
   call.value = :distance(Distance { amount, unit: phrase.unit })
   call.repairs.clear()
-  var letters = bytes & each_byte(letter_bit)
+  var letters = letters_in(bytes)
   while letters != 0 {
+    invariant rules.points_into(call, text)
+    invariant every k in 0..64 {
+      if has_bit(letters, k) { has_bit(letters_in(bytes), k) }
+    }
+
     at = number.end - 8 + letters.trailing_zeros() / 8
     call.repairs.push(Repair { span: Span { start: at, end: at + 1 }, fix: digit_fix(text[at]) })
     letters = masks.clear_first_set_bit(letters)
   }
 
   true
+}
+
+// Loads the eight bytes that end with a number, with zeros in place of those before it.
+inline fn load_number(text: [u8], number: Span) -> u64 {
+  proved require 8 <= number.end <= text.size and 1 <= number.size() <= 8
+  claim every k in 0..8 {
+    byte_of(result, k) == if k < 8 - number.size() { 0 } else { text[number.end - 8 + k] }
+  }
+
+  others = (u64(1) << (64 - 8 * number.size())) - 1
+  text.load_le64(number.end - 8) & ~others
+}
+
+spec fn byte_of(bytes: u64, index: Int) -> u8 {
+  require 0 <= index < 8
+
+  u8.wrap(bytes >> (8 * index))
+}
+
+inline fn letters_in(bytes: u64) -> u64 {
+  claim every k in 0..64 {
+    has_bit(result, k) == (k % 8 == 6 and byte_of(bytes, k / 8) & letter_bit != 0)
+  }
+
+  bytes & each_byte(letter_bit)
 }
 
 // What a byte before a number tells us: that no figures come before it, or to look further back.
@@ -198,6 +253,10 @@ const punctuation: [Punctuation; 32] = table_of(slot => {
 
 // Reads the figures in the highest `size` bytes, if they're like 1,320.50 and have a true digit.
 inline fn read_amount(bytes: u64, size: Int) -> Amount? {
+  claim if result is not none {
+    every k in 0..8 { byte_of(bytes, k) < 0x80 }
+  }
+
   // One bit tells a true digit, 0x30 to 0x39, from the other figures, and another tells O and l.
   true_digits = (bytes >> 4) & each_byte(1)
   letters = (bytes >> 6) & each_byte(1)
