@@ -2,18 +2,26 @@
 import ./calls { Angle, Bearing, Call, Reading, Refusal, Repair }
 import ./numbers
 import ./phrases { BearingPhrase, Marked, Part, Span }
-import ./rules
-import ./vocabulary { Mark }
+import ./rules { Fields }
+import ./vocabulary { Mark, lone_signs }
 
 pub fn read(text: [u8], found: BearingPhrase) -> Reading {
   require found.span.end <= text.size
-  claim if result is :call(call) { call.span == found.span and rules.points_into(call, text) }
+  claim if result is :call(call) {
+    call.span == found.span and rules.points_into(call, text) and rules.is_read_right(call, text)
+  }
 
-  // Only a letter in one of the bearing's numbers becomes a digit.
+  // Letters become digits in the numbers that the scanner marked, and nowhere else.
   claim if result is :call(call) {
     every repair in call.repairs {
       repair.fix is :degree_sign or is_in_number(found, repair.span)
     }
+  }
+
+  claim if result is :call(call) {
+    rules.lists_letters(call.repairs, text, found.first.number)
+      and (if found.second is some(part) { rules.lists_letters(call.repairs, text, part.number) })
+      and (if found.third is some(part) { rules.lists_letters(call.repairs, text, part.number) })
   }
 
   span = found.span
@@ -23,6 +31,10 @@ pub fn read(text: [u8], found: BearingPhrase) -> Reading {
   (angle, degree_mark) =
     whole_angle(text, phrase) else fractional_angle(text, phrase) else return unclear
   if degree_mark is some(mark) and is_piece_of_degrees(text, mark.span) { return unclear }
+  if degree_mark is some(mark) and is_misread(mark) and not is_stand_in(mark.span.of_text(text)) {
+    return unclear
+  }
+
   bearing = Bearing.checked(phrase.meridian, angle, phrase.side)
     else return :refused(Refusal { span, reason: :out_of_range })
 
@@ -30,7 +42,39 @@ pub fn read(text: [u8], found: BearingPhrase) -> Reading {
   add_repairs(edit repairs, text, phrase.first, degree_mark)
   if phrase.second is some(part) { add_repairs(edit repairs, text, part, degree_mark) }
   if phrase.third is some(part) { add_repairs(edit repairs, text, part, degree_mark) }
-  :call(Call { span, value: :bearing(bearing), repairs })
+  call = Call { span, value: :bearing(bearing), repairs }
+  spec fields = if whole_angle(text, phrase) is none {
+    fractional_fields(text, phrase)
+  } else {
+    whole_fields(phrase)
+  }
+
+  prove rules.spells_angle(text, fields, angle)
+  prove every repair in call.repairs { rules.is_in_place(repair, fields) }
+  prove rules.is_angle_in(call, angle, text, fields)
+  :call(call)
+}
+
+spec fn whole_fields(phrase: BearingPhrase) -> Fields {
+  nothing = Span { start: phrase.span.end, end: phrase.span.end }
+  Fields {
+    degrees: phrase.first.number,
+    minutes: phrase.second?.number else nothing,
+    seconds: phrase.third?.number else nothing,
+  }
+}
+
+spec fn fractional_fields(text: [u8], phrase: BearingPhrase) -> Fields {
+  last = (phrase.second else phrase.first).number
+  (fraction, start) =
+    numbers.final_fraction(rules.bytes_at(text, last)) else return whole_fields(phrase)
+  first = phrase.first.number
+  Fields {
+    degrees: Span { start: first.start, end: min(first.end, last.start + start) },
+    minutes: Span { start: last.start + start, end: last.end },
+    seconds: Span { start: phrase.span.end, end: phrase.span.end },
+    fraction,
+  }
 }
 
 spec fn is_in_number(phrase: BearingPhrase, span: Span) -> Bool {
@@ -97,6 +141,10 @@ fn split_off_degree_sign(text: [u8], phrase: BearingPhrase) -> BearingPhrase {
 
 // Reads degrees, minutes and seconds, and also returns the mark that stands for the degree sign.
 fn whole_angle(text: [u8], phrase: BearingPhrase) -> (Angle, Marked?)? {
+  claim if result is some((angle, mark)) {
+    rules.spells_angle(text, whole_fields(phrase), angle) and mark == phrase.first.mark
+  }
+
   if not has_degree_mark(phrase.first, has_marked_minutes(phrase)) { return none }
   var angle = Angle {
     degrees: try field(phrase.first.number.of_text(text)),
@@ -119,6 +167,10 @@ fn whole_angle(text: [u8], phrase: BearingPhrase) -> (Angle, Marked?)? {
 
 // Reads degrees with a fraction, such as 45½° or 45 3/4, if that makes a whole number of seconds.
 fn fractional_angle(text: [u8], phrase: BearingPhrase) -> (Angle, Marked?)? {
+  claim if result is some((angle, _)) {
+    rules.spells_angle(text, fractional_fields(text, phrase), angle)
+  }
+
   last = phrase.second else phrase.first
   if phrase.third is not none or not has_degree_mark(last, false) { return none }
   (fraction, start) = try numbers.final_fraction(last.number.of_text(text))
@@ -155,9 +207,17 @@ fn field(bytes: [u8]) -> Int? {
 
 fn add_repairs(edit repairs: List<Repair>, text: [u8], part: Part, degree_mark: Marked?) {
   calls.add_digit_repairs(edit repairs, text, part.number)
-  if part.mark is some(mark)
-      and degree_mark == mark
-      and mark.kind is not :degree_sign | :degree_word {
+  if part.mark is some(mark) and degree_mark == mark and is_misread(mark) {
     repairs.push(Repair { span: mark.span, fix: :degree_sign })
   }
+}
+
+fn is_misread(degree_mark: Marked) -> Bool { degree_mark.kind is not :degree_sign | :degree_word }
+
+// The scanners only mark such bytes as a misread sign. That isn't proved, so it's checked here.
+fn is_stand_in(bytes: [u8]) -> Bool {
+  claim result == rules.could_be_sign(bytes)
+
+  first = bytes.first() else return false
+  (bytes.size == 1 and lone_signs.has(first)) or bytes == "''" or bytes.all(byte => byte >= 0x80)
 }

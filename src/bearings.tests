@@ -21,6 +21,24 @@ test "whatever stands for the degree sign is repaired" {
   expect reading("N 45{mark}{each("", " ")}30'15\" E") == "N 45°30'15\" E 4>°"
 }
 
+test "the readers take every mark in the vocabulary that can stand for a degree sign" {
+  for mark in vocabulary.marks {
+    if mark.meaning is :stray | :letter_o | :single_quote | :double_quote {
+      expect reading(concat(["N 45", mark.bytes, "30' E"])) == "N 45°30'00\" E 4>°"
+    }
+  }
+}
+
+test "a bearing is refused if a scanner marks a digit or a letter as its degree sign" {
+  mark = Marked { kind: :stray, span: Span { start: 2, end: 3 } }
+  span = Span { start: 0, end: 4 }
+  first = Part { number: Span { start: 1, end: 2 }, mark }
+  phrase = BearingPhrase { span, meridian: :north, first, second: none, third: none, side: :east }
+  expect read("N4*E", phrase) is :call(_)
+  expect read(each("N45E", "N4xE", "N4 E"), phrase)
+    == :refused(Refusal { span, reason: :unclear_bearing })
+}
+
 test "a fraction of a degree becomes minutes and seconds" {
   expect reading(each("N 45½° E", "N 45 ½ E", "N 45 1/2° E", "N 45-1/2 E")) == "N 45°30'00\" E"
   expect reading("N ⅛° E") == "N 00°07'30\" E"

@@ -80,11 +80,14 @@ Bearing is Shown {
 // Adds a repair for each letter that stands for a digit in a number.
 pub fn add_digit_repairs(edit repairs: List<Repair>, text: [u8], number: Span) {
   require number.end <= text.size
-  claim every repair in repairs {
-    (old repairs).has(repair) or (number.holds(repair.span) and rules.fits(repair, text))
+  claim (old repairs).is_prefix_of(repairs) and rules.lists_letters(repairs, text, number)
+  claim every repair in repairs[(old repairs).size..] {
+    repair.fix is not :degree_sign and rules.is_inside(repair, number) and rules.fits(repair, text)
   }
 
   for at in number.start..number.end {
+    invariant rules.lists_letters(repairs, text, Span { start: number.start, end: at })
+
     span = Span { start: at, end: at + 1 }
     if text[at] == 'O' { repairs.push(Repair { span, fix: :zero }) }
     if text[at] == 'l' { repairs.push(Repair { span, fix: :one }) }

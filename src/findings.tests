@@ -307,3 +307,32 @@ test "a damaged deed reads the same with its words broken" (count: u8) {
   trace((text.utf8_lossy(), offsets))
   expect_same_when_broken(text, offsets, sim.one_of(word_breaks))
 }
+
+fn is_read_quickly<S: Parser>(phrase: Str, take scanner: S) -> Bool {
+  text = concat(["to a stake ", phrase, " and words after it".repeat(4)])
+  var parser = scanner, call = no_call()
+  for at in 0..text.size {
+    place = sieve.place_at(text, at, 0) else continue
+    if read_usual(text, place, edit parser, edit call) { return call.span.size() == phrase.size }
+  }
+
+  false
+}
+
+// A quick reader that gave up on everything would keep all of its claims.
+test "the usual calls are taken by the quick readers, misreads and all" {
+  phrase = each(
+    "N 45°30'15\" E",
+    "S 4O*3O'l5\" W",
+    "N 5º 3’ E",
+    "North 4O deg. 3 min. West",
+    "l,32O.5O feet",
+    "12 rods",
+  )
+
+  expect is_read_quickly(phrase, HandScanner {})
+  expect is_read_quickly(phrase, TableScanner.new())
+}
+
+// The table has no note for this degree sign, so that scanner leaves it to the full reader.
+expect is_read_quickly("S 45030' W", HandScanner {})

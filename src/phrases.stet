@@ -42,12 +42,21 @@ pub data BearingPhrase {
   second: Part?,
   third: Part?,
   side: Side,
-} where has_part(span, first) and has_part(span, second) and has_part(span, third)
+} where has_parts(span, first, second, third)
 
-// A part that's there lies within its phrase.
-fn has_part(span: Span, part: Part?) -> Bool {
-  known = part else return true
-  span.holds(known.number) and (if known.mark is some(mark) { span.holds(mark.span) } else { true })
+// The numbers and marks lie within their phrase, one after another.
+fn has_parts(span: Span, first: Part, second: Part?, third: Part?) -> Bool {
+  third_start = third?.number.start else span.end
+  second_start = second?.number.start else span.end
+  span.start <= first.number.start
+    and ends_by(first, second_start)
+    and (if second is some(part) { ends_by(part, third_start) } else { third is none })
+    and (if third is some(part) { ends_by(part, span.end) } else { true })
+}
+
+fn ends_by(part: Part, end: Size) -> Bool {
+  mark = part.mark else return part.number.end <= end
+  part.number.end <= mark.span.start and mark.span.end <= end
 }
 
 pub data DistancePhrase { span: Span, number: Span, unit: Unit } where span.holds(number)

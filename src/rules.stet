@@ -1,11 +1,13 @@
 // What's proved of every list of calls. This is written from the requirements, and spells out its
 // own sets of bytes, so that a slip in the readers or the vocabulary can't change it too.
-import ./calls { Call, Repair }
+import ./calls { Angle, Call, Repair }
+import ./numbers { Fraction }
+import ./numerals { spells_fraction, spells_whole }
 import ./phrases { Span }
 
 // Each call points into the text, comes after the one before it, and is no piece of a number.
 pub spec fn is_sound(found: [Call], text: [u8]) -> Bool {
-  (every call in found { points_into(call, text) })
+  (every call in found { points_into(call, text) and is_read_right(call, text) })
     and is_in_order(found)
     and has_no_pieces(found, text)
 }
@@ -13,6 +15,7 @@ pub spec fn is_sound(found: [Call], text: [u8]) -> Bool {
 // Whether a sound list that ends with `previous` stays sound when the call is added.
 pub spec fn may_follow(call: Call, previous: Call, text: [u8]) -> Bool {
   points_into(call, text)
+    and is_read_right(call, text)
     and previous.span.end <= call.span.start
     and not is_piece_after(call, previous, text)
 }
@@ -33,8 +36,87 @@ pub spec fn fits(repair: Repair, text: [u8]) -> Bool {
   match repair.fix {
     :zero => repair.span.end == repair.span.start + 1 and text.get(repair.span.start) == 'O'
     :one => repair.span.end == repair.span.start + 1 and text.get(repair.span.start) == 'l'
-    :degree_sign => true
+    :degree_sign => repair.span.end <= text.size and could_be_sign(bytes_at(text, repair.span))
   }
+}
+
+// A stray mark, a lone o, O or 0, or characters that aren't ASCII.
+pub spec fn could_be_sign(bytes: [u8]) -> Bool {
+  match bytes {
+    [] => false
+    ['*' | '^' | '~' | '?' | '%' | '#' | '@' | '\'' | '`' | '"' | 'o' | 'O' | '0'] => true
+    ['\'', '\''] => true
+    else => every byte in bytes { byte >= 0x80 }
+  }
+}
+
+pub spec fn bytes_at(text: [u8], span: Span) -> [u8] {
+  if span.end <= text.size { text[span.start..span.end] } else { [] }
+}
+
+// The call's value is what some numbers in it spell, and its repairs are just those that it took.
+pub spec fn is_read_right(call: Call, text: [u8]) -> Bool {
+  opaque
+
+  match call.value {
+    :bearing(bearing) => any fields: Fields { is_angle_in(call, bearing.angle, text, fields) }
+    :distance(_) => true
+  }
+}
+
+// Where a bearing's numbers are. One that's left out is empty. A fraction of a degree takes the
+// place of the minutes.
+pub data Fields { degrees: Span, minutes: Span, seconds: Span, fraction: Fraction? = none }
+
+pub spec fn is_angle_in(call: Call, angle: Angle, text: [u8], fields: Fields) -> Bool {
+  (degrees, minutes, seconds) = (fields.degrees, fields.minutes, fields.seconds)
+  call.span.start <= degrees.start
+    and degrees.end <= minutes.start
+    and minutes.end <= seconds.start
+    and seconds.end <= call.span.end
+    and spells_angle(text, fields, angle)
+    and lists_letters(call.repairs, text, degrees)
+    and lists_letters(call.repairs, text, minutes)
+    and lists_letters(call.repairs, text, seconds)
+    and every repair in call.repairs { is_in_place(repair, fields) }
+}
+
+pub spec fn spells_angle(text: [u8], fields: Fields, angle: Angle) -> Bool {
+  spells_whole(bytes_at(text, fields.degrees), angle.degrees) and match fields.fraction {
+    none => spells_whole(bytes_at(text, fields.minutes), angle.minutes)
+      and spells_whole(bytes_at(text, fields.seconds), angle.seconds)
+    some(fraction) => spells_fraction(bytes_at(text, fields.minutes), fraction)
+      and (angle.minutes * 60 + angle.seconds) * fraction.denominator == 3600 * fraction.numerator
+      and fields.seconds.start == fields.seconds.end
+  }
+}
+
+// A digit is repaired in a number, and a degree sign between the degrees and the minutes.
+pub spec fn is_in_place(repair: Repair, fields: Fields) -> Bool {
+  if repair.fix is not :degree_sign {
+    is_inside(repair, fields.degrees)
+      or is_inside(repair, fields.minutes)
+      or is_inside(repair, fields.seconds)
+  } else if fields.fraction is none {
+    fields.degrees.end <= repair.span.start and repair.span.end <= fields.minutes.start
+  } else {
+    fields.minutes.end <= repair.span.start
+  }
+}
+
+pub spec fn is_inside(repair: Repair, number: Span) -> Bool {
+  number.start <= repair.span.start and repair.span.end <= number.end
+}
+
+// Each O and each l in the number has a repair.
+pub spec fn lists_letters(repairs: [Repair], text: [u8], number: Span) -> Bool {
+  every at in number.start..number.end {
+    if text.get(at) is some('O' | 'l') { has_repair_at(repairs, at) }
+  }
+}
+
+pub spec fn has_repair_at(repairs: [Repair], at: Int) -> Bool {
+  any repair in repairs { repair.span.start == at }
 }
 
 pub spec fn has_no_pieces(found: [Call], text: [u8]) -> Bool {

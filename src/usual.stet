@@ -5,7 +5,8 @@ import ./calls { Angle, Bearing, Call, Distance, Fix, Repair }
 import ./lookup { table_of }
 import ./numbers { Amount }
 import ./phrases { DistancePhrase, Span }
-import ./rules
+import ./numerals
+import ./rules { Fields }
 import ./vocabulary { Mark, Meridian, Side, Word, digits, spaces }
 
 // The byte before a bearing, and enough after it to load a word from any offset up to 64.
@@ -33,10 +34,13 @@ pub data Layout {
   end: Offset,
 }
 
-// Whether the fields come one after another, inside the bearing.
+// Whether the fields come one after another, inside the bearing, and the numbers are short.
 pub inline fn Layout.is_in_order(self) -> Bool {
   1 < @degrees.start < @degrees.end <= @sign_at.start < @sign_at.end <= @minutes.start
     and @minutes.start < @minutes.end <= @seconds.start <= @seconds.end < @end
+    and @degrees.size() <= 2
+    and @minutes.size() <= 2
+    and @seconds.size() <= 2
 }
 
 // A d is left out, since the full reader has a rule for it, and it could be the start of a break.
@@ -60,10 +64,18 @@ pub inline fn read_bearing(
     and call.span.end <= start
   claim if result { rules.may_follow(call, old call, text) } else { call == old call }
 
+  // Letters become digits in the numbers that the scanner marked, and nowhere else.
+  claim if result {
+    call.value is :bearing(bearing)
+      and rules.is_angle_in(call, bearing.angle, text, layout.fields(start))
+  }
+
   (degrees, minutes, seconds) = (layout.degrees, layout.minutes, layout.seconds)
 
   // 4o could be 4° or 40.
   if layout.sign is :letter_o and degrees.size() == 1 { return false }
+  is_misread = layout.sign is not :degree_sign | :degree_word
+  if is_misread & (not is_stand_in(window, layout.sign_at)) { return false }
   angle = Angle {
     degrees: field(window, degrees),
     minutes: field(window, minutes),
@@ -75,16 +87,20 @@ pub inline fn read_bearing(
   call.value = :bearing(bearing)
   call.repairs.clear()
 
-  // No mark before the last number has an O or an l in it.
-  in_numbers = bit(seconds.end) -% bit(degrees.start)
-  is_misread = u64(Int(layout.sign is not :degree_sign | :degree_word))
-  var repairs = (masks.bitmask_x64(k => (window[k] == 'O') | (window[k] == 'l')) & in_numbers)
-    | (is_misread *% bit(layout.sign_at.start))
+  spec fields = layout.fields(start)
+  prove rules.spells_angle(text, fields, angle)
+  var repairs = misreads(window, layout, is_misread)
+  spec all = repairs
   while repairs != 0 {
     invariant rules.points_into(call, text)
+    invariant every repair in call.repairs { rules.is_in_place(repair, fields) }
     invariant every k in 0..64 {
-      if has_bit(repairs, k) {
-        k == layout.sign_at.start or (degrees.start <= k < seconds.end and window[k] is 'O' | 'l')
+      if has_bit(repairs, k) { has_bit(all, k) }
+    }
+
+    invariant every at in start - 1..start + 63 {
+      if has_bit(all, at - start + 1) and not has_bit(repairs, at - start + 1) {
+        rules.has_repair_at(call.repairs, at)
       }
     }
 
@@ -103,7 +119,70 @@ pub inline fn read_bearing(
     repairs = masks.clear_first_set_bit(repairs)
   }
 
+  prove rules.is_angle_in(call, angle, text, fields)
   true
+}
+
+// Where the numbers are in the text, if the bearing starts at this offset.
+spec fn Layout.fields(self, start: Size) -> Fields {
+  require 0 < start < 1 << 50
+
+  Fields {
+    degrees: @degrees.span(start),
+    minutes: @minutes.span(start),
+    seconds: @seconds.span(start),
+  }
+}
+
+spec fn Run.span(self, start: Size) -> Span {
+  require 0 < start < 1 << 50
+
+  Span { start: start - 1 + @start, end: start - 1 + max(@start, @end) }
+}
+
+spec fn Run.has(self, at: Int) -> Bool { @start <= at < @end }
+
+// Has a bit for each letter in a number, and for the start of the sign if that's misread.
+inline fn misreads(window: [u8], layout: Layout, is_sign_misread: Bool) -> u64 {
+  proved require window.size == window_size and layout.is_in_order()
+  claim every k in 0..64 {
+    is_in_number = layout.degrees.has(k) or layout.minutes.has(k) or layout.seconds.has(k)
+    has_bit(result, k)
+      == ((is_in_number and window[k] is 'O' | 'l')
+        or (is_sign_misread and k == layout.sign_at.start))
+  }
+
+  in_numbers = bits(layout.degrees) | bits(layout.minutes) | bits(layout.seconds)
+  (masks.bitmask_x64(k => (window[k] == 'O') | (window[k] == 'l')) & in_numbers)
+    | (u64(Int(is_sign_misread)) *% bit(layout.sign_at.start))
+}
+
+// The scanners only mark such bytes as a misread sign. That isn't proved, so it's checked here.
+inline fn is_stand_in(window: [u8], sign: Run) -> Bool {
+  proved require window.size == window_size and sign.start < sign.end < 64
+  claim if result { rules.could_be_sign(window[sign.start..sign.end]) }
+
+  ((sign.size() == 1) & is_lone_sign[window[sign.start]]) | has_no_ascii(window, sign)
+}
+
+inline fn has_no_ascii(window: [u8], run: Run) -> Bool {
+  proved require window.size == window_size and run.start <= run.end < 64
+  claim if result {
+    every k in run.start..run.end { window[k] >= 0x80 }
+  }
+
+  ascii = masks.bitmask_x64(k => window[k] < 0x80) & bits(run)
+  prove every k in 0..64 { has_bit(ascii, k) == (window[k] < 0x80 and run.has(k)) }
+  ascii == 0
+}
+
+const is_lone_sign: [Bool; 256] = table_of(byte => vocabulary.lone_signs.has(u8(byte)))
+
+inline fn bits(run: Run) -> u64 {
+  proved require run.start <= run.end < 64
+  claim every k in 0..64 { has_bit(result, k) == run.has(k) }
+
+  bit(run.end) -% bit(run.start)
 }
 
 // A field is never at 64, since the side comes after it.
@@ -113,16 +192,21 @@ inline fn digit_fix(letter: u8) -> Fix {
   if letter == 'O' { :zero } else { :one }
 }
 
+// A byte that isn't a digit puts its field out of range.
+const no_digit: u8 = 100
+
 fn digit_values(weight: u8) -> [u8; 256] {
-  table_of(byte => weight * (numbers.digit_value(u8(byte)) else 0))
+  table_of(byte => numbers.digit_value(u8(byte)).map(digit => weight * digit) else no_digit)
 }
 
 const tens = digit_values(10)
 const ones = digit_values(1)
 
-// The byte before a single digit counts for nothing.
 inline fn field(window: [u8], run: Run) -> Int {
-  Int(tens[window[run.end - 2]]) + ones[window[run.end - 1]]
+  proved require window.size == window_size and 1 <= run.size() <= 2
+  claim if result < no_digit { numerals.spells_whole(window[run.start..run.end], result) }
+
+  Int(tens[window[run.start]]) * (run.size() - 1) + ones[window[run.end - 1]]
 }
 
 // Of the figures, only O and l have this bit.

@@ -32,6 +32,9 @@ pub table Mark | spellings: [u8] {
   second_word  | "sec sec. secs secs. second seconds"
 }
 
+// The ASCII bytes that can be repaired to a degree sign.
+pub const lone_signs = ascii_set("*^~?%#@'`\"oO0")
+
 // "in" and "rd" are left out, because of "Lot 5 in Block 2" and "3rd".
 pub table Unit | spellings: [u8] {
   feet         | "feet foot ft ' ’ ′"
