@@ -1,8 +1,9 @@
 // Decides whether a phrase is a distance, reads its amount, and lists the repairs that took.
 import ./calls { Call, Distance, Reading, Refusal, Repair }
 import ./numbers { Amount, run_start }
+import ./numerals
 import ./phrases { DistancePhrase, Span }
-import ./rules
+import ./rules { Parts }
 import ./vocabulary { amount_figures, angle_gap, digits, is_letter_or_digit, spaces }
 import ./word_breaks
 
@@ -44,7 +45,8 @@ pub fn read(text: [u8], phrase: DistancePhrase, previous: Call) -> Reading {
   has_foot_mark = not text[span.end - 1].is_letter()
   if has_foot_mark and not is_place_for_distance(text, span.start, previous) { return :prose }
 
-  amount = read_amount(number.of_text(text))
+  parts = parts_of(text, number)
+  amount = read_amount(text, parts)
   if not touches_bearing and is_word(text, number, amount) { return :prose }
 
   refusal = Reading.refused(Refusal { span, reason: :unclear_distance })
@@ -56,8 +58,11 @@ pub fn read(text: [u8], phrase: DistancePhrase, previous: Call) -> Reading {
   distance = Distance { amount: amount else return refusal, unit: phrase.unit }
 
   var repairs = List<Repair>()
-  calls.add_digit_repairs(edit repairs, text, number)
-  :call(Call { span, value: :distance(distance), repairs })
+  calls.add_digit_repairs(edit repairs, text, parts.number)
+  if parts.fraction is some((at, _)) { calls.add_digit_repairs(edit repairs, text, at) }
+  call = Call { span, value: :distance(distance), repairs }
+  prove rules.is_amount_in(call, distance.amount, text, parts)
+  :call(call)
 }
 
 // In N.45°E.120 feet, the last period is the bearing's, and isn't a decimal point.
@@ -163,11 +168,34 @@ fn has_inches_at(text: [u8], at: Size) -> Bool {
   end > start and (text[end..].starts_with("\"") or text[end..].starts_with("”"))
 }
 
-fn read_amount(bytes: [u8]) -> Amount? {
-  (fraction, start) = numbers.final_fraction(bytes) else return numbers.decimal(bytes)
-  if start == 0 { return numbers.mixed(0, fraction) }
-  integer = bytes[..min(start, bytes.skip(0, word_or_figures))]
-  numbers.mixed(try numbers.grouped(integer), fraction)
+// Tells a fraction from its whole number, and leaves out the space or the "and" between them.
+fn parts_of(text: [u8], number: Span) -> Parts {
+  bytes = number.of_text(text)
+  (fraction, start) = numbers.final_fraction(bytes) else return Parts { number, fraction: none }
+  integer_size = min(start, bytes.skip(0, word_or_figures))
+  Parts {
+    number: Span { start: number.start, end: number.start + integer_size },
+    fraction: (Span { start: number.start + start, end: number.end }, fraction),
+  }
+}
+
+fn read_amount(text: [u8], parts: Parts) -> Amount? {
+  proved require parts.number.end <= text.size
+  proved require if parts.fraction is some((at, fraction)) {
+    parts.number.end <= at.start < at.end <= text.size
+      and numerals.spells_fraction(at.of_text(text), fraction)
+  }
+
+  claim if result is some(amount) {
+    rules.spells_amount(text, parts, amount) and text.get(parts.number.start) != '('
+  }
+
+  bytes = parts.number.of_text(text)
+  (at, fraction) = parts.fraction else return numbers.decimal(bytes)
+  numbers.mixed(
+    if at.start == parts.number.start { 0 } else { try numbers.grouped(bytes) },
+    fraction,
+  )
 }
 
 // A number that is all letters has to stand by itself, unlike those in "all rods", "we'll chain"

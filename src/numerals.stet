@@ -8,12 +8,15 @@ pub spec fn value_of(bytes: [u8]) -> Int { value_after(0, bytes) }
 
 pub spec fn value_after(before: Int, bytes: [u8]) -> Int {
   last = bytes.last() else return before
-  rest = value_after(before, bytes[..bytes.size - 1])
-  match last {
-    '0'..='9' => 10 * rest + last - '0'
-    'O' => 10 * rest
-    'l' => 10 * rest + 1
-    else => rest
+  append(value_after(before, bytes[..bytes.size - 1]), last)
+}
+
+pub spec fn append(before: Int, byte: u8) -> Int {
+  match byte {
+    '0'..='9' => 10 * before + byte - '0'
+    'O' => 10 * before
+    'l' => 10 * before + 1
+    else => before
   }
 }
 

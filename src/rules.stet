@@ -1,8 +1,8 @@
 // What's proved of every list of calls. This is written from the requirements, and spells out its
 // own sets of bytes, so that a slip in the readers or the vocabulary can't change it too.
 import ./calls { Angle, Call, Repair }
-import ./numbers { Fraction }
-import ./numerals { spells_fraction, spells_whole }
+import ./numbers { Amount, Fraction }
+import ./numerals { is_digit, is_sum, spells_decimal, spells_fraction, spells_whole, value_of }
 import ./phrases { Span }
 
 // Each call points into the text, comes after the one before it, and is no piece of a number.
@@ -60,7 +60,7 @@ pub spec fn is_read_right(call: Call, text: [u8]) -> Bool {
 
   match call.value {
     :bearing(bearing) => any fields: Fields { is_angle_in(call, bearing.angle, text, fields) }
-    :distance(_) => true
+    :distance(distance) => any parts: Parts { is_amount_in(call, distance.amount, text, parts) }
   }
 }
 
@@ -102,6 +102,32 @@ pub spec fn is_in_place(repair: Repair, fields: Fields) -> Bool {
   } else {
     fields.minutes.end <= repair.span.start
   }
+}
+
+// Where an amount is. If it has a fraction, `number` is the whole number before that, or is empty.
+pub data Parts { number: Span, fraction: (Span, Fraction)? }
+
+pub spec fn is_amount_in(call: Call, amount: Amount, text: [u8], parts: Parts) -> Bool {
+  number = parts.number
+  fraction = parts.fraction?.0 else Span { start: number.end, end: number.end }
+  is_bracketed = text.get(call.span.start) == '('
+  number.start == call.span.start + Int(is_bracketed)
+    and number.end <= fraction.start
+    and fraction.end <= call.span.end
+    and spells_amount(text, parts, amount)
+    and lists_letters(call.repairs, text, number)
+    and lists_letters(call.repairs, text, fraction)
+    and every repair in call.repairs {
+      repair.fix is not :degree_sign and (is_inside(repair, number) or is_inside(repair, fraction))
+    }
+}
+
+pub spec fn spells_amount(text: [u8], parts: Parts, amount: Amount) -> Bool {
+  number = bytes_at(text, parts.number)
+  (span, fraction) = parts.fraction else return spells_decimal(number, amount)
+  (every byte in number { is_digit(byte) or byte == ',' })
+    and spells_fraction(bytes_at(text, span), fraction)
+    and is_sum(amount, value_of(number), fraction)
 }
 
 pub spec fn is_inside(repair: Repair, number: Span) -> Bool {

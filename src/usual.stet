@@ -3,10 +3,11 @@
 import masks
 import ./calls { Angle, Bearing, Call, Distance, Fix, Repair }
 import ./lookup { table_of }
-import ./numbers { Amount }
+import ./numbers
+import ./packed
 import ./phrases { DistancePhrase, Span }
 import ./numerals
-import ./rules { Fields }
+import ./rules { Fields, Parts }
 import ./vocabulary { Mark, Meridian, Side, Word, digits, spaces }
 
 // The byte before a bearing, and enough after it to load a word from any offset up to 64.
@@ -209,9 +210,6 @@ inline fn field(window: [u8], run: Run) -> Int {
   Int(tens[window[run.start]]) * (run.size() - 1) + ones[window[run.end - 1]]
 }
 
-// Of the figures, only O and l have this bit.
-const letter_bit: u8 = 0x40
-
 // Overwrites the call with the distance, if that has a plain amount of up to eight bytes, which
 // stands apart from other figures, and its unit is a word.
 pub inline fn read_distance(text: [u8], phrase: DistancePhrase, edit call: Call) -> Bool {
@@ -219,21 +217,40 @@ pub inline fn read_distance(text: [u8], phrase: DistancePhrase, edit call: Call)
   proved require call.span.end <= phrase.number.start and rules.are_figures(text, phrase.number)
   claim if result { rules.may_follow(call, old call, text) } else { call == old call }
 
+  // Letters become digits in the amount, and never in the unit.
+  claim if result {
+    call.value is :distance(distance) and rules.is_amount_in(call, distance.amount, text, Parts {
+      number: phrase.number,
+      fraction: none,
+    })
+  }
+
   number = phrase.number
   if number.start < 8 or not 1 <= number.size() <= 8 { return false }
   if text[number.end] == ')' or (text[phrase.span.end - 1] | 0x20) -% 'a' >= 26 { return false }
   if not stands_alone(text[number.start - 4..number.start]) { return false }
 
-  bytes = load_number(text, number)
-  amount = read_amount(bytes, number.size()) else return false
+  bytes = packed.load_number(text, number)
+  amount = packed.read_amount(bytes, number.size()) else return false
+  proof packed.amount_is_spelled(number.of_text(text), bytes, amount)
   call.span = Span { start: number.start, end: phrase.span.end }
   call.value = :distance(Distance { amount, unit: phrase.unit })
   call.repairs.clear()
-  var letters = letters_in(bytes)
+  var letters = packed.letters_in(bytes)
   while letters != 0 {
     invariant rules.points_into(call, text)
+    invariant every repair in call.repairs {
+      repair.fix is not :degree_sign and rules.is_inside(repair, number)
+    }
+
+    invariant every at in number.start..number.end {
+      if text[at] is 'O' | 'l' {
+        has_bit(letters, 8 * (at + 8 - number.end) + 6) or rules.has_repair_at(call.repairs, at)
+      }
+    }
+
     invariant every k in 0..64 {
-      if has_bit(letters, k) { has_bit(letters_in(bytes), k) }
+      if has_bit(letters, k) { has_bit(packed.letters_in(bytes), k) }
     }
 
     at = number.end - 8 + letters.trailing_zeros() / 8
@@ -241,32 +258,8 @@ pub inline fn read_distance(text: [u8], phrase: DistancePhrase, edit call: Call)
     letters = masks.clear_first_set_bit(letters)
   }
 
+  prove rules.is_amount_in(call, amount, text, Parts { number, fraction: none })
   true
-}
-
-// Loads the eight bytes that end with a number, with zeros in place of those before it.
-inline fn load_number(text: [u8], number: Span) -> u64 {
-  proved require 8 <= number.end <= text.size and 1 <= number.size() <= 8
-  claim every k in 0..8 {
-    byte_of(result, k) == if k < 8 - number.size() { 0 } else { text[number.end - 8 + k] }
-  }
-
-  others = (u64(1) << (64 - 8 * number.size())) - 1
-  text.load_le64(number.end - 8) & ~others
-}
-
-spec fn byte_of(bytes: u64, index: Int) -> u8 {
-  require 0 <= index < 8
-
-  u8.wrap(bytes >> (8 * index))
-}
-
-inline fn letters_in(bytes: u64) -> u64 {
-  claim every k in 0..64 {
-    has_bit(result, k) == (k % 8 == 6 and byte_of(bytes, k / 8) & letter_bit != 0)
-  }
-
-  bytes & each_byte(letter_bit)
 }
 
 // What a byte before a number tells us: that no figures come before it, or to look further back.
@@ -289,80 +282,4 @@ inline fn stands_alone(before: [u8]) -> Bool {
   }
 
   is_clear & (lookback[before[3]] >> 2) & ends_search != 0
-}
-
-inline fn each_byte(byte: u8) -> u64 { 0x0101_0101_0101_0101 * u64(byte) }
-
-// Where the comma and the point stand in some amounts. Each mask has the bytes before one of them.
-data Punctuation {
-  bytes: u64 = 0,
-  before_comma: u64 = 0,
-  before_point: u64 = 0,
-  places: u8 = 0,
-  sizes: u16 = 0,  // a bit for each size that such an amount can have
-}
-
-// Hashes an amount's bytes, with zeros in place of its digits. No two forms share a slot.
-inline fn slot_of(signs: u64) -> u8 { u8((signs *% 0xbf58_476d_1ce4_e5b9) >> 59) }
-
-fn all_punctuation() -> List<Punctuation> {
-  var all = List<Punctuation>()
-  for places in 0..8 {
-    point = 7 - places
-    var plain = Punctuation { places: u8(places), sizes: 0x1ff }
-    if places > 0 {
-      plain.bytes = u64('.') << (8 * point)
-      plain.before_point = (u64(1) << (8 * point)) - 1
-    }
-
-    all.push(plain)
-
-    // One to three digits come before a comma, and three after it.
-    comma = (if places == 0 { 8 } else { point }) - 4
-    if comma < 1 { continue }
-    all.push(Punctuation {
-      ..plain,
-      bytes: plain.bytes | (u64(',') << (8 * comma)),
-      before_comma: (u64(1) << (8 * comma)) - 1,
-      sizes: u16(0b111 << (9 - comma)),
-    })
-  }
-
-  all
-}
-
-const punctuation: [Punctuation; 32] = table_of(slot => {
-  all_punctuation().first_where(form => Int(slot_of(form.bytes)) == slot) else Punctuation {}
-})
-
-// Reads the figures in the highest `size` bytes, if they're like 1,320.50 and have a true digit.
-inline fn read_amount(bytes: u64, size: Int) -> Amount? {
-  claim if result is not none {
-    every k in 0..8 { byte_of(bytes, k) < 0x80 }
-  }
-
-  // One bit tells a true digit, 0x30 to 0x39, from the other figures, and another tells O and l.
-  true_digits = (bytes >> 4) & each_byte(1)
-  letters = (bytes >> 6) & each_byte(1)
-  signs = bytes & ~((true_digits | letters) *% 0xff)
-  form = punctuation[slot_of(signs)]
-  if signs != form.bytes or bytes & each_byte(0x80) != 0 { return none }
-  if true_digits == 0 or (form.sizes >> size) & 1 == 0 { return none }
-
-  // An O is 0x4f, and an l is 0x6c.
-  values = (bytes & (true_digits *% 0x0f)) | (letters & (bytes >> 5))
-  Amount {
-    scaled: join_digits(move_up(move_up(values, form.before_comma), form.before_point)),
-    places: form.places,
-  }
-}
-
-// Moves the mask's bytes up by one, onto a byte that's zero.
-inline fn move_up(bytes: u64, mask: u64) -> u64 { (bytes & ~mask) | ((bytes & mask) <<% 8) }
-
-// The bytes are 0 to 9, with the first digit in the lowest. Each line joins them in pairs.
-inline fn join_digits(values: u64) -> Int {
-  twos = (values *% 10 +% (values >> 8)) & 0x00ff_00ff_00ff_00ff
-  fours = (twos *% 100 +% (twos >> 16)) & 0x0000_ffff_0000_ffff
-  Int((fours *% 10_000 +% (fours >> 32)) & 0xffff_ffff)
 }
