@@ -77,6 +77,12 @@ Bearing is Shown {
   }
 }
 
+// The readers treat an empty distance at the start of the text as they would no earlier call.
+pub fn no_call() -> Call {
+  nothing = Distance { amount: Amount { scaled: 0, places: 0 }, unit: :feet }
+  Call { span: Span { start: 0, end: 0 }, value: :distance(nothing), repairs: [] }
+}
+
 // Adds a repair for each letter that stands for a digit in a number.
 pub fn add_digit_repairs(edit repairs: List<Repair>, text: [u8], number: Span) {
   require number.end <= text.size

@@ -1,4 +1,6 @@
 // Decides whether a phrase is a distance, reads its amount, and lists the repairs that took.
+part proofs/distances
+
 import ./calls { Call, Distance, Reading, Refusal, Repair }
 import ./numbers { Amount, run_start }
 import ./numerals
@@ -102,6 +104,13 @@ fn word_start(text: [u8], end: Size) -> Size {
 
 // If the word ends at this offset, returns where the spaces before it start.
 fn before_word(text: [u8], end: Size, word: Str) -> Size? {
+  claim (result is not none) == rules.has_word(text, end - word.size, word)
+  claim if result is some(start) {
+    start <= end - word.size
+      and (start == 0 or not spaces.has(text[start - 1]))
+      and every at in start..end - word.size { spaces.has(text[at]) }
+  }
+
   if not text[..end].ends_with_no_case_ascii(word) { return none }
   run_start(text, end - word.size, spaces)
 }
@@ -109,6 +118,14 @@ fn before_word(text: [u8], end: Size, word: Str) -> Size? {
 // If other figures stand before an amount where a distance is expected, as in "E 120. 50 feet",
 // returns where they start. Anywhere else, they could be those of "Lot 5, 120 feet".
 fn first_piece(text: [u8], amount_start: Size, previous: Call) -> Size? {
+  proved require previous.span.end <= amount_start <= text.size
+  claim if result is none {
+    every at in previous.span.end..amount_start {
+      not ((rules.ends_bearing(previous, at) or rules.ends_distance_of(text, at))
+        and rules.has_pieces(text, at, amount_start))
+    }
+  }
+
   var start = pieces_start(text, amount_start)
 
   // A split fraction may come after its whole number and a word, as in "12 and 1/ 2".
@@ -125,6 +142,7 @@ fn first_piece(text: [u8], amount_start: Size, previous: Call) -> Size? {
 // Goes back from this offset over figures, fractions such as ½, and what may come between them.
 fn pieces_start(text: [u8], end: Size) -> Size {
   claim result <= end and (result == 0 or not in_split_number.has(text[result - 1]))
+  claim every at in result..end { in_split_number.has(text[at]) or text[at] >= 0x80 }
 
   var start = run_start(text, end, in_split_number)
   while numbers.final_glyph(text[..start]) is some(glyph) {
@@ -146,12 +164,31 @@ fn is_place_for_distance(text: [u8], start: Size, previous: Call) -> Bool {
 
 // Whether a listed bearing or "distance of" ends at this offset.
 fn expects_distance(text: [u8], at: Size, previous: Call) -> Bool {
+  claim if rules.ends_distance_of(text, at) { result }
+
+  prove every gap in 0..at {
+    if rules.ends_distance(text, gap) { gap > 0 and text.get(gap - 1) is some('e' | 'E') }
+  }
+
   ends_bearing(previous, at)
-    or (before_word(text, at, "of") is some(end) and ends_word(text, end, "distance"))
+    or (before_word(text, at, "of") is some(end) and ends_distance(text, end))
 }
 
-// Whether the word ends at this offset, whole or broken.
-fn ends_word(text: [u8], end: Size, word: [u8]) -> Bool {
+// Whether the word "distance" ends at this offset, whole or broken.
+fn ends_distance(text: [u8], end: Size) -> Bool {
+  claim if rules.ends_distance(text, end) { result }
+
+  word = "distance".bytes
+  prove every start in 0..end {
+    every split in 2..7 {
+      if rules.is_broken(text, start, split, end, word) {
+        word_breaks.broken_at(text, run_start(text, end, letters), [word])?.end == end
+      }
+    }
+  } by {
+    broken_word_is_found(text, start, split, end)
+  }
+
   text[..end].ends_with_no_case_ascii(word)
     or word_breaks.broken_at(text, run_start(text, end, letters), [word])?.end == end
 }
@@ -209,6 +246,8 @@ fn is_word(text: [u8], number: Span, amount: Amount?) -> Bool {
 
 // Whether a number is the rest of something else, as the last numbers of 1S0, 1·5 and 10-20 are.
 fn continues_something(text: [u8], start: Size) -> Bool {
+  claim if text.get(start - 1) is some(byte) and is_letter_or_digit(byte) { result }
+
   before = text[..start]
   at = before.find_last_where(byte => is_letter_or_digit(byte) or spaces.has(byte))
     else return false

@@ -1,11 +1,10 @@
 // Turns a scanner's phrases into the list of calls.
 import ./bearings
-import ./calls { Call, Distance, Reading, Refusal }
+import ./calls { Call, Reading, Refusal, no_call }
 import ./distances
 import ./hand_scanner { HandScanner }
-import ./numbers { Amount }
 import ./parsers { Parser }
-import ./phrases { Phrase, Span }
+import ./phrases { Phrase }
 import ./rules
 import ./sieve { Place }
 import ./table_scanner { TableScanner }
@@ -102,12 +101,6 @@ inline fn read_usual<S: Parser>(text: [u8], place: Place, edit parser: S, edit c
 }
 
 type Outcome = listed | refused(Refusal) | prose
-
-// The readers treat an empty distance at the start of the text as they would no earlier call.
-pub fn no_call() -> Call {
-  nothing = Distance { amount: Amount { scaled: 0, places: 0 }, unit: :feet }
-  Call { span: Span { start: 0, end: 0 }, value: :distance(nothing), repairs: [] }
-}
 
 // If the phrase is listed, its call takes the place of the latest one, and reuses its memory.
 fn read_in_full(text: [u8], phrase: Phrase, edit latest: Call) -> Outcome {

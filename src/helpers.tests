@@ -1,5 +1,5 @@
 import ./bearings
-import ./calls { Reading }
+import ./calls { Reading, no_call }
 import ./distances
 import ./findings { Findings }
 import ./hand_scanner { HandScanner }
@@ -23,8 +23,7 @@ fn plain_scan(text: [u8]) -> Findings {
   for phrase in phrases_in(text, HandScanner {}) {
     outcome: Reading = match phrase {
       :bearing(bearing) => bearings.read(text, bearing)
-      :distance(distance) =>
-        distances.read(text, distance, found.calls.last() else findings.no_call())
+      :distance(distance) => distances.read(text, distance, found.calls.last() else no_call())
     }
 
     match take outcome {

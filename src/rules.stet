@@ -5,23 +5,18 @@ import ./numbers { Amount, Fraction }
 import ./numerals { is_digit, is_sum, spells_decimal, spells_fraction, spells_whole, value_of }
 import ./phrases { Span }
 
-// Each call points into the text, comes after the one before it, and is no piece of a number.
 pub spec fn is_sound(found: [Call], text: [u8]) -> Bool {
-  (every call in found { points_into(call, text) and is_read_right(call, text) })
-    and is_in_order(found)
-    and has_no_pieces(found, text)
+  every at, call in found {
+    may_follow(call, if at == 0 { calls.no_call() } else { found[at - 1] }, text)
+  }
 }
 
-// Whether a sound list that ends with `previous` stays sound when the call is added.
+// The rules for each call, given the one that's listed before it.
 pub spec fn may_follow(call: Call, previous: Call, text: [u8]) -> Bool {
   points_into(call, text)
     and is_read_right(call, text)
     and previous.span.end <= call.span.start
-    and not is_piece_after(call, previous, text)
-}
-
-pub spec fn is_in_order(found: [Call]) -> Bool {
-  every at in 1..found.size { found[at - 1].span.end <= found[at].span.start }
+    and not is_piece(call, previous, text)
 }
 
 // A call lies within the text, and its repairs lie within the call. A repair to a digit is of just
@@ -145,17 +140,60 @@ pub spec fn has_repair_at(repairs: [Repair], at: Int) -> Bool {
   any repair in repairs { repair.span.start == at }
 }
 
-pub spec fn has_no_pieces(found: [Call], text: [u8]) -> Bool {
-  every at in 1..found.size { not is_piece_after(found[at], found[at - 1], text) }
+// Whether this is a distance that has left behind the start of its word, or other figures where a
+// distance is expected. An amount in brackets may repeat the figures before it.
+pub spec fn is_piece(call: Call, previous: Call, text: [u8]) -> Bool {
+  start = call.span.start
+  call.value is :distance(_)
+    and text.get(start) != '('
+    and ((text.get(start - 1) is some('0'..='9' | 'a'..='z' | 'A'..='Z')
+        and not ends_bearing(previous, start))
+      or any at in previous.span.end..start {
+        (ends_bearing(previous, at) or ends_distance_of(text, at)) and has_pieces(text, at, start)
+      })
 }
 
-// Whether this is a distance that has left other figures behind, straight after a bearing. An
-// amount in brackets may repeat the figures before it.
-pub spec fn is_piece_after(call: Call, previous: Call, text: [u8]) -> Bool {
-  call.value is :distance(_)
-    and previous.value is :bearing(_)
-    and text.get(call.span.start) != '('
-    and has_pieces(text, previous.span.end, call.span.start)
+pub spec fn ends_bearing(call: Call, at: Int) -> Bool {
+  call.value is :bearing(_) and call.span.end == at
+}
+
+pub spec fn ends_distance_of(text: [u8], end: Int) -> Bool {
+  opaque
+
+  has_word(text, end - 2, "of") and any gap in 0..end - 1 {
+    ends_distance(text, gap)
+      and every at in gap..end - 2 { text.get(at) is some(' ' | '\t' | '\r' | '\n' | 0x0c) }
+  }
+}
+
+// Whether the word "distance" ends here, whole or broken.
+pub spec fn ends_distance(text: [u8], end: Int) -> Bool {
+  has_word(text, end - 8, "distance") or any start in 0..end {
+    any split in 2..7 { is_broken(text, start, split, end, "distance") }
+  }
+}
+
+// Whether the word runs from `start` to `end`, with a break after `split` of its letters.
+pub spec fn is_broken(text: [u8], start: Int, split: Int, end: Int, word: [u8]) -> Bool {
+  half = end - word.size + split
+  2 <= split <= word.size - 2
+    and has_word(text, start, word[..split])
+    and is_break(text, start + split, half)
+    and has_word(text, half, word[split..])
+}
+
+// A hyphen, then LF or CR LF, then any indent.
+pub spec fn is_break(text: [u8], start: Int, end: Int) -> Bool {
+  indent = start + if text.get(start + 1) == '\r' { 3 } else { 2 }
+  text.get(start) == '-'
+    and text.get(indent - 1) == '\n'
+    and indent <= end
+    and every at in indent..end { text.get(at) is some(' ' | '\t') }
+}
+
+pub spec fn has_word(text: [u8], start: Int, word: [u8]) -> Bool {
+  0 <= start <= text.size - word.size
+    and every at, letter in word { text[start + at].lower_ascii() == letter.lower_ascii() }
 }
 
 // Whether this stretch has a figure, and nothing but figures and what may split a number.
