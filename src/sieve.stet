@@ -1,11 +1,13 @@
 // Passes over the text that can't hold a phrase, 64 bytes at a time, so that a scanner only has to
 // look at a few places. It lets through some that hold none, but misses none.
+part proofs/sieve
+
 import masks
 import cpu/simd512
 import ./lookup { table_of }
 import ./numbers { run_start }
 import ./phrases { Span }
-import ./rules
+import ./rules { has_word, is_broken }
 import ./vocabulary { amount_figures, angle_gap, digits, spaces }
 
 // Where a bearing may start, or a number and what may be its unit.
@@ -28,6 +30,45 @@ pub fn Place.is_in(self, text: [u8]) -> Bool {
 
 pub spec fn Place.is_number_in(self, text: [u8]) -> Bool {
   if self is :distance(number, _) { rules.are_figures(text, number) }
+}
+
+// Whether the text from here on begins as the grammar says that a bearing does.
+pub spec fn could_start_bearing(text: [u8], at: Int) -> Bool {
+  is_gap = text.get(at + 1) is some('.' | '-' | ' ' | '\t' | '\r' | '\n' | 0x0c)
+  is_more_gap = text.get(at + 2) is some('-' | ' ' | '\t' | '\r' | '\n' | 0x0c)
+  has_number = could_start_number(text, at + 1)
+    or (is_gap and (is_more_gap or could_start_number(text, at + 2)))
+  text.get(at - 1) is not some('0'..='9' | 'a'..='z' | 'A'..='Z')
+    and ((text.get(at) is some('N' | 'n' | 'S' | 's') and has_number)
+      or starts_word(text, at, "north", true)
+      or starts_word(text, at, "south", true))
+}
+
+pub spec fn could_start_number(text: [u8], at: Int) -> Bool {
+  text.get(at) is some('0'..='9' | 'O' | 'l' | 0xc2 | 0xe2)
+}
+
+// Whether a unit starts here, after a number and any spaces.
+pub spec fn could_start_unit(text: [u8], at: Int) -> Bool {
+  follows_number(text, at) and any unit in vocabulary.units {
+    starts_word(text, at, unit.bytes, unit.may_break)
+      and not (has_word(text, at, unit.bytes)
+        and text.get(at + unit.bytes.size) is some('a'..='z' | 'A'..='Z'))
+  }
+}
+
+pub spec fn follows_number(text: [u8], at: Int) -> Bool {
+  any end in 1..at + 1 {
+    text.get(end - 1) is some('0'..='9' | 'O' | 'l' | ')' | 0x80..=0xbf)
+      and every k in end..at { text.get(k) is some(' ' | '\t' | '\r' | '\n' | 0x0c) }
+  }
+}
+
+pub spec fn starts_word(text: [u8], at: Int, word: [u8], may_break: Bool) -> Bool {
+  has_word(text, at, word)
+    or (may_break and any split in 0..word.size {
+      any end in 0..text.size + 1 { is_broken(text, at, split, end, word) }
+    })
 }
 
 // Visits each offset where a bearing or a unit could start, in order.
@@ -169,11 +210,14 @@ const outside: u8 = ';'
 const block_size = 64
 const section_size = 64 * block_size
 
+type Classes = [Class; section_size + 2 * block_size]
+type Offsets = [u16; section_size + offsets_per_block]
+
 // A part of the text. `classes` starts a block before it and ends a block after it.
 type Section {
-  classes: [Class; section_size + 2 * block_size] = [0; section_size + 2 * block_size],
+  classes: Classes = [0; section_size + 2 * block_size],
   places: [u64; 65] = [0; 65],  // a bit for each place
-  offsets: [u16; section_size + offsets_per_block] = [0; section_size + offsets_per_block],
+  offsets: Offsets = [0; section_size + offsets_per_block],
 }
 
 // Few blocks have more places than this, so this many are stored without asking if they're there.
@@ -181,50 +225,140 @@ const offsets_per_block = 4
 
 // Finds the places in the section that starts at this offset, and returns how many there are.
 simd fn Section.sift(edit self, text: [u8], start: Size) -> Size {
+  proved require start < text.size
+  claim result <= section_size
+    and is_rising(@offsets[..result], min(text.size - start, section_size))
+
+  // It misses none.
+  claim every offset in 0..min(text.size - start, section_size) {
+    if could_start_bearing(text, start + offset) or could_start_unit(text, start + offset) {
+      is_listed(@offsets, result, offset)
+    }
+  }
+
   simd512.enable()
   size = min(text.size - start, section_size)
-  edit classes = @classes[block_size..][..size]
-  for offset, byte in text[start..][..size] { classes[offset] = classify(byte) }
-  for offset in -lookback..0 { @classify_beyond(text, start, offset) }
-  for offset in 0..lookahead { @classify_beyond(text, start, size + offset) }
+  classify_section(edit @classes, text, start, size)
+  mark_places(edit @places, @classes, size)
+  prove every offset in 0..size {
+    if could_start_bearing(text, start + offset) or could_start_unit(text, start + offset) {
+      is_marked(@places, offset)
+    }
+  } by {
+    tables_pass(text, start + offset)
+    prove every k in -2..3 {
+      @classes[block_size + offset + k] == class_at(text, start + offset + k)
+    }
+  }
+
+  list_places(edit @offsets, @places)
+}
+
+inline fn classify_section(edit classes: Classes, text: [u8], start: Size, size: Size) {
+  proved require start + size <= text.size and size <= section_size
+  claim every offset in -lookback..size + lookahead {
+    classes[block_size + offset] == class_at(text, start + offset)
+  }
+
+  edit inside = classes[block_size..][..size]
+  for offset, byte in text[start..][..size] { inside[offset] = classify(byte) }
+  for offset in -lookback..0 {
+    classes[block_size + offset] = class_at(text, start + offset)
+  }
+
+  for offset in size..size + lookahead {
+    classes[block_size + offset] = class_at(text, start + offset)
+  }
+}
+
+inline fn class_at(text: [u8], at: Int) -> Class { classify(text.get(at) else outside) }
+
+inline fn mark_places(edit places: [u64; 65], classes: Classes, size: Size) {
+  proved require size <= section_size
+  claim every offset in 0..section_size {
+    is_marked(places, offset) == (offset < size and passes_at(classes, block_size + offset))
+  }
 
   blocks = size.ceil_div(block_size)
   for block in 0..blocks {
-    window = @classes[(block + 1) * block_size - lookback..][..lookback + block_size + lookahead]
-    @places[block] = masks.bitmask_x64(k => {
-      previous = window[k + 1]
-      lead = before[previous] | (after_number[previous] & two_before[window[k]])
-      lead & first[window[k + 2]] & second[window[k + 3]] & third[window[k + 4]] != 0
-    })
+    invariant every offset in 0..block * block_size {
+      is_marked(places, offset) == passes_at(classes, block_size + offset)
+    }
+
+    window = classes[(block + 1) * block_size - lookback..][..lookback + block_size + lookahead]
+    places[block] = masks.bitmask_x64(
+      k => passes(window[k], window[k + 1], window[k + 2], window[k + 3], window[k + 4])
+    )
   }
 
   // What's past the end was left by an earlier section.
-  @places[size / block_size] &= (u64(1) << (size % block_size)) - 1
-  @places[blocks..].fill(0)
+  places[size / block_size] = low_bits(places[size / block_size], size % block_size)
+  places[blocks..].fill(0)
+}
 
-  var busy_blocks = masks.bitmask_x64(block => @places[block] != 0), count = 0
+// Whether five bytes in a row, of these classes, fit some group. The third is the place's own.
+inline fn passes(earlier: Class, previous: Class, own: Class, next: Class, later: Class) -> Bool {
+  lead = before[previous] | (after_number[previous] & two_before[earlier])
+  lead & first[own] & second[next] & third[later] != 0
+}
+
+inline fn low_bits(mask: u64, count: Int) -> u64 {
+  proved require 0 <= count < 64
+  claim every k in 0..64 { has_bit(result, k) == (k < count and has_bit(mask, k)) }
+
+  mask & ((u64(1) << count) - 1)
+}
+
+inline fn list_places(edit offsets: Offsets, places: [u64; 65]) -> Size {
+  claim lists_places(offsets, result, places, section_size)
+
+  var busy_blocks = masks.bitmask_x64(block => places[block] != 0), count = 0
+  spec var done = 0
   while busy_blocks != 0 {
+    invariant 0 <= done <= 64 and lists_places(offsets, count, places, done * block_size)
+    invariant every k in 0..64 { has_bit(busy_blocks, k) == (k >= done and places[k] != 0) }
+
     block = busy_blocks.trailing_zeros()
-    var found = @places[block]
-    after = count + found.count_ones()
-    while count < after {
-      for edit offset in @offsets[count..][..offsets_per_block] {
-        offset = u16(block * block_size + found.trailing_zeros())
-        found = masks.clear_first_set_bit(found)
-      }
-
-      count += offsets_per_block
-    }
-
-    count = after
+    prove every offset in done * block_size..block * block_size { not is_marked(places, offset) }
+    count = list_block(edit offsets, count, places, block)
     busy_blocks = masks.clear_first_set_bit(busy_blocks)
+    spec done = block + 1
   }
 
+  prove every offset in done * block_size..section_size { not is_marked(places, offset) }
   count
 }
 
-inline fn Section.classify_beyond(edit self, text: [u8], start: Size, offset: Int) {
-  @classes[block_size + offset] = classify(text.get(start + offset) else outside)
+// Adds a block's places after the first `listed` offsets, and returns how many there are then.
+inline fn list_block(edit offsets: Offsets, listed: Size, places: [u64; 65], block: Int) -> Size {
+  proved require 0 <= block < 64 and lists_places(offsets, listed, places, block * block_size)
+  claim lists_places(offsets, result, places, (block + 1) * block_size)
+
+  var found = places[block], count = listed
+  after = listed + found.count_ones()
+  spec var done = 0
+  while count < after {
+    invariant is_underway(offsets, count, after, places, block, found, done)
+
+    for k in 0..offsets_per_block {
+      invariant is_underway(offsets, count + k, after, places, block, found, done)
+
+      spec earlier = offsets
+      offsets[count + k] = u16(block * block_size + found.trailing_zeros())
+      proof one_more_is_listed(earlier, offsets, count + k, after, places, block, found, done)
+      spec done = if found == 0 { done } else { found.trailing_zeros() + 1 }
+      found = masks.clear_first_set_bit(found)
+    }
+
+    count += offsets_per_block
+  }
+
+  prove found == 0
+  prove every offset in block * block_size + done..(block + 1) * block_size {
+    not is_marked(places, offset)
+  }
+
+  after
 }
 
 inline fn classify(byte: u8) -> Class {
@@ -236,19 +370,37 @@ inline fn classify(byte: u8) -> Class {
 const usual_number_size = 16
 
 inline fn number_before(text: [u8], unit_start: Size) -> Span? {
+  claim same as any_number_before
   claim if result is some(number) { rules.are_figures(text, number) }
 
   // The usual number ends in a digit and is near, and masks find it with no loop to mispredict.
   if text.slice(unit_start - usual_number_size, unit_start) is some(window) {
-    gap = (~masks.bitmask_x16(k => (window[k] == ' ') | (window[k] == '\n'))).leading_zeros()
-    size = (~(masks.bitmask_x16(k => is_figure(window[k])) <<% (gap % 16))).leading_zeros()
+    gap = top_run(masks.bitmask_x16(k => (window[k] == ' ') | (window[k] == '\n')), 0)
+    size = top_run(masks.bitmask_x16(k => is_figure(window[k])), gap % 16)
     end = unit_start - gap
     if (size > 0) & (gap + size < usual_number_size) and text[end - 1] >= '0' {
+      prove every at in end..unit_start { spaces.has(text[at]) }
+      prove every at in end - size..end { amount_figures.has(text[at]) }
+      prove not amount_figures.has(text[end - size - 1])
+      prove run_start(text, unit_start, spaces) == end
+      prove run_start(text, end, amount_figures) == end - size
       return Span { start: end - size, end }
     }
   }
 
   any_number_before(text, unit_start)
+}
+
+// How many bits in a row are set, going down from just below the highest `skipped` ones.
+inline fn top_run(mask: u16, skipped: Int) -> Int {
+  proved require 0 <= skipped < 16
+  claim 0 <= result <= 16 - skipped
+  claim every k in 0..16 {
+    (if 16 - skipped - result <= k < 16 - skipped { has_bit(mask, k) })
+      and (if k == 15 - skipped - result { not has_bit(mask, k) })
+  }
+
+  (~(mask <<% skipped)).leading_zeros()
 }
 
 fn any_number_before(text: [u8], unit_start: Size) -> Span? {
