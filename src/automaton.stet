@@ -159,7 +159,7 @@ inline fn Automaton.step(self, state: State, byte: u8) -> State {
   @table[Int(state) + @columns[byte]]
 }
 
-inline fn Automaton.is_match(self, state: State) -> Bool {
+pub inline fn Automaton.is_match(self, state: State) -> Bool {
   @table[Int(state) + is_match_column] != 0
 }
 

@@ -17,6 +17,17 @@ pub fn phrases_in<S: Parser>(text: [u8], take scanner: S) -> List<Phrase> {
   found
 }
 
+// Asks the scanner at every offset, and not just at those that the sieve lets through.
+pub fn unsifted_phrases_in<S: Parser>(text: [u8], edit parser: S) -> List<Phrase> {
+  var found = List<Phrase>()
+  for at in 0..text.size {
+    place = sieve.place_at(text, at, found.last()?.span().end else 0) else continue
+    if parser.phrase_at(text, place) is some(phrase) { found.push(phrase) }
+  }
+
+  found
+}
+
 // The plain version of a scan, in which every phrase is parsed and read in full.
 fn plain_scan(text: [u8]) -> Findings {
   var found = Findings {}
