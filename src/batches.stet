@@ -4,6 +4,7 @@ import ./calls { Call, Refusal }
 import ./findings { Collector, Scanner }
 import ./hand_scanner { HandScanner }
 import ./report { Rows, Warnings }
+import ./row_format
 import ./rules
 import ./table_scanner { TableScanner }
 
@@ -28,7 +29,10 @@ pub fn Batch.clear(edit self) {
 
 // `origin` is the text's offset in its file.
 pub fn Batch.scan(edit self, file_name: Str, origin: Size, text: [u8], scanner: Scanner) {
+  // It adds a row for each call of a sound list, with the origin added to every offset.
   claim rules.is_sound(@rows.calls, text)
+  claim @rows.bytes()
+    == (old @rows).bytes() + row_format.rows_of(@rows.lead_text(), origin, text, @rows.calls)
 
   @rows.start_text(file_name, origin)
   match scanner {
@@ -38,14 +42,14 @@ pub fn Batch.scan(edit self, file_name: Str, origin: Size, text: [u8], scanner: 
 }
 
 simd fn Batch.scan_by_hand(edit self, text: [u8]) {
-  proved require @rows.calls == []
+  proved require @rows.calls == [] and @rows.are_right_for(text)
 
   simd512.enable()
   findings.collect(text, HandScanner {}, edit self)
 }
 
 simd fn Batch.scan_by_table(edit self, text: [u8]) {
-  proved require @rows.calls == []
+  proved require @rows.calls == [] and @rows.are_right_for(text)
 
   simd512.enable()
   findings.collect(text, TableScanner.new(), edit self)
@@ -54,6 +58,7 @@ simd fn Batch.scan_by_table(edit self, text: [u8]) {
 // Each call is written as soon as it's read, while its branches still predict the writer's.
 Batch is Collector {
   spec fn listed(self) -> [Call] { @rows.calls }
+  spec fn is_right_for(self, text: [u8]) -> Bool { @rows.are_right_for(text) }
   inline fn add_call(edit self, text: [u8], call: Call) { @rows.add(text, call) }
 
   inline fn add_refusal(edit self, text: [u8], refusal: Refusal) {

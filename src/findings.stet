@@ -19,15 +19,21 @@ pub type Scanner = hand | table
 pub trait Collector {
   spec listed(self) -> [Call]
 
+  // Whether what it has made of the listed calls is right, if they're from this text.
+  spec is_right_for(self, text: [u8]) -> Bool
+
   add_call(edit self, text: [u8], call: Call)
-    claim @listed() == (old self).listed() + [call]
+    proved require @is_right_for(text) and rules.points_into(call, text)
+    claim @is_right_for(text) and @listed() == (old self).listed() + [call]
 
   add_refusal(edit self, text: [u8], refusal: Refusal)
-    claim @listed() == (old self).listed()
+    proved require @is_right_for(text)
+    claim @is_right_for(text) and @listed() == (old self).listed()
 }
 
 Findings is Collector {
   spec fn listed(self) -> [Call] { @calls }
+  spec fn is_right_for(self, _text: [u8]) -> Bool { true }
   fn add_call(edit self, _text: [u8], call: Call) { @calls.push(call) }
   fn add_refusal(edit self, _text: [u8], refusal: Refusal) { @refusals.push(refusal) }
 }
@@ -57,12 +63,12 @@ simd fn scan_by_table(text: [u8]) -> Findings {
 
 // Reads each phrase of the text, and passes on those that are calls or are refused.
 pub inline fn collect<S: Parser, C: Collector>(text: [u8], take scanner: S, edit found: C) {
-  proved require found.listed() == []
-  claim rules.is_sound(found.listed(), text)
+  proved require found.listed() == [] and found.is_right_for(text)
+  claim rules.is_sound(found.listed(), text) and found.is_right_for(text)
 
   var parser = scanner, latest = no_call(), end = 0
   sieve.each_offset(text, at => {
-    invariant rules.is_sound(found.listed(), text)
+    invariant rules.is_sound(found.listed(), text) and found.is_right_for(text)
     invariant latest == (found.listed().last() else no_call()) and latest.span.end <= end
 
     place = sieve.place_at(text, at, end) else return

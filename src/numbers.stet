@@ -10,7 +10,7 @@ pub data Amount { scaled: Int, places: Size } where scaled >= 0
 Amount is Shown {
   fn text(self) -> Text {
     if @places == 0 { return "{@scaled}" }
-    figures = "{@scaled}".pad_start(@places + 1, '0')
+    figures = @scaled.zero_pad(@places + 1)
     point = figures.size - @places
     "{figures[..point]}.{figures[point..]}"
   }
