@@ -130,6 +130,12 @@ fn Worker.fill(edit self, ticket: Ticket, take job: Job, edit batch: Batch) {
 
 // Scans a file that's no larger than a piece. For any other, returns the job of scanning it.
 fn Worker.scan_if_small(edit self, file: Size, edit batch: Batch) -> Job? {
+  claim before Batch.scan(_, _, origin, text, _) {
+    every contents: List<u8> {
+      if reads_agree(contents) { origin == 0 and appears_at(contents, text, 0) }
+    }
+  }
+
   path = @files[file].path() else return :stream(Stream { file, reader: none })
   opened = io.open(path)
   stat = opened.stat()
@@ -145,6 +151,16 @@ fn Worker.scan_if_small(edit self, file: Size, edit batch: Batch) -> Job? {
   none
 }
 
+// Whether all that this job has read could be from one input with these contents.
+spec fn reads_agree(contents: [u8]) -> Bool {
+  (every io.File.read_at(_, at, into) returned count {
+    appears_at(contents, into.first_items(max(count, 0)), at)
+  })
+    and every io.Reader.fill(input, _) returned _ {
+      appears_at(contents, input.buffered(), input.position())
+    }
+}
+
 // Returns false if the file ends too soon.
 fn read_into(edit buffer: List<u8>, file: io.File, at: Size, size: Size) -> Bool {
   buffer.grow_to(size, 0)
@@ -156,6 +172,29 @@ fn Worker.scan_piece(self, file: Size, origin: Size, text: [u8], edit batch: Bat
 }
 
 fn Worker.scan_range(edit self, file: Size, stat: Stat, from: Size, to: Size, edit batch: Batch) {
+  claim before Batch.scan(_, _, at, piece, _) {
+    every contents: List<u8> {
+      if reads_agree(contents) { appears_at(contents, piece, at) }
+    }
+  }
+
+  // The piece runs from one range's boundary to the next, so the pieces neither overlap nor skip.
+  claim before Batch.scan(_, _, at, piece, _) {
+    every contents: List<u8> {
+      if reads_agree(contents) and contents.size == stat.size and from < to <= stat.size {
+        pieces.is_boundary(contents, from, at) and pieces.is_boundary(contents, to, at + piece.size)
+      }
+    }
+  }
+
+  claim if succeeds and Batch.scan never called {
+    every contents: List<u8> {
+      if reads_agree(contents) and contents.size == stat.size and from < to <= stat.size {
+        from > 0 and pieces.has_no_cut(contents, from, to)
+      }
+    }
+  }
+
   if @large_file?.0 != file {
     opened = io.open(@files[file].path() else panic("standard input is a stream"))
     if not opened.stat().is_same_file(stat) { fail opened.error(:changed) }
@@ -167,8 +206,25 @@ fn Worker.scan_range(edit self, file: Size, stat: Stat, from: Size, to: Size, ed
   var size = min(to + max(overlap_bytes, pieces.lookahead), stat.size) - origin
   var searched = to - origin
   loop {
+    invariant if from < to <= stat.size {
+      to - origin <= searched
+        and origin + size <= stat.size
+        and (to + pieces.lookahead <= origin + size or origin + size == stat.size)
+    }
+
+    invariant every contents: List<u8> {
+      if reads_agree(contents) and contents.size == stat.size and from < to <= stat.size {
+        pieces.has_no_cut(contents, to, origin + searched)
+      }
+    }
+
     if not read_into(edit @buffer, opened, origin, size) { fail opened.error(:busy) }
     text = @buffer[..size]
+    prove every contents: List<u8> {
+      if reads_agree(contents) { pieces.shows_cuts(contents, origin, text) }
+    } by {
+      pieces.window_shows_cuts(contents, origin, text)
+    }
 
     // If there's no cut in this range, it's all part of an earlier range's piece.
     start = if from == 0 { 0 } else { pieces.next_cut(text, from - origin) else break }
@@ -188,11 +244,36 @@ fn Worker.scan_range(edit self, file: Size, stat: Stat, from: Size, to: Size, ed
 
 // Reads a piece, and lets another core go on reading while this one scans it.
 fn Worker.scan_stream(edit self, ticket: Ticket, take stream: Stream, edit batch: Batch) {
+  claim before Batch.scan(_, _, at, piece, _) {
+    at == (old stream).origin and every contents: List<u8> {
+      if reads_agree(contents) and is_from(old stream, contents) { appears_at(contents, piece, at) }
+    }
+  }
+
+  // What's put back goes on from the end of the piece.
+  claim before Jobs.put_back(_, job) {
+    job is :stream(rest) and every contents: List<u8> {
+      if reads_agree(contents) and is_from(old stream, contents) { is_from(rest, contents) }
+    }
+  }
+
+  claim before Batch.scan(_, _, at, piece, _) {
+    every Jobs.put_back(_, job) returned _ {
+      job is :stream(rest) and rest.origin == at + piece.size
+    }
+  }
+
   Stream { file, reader, origin, pending } = take stream
   var input = reader else io.stdin(), searched = @piece_bytes
   @buffer.clear()
   @buffer.extend(pending)
   while input.fill(1) > 0 {
+    invariant every contents: List<u8> {
+      if reads_agree(contents) and is_from(old stream, contents) {
+        appears_at(contents, @buffer, origin) and input.position() == origin + @buffer.size
+      }
+    }
+
     @buffer.extend(input.buffered())
     input.skip(input.buffered().size)
     if pieces.next_cut(@buffer, searched) is some(end) {
@@ -206,4 +287,10 @@ fn Worker.scan_stream(edit self, ticket: Ticket, take stream: Stream, edit batch
 
   @scan_piece(file, origin, @buffer, edit batch)
   batch.end_file(file)
+}
+
+// Whether the stream has read these contents up to the end of its pending bytes.
+spec fn is_from(stream: Stream, contents: [u8]) -> Bool {
+  appears_at(contents, stream.pending, stream.origin)
+    and stream.origin + stream.pending.size == (stream.reader?.position() else 0)
 }

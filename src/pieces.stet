@@ -12,10 +12,79 @@ const first_letters = ascii_set("bghjknqtuxzBGHJKNQTUXZ")
 pub const lookback = 2
 pub const lookahead = 8
 
+pub spec fn has_cut(text: [u8], at: Int) -> Bool {
+  opaque
+
+  lookback <= at < text.size
+    and first_letters.has(text[at])
+    and text[at - 1] is ' ' | '\n'
+    and not angle_gap.has(text[at - 2])
+    and any end in at..min(at + lookahead, text.size) {
+      text[end] is ' ' | '\n' and every k in at..end { text[k].is_letter() }
+    }
+}
+
+pub spec fn has_no_cut(text: [u8], from: Int, to: Int) -> Bool {
+  every at in from..to { not has_cut(text, at) }
+}
+
+// Where the piece starts that belongs to a range from this offset on, and so where the last one
+// ends.
+pub spec fn is_boundary(text: [u8], from: Int, at: Int) -> Bool {
+  if from == 0 { return at == 0 }
+  from <= at and has_no_cut(text, from, at) and (at == text.size or has_cut(text, at))
+}
+
+// A window onto a text shows its cuts, apart from those that are too near the window's edges.
+pub spec fn shows_cuts(text: [u8], origin: Int, window: [u8]) -> Bool {
+  end = origin + window.size
+  appears_at(text, window, origin)
+    and every at in (if origin == 0 { 0 } else { origin + lookback })..end {
+      (if has_cut(window, at - origin) { has_cut(text, at) })
+        and if has_cut(text, at) and not has_cut(window, at - origin) {
+          end < min(at + lookahead, text.size) and has_no_cut(window, at - origin, window.size)
+        }
+    }
+}
+
+pub proof fn window_shows_cuts(text: [u8], origin: Int, window: [u8]) {
+  require appears_at(text, window, origin)
+  claim shows_cuts(text, origin, window)
+
+  end = origin + window.size
+  prove every at in (if origin == 0 { 0 } else { origin + lookback })..end {
+    (if has_cut(window, at - origin) { has_cut(text, at) })
+      and if has_cut(text, at) and not has_cut(window, at - origin) {
+        end < min(at + lookahead, text.size) and has_no_cut(window, at - origin, window.size)
+      }
+  } by {
+    window_shows_cut(text, origin, window, at)
+  }
+}
+
+proof fn window_shows_cut(text: [u8], origin: Int, window: [u8], at: Int) {
+  require appears_at(text, window, origin) and (origin == 0 or at >= origin + lookback)
+  claim if has_cut(window, at - origin) { has_cut(text, at) }
+  claim if has_cut(text, at)
+      and (at + lookahead <= origin + window.size or origin + window.size == text.size) {
+    has_cut(window, at - origin)
+  }
+
+  // A cut that's hidden by the window's end has only letters after it, so no later one is shown.
+  claim every later in at..origin + window.size {
+    if has_cut(text, at) and has_cut(window, later - origin) { has_cut(window, at - origin) }
+  }
+}
+
 // Returns the first cut at or after this offset. More text after the end wouldn't change that one.
 pub fn next_cut(text: [u8], from: Size) -> Size? {
+  claim has_no_cut(text, from, result else text.size)
+  claim if result is some(at) { from <= at < text.size and has_cut(text, at) }
+
   var at = max(from, lookback)
   while at < text.size {
+    invariant from <= at and has_no_cut(text, from, at)
+
     at += try text[at..].find_in(first_letters)
     if is_cut(text, at) { return at }
     at += 1
@@ -26,6 +95,9 @@ pub fn next_cut(text: [u8], from: Size) -> Size? {
 
 // The byte at this offset is one of the first letters.
 fn is_cut(text: [u8], at: Size) -> Bool {
+  proved require lookback <= at < text.size and first_letters.has(text[at])
+  claim result == has_cut(text, at)
+
   if text[at - 1] is not ' ' | '\n' { return false }
 
   // After a hyphen or more space, the word could be the second half of a broken one.
