@@ -1,11 +1,17 @@
+import ./batches { Batch }
 import ./bearings
-import ./calls { Reading, no_call }
+import ./calls { Call, Reading, no_call }
 import ./distances
-import ./findings { Findings }
+import ./findings { Findings, Scanner }
 import ./hand_scanner { HandScanner }
 import ./parsers { Parser }
 import ./phrases { Phrase }
+import ./pieces
+import ./plain_report
+import ./plain_scanner
+import ./report
 import ./sieve
+import ./table_scanner { TableScanner }
 
 pub fn phrases_in<S: Parser>(text: [u8], take scanner: S) -> List<Phrase> {
   var parser = scanner, found = List<Phrase>()
@@ -69,4 +75,54 @@ pub fn reading(text: [u8]) -> Text {
   })
 
   (described + found.refusals.map(refusal => "{refusal.reason.message}")).join("; ")
+}
+
+// The scanners have to agree on phrases, even those that turn out to be prose.
+pub fn expect_agreement(text: [u8]) {
+  by_hand = phrases_in(text, HandScanner {})
+  expect phrases_in(text, TableScanner.new()) == by_hand
+  expect by_hand.map(phrase => phrase.span()) == plain_scanner.spans(text)
+
+  found = checked_scan(text)
+  expect_calls_lead_back(text, found.calls)
+  expect_same_in_pieces(text, found)
+}
+
+// Cutting the text wherever it can be cut changes none of its rows or warnings.
+pub fn expect_same_in_pieces(text: [u8], whole: Findings) {
+  expected_rows = plain_report.rows("deed", 0, text, whole.calls)
+  expected_warnings =
+    whole.refusals.map(refusal => plain_report.warning("deed", text, refusal)).join("")
+  for scanner in Scanner.all {
+    var batch = Batch.new(), start = 0
+    while start < text.size {
+      end = pieces.next_cut(text, start + 1) else text.size
+      batch.scan("deed", start, text[start..end], scanner)
+      start = end
+    }
+
+    var warnings = ""
+    report.each_paragraph("deed", batch.warnings.bytes(), lines => warnings.add("{lines}\n"))
+    expect batch.rows.bytes() == expected_rows.bytes
+    expect warnings == expected_warnings
+  }
+}
+
+// The text at each call's offset, once its repairs are made, is the same call with none to make.
+fn expect_calls_lead_back(text: [u8], found: [Call]) {
+  var previous_end = 0
+  for call in found {
+    expect call.span.start >= previous_end
+    previous_end = call.span.end
+
+    var repaired = copy "a distance of ".bytes, at = call.span.start
+    for repair in call.repairs {
+      repaired.extend(concat([text[at..repair.span.start], repair.fix.text]))
+      at = repair.span.end
+    }
+
+    repaired.extend(text[at..call.span.end])
+    expect findings.scan(repaired, :hand).calls.map(again => (again.value, again.repairs.size))
+      == [(call.value, 0)]
+  }
 }

@@ -1,11 +1,18 @@
 // These tests are made from the table itself, so they reach every entry of it, where samples and
 // random damage only reach those that someone thought of.
+import sim
 import ./automaton { State }
 import ./hand_scanner { HandScanner }
 import ./helpers
-import ./plain_scanner
 
 const all_bytes = bytes_where(_ => true)
+
+// The bytes that can come next in a phrase, grouped by the state that they lead to.
+fn ways_on(routes: Map<State, Route>, before: [u8]) -> List<List<u8>> {
+  all_bytes
+    .group_by(byte => machine.state_after(concat([before, [byte]])))
+    .filter_map((state, bytes) => if routes.has(state) { bytes } else { none })
+}
 
 // For each state that a search goes on from, a shortest text that leads there, and one that leads
 // from there to the end of a phrase.
@@ -87,10 +94,33 @@ test "a phrase through each state of the table is read the same in every way" {
       state = machine.state_after(before)
       next = routes.get(state) else continue
       if not reached.add(state) { continue }
-      text = before + next.after
-      expect helpers.phrases_in(text, TableScanner.new()).map(phrase => phrase.span())
-        == plain_scanner.spans(text)
-      _ = helpers.checked_scan(text)
+      helpers.expect_agreement(before + next.after)
     }
+  }
+}
+
+// Follows the table at random for some steps, and then takes the shortest way to a phrase's end.
+fn any_phrase(routes: Map<State, Route>) -> List<u8> {
+  var text = List<u8>()
+  for _ in 0..Sim.below(30) {
+    ways = ways_on(routes, text)
+    if ways.is_empty() { break }
+    text.push(sim.one_of(ways[Sim.below(ways.size)]))
+  }
+
+  text + routes[machine.state_after(text)].after
+}
+
+// A state doesn't say which notes were passed on the way to it, so these take longer ways.
+test "the scanners agree on phrases that wander through the table" (count: u8) {
+  routes = all_routes()
+  for _ in 0..=count % 32 {
+    var text = List<u8>()
+    for _ in 0..3 {
+      text.extend(concat([any_phrase(routes), sim.one_of(["", " ", "to "])]))
+    }
+
+    trace(text.utf8_lossy())
+    helpers.expect_agreement(text)
   }
 }
