@@ -7,6 +7,8 @@ import ./vocabulary { Mark, lone_signs }
 
 pub fn read(text: [u8], found: BearingPhrase) -> Reading {
   require found.span.end <= text.size
+  claim never panics
+  claim terminates
   claim if result is :call(call) {
     call.span == found.span and rules.points_into(call, text) and rules.is_read_right(call, text)
   }

@@ -20,6 +20,8 @@ const word_or_figures =
 pub fn read(text: [u8], phrase: DistancePhrase, previous: Call) -> Reading {
   require phrase.span.end <= text.size
   proved require previous.span.end <= phrase.span.start
+  claim never panics
+  claim terminates
   claim if result is :call(call) {
     call.span.end == phrase.span.end and rules.may_follow(call, previous, text)
   }

@@ -48,6 +48,9 @@ pub fn scan(text: [u8], scanner: Scanner) -> Findings {
 }
 
 simd fn scan_by_hand(text: [u8]) -> Findings {
+  claim never panics
+  claim terminates
+
   var findings = Findings {}
   collect(text, HandScanner {}, edit findings)
   findings

@@ -1,4 +1,5 @@
 // Looks words up by their first byte, and compares each with eight bytes of the text at once.
+import ./packed
 import ./vocabulary { Word }
 import ./word_breaks
 
@@ -8,12 +9,21 @@ type Index = u16 where it < entry_count
 
 // A text has this word if its next eight bytes, with only the mask's bits, are `bytes`.
 data Entry<T> { bytes: u64, mask: u64, size: WordSize, may_break: Bool, next: Index, meaning: T }
+  where u8.wrap(bytes >> (8 * size - 8)) != 0
 
 const entry_count = 256 + 64
 
 // The entry at each byte has the longest word that begins with it, and leads on to the shorter
 // ones. A `next` of 0 ends the chain.
 pub type Lexicon<T> { entries: [Entry<T>; entry_count] }
+  where every index, entry in entries {
+    entry.next == 0 or (entry.next >= 256 and (index < 256 or entry.next < index))
+  }
+
+// A chain goes from the entry at a byte to ever lower spare ones, so it ends.
+spec fn steps_left(index: Int) -> Int {
+  if 0 < index < 256 { entry_count } else { index }
+}
 
 pub fn Lexicon.of<T: Plain>(words: [Word<T>]) -> Lexicon<T> {
   nothing = Entry {
@@ -54,6 +64,8 @@ pub fn Lexicon.of<T: Plain>(words: [Word<T>]) -> Lexicon<T> {
 pub inline fn Lexicon.find_whole<T: Plain>(self, window: u64) -> (T, WordSize)? {
   var index: Index = u8.wrap(window)
   while window & @entries[index].mask != @entries[index].bytes {
+    decreases if index < 256 { entry_count } else { Int(index) }
+
     index = @entries[index].next
     if index == 0 { return none }
   }
@@ -70,12 +82,20 @@ pub inline fn Lexicon.find<T: Plain>(
   is_end: fn(Size) -> Bool,
 ) -> (T, Size)? {
   require start <= text.size
+  claim if result is some((_, end)) { start < end <= text.size }
 
   window = text.le64(start) else last_bytes(text, start)
+  prove every k in 0..8 {
+    if start + k >= text.size { packed.byte_of(window, k) == 0 }
+  }
+
   var index: Index = u8.wrap(window)
   while index != 0 {
+    decreases steps_left(index)
+
     entry = @entries[index]
     if window & entry.mask == entry.bytes {
+      prove start + entry.size <= text.size by { cases entry.size }
       if is_end(start + entry.size) { return (entry.meaning, start + entry.size) }
     } else if entry.may_break and has_hyphen(window) {
       spelling = entry.bytes.le_bytes()

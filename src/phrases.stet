@@ -59,4 +59,5 @@ fn ends_by(part: Part, end: Size) -> Bool {
   part.number.end <= mark.span.start and mark.span.end <= end
 }
 
-pub data DistancePhrase { span: Span, number: Span, unit: Unit } where span.holds(number)
+pub data DistancePhrase { span: Span, number: Span, unit: Unit }
+  where span.holds(number) and number.end < span.end

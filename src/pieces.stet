@@ -78,6 +78,8 @@ proof fn window_shows_cut(text: [u8], origin: Int, window: [u8], at: Int) {
 
 // Returns the first cut at or after this offset. More text after the end wouldn't change that one.
 pub fn next_cut(text: [u8], from: Size) -> Size? {
+  claim never panics
+  claim terminates
   claim has_no_cut(text, from, result else text.size)
   claim if result is some(at) { from <= at < text.size and has_cut(text, at) }
 

@@ -7,7 +7,9 @@ import ./vocabulary { indent, min_half }
 
 // If the word starts at this offset and has one break in it, returns where it ends.
 pub fn broken_end(text: [u8], start: Size, word: [u8]) -> Size? {
-  require start <= text.size
+  require start <= text.size and word.size > 0
+  claim never panics
+  claim terminates
   claim if result is some(end) {
     any split in 0..word.size { is_broken(text, start, split, end, word) }
   }
@@ -34,7 +36,7 @@ pub fn broken_end(text: [u8], start: Size, word: [u8]) -> Size? {
 
 // If a break ends at this offset and stands in one of the words, returns where that word is.
 pub fn broken_at(text: [u8], half: Size, words: [List<u8>]) -> Span? {
-  require half <= text.size
+  require half <= text.size and words.all(word => word.size > 0)
   claim if result is some(span) {
     span.start < half < span.end
       and any word in words { broken_end(text, span.start, word) == span.end }
