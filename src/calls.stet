@@ -92,8 +92,6 @@ pub fn add_digit_repairs(edit repairs: List<Repair>, text: [u8], number: Span) {
   }
 
   for at in number.start..number.end {
-    invariant rules.lists_letters(repairs, text, Span { start: number.start, end: at })
-
     span = Span { start: at, end: at + 1 }
     if text[at] == 'O' { repairs.push(Repair { span, fix: :zero }) }
     if text[at] == 'l' { repairs.push(Repair { span, fix: :one }) }

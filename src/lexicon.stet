@@ -1,5 +1,4 @@
 // Looks words up by their first byte, and compares each with eight bytes of the text at once.
-import ./packed
 import ./vocabulary { Word }
 import ./word_breaks
 
@@ -7,7 +6,8 @@ type WordSize = Int where 1 <= it <= 7
 
 type Index = u16 where it < entry_count
 
-// A text has this word if its next eight bytes, with only the mask's bits, are `bytes`.
+// A text has this word if its next eight bytes, with only the mask's bits, are `bytes`. No
+// word ends in a zero, so none runs past the end of a text.
 data Entry<T> { bytes: u64, mask: u64, size: WordSize, may_break: Bool, next: Index, meaning: T }
   where u8.wrap(bytes >> (8 * size - 8)) != 0
 
@@ -85,17 +85,12 @@ pub inline fn Lexicon.find<T: Plain>(
   claim if result is some((_, end)) { start < end <= text.size }
 
   window = text.le64(start) else last_bytes(text, start)
-  prove every k in 0..8 {
-    if start + k >= text.size { packed.byte_of(window, k) == 0 }
-  }
-
   var index: Index = u8.wrap(window)
   while index != 0 {
     decreases steps_left(index)
 
     entry = @entries[index]
     if window & entry.mask == entry.bytes {
-      prove start + entry.size <= text.size by { cases entry.size }
       if is_end(start + entry.size) { return (entry.meaning, start + entry.size) }
     } else if entry.may_break and has_hyphen(window) {
       spelling = entry.bytes.le_bytes()

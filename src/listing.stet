@@ -220,6 +220,8 @@ fn Worker.scan_range(edit self, file: Size, stat: Stat, from: Size, to: Size, ed
 
     if not read_into(edit @buffer, opened, origin, size) { fail opened.error(:busy) }
     text = @buffer[..size]
+
+    // The buffer shows the file's own cuts, so every core finds the same boundaries.
     prove every contents: List<u8> {
       if reads_agree(contents) { pieces.shows_cuts(contents, origin, text) }
     } by {

@@ -97,12 +97,7 @@ pub fn mixed(integer: Int, fraction: Fraction) -> Amount? {
   millionths = try fraction.numerator.mul_div(1_000_000, fraction.denominator, :half_even)
   shifted = try integer.checked_mul(1_000_000)
   var scaled = try shifted.checked_add(millionths), places = 6
-  while places > 0 and scaled % 10 == 0 {
-    invariant 0 <= places <= 6 and scaled * Int(10).power(6 - places) == shifted + millionths
-
-    (scaled, places) = (scaled / 10, places - 1)
-  }
-
+  while places > 0 and scaled % 10 == 0 { (scaled, places) = (scaled / 10, places - 1) }
   Amount { scaled, places }
 }
 

@@ -97,13 +97,11 @@ pub inline fn read_amount(bytes: u64, size: Int) -> Amount? {
   form = punctuation[slot_of(signs)]
   if signs != form.bytes or not has_true_digit or (form.sizes >> size) & 1 == 0 { return none }
   prove form.is_well_made() by { cases slot_of(signs) }
-  amount = Amount { scaled: join_around(values, form), places: form.places }
   prove every count in 0..9 {
     joined(values, form.comma(), form.point(), count) == value_in(bytes, count)
   }
 
-  prove is_amount_of(bytes, size, amount) by { cases form.places }
-  amount
+  Amount { scaled: join_around(values, form), places: form.places }
 }
 
 spec fn is_ascii_figures(bytes: u64) -> Bool {
@@ -112,7 +110,8 @@ spec fn is_ascii_figures(bytes: u64) -> Bool {
   }
 }
 
-// Returns the digits' values and the other figures, each in its own byte.
+// Returns the digits' values and the other figures, each in its own byte, and whether there's a
+// true digit.
 inline fn split_figures(bytes: u64) -> (u64, u64, Bool) {
   proved require is_ascii_figures(bytes)
   claim every k in 0..8 {
@@ -157,8 +156,6 @@ inline fn join_around(values: u64, form: Punctuation) -> Int {
   }
 
   claim result == joined(values, form.comma(), form.point(), 8) by {
-    cases form.places
-    cases form.before_comma == 0
     unfold joined(values, form.comma(), form.point(), 8) 9
   }
 
@@ -171,6 +168,7 @@ inline fn join_around(values: u64, form: Punctuation) -> Int {
   )
 }
 
+// What the first `count` digits make, without the bytes of the comma and the point.
 spec fn joined(values: u64, comma: Int, point: Int, count: Int) -> Int {
   require 0 <= count <= 8
 
@@ -183,7 +181,7 @@ spec fn joined(values: u64, comma: Int, point: Int, count: Int) -> Int {
   }
 }
 
-// Moves the mask's bytes up by one, onto a byte that's zero.
+// Moves the mask's bytes up by one, onto a byte that's zero. If `onto` is 8, the mask is empty.
 inline fn move_up(bytes: u64, mask: u64, onto: ProofOnly<Int>) -> u64 {
   proved require 0 <= onto <= 8 and (onto == 8 or byte_of(bytes, onto) == 0)
   proved require every k in 0..8 {

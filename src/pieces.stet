@@ -50,30 +50,6 @@ pub spec fn shows_cuts(text: [u8], origin: Int, window: [u8]) -> Bool {
 pub proof fn window_shows_cuts(text: [u8], origin: Int, window: [u8]) {
   require appears_at(text, window, origin)
   claim shows_cuts(text, origin, window)
-
-  end = origin + window.size
-  prove every at in (if origin == 0 { 0 } else { origin + lookback })..end {
-    (if has_cut(window, at - origin) { has_cut(text, at) })
-      and if has_cut(text, at) and not has_cut(window, at - origin) {
-        end < min(at + lookahead, text.size) and has_no_cut(window, at - origin, window.size)
-      }
-  } by {
-    window_shows_cut(text, origin, window, at)
-  }
-}
-
-proof fn window_shows_cut(text: [u8], origin: Int, window: [u8], at: Int) {
-  require appears_at(text, window, origin) and (origin == 0 or at >= origin + lookback)
-  claim if has_cut(window, at - origin) { has_cut(text, at) }
-  claim if has_cut(text, at)
-      and (at + lookahead <= origin + window.size or origin + window.size == text.size) {
-    has_cut(window, at - origin)
-  }
-
-  // A cut that's hidden by the window's end has only letters after it, so no later one is shown.
-  claim every later in at..origin + window.size {
-    if has_cut(text, at) and has_cut(window, later - origin) { has_cut(window, at - origin) }
-  }
 }
 
 // Returns the first cut at or after this offset. More text after the end wouldn't change that one.
@@ -85,8 +61,6 @@ pub fn next_cut(text: [u8], from: Size) -> Size? {
 
   var at = max(from, lookback)
   while at < text.size {
-    invariant from <= at and has_no_cut(text, from, at)
-
     at += try text[at..].find_in(first_letters)
     if is_cut(text, at) { return at }
     at += 1

@@ -78,7 +78,6 @@ pub inline fn Rows.add(edit self, text: [u8], call: Call) {
   if @lead_size > lead_step { _ = put_text(edit @buffer, size, @lead) }
   size += @lead_size
   prove @buffer[..size] == (old self).bytes() + @lead[..@lead_size]
-  spec with_lead = @buffer[..size]
 
   if put_usual_cells(edit @buffer[size..][..room], @origin, call) is some(count) {
     size += count
@@ -86,13 +85,10 @@ pub inline fn Rows.add(edit self, text: [u8], call: Call) {
     size = put_text(edit @buffer, size, unusual_cells(@origin, call))
   }
 
-  prove @buffer[..size] == with_lead + row_format.cells_of(@origin, call)
-  spec with_cells = @buffer[..size]
   if not call.repairs.is_empty() {
     size = put_repairs(edit @buffer, size, @origin, text, call.repairs)
   }
 
-  prove @buffer[..size] == with_cells + row_format.repairs_cell(@origin, text, call.repairs)
   @buffer[size] = '\n'
   @size = size + 1
   @calls = proof_only(@calls + [call])
@@ -128,7 +124,6 @@ fn unusual_cells(origin: Size, call: Call) -> List<u8> {
   claim result == row_format.cells_of(origin, call)
 
   proof digits_are_printed(origin + call.span.start, 1)
-  proof digits_are_printed(call.span.size(), 1)
   var written = "{origin + call.span.start},{call.span.size()},".into_bytes()
   match call.value {
     :bearing(bearing) => {
@@ -211,8 +206,6 @@ inline fn put_bearing(edit row: [u8], start: Size, bearing: Bearing) -> Size {
   row[start + 27] = side
   prove every number in 0..100 {
     digits_of(number, 2) == bytes_of(padded_numbers[number])[..2]
-  } by {
-    cases number
   }
 
   prove is_put(row, old row, start, start + 29, row_format.bearing_text(bearing))
@@ -225,6 +218,7 @@ inline fn put_bearing(edit row: [u8], start: Size, bearing: Bearing) -> Size {
 const eight_digits = 100_000_000
 const ascii_zeros: u64 = 0x3030_3030_3030_3030
 
+// A proof knows what's in a large table by the claim of its type.
 type DigitTable { items: [u32; 10_000] }
   claim every number in 0..10_000 { @items[number] == spread_four(number) }
 
@@ -249,14 +243,7 @@ inline fn spread_digits(number: u32) -> u64 {
   require number < eight_digits
   claim has_digits(result, number)
 
-  (high, low) = (four_digits.items[number / 10_000], four_digits.items[number % 10_000])
-  digits = u64(high) | (u64(low) << 32)
-  prove every k in 0..4 {
-    byte_of(digits, k) == byte_of(high, k) and byte_of(digits, k + 4) == byte_of(low, k)
-  }
-
-  prove high == spread_four(number / 10_000) and low == spread_four(number % 10_000)
-  digits
+  u64(four_digits.items[number / 10_000]) | (u64(four_digits.items[number % 10_000]) << 32)
 }
 
 // How many of the digits are leading zeros, if at least `kept` of them have to stay.
@@ -402,7 +389,7 @@ inline fn put_repair(edit row: [u8], origin: Size, text: [u8], repair: Repair) -
   row[colon + 1] = '"'
   at = colon + 1 + Int(u8.wrap(original.bytes) == '"')
   ending = fix_endings[Int(repair.fix)]
-  prove ending.text() == ">".bytes + repair.fix.text + " " by { cases repair.fix }
+  prove ending.text() == ">".bytes + repair.fix.text + " "
   put_word(edit row, put_word(edit row, at, original), ending)
 }
 

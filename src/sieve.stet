@@ -246,9 +246,6 @@ simd fn Section.sift(edit self, text: [u8], start: Size) -> Size {
     }
   } by {
     tables_pass(text, start + offset)
-    prove every k in -2..3 {
-      @classes[block_size + offset + k] == class_at(text, start + offset + k)
-    }
   }
 
   list_places(edit @offsets, @places)
@@ -325,7 +322,6 @@ inline fn list_places(edit offsets: Offsets, places: [u64; 65]) -> Size {
     spec done = block + 1
   }
 
-  prove every offset in done * block_size..section_size { not is_marked(places, offset) }
   count
 }
 
@@ -341,8 +337,6 @@ inline fn list_block(edit offsets: Offsets, listed: Size, places: [u64; 65], blo
     invariant is_underway(offsets, count, after, places, block, found, done)
 
     for k in 0..offsets_per_block {
-      invariant is_underway(offsets, count + k, after, places, block, found, done)
-
       spec earlier = offsets
       offsets[count + k] = u16(block * block_size + found.trailing_zeros())
       proof one_more_is_listed(earlier, offsets, count + k, after, places, block, found, done)

@@ -172,9 +172,7 @@ inline fn has_no_ascii(window: [u8], run: Run) -> Bool {
     every k in run.start..run.end { window[k] >= 0x80 }
   }
 
-  ascii = masks.bitmask_x64(k => window[k] < 0x80) & bits(run)
-  prove every k in 0..64 { has_bit(ascii, k) == (window[k] < 0x80 and run.has(k)) }
-  ascii == 0
+  masks.bitmask_x64(k => window[k] < 0x80) & bits(run) == 0
 }
 
 const is_lone_sign: [Bool; 256] = table_of(byte => vocabulary.lone_signs.has(u8(byte)))

@@ -47,9 +47,7 @@ pub fn broken_at(text: [u8], half: Size, words: [List<u8>]) -> Span? {
   }
 
   hyphen = try hyphen_before(text, half)
-  for index, word in words {
-    invariant every earlier in words[..index] { is_never_broken(text, half, half, earlier) }
-
+  for word in words {
     for start in max(hyphen - word.size, 0)..hyphen {
       invariant is_never_broken(text, start, half, word)
 

@@ -49,7 +49,7 @@ proof fn digits_without_padding(digits: u64, number: Int, kept: Int) {
 
 proof fn shift_drops_bytes(word: u64, count: Int) {
   require 0 <= count < 8
-  claim bytes_of(word >> (8 * count))[..8 - count] == bytes_of(word)[count..] by { cases count }
+  claim bytes_of(word >> (8 * count))[..8 - count] == bytes_of(word)[count..]
 }
 
 // The last `count` digits can be written by themselves. `scale` is ten to that power.
@@ -58,13 +58,8 @@ proof fn digits_join(high: Int, low: Int, count: Int, scale: Int) {
   decreases count
   claim digits_of(high * scale + low, 1) == digits_of(high, 1) + digits_of(low, count)
 
-  prove scale == 10 * Int(10).power(count - 1)
-  prove (high * scale + low) / 10 == high * (scale / 10) + low / 10
-    and (high * scale + low) % 10 == low % 10
-
   if count > 1 { digits_join(high, low / 10, count - 1, scale / 10) }
   digits_are_printed((high * scale + low) / 10, 0)
-  digits_are_printed((high * scale + low) / 10, 1)
 }
 
 proof fn digits_are_printed(number: Int, width: Int) {

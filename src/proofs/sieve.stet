@@ -58,12 +58,10 @@ proof fn unit_passes(text: [u8], at: Int, index: Int) {
     | (after_number[class_at(text, at - 1)] & two_before[class_at(text, at - 2)])
   prove lead & unit_groups == unit_groups
   prove first[class_at(text, at)]
-        & second[class_at(text, at + 1)]
-        & third[class_at(text, at + 2)]
-        & unit_groups
-      != 0 by {
-    cases index
-  }
+      & second[class_at(text, at + 1)]
+      & third[class_at(text, at + 2)]
+      & unit_groups
+    != 0
 }
 
 // A break never comes before a word's third byte.
