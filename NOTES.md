@@ -7,15 +7,17 @@
 ## Rules that must always hold
 1. Both scanners give me the same calls, offsets and repairs, whatever the input.
 2. A letter becomes a digit only inside a number of a call. Words such as "lot", "Old" and "NOW"
-   are never altered.
+   are never altered. Every letter that's read as a digit is listed as a repair.
 3. No bearing in my list is over 90 degrees, or has 60 or more minutes or seconds.
-4. Each offset and length points back to the call's original text.
+4. Each offset and length points back to the call's original text. The calls are in the order of
+   the text, and don't overlap.
 5. A piece of a damaged word is never passed off as the whole number: "1S0 feet" isn't 0 feet.
 6. No input crashes or stalls a scan.
 7. A deed whose words are broken, as README.md describes, gives the same bearings and distances as
    it does unbroken.
 8. Where a distance is expected, a piece of a split number is never listed as the whole.
 9. The list and the warnings are the same however the input is cut, and on any number of cores.
+10. A degree sign is only repaired after a bearing's degrees, at a mark that can stand for one.
 
 ## Other rules
 - Settled: anything past 90°00'00" is refused, though SPEC.md's wording would let 90°30' through.

@@ -79,30 +79,65 @@ The exit code is 0 even if there were warnings, 1 if `bench` finds that the scan
 a wrong option, a file that can't be read or no text to time, and 3 if output was lost.
 
 ## What's proved
-For every input, and with either scanner:
-- No accepted bearing is over 90°, or has 60 or more minutes or seconds. The range check refuses no
-  angle that is within those limits.
+These hold for every input and either scanner, for the whole list that `bench` times, and for the
+rows that `scan` makes of each piece of its input. src/rules.stet states most of them.
+- No bearing is over 90°, or has 60 or more minutes or seconds. The range check refuses no angle
+  that is within those limits.
+- Every call lies within the text, and every repair within its call. The calls are in the order of
+  the text, and don't overlap.
+- A bearing's angle is what the numbers that the scanner marked in it spell. A distance's amount is
+  what the figures at its start spell, with any fraction added to the nearest millionth.
+- A repair to 0 is at an O, and a repair to 1 is at an l. Each is inside one of those numbers, and
+  every O and l in them has a repair.
+- A degree sign is only repaired in a bearing, after its degrees and before any minutes. The repair
+  covers one of ``* ^ ~ ? % # @ ' ` " o O 0``, or `''`, or bytes that aren't ASCII. The readers
+  check those bytes on every call, since the scanners aren't proved to mark them correctly.
+- No distance is the last piece of a split number, where a distance is expected. That is, if only
+  figures (digits, O or l), spaces, line breaks, periods, commas, slashes and hyphens lie before it,
+  back to a listed bearing or to "distance of", then none of them is a figure. The word "distance"
+  may be broken. This leaves out an amount in brackets, and a "distance of" that a listed call has
+  come after.
+- No distance starts straight after a letter or a digit, as the 0 of `1S0 feet` does, unless a
+  listed bearing ends there or the amount is in brackets.
 
-Most calls have a usual shape, and are read by a quick reader. The rest go to the full reader. These
-are proved of each call that the full reader gives, and are only tested for the list as a whole:
-- The call lies within the text, and every repair within its call.
-- A repair to 0 is at an O, and a repair to 1 is at an l. In a bearing it's inside one of the numbers
-  that the scanner marked, and in a distance it's no later than the end of the amount.
-- The call isn't the last piece of a split number, straight after a bearing. That is, if only
-  figures (digits, O or l), spaces, line breaks, periods, commas, slashes and hyphens lie between a
-  bearing and the next distance, then none of them is a figure, unless the amount is in brackets.
+These are proved of the steps around that:
+- The first pass, which the scanners share, misses no place where the grammar lets a bearing start,
+  or a unit follow a number. It lists them in order.
+- Each piece that `scan` scans is the text that it read at that piece's offset. In a large file, a
+  piece runs from the first cut in its range to the first cut after that, and a range is only
+  skipped if it has none. In a stream, the rest starts where the piece ends. This supposes that the
+  input doesn't change meanwhile.
+- A piece gets one row for each of its calls, in order. Every cell after the file's name is as
+  src/row_format.stet says, with the piece's offset added to the call's and to each repair's.
+- Scanning a text with the hand-written scanner, as `bench` does, never panics, and always ends. The
+  same goes for the full readers, which both scanners use, and for finding a cut.
+
+## What's checked as it runs
+- That a scanner's numbers and marks are in order, and inside their phrase. A quick reader leaves a
+  call that fails this to the full reader, and there it would stop the run.
+- The indexes and sums that aren't proved: in the table-driven scanner, in writing rows and
+  warnings, and in sharing the work among cores.
 
 ## What's only tested
-- That the two scanners agree. They're compared with each other, and with a slow, plain scanner, on
-  generated and damaged text. `bench` also checks it on your files.
-- That the quick reader gives just what the full one would. They're compared on the same text.
-- That cutting the input into pieces for several cores changes nothing, and keeps the order.
-- That calls are found and told apart from words, that their numbers are marked and read correctly,
-  and that each offset and length covers just the call. Generated deeds with planted misreads check
-  these.
+A scan that listed nothing would keep the rules above, so finding the calls is only tested.
+- That the two scanners agree. They're compared at every entry of the table, which is each byte
+  after the shortest text that leads to each state, with the first pass and without it. They're also
+  compared with a slow, plain scanner that has no first pass, on each step from one state to
+  another, on random ways through the table, and on damaged text. `bench` compares them on your
+  files.
+- That a scanner is asked about each place that the first pass lists, and is given the right number
+  there.
+- That calls are found and told apart from words, that all of their numbers are marked, that the
+  quadrant and the unit are right, and that each offset and length covers just the call. Generated
+  deeds with planted misreads check these.
+- That the quick readers, which take the calls of a usual shape, accept nothing that the full ones
+  would refuse, and give the same calls.
+- That cutting the input changes nothing, with either scanner. Each piece is proved by itself, so
+  that includes a split number across a cut. Dealing the ranges out to the cores, and printing the
+  rows in order, are only tested too.
 - That breaking words changes nothing but offsets and lengths. Each word is tried at every place
   where it can break, and damaged deeds are broken at random.
-- That a split number gets one warning with all of its pieces, and that it's also refused after
-  "distance of", or when ½ or "and" is among the pieces.
-- The CSV, the warnings and the timing report.
-- That no input crashes or stalls a scan. Indexes and sums that aren't proved are checked at run time.
+- That a split number gets one warning with all of its pieces, that it's also refused when ½ or
+  "and" is among them, and that other damaged numbers, such as `1·5` and `12S 1/2`, are refused.
+- The file's name in the CSV, the warnings and the timing report.
+- That no input crashes the `scan` command or the table-driven scanner, or makes a scan slow.
