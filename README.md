@@ -104,9 +104,9 @@ These are proved of the steps around that:
 - The first pass, which the scanners share, misses no place where the grammar lets a bearing start,
   or a unit follow a number. It lists them in order.
 - Each piece that `scan` scans is the text that it read at that piece's offset. In a large file, a
-  piece runs from the first cut in its range to the first cut after that, and a range is only
-  skipped if it has none. In a stream, the rest starts where the piece ends. This supposes that the
-  input doesn't change meanwhile.
+  piece runs from the file's start or the first cut in its range to the first cut beyond that range,
+  and a range is only skipped if it has no cut. In a stream, the rest starts where the piece ends.
+  This supposes that the input doesn't change meanwhile.
 - A piece gets one row for each of its calls, in order. Every cell after the file's name is as
   src/row_format.stet says, with the piece's offset added to the call's and to each repair's.
 - Scanning a text with the hand-written scanner, as `bench` does, never panics, and always ends. The

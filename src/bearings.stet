@@ -13,6 +13,11 @@ pub fn read(text: [u8], found: BearingPhrase) -> Reading {
     call.span == found.span and rules.points_into(call, text) and rules.is_read_right(call, text)
   }
 
+  claim if result is :call(call) {
+    call.value is :bearing(bearing)
+      and rules.spells_angle(text, marked_fields(text, found), bearing.angle)
+  }
+
   // Letters become digits in the numbers that the scanner marked, and nowhere else.
   claim if result is :call(call) {
     every repair in call.repairs {
@@ -45,16 +50,23 @@ pub fn read(text: [u8], found: BearingPhrase) -> Reading {
   if phrase.second is some(part) { add_repairs(edit repairs, text, part, degree_mark) }
   if phrase.third is some(part) { add_repairs(edit repairs, text, part, degree_mark) }
   call = Call { span, value: :bearing(bearing), repairs }
-  spec fields = if whole_angle(text, phrase) is none {
-    fractional_fields(text, phrase)
-  } else {
-    whole_fields(phrase)
-  }
-
+  spec fields = marked_fields(text, found)
   prove rules.spells_angle(text, fields, angle)
   prove every repair in call.repairs { rules.is_in_place(repair, fields) }
   prove rules.is_angle_in(call, angle, text, fields)
   :call(call)
+}
+
+// Where the scanner's marks put the degrees, the minutes and the seconds.
+spec fn marked_fields(text: [u8], found: BearingPhrase) -> Fields {
+  require found.span.end <= text.size <= 1 << 48
+
+  phrase = split_off_degree_sign(text, found)
+  if whole_angle(text, phrase) is none {
+    fractional_fields(text, phrase)
+  } else {
+    whole_fields(phrase)
+  }
 }
 
 spec fn whole_fields(phrase: BearingPhrase) -> Fields {
