@@ -137,3 +137,14 @@ test "a loose d with an e straight after it is refused" {
   expect reading("N {each("45 ", "45\n", "45-", "45 1/2 ")}{each("de", "dE", "De", "DE", "dEast")}")
     == "unclear bearing"
 }
+
+test "an e that may belong to the word before it isn't East" {
+  text = each(
+    "South 45de grees West",
+    "S 45DE-\n\u{c}GREES W",
+    "South 45 degreee 30 minutes West",
+    "South 45 deg 30 mine West",
+  )
+
+  expect reading(text) == "unclear bearing"
+}
