@@ -1,3 +1,4 @@
+import ./findings
 import ./helpers { reading }
 
 test "clean bearings need no repairs" {
@@ -116,12 +117,37 @@ test "only one break, in a word that is spelled out, is joined" {
   expect reading(text) == ""
 }
 
+const spelled_angles: List<Text> = [
+  "45 degrees",
+  "45degrees",
+  "4O\nDEGREES 30 MINUTES",
+  "45 1/2 Degrees",
+  "1-degree 1 second",
+  "4degs 3mins 2secs",
+  "4 degrees 3 minutes 2 seconds",
+]
+
 test "no split in a word turns a bearing to the other side" {
-  for angle in ["45 degrees", "4O\nDEGREES 30 MINUTES", "45 1/2 Degrees", "1-degree 1 second"] {
-    bearing = "South {angle} West"
+  angle = each(spelled_angles)
+  for bearing in ["South {angle} West", "S {angle} W", "S {angle} W".upper_ascii()] {
     for at in 1..bearing.size {
-      for gap in [" ", "\n", "-", "- \n", "-\n\n", ".", ",", "'", "·"] {
-        expect not reading(concat([bearing[..at], gap, bearing[at..]])).contains("\" E")
+      for gap in [" ", "\n", "-", "- \n", "-\n\n", "-\n\u{c}", "-\n12\n", ".", ",", "'", "·"] {
+        text = concat([bearing[..at], gap, bearing[at..], " "])
+        expect not reading(text).contains("\" E")
+        helpers.expect_same_in_pieces(text, findings.scan(text, :hand))
+      }
+    }
+  }
+}
+
+test "no misread letter in the middle or at the end of a word turns a bearing to the other side" {
+  angle = each(spelled_angles)
+  for bearing in ["South {angle} West", "S {angle} W", "South {angle} West".upper_ascii()] {
+    for at in 1..bearing.size {
+      if not (bearing[at - 1].is_letter() and bearing[at].is_letter()) { continue }
+      for misread in ["", " ", ".", "9", "c", if bearing[at] < 'a' { "E" } else { "e" }] {
+        text = concat([bearing[..at], misread, bearing[at + 1..]])
+        expect not reading(text).contains("\" E")
       }
     }
   }
