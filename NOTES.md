@@ -34,7 +34,10 @@
 - A bearing is refused if a field has the wrong mark (`45°15"`), a decimal point, or a padded third
   digit (`045`). A fraction of a degree has to come to a whole number of seconds.
 - A `d` that doesn't touch its number, with an `e` straight after it, is an unclear bearing, because
-  of `South 45 de grees West`. `N45dE` is read, and so `South 45de grees West` is taken as East.
+  of `South 45 de grees West`.
+- So is a lone E that touches a word in the same case, because of `South 45 degreee West`. `N45dE`
+  is read. So are `N45DE` and `N45DEGE`, which have a lone N or S in that case and a word of up to
+  three letters, unless the next letter after `DE` is a g.
 - Degrees that are all letters and touch the N or S need a true degree sign, or another mark and
   then marked minutes. A lone letter needs a mark or minutes, because of `N O W`.
 - A bearing with no marks is passed over if it looks like a road (`U.S. 40 East`) or part of a

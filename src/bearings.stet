@@ -3,7 +3,7 @@ import ./calls { Angle, Bearing, Call, Reading, Refusal, Repair }
 import ./numbers
 import ./phrases { BearingPhrase, Marked, Part, Span }
 import ./rules { Fields }
-import ./vocabulary { Mark, lone_signs }
+import ./vocabulary { Mark, angle_gap, lone_signs }
 
 pub fn read(text: [u8], found: BearingPhrase) -> Reading {
   require found.span.end <= text.size
@@ -37,7 +37,7 @@ pub fn read(text: [u8], found: BearingPhrase) -> Reading {
   unclear = Reading.refused(Refusal { span, reason: :unclear_bearing })
   (angle, degree_mark) =
     whole_angle(text, phrase) else fractional_angle(text, phrase) else return unclear
-  if degree_mark is some(mark) and is_piece_of_degrees(text, mark.span) { return unclear }
+  if is_side_in_doubt(text, phrase) { return unclear }
   if degree_mark is some(mark) and is_misread(mark) and not is_stand_in(mark.span.of_text(text)) {
     return unclear
   }
@@ -119,12 +119,25 @@ fn is_prose(text: [u8], phrase: BearingPhrase) -> Bool {
     or text.get(phrase.span.end) is some('0'..='9')
 }
 
-// The "de" of "45 de grees West" isn't a d and then East, though that of N45dE is.
-fn is_piece_of_degrees(text: [u8], mark: Span) -> Bool {
-  mark.size() == 1
-    and text[mark.start..].starts_with_no_case_ascii("de")
-    and vocabulary.angle_gap.has(text[mark.start - 1])
+// Whether the side is an e that could belong to the word before it, as in "45 de grees West" and
+// "45 degreee West". That of N45dE doesn't.
+fn is_side_in_doubt(text: [u8], phrase: BearingPhrase) -> Bool {
+  mark = (phrase.third else phrase.second else phrase.first).mark?.span else return false
+  some([letter, side]) = text.slice(mark.end - 1, mark.end + 1) else return false
+  if not letter.is_letter() or side is not 'e' | 'E' { return false }
+  is_d = letter is 'd' | 'D' and mark.size() == 1
+  if is_d and text.get(mark.start - 1) is some(gap) and angle_gap.has(gap) { return true }
+
+  // A lone E is told from the word by its case, unless the bearing is in the style of N45DEGE.
+  if mark.end + 1 < phrase.span.end or not is_same_case(letter, side) { return false }
+  is_terse = mark.size() <= 3
+    and vocabulary.is_word_end(text, phrase.span.start + 1)
+    and is_same_case(text[phrase.span.start], side)
+  not is_terse or (is_d and next_letter(text[phrase.span.end..]) is some('g' | 'G'))
 }
+
+fn next_letter(text: [u8]) -> u8? { text.first_where(byte => byte.is_letter()) }
+fn is_same_case(letter: u8, other: u8) -> Bool { (letter < 'a') == (other < 'a') }
 
 fn has_marked_minutes(phrase: BearingPhrase) -> Bool {
   phrase.second?.mark is some(mark) and is_minute_mark(mark.kind)

@@ -154,8 +154,9 @@ test "no misread letter in the middle or at the end of a word turns a bearing to
 }
 
 test "a d that touches its number, or stands apart from the E, means degrees" {
-  expect reading(each("N45dE", "n 45de", "N 45DEast", "N 45 d E", "N 45 degE", "N 45 degreeE"))
-    == "N 45°00'00\" E"
+  expect reading(
+    each("N45dE", "n 45de", "N 45DEast", "N 45 d E", "N 45 degE", "N 45 degreeE", "N45DEGE")
+  ) == "N 45°00'00\" E"
   expect reading("N 45 dW") == "N 45°00'00\" W"
 }
 

@@ -5,8 +5,8 @@
 // it.
 import ./vocabulary { angle_gap }
 
-// No number, mark, side or unit begins with these, and nor do "and", "of" and "distance".
-const first_letters = ascii_set("bghjknqtuxzBGHJKNQTUXZ")
+// No number, mark, side or unit begins with these, and nor do "and", "of", "distance" and "grees".
+const first_letters = ascii_set("bhjknqtuxzBHJKNQTUXZ")
 
 // Whether an offset is a cut depends on just this many bytes before it, and from it on.
 pub const lookback = 2

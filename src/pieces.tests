@@ -1,8 +1,8 @@
-test "no word that goes on with a phrase, or that a reader looks back for, begins at a cut" {
+test "no word that goes on with a phrase, or that a reader looks for, begins at a cut" {
   words = vocabulary.sides.map(word => word.bytes)
     + vocabulary.marks.map(word => word.bytes)
     + vocabulary.units.map(word => word.bytes)
-    + [copy "and".bytes, copy "of".bytes, copy "distance".bytes, copy "O".bytes, copy "l".bytes]
+    + "and of distance grees O l".bytes.words().map(word => copy word)
   for word in words { expect next_cut(concat(["1 ", word, " "]), 0) is none }
 }
 

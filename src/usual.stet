@@ -75,6 +75,9 @@ pub inline fn read_bearing(
 
   // 4o could be 4° or 40.
   if layout.sign is :letter_o and degrees.size() == 1 { return false }
+
+  // The e of "30 minutee" could belong to the word.
+  if window[layout.end - 2].is_letter() & (window[layout.end - 1] | 0x20 == 'e') { return false }
   is_misread = layout.sign is not :degree_sign | :degree_word
   if is_misread & (not is_stand_in(window, layout.sign_at)) { return false }
   angle = Angle {
