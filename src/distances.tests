@@ -89,6 +89,11 @@ test "feet and inches in marks are refused, and not cut short" {
   expect reading("a distance of 10'{each("6\"", " 6\"", "-6”", "6", "'")}") == "unclear distance"
 }
 
+test "a foot mark isn't listed without the inches or the decimals after it" {
+  expect reading("a distance of {each("10' 6½\"", "10' 6''", "10' 6 in.", "10’’", "120'.50")}")
+    == "unclear distance"
+}
+
 test "a hyphen after a unit doesn't join it to another word" {
   expect reading("120 feet-\nthence") == "120 feet"
   expect reading("12 perch-\n{each("", "established", "e", "\nes")}") == "12 perches"
