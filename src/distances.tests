@@ -94,6 +94,34 @@ test "a foot mark isn't listed without the inches or the decimals after it" {
     == "unclear distance"
 }
 
+test "however feet and inches are written in marks, the feet aren't listed alone" {
+  foot = each("'", "’", "′")
+  for inch in ["\"", "”", "“", "\u{2033}", "''", "’’", "′′", "'’", " \"", " in.", "in", " INS"] {
+    for gap in ["", " ", "-", "\r\n", " - "] {
+      for inches in ["6", "1O", "6.5", "6½", "6 ½", "6 1/2", "6-l/2", "½", "3/4", "6\n3/4"] {
+        expect reading("N 45° E 10{foot}{gap}{inches}{inch} to")
+          == "N 45°00'00\" E; unclear distance"
+      }
+    }
+  }
+
+  expect reading("a distance of 10{foot}{each("'", "’", "′", ".5", ".O5")}") == "unclear distance"
+}
+
+test "what isn't inches may follow a foot mark" {
+  rest = each(
+    "\"",
+    " \"Old Road\"",
+    ", 1/2\" pipe",
+    ". 2\" pipe",
+    " in all",
+    " lin.",
+    ".lying",
+    " 5 into",
+  )
+  expect reading("a distance of 120'{rest}") == "120 feet"
+}
+
 test "a hyphen after a unit doesn't join it to another word" {
   expect reading("120 feet-\nthence") == "120 feet"
   expect reading("12 perch-\n{each("", "established", "e", "\nes")}") == "12 perches"
