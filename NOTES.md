@@ -52,7 +52,7 @@
 - Units aren't converted or added up: `12 chains 50 links` is two rows. Any length is listed, even
   the size of a monument, as in `1/2 inch pin`.
 - A foot mark (`120.5'`) counts only where a distance is expected. One that's followed by inches
-  (`10' 6"`) is refused.
+  (`10' 6½"`, `10' 6 in.`), by decimals (`120'.50`) or by a second mark is refused.
 - Numbers in words, and `due north`, aren't read. `one hundred (100) feet` is read by its figures.
 - A file that can't be read stops the run, after the rows of the files before it. If it fails or
   shrinks part of the way through, some of its own rows may have been printed too.

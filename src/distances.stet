@@ -6,13 +6,16 @@ import ./numbers { Amount, run_start }
 import ./numerals
 import ./phrases { DistancePhrase, Span }
 import ./rules { Parts }
-import ./vocabulary { amount_figures, angle_gap, digits, is_letter_or_digit, spaces }
+import ./vocabulary { Word, amount_figures, angle_gap, digits, is_letter_or_digit, spaces }
 import ./word_breaks
 
 const letters = ascii_set_where(byte => byte.is_letter())
 const spaces_and_punctuation = ascii_set(" \t\r\n\u{c}.,-")
 const between_pieces = ascii_set(" \t\r\n\u{c}.,-/")
 const in_split_number = ascii_set_where(byte => digits.has(byte) or between_pieces.has(byte))
+const in_inches = ascii_set_where(byte => vocabulary.angle_figures.has(byte) or angle_gap.has(byte))
+const single_quotes = vocabulary.marks.filter(mark => mark.meaning is :single_quote)
+const double_quotes = vocabulary.marks.filter(mark => mark.meaning is :double_quote)
 
 const word_or_figures =
   ascii_set_where(byte => is_letter_or_digit(byte) or amount_figures.has(byte))
@@ -58,7 +61,7 @@ pub fn read(text: [u8], phrase: DistancePhrase, previous: Call) -> Reading {
     return refusal
   }
 
-  if has_foot_mark and has_inches_at(text, span.end) { return refusal }
+  if has_foot_mark and goes_on_after_mark(text[span.end..]) { return refusal }
   distance = Distance { amount: amount else return refusal, unit: phrase.unit }
 
   var repairs = List<Repair>()
@@ -199,12 +202,34 @@ fn ends_bearing(previous: Call, at: Size) -> Bool {
   previous.value is :bearing(_) and previous.span.end == at
 }
 
-// The inches of 10' 6" aren't read, and the feet alone would be too short. 10'' is inches too.
-fn has_inches_at(text: [u8], at: Size) -> Bool {
-  if text.get(at) is some('0'..='9' | '\'') { return true }
-  start = text.skip(at, angle_gap)
-  end = text.skip(start, digits)
-  end > start and (text[end..].starts_with("\"") or text[end..].starts_with("”"))
+// Whether the amount goes on after its foot mark, as 10' 6½" and 120'.50 do. That part isn't read,
+// and the feet alone would be too short. 10'' is inches.
+fn goes_on_after_mark(rest: [u8]) -> Bool {
+  decimals = rest.strip_prefix(".") else []
+  rest.first() is some('0'..='9')
+    or not numbers.has_no_true_digit(decimals[..decimals.skip(0, digits)])
+    or after_word(rest, single_quotes) is not none
+    or starts_with_inches(rest[rest.skip(0, angle_gap)..])
+}
+
+fn starts_with_inches(text: [u8]) -> Bool {
+  size = if text.skip(0, digits) > 0 { text.skip(0, in_inches) } else { 0 }
+  rest = after_word(text[size..], vocabulary.glyphs) else text[size..]
+  figures = text[..text.size - rest.size]
+  mark = rest[rest.skip(0, spaces)..]
+  is_quote = after_word(mark, double_quotes) is not none
+    or (after_word(mark, single_quotes) is some(second)
+      and after_word(second, single_quotes) is not none)
+
+  // The l of "lin." is no figure.
+  word = mark[..mark.skip(0, letters)]
+  is_word = word.equals_no_case_ascii("in") or word.equals_no_case_ascii("ins")
+  (is_quote and not figures.is_empty()) or (is_word and not numbers.has_no_true_digit(figures))
+}
+
+// If the text starts with one of the words, returns the rest of it.
+fn after_word<T>(text: [u8], words: [Word<T>]) -> [u8]? {
+  text[(try words.first_where(word => text.starts_with(word.bytes))).bytes.size..]
 }
 
 // Tells a fraction from its whole number, and leaves out the space or the "and" between them.
