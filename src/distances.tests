@@ -60,6 +60,11 @@ test "a piece of a damaged number is refused" {
   expect reading("{amount} feet") == "unclear distance"
 }
 
+test "the rest of a number isn't listed when a figure or its point is misread as a mark" {
+  amount = each("|20", "�20", "·50", "12S-5", "12? 1/2", "I 1/2")
+  expect reading("N 45° E {amount} feet") == "N 45°00'00\" E; unclear distance"
+}
+
 test "words aren't distances" {
   text = each(
     "all rods",
