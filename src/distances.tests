@@ -65,6 +65,42 @@ test "the rest of a number isn't listed when a figure or its point is misread as
   expect reading("N 45° E {amount} feet") == "N 45°00'00\" E; unclear distance"
 }
 
+const misread_ones: List<Text> = ["I", "|", "!", "]", "?", "�"]
+
+fn expect_no_distance(amount: [u8]) {
+  for place in ["", "along the road ", "a distance of "] {
+    expect helpers.checked_scan(concat([place, amount, " feet"])).calls == []
+  }
+}
+
+test "no distance is listed from an amount with any one of its figures misread" {
+  amount = each("120", "1,320", "120.50", ".5", "12 1/2", "12-3/16", "12 and 1/2").bytes
+  for at, byte in amount {
+    if not vocabulary.amount_figures.has(byte) { continue }
+    for misread in misread_ones + ["S", "B", "o", "·"] {
+      expect_no_distance(concat([amount[..at], misread, amount[at + 1..]]))
+    }
+  }
+
+  for one in misread_ones {
+    for rest in ["½", " ½", "{one} 1/2", "O & 1/2"] { expect_no_distance("{one}{rest}") }
+  }
+}
+
+test "no distance is listed from the end of a word that has a digit in it" {
+  for byte in u8('!')..=u8('~') {
+    if not vocabulary.digits.has(byte) { expect_no_distance(concat(["12S", [byte], "5"])) }
+  }
+
+  expect_no_distance(each("12S—5", "½S-5", "12-and-1/2"))
+}
+
+test "other marks may stand just before an amount" {
+  mark = each("(", "[", "\"", "“", "*", "_", ">", "=", "±", "-", "—", "road—", "| ")
+  expect reading("{mark}120 feet") == "120 feet"
+  expect reading("12 chains-50 links") == "12 chains; 50 links"
+}
+
 test "words aren't distances" {
   text = each(
     "all rods",

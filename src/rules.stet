@@ -146,11 +146,17 @@ pub spec fn is_piece(call: Call, previous: Call, text: [u8]) -> Bool {
   start = call.span.start
   call.value is :distance(_)
     and text.get(start) != '('
-    and ((text.get(start - 1) is some('0'..='9' | 'a'..='z' | 'A'..='Z')
-        and not ends_bearing(previous, start))
+    and ((could_end_figure(text, start) and not ends_bearing(previous, start))
       or any at in previous.span.end..start {
         (ends_bearing(previous, at) or ends_distance_of(text, at)) and has_pieces(text, at, start)
       })
+}
+
+// Whether a figure or a decimal point ends here, or something that one could be misread as.
+pub spec fn could_end_figure(text: [u8], end: Int) -> Bool {
+  text.get(end - 1) is some('0'..='9' | 'a'..='z' | 'A'..='Z' | '|' | '!' | ']' | '?')
+    or text.slice(end - 2, end) == "·".bytes
+    or text.slice(end - 3, end) == "�".bytes
 }
 
 pub spec fn ends_bearing(call: Call, at: Int) -> Bool {
