@@ -43,6 +43,9 @@
 - A bearing with no marks is passed over if it looks like a road (`U.S. 40 East`) or part of a
   section (`N 1/2 E 1/2`, `N2 E2`). `the North 40 East` is still read as a bearing.
 - An amount that is all letters, as in `lO feet`, has to be a word of its own, and more than zero.
+- An amount is refused if it comes straight after a letter or one of `| ! ] ? � ·`, or if its word
+  has an earlier figure that's in no listed call (`12S-5`). A fraction is refused after a word that
+  is made of those marks, figures and I (`I 1/2 rods`).
 - A distance is expected straight after a listed bearing, or after "distance of". There, it's
   refused if other figures stand before its amount, with only spaces, line breaks, periods, commas,
   slashes or hyphens among them. O, l and fractions such as ½ count as figures. `12 and 1/ 2 rods`

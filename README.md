@@ -97,8 +97,8 @@ rows that `scan` makes of each piece of its input. src/rules.stet states most of
   back to a listed bearing or to "distance of", then none of them is a figure. The word "distance"
   may be broken. This leaves out an amount in brackets, and a "distance of" that a listed call has
   come after.
-- No distance starts straight after a letter or a digit, as the 0 of `1S0 feet` does, unless a
-  listed bearing ends there or the amount is in brackets.
+- No distance starts straight after a letter, a digit or one of `| ! ] ? � ·`, as the 0 of
+  `1S0 feet` does, unless a listed bearing ends there or the amount is in brackets.
 
 These are proved of the steps around that:
 - The first pass, which the scanners share, misses no place where the grammar lets a bearing start,
@@ -138,6 +138,6 @@ A scan that listed nothing would keep the rules above, so finding the calls is o
 - That breaking words changes nothing but offsets and lengths. Each word is tried at every place
   where it can break, and damaged deeds are broken at random.
 - That a split number gets one warning with all of its pieces, that it's also refused when ½ or
-  "and" is among them, and that other damaged numbers, such as `1·5` and `12S 1/2`, are refused.
+  "and" is among them, and that other damaged numbers, such as `10-20` and `12S 1/2`, are refused.
 - The file's name in the CSV, the warnings and the timing report.
 - That no input crashes the `scan` command or the table-driven scanner, or makes a scan slow.

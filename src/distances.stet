@@ -13,6 +13,7 @@ const letters = ascii_set_where(byte => byte.is_letter())
 const spaces_and_punctuation = ascii_set(" \t\r\n\u{c}.,-")
 const between_pieces = ascii_set(" \t\r\n\u{c}.,-/")
 const in_split_number = ascii_set_where(byte => digits.has(byte) or between_pieces.has(byte))
+const after_integer = ascii_set_where(byte => angle_gap.has(byte) or byte == '&')
 const in_inches = ascii_set_where(byte => vocabulary.angle_figures.has(byte) or angle_gap.has(byte))
 const single_quotes = vocabulary.marks.filter(mark => mark.meaning is :single_quote)
 const double_quotes = vocabulary.marks.filter(mark => mark.meaning is :double_quote)
@@ -57,7 +58,7 @@ pub fn read(text: [u8], phrase: DistancePhrase, previous: Call) -> Reading {
   if not touches_bearing and is_word(text, number, amount) { return :prose }
 
   refusal = Reading.refused(Refusal { span, reason: :unclear_distance })
-  if not touches_bearing and not is_bracketed and continues_something(text, start) {
+  if not touches_bearing and not is_bracketed and continues_something(text, start, previous) {
     return refusal
   }
 
@@ -89,22 +90,38 @@ fn integer_before_fraction(text: [u8], number: Span, previous: Call) -> Size? {
   if end == number.start { return none }
 
   start = max(word_start(text, end), previous.span.end)
-  if start >= end or not is_letter_or_digit(text[end - 1]) { return none }
+  if start >= end or not could_end_figure(text, end) { return none }
   word = text[start..end]
   is_apart = start == previous.span.end or vocabulary.stands_apart(text, start)
-  is_number =
-    word.any(byte => byte.is_digit()) or (is_apart and word.all(byte => amount_figures.has(byte)))
-  if is_number { start } else { none }
+  could_be_figures = word.all(byte => not byte.is_letter() or byte is 'O' | 'l' | 'I')
+  if word.any(byte => byte.is_digit()) or (is_apart and could_be_figures) { start } else { none }
 }
 
-// Returns where the letters and figures that end at this offset start. A broken word is one word.
+// Returns where the letters, figures and blots that end at this offset start. A broken word is one
+// word.
 fn word_start(text: [u8], end: Size) -> Size {
   var start = run_start(text, end, word_or_figures)
-  while word_breaks.broken_at(text, start, vocabulary.breakable) is some(word) {
-    start = run_start(text, word.start, word_or_figures)
+  while (blot_start(text, start) else broken_word_start(text, start)) is some(earlier) {
+    start = run_start(text, earlier, word_or_figures)
   }
 
   start
+}
+
+fn broken_word_start(text: [u8], half: Size) -> Size? {
+  word_breaks.broken_at(text, half, vocabulary.breakable)?.start
+}
+
+// If a blot ends at this offset, returns where it starts.
+fn blot_start(text: [u8], end: Size) -> Size? {
+  end - (try vocabulary.blots.first_where(blot => text[..end].ends_with(blot))).size
+}
+
+// Whether a figure ends at this offset, or something that one could be misread as.
+fn could_end_figure(text: [u8], end: Size) -> Bool {
+  claim if rules.could_end_figure(text, end) { result }
+
+  (end > 0 and is_letter_or_digit(text[end - 1])) or blot_start(text, end) is not none
 }
 
 // If the word ends at this offset, returns where the spaces before it start.
@@ -236,7 +253,7 @@ fn after_word<T>(text: [u8], words: [Word<T>]) -> [u8]? {
 fn parts_of(text: [u8], number: Span) -> Parts {
   bytes = number.of_text(text)
   (fraction, start) = numbers.final_fraction(bytes) else return Parts { number, fraction: none }
-  integer_size = min(start, bytes.skip(0, word_or_figures))
+  integer_size = min(start, bytes.find_in(after_integer) else bytes.size)
   Parts {
     number: Span { start: number.start, end: number.start + integer_size },
     fraction: (Span { start: number.start + start, end: number.end }, fraction),
@@ -271,12 +288,28 @@ fn is_word(text: [u8], number: Span, amount: Amount?) -> Bool {
     or amount?.scaled == 0
 }
 
-// Whether a number is the rest of something else, as the last numbers of 1S0, 1·5 and 10-20 are.
-fn continues_something(text: [u8], start: Size) -> Bool {
-  claim if text.get(start - 1) is some(byte) and is_letter_or_digit(byte) { result }
+// Whether a number is the rest of something else, as the last numbers of 1S0, |20, 10-20 and 12S-5
+// are.
+fn continues_something(text: [u8], start: Size, previous: Call) -> Bool {
+  claim if rules.could_end_figure(text, start) { result }
 
-  before = text[..start]
-  at = before.find_last_where(byte => is_letter_or_digit(byte) or spaces.has(byte))
-    else return false
-  digits.has(before[at]) or (at == start - 1 and before[at].is_letter())
+  if could_end_figure(text, start) { return true }
+  at = text[..start].find_last_where(byte => is_letter_or_digit(byte) or spaces.has(byte))
+  (at is some(last) and digits.has(text[last]))
+    or has_figure_in_word(text, previous.span.end, start)
+}
+
+// Whether the last word of this stretch has a true digit, or a fraction such as ½.
+fn has_figure_in_word(text: [u8], start: Size, end: Size) -> Bool {
+  require end <= text.size
+  claim never panics
+  claim terminates
+
+  var at = end
+  while at > start {
+    if text[at - 1].is_digit() or numbers.final_glyph(text[..at]) is not none { return true }
+    at = if spaces.has(text[at - 1]) { broken_word_start(text, at) else break } else { at - 1 }
+  }
+
+  false
 }

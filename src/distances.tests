@@ -92,7 +92,7 @@ test "no distance is listed from the end of a word that has a digit in it" {
     if not vocabulary.digits.has(byte) { expect_no_distance(concat(["12S", [byte], "5"])) }
   }
 
-  expect_no_distance(each("12S—5", "½S-5", "12-and-1/2"))
+  expect_no_distance(each("12S—5", "½S-5", "12-and-1/2", "1S0fe-\net°1/2"))
 }
 
 test "other marks may stand just before an amount" {
