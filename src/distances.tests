@@ -31,6 +31,10 @@ test "a fraction is added to the whole number before it" {
   expect reading("10ft 1/2 inch") == "10 feet; 0.5 inches"
 }
 
+test "\"land\" isn't an l and then \"and\"" {
+  expect reading("along said land 1/2 mile") == "0.5 miles"
+}
+
 test "a bearing's punctuation isn't part of the amount" {
   expect reading("N.45°E{each(".", ",", ".,", "")}120 feet") == "N 45°00'00\" E; 120 feet"
   expect reading("N 45° E,.5 chains") == "N 45°00'00\" E; 0.5 chains"
