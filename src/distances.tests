@@ -35,6 +35,14 @@ test "\"land\" isn't an l and then \"and\"" {
   expect reading("along said land 1/2 mile") == "0.5 miles"
 }
 
+test "a fraction is read by itself after any word that ends as one of ours does" {
+  for letter in "abcdefghijklmnopqrstuvwxyzO".bytes {
+    for ending in ["and", "AND", "of", "distance", "feet"] {
+      expect reading(concat(["the ", [letter], ending, " 1/2 mile"])) == "0.5 miles"
+    }
+  }
+}
+
 test "a bearing's punctuation isn't part of the amount" {
   expect reading("N.45°E{each(".", ",", ".,", "")}120 feet") == "N 45°00'00\" E; 120 feet"
   expect reading("N 45° E,.5 chains") == "N 45°00'00\" E; 0.5 chains"

@@ -56,8 +56,17 @@ grep -q 'agree on 400,000 calls' bench.txt
 
 # A scanner that went back over the text for each piece would take hours on these.
 for piece in 1 1l 1,111 ' ' 'N 1 ' "½'" "1'" 1/2ft '½ft' '.-' 'and 1/2 ft' \
-  '1 ch-|' 'N1de-|' '1fe-|et 1/2ft' 'fe-|et' '1, ' '½ ' '1 and 1/ 2 ft ' \
-  '1/2ft.and'; do
+  '1 ch-|' 'N1de-|' '1fe-|et 1/2ft' 'fe-|et' '1, ' '½ ' '1 and 1/ 2 ft '; do
   { printf 'N 1° E N '; repeat 300000 "$piece"; printf ' feet'; } > hard.txt
   scan_with_both hard.txt
+done
+
+# The same goes for a reader that looks back from each amount, whatever joins them.
+for amount in 1/2ft ½ft "1'"; do
+  for mark in . 1 '!' - '&' ·; do
+    for word in '' and of; do
+      { printf 'N 1° E '; repeat 300000 "$amount$mark$word"; } > hard.txt
+      scan_with_both hard.txt
+    done
+  done
 done
