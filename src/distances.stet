@@ -86,7 +86,9 @@ fn without_punctuation(text: [u8], number: Span) -> Span {
 fn integer_before_fraction(text: [u8], number: Span, previous: Call) -> Size? {
   if numbers.final_fraction(number.of_text(text)) is not some((_, 0)) { return none }
   gap = run_start(text, number.start, angle_gap)
-  end = before_and(text, gap) else gap
+
+  // The "and" has to be a word of its own, unlike that of "land".
+  end = if before_and(text, gap) is some(at) and not text[at].is_letter() { at } else { gap }
   if end == number.start { return none }
 
   start = max(word_start(text, end), previous.span.end)

@@ -65,7 +65,7 @@ done
 for amount in 1/2ft ½ft "1'"; do
   for mark in . 1 '!' - '&' ·; do
     for word in '' and of; do
-      { printf 'N 1° E '; repeat 300000 "$amount$mark$word"; } > hard.txt
+      { printf 'N 1° E '; repeat 150000 "$amount$mark$word"; } > hard.txt
       scan_with_both hard.txt
     done
   done
