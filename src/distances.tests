@@ -43,6 +43,10 @@ test "a fraction is read by itself after any word that ends as one of ours does"
   }
 }
 
+test "a fraction isn't listed without the number in words before it" {
+  expect reading(each("twelve and 1/2 rods", "one hundred and 50/100 feet")) == "unclear distance"
+}
+
 test "a bearing's punctuation isn't part of the amount" {
   expect reading("N.45°E{each(".", ",", ".,", "")}120 feet") == "N 45°00'00\" E; 120 feet"
   expect reading("N 45° E,.5 chains") == "N 45°00'00\" E; 0.5 chains"
