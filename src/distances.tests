@@ -27,7 +27,9 @@ test "a fraction is added to the whole number before it" {
     "{each("12½", "12 ½", "12 1/2", "12-1/2", "12 and 1/2", "12 & ½", "(12 1/2)")} rods"
   ) == "12.5 rods"
   expect reading("33 1/3 varas, 16⅔ feet") == "33.333333 varas; 16.666667 feet"
-  expect reading("{each("the well", "we'll", "Lot 5,", "stake and")} 1/2 mile") == "0.5 miles"
+  expect reading(
+    "{each("the well", "we'll", "Lot 5,", "stake and", "a stone", "one-half")} 1/2 mile"
+  ) == "0.5 miles"
   expect reading("10ft 1/2 inch") == "10 feet; 0.5 inches"
 }
 
@@ -45,6 +47,22 @@ test "a fraction is read by itself after any word that ends as one of ours does"
 
 test "a fraction isn't listed without the number in words before it" {
   expect reading(each("twelve and 1/2 rods", "one hundred and 50/100 feet")) == "unclear distance"
+}
+
+const ones = "one two three four five six seven eight nine"
+const teens = "ten eleven twelve thirteen fourteen fifteen sixteen seventeen eighteen nineteen"
+const tens = "twenty thirty forty fifty sixty seventy eighty ninety"
+
+test "no number in words is left behind by its fraction" {
+  place = each("", "N 45° E ", "N.45°E.", "to a stake,", "one hundred and ", "twenty-", "road—")
+  for word in "{ones} {teens} {tens} hundred thousand".words() {
+    for number in ["{word}", word.upper_ascii()] {
+      for rest in [" 1/2", " and 50/100", "\n& ½", "-3/4", "½"] {
+        found = helpers.checked_scan("{place}{number}{rest} rods")
+        expect not found.calls.any(call => call.value is :distance(_)) and found.refusals.size == 1
+      }
+    }
+  }
 }
 
 test "a bearing's punctuation isn't part of the amount" {
