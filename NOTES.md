@@ -57,6 +57,7 @@
 - A foot mark (`120.5'`) counts only where a distance is expected. One that's followed by inches
   (`10' 6½"`, `10' 6 in.`), by decimals (`120'.50`) or by a second mark is refused.
 - Numbers in words, and `due north`, aren't read. `one hundred (100) feet` is read by its figures.
+  A fraction after a number in words (`twelve and 1/2 rods`) is refused.
 - A file that can't be read stops the run, after the rows of the files before it. If it fails or
   shrinks part of the way through, some of its own rows may have been printed too.
 - A file's warnings come after all of its rows, and are held in memory until then.

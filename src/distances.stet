@@ -82,7 +82,7 @@ fn without_punctuation(text: [u8], number: Span) -> Span {
 }
 
 // If a number is only a fraction, finds the start of the whole number that goes with it: the 12 of
-// "12 1/2" or "12 and ½". A damaged one such as 12S counts, so that the amount is refused.
+// "12 1/2" or "12 and ½". One such as 12S or "twelve" counts, so that the amount is refused.
 fn integer_before_fraction(text: [u8], number: Span, previous: Call) -> Size? {
   if numbers.final_fraction(number.of_text(text)) is not some((_, 0)) { return none }
   gap = run_start(text, number.start, angle_gap)
@@ -96,7 +96,15 @@ fn integer_before_fraction(text: [u8], number: Span, previous: Call) -> Size? {
   word = text[start..end]
   is_apart = start == previous.span.end or vocabulary.stands_apart(text, start)
   could_be_figures = word.all(byte => not byte.is_letter() or byte is 'O' | 'l' | 'I')
-  if word.any(byte => byte.is_digit()) or (is_apart and could_be_figures) { start } else { none }
+  is_number =
+    word.any(byte => byte.is_digit()) or (is_apart and could_be_figures) or ends_in_number(word)
+  if is_number { start } else { none }
+}
+
+// Whether its last letters spell a number, as those of "stake,twelve" do.
+fn ends_in_number(word: [u8]) -> Bool {
+  last = word[run_start(word, word.size, letters)..]
+  vocabulary.number_words.any(number => last.equals_no_case_ascii(number))
 }
 
 // Returns where the letters, figures and blots that end at this offset start. A broken word is one

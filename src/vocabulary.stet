@@ -66,6 +66,14 @@ pub table Glyph | spellings: [u8] | numerator: Int | denominator: Int {
   seven_eighths | "⅞"             | 7              | 8
 }
 
+// A number in words isn't read, so a fraction after one of these is refused.
+const spelled_numbers = """
+  one two three four five six seven eight nine ten eleven twelve thirteen fourteen fifteen sixteen
+  seventeen eighteen nineteen twenty thirty forty fifty sixty seventy eighty ninety hundred thousand
+  """
+
+pub const number_words = spelled_numbers.bytes.words().map(word => copy word)
+
 // These words may be broken at the end of a line. An abbreviation may not.
 const spelled_out = """
   north south east west degree degrees minute minutes second seconds distance
