@@ -175,3 +175,8 @@ test "an e that may belong to the word before it isn't East" {
 
   expect reading(text) == "unclear bearing"
 }
+
+test "a bearing with no marks is found after a dash, a quote or a byte-order mark" {
+  expect reading("{each("thence—", "“", "\u{feff}", "thence-", "to a stake.")}N 45 E")
+    == "N 45°00'00\" E"
+}

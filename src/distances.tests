@@ -22,6 +22,11 @@ test "letters in amounts are repaired" {
   expect reading("ll l/2 poles") == "11.5 poles 0>1 1>1 3>1"
 }
 
+test "an amount in letters is found after a dash" {
+  expect reading("thence—lO rods") == "10 rods 9>1 10>0"
+  expect reading("thence—l 1/2 rods") == "1.5 rods 9>1"
+}
+
 test "a fraction is added to the whole number before it" {
   expect reading(
     "{each("12½", "12 ½", "12 1/2", "12-1/2", "12 and 1/2", "12 & ½", "(12 1/2)")} rods"
