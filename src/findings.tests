@@ -283,3 +283,15 @@ test "the usual calls are taken by the quick readers, misreads and all" {
 
 // The table has no note for this degree sign, so that scanner leaves it to the full reader.
 expect is_read_quickly("S 45030' W", HandScanner {})
+
+test "a call reads the same after anything that parts it from the word before" {
+  call =
+    each("N 45 E", "South 4O 3O West", "N-45-30-W", "N 45° E", "lO rods", "l 1/2 rods", "5 rods")
+  expected = scan(call, :hand).calls.map(found => found.value)
+  expect expected.size == 1
+  for mark in [" ", "\n", "\u{c}", "(", "[", ";", ":", "\"", "“", "–", "—", "--", "\u{a0}"] {
+    for before in ["thence{mark}", "\u{feff}"] {
+      expect helpers.checked_scan(before + call).calls.map(found => found.value) == expected
+    }
+  }
+}
