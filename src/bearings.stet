@@ -114,9 +114,17 @@ fn is_prose(text: [u8], phrase: BearingPhrase) -> Bool {
   if first.mark is not none or phrase.second?.mark is not none { return false }
 
   // With no marks, it could be U.S. 40 East, or a part of a section: the N 1/2 E 1/2, or N2 E2.
-  not vocabulary.stands_apart(text, phrase.span.start)
+  not starts_word(text, phrase.span.start)
     or numbers.final_fraction(degrees) is some((_, 0))
     or text.get(phrase.span.end) is some('0'..='9')
+}
+
+// The N of "stake.N" or "thence-N" starts a word, but the S of "U.S" or "Smith's" doesn't.
+fn starts_word(text: [u8], at: Size) -> Bool {
+  vocabulary.stands_apart(text, at)
+    or (text.slice(at - 3, at) is some([first, second, '.' | '-'])
+      and first.is_letter()
+      and second.is_letter())
 }
 
 // Whether the side is an e that could belong to the word before it, as in "45 de grees West" and
