@@ -86,6 +86,7 @@ test "words, roads and parts of a section aren't bearings" {
     "NO? E",
     "NO DEGREES EAST",
     "U.S. 40 East",
+    "U. S. 40 East",
     "Smith's 40 east",
     "the N 1/2 E 1/2",
     "the S½ W½",
