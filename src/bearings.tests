@@ -96,6 +96,17 @@ test "words, roads and parts of a section aren't bearings" {
   expect reading(text) == ""
 }
 
+test "a U.S. road isn't a bearing however it's spaced, but a bearing may follow another u" {
+  gap = each(" ", ".", ". ", ".\n", ".\r\n  ", " . ", ".\u{a0}")
+  for rest in ["S. 40 East", "S 40 W", "S.-40 E", "S40 west"] {
+    for before in ["", "along ", "("] { expect reading("{before}U{gap}{rest}") == "" }
+  }
+
+  for text in ["bayou{gap}S 40 E", "U{gap}S 40° E", "U, S 40 E", "U. South 40 E"] {
+    expect reading(text) == "S 40°00'00\" E"
+  }
+}
+
 test "a broken word may touch the next one" {
   expect reading("Nor-\nth45de-\ngreesWe-\nst") == "N 45°00'00\" W"
   expect reading("N45dE-\nthence") == "N 45°00'00\" E"
