@@ -40,7 +40,7 @@
   three letters, unless the next letter after `DE` is a g.
 - Degrees that are all letters and touch the N or S need a true degree sign, or another mark and
   then marked minutes. A lone letter needs a mark or minutes, because of `N O W`.
-- A bearing with no marks is passed over if it looks like a road (`U.S. 40 East`) or part of a
+- A bearing with no marks is passed over if it looks like a road (`U. S. 40 East`) or part of a
   section (`N 1/2 E 1/2`, `N2 E2`). `the North 40 East` is still read as a bearing. It also has to
   start a word, or follow a word's period or hyphen.
 - A word starts after a space, a dash (`—`, `--`), a byte-order mark or one of `( [ , ; : " “`.

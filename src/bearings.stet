@@ -115,6 +115,7 @@ fn is_prose(text: [u8], phrase: BearingPhrase) -> Bool {
 
   // With no marks, it could be U.S. 40 East, or a part of a section: the N 1/2 E 1/2, or N2 E2.
   not starts_word(text, phrase.span.start)
+    or ends_us(text, phrase.span.start)
     or numbers.final_fraction(degrees) is some((_, 0))
     or text.get(phrase.span.end) is some('0'..='9')
 }
@@ -125,6 +126,17 @@ fn starts_word(text: [u8], at: Size) -> Bool {
     or (text.slice(at - 3, at) is some([first, second, '.' | '-'])
       and first.is_letter()
       and second.is_letter())
+}
+
+// Whether the S of "U. S." is here. A byte that isn't ASCII may be part of a no-break space.
+fn ends_us(text: [u8], at: Size) -> Bool {
+  before = text.first_items(at)
+  u = before.find_last_where(byte => byte != '.' and byte < 0x80 and not byte.is_space())
+    else return false
+  before[u] == 'U'
+    and vocabulary.stands_apart(text, u)
+    and text.get(at) == 'S'
+    and vocabulary.is_word_end(text, at + 1)
 }
 
 // Whether the side is an e that could belong to the word before it, as in "45 de grees West" and
