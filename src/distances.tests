@@ -86,6 +86,7 @@ test "a piece of a damaged number is refused" {
     "1S.5",
     "1,32",
     "1234,567",
+    "0,500",
     "1.2.3",
     "1·5",
     "10-20",
