@@ -10,6 +10,21 @@ test "an amount keeps its places, and loses its commas" {
   expect reading(each("one hundred (100) feet", "one hundred(100)feet")) == "100 feet"
 }
 
+test "an amount with commas is listed just when that's how its value is written" {
+  set_time_limit(120s)
+  size = each(3..=8)
+  for code in 0..3.pow(size) {
+    figures = List.filled_by(size, at => "07,"[code / 3.pow(at) % 3])
+    if not figures.has(',') { continue }
+    value = figures.replace(",", "").to_int() else continue
+    expected = if value.with_commas().bytes == figures { ["{value} feet"] } else { [] }
+    for amount in [figures, figures.replace("0", "O")] {
+      found = helpers.checked_scan(concat([amount, " feet"]))
+      expect found.calls.map(call => "{call.value}") == expected
+    }
+  }
+}
+
 test "every spelling names its unit" {
   for word in vocabulary.units {
     expect reading(concat(["a distance of 5 ", word.bytes])) == "5 {word.meaning.name}"
