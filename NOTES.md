@@ -52,8 +52,8 @@
   refused if other figures stand before its amount, with only spaces, line breaks, periods, commas,
   slashes or hyphens among them. O, l and fractions such as ½ count as figures. `12 and 1/ 2 rods`
   is refused too. A whole number with its fraction is still read, and so is an amount in brackets.
-- A range (`10-20 feet`), an improper fraction (`121/2`), misplaced commas, or an amount with more
-  digits than 63 bits hold is refused. A fraction is rounded to six places.
+- A range (`10-20 feet`), an improper fraction (`121/2`), misplaced commas (`0,500`), or an amount
+  with more digits than 63 bits hold is refused. A fraction is rounded to six places.
 - Units aren't converted or added up: `12 chains 50 links` is two rows. Any length is listed, even
   the size of a monument, as in `1/2 inch pin`.
 - A foot mark (`120.5'`) counts only where a distance is expected. One that's followed by inches

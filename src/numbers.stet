@@ -55,7 +55,7 @@ pub fn grouped(bytes: [u8]) -> Int? {
   }
 
   var at = bytes.find_or_end(',')
-  if at > 3 and at < bytes.size { return none }
+  if at < bytes.size and (at > 3 or digit_value(bytes[0]) == 0) { return none }
   var value = try whole(bytes[..at])
   while at < bytes.size {
     invariant at <= bytes.size and value == value_of(bytes[..at])

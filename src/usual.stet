@@ -229,6 +229,7 @@ pub inline fn read_distance(text: [u8], phrase: DistancePhrase, edit call: Call)
   number = phrase.number
   if number.start < 8 or not 1 <= number.size() <= 8 { return false }
   if text[number.end] == ')' or (text[phrase.span.end - 1] | 0x20) -% 'a' >= 26 { return false }
+  if text[number.start] is '0' | 'O' and number.size() > 4 { return false }  // It could be 0,500.
   if not stands_alone(text[number.start - 4..number.start]) { return false }
 
   bytes = packed.load_number(text, number)
