@@ -23,6 +23,9 @@ expect_exit 0 "$PROGRAM" scan deed.txt
 expect_text out 'deed.txt,20,7,bearing,'
 expect_text err 'deed.txt: byte 47: bearing out of range: S 95* W'
 
+# A warning is the only sign of a refused call, so losing one is losing output.
+expect_exit 3 sh -c '"$PROGRAM" scan deed.txt 2> /dev/full'
+
 expect_exit 0 "$PROGRAM" bench deed.txt deed.txt
 expect_text out 'The scanners agree on 2 calls in 108 bytes.'
 grep -Eq '^hand +[0-9.]+ +[0-9.]+ +[0-9.]+%$' out
