@@ -76,7 +76,8 @@ pass that picks out the places where a call could be, and the code that reads a 
 differ in how they recognize a call and mark its fields.
 
 The exit code is 0 even if there were warnings, 1 if `bench` finds that the scanners disagree, 2 for
-a wrong option, a file that can't be read or no text to time, and 3 if output was lost.
+a wrong option, a file that can't be read or no text to time, and 3 if a row or a warning
+was lost.
 
 ## What's proved
 These hold for every input and either scanner, for the whole list that `bench` times, and for the

@@ -47,6 +47,13 @@ pub fn print(text: [u8]) {
   io.write_stdout(text) catch e { fail Failure.write_failed("the output is incomplete: {e}") }
 }
 
+// A warning is the only sign of a refused call, so a lost one is a failure.
+fn warn(lines: Str) {
+  var shown = ""
+  for line in lines.split('\n') { shown.add("{system.unquoted_line(line)}\n") }
+  if Stderr.write(shown) is not :done { fail Failure.write_failed("the warnings are incomplete") }
+}
+
 // Returns whether all the work has ended.
 fn take_turns(files: [FileOrDash], scanner: Scanner, sizes: Sizes, count: Int) -> Bool {
   var worker = Worker { files, scanner, piece_bytes: sizes.piece_bytes }
@@ -98,7 +105,7 @@ fn print_batch(files: [FileOrDash], batch: Batch) {
     if held.is_empty() { continue }
     print(rows[printed..end.rows])
     printed = end.rows
-    report.each_paragraph(name_of(files, end.file), held, lines => io.print_error(lines))
+    report.each_paragraph(name_of(files, end.file), held, warn)
   }
 
   if printed < rows.size { print(rows[printed..]) }

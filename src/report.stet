@@ -430,7 +430,7 @@ pub fn Warnings.add(edit self, origin: Size, text: [u8], refusal: Refusal) {
 const paragraph_bytes = 16 * 1024
 
 // Words some warnings, and passes them on many lines at a time, with no line break after the last.
-pub fn each_paragraph(file_name: Str, records: [u8], visit: fn(Str)) {
+pub fn each_paragraph<E>(file_name: Str, records: [u8], visit: fn(Str) fails E) {
   var lines = "", rest = records
   while rest.le64(0) is some(head) {
     (quote, after) = rest[8..].cut('\n')
