@@ -10,6 +10,7 @@ import ./vocabulary { Word, amount_figures, angle_gap, digits, is_letter_or_digi
 import ./word_breaks
 
 const letters = ascii_set_where(byte => byte.is_letter())
+const letters_and_hyphen = ascii_set_where(byte => byte.is_letter() or byte == '-')
 const spaces_and_punctuation = ascii_set(" \t\r\n\u{c}.,-")
 const between_pieces = ascii_set(" \t\r\n\u{c}.,-/")
 const in_split_number = ascii_set_where(byte => digits.has(byte) or between_pieces.has(byte))
@@ -248,8 +249,8 @@ fn starts_with_inches(text: [u8]) -> Bool {
     or (after_word(mark, single_quotes) is some(second)
       and after_word(second, single_quotes) is not none)
 
-  // The l of "lin." is no figure.
-  word = mark[..mark.skip(0, letters)]
+  // The l of "lin." is no figure, and the "in" of "in-⏎ches" is no word.
+  word = mark[..mark.skip(0, letters_and_hyphen)]
   is_word = word.equals_no_case_ascii("in") or word.equals_no_case_ascii("ins")
   (is_quote and not figures.is_empty()) or (is_word and not numbers.has_no_true_digit(figures))
 }

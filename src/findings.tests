@@ -202,6 +202,8 @@ const settings: List<(Text, Text)> = [
   ("N 45°30'l5", " W"),
   ("N 45 ", " 30' 15 10 E"),
   ("N 45° E l2 ", " to"),
+  ("N 45° E 10' 6 ", " to"),
+  ("a distance of 120.5' 0", ""),
   ("12l", " 1/2 link"),
   ("1S5", " 1/2 link"),
   ("a ", " of 12.5'"),
