@@ -9,6 +9,7 @@ import ./vocabulary { Unit }
 const pieces: List<Text> = [
   "N|S|north|SOUTH|E|w|East| | |\n|-|.|,|/|(|)|0|4|45|95|O|l|o|½|1/2|°|*|'|\"|’|d|deg|min|sec|secOnds",
   "feet|ft|links|inks|inch|ch|rOd|and|x|é| a plain run of words |-\n|\r| to | N|\nth|th",
+  "!|·|—|twelve|U|in|de",
 ].flat_map(line => line.split('|').map(piece => "{piece}"))
 
 const samples: List<Text> = [
