@@ -9,7 +9,6 @@ import ./phrases { Phrase }
 import ./pieces
 import ./plain_report
 import ./plain_scanner
-import ./report
 import ./sieve
 import ./table_scanner { TableScanner }
 
@@ -102,7 +101,7 @@ pub fn expect_same_in_pieces(text: [u8], whole: Findings) {
     }
 
     var warnings = ""
-    report.each_paragraph("deed", batch.warnings.bytes(), lines => warnings.add("{lines}\n"))
+    batch.warnings.each_paragraph("deed", lines => warnings.add("{lines}\n"))
     expect batch.rows.bytes() == expected_rows.bytes
     expect warnings == expected_warnings
   }

@@ -90,26 +90,29 @@ fn name_of(files: [FileOrDash], file: Size) -> Str {
 // The warnings of a file whose rows haven't all been printed.
 locked port Held = HeldWarnings { add, take_all }
 
-type HeldWarnings { parts: List<u8> = [] }
+type HeldWarnings { warnings: Warnings = Warnings.new() }
 
-fn HeldWarnings.add(edit self, warnings: [u8]) { @parts.extend(warnings) }
-fn HeldWarnings.take_all(edit self) -> List<u8> { @parts.take() }
+fn HeldWarnings.add(edit self, others: Warnings, start: Size, end: Size) {
+  @warnings.add_from(others, start, end)
+}
+
+fn HeldWarnings.take_all(edit self) -> Warnings { replace(edit @warnings, Warnings.new()) }
 
 fn print_batch(files: [FileOrDash], batch: Batch) {
-  (rows, warnings) = (batch.rows.bytes(), batch.warnings.bytes())
+  (rows, warnings) = (batch.rows.bytes(), batch.warnings)
   var printed = 0, warned = 0
   for end in batch.file_ends {
-    Held.add(warnings[warned..end.warnings])
+    Held.add(warnings, warned, end.warnings)
     warned = end.warnings
     held = Held.take_all()
-    if held.is_empty() { continue }
+    if held.size() == 0 { continue }
     print(rows[printed..end.rows])
     printed = end.rows
-    report.each_paragraph(name_of(files, end.file), held, warn)
+    held.each_paragraph(name_of(files, end.file), warn)
   }
 
   if printed < rows.size { print(rows[printed..]) }
-  if warned < warnings.size { Held.add(warnings[warned..]) }
+  if warned < warnings.size() { Held.add(warnings, warned, warnings.size()) }
   if batch.failure is some(message) { fail Failure.read_failed(message) }
 }
 

@@ -407,9 +407,13 @@ const max_lead_bytes = 16
 pub type Warnings { records: List<u8> = [] }
 
 pub fn Warnings.new() -> Warnings { Warnings {} }
-pub fn Warnings.bytes(self) -> [u8] { @records }
 pub fn Warnings.size(self) -> Size { @records.size }
 pub fn Warnings.clear(edit self) { @records.clear() }
+
+// Copies in the warnings that another list got between two of its sizes.
+pub fn Warnings.add_from(edit self, other: Warnings, start: Size, end: Size) {
+  @records.extend(other.records[start..end])
+}
 
 // Quotes the original text on one line, even if it was broken over several. The quote goes back to
 // the start of the word if that's near, so as to show "1S0 feet" and not just "0 feet".
@@ -429,9 +433,9 @@ pub fn Warnings.add(edit self, origin: Size, text: [u8], refusal: Refusal) {
 
 const paragraph_bytes = 16 * 1024
 
-// Words some warnings, and passes them on many lines at a time, with no line break after the last.
-pub fn each_paragraph<E>(file_name: Str, records: [u8], visit: fn(Str) fails E) {
-  var lines = "", rest = records
+// Words the warnings, and passes them on many lines at a time, with no line break after the last.
+pub fn Warnings.each_paragraph<E>(self, file_name: Str, visit: fn(Str) fails E) {
+  var lines = "", rest = @records[..]
   while rest.le64(0) is some(head) {
     (quote, after) = rest[8..].cut('\n')
     rest = after else panic("a record ends with a line break")
