@@ -31,6 +31,14 @@ pub fn read(text: [u8], phrase: DistancePhrase, previous: Call) -> Reading {
     call.span.end == phrase.span.end and rules.may_follow(call, previous, text)
   }
 
+  // The amount runs to the end of the number, so its last figures or its fraction aren't dropped.
+  claim if result is :call(call) {
+    call.value is :distance(distance) and any parts: Parts {
+      rules.is_amount_in(call, distance.amount, text, parts)
+        and (parts.fraction?.0 else parts.number).end == phrase.number.end
+    }
+  }
+
   // Only a letter in the amount becomes a digit, and never one in the unit.
   claim if result is :call(call) {
     every repair in call.repairs { repair.span.end <= phrase.number.end }
