@@ -2,7 +2,22 @@
 
 ## Open questions
 - `N 45° E . 5 chains` could be `.5` split after its point, or 5 after the bearing's period. No
-  other figure stands before the amount, so it's 5 chains. Should a loose period be refused?
+  other figure stands before the amount, so it's 5 chains. Should a loose period be refused? One
+  that touches the amount is its point, so `N 45° E .120 feet` and `E..120 feet` are 0.120 feet.
+- Should a split number be refused in more places? These list its last piece, with no warning:
+  `12 chains 5 0 links`, `N 45° E (120. 50 feet)`, `N 45° E 12 (1/2) feet`, `N 45° E 1S 20 feet`,
+  `N 45° E 120: 50 feet` and `one hundred and 20 feet`. So does one after a refused bearing.
+- Should a foot mark count in more places? `N 45° E; 120.5'`, `N 45° E (120.5')`, `N 45° E for
+  120.5'` and `120.5'` after a refused bearing give no distance, and no warning about it.
+- `10 ft. 6 in.` and `10 feet 6"` are 10 feet. Should they be refused, as `10' 6"` is?
+- `Township 5 North 12 West`, `250 South 40 East` and `the North 40 East` are listed as bearings, and
+  `N 4 5 E` as 4°05'. Should a bearing with no marks get a warning instead of a row?
+- `S 45 DEGE W` is East, since it begins as `N45DEGE` does. Should that style be refused?
+- `43,560 ft²`, `1997 ch. 45` and `Page 12⏎Miles Standish` are listed as distances. Should they be?
+- A call with no-break spaces in it isn't found, and nor is any in a UTF-16 file. There's no warning.
+  Do your files have either?
+- A large file that is rewritten in place during a scan gives rows of both texts, and exit code 0.
+  Should that stop the run? It would stop one on a file that's still being added to as well.
 
 ## Rules that must always hold
 1. Both scanners give me the same calls, offsets and repairs, whatever the input.
@@ -41,9 +56,9 @@
 - Degrees that are all letters and touch the N or S need a true degree sign, or another mark and
   then marked minutes. A lone letter needs a mark or minutes, because of `N O W`.
 - A bearing with no marks is passed over if it looks like a road (`U. S. 40 East`) or part of a
-  section (`N 1/2 E 1/2`, `N2 E2`). `the North 40 East` is still read as a bearing. It also has to
-  start a word, or follow a word's period or hyphen.
-- A word starts after a space, a dash (`—`, `--`), a byte-order mark or one of `( [ , ; : " “`.
+  section (`N 1/2 E 1/2`, `N2 E2`). It also has to start a word, or follow a word's period or
+  hyphen.
+- A word starts after a space, a dash (`—`, `–`, `--`), a byte-order mark or one of `( [ , ; : " “`.
 - An amount that is all letters, as in `lO feet`, has to be a word of its own, and more than zero.
 - An amount is refused if it comes straight after a letter or one of `| ! ] ? � ·`, or if its word
   has an earlier figure that's in no listed call (`12S-5`). A fraction is refused after a word that

@@ -48,6 +48,10 @@ Some damage can't be told from sound text, and gives a wrong call with no warnin
 - Where no distance is expected, a split number looks like two numbers, so only its last piece is
   listed. `along the road 1 320 feet` is 320 feet, just as `Lot 5, 120 feet` is 120 feet.
 - `N 50 30' E` is taken as written, 50°30', though it could be 5°30' with its degree sign read as 0.
+- A bearing's numbers need no marks, so `N 4 5 E` is 4°05', and `Township 5 North 12 West` is listed.
+- A whole number that's misread as other letters looks like a word, so `S 1/2 rods` is 0.5 rods.
+
+The open questions in NOTES.md have some more.
 
 ## Speed
 `scan` uses up to eight cores. On four, with AVX-512, it lists the calls in 500 MB of generated
@@ -87,7 +91,9 @@ rows that `scan` makes of each piece of its input. src/rules.stet states most of
 - Every call lies within the text, and every repair within its call. The calls are in the order of
   the text, and don't overlap.
 - A bearing's angle is what the numbers that the scanner marked in it spell. A distance's amount is
-  what the figures at its start spell, with any fraction added to the nearest millionth.
+  what the figures from its start to the end of the marked number spell, with any fraction added to
+  the nearest millionth. Of a whole number before a fraction, only its first figures are proved to
+  be read.
 - A repair to 0 is at an O, and a repair to 1 is at an l. Each is inside one of those numbers, and
   every O and l in them has a repair.
 - A degree sign is only repaired in a bearing, after its degrees and before any minutes. The repair
@@ -140,5 +146,7 @@ A scan that listed nothing would keep the rules above, so finding the calls is o
   where it can break, and damaged deeds are broken at random.
 - That a split number gets one warning with all of its pieces, that it's also refused when ½ or
   "and" is among them, and that other damaged numbers, such as `10-20` and `12S 1/2`, are refused.
+  So are misplaced commas, feet with inches in marks, and a fraction after a number in words.
+- That a split or misread word doesn't turn a bearing from West to East.
 - The file's name in the CSV, the warnings and the timing report.
 - That no input crashes the `scan` command or the table-driven scanner, or makes a scan slow.

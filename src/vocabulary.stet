@@ -35,7 +35,7 @@ pub table Mark | spellings: [u8] {
 // The ASCII bytes that can be repaired to a degree sign.
 pub const lone_signs = ascii_set("*^~?%#@'`\"oO0")
 
-// Marks that a figure or a decimal point is misread as. An amount that touches one is refused.
+// Marks that a figure or a decimal point is misread as. An amount just after one is refused.
 pub const blots = "| ! ] ? � ·".bytes.words().map(blot => copy blot)
 
 // "in" and "rd" are left out, because of "Lot 5 in Block 2" and "3rd".
