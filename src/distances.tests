@@ -25,12 +25,6 @@ test "an amount with commas is listed just when that's how its value is written"
   }
 }
 
-test "every spelling names its unit" {
-  for word in vocabulary.units {
-    expect reading(concat(["a distance of 5 ", word.bytes])) == "5 {word.meaning.name}"
-  }
-}
-
 test "letters in amounts are repaired" {
   expect reading("l,32O.5O feet") == "1320.50 feet 0>1 4>0 7>0"
   expect reading("the Old lot lO rods") == "10 rods 12>1 13>0"

@@ -154,3 +154,16 @@ test "fractions, lot numbers and other hyphens aren't splits or breaks" with sce
     `-,83,8,distance,50 links,,,,,50,links,`,
   ]))
 }
+
+test "abbreviations are listed as what they stand for" with scenarios {
+  input = "20 rds., 21 yds., 22 vrs., 23 chs., 24 lks., 25 metres; N 1 degs. 2 mins. 3 secs. W\n"
+  with_tool(() => expect_scan(input, [
+    `-,0,6,distance,20 rods,,,,,20,rods,`,
+    `-,9,6,distance,21 yards,,,,,21,yards,`,
+    `-,18,6,distance,22 varas,,,,,22,varas,`,
+    `-,27,6,distance,23 chains,,,,,23,chains,`,
+    `-,36,6,distance,24 links,,,,,24,links,`,
+    `-,45,9,distance,25 meters,,,,,25,meters,`,
+    `-,56,27,bearing,"N 01°02'03"" W",NW,1,2,3,,,`,
+  ]))
+}
