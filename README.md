@@ -92,8 +92,8 @@ rows that `scan` makes of each piece of its input. src/rules.stet states most of
   the text, and don't overlap.
 - A bearing's angle is what the numbers that the scanner marked in it spell. A distance's amount is
   what the figures from its start to the end of the marked number spell, with any fraction added to
-  the nearest millionth. Of a whole number before a fraction, only its first figures are proved to
-  be read.
+  the nearest millionth. A whole number before a fraction is read up to that fraction, or to a
+  space, a line break, a hyphen or an &.
 - A repair to 0 is at an O, and a repair to 1 is at an l. Each is inside one of those numbers, and
   every O and l in them has a repair.
 - A degree sign is only repaired in a bearing, after its degrees and before any minutes. The repair

@@ -47,6 +47,20 @@ test "a fraction is added to the whole number before it" {
   expect reading("10ft 1/2 inch") == "10 feet; 0.5 inches"
 }
 
+test "all of a whole number is added to all of its fraction" (number: u32) {
+  integer = 1 + (Int(number) >> Sim.below(32))
+  (fraction, places) = sim.one_of([("1/2", "5"), ("11/16", "6875"), ("¾", "75")])
+  for whole in ["{integer}", integer.with_commas()] {
+    for joint in [" ", "\r\n", "-", " - ", " and ", " & ", "&"] {
+      amount = whole + joint + fraction
+      for written in [amount, amount.replace("0", "O").replace("1", "l")] {
+        found = helpers.checked_scan("{written} feet").calls
+        expect found.map(call => "{call.value}") == ["{integer}.{places} feet"]
+      }
+    }
+  }
+}
+
 test "\"land\" isn't an l and then \"and\"" {
   expect reading("along said land 1/2 mile") == "0.5 miles"
 }

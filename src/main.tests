@@ -167,3 +167,12 @@ test "abbreviations are listed as what they stand for" with scenarios {
     `-,56,27,bearing,"N 01°02'03"" W",NW,1,2,3,,,`,
   ]))
 }
+
+test "a whole number with commas is added to its fraction" with scenarios {
+  with_tool(() => expect_scan("N 45° E 1,320 1/2 feet; S 4° W 12,O45 and 3/4 varas\n", [
+    `-,0,8,bearing,"N 45°00'00"" E",NE,45,0,0,,,`,
+    `-,9,14,distance,1320.5 feet,,,,,1320.5,feet,`,
+    `-,25,7,bearing,"S 04°00'00"" W",SW,4,0,0,,,`,
+    `-,33,20,distance,12045.75 varas,,,,,12045.75,varas,36:O>0`,
+  ]))
+}

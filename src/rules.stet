@@ -109,12 +109,19 @@ pub spec fn is_amount_in(call: Call, amount: Amount, text: [u8], parts: Parts) -
   number.start == call.span.start + Int(is_bracketed)
     and number.end <= fraction.start
     and fraction.end <= call.span.end
+    and is_whole_number(text, number, fraction)
     and spells_amount(text, parts, amount)
     and lists_letters(call.repairs, text, number)
     and lists_letters(call.repairs, text, fraction)
     and every repair in call.repairs {
       repair.fix is not :degree_sign and (is_inside(repair, number) or is_inside(repair, fraction))
     }
+}
+
+// A whole number runs up to its fraction, or to a space, a hyphen or an &.
+pub spec fn is_whole_number(text: [u8], number: Span, fraction: Span) -> Bool {
+  number.end == fraction.start
+    or text.get(number.end) is some(' ' | '\t' | '\r' | '\n' | 0x0c | '-' | '&')
 }
 
 pub spec fn spells_amount(text: [u8], parts: Parts, amount: Amount) -> Bool {
