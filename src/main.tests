@@ -2,10 +2,14 @@
 import server/scenarios { CommandResult, run_command, start_command }
 import ./report
 
+// This is "N1E" in UTF-16.
+const wide_text: [u8] = [0xff, 0xfe, 'N', 0, '1', 0, 'E', 0]
+
 fn with_tool(scene: fn()) {
   files = [
     ("a.txt", "Old lot l; thence N 4O*3O' E to a stake".bytes),
     ("b,c.txt", "S 5° W, then N 95°\n  3O' E".bytes),
+    ("wide.txt", wide_text),
   ]
 
   scenarios.run(main, autostart: false, files: files, scene)
@@ -42,6 +46,15 @@ test "a file that can't be read stops the scan" with scenarios {
       stdout: report.header + row_of_a,
       stderr: "deedscan: \"x\": no such file or folder\n",
     }
+  })
+}
+
+test "a UTF-16 file can't be read" with scenarios {
+  with_tool(() => {
+    stderr = "deedscan: \"wide.txt\": it's UTF-16, and has to be saved as UTF-8\n"
+    expect run_command("scan a.txt wide.txt a.txt")
+      == CommandResult { exit_code: 2, stdout: report.header + row_of_a, stderr }
+    expect run_command("bench a.txt wide.txt") == CommandResult { exit_code: 2, stderr }
   })
 }
 
