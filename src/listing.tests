@@ -17,7 +17,7 @@ fn small_scan() -> u8 {
   0
 }
 
-fn expect_from_both(arguments: Str, expected: CommandResult, input: Str = "") {
+fn expect_from_both(arguments: Str, expected: CommandResult, input: [u8] = []) {
   for scanner in Scanner.all {
     expect run_command("--scanner {scanner.name} {arguments}", input: input) == expected
   }
@@ -84,6 +84,24 @@ test "nothing is listed after a file that can't be read" with scenarios {
       ..plain_scan(List.filled(before, ("a", text))),
       exit_code: 2,
     })
+  })
+}
+
+test "an input is refused just when it begins as UTF-16 does, however it's read" with scenarios {
+  first: [u8; 2] = each([0xff, 0xfe], [0xfe, 0xff], [0xff, 0xff], [0xfe, 0xfe], [' ', 0xff])
+  rest = each("", " " + passages[..3].join("").repeat(3))
+  text = concat([first, rest, [0xfe, 0xff, 0xfe]])
+  is_utf16 = first is [0xff, 0xfe] | [0xfe, 0xff]
+  scenarios.run(small_scan, autostart: false, files: [("a", text[..])], () => {
+    for name in ["a", "-"] {
+      expected = if is_utf16 {
+        CommandResult { exit_code: 2, stdout: report.header }
+      } else {
+        plain_scan([(name, "  " + rest)])
+      }
+
+      for size in [1, 20, 1000] { expect_from_both("--piece {size} {name}", expected, text) }
+    }
   })
 }
 
