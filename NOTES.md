@@ -14,8 +14,7 @@
   `N 4 5 E` as 4°05'. Should a bearing with no marks get a warning instead of a row?
 - `S 45 DEGE W` is East, since it begins as `N45DEGE` does. Should that style be refused?
 - `43,560 ft²`, `1997 ch. 45` and `Page 12⏎Miles Standish` are listed as distances. Should they be?
-- A call with no-break spaces in it isn't found, and nor is any in a UTF-16 file. There's no warning.
-  Do your files have either?
+- A call with no-break spaces in it isn't found. There's no warning. Do your files have them?
 - A large file that is rewritten in place during a scan gives rows of both texts, and exit code 0.
   Should that stop the run? It would stop one on a file that's still being added to as well.
 

@@ -81,7 +81,7 @@ differ in how they recognize a call and mark its fields.
 
 The exit code is 0 even if there were warnings, 1 if `bench` finds that the scanners disagree, 2 for
 a wrong option, a file that can't be read or no text to time, and 3 if a row or a warning
-was lost.
+was lost. An input that begins with UTF-16's byte-order mark, FF FE or FE FF, can't be read.
 
 ## What's proved
 These hold for every input and either scanner, for the whole list that `bench` times, and for the
@@ -149,5 +149,5 @@ A scan that listed nothing would keep the rules above, so finding the calls is o
   So are misplaced commas, feet with inches in marks, and a fraction after a number in words.
 - That a split or misread word doesn't turn a bearing from West to East, apart from the style of
   `N45DEGE`, which is an open question in NOTES.md.
-- The file's name in the CSV, the warnings and the timing report.
+- The file's name in the CSV, the warnings, the timing report, and that UTF-16 is refused.
 - That no input crashes the `scan` command or the table-driven scanner, or makes a scan slow.

@@ -6,6 +6,7 @@ import io
 import system { Stat }
 import ./agenda { Agenda, Job, Jobs, Sizes, Stream, Ticket, Turn }
 import ./batches { Batch }
+import ./encoding { refuse_utf16 }
 import ./findings { Scanner }
 import ./pieces
 import ./report { Warnings }
@@ -156,6 +157,7 @@ fn Worker.scan_if_small(edit self, file: Size, edit batch: Batch) -> Job? {
     return :stream(Stream { file, reader: opened.into_reader() })
   }
 
+  refuse_utf16(opened.name, @buffer[..stat.size])
   @scan_piece(file, 0, @buffer[..stat.size], edit batch)
   batch.end_file(file)
   none
@@ -230,6 +232,7 @@ fn Worker.scan_range(edit self, file: Size, stat: Stat, from: Size, to: Size, ed
 
     if not read_into(edit @buffer, opened, origin, size) { fail opened.error(:busy) }
     text = @buffer[..size]
+    if from == 0 { refuse_utf16(opened.name, text) }
 
     // The buffer shows the file's own cuts, so every core finds the same boundaries.
     prove every contents: List<u8> {
@@ -288,6 +291,7 @@ fn Worker.scan_stream(edit self, ticket: Ticket, take stream: Stream, edit batch
 
     @buffer.extend(input.buffered())
     input.skip(input.buffered().size)
+    if origin == 0 { refuse_utf16(input.name, @buffer) }
     if pieces.next_cut(@buffer, searched) is some(end) {
       rest = Stream { file, reader: input, origin: origin + end, pending: copy @buffer[end..] }
       Jobs.put_back(ticket, :stream(rest))

@@ -3,6 +3,7 @@ import cli
 import io
 import system
 import ./bench
+import ./encoding
 import ./findings { Scanner }
 import ./listing { Failure, print }
 
@@ -30,8 +31,14 @@ type BenchFailure = no_text | disagreement(file: Text)
 data Deed { name: Text, text: List<u8> }
 
 fn read_deed(name: Str, path: Path?) -> Deed {
-  text = io.reader_or_stdin(path).read_all() catch e { fail Failure.read_failed("{e}") }
-  Deed { name, text }
+  Deed { name, text: read_text(path) catch e { fail Failure.read_failed("{e}") } }
+}
+
+fn read_text(path: Path?) -> List<u8> {
+  var input = io.reader_or_stdin(path)
+  _ = input.fill(2)
+  encoding.refuse_utf16(input.name, input.buffered())
+  input.read_all()
 }
 
 fn each_deed<E>(files: [cli.FileOrDash], handle: fn(take Deed) fails E | Failure) {

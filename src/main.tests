@@ -58,6 +58,15 @@ test "a UTF-16 file can't be read" with scenarios {
   })
 }
 
+test "standard input can't be read if it's UTF-16" with scenarios {
+  with_tool(() => {
+    result = run_command(each("scan", "scan -", "bench", "bench -"), input: wide_text)
+    expect result.exit_code == 2
+    expect result.stderr
+      == "deedscan: \"standard input\": it's UTF-16, and has to be saved as UTF-8\n"
+  })
+}
+
 test "lost output is reported" with scenarios {
   with_tool(() => {
     process = start_command("scan a.txt")

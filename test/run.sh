@@ -34,5 +34,9 @@ grep -Eq '^table +[0-9.]+ +[0-9.]+ +[0-9.]+%$' out
 expect_exit 2 "$PROGRAM" scan missing
 expect_text err 'no such file or folder'
 
+# A stream is refused at its start, even if that comes a byte at a time and the stream never ends.
+expect_exit 2 sh -c '{ printf "\376"; sleep 0.2; printf "\377"; yes; } | timeout 20 "$PROGRAM" scan'
+expect_text err UTF-16
+
 expect_exit 0 "$PROGRAM" --help
 expect_text out usage
