@@ -65,6 +65,10 @@ test "\"land\" isn't an l and then \"and\"" {
   expect reading("along said land 1/2 mile") == "0.5 miles"
 }
 
+test "a whole number that has lost the space before its \"and\" isn't left behind" {
+  expect reading("N 45° E lOand 1/2 rods") == "N 45°00'00\" E; unclear distance"
+}
+
 test "a fraction is read by itself after any word that ends as one of ours does" {
   for letter in "abcdefghijklmnopqrstuvwxyzO".bytes {
     for ending in ["and", "AND", "of", "distance", "feet"] {
