@@ -69,6 +69,21 @@ test "a whole number that has lost the space before its \"and\" isn't left behin
   expect reading("N 45° E lOand 1/2 rods") == "N 45°00'00\" E; unclear distance"
 }
 
+test "no whole number of two figures or more is left behind when it touches its \"and\"" {
+  place = each("", "along the road ", "N 45° E ", "N.45°E.", "a distance of\n")
+  var numbers: List<Text> = ["l,OOO", "twelve", "thousand", "|O", "l�", "12½"]
+  for first in "1lI".chars {
+    for rest in ["0", "O", "l", "OO", "Ol", "l5"] { numbers.push("{first}{rest}") }
+  }
+
+  for number in numbers {
+    for rest in ["and 1/2", "AND\n¾", "and-l/4"] {
+      found = helpers.checked_scan("{place}{number}{rest} rods")
+      expect not found.calls.any(call => call.value is :distance(_)) and found.refusals.size == 1
+    }
+  }
+}
+
 test "a fraction is read by itself after any word that ends as one of ours does" {
   for letter in "abcdefghijklmnopqrstuvwxyzO".bytes {
     for ending in ["and", "AND", "of", "distance", "feet"] {
