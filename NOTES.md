@@ -61,7 +61,8 @@
 - An amount that is all letters, as in `lO feet`, has to be a word of its own, and more than zero.
 - An amount is refused if it comes straight after a letter or one of `| ! ] ? � ·`, or if its word
   has an earlier figure that's in no listed call (`12S-5`). A fraction is refused after a word that
-  is made of those marks, figures and I (`I 1/2 rods`).
+  is made of those marks, figures and I (`I 1/2 rods`), and after a number that touches its "and"
+  (`lOand 1/2 rods`), unless that's a single letter, as in `said land 1/2 mile`.
 - A distance is expected straight after a listed bearing, or after "distance of". There, it's
   refused if other figures stand before its amount, with only spaces, line breaks, periods, commas,
   slashes or hyphens among them. O, l and fractions such as ½ count as figures. `12 and 1/ 2 rods`

@@ -12,6 +12,7 @@ import ./word_breaks
 const letters = ascii_set_where(byte => byte.is_letter())
 const letters_and_hyphen = ascii_set_where(byte => byte.is_letter() or byte == '-')
 const spaces_and_punctuation = ascii_set(" \t\r\n\u{c}.,-")
+const point_or_comma = ascii_set(".,")
 const between_pieces = ascii_set(" \t\r\n\u{c}.,-/")
 const in_split_number = ascii_set_where(byte => digits.has(byte) or between_pieces.has(byte))
 const after_integer = ascii_set_where(byte => angle_gap.has(byte) or byte == '&')
@@ -93,6 +94,11 @@ fn without_punctuation(text: [u8], number: Span) -> Span {
 // If a number is only a fraction, finds the start of the whole number that goes with it: the 12 of
 // "12 1/2" or "12 and ½". One such as 12S or "twelve" counts, so that the amount is refused.
 fn integer_before_fraction(text: [u8], number: Span, previous: Call) -> Size? {
+  proved require previous.span.end <= number.start and number.end <= text.size
+  claim never panics
+  claim terminates
+  claim if result is some(start) { previous.span.end <= start < number.start }
+
   if numbers.final_fraction(number.of_text(text)) is not some((_, 0)) { return none }
   gap = run_start(text, number.start, angle_gap)
 
@@ -101,13 +107,22 @@ fn integer_before_fraction(text: [u8], number: Span, previous: Call) -> Size? {
   if end == number.start { return none }
 
   start = max(word_start(text, end), previous.span.end)
-  if start >= end or not could_end_figure(text, end) { return none }
+  if start >= end { return none }
+
+  // In "lOand" it has lost its space, but one letter before it is no sign of that.
+  word = text[start..end].trim_start_chars(point_or_comma)
+  touches_and = word.size > "land".size and word.ends_with_no_case_ascii("and")
+  is_number = could_be_integer(text, start, end, previous)
+    or (touches_and and could_be_integer(text, start, end - "and".size, previous))
+  if is_number { start } else { none }
+}
+
+fn could_be_integer(text: [u8], start: Size, end: Size, previous: Call) -> Bool {
+  if not could_end_figure(text, end) { return false }
   word = text[start..end]
   is_apart = start == previous.span.end or vocabulary.stands_apart(text, start)
   could_be_figures = word.all(byte => not byte.is_letter() or byte is 'O' | 'l' | 'I')
-  is_number =
-    word.any(byte => byte.is_digit()) or (is_apart and could_be_figures) or ends_in_number(word)
-  if is_number { start } else { none }
+  word.any(byte => byte.is_digit()) or (is_apart and could_be_figures) or ends_in_number(word)
 }
 
 // Whether its last letters spell a number, as those of "stake,twelve" do.

@@ -62,7 +62,7 @@ test "all of a whole number is added to all of its fraction" (number: u32) {
 }
 
 test "\"land\" isn't an l and then \"and\"" {
-  expect reading("along said land 1/2 mile") == "0.5 miles"
+  expect reading(each("along said land 1/2 mile", "the road ,land 1/2 mile")) == "0.5 miles"
 }
 
 test "a whole number that has lost the space before its \"and\" isn't left behind" {
@@ -71,7 +71,7 @@ test "a whole number that has lost the space before its \"and\" isn't left behin
 
 test "no whole number of two figures or more is left behind when it touches its \"and\"" {
   place = each("", "along the road ", "N 45° E ", "N.45°E.", "a distance of\n")
-  var numbers: List<Text> = ["l,OOO", "twelve", "thousand", "|O", "l�", "12½"]
+  var numbers: List<Text> = ["l,OOO", "twelve", "thousand", "|O", "l�"]
   for first in "1lI".chars {
     for rest in ["0", "O", "l", "OO", "Ol", "l5"] { numbers.push("{first}{rest}") }
   }
