@@ -198,3 +198,23 @@ test "a whole number with commas is added to its fraction" with scenarios {
     `-,33,20,distance,12045.75 varas,,,,,12045.75,varas,36:O>0`,
   ]))
 }
+
+test "feet in a word aren't listed without the inches after them" with scenarios {
+  input = "N 45° E 25 ft. 6 in. to a stake; S 4° W 25 feet 6\" to a wall; S 5° W 25 ft., 6 in.; "
+    + "N 6° W 25 feet 6 inches; N 7° E 120 feet, 1/2\" pipe\n"
+  rows = [
+    `-,0,8,bearing,"N 45°00'00"" E",NE,45,0,0,,,`,
+    `-,34,7,bearing,"S 04°00'00"" W",SW,4,0,0,,,`,
+    `-,64,7,bearing,"S 05°00'00"" W",SW,5,0,0,,,`,
+    `-,87,7,bearing,"N 06°00'00"" W",NW,6,0,0,,,`,
+    `-,95,7,distance,25 feet,,,,,25,feet,`,
+    `-,103,8,distance,6 inches,,,,,6,inches,`,
+    `-,113,7,bearing,"N 07°00'00"" E",NE,7,0,0,,,`,
+    `-,121,8,distance,120 feet,,,,,120,feet,`,
+  ]
+
+  warnings = "-: byte 9: unclear distance: 25 ft\n"
+    + "-: byte 42: unclear distance: 25 feet\n"
+    + "-: byte 72: unclear distance: 25 ft\n"
+  with_tool(() => expect_scan(input, rows, warnings))
+}
