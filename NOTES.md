@@ -9,7 +9,6 @@
   `N 45° E 120: 50 feet` and `one hundred and 20 feet`. So does one after a refused bearing.
 - Should a foot mark count in more places? `N 45° E; 120.5'`, `N 45° E (120.5')`, `N 45° E for
   120.5'` and `120.5'` after a refused bearing give no distance, and no warning about it.
-- `10 ft. 6 in.` and `10 feet 6"` are 10 feet. Should they be refused, as `10' 6"` is?
 - `Township 5 North 12 West`, `250 South 40 East` and `the North 40 East` are listed as bearings, and
   `N 4 5 E` as 4°05'. Should a bearing with no marks get a warning instead of a row?
 - `S 45 DEGE W` is East, since it begins as `N45DEGE` does. Should that style be refused?
@@ -71,8 +70,11 @@
   with more digits than 63 bits hold is refused. A fraction is rounded to six places.
 - Units aren't converted or added up: `12 chains 50 links` is two rows. Any length is listed, even
   the size of a monument, as in `1/2 inch pin`.
-- A foot mark (`120.5'`) counts only where a distance is expected. One that's followed by inches
-  (`10' 6½"`, `10' 6 in.`), by decimals (`120'.50`) or by a second mark is refused.
+- A foot mark (`120.5'`) counts only where a distance is expected. One that's followed by decimals
+  (`120'.50`) or by a second mark is refused.
+- Feet are refused before inches that are written with a mark, `in` or `ins` (`10' 6½"`,
+  `25 ft. 6 in.`). A comma may come before `in` or `ins`, but `120 feet, 1/2" pipe` is 120 feet.
+  `25 feet 6 inches` is two rows.
 - Numbers in words, and `due north`, aren't read. `one hundred (100) feet` is read by its figures.
   A fraction after a number in words (`twelve and 1/2 rods`) is refused.
 - A file that can't be read stops the run, after the rows of the files before it. If it fails or

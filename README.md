@@ -146,7 +146,7 @@ A scan that listed nothing would keep the rules above, so finding the calls is o
   where it can break, and damaged deeds are broken at random.
 - That a split number gets one warning with all of its pieces, that it's also refused when ½ or
   "and" is among them, and that other damaged numbers, such as `10-20` and `12S 1/2`, are refused.
-  So are misplaced commas, feet with inches in marks, and a fraction after a number in words.
+  So are misplaced commas, feet with inches after them, and a fraction after a number in words.
 - That a split or misread word doesn't turn a bearing from West to East, apart from the style of
   `N45DEGE`, which is an open question in NOTES.md.
 - The file's name in the CSV, the warnings, the timing report, and that UTF-16 is refused.

@@ -72,7 +72,7 @@ pub fn read(text: [u8], phrase: DistancePhrase, previous: Call) -> Reading {
     return refusal
   }
 
-  if has_foot_mark and goes_on_after_mark(text[span.end..]) { return refusal }
+  if phrase.unit is :feet and goes_on_after_feet(text[span.end..], has_foot_mark) { return refusal }
   distance = Distance { amount: amount else return refusal, unit: phrase.unit }
 
   var repairs = List<Repair>()
@@ -253,17 +253,27 @@ fn ends_bearing(previous: Call, at: Size) -> Bool {
   previous.value is :bearing(_) and previous.span.end == at
 }
 
-// Whether the amount goes on after its foot mark, as 10' 6½" and 120'.50 do. That part isn't read,
-// and the feet alone would be too short. 10'' is inches.
-fn goes_on_after_mark(rest: [u8]) -> Bool {
+// Whether the amount goes on after its unit, as 10 ft. 6 in., 10' 6½" and 120'.50 do. That part
+// isn't read, and the feet alone would be too short. 10'' is inches.
+fn goes_on_after_feet(rest: [u8], has_foot_mark: Bool) -> Bool {
+  if not has_foot_mark { return has_inches(rest.strip_prefix(".") else rest) }
   decimals = rest.strip_prefix(".") else []
   rest.first() is some('0'..='9')
     or not numbers.has_no_true_digit(decimals[..decimals.skip(0, digits)])
     or after_word(rest, single_quotes) is not none
-    or starts_with_inches(rest[rest.skip(0, angle_gap)..])
+    or has_inches(rest)
 }
 
-fn starts_with_inches(text: [u8]) -> Bool {
+// After a comma, inches in a mark are the size of something else, as in 120 feet, 1/2" pipe.
+fn has_inches(after_feet: [u8]) -> Bool {
+  rest = after_feet[after_feet.skip(0, angle_gap)..]
+  after_comma = rest.strip_prefix(",") else return leading_inches(rest) is not none
+  leading_inches(after_comma[after_comma.skip(0, angle_gap)..]) is some(:in_word)
+}
+
+type Inches = in_mark | in_word
+
+fn leading_inches(text: [u8]) -> Inches? {
   size = if text.skip(0, digits) > 0 { text.skip(0, in_inches) } else { 0 }
   rest = after_word(text[size..], vocabulary.glyphs) else text[size..]
   figures = text[..text.size - rest.size]
@@ -275,7 +285,8 @@ fn starts_with_inches(text: [u8]) -> Bool {
   // The l of "lin." is no figure, and the "in" of "in-⏎ches" is no word.
   word = mark[..mark.skip(0, letters_and_hyphen)]
   is_word = word.equals_no_case_ascii("in") or word.equals_no_case_ascii("ins")
-  (is_quote and not figures.is_empty()) or (is_word and not numbers.has_no_true_digit(figures))
+  if is_quote and not figures.is_empty() { return :in_mark }
+  if is_word and not numbers.has_no_true_digit(figures) { :in_word } else { none }
 }
 
 // If the text starts with one of the words, returns the rest of it.

@@ -231,8 +231,13 @@ test "however feet and inches are written, the feet aren't listed alone" {
   for inch in inch_marks + inch_words {
     for gap in ["", " ", "-", "\r\n", " - "] {
       for inches in inch_amounts {
+        // The 6 1/2' of "10 feet6 1/2''" is a damaged amount too, with a warning of its own.
+        is_damaged = foot_words.has(foot)
+          and gap == ""
+          and inches.bytes.find_in(angle_gap) is not none
+          and foot_marks.any(mark => inch.starts_with(mark))
         expect reading("N 45° E 10{foot}{gap}{inches}{inch} to")
-          == "N 45°00'00\" E; unclear distance"
+          == "N 45°00'00\" E" + "; unclear distance".repeat(1 + Int(is_damaged))
       }
     }
   }

@@ -231,6 +231,7 @@ pub inline fn read_distance(text: [u8], phrase: DistancePhrase, edit call: Call)
   if text[number.end] == ')' or (text[phrase.span.end - 1] | 0x20) -% 'a' >= 26 { return false }
   if text[number.start] is '0' | 'O' and number.size() > 4 { return false }  // It could be 0,500.
   if not stands_alone(text[number.start - 4..number.start]) { return false }
+  if phrase.unit is :feet and could_have_inches(text[phrase.span.end..]) { return false }
 
   bytes = packed.load_number(text, number)
   amount = packed.read_amount(bytes, number.size()) else return false
@@ -284,4 +285,13 @@ inline fn stands_alone(before: [u8]) -> Bool {
   }
 
   is_clear & (lookback[before[3]] >> 2) & ends_search != 0
+}
+
+// Whether anything like a figure comes next, after any spaces and punctuation.
+inline fn could_have_inches(after_feet: [u8]) -> Bool {
+  for byte in after_feet {
+    if lookback[byte] & goes_on == 0 { return lookback[byte] != ends_search }
+  }
+
+  false
 }
