@@ -218,3 +218,39 @@ test "feet in a word aren't listed without the inches after them" with scenarios
     + "-: byte 72: unclear distance: 25 ft\n"
   with_tool(() => expect_scan(input, rows, warnings))
 }
+
+test "a foot mark counts after punctuation, \"for\" or a refused bearing" with scenarios {
+  input = "N 45° E; 120.5' to a pin; S 4° W (8O.25') to a pin; S 5° W for 60' to a pin; "
+    + "N 95° W — 30'; N 6° E to a 6' fence\n"
+  rows = [
+    `-,0,8,bearing,"N 45°00'00"" E",NE,45,0,0,,,`,
+    `-,10,6,distance,120.5 feet,,,,,120.5,feet,`,
+    `-,27,7,bearing,"S 04°00'00"" W",SW,4,0,0,,,`,
+    `-,36,6,distance,80.25 feet,,,,,80.25,feet,37:O>0`,
+    `-,54,7,bearing,"S 05°00'00"" W",SW,5,0,0,,,`,
+    `-,66,3,distance,60 feet,,,,,60,feet,`,
+    `-,93,3,distance,30 feet,,,,,30,feet,`,
+    `-,98,7,bearing,"N 06°00'00"" E",NE,6,0,0,,,`,
+  ]
+
+  with_tool(() => expect_scan(input, rows, "-: byte 80: bearing out of range: N 95° W\n"))
+}
+
+test "a split number is refused after punctuation, \"for\" or a refused bearing" with scenarios {
+  input = "N 45° E; 120. 50 feet to a pin; S 4° W (1 320 feet); S 5° W for\n60. 25 feet; "
+    + "N. 7o 14' E. 66. 28 chains; N 6° E with Lot 5; 120 feet\n"
+  rows = [
+    `-,0,8,bearing,"N 45°00'00"" E",NE,45,0,0,,,`,
+    `-,33,7,bearing,"S 04°00'00"" W",SW,4,0,0,,,`,
+    `-,55,7,bearing,"S 05°00'00"" W",SW,5,0,0,,,`,
+    `-,108,7,bearing,"N 06°00'00"" E",NE,6,0,0,,,`,
+    `-,128,8,distance,120 feet,,,,,120,feet,`,
+  ]
+
+  warnings = "-: byte 10: unclear distance: 120. 50 feet\n"
+    + "-: byte 41: unclear distance: (1 320 feet\n"
+    + "-: byte 67: unclear distance: 60. 25 feet\n"
+    + "-: byte 80: unclear bearing: N. 7o 14' E\n"
+    + "-: byte 93: unclear distance: 66. 28 chains\n"
+  with_tool(() => expect_scan(input, rows, warnings))
+}
