@@ -178,7 +178,7 @@ fn first_piece(text: [u8], amount_start: Size, previous: Call) -> Size? {
   claim if result is none {
     every at in previous.span.end..amount_start {
       not ((rules.ends_bearing(previous, at) or rules.ends_distance_of(text, at))
-        and rules.has_pieces(text, at, amount_start))
+        and rules.is_split(text, at, amount_start))
     }
   }
 

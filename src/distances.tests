@@ -1,5 +1,4 @@
 import sim
-import ./calls { Reason }
 import ./findings
 import ./helpers { reading }
 
@@ -204,6 +203,8 @@ test "a foot mark counts where a distance is expected" {
 }
 
 test "a foot mark elsewhere isn't a distance" {
+  expect reading("{each("N O W", "for", "U.S. 40 East;", "a distance for")} 120'") == ""
+  expect reading("N 45° E {each("fork", "therefor", ")", "[", "/", "=")} 120'") == "N 45°00'00\" E"
   expect reading(each("a delta of 12° 30' 15\"", "N 45° 30' F", "the 1920's", "'Lot 5'")) == ""
   expect reading("N 45° E to a 6' fence") == "N 45°00'00\" E"
 }
@@ -305,22 +306,41 @@ test "a unit or \"distance of\" that is broken in another way isn't read" {
 }
 
 const places_for_distance: List<Text> = ["N 45° E ", "N.45°E.", "N 4 Ea-\nst,\n", "a distance of "]
+const openings: List<Text> = ["N 45° E", "N 95° E", "N 45.5 East", "a distance of"]
+const leads: List<Text> = [" ", "\r\n", " for ", " FOR\n", ". ", ",", ";", ":", "(", "-", "–", "—"]
+
+// Any opening, and up to three things that may come between it and its distance.
+fn any_place() -> Text {
+  if Sim.below(4) == 0 { return sim.one_of(places_for_distance) }
+  between = List.filled_by(Sim.below(4), _ => sim.one_of(leads)).join("")
+  sim.one_of(openings) + between + if between.ends_with("(") { "" } else { " " }
+}
+
+test "a foot mark counts, and a split number is refused, after anything that may lead up to it" {
+  (opening, first) = (each(openings), each(leads))
+  for second in leads {
+    place = "{opening}{first}{second} "
+    expect reading("{place}120.5'") == reading("{opening} 120.5 feet")
+    expect reading("{place}120. 50 feet") == reading("{opening} 1S0 feet")
+  }
+}
+
 const splits: List<Text> = [" ", "\n", "\r\n\t", "\u{c}", ". ", " ,", " / ", "-\n"]
 
 // Where a distance is expected, the amount is read as it was whole, or refused with all its pieces.
 fn expect_no_piece(place: Str, whole: [u8], pieces: [u8], unit: Str) {
   text = concat([place, pieces, unit])
   found = helpers.checked_scan(text)
-  values = found.calls.map(call => call.value)
-  if found.refusals.is_empty() {
+  (values, before) = (found.calls.map(call => call.value), findings.scan(place, :hand))
+  if found.refusals == before.refusals {
     expect values
       == findings.scan(concat([place, whole, unit]), :hand).calls.map(call => call.value)
     return
   }
 
-  expect values == findings.scan(place, :hand).calls.map(call => call.value)
-  expect found.refusals.map(refusal => (refusal.reason, refusal.span))
-    == [(Reason.unclear_distance, Span { start: place.size, end: text.size })]
+  expect found.calls == before.calls
+  span = Span { start: place.size, end: text.size }
+  expect found.refusals == before.refusals + [Refusal { span, reason: :unclear_distance }]
 }
 
 test "a piece of a split number is never listed as the whole" (number: u16, cents: u8) {
@@ -337,7 +357,7 @@ test "a piece of a split number is never listed as the whole" (number: u16, cent
   }
 
   trace(pieces.utf8_lossy())
-  expect_no_piece(sim.one_of(places_for_distance), whole, pieces, sim.one_of([" feet", "'"]))
+  expect_no_piece(any_place(), whole, pieces, sim.one_of([" feet", "'"]))
 }
 
 test "a split fraction, or a figure after one, is refused" {
@@ -349,6 +369,10 @@ test "a last piece that is all letters is refused too" {
   expect reading("a distance of 12 {each("O feet", "l feet", "Oft")}") == "unclear distance"
 }
 
+test "a split number is refused if its bracket closes before the unit" {
+  expect reading("a distance of (1 320) feet") == "unclear distance"
+}
+
 test "an amount in brackets may follow other figures" {
   expect reading("N 45° E 120 (120) feet") == "N 45°00'00\" E; 120 feet"
 }
@@ -357,5 +381,5 @@ test "figures before an amount only count where a distance is expected" {
   expect reading(each("Lot 5, 120 feet", "1 120 feet", "a distance 5 120 feet")) == "120 feet"
   expect reading("N 45° E {each("all", "5;", "5 and", "5 and 6,", "along Lot 5,", ", -")} 120 feet")
     == "N 45°00'00\" E; 120 feet"
-  expect reading("N 95° E 1 120 feet") == "120 feet; bearing out of range"
+  expect reading("N 95° E by Lot 1 120 feet") == "120 feet; bearing out of range"
 }

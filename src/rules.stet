@@ -155,7 +155,7 @@ pub spec fn is_piece(call: Call, previous: Call, text: [u8]) -> Bool {
     and text.get(start) != '('
     and ((could_end_figure(text, start) and not ends_bearing(previous, start))
       or any at in previous.span.end..start {
-        (ends_bearing(previous, at) or ends_distance_of(text, at)) and has_pieces(text, at, start)
+        (ends_bearing(previous, at) or ends_distance_of(text, at)) and is_split(text, at, start)
       })
 }
 
@@ -207,6 +207,26 @@ pub spec fn is_break(text: [u8], start: Int, end: Int) -> Bool {
 pub spec fn has_word(text: [u8], start: Int, word: [u8]) -> Bool {
   0 <= start <= text.size - word.size
     and every at, letter in word { text[start + at].lower_ascii() == letter.lower_ascii() }
+}
+
+// Whether this stretch leads up to a number, and then has some pieces of it.
+pub spec fn is_split(text: [u8], start: Int, end: Int) -> Bool {
+  any first in start..end { is_lead(text, start, first) and has_pieces(text, first, end) }
+}
+
+// Whether this stretch has only what may come between a bearing and its distance.
+pub spec fn is_lead(text: [u8], start: Int, end: Int) -> Bool {
+  every at in start..end {
+    text.get(at) is some(' ' | '\t' | '\r' | '\n' | 0x0c | '.' | ',' | ';' | ':' | '(' | '-')
+      or (start <= at <= end - 3 and starts_for_or_dash(text, at))
+      or (start <= at - 1 <= end - 3 and starts_for_or_dash(text, at - 1))
+      or (start <= at - 2 and starts_for_or_dash(text, at - 2))
+  }
+}
+
+// Each of these has three bytes.
+pub spec fn starts_for_or_dash(text: [u8], at: Int) -> Bool {
+  has_word(text, at, "for") or has_word(text, at, "–") or has_word(text, at, "—")
 }
 
 // Whether this stretch has a figure, and nothing but figures and what may split a number.
