@@ -40,9 +40,10 @@ degrees, minutes and seconds, the units, and the "distance" of "distance of", bu
 abbreviations. The call's length covers the whole word, and the break isn't listed as a repair.
 `South 45 de grees West`, with no hyphen, is refused as an unclear bearing.
 
-A distance is expected straight after a listed bearing, or after "distance of". There, a number
-that's split by a space or a line break is refused. `N 45° E 120. 50 feet` gives the bearing, and a
-warning that quotes `120. 50 feet`.
+A distance is expected after a bearing, listed or refused, and after "distance of". Spaces, line
+breaks, the word "for" and any of `. , ; : ( - – —` may come between. There a foot mark counts, as
+in `N 45° E (120.5')`, and a split number is refused. `N 45° E 120. 50 feet` gives the bearing, and
+a warning that quotes `120. 50 feet`.
 
 Some damage can't be told from sound text, and gives a wrong call with no warning:
 - Where no distance is expected, a split number looks like two numbers, so only its last piece is
@@ -99,11 +100,10 @@ rows that `scan` makes of each piece of its input. src/rules.stet states most of
 - A degree sign is only repaired in a bearing, after its degrees and before any minutes. The repair
   covers one of ``* ^ ~ ? % # @ ' ` " o O 0``, or `''`, or bytes that aren't ASCII. The readers
   check those bytes on every call, since the scanners aren't proved to mark them correctly.
-- No distance is the last piece of a split number, where a distance is expected. That is, if only
-  figures (digits, O or l), spaces, line breaks, periods, commas, slashes and hyphens lie before it,
-  back to a listed bearing or to "distance of", then none of them is a figure. The word "distance"
-  may be broken. This leaves out an amount in brackets, and a "distance of" that a listed call has
-  come after.
+- No distance is the last piece of a split number, after a listed bearing or "distance of" and
+  whatever may come between. The pieces here are digits, O and l, parted by spaces, line breaks,
+  periods, commas, slashes or hyphens. The word "distance" may be broken. This leaves out an amount
+  in brackets, and a "distance of" that a listed call has come after.
 - No distance starts straight after a letter, a digit or one of `| ! ] ? � ·`, as the 0 of
   `1S0 feet` does, unless a listed bearing ends there or the amount is in brackets.
 
@@ -144,9 +144,10 @@ A scan that listed nothing would keep the rules above, so finding the calls is o
   rows in order, are only tested too.
 - That breaking words changes nothing but offsets and lengths. Each word is tried at every place
   where it can break, and damaged deeds are broken at random.
-- That a split number gets one warning with all of its pieces, that it's also refused when ½ or
-  "and" is among them, and that other damaged numbers, such as `10-20` and `12S 1/2`, are refused.
-  So are misplaced commas, feet with inches after them, and a fraction after a number in words.
+- That a split number gets one warning with all of its pieces, that it's also refused after a
+  refused bearing or when ½ or "and" is among them, and that other damaged numbers, such as `10-20`
+  and `12S 1/2`, are refused. So are misplaced commas, feet with inches after them, and a fraction
+  after a number in words.
 - That a split or misread word doesn't turn a bearing from West to East, apart from the style of
   `N45DEGE`, which is an open question in NOTES.md.
 - The file's name in the CSV, the warnings, the timing report, and that UTF-16 is refused.

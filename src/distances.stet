@@ -11,7 +11,8 @@ import ./word_breaks
 
 const letters = ascii_set_where(byte => byte.is_letter())
 const letters_and_hyphen = ascii_set_where(byte => byte.is_letter() or byte == '-')
-const spaces_and_punctuation = ascii_set(" \t\r\n\u{c}.,-")
+const lead_bytes = ascii_set(" \t\r\n\u{c}.,;:(-")
+const lead_words: List<Text> = ["for", "–", "—"]
 const point_or_comma = ascii_set(".,")
 const between_pieces = ascii_set(" \t\r\n\u{c}.,-/")
 const in_split_number = ascii_set_where(byte => digits.has(byte) or between_pieces.has(byte))
@@ -23,7 +24,15 @@ const double_quotes = vocabulary.marks.filter(mark => mark.meaning is :double_qu
 const word_or_figures =
   ascii_set_where(byte => is_letter_or_digit(byte) or amount_figures.has(byte))
 
-pub fn read(text: [u8], phrase: DistancePhrase, previous: Call) -> Reading {
+// What's expected at an offset, where the calls that are listed don't show it.
+pub data Landmark { at: Size = 0, expected: Expected = :nothing }
+pub type Expected = nothing | distance
+
+pub fn after_refused_bearing(refusal: Refusal) -> Landmark {
+  Landmark { at: refusal.span.end, expected: :distance }
+}
+
+pub fn read(text: [u8], phrase: DistancePhrase, previous: Call, landmark: Landmark) -> Reading {
   require phrase.span.end <= text.size
   proved require previous.span.end <= phrase.span.start
   claim never panics
@@ -51,17 +60,22 @@ pub fn read(text: [u8], phrase: DistancePhrase, previous: Call) -> Reading {
   number = if touches_bearing { without_punctuation(text, found) } else { found }
 
   // Deeds often give a number twice, as in "one hundred (100) feet".
-  is_bracketed = text[number.end] == ')'
-  if is_bracketed and not text[previous.span.end..number.start].ends_with("(") { return :prose }
+  is_closed = text[number.end] == ')'
+  is_bracketed = is_closed and text[previous.span.end..number.start].ends_with("(")
   span = Span { start: number.start - Int(is_bracketed), end: phrase.span.end }
 
-  if not is_bracketed and first_piece(text, span.start, previous) is some(first) {
+  if not is_bracketed and first_piece(text, span.start, previous, landmark) is some(first) {
     pieces = Span { start: first, end: span.end }
     return :refused(Refusal { span: pieces, reason: :unclear_distance })
   }
 
+  if is_closed and not is_bracketed { return :prose }
+
+  // A foot mark is also a minute mark and a quote, so it only counts where a distance is expected.
   has_foot_mark = not text[span.end - 1].is_letter()
-  if has_foot_mark and not is_place_for_distance(text, span.start, previous) { return :prose }
+  if has_foot_mark and expected_at(text, span.start, previous, landmark) is not :distance {
+    return :prose
+  }
 
   parts = parts_of(text, number)
   amount = read_amount(text, parts)
@@ -173,7 +187,7 @@ fn before_word(text: [u8], end: Size, word: Str) -> Size? {
 
 // If other figures stand before an amount where a distance is expected, as in "E 120. 50 feet",
 // returns where they start. Anywhere else, they could be those of "Lot 5, 120 feet".
-fn first_piece(text: [u8], amount_start: Size, previous: Call) -> Size? {
+fn first_piece(text: [u8], amount_start: Size, previous: Call, landmark: Landmark) -> Size? {
   proved require previous.span.end <= amount_start <= text.size
   claim if result is none {
     every at in previous.span.end..amount_start {
@@ -192,13 +206,15 @@ fn first_piece(text: [u8], amount_start: Size, previous: Call) -> Size? {
 
   start = max(start, previous.span.end)
   first = text.skip(start, between_pieces)
-  if first < amount_start and expects_distance(text, start, previous) { first } else { none }
+  if first >= amount_start { return none }
+  if expected_at(text, start, previous, landmark) is :distance { first } else { none }
 }
 
 // Goes back from this offset over figures, fractions such as ½, and what may come between them.
 fn pieces_start(text: [u8], end: Size) -> Size {
   claim result <= end and (result == 0 or not in_split_number.has(text[result - 1]))
   claim every at in result..end { in_split_number.has(text[at]) or text[at] >= 0x80 }
+  claim result == end or text[result] is not 0x80..=0xbf
 
   var start = run_start(text, end, in_split_number)
   while numbers.final_glyph(text[..start]) is some(glyph) {
@@ -212,22 +228,50 @@ fn before_and(text: [u8], end: Size) -> Size? {
   before_word(text, end, "and") else before_word(text, end, "&")
 }
 
-// A foot mark is also a minute mark and a quote, so it only counts where a distance is expected:
-// straight after a bearing, or after "distance of".
-fn is_place_for_distance(text: [u8], start: Size, previous: Call) -> Bool {
-  expects_distance(text, run_start(text, start, spaces_and_punctuation), previous)
+// A distance is expected after a bearing or "distance of", and whatever may lead on from those.
+fn expected_at(text: [u8], end: Size, previous: Call, landmark: Landmark) -> Expected {
+  proved require previous.span.end <= end <= text.size
+  claim every at in previous.span.end..end + 1 {
+    if rules.is_lead(text, at, end)
+        and (rules.ends_bearing(previous, at) or rules.ends_distance_of(text, at)) {
+      result is :distance
+    }
+  }
+
+  start = max(lead_start(text, end), previous.span.end)
+  if ends_bearing(previous, start) or ends_distance_of(text, start) { return :distance }
+  if start <= landmark.at and previous.span.end < landmark.at {
+    landmark.expected
+  } else {
+    :nothing
+  }
 }
 
-// Whether a listed bearing or "distance of" ends at this offset.
-fn expects_distance(text: [u8], at: Size, previous: Call) -> Bool {
+// Goes back from this offset over spaces, punctuation and the word "for".
+fn lead_start(text: [u8], end: Size) -> Size {
+  proved require end <= text.size
+  claim result <= end and rules.is_lead(text, result, end)
+  claim every at in 0..result { not rules.is_lead(text, at, end) }
+
+  var start = run_start(text, end, lead_bytes)
+  while lead_words.first_where(word => text[..start].ends_with_no_case_ascii(word)) is some(word) {
+    invariant start <= end and rules.is_lead(text, start, end)
+    invariant start == 0 or not lead_bytes.has(text[start - 1])
+
+    start = run_start(text, start - word.size, lead_bytes)
+  }
+
+  start
+}
+
+fn ends_distance_of(text: [u8], at: Size) -> Bool {
   claim if rules.ends_distance_of(text, at) { result }
 
   prove every gap in 0..at {
     if rules.ends_distance(text, gap) { gap > 0 and text.get(gap - 1) is some('e' | 'E') }
   }
 
-  ends_bearing(previous, at)
-    or (before_word(text, at, "of") is some(end) and ends_distance(text, end))
+  before_word(text, at, "of") is some(end) and ends_distance(text, end)
 }
 
 // Whether the word "distance" ends at this offset, whole or broken.

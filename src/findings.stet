@@ -1,7 +1,7 @@
 // Turns a scanner's phrases into the list of calls.
 import ./bearings
 import ./calls { Call, Reading, Refusal, no_call }
-import ./distances
+import ./distances { Landmark }
 import ./hand_scanner { HandScanner }
 import ./parsers { Parser }
 import ./phrases { Phrase }
@@ -69,7 +69,7 @@ pub inline fn collect<S: Parser, C: Collector>(text: [u8], take scanner: S, edit
   proved require found.listed() == [] and found.is_right_for(text)
   claim rules.is_sound(found.listed(), text) and found.is_right_for(text)
 
-  var parser = scanner, latest = no_call(), end = 0
+  var parser = scanner, latest = no_call(), landmark = Landmark {}, end = 0
   sieve.each_offset(text, at => {
     invariant rules.is_sound(found.listed(), text) and found.is_right_for(text)
     invariant latest == (found.listed().last() else no_call()) and latest.span.end <= end
@@ -83,7 +83,7 @@ pub inline fn collect<S: Parser, C: Collector>(text: [u8], take scanner: S, edit
 
     phrase = parser.phrase_at(text, place) else return
     end = phrase.span().end
-    match read_in_full(text, phrase, edit latest) {
+    match read_in_full(text, phrase, edit latest, edit landmark) {
       :listed => found.add_call(text, latest)
       :refused(refusal) => found.add_refusal(text, refusal)
       :prose => {}
@@ -112,7 +112,7 @@ inline fn read_usual<S: Parser>(text: [u8], place: Place, edit parser: S, edit c
 type Outcome = listed | refused(Refusal) | prose
 
 // If the phrase is listed, its call takes the place of the latest one, and reuses its memory.
-fn read_in_full(text: [u8], phrase: Phrase, edit latest: Call) -> Outcome {
+fn read_in_full(text: [u8], phrase: Phrase, edit latest: Call, edit landmark: Landmark) -> Outcome {
   proved require latest.span.end <= phrase.span().start
   claim if result is :listed {
     rules.may_follow(latest, old latest, text) and latest.span.end == phrase.span().end
@@ -122,7 +122,7 @@ fn read_in_full(text: [u8], phrase: Phrase, edit latest: Call) -> Outcome {
 
   reading: Reading = match phrase {
     :bearing(bearing) => bearings.read(text, bearing)
-    :distance(distance) => distances.read(text, distance, latest)
+    :distance(distance) => distances.read(text, distance, latest, landmark)
   }
 
   match take reading {
@@ -133,7 +133,10 @@ fn read_in_full(text: [u8], phrase: Phrase, edit latest: Call) -> Outcome {
       latest.repairs.extend(call.repairs)
       :listed
     }
-    :refused(refusal) => :refused(refusal)
+    :refused(refusal) => {
+      if phrase is :bearing(_) { landmark = distances.after_refused_bearing(refusal) }
+      :refused(refusal)
+    }
     :prose => :prose
   }
 }

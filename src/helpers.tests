@@ -1,7 +1,7 @@
 import ./batches { Batch }
 import ./bearings
 import ./calls { Call, Reading, no_call }
-import ./distances
+import ./distances { Landmark }
 import ./findings { Findings, Scanner }
 import ./hand_scanner { HandScanner }
 import ./parsers { Parser }
@@ -35,16 +35,20 @@ pub fn unsifted_phrases_in<S: Parser>(text: [u8], edit parser: S) -> List<Phrase
 
 // The plain version of a scan, in which every phrase is parsed and read in full.
 fn plain_scan(text: [u8]) -> Findings {
-  var found = Findings {}
+  var found = Findings {}, landmark = Landmark {}
   for phrase in phrases_in(text, HandScanner {}) {
     outcome: Reading = match phrase {
       :bearing(bearing) => bearings.read(text, bearing)
-      :distance(distance) => distances.read(text, distance, found.calls.last() else no_call())
+      :distance(distance) =>
+        distances.read(text, distance, found.calls.last() else no_call(), landmark)
     }
 
     match take outcome {
       :call(call) => found.calls.push(call)
-      :refused(refusal) => found.refusals.push(refusal)
+      :refused(refusal) => {
+        if phrase is :bearing(_) { landmark = distances.after_refused_bearing(refusal) }
+        found.refusals.push(refusal)
+      }
       :prose => {}
     }
   }
