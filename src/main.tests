@@ -254,3 +254,22 @@ test "a split number is refused after punctuation, \"for\" or a refused bearing"
     + "-: byte 93: unclear distance: 66. 28 chains\n"
   with_tool(() => expect_scan(input, rows, warnings))
 }
+
+test "damaged pieces, pieces with a colon and split links are refused" with scenarios {
+  input = "N 45° E 1S0. 50 feet to a pin; S 4° W 120: 50 feet; S 5° W 12 chains 5 0 links; "
+    + "N 6° E 12 chains 50 1/2 links\n"
+  rows = [
+    `-,0,8,bearing,"N 45°00'00"" E",NE,45,0,0,,,`,
+    `-,32,7,bearing,"S 04°00'00"" W",SW,4,0,0,,,`,
+    `-,54,7,bearing,"S 05°00'00"" W",SW,5,0,0,,,`,
+    `-,62,9,distance,12 chains,,,,,12,chains,`,
+    `-,83,7,bearing,"N 06°00'00"" E",NE,6,0,0,,,`,
+    `-,91,9,distance,12 chains,,,,,12,chains,`,
+    `-,101,12,distance,50.5 links,,,,,50.5,links,`,
+  ]
+
+  warnings = "-: byte 9: unclear distance: 1S0. 50 feet\n"
+    + "-: byte 40: unclear distance: 120: 50 feet\n"
+    + "-: byte 72: unclear distance: 5 0 links\n"
+  with_tool(() => expect_scan(input, rows, warnings))
+}
