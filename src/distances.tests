@@ -325,7 +325,7 @@ test "a foot mark counts, and a split number is refused, after anything that may
   }
 }
 
-const splits: List<Text> = [" ", "\n", "\r\n\t", "\u{c}", ". ", " ,", " / ", "-\n"]
+const splits: List<Text> = [" ", "\n", "\r\n\t", "\u{c}", ". ", " ,", " / ", "-\n", "; ", ":"]
 
 // Where a distance is expected, the amount is read as it was whole, or refused with all its pieces.
 fn expect_no_piece(place: Str, whole: [u8], pieces: [u8], unit: Str) {
@@ -360,6 +360,53 @@ test "a piece of a split number is never listed as the whole" (number: u16, cent
   expect_no_piece(any_place(), whole, pieces, sim.one_of([" feet", "'"]))
 }
 
+test "split links or inches are never listed after a distance" (number: u16) {
+  whole = "{Int(number) + 10}".bytes
+  at = 1 + Sim.below(whole.size - 1)
+  between = List.filled_by(Sim.below(3), _ => sim.one_of(leads)).join("")
+  place = sim.one_of(["12 chains", "N 4 E 25 ft.", "N 4 E 25'", "(2) rods"]) + between + " "
+  pieces = concat([whole[..at], sim.one_of(splits), whole[at..]])
+  expect_no_piece(place, whole, pieces, sim.one_of([" links", " lks.", " inches"]))
+}
+
+test "only split links and inches are refused after a distance, and a foot mark doesn't count" {
+  expect reading("12 chains{each(" ", ", ", " for ")}5 10 feet") == "12 chains; 10 feet"
+  expect reading("12 chains{each(" ", ", ", " for ")}{each("5 10'", "10'")}") == "12 chains"
+  expect reading(each("5 10 links", "12 acres 5 10 links")) == "10 links"
+  expect reading("12 chains; S95W 10 links") == "12 chains; 10 links; bearing out of range"
+}
+
+test "any run of letters and digits is a piece just when it has a true digit, or is all O and l" {
+  set_time_limit(120s)
+  place = each("N 45° E ", "N 95° E; ", "a distance of (", "12 chains, ", "along the road ")
+  before = findings.scan(place, :hand)
+  for size in 1..=4 {
+    for code in 0..4.pow(size) {
+      run = List.filled_by(size, at => "5lBa"[code / 4.pow(at) % 4])
+      is_piece = place != "along the road " and (run.has('5') or run.all(byte => byte == 'l'))
+      for rest in [" 50 links", ". 50 links", ": 2;\n1x 50 links", " and 1/ 2 links"] {
+        found = helpers.checked_scan(concat([place, run, rest]))
+        expect found.calls.size == before.calls.size + Int(not is_piece)
+        expect found.refusals.size == before.refusals.size + Int(is_piece)
+      }
+    }
+  }
+}
+
+test "a piece may be long, or have a broken word or a unit in it" {
+  long = "x".repeat(100)
+  piece = each("1{long}", "{long}1", "1fe-\netx", "fe-\r\n et1", "1alft", "lft1", "for1", "N2 E2")
+  expect reading("N 45° E {piece} 50 feet") == "N 45°00'00\" E; unclear distance"
+  expect reading("along the road {piece} 50 feet") == "50 feet"
+}
+
+test "a refused amount is a piece of the next, whose warning goes back no further" {
+  text = "N 45° E 1 S0ft 1S0ft 50 feet"
+  quotes = helpers.checked_scan(text).refusals.map(refusal => refusal.span.of_text(text))
+  expect quotes == ["1 S0ft".bytes, "0ft 1S0ft".bytes, "0ft 50 feet".bytes]
+  expect reading("by the road 1S0ft 50 feet") == "50 feet; unclear distance"
+}
+
 test "a split fraction, or a figure after one, is refused" {
   pieces = each("12 1/ 2", "12 3/1 6", "1 2 1/2", "12, 1/2", "12½ 5", "12 and 1/ 2", "1 2 & 3/1 6")
   expect reading("a distance of {pieces}{each(" rods", "'")}") == "unclear distance"
@@ -379,7 +426,8 @@ test "an amount in brackets may follow other figures" {
 
 test "figures before an amount only count where a distance is expected" {
   expect reading(each("Lot 5, 120 feet", "1 120 feet", "a distance 5 120 feet")) == "120 feet"
-  expect reading("N 45° E {each("all", "5;", "5 and", "5 and 6,", "along Lot 5,", ", -")} 120 feet")
-    == "N 45°00'00\" E; 120 feet"
+  expect reading(
+    "N 45° E {each("all", "5 —", "5 and", "5 and 6,", "along Lot 5,", ", -")} 120 feet"
+  ) == "N 45°00'00\" E; 120 feet"
   expect reading("N 95° E by Lot 1 120 feet") == "120 feet; bearing out of range"
 }

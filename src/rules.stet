@@ -4,6 +4,7 @@ import ./calls { Angle, Call, Repair }
 import ./numbers { Amount, Fraction }
 import ./numerals { is_digit, is_sum, spells_decimal, spells_fraction, spells_whole, value_of }
 import ./phrases { Span }
+import ./vocabulary { Unit }
 
 pub spec fn is_sound(found: [Call], text: [u8]) -> Bool {
   every at, call in found {
@@ -147,16 +148,23 @@ pub spec fn has_repair_at(repairs: [Repair], at: Int) -> Bool {
   any repair in repairs { repair.span.start == at }
 }
 
-// Whether this is a distance that has left behind the start of its word, or other figures where a
-// distance is expected. An amount in brackets may repeat the figures before it.
+// Whether this is a distance that has left behind the start of its word, or other figures where it
+// was expected. An amount in brackets may repeat the figures before it.
 pub spec fn is_piece(call: Call, previous: Call, text: [u8]) -> Bool {
   start = call.span.start
-  call.value is :distance(_)
+  call.value is :distance(distance)
     and text.get(start) != '('
     and ((could_end_figure(text, start) and not ends_bearing(previous, start))
       or any at in previous.span.end..start {
-        (ends_bearing(previous, at) or ends_distance_of(text, at)) and is_split(text, at, start)
+        is_expected(distance.unit, previous, text, at) and is_split(text, at, start)
       })
+}
+
+// Any distance is expected after a bearing or "distance of", and links or inches after any call.
+pub spec fn is_expected(unit: Unit, previous: Call, text: [u8], at: Int) -> Bool {
+  ends_bearing(previous, at)
+    or ends_distance_of(text, at)
+    or (unit is :links | :inches and at == previous.span.end and at > 0)
 }
 
 // Whether a figure or a decimal point ends here, or something that one could be misread as.
@@ -233,8 +241,8 @@ pub spec fn starts_for_or_dash(text: [u8], at: Int) -> Bool {
 pub spec fn has_pieces(text: [u8], start: Int, end: Int) -> Bool {
   (any at in start..end { text.get(at) is some('0'..='9' | 'O' | 'l') })
     and every at in start..end {
-      text.get(at)
-        is some('0'..='9' | 'O' | 'l' | '.' | ',' | '/' | '-' | ' ' | '\t' | '\r' | '\n' | 0x0c)
+      text.get(at) is some('0'..='9' | 'O' | 'l' | '.' | ',' | ';' | ':' | '/' | '-')
+        or text.get(at) is some(' ' | '\t' | '\r' | '\n' | 0x0c)
     }
 }
 
