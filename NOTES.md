@@ -5,8 +5,7 @@
   other figure stands before the amount, so it's 5 chains. Should a loose period be refused? One
   that touches the amount is its point, so `N 45° E .120 feet` and `E..120 feet` are 0.120 feet.
 - Should a split number be refused in more places? These list its last piece, with no warning:
-  `12 chains 5 0 links`, `N 45° E 12 (1/2) feet`, `N 45° E 1S 20 feet`, `N 45° E 120: 50 feet` and
-  `one hundred and 20 feet`.
+  `N 45° E 12 (1/2) feet` and `one hundred and 20 feet`.
 - `Township 5 North 12 West`, `250 South 40 East` and `the North 40 East` are listed as bearings, and
   `N 4 5 E` as 4°05'. Should a bearing with no marks get a warning instead of a row?
 - `S 45 DEGE W` is East, since it begins as `N45DEGE` does. Should that style be refused?
@@ -60,10 +59,11 @@
   has an earlier figure that's in no listed call (`12S-5`). A fraction is refused after a word that
   is made of those marks, figures and I (`I 1/2 rods`), and after a number that touches its "and"
   (`lOand 1/2 rods`), unless that's a single letter, as in `said land 1/2 mile`.
-- Where a distance is expected, it's refused if other figures stand before its amount, with only
-  spaces, line breaks, periods, commas, slashes or hyphens among them. O, l and fractions such as ½
-  count as figures. `12 and 1/ 2 rods` and `(1 320) feet` are refused too. A whole number with its
-  fraction is still read, and so is an amount in brackets.
+- A number is split if other pieces stand before its amount, with only spaces, line breaks or any of
+  `. , ; : / -` among them. A piece is made of digits, O, l and fractions such as ½, or is any run
+  of letters and digits with a true digit in it, apart from a bearing or a listed distance.
+  `12 and 1/ 2 rods` and `(1 320) feet` are split too. A whole number with its fraction is still
+  read, and so is an amount in brackets.
 - A range (`10-20 feet`), an improper fraction (`121/2`), misplaced commas (`0,500`), or an amount
   with more digits than 63 bits hold is refused. A fraction is rounded to six places.
 - Units aren't converted or added up: `12 chains 50 links` is two rows. Any length is listed, even

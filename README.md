@@ -43,7 +43,8 @@ abbreviations. The call's length covers the whole word, and the break isn't list
 A distance is expected after a bearing, listed or refused, and after "distance of". Spaces, line
 breaks, the word "for" and any of `. , ; : ( - – —` may come between. There a foot mark counts, as
 in `N 45° E (120.5')`, and a split number is refused. `N 45° E 120. 50 feet` gives the bearing, and
-a warning that quotes `120. 50 feet`.
+a warning that quotes `120. 50 feet`. Split links or inches are also refused after a listed
+distance, as in `12 chains 5 0 links`, but a foot mark doesn't count there.
 
 Some damage can't be told from sound text, and gives a wrong call with no warning:
 - Where no distance is expected, a split number looks like two numbers, so only its last piece is
@@ -101,9 +102,10 @@ rows that `scan` makes of each piece of its input. src/rules.stet states most of
   covers one of ``* ^ ~ ? % # @ ' ` " o O 0``, or `''`, or bytes that aren't ASCII. The readers
   check those bytes on every call, since the scanners aren't proved to mark them correctly.
 - No distance is the last piece of a split number, after a listed bearing or "distance of" and
-  whatever may come between. The pieces here are digits, O and l, parted by spaces, line breaks,
-  periods, commas, slashes or hyphens. The word "distance" may be broken. This leaves out an amount
-  in brackets, and a "distance of" that a listed call has come after.
+  whatever may come between. Nor are links or inches, after a listed distance. The pieces here are
+  digits, O and l, parted by spaces, line breaks or any of `. , ; : / -`. The word "distance" may be
+  broken. This leaves out an amount in brackets, and a "distance of" that a listed call has come
+  after.
 - No distance starts straight after a letter, a digit or one of `| ! ] ? � ·`, as the 0 of
   `1S0 feet` does, unless a listed bearing ends there or the amount is in brackets.
 
@@ -144,10 +146,10 @@ A scan that listed nothing would keep the rules above, so finding the calls is o
   rows in order, are only tested too.
 - That breaking words changes nothing but offsets and lengths. Each word is tried at every place
   where it can break, and damaged deeds are broken at random.
-- That a split number gets one warning with all of its pieces, that it's also refused after a
-  refused bearing or when ½ or "and" is among them, and that other damaged numbers, such as `10-20`
-  and `12S 1/2`, are refused. So are misplaced commas, feet with inches after them, and a fraction
-  after a number in words.
+- That a split number gets a warning with all of its pieces, and that it's also refused after a
+  refused bearing, or when ½, "and" or a piece such as `1S0` is among them.
+- That other damaged numbers, such as `10-20` and `12S 1/2`, are refused. So are misplaced commas,
+  feet with inches after them, and a fraction after a number in words.
 - That a split or misread word doesn't turn a bearing from West to East, apart from the style of
   `N45DEGE`, which is an open question in NOTES.md.
 - The file's name in the CSV, the warnings, the timing report, and that UTF-16 is refused.

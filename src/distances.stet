@@ -6,15 +6,16 @@ import ./numbers { Amount, run_start }
 import ./numerals
 import ./phrases { DistancePhrase, Span }
 import ./rules { Parts }
-import ./vocabulary { Word, amount_figures, angle_gap, digits, is_letter_or_digit, spaces }
+import ./vocabulary {
+  Unit, Word, amount_figures, angle_gap, digits, is_letter_or_digit, letters, spaces,
+}
 import ./word_breaks
 
-const letters = ascii_set_where(byte => byte.is_letter())
 const letters_and_hyphen = ascii_set_where(byte => byte.is_letter() or byte == '-')
 const lead_bytes = ascii_set(" \t\r\n\u{c}.,;:(-")
 const lead_words: List<Text> = ["for", "–", "—"]
 const point_or_comma = ascii_set(".,")
-const between_pieces = ascii_set(" \t\r\n\u{c}.,-/")
+const between_pieces = ascii_set(" \t\r\n\u{c}.,;:-/")
 const in_split_number = ascii_set_where(byte => digits.has(byte) or between_pieces.has(byte))
 const after_integer = ascii_set_where(byte => angle_gap.has(byte) or byte == '&')
 const in_inches = ascii_set_where(byte => vocabulary.angle_figures.has(byte) or angle_gap.has(byte))
@@ -24,15 +25,25 @@ const double_quotes = vocabulary.marks.filter(mark => mark.meaning is :double_qu
 const word_or_figures =
   ascii_set_where(byte => is_letter_or_digit(byte) or amount_figures.has(byte))
 
-// What's expected at an offset, where the calls that are listed don't show it.
+// What's expected at an offset. A scan keeps one for the last refused bearing or amount, which the
+// listed calls don't show, so that the next amount needn't look back any further.
 pub data Landmark { at: Size = 0, expected: Expected = :nothing }
-pub type Expected = nothing | distance
+pub type Expected = nothing | links_or_inches | distance
+
+fn Expected.covers(self, unit: Unit) -> Bool {
+  self is :distance or (self is :links_or_inches and unit is :links | :inches)
+}
 
 pub fn after_refused_bearing(refusal: Refusal) -> Landmark {
   Landmark { at: refusal.span.end, expected: :distance }
 }
 
-pub fn read(text: [u8], phrase: DistancePhrase, previous: Call, landmark: Landmark) -> Reading {
+pub fn read(
+  text: [u8],
+  phrase: DistancePhrase,
+  previous: Call,
+  edit landmark: Landmark,
+) -> Reading {
   require phrase.span.end <= text.size
   proved require previous.span.end <= phrase.span.start
   claim never panics
@@ -59,12 +70,22 @@ pub fn read(text: [u8], phrase: DistancePhrase, previous: Call, landmark: Landma
   found = Span { start, end: phrase.number.end }
   number = if touches_bearing { without_punctuation(text, found) } else { found }
 
+  // The ll of "all rods" is no amount, whatever comes before it.
+  ends_word = number.start > 0 and text[number.start - 1].is_letter()
+  if ends_word and numbers.has_no_true_digit(number.of_text(text)) { return :prose }
+
   // Deeds often give a number twice, as in "one hundred (100) feet".
   is_closed = text[number.end] == ')'
   is_bracketed = is_closed and text[previous.span.end..number.start].ends_with("(")
   span = Span { start: number.start - Int(is_bracketed), end: phrase.span.end }
 
-  if not is_bracketed and first_piece(text, span.start, previous, landmark) is some(first) {
+  // Other figures before the amount are pieces of it where it's expected, as in "E 120. 50 feet".
+  // Anywhere else, they could be those of "Lot 5, 120 feet".
+  is_expected = expected_at(text, span.start, previous, landmark) is :distance
+  before = before_split_number(text, span.start, previous, landmark)
+  landmark = Landmark { at: span.start, expected: before.expected }
+  first = text.skip(before.at, between_pieces)
+  if not is_bracketed and first < span.start and before.expected.covers(phrase.unit) {
     pieces = Span { start: first, end: span.end }
     return :refused(Refusal { span: pieces, reason: :unclear_distance })
   }
@@ -73,9 +94,7 @@ pub fn read(text: [u8], phrase: DistancePhrase, previous: Call, landmark: Landma
 
   // A foot mark is also a minute mark and a quote, so it only counts where a distance is expected.
   has_foot_mark = not text[span.end - 1].is_letter()
-  if has_foot_mark and expected_at(text, span.start, previous, landmark) is not :distance {
-    return :prose
-  }
+  if has_foot_mark and not is_expected { return :prose }
 
   parts = parts_of(text, number)
   amount = read_amount(text, parts)
@@ -185,33 +204,72 @@ fn before_word(text: [u8], end: Size, word: Str) -> Size? {
   run_start(text, end - word.size, spaces)
 }
 
-// If other figures stand before an amount where a distance is expected, as in "E 120. 50 feet",
-// returns where they start. Anywhere else, they could be those of "Lot 5, 120 feet".
-fn first_piece(text: [u8], amount_start: Size, previous: Call, landmark: Landmark) -> Size? {
-  proved require previous.span.end <= amount_start <= text.size
-  claim if result is none {
-    every at in previous.span.end..amount_start {
-      not ((rules.ends_bearing(previous, at) or rules.ends_distance_of(text, at))
-        and rules.is_split(text, at, amount_start))
-    }
-  }
+// Goes back from an amount over any other pieces of its number, and says what's expected there.
+fn before_split_number(text: [u8], start: Size, previous: Call, landmark: Landmark) -> Landmark {
+  proved require previous.span.end <= start <= text.size
+  claim never panics
+  claim terminates
+  claim result.at <= start and shows_pieces(result, text, start, previous)
 
-  var start = pieces_start(text, amount_start)
+  before = before_pieces(text, start, previous, landmark)
+  if before.expected is not :nothing or not text[before.at..start].has('/') { return before }
 
   // A split fraction may come after its whole number and a word, as in "12 and 1/ 2".
-  if text[start..amount_start].has('/') and before_and(text, start) is some(end) {
-    integer = pieces_start(text, end)
-    if text.skip(integer, between_pieces) < end { start = integer }
+  end = max(before_and(text, before.at) else return before, previous.span.end)
+  integer = before_pieces(text, end, previous, landmark)
+  if text.skip(integer.at, between_pieces) < end { integer } else { before }
+}
+
+// Whether the landmark shows each split number that ends here, and was expected.
+spec fn shows_pieces(before: Landmark, text: [u8], end: Size, previous: Call) -> Bool {
+  every at in previous.span.end..end {
+    every unit: Unit {
+      if rules.is_expected(unit, previous, text, at) and rules.is_split(text, at, end) {
+        before.expected.covers(unit)
+          and any k in before.at..end { numerals.is_digit(text.get(k) else 0) }
+      }
+    }
+  }
+}
+
+// Goes back over pieces until something is expected, or there are no more.
+fn before_pieces(text: [u8], end: Size, previous: Call, landmark: Landmark) -> Landmark {
+  proved require previous.span.end <= end <= text.size
+  claim never panics
+  claim terminates
+  claim previous.span.end <= result.at <= end and shows_pieces(result, text, end, previous)
+
+  var start = max(figures_start(text, end), previous.span.end)
+  var expected = expected_at(text, start, previous, landmark)
+  while expected is :nothing and start > landmark.at {
+    letters_start = misread_letters_start(text, start) else break
+    start = max(figures_start(text, letters_start), previous.span.end)
+    expected = expected_at(text, start, previous, landmark)
   }
 
-  start = max(start, previous.span.end)
-  first = text.skip(start, between_pieces)
-  if first >= amount_start { return none }
-  if expected_at(text, start, previous, landmark) is :distance { first } else { none }
+  Landmark { at: start, expected }
+}
+
+// If there are letters before this offset that touch a true digit, as the S of 1S0 does, returns
+// where they start. A broken word is one word.
+fn misread_letters_start(text: [u8], end: Size) -> Size? {
+  proved require end <= text.size
+  claim never panics
+  claim terminates
+  claim if result is some(start) { start < end }
+
+  var start = run_start(text, end, letters)
+  if start == end { return none }
+  while broken_word_start(text, start) is some(earlier) {
+    start = run_start(text, earlier, letters)
+  }
+
+  touches_digit = [start - 1, text.skip(end, letters)].any(at => text.get(at) is some('0'..='9'))
+  if touches_digit { start } else { none }
 }
 
 // Goes back from this offset over figures, fractions such as ½, and what may come between them.
-fn pieces_start(text: [u8], end: Size) -> Size {
+fn figures_start(text: [u8], end: Size) -> Size {
   claim result <= end and (result == 0 or not in_split_number.has(text[result - 1]))
   claim every at in result..end { in_split_number.has(text[at]) or text[at] >= 0x80 }
   claim result == end or text[result] is not 0x80..=0xbf
@@ -228,23 +286,22 @@ fn before_and(text: [u8], end: Size) -> Size? {
   before_word(text, end, "and") else before_word(text, end, "&")
 }
 
-// A distance is expected after a bearing or "distance of", and whatever may lead on from those.
+// A distance is expected after a bearing or "distance of", and links or inches after a distance.
+// Spaces, punctuation and "for" may come between.
 fn expected_at(text: [u8], end: Size, previous: Call, landmark: Landmark) -> Expected {
   proved require previous.span.end <= end <= text.size
   claim every at in previous.span.end..end + 1 {
-    if rules.is_lead(text, at, end)
-        and (rules.ends_bearing(previous, at) or rules.ends_distance_of(text, at)) {
-      result is :distance
+    every unit: Unit {
+      if rules.is_expected(unit, previous, text, at) and rules.is_lead(text, at, end) {
+        result.covers(unit)
+      }
     }
   }
 
   start = max(lead_start(text, end), previous.span.end)
   if ends_bearing(previous, start) or ends_distance_of(text, start) { return :distance }
-  if start <= landmark.at and previous.span.end < landmark.at {
-    landmark.expected
-  } else {
-    :nothing
-  }
+  if 0 < start == previous.span.end { return :links_or_inches }
+  if start <= landmark.at { landmark.expected } else { :nothing }
 }
 
 // Goes back from this offset over spaces, punctuation and the word "for".

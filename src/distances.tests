@@ -232,10 +232,10 @@ test "however feet and inches are written, the feet aren't listed alone" {
   for inch in inch_marks + inch_words {
     for gap in ["", " ", "-", "\r\n", " - "] {
       for inches in inch_amounts {
-        // The 6 1/2' of "10 feet6 1/2''" is a damaged amount too, with a warning of its own.
-        is_damaged = foot_words.has(foot)
-          and gap == ""
-          and inches.bytes.find_in(angle_gap) is not none
+        // The 6' of "10 feet6''" is a damaged amount too, with a warning of its own.
+        touches_word = foot_words.has(foot) and gap == "" and inches != "½"
+        is_damaged = touches_word
+          and (not foot.ends_with(".") or inches.bytes.find_in(angle_gap) is not none)
           and foot_marks.any(mark => inch.starts_with(mark))
         expect reading("N 45° E 10{foot}{gap}{inches}{inch} to")
           == "N 45°00'00\" E" + "; unclear distance".repeat(1 + Int(is_damaged))
@@ -366,7 +366,7 @@ test "split links or inches are never listed after a distance" (number: u16) {
   between = List.filled_by(Sim.below(3), _ => sim.one_of(leads)).join("")
   place = sim.one_of(["12 chains", "N 4 E 25 ft.", "N 4 E 25'", "(2) rods"]) + between + " "
   pieces = concat([whole[..at], sim.one_of(splits), whole[at..]])
-  expect_no_piece(place, whole, pieces, sim.one_of([" links", " lks.", " inches"]))
+  expect_no_piece(place, whole, pieces, sim.one_of([" links", " lks", " inches"]))
 }
 
 test "only split links and inches are refused after a distance, and a foot mark doesn't count" {

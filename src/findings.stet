@@ -122,7 +122,7 @@ fn read_in_full(text: [u8], phrase: Phrase, edit latest: Call, edit landmark: La
 
   reading: Reading = match phrase {
     :bearing(bearing) => bearings.read(text, bearing)
-    :distance(distance) => distances.read(text, distance, latest, landmark)
+    :distance(distance) => distances.read(text, distance, latest, edit landmark)
   }
 
   match take reading {

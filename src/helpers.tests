@@ -40,7 +40,7 @@ fn plain_scan(text: [u8]) -> Findings {
     outcome: Reading = match phrase {
       :bearing(bearing) => bearings.read(text, bearing)
       :distance(distance) =>
-        distances.read(text, distance, found.calls.last() else no_call(), landmark)
+        distances.read(text, distance, found.calls.last() else no_call(), edit landmark)
     }
 
     match take outcome {

@@ -231,6 +231,7 @@ pub inline fn read_distance(text: [u8], phrase: DistancePhrase, edit call: Call)
   if text[number.end] == ')' or (text[phrase.span.end - 1] | 0x20) -% 'a' >= 26 { return false }
   if text[number.start] is '0' | 'O' and number.size() > 4 { return false }  // It could be 0,500.
   if not stands_alone(text[number.start - 4..number.start]) { return false }
+  if could_follow_misread(text, number.start, call.span.end) { return false }
   if phrase.unit is :feet and could_have_inches(text[phrase.span.end..]) { return false }
 
   bytes = packed.load_number(text, number)
@@ -272,7 +273,7 @@ const is_space: u8 = 4
 
 const lookback: [u8; 256] = table_of(index => match u8(index) {
   byte if spaces.has(byte) => goes_on | is_space
-  '.' | ',' | '-' => goes_on
+  '.' | ',' | ';' | ':' | '-' => goes_on
   byte if digits.has(byte) or byte == '/' or byte >= 0x80 => 0
   else => ends_search
 })
@@ -285,6 +286,18 @@ inline fn stands_alone(before: [u8]) -> Bool {
   }
 
   is_clear & (lookback[before[3]] >> 2) & ends_search != 0
+}
+
+const before_amount = ascii_set(" \t\r\n\u{c}.,;:-")
+
+// Whether the word before a number could be a piece of it, as 1S is. It could if it touches a true
+// digit, or is the second half of a broken word.
+inline fn could_follow_misread(text: [u8], number_start: Size, previous_end: Size) -> Bool {
+  end = numbers.run_start(text, number_start, before_amount)
+  if end == previous_end { return false }
+  start = numbers.run_start(text, end, vocabulary.letters)
+  some([earlier, last]) = text.slice(start - 2, start) else return true
+  last.is_digit() or (spaces.has(last) and vocabulary.angle_gap.has(earlier))
 }
 
 // Whether anything like a figure comes next, after any spaces and punctuation.

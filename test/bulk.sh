@@ -56,8 +56,11 @@ grep -q 'agree on 400,000 calls' bench.txt
 
 # A scanner that went back over the text for each piece would take hours on these.
 for piece in 1 1l 1,111 ' ' 'N 1 ' "½'" "1'" 1/2ft '½ft' '.-' 'and 1/2 ft' \
-  '1 ch-|' 'N1de-|' '1fe-|et 1/2ft' 'fe-|et' '1, ' '½ ' '1 and 1/ 2 ft '; do
+  '1 ch-|' 'N1de-|' '1fe-|et 1/2ft' 'fe-|et' '1, ' '½ ' '1 and 1/ 2 ft ' \
+  'for ' '1for' '1a ' '1S0ft ' 'lft1 ' '1alft ' 'lch-|ain' 'S95W ' '1S 2 links; '; do
   { printf 'N 1° E N '; repeat 300000 "$piece"; printf ' feet'; } > hard.txt
+  scan_with_both hard.txt
+  { printf 'N 1° E '; repeat 300000 "$piece"; printf ' 1 feet'; } > hard.txt
   scan_with_both hard.txt
 done
 
