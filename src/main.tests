@@ -273,3 +273,23 @@ test "damaged pieces, pieces with a colon and split links are refused" with scen
     + "-: byte 72: unclear distance: 5 0 links\n"
   with_tool(() => expect_scan(input, rows, warnings))
 }
+
+test "an amount that may have lost its point or its whole number is refused" with scenarios {
+  input = "N 45° E . 5 chains; S 4° W. 5 chains; S 5° W .5 chains; N 6° E . 120.50 feet; "
+    + "N 7° E lOand 1/2 rods along said land 1/2 mile\n"
+  rows = [
+    `-,0,8,bearing,"N 45°00'00"" E",NE,45,0,0,,,`,
+    `-,21,7,bearing,"S 04°00'00"" W",SW,4,0,0,,,`,
+    `-,30,8,distance,5 chains,,,,,5,chains,`,
+    `-,40,7,bearing,"S 05°00'00"" W",SW,5,0,0,,,`,
+    `-,48,9,distance,0.5 chains,,,,,0.5,chains,`,
+    `-,59,7,bearing,"N 06°00'00"" E",NE,6,0,0,,,`,
+    `-,69,11,distance,120.50 feet,,,,,120.50,feet,`,
+    `-,82,7,bearing,"N 07°00'00"" E",NE,7,0,0,,,`,
+    `-,121,8,distance,0.5 miles,,,,,0.5,miles,`,
+  ]
+
+  warnings =
+    "-: byte 9: unclear distance: . 5 chains\n" + "-: byte 90: unclear distance: lOand 1/2 rods\n"
+  with_tool(() => expect_scan(input, rows, warnings))
+}
