@@ -360,6 +360,21 @@ test "a piece of a split number is never listed as the whole" (number: u16, cent
   expect_no_piece(any_place(), whole, pieces, sim.one_of([" feet", "'"]))
 }
 
+test "an amount that's split after its leading point is never listed as the whole" (number: u16) {
+  (place, figures) = (any_place() + " ", sim.one_of(["{number}", "l{number}", "O{number}"]))
+  gap = sim.one_of([" ", "\n", "\r\n", "\t  ", "\u{c}"])
+  expect_no_piece(place, ".{figures}", ".{gap}{figures}", sim.one_of([" chains", "'"]))
+}
+
+test "only a loose period, where a distance is expected, puts an amount with no point in doubt" {
+  expect reading("a distance of . {each("12 1/2", "½", "1,320", "lO")} feet") == "unclear distance"
+  expect reading("a distance of{each(". ", " .. ", " ., ", " . for ", " . (")}5 feet") == "5 feet"
+  expect reading("a distance of . {each("0.5", ".5")} feet") == "0.5 feet"
+  expect reading(each("a distance of . (5) feet", "to a stake . 5 feet")) == "5 feet"
+  expect reading("12 chains . 5 links") == "12 chains; 5 links"
+  expect reading("N 45° E . O Miles") == "N 45°00'00\" E"
+}
+
 test "split links or inches are never listed after a distance" (number: u16) {
   whole = "{Int(number) + 10}".bytes
   at = 1 + Sim.below(whole.size - 1)
