@@ -1,9 +1,6 @@
 # Notes
 
 ## Open questions
-- `N 45° E . 5 chains` could be `.5` split after its point, or 5 after the bearing's period. No
-  other figure stands before the amount, so it's 5 chains. Should a loose period be refused? One
-  that touches the amount is its point, so `N 45° E .120 feet` and `E..120 feet` are 0.120 feet.
 - Should a split number be refused in more places? These list its last piece, with no warning:
   `N 45° E 12 (1/2) feet` and `one hundred and 20 feet`.
 - `Township 5 North 12 West`, `250 South 40 East` and `the North 40 East` are listed as bearings, and
@@ -64,6 +61,9 @@
   of letters and digits with a true digit in it, apart from a bearing or a listed distance.
   `12 and 1/ 2 rods` and `(1 320) feet` are split too. A whole number with its fraction is still
   read, and so is an amount in brackets.
+- Where a distance is expected, an amount with no point is refused straight after a period that has
+  a space or a line break on each side (`E . 5 chains`). `E. 5 chains` is 5. A period that touches
+  the amount is its point, so `E .120 feet` and `E..120 feet` are 0.120 feet, but `E.120` is 120.
 - A range (`10-20 feet`), an improper fraction (`121/2`), misplaced commas (`0,500`), or an amount
   with more digits than 63 bits hold is refused. A fraction is rounded to six places.
 - Units aren't converted or added up: `12 chains 50 links` is two rows. Any length is listed, even

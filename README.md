@@ -149,7 +149,8 @@ A scan that listed nothing would keep the rules above, so finding the calls is o
 - That a split number gets a warning with all of its pieces, and that it's also refused after a
   refused bearing, or when ½, "and" or a piece such as `1S0` is among them.
 - That other damaged numbers, such as `10-20` and `12S 1/2`, are refused. So are misplaced commas,
-  feet with inches after them, and a fraction after a number in words.
+  feet with inches after them, an amount after a loose period, and a fraction after a number in
+  words.
 - That a split or misread word doesn't turn a bearing from West to East, apart from the style of
   `N45DEGE`, which is an open question in NOTES.md.
 - The file's name in the CSV, the warnings, the timing report, and that UTF-16 is refused.

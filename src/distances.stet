@@ -100,6 +100,12 @@ pub fn read(
   amount = read_amount(text, parts)
   if not touches_bearing and is_word(text, number, amount) { return :prose }
 
+  // The amount of "E . 5 chains" could be .5, unless it has a point of its own.
+  could_lack_point = is_expected and not is_bracketed and not number.of_text(text).has('.')
+  if could_lack_point and loose_period_before(text, span.start) is some(period) {
+    return :refused(Refusal { span: Span { ..span, start: period }, reason: :unclear_distance })
+  }
+
   refusal = Reading.refused(Refusal { span, reason: :unclear_distance })
   if not touches_bearing and not is_bracketed and continues_something(text, start, previous) {
     return refusal
@@ -122,6 +128,13 @@ fn without_punctuation(text: [u8], number: Span) -> Span {
   rest = rest.strip_prefix(".") else rest
   rest = rest.strip_prefix(",") else rest
   Span { start: number.end - rest.size, end: number.end }
+}
+
+// If a period with a space on each side comes just before this offset, returns where it is.
+fn loose_period_before(text: [u8], at: Size) -> Size? {
+  end = run_start(text, at, spaces)
+  some([before, '.']) = text.slice(end - 2, end) else return none
+  if end < at and spaces.has(before) { end - 1 } else { none }
 }
 
 // If a number is only a fraction, finds the start of the whole number that goes with it: the 12 of

@@ -309,10 +309,15 @@ const places_for_distance: List<Text> = ["N 45° E ", "N.45°E.", "N 4 Ea-\nst,\
 const openings: List<Text> = ["N 45° E", "N 95° E", "N 45.5 East", "a distance of"]
 const leads: List<Text> = [" ", "\r\n", " for ", " FOR\n", ". ", ",", ";", ":", "(", "-", "–", "—"]
 
-// Any opening, and up to three things that may come between it and its distance.
+// Any opening, and up to three things that may come between it and its distance. A period that's
+// last touches what's before it, since a loose one could be the amount's point.
 fn any_place() -> Text {
   if Sim.below(4) == 0 { return sim.one_of(places_for_distance) }
   between = List.filled_by(Sim.below(4), _ => sim.one_of(leads)).join("")
+  if between.trim_end().strip_suffix(".") is some(rest) {
+    return sim.one_of(openings) + rest.trim_end() + ". "
+  }
+
   sim.one_of(openings) + between + if between.ends_with("(") { "" } else { " " }
 }
 
@@ -367,7 +372,8 @@ test "an amount that's split after its leading point is never listed as the whol
 }
 
 test "only a loose period, where a distance is expected, puts an amount with no point in doubt" {
-  expect reading("a distance of . {each("12 1/2", "½", "1,320", "lO")} feet") == "unclear distance"
+  expect reading("a distance of . {each("12 1/2", "½", "1,320", "lO", "1 20", "1. 2")} feet")
+    == "unclear distance"
   expect reading("a distance of{each(". ", " .. ", " ., ", " . for ", " . (")}5 feet") == "5 feet"
   expect reading("a distance of . {each("0.5", ".5")} feet") == "0.5 feet"
   expect reading(each("a distance of . (5) feet", "to a stake . 5 feet")) == "5 feet"

@@ -278,14 +278,15 @@ const lookback: [u8; 256] = table_of(index => match u8(index) {
   else => ends_search
 })
 
-// Whether these four bytes end in a space, and show that no piece of a split number is before it.
+// Whether these four bytes end in a space, and show that no figure or loose period is before it.
 inline fn stands_alone(before: [u8]) -> Bool {
   var is_clear = lookback[before[0]]
   for at in 1..3 {
     is_clear = lookback[before[at]] | ((lookback[before[at]] >> 1) & is_clear)
   }
 
-  is_clear & (lookback[before[3]] >> 2) & ends_search != 0
+  has_loose_period = (lookback[before[1]] & is_space != 0) & (before[2] == '.')
+  (is_clear & (lookback[before[3]] >> 2) & ends_search != 0) & (not has_loose_period)
 }
 
 const before_amount = ascii_set(" \t\r\n\u{c}.,;:-")
