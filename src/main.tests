@@ -293,3 +293,17 @@ test "an amount that may have lost its point or its whole number is refused" wit
     "-: byte 9: unclear distance: . 5 chains\n" + "-: byte 90: unclear distance: lOand 1/2 rods\n"
   with_tool(() => expect_scan(input, rows, warnings))
 }
+
+test "a call with no-break spaces is found, and covers both bytes of each" with scenarios {
+  input = "thence N_45°_3O'_E_12_1/2_rods; S 4° W, a distance_of_120'; S 5° W_1_320 feet\n"
+  rows = [
+    `-,7,15,bearing,"N 45°30'00"" E",NE,45,30,0,,,17:O>0`,
+    `-,24,13,distance,12.5 rods,,,,,12.5,rods,`,
+    `-,39,7,bearing,"S 04°00'00"" W",SW,4,0,0,,,`,
+    `-,64,4,distance,120 feet,,,,,120,feet,`,
+    `-,70,7,bearing,"S 05°00'00"" W",SW,5,0,0,,,`,
+  ]
+
+  warning = "-: byte 79: unclear distance: 1 320 feet\n"
+  with_tool(() => expect_scan(input.replace("_", "\u{a0}"), rows, warning))
+}
