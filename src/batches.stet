@@ -30,9 +30,10 @@ pub fn Batch.clear(edit self) {
 // `origin` is the text's offset in its file.
 pub fn Batch.scan(edit self, file_name: Str, origin: Size, text: [u8], scanner: Scanner) {
   // It adds a row for each call of a sound list, with the origin added to every offset.
-  claim rules.is_sound(@rows.calls, text)
+  spec plain = rules.with_plain_spaces(text)
+  claim rules.is_sound(@rows.calls, plain)
   claim @rows.bytes()
-    == (old @rows).bytes() + row_format.rows_of(@rows.lead_text(), origin, text, @rows.calls)
+    == (old @rows).bytes() + row_format.rows_of(@rows.lead_text(), origin, plain, @rows.calls)
 
   @rows.start_text(file_name, origin)
   match scanner {

@@ -39,7 +39,7 @@ Findings is Collector {
 }
 
 pub fn scan(text: [u8], scanner: Scanner) -> Findings {
-  claim rules.is_sound(result.calls, text)
+  claim rules.is_sound(result.calls, rules.with_plain_spaces(text))
 
   match scanner {
     :hand => scan_by_hand(text)

@@ -177,7 +177,13 @@ fn expect_same_when_broken(text: [u8], offsets: [Size], word_break: Str) {
     if at < text.size { broken.push(text[at]) }
   }
 
-  var expected = scan(text, :hand)
+  expected = scan(text, :hand).moved_by(moved)
+  for scanner in Scanner.all { expect scan(broken, scanner) == expected }
+}
+
+// `moved` has the new offset of each byte.
+fn Findings.moved_by(take self, moved: [Size]) -> Findings {
+  var expected = self
   for edit call in expected.calls {
     call.span = call.span.moved_by(moved)
     for edit repair in call.repairs { repair.span = repair.span.moved_by(moved) }
@@ -185,7 +191,7 @@ fn expect_same_when_broken(text: [u8], offsets: [Size], word_break: Str) {
 
   for edit refusal in expected.refusals { refusal.span = refusal.span.moved_by(moved) }
 
-  for scanner in Scanner.all { expect scan(broken, scanner) == expected }
+  expected
 }
 
 fn Span.moved_by(self, moved: [Size]) -> Span {
@@ -256,6 +262,39 @@ test "a damaged deed reads the same with its words broken" (count: u8) {
 
   trace((text.utf8_lossy(), offsets))
   expect_same_when_broken(text, offsets, sim.one_of(word_breaks))
+}
+
+// Makes each chosen space a no-break one, which must change nothing but where things are.
+fn expect_same_with_no_break(text: [u8], is_chosen: fn(Size) -> Bool) {
+  var changed = List<u8>(), moved = List<Size>()
+  for at, byte in text {
+    moved.push(changed.size)
+    if byte == ' ' and is_chosen(at) { changed.extend("\u{a0}") } else { changed.push(byte) }
+  }
+
+  expected = scan(text, :hand).moved_by(moved)
+  for scanner in Scanner.all { expect scan(changed, scanner) == expected }
+  expect_same_in_pieces(changed, expected)
+}
+
+// These have a space in each place where a reader looks for one.
+const spaced_samples: List<Text> = [
+  "along U. S. 40 East to N 45 E for 120' by a stake , lO rods",
+  "South 45 de grees West ( 120. 50 feet to N 95 E ; 1S 0 feet",
+  "the Nor-\n  th 4 W . 5 chains 5 0 links to twelve and 1/2 rods",
+  "a dis-\r\n tance of 25 ft. , 6 in. to the 12 and 1/ 2 rods à 10 ft 6 \" ",
+]
+
+test "a text reads the same with any one of its spaces a no-break one, or all of them" {
+  sample = each(samples + spelled_out_samples + spaced_samples).bytes
+  for chosen in 0..sample.size { expect_same_with_no_break(sample, at => at == chosen) }
+  expect_same_with_no_break(sample, _ => true)
+}
+
+test "a damaged deed reads the same with no-break spaces" (count: u8) {
+  text = damaged(samples + spelled_out_samples + spaced_samples, count)
+  trace(text.utf8_lossy())
+  expect_same_with_no_break(text, _ => Sim.below(2) == 0)
 }
 
 fn is_read_quickly<S: Parser>(phrase: Str, take scanner: S) -> Bool {

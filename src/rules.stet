@@ -6,6 +6,16 @@ import ./numerals { is_digit, is_sum, spells_decimal, spells_fraction, spells_wh
 import ./phrases { Span }
 import ./vocabulary { Unit }
 
+// The rules are about the text with each no-break space taken as two plain ones.
+pub spec fn with_plain_spaces(text: [u8]) -> [u8] {
+  range_list(0, text.size).map(at => if is_in_no_break_space(text, at) { u8(' ') } else { text[at] })
+}
+
+pub spec fn is_in_no_break_space(text: [u8], at: Int) -> Bool {
+  (text.get(at) == 0xc2 and text.get(at + 1) == 0xa0)
+    or (text.get(at - 1) == 0xc2 and text.get(at) == 0xa0)
+}
+
 pub spec fn is_sound(found: [Call], text: [u8]) -> Bool {
   every at, call in found {
     may_follow(call, if at == 0 { calls.no_call() } else { found[at - 1] }, text)
