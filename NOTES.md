@@ -7,7 +7,6 @@
   `N 4 5 E` as 4°05'. Should a bearing with no marks get a warning instead of a row?
 - `S 45 DEGE W` is East, since it begins as `N45DEGE` does. Should that style be refused?
 - `43,560 ft²`, `1997 ch. 45` and `Page 12⏎Miles Standish` are listed as distances. Should they be?
-- A call with no-break spaces in it isn't found. There's no warning. Do your files have them?
 - A large file that is rewritten in place during a scan gives rows of both texts, and exit code 0.
   Should that stop the run? It would stop one on a file that's still being added to as well.
 
@@ -25,6 +24,7 @@
 8. Where a distance is expected, a piece of a split number is never listed as the whole.
 9. The list and the warnings are the same however the input is cut, and on any number of cores.
 10. A degree sign is only repaired after a bearing's degrees, at a mark that can stand for one.
+11. A text gives the same bearings and distances with no-break spaces as with plain ones.
 
 ## Other rules
 - Settled: anything past 90°00'00" is refused, though SPEC.md's wording would let 90°30' through.
@@ -36,6 +36,7 @@
 - A break is a hyphen, then at once LF or CR LF, then any spaces or tabs. Any other hyphen joins
   nothing, so `120 feet-⏎thence` is 120 feet and `12 perch-⏎established` is 12 perches.
 - Text is UTF-8 or ASCII. Other bytes do no harm, and Latin-1's degree sign is understood.
+  Its no-break space, the byte A0 by itself, isn't. A warning quotes a no-break space as a plain one.
 - A quote counts as a degree sign only before marked minutes. So does a 0 or an O after two digits
   of degrees, as in `450 30'` and `45030'`. A lower-case o counts after two digits.
 - A bearing is refused if a field has the wrong mark (`45°15"`), a decimal point, or a padded third

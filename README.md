@@ -40,6 +40,8 @@ degrees, minutes and seconds, the units, and the "distance" of "distance of", bu
 abbreviations. The call's length covers the whole word, and the break isn't listed as a repair.
 `South 45 de grees West`, with no hyphen, is refused as an unclear bearing.
 
+A no-break space (U+00A0) counts as a space. Offsets and lengths count both of its bytes.
+
 A distance is expected after a bearing, listed or refused, and after "distance of". Spaces, line
 breaks, the word "for" and any of `. , ; : ( - – —` may come between. There a foot mark counts, as
 in `N 45° E (120.5')`, and a split number is refused. `N 45° E 120. 50 feet` gives the bearing, and
@@ -87,7 +89,8 @@ was lost. An input that begins with UTF-16's byte-order mark, FF FE or FE FF, ca
 
 ## What's proved
 These hold for every input and either scanner, for the whole list that `bench` times, and for the
-rows that `scan` makes of each piece of its input. src/rules.stet states most of them.
+rows that `scan` makes of each piece of its input. src/rules.stet states most of them. They take
+each no-break space as two plain ones, and it's proved that the scanners are given just that text.
 - No bearing is over 90°, or has 60 or more minutes or seconds. The range check refuses no angle
   that is within those limits.
 - Every call lies within the text, and every repair within its call. The calls are in the order of
@@ -146,6 +149,8 @@ A scan that listed nothing would keep the rules above, so finding the calls is o
   rows in order, are only tested too.
 - That breaking words changes nothing but offsets and lengths. Each word is tried at every place
   where it can break, and damaged deeds are broken at random.
+- That no-break spaces change nothing but offsets and lengths, which is that two spaces read as one
+  does. Each space of many samples is tried, and those of damaged deeds at random.
 - That a split number gets a warning with all of its pieces, and that it's also refused after a
   refused bearing, or when ½, "and" or a piece such as `1S0` is among them.
 - That other damaged numbers, such as `10-20` and `12S 1/2`, are refused. So are misplaced commas,

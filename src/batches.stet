@@ -1,6 +1,7 @@
 // What one job has found, ready to be printed.
 import cpu/simd512
 import ./calls { Call, Refusal }
+import ./encoding
 import ./findings { Collector, Scanner }
 import ./hand_scanner { HandScanner }
 import ./report { Rows, Warnings }
@@ -36,9 +37,10 @@ pub fn Batch.scan(edit self, file_name: Str, origin: Size, text: [u8], scanner: 
     == (old @rows).bytes() + row_format.rows_of(@rows.lead_text(), origin, plain, @rows.calls)
 
   @rows.start_text(file_name, origin)
+  changed = encoding.with_plain_spaces(text)
   match scanner {
-    :hand => @scan_by_hand(text)
-    :table => @scan_by_table(text)
+    :hand => @scan_by_hand(changed else text)
+    :table => @scan_by_table(changed else text)
   }
 }
 

@@ -128,7 +128,7 @@ fn starts_word(text: [u8], at: Size) -> Bool {
       and second.is_letter())
 }
 
-// Whether the S of "U. S." is here. A byte that isn't ASCII may be part of a no-break space.
+// Whether the S of "U. S." is here. A byte that isn't ASCII may be part of some other space.
 fn ends_us(text: [u8], at: Size) -> Bool {
   before = text.first_items(at)
   u = before.find_last_where(byte => byte != '.' and byte < 0x80 and not byte.is_space())

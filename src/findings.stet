@@ -2,6 +2,7 @@
 import ./bearings
 import ./calls { Call, Reading, Refusal, no_call }
 import ./distances { Landmark }
+import ./encoding
 import ./hand_scanner { HandScanner }
 import ./parsers { Parser }
 import ./phrases { Phrase }
@@ -41,9 +42,10 @@ Findings is Collector {
 pub fn scan(text: [u8], scanner: Scanner) -> Findings {
   claim rules.is_sound(result.calls, rules.with_plain_spaces(text))
 
+  changed = encoding.with_plain_spaces(text)
   match scanner {
-    :hand => scan_by_hand(text)
-    :table => scan_by_table(text)
+    :hand => scan_by_hand(changed else text)
+    :table => scan_by_table(changed else text)
   }
 }
 

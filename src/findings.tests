@@ -9,7 +9,7 @@ import ./vocabulary { Unit }
 const pieces: List<Text> = [
   "N|S|north|SOUTH|E|w|East| | |\n|-|.|,|/|(|)|0|4|45|95|O|l|o|½|1/2|°|*|'|\"|’|d|deg|min|sec|secOnds",
   "feet|ft|links|inks|inch|ch|rOd|and|x|é| a plain run of words |-\n|\r| to | N|\nth|th",
-  "!|·|—|twelve|U|in|de",
+  "!|·|—|twelve|U|in|de|\u{a0}|for|;",
 ].flat_map(line => line.split('|').map(piece => "{piece}"))
 
 const samples: List<Text> = [
@@ -62,8 +62,10 @@ test "the scanners agree on every small change to a sample" {
 }
 
 test "a word after a cut is read the same whatever came before it" {
-  for before in ["N 4 E", "N 4 E 1", "N 4", "1'", "1 and", "distance of", "distance", "1Nor-"] {
-    for gap in [" ", "\n", "\r\n", "\n "] {
+  for before in [
+    "N 4 E", "N 4 E 1", "N 4", "1'", "1 and", "distance of", "distance", "1Nor-", "N 95 E", "1 ft",
+  ] {
+    for gap in [" ", "\n", "\r\n", "\n ", "\u{a0}", "\n\u{a0}", "\n\u{a0} "] {
       for word in ["th", "b", "band", "hof", "N", "N 4 E", "tdistance of", "t1", "th-\nfe-\net"] {
         for after in [" 1/2 rod", " 1 2'", "1 ft", ".1 ft", " l rod", " 6\""] {
           text = concat([before, gap, word, after])

@@ -64,7 +64,7 @@ pub fn checked_scan(text: [u8]) -> Findings {
 }
 
 fn agreed_scan(text: [u8]) -> Findings {
-  found = plain_scan(text)
+  found = plain_scan(text.replace("\u{a0}", "  "))
   expect findings.scan(text, :hand) == found
   expect findings.scan(text, :table) == found
   found

@@ -9,7 +9,7 @@ import ./vocabulary { angle_gap }
 const first_letters = ascii_set("bhjknqtuxzBHJKNQTUXZ")
 
 // Whether an offset is a cut depends on just this many bytes before it, and from it on.
-pub const lookback = 2
+pub const lookback = 3
 pub const lookahead = 8
 
 pub spec fn has_cut(text: [u8], at: Int) -> Bool {
@@ -17,12 +17,17 @@ pub spec fn has_cut(text: [u8], at: Int) -> Bool {
 
   lookback <= at < text.size
     and first_letters.has(text[at])
-    and text[at - 1] is ' ' | '\n'
-    and not angle_gap.has(text[at - 2])
+    and ((text[at - 1] is ' ' | '\n' and not could_end_gap(text[at - 2]))
+      or (text[at - 2] == 0xc2 and text[at - 1] == 0xa0 and not could_end_gap(text[at - 3])))
     and any end in at..min(at + lookahead, text.size) {
-      text[end] is ' ' | '\n' and every k in at..end { text[k].is_letter() }
+      (text[end] is ' ' | '\n'
+          or (end + 1 < at + lookahead and text[end] == 0xc2 and text.get(end + 1) == 0xa0))
+        and every k in at..end { text[k].is_letter() }
     }
 }
+
+// A no-break space is the bytes c2 a0.
+fn could_end_gap(byte: u8) -> Bool { angle_gap.has(byte) or byte == 0xa0 }
 
 pub spec fn has_no_cut(text: [u8], from: Int, to: Int) -> Bool {
   every at in from..to { not has_cut(text, at) }
@@ -74,11 +79,14 @@ fn is_cut(text: [u8], at: Size) -> Bool {
   proved require lookback <= at < text.size and first_letters.has(text[at])
   claim result == has_cut(text, at)
 
-  if text[at - 1] is not ' ' | '\n' { return false }
+  follows_no_break = text[at - 2] == 0xc2 and text[at - 1] == 0xa0
+  if not follows_no_break and text[at - 1] is not ' ' | '\n' { return false }
 
   // After a hyphen or more space, the word could be the second half of a broken one.
-  if angle_gap.has(text[at - 2]) { return false }
+  if could_end_gap(text[at - 2 - Int(follows_no_break)]) { return false }
 
   // With a figure in it, it could be the damaged whole number of "N2 1/2 rods".
-  text[at..].first_items(lookahead).first_where(byte => not byte.is_letter()) is some(' ' | '\n')
+  window = text[at..].first_items(lookahead)
+  end = window.find_where(byte => not byte.is_letter()) else return false
+  window[end..] is [' ' | '\n', ..] | [0xc2, 0xa0, ..]
 }

@@ -3,7 +3,7 @@ test "no word that goes on with a phrase, or that a reader looks for, begins at 
     + vocabulary.marks.map(word => word.bytes)
     + vocabulary.units.map(word => word.bytes)
     + "and of distance grees O l".bytes.words().map(word => copy word)
-  for word in words { expect next_cut(concat(["1 ", word, " "]), 0) is none }
+  for word in words { expect next_cut(concat(["12 ", word, " "]), 0) is none }
 }
 
 test "a text is cut before a plain word, but not inside a broken one" {
@@ -11,5 +11,11 @@ test "a text is cut before a plain word, but not inside a broken one" {
   expect next_cut("5 feet\nthence\n", 0) == 7
   expect next_cut("5 feet to ", 8) is none
   expect next_cut("Nor-{each("\n", "\r\n", "\n ", "\n\t ")}th ", 0) is none
-  expect next_cut(each("1 N2 ", "1 Nor-\nth ", "1 to"), 0) is none
+  expect next_cut(each("12 N2 ", "12 Nor-\nth ", "12 to"), 0) is none
+}
+
+test "a text is cut at no-break spaces as it is at plain ones" {
+  expect next_cut("5_feet_to_the".replace("_", "\u{a0}"), 0) == 9
+  text = each("Nor-\n_th_", "Nor-\n_ th ", "Nor-\n__th ", "12_to½_", "12àto_")
+  expect next_cut(text.replace("_", "\u{a0}"), 0) is none
 }

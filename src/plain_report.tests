@@ -38,7 +38,8 @@ fn describe(repair: Repair, origin: Size, text: [u8]) -> Text {
   "{origin + repair.span.start}:{repair.span.of_text(text).utf8_lossy()}>{repair.fix.text}"
 }
 
-pub fn warning(file_name: Str, text: [u8], refusal: Refusal) -> Text {
+pub fn warning(file_name: Str, original: [u8], refusal: Refusal) -> Text {
+  text = original.replace("\u{a0}", "  ")
   lead = text[..refusal.span.start].last_items(16)
   word_start = if lead.find_last_where(byte => byte.is_space()) is some(at) { at + 1 } else { 0 }
   start = refusal.span.start - lead.size + word_start

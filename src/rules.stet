@@ -8,7 +8,8 @@ import ./vocabulary { Unit }
 
 // The rules are about the text with each no-break space taken as two plain ones.
 pub spec fn with_plain_spaces(text: [u8]) -> [u8] {
-  range_list(0, text.size).map(at => if is_in_no_break_space(text, at) { u8(' ') } else { text[at] })
+  range_list(0, text.size)
+    .map(at => if is_in_no_break_space(text, at) { u8(' ') } else { text[at] })
 }
 
 pub spec fn is_in_no_break_space(text: [u8], at: Int) -> Bool {

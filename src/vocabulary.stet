@@ -118,8 +118,8 @@ pub fn is_word_end(text: [u8], at: Size) -> Bool { at >= text.size or not text[a
 
 const before_a_word = ascii_set(" \t\r\n\u{c}([,;:\"")
 
-// The last two are a no-break space and a byte-order mark.
-const longer_before_a_word: List<Text> = ["--", "–", "—", "“", "\u{a0}", "\u{feff}"]
+// The last is a byte-order mark.
+const longer_before_a_word: List<Text> = ["--", "–", "—", "“", "\u{feff}"]
 
 // Whether what starts here is plainly a word of its own, and not the end of one such as "we'll".
 pub fn stands_apart(text: [u8], at: Size) -> Bool {
