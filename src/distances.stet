@@ -6,11 +6,10 @@ import ./numbers { Amount, run_start }
 import ./numerals
 import ./phrases { DistancePhrase, Span }
 import ./rules { Parts }
-import ./vocabulary {
-  Unit, Word, amount_figures, angle_gap, digits, is_letter_or_digit, letters, spaces,
-}
+import ./vocabulary { Unit, Word, amount_figures, angle_gap, digits, is_letter_or_digit, spaces }
 import ./word_breaks
 
+const letters = ascii_set_where(byte => byte.is_letter())
 const letters_and_hyphen = ascii_set_where(byte => byte.is_letter() or byte == '-')
 const lead_bytes = ascii_set(" \t\r\n\u{c}.,;:(-")
 const lead_words: List<Text> = ["for", "–", "—"]
@@ -81,8 +80,8 @@ pub fn read(
 
   // Other figures before the amount are pieces of it where it's expected, as in "E 120. 50 feet".
   // Anywhere else, they could be those of "Lot 5, 120 feet".
-  is_expected = expected_at(text, span.start, previous, landmark) is :distance
-  before = before_split_number(text, span.start, previous, landmark)
+  earlier = landmark
+  before = before_split_number(text, span.start, previous, earlier)
   landmark = Landmark { at: span.start, expected: before.expected }
   first = text.skip(before.at, between_pieces)
   if not is_bracketed and first < span.start and before.expected.covers(phrase.unit) {
@@ -94,15 +93,18 @@ pub fn read(
 
   // A foot mark is also a minute mark and a quote, so it only counts where a distance is expected.
   has_foot_mark = not text[span.end - 1].is_letter()
-  if has_foot_mark and not is_expected { return :prose }
+  if has_foot_mark and expected_at(text, span.start, previous, earlier) is not :distance {
+    return :prose
+  }
 
   parts = parts_of(text, number)
   amount = read_amount(text, parts)
   if not touches_bearing and is_word(text, number, amount) { return :prose }
 
   // The amount of "E . 5 chains" could be .5, unless it has a point of its own.
-  could_lack_point = is_expected and not is_bracketed and not number.of_text(text).has('.')
-  if could_lack_point and loose_period_before(text, span.start) is some(period) {
+  if loose_period_before(text, number.start) is some(period)
+      and not number.of_text(text).has('.')
+      and expected_at(text, span.start, previous, earlier) is :distance {
     return :refused(Refusal { span: Span { ..span, start: period }, reason: :unclear_distance })
   }
 

@@ -300,7 +300,7 @@ test "a damaged deed reads the same with no-break spaces" (count: u8) {
 }
 
 fn is_read_quickly<S: Parser>(phrase: Str, take scanner: S) -> Bool {
-  text = concat(["to a stake ", phrase, " and words after it".repeat(4)])
+  text = concat(["thence to a stake ", phrase, " and words after it".repeat(4)])
   var parser = scanner, call = no_call()
   for at in 0..text.size {
     place = sieve.place_at(text, at, 0) else continue

@@ -227,11 +227,12 @@ pub inline fn read_distance(text: [u8], phrase: DistancePhrase, edit call: Call)
   }
 
   number = phrase.number
-  if number.start < 8 or not 1 <= number.size() <= 8 { return false }
+  if number.start < 16 or not 1 <= number.size() <= 8 { return false }
   if text[number.end] == ')' or (text[phrase.span.end - 1] | 0x20) -% 'a' >= 26 { return false }
   if text[number.start] is '0' | 'O' and number.size() > 4 { return false }  // It could be 0,500.
   if not stands_alone(text[number.start - 4..number.start]) { return false }
-  if could_follow_misread(text, number.start, call.span.end) { return false }
+  has_room_for_word = number.start > call.span.end + 2
+  if has_room_for_word and could_be_piece(text[number.start - 16..][..16]) { return false }
   if phrase.unit is :feet and could_have_inches(text[phrase.span.end..]) { return false }
 
   bytes = packed.load_number(text, number)
@@ -289,16 +290,16 @@ inline fn stands_alone(before: [u8]) -> Bool {
   (is_clear & (lookback[before[3]] >> 2) & ends_search != 0) & (not has_loose_period)
 }
 
-const before_amount = ascii_set(" \t\r\n\u{c}.,;:-")
-
-// Whether the word before a number could be a piece of it, as 1S is. It could if it touches a true
-// digit, or is the second half of a broken word.
-inline fn could_follow_misread(text: [u8], number_start: Size, previous_end: Size) -> Bool {
-  end = numbers.run_start(text, number_start, before_amount)
-  if end == previous_end { return false }
-  start = numbers.run_start(text, end, vocabulary.letters)
-  some([earlier, last]) = text.slice(start - 2, start) else return true
-  last.is_digit() or (spaces.has(last) and vocabulary.angle_gap.has(earlier))
+// Whether the last word of these sixteen bytes could be a piece of a number, as 1S is. It could if
+// it touches a true digit or is the second half of a broken word.
+inline fn could_be_piece(before: [u8]) -> Bool {
+  letters = masks.bitmask_x16(k => (before[k] | 0x20) -% 'a' < 26)
+  gap = letters.leading_zeros()
+  start = 16 - gap - (~(letters <<% (gap % 16))).leading_zeros()
+  (earlier, last) = (before[max(start, 2) - 2], before[max(start, 2) - 1])
+  could_be_broken =
+    (lookback[last] & is_space != 0) & ((lookback[earlier] & is_space != 0) | (earlier == '-'))
+  (start < 2) | last.is_digit() | could_be_broken
 }
 
 // Whether anything like a figure comes next, after any spaces and punctuation.

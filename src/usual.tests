@@ -25,6 +25,17 @@ test "a zero is a degree sign just where the full reader takes it for one" {
   }
 }
 
+test "the word before an amount is taken for a piece just where the full reader takes it for one" {
+  start = each("", "1", "1-", "5fe-\n", "5fe-\r\n", "5fe-\n\t", "5fe-\n  ")
+  for size in 0..18 {
+    for gap in [" ", ": ", ". ", " . ", "., ", " (", " ( "] {
+      for word in ["x".repeat(size), "et" + "x".repeat(size)] {
+        _ = checked_scan("N 45° E {start}{word}{gap}50 feet")
+      }
+    }
+  }
+}
+
 fn any_gap() -> Text {
   sim.one_of(["", " ", " ", " ", "\n", "\r\n", ", ", "   ", "-", ". "])
 }
