@@ -70,7 +70,7 @@ pub fn read(
   number = if touches_bearing { without_punctuation(text, found) } else { found }
 
   // The ll of "all rods" is no amount, whatever comes before it.
-  ends_word = number.start > 0 and text[number.start - 1].is_letter()
+  ends_word = not touches_bearing and number.start > 0 and text[number.start - 1].is_letter()
   if ends_word and numbers.has_no_true_digit(number.of_text(text)) { return :prose }
 
   // Deeds often give a number twice, as in "one hundred (100) feet".
@@ -280,7 +280,10 @@ fn misread_letters_start(text: [u8], end: Size) -> Size? {
   }
 
   touches_digit = [start - 1, text.skip(end, letters)].any(at => text.get(at) is some('0'..='9'))
-  if touches_digit { start } else { none }
+  if not touches_digit { return none }
+
+  // The piece of "distance ofS1" starts after the "of".
+  if start + 2 < end and ends_distance_of(text, start + 2) { start + 2 } else { start }
 }
 
 // Goes back from this offset over figures, fractions such as ½, and what may come between them.

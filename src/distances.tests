@@ -421,6 +421,11 @@ test "a piece may be long, or have a broken word or a unit in it" {
   expect reading("along the road {piece} 50 feet") == "50 feet"
 }
 
+test "a damaged number gets a warning when it touches a bearing or \"distance of\"" {
+  expect reading("N 45° E/lO feet") == "N 45°00'00\" E; unclear distance"
+  expect reading("a distance of{each("S1 20", "land1/ 2", "1S 20")} rods") == "unclear distance"
+}
+
 test "a refused amount is a piece of the next, whose warning goes back no further" {
   text = "N 45° E 1 S0ft 1S0ft 50 feet"
   quotes = helpers.checked_scan(text).refusals.map(refusal => refusal.span.of_text(text))
