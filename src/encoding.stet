@@ -16,6 +16,8 @@ pub fn refuse_utf16(name: Str, start: [u8]) {
 // and no scanner or reader tells two spaces from one, so none of them has to know of no-break
 // spaces.
 pub fn with_plain_spaces(text: [u8]) -> List<u8>? {
+  claim never panics
+  claim terminates
   claim (result else text) == rules.with_plain_spaces(text)
 
   if text.find_bytes("\u{a0}") is none {

@@ -42,6 +42,10 @@ timeout 60 sh -c 'cat deeds.txt > pipes/deeds.txt' &
 (cd pipes && "$PROGRAM" scan deeds.txt) | cmp - hand.csv
 wait
 
+# No-break spaces change only offsets and lengths.
+sed "s/ /$(printf '\302\240')/g" deeds.txt | "$PROGRAM" scan | cut -d, -f4-11 > no_break.csv
+cut -d, -f4-11 hand.csv | cmp - no_break.csv
+
 # Each file's warnings come after all of its rows, and before the next file's.
 { printf 'N 95 E '; head -c 1000000 deeds.txt; } > large.txt
 printf 'N 96 E, N 6 E' > small.txt
