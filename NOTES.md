@@ -1,14 +1,12 @@
 # Notes
 
 ## Open questions
-- Should a split number be refused in more places? These list its last piece, with no warning:
-  `N 45° E 12 (1/2) feet` and `one hundred and 20 feet`.
-- `Township 5 North 12 West`, `250 South 40 East` and `the North 40 East` are listed as bearings, and
-  `N 4 5 E` as 4°05'. Should a bearing with no marks get a warning instead of a row?
-- `S 45 DEGE W` is East, since it begins as `N45DEGE` does. Should that style be refused?
-- `43,560 ft²`, `1997 ch. 45` and `Page 12⏎Miles Standish` are listed as distances. Should they be?
-- A large file that is rewritten in place during a scan gives rows of both texts, and exit code 0.
-  Should that stop the run? It would stop one on a file that's still being added to as well.
+- Should more things count as a split number after a bearing? These list the last piece, with no
+  warning: `E 1|0. 50 feet`, `E 120 — 50 feet`, `E 12-and 1/2 rods`, `E land 1/2 rods` (which could
+  be 1 and 1/2), and `12 chains and 5 0 links`.
+- Should an amount that touches a refused bearing be listed, as it is after a listed one?
+  `N 95° E.120 feet` and `N95°E;120'` get a warning for the distance too, and no row.
+- `25 ft., 6"` is 25 feet, as `120 feet, 1/2" pipe` is 120. So is `25'. 6 in.`. Is that right?
 
 ## Rules that must always hold
 1. Both scanners give me the same calls, offsets and repairs, whatever the input.
@@ -35,8 +33,8 @@
   the units, and the marks that may stand for a degree sign.
 - A break is a hyphen, then at once LF or CR LF, then any spaces or tabs. Any other hyphen joins
   nothing, so `120 feet-⏎thence` is 120 feet and `12 perch-⏎established` is 12 perches.
-- Text is UTF-8 or ASCII. Other bytes do no harm, and Latin-1's degree sign is understood.
-  Its no-break space, the byte A0 by itself, isn't. A warning quotes a no-break space as a plain one.
+- Text is UTF-8 or ASCII. Other bytes do no harm, and Latin-1's degree sign is understood. Its
+  no-break space, the byte A0 by itself, isn't. A warning quotes U+00A0 as a plain space.
 - A quote counts as a degree sign only before marked minutes. So does a 0 or an O after two digits
   of degrees, as in `450 30'` and `45030'`. A lower-case o counts after two digits.
 - A bearing is refused if a field has the wrong mark (`45°15"`), a decimal point, or a padded third

@@ -48,14 +48,21 @@ in `N 45° E (120.5')`, and a split number is refused. `N 45° E 120. 50 feet` g
 a warning that quotes `120. 50 feet`. Split links or inches are also refused after a listed
 distance, as in `12 chains 5 0 links`, but a foot mark doesn't count there.
 
+## Limits
 Some damage can't be told from sound text, and gives a wrong call with no warning:
 - Where no distance is expected, a split number looks like two numbers, so only its last piece is
   listed. `along the road 1 320 feet` is 320 feet, just as `Lot 5, 120 feet` is 120 feet.
+- Even after a bearing, `12 (1/2) feet` is 0.5 feet, and `one hundred and 20 feet` is 20 feet.
+- `43,560 ft²`, `1997 ch. 45` and `Page 12⏎Miles Standish` are listed as distances.
 - `N 50 30' E` is taken as written, 50°30', though it could be 5°30' with its degree sign read as 0.
-- A bearing's numbers need no marks, so `N 4 5 E` is 4°05', and `Township 5 North 12 West` is listed.
+- Bearings with no marks are listed, so `N 4 5 E` is 4°05', and `Township 5 North 12 West` and
+  `the North 40 East` are bearings.
+- `S 45 DEGE W` is East, since it begins as `N45DEGE` does.
 - A whole number that's misread as other letters looks like a word, so `S 1/2 rods` is 0.5 rods.
 
 The open questions in NOTES.md have some more.
+
+A large file that's rewritten during a scan gives rows of both texts, and exit code 0.
 
 ## Speed
 `scan` uses up to eight cores. On four, with AVX-512, it lists the calls in 500 MB of generated
@@ -90,7 +97,7 @@ was lost. An input that begins with UTF-16's byte-order mark, FF FE or FE FF, ca
 ## What's proved
 These hold for every input and either scanner, for the whole list that `bench` times, and for the
 rows that `scan` makes of each piece of its input. src/rules.stet states most of them. They take
-each no-break space as two plain ones, and it's proved that the scanners are given just that text.
+each no-break space as two plain ones.
 - No bearing is over 90°, or has 60 or more minutes or seconds. The range check refuses no angle
   that is within those limits.
 - Every call lies within the text, and every repair within its call. The calls are in the order of
@@ -141,7 +148,7 @@ A scan that listed nothing would keep the rules above, so finding the calls is o
   there.
 - That calls are found and told apart from words, that all of their numbers are marked, that the
   quadrant and the unit are right, and that each offset and length covers just the call. Generated
-  deeds with planted misreads check these.
+  deeds with planted misreads check these, and every spelling of a unit or a mark is tried.
 - That the quick readers, which take the calls of a usual shape, accept nothing that the full ones
   would refuse, and give the same calls.
 - That cutting the input changes nothing, with either scanner. Each piece is proved by itself, so
@@ -157,6 +164,6 @@ A scan that listed nothing would keep the rules above, so finding the calls is o
   feet with inches after them, an amount after a loose period, and a fraction after a number in
   words.
 - That a split or misread word doesn't turn a bearing from West to East, apart from the style of
-  `N45DEGE`, which is an open question in NOTES.md.
+  `N45DEGE`, which is among the limits above.
 - The file's name in the CSV, the warnings, the timing report, and that UTF-16 is refused.
 - That no input crashes the `scan` command or the table-driven scanner, or makes a scan slow.
