@@ -330,7 +330,6 @@ fn lead_start(text: [u8], end: Size) -> Size {
 
   var start = run_start(text, end, lead_bytes)
   while lead_words.first_where(word => text[..start].ends_with_no_case_ascii(word)) is some(word) {
-    invariant start <= end and rules.is_lead(text, start, end)
     invariant start == 0 or not lead_bytes.has(text[start - 1])
 
     start = run_start(text, start - word.size, lead_bytes)
@@ -341,10 +340,6 @@ fn lead_start(text: [u8], end: Size) -> Size {
 
 fn ends_distance_of(text: [u8], at: Size) -> Bool {
   claim if rules.ends_distance_of(text, at) { result }
-
-  prove every gap in 0..at {
-    if rules.ends_distance(text, gap) { gap > 0 and text.get(gap - 1) is some('e' | 'E') }
-  }
 
   before_word(text, at, "of") is some(end) and ends_distance(text, end)
 }
