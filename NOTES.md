@@ -1,12 +1,12 @@
 # Notes
 
 ## Open questions
-- Should more things count as a split number after a bearing? These list the last piece, with no
-  warning: `E 1|0. 50 feet`, `E 120 — 50 feet`, `E 12-and 1/2 rods`, `E land 1/2 rods` (which could
-  be 1 and 1/2), and `12 chains and 5 0 links`.
-- Should an amount that touches a refused bearing be listed, as it is after a listed one?
-  `N 95° E.120 feet` and `N95°E;120'` get a warning for the distance too, and no row.
-- `25 ft., 6"` is 25 feet, as `120 feet, 1/2" pipe` is 120. So is `25'. 6 in.`. Is that right?
+- What may come between "bears" and its bearing? I took "straight after" to allow what may come
+  between a bearing and its distance, so `an oak bears: N 20° E` is a tie too.
+- Should a quoted word count if it's half of some other broken word? A hyphen only joins the words
+  that the program knows, so that `feet-⏎thence` has its "thence". So `in-⏎to` has a "to".
+- If a course has two distances that count, and one is over a million feet, which is its problem? It
+  has no length, so I give `several distances`.
 
 ## Rules that must always hold
 1. Both scanners give me the same calls, offsets and repairs, whatever the input.
@@ -23,6 +23,12 @@
 9. The list and the warnings are the same however the input is cut, and on any number of cores.
 10. A degree sign is only repaired after a bearing's degrees, at a mark that can stand for one.
 11. A text gives the same bearings and distances with no-break spaces as with plain ones.
+12. Every "thence" gives a row in `courses`.
+13. No position, gap or area rests on a course with a problem.
+14. Each bearing that `courses` prints, and each part of a length, is a call that `scan` lists, and
+    serves one course at most.
+15. `courses` and `tracts` answer the same with either scanner, however the input is cut, and on any
+    number of cores.
 
 ## Other rules
 - Settled: anything past 90°00'00" is refused, though SPEC.md's wording would let 90°30' through.
@@ -80,3 +86,14 @@
 - `scan` holds a few pieces of 128 KB for each core, and cuts them before plain words such as "the".
   A stretch with no such word is held whole. `bench` holds all its files, and times them as one
   batch.
+
+## Other rules of `courses` and `tracts`
+- A quoted word is whole if no ASCII letter touches it. Only spaces and line breaks may part
+  "parallel" or "angles" from its "to".
+- Each part of a sum is compared with the unit of the part just before it, so
+  `5 chains 2 rods 30 links` is two distances. A sum counts if its first part does, so
+  `25 feet 6 inch` is 25.5 feet.
+- A refused distance is taken to start where its warning does, or where its number does if that
+  would make it count. After a distance that counts, it could be added whatever its unit.
+- A tie ends the course before it, and its own problems aren't counted. It still gets its warnings.
+- If a file fails part of the way through, the course or tract that was being read gets no row.

@@ -59,8 +59,12 @@ Some damage can't be told from sound text, and gives a wrong call with no warnin
   `the North 40 East` are bearings.
 - `S 45 DEGE W` is East, since it begins as `N45DEGE` does.
 - A whole number that's misread as other letters looks like a word, so `S 1/2 rods` is 0.5 rods.
+- These list the last piece of a split number: `E 1|0. 50 feet`, `E 120 — 50 feet`,
+  `E 12-and 1/2 rods`, `E land 1/2 rods` (which could be 1 and 1/2) and `12 chains and 5 0 links`.
+- `25 ft., 6"` is 25 feet, as `120 feet, 1/2" pipe` is 120. So is `25'. 6 in.`.
 
-The open questions in NOTES.md have some more.
+An amount that touches a refused bearing, as in `N 95° E.120 feet` or `N95°E;120'`, gets a warning
+and no row.
 
 A large file that's rewritten during a scan gives rows of both texts, and exit code 0.
 
