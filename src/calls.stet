@@ -31,6 +31,16 @@ pub type Reading = call(Call) | refused(Refusal) | prose
 // Text that was meant as a call but can't be trusted, and that a person should look at.
 pub data Refusal { span: Span, reason: Reason }
 
+const max_lead_bytes = 16
+
+// A warning goes back to the start of the word if that's near, so as to show "1S0 feet" and not
+// just "0 feet".
+pub fn Refusal.warning_start(self, text: [u8]) -> Size {
+  lead = text[..@span.start].last_items(max_lead_bytes)
+  word_start = if lead.find_last_where(byte => byte.is_space()) is some(at) { at + 1 } else { 0 }
+  @span.start - lead.size + word_start
+}
+
 pub table Reason   | message: Str {
   out_of_range     | "bearing out of range"
   unclear_bearing  | "unclear bearing"

@@ -6,10 +6,11 @@ import ./numbers { Amount, run_start }
 import ./numerals
 import ./phrases { DistancePhrase, Span }
 import ./rules { Parts }
-import ./vocabulary { Unit, Word, amount_figures, angle_gap, digits, is_letter_or_digit, spaces }
+import ./vocabulary {
+  Unit, Word, amount_figures, angle_gap, digits, is_letter_or_digit, letters, spaces,
+}
 import ./word_breaks
 
-const letters = ascii_set_where(byte => byte.is_letter())
 const letters_and_hyphen = ascii_set_where(byte => byte.is_letter() or byte == '-')
 const lead_bytes = ascii_set(" \t\r\n\u{c}.,;:(-")
 const lead_words: List<Text> = ["for", "–", "—"]
@@ -323,7 +324,7 @@ fn expected_at(text: [u8], end: Size, previous: Call, landmark: Landmark) -> Exp
 }
 
 // Goes back from this offset over spaces, punctuation and the word "for".
-fn lead_start(text: [u8], end: Size) -> Size {
+pub fn lead_start(text: [u8], end: Size) -> Size {
   proved require end <= text.size
   claim result <= end and rules.is_lead(text, result, end)
   claim every at in 0..result { not rules.is_lead(text, at, end) }
@@ -338,7 +339,7 @@ fn lead_start(text: [u8], end: Size) -> Size {
   start
 }
 
-fn ends_distance_of(text: [u8], at: Size) -> Bool {
+pub fn ends_distance_of(text: [u8], at: Size) -> Bool {
   claim if rules.ends_distance_of(text, at) { result }
 
   before_word(text, at, "of") is some(end) and ends_distance(text, end)

@@ -400,8 +400,6 @@ inline fn eight_bytes(text: [u8], start: Size) -> u64 {
   text.le64(start) else text[start..].load_le64_padded()
 }
 
-const max_lead_bytes = 16
-
 // A large file's warnings are all held until its rows have been printed, so they're kept short.
 // Each is its offset in 7 bytes, its reason in one, its quote, and a line break.
 pub type Warnings { records: List<u8> = [] }
@@ -415,12 +413,9 @@ pub fn Warnings.add_from(edit self, other: Warnings, start: Size, end: Size) {
   @records.extend(other.records[start..end])
 }
 
-// Quotes the original text on one line, even if it was broken over several. The quote goes back to
-// the start of the word if that's near, so as to show "1S0 feet" and not just "0 feet".
+// Quotes the original text on one line, even if it was broken over several.
 pub fn Warnings.add(edit self, origin: Size, text: [u8], refusal: Refusal) {
-  lead = text[..refusal.span.start].last_items(max_lead_bytes)
-  word_start = if lead.find_last_where(byte => byte.is_space()) is some(at) { at + 1 } else { 0 }
-  start = refusal.span.start - lead.size + word_start
+  start = refusal.warning_start(text)
   @records.put_le64(u64(origin + start) << 8 | u64(Int(refusal.reason)))
   for word in text[start..refusal.span.end].words() {
     @records.extend(word)

@@ -2,6 +2,7 @@
 
 // A true digit, or a letter that is misread for one: O for 0, or l for 1.
 pub const digits = ascii_set("0123456789Ol")
+pub const letters = ascii_set_where(byte => byte.is_letter())
 pub const spaces = ascii_set(" \t\r\n\u{c}")
 
 pub const amount_figures = ascii_set("0123456789Ol./,")

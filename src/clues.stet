@@ -1,0 +1,142 @@
+// Reduces a piece of text to what its courses depend on: its calls, listed or refused, a few words,
+// and what kind of text is between them. Each piece is done by itself, on any core.
+import ./calls { Bearing, Call, Distance, Refusal }
+import ./distances
+import ./findings { Findings }
+import ./numbers { run_start }
+import ./phrases { Span }
+import ./vocabulary { Unit, is_word_end, letters, spaces }
+import ./word_breaks
+
+// The offset is in the file, and the gap is the text since the last clue.
+pub data Clue { gap: Gap, offset: Size, kind: Kind }
+
+// A bearing or a distance is none if it was refused.
+pub type Kind =
+  | word(Keyword)
+  | bearing(Bearing?)
+  | distance(Distance?, singular: Unit?)  // It has that unit if it's written with "foot" or "inch".
+  | end_of_piece                          // The next piece goes on with this clue's gap.
+
+pub type Keyword = beginning | commencing | thence | bears | from | to | parallel | angles
+
+// The first three hold of a whole gap just if they hold on both sides of a cut in it.
+pub data Gap {
+  is_blank: Bool,
+  is_lead: Bool,  // It has only what may come between a bearing and its distance.
+  is_link: Bool,  // It has only what may come between the parts of a sum.
+  ends_in_distance_of: Bool,
+}
+
+// `origin` is the text's offset in its file, and its spaces are all plain.
+pub fn find(origin: Size, text: [u8], found: Findings) -> List<Clue> {
+  var marks = found.calls.map(call => mark_of_call(text, call))
+  marks.append(found.refusals.map(refusal => mark_of_refusal(text, refusal)))
+  marks.append(keywords_in(text))
+  marks.push(Mark.at(Span { start: text.size, end: text.size }, :end_of_piece))
+
+  // A refused amount may take in the word before it, as in "thence,twelve and 1/2 rods".
+  marks.sort_by_int(mark => mark.span.end)
+  List.filled_by(marks.size, index => {
+    gap_start = if index == 0 { 0 } else { marks[index - 1].span.end }
+    mark = marks[index]
+    Clue { gap: gap_before(text, gap_start, mark), offset: origin + mark.offset, kind: mark.kind }
+  })
+}
+
+// A clue in its piece. Its offset is only before its span if that of its warning is.
+data Mark { span: Span, offset: Size, kind: Kind }
+
+fn Mark.at(span: Span, kind: Kind) -> Mark { Mark { span, offset: span.start, kind } }
+
+fn mark_of_call(text: [u8], call: Call) -> Mark {
+  Mark.at(call.span, match call.value {
+    :bearing(bearing) => :bearing(bearing)
+    :distance(distance) => :distance(distance, singular_unit(text, call.span.end))
+  })
+}
+
+fn mark_of_refusal(text: [u8], refusal: Refusal) -> Mark {
+  kind: Kind = match refusal.reason {
+    :out_of_range | :unclear_bearing => :bearing(none)
+    :unclear_distance => :distance(none, singular_unit(text, refusal.span.end))
+  }
+
+  Mark { span: refusal.span, offset: refusal.warning_start(text), kind }
+}
+
+fn singular_unit(text: [u8], end: Size) -> Unit? {
+  if ends_with_word(text, end, "foot") { return :feet }
+  if ends_with_word(text, end, "inch") { :inches } else { none }
+}
+
+fn ends_with_word(text: [u8], end: Size, word: [u8]) -> Bool {
+  half = run_start(text, end, letters)
+  text[..end].ends_with_no_case_ascii(word)
+    or (half > 0
+      and spaces.has(text[half - 1])
+      and word_breaks.broken_at(text, half, [word])?.end == end)
+}
+
+fn keywords_in(text: [u8]) -> List<Mark> {
+  var marks = List<Mark>(), at = 0
+  while text[at..].find_in(letters) is some(skipped) {
+    start = at + skipped
+    at = text.skip(start, letters)
+    (keyword, end) = keyword_at(text, start, at) else continue
+    marks.push(Mark.at(Span { start, end }, :word(keyword)))
+    at = end
+  }
+
+  marks
+}
+
+// If this run of letters is a keyword, or the first half of one, returns it and its end.
+fn keyword_at(text: [u8], start: Size, run_end: Size) -> (Keyword, Size)? {
+  for keyword in Keyword.all {
+    if text[start..run_end].equals_no_case_ascii(keyword.name) { return (keyword, run_end) }
+  }
+
+  if text.get(run_end) != '-' { return none }
+  for keyword in Keyword.all {
+    end = word_breaks.broken_end(text, start, keyword.name) else continue
+    if is_word_end(text, end) { return (keyword, end) }
+  }
+
+  none
+}
+
+// The refused distance of "|20 feet" starts with its word, but that of "distance of:1S0 feet"
+// doesn't, so it may start at either place.
+fn gap_before(text: [u8], start: Size, mark: Mark) -> Gap {
+  gap = Gap.of(text[start..max(mark.span.start, start)])
+  if mark.kind is not :distance(none, _) { return gap }
+  shorter = Gap.of(text[start..max(mark.offset, start)])
+  Gap {
+    ..gap,
+    is_lead: gap.is_lead or shorter.is_lead,
+    is_link: gap.is_link or shorter.is_link,
+    ends_in_distance_of: gap.ends_in_distance_of or shorter.ends_in_distance_of,
+  }
+}
+
+fn Gap.of(between: [u8]) -> Gap {
+  lead_start = distances.lead_start(between, between.size)
+  Gap {
+    is_blank: between.skip(0, spaces) == between.size,
+    is_lead: lead_start == 0,
+    is_link: is_link(between),
+    ends_in_distance_of: distances.ends_distance_of(between, lead_start),
+  }
+}
+
+const link_bytes = ascii_set_where(byte => spaces.has(byte) or byte is '.' | ',')
+
+fn is_link(between: [u8]) -> Bool {
+  var at = between.skip(0, link_bytes)
+  while between[at..between.skip(at, letters)].equals_no_case_ascii("and") {
+    at = between.skip(at + "and".size, link_bytes)
+  }
+
+  at == between.size
+}
