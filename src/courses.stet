@@ -1,0 +1,152 @@
+// Follows a file's clues in order, and makes courses of them.
+import ./calls { Bearing, Distance }
+import ./clues { Clue, Gap, Keyword }
+import ./lengths { Length }
+import ./vocabulary { Unit }
+
+pub table Problem   | message: Str {
+  no_bearing        | "no bearing"
+  unclear_bearing   | "unclear bearing"
+  unclear_distance  | "unclear distance"
+  no_distance       | "no distance"
+  several_distances | "several distances"
+}
+
+pub data Course { offset: Size, bearing: Bearing?, length: Length?, problem: Problem? }
+
+pub type Tracer { open: Open = :nothing, latest: Latest = :other }
+
+// What has started and hasn't been given as a course. A "thence" is waiting for its bearing.
+type Open = nothing | thence(offset: Size) | course(Draft)
+
+data Draft {
+  offset: Size,
+  bearing: Bearing?,
+  has_thence: Bool,
+  is_tie: Bool,
+  has_to: Bool = false,
+  counted: Counted = :nothing,
+}
+
+// The distances that count so far.
+type Counted = nothing | one(Length) | several | unclear
+
+// The last clue, if it bears on the next one and nothing has come between to part them.
+type Latest =
+  | other
+  | bears
+  | parallel_or_angles
+  | expects_distance
+  | part(Unit?, counts: Bool)  // A distance, whose unit may not be known if it was refused.
+
+pub fn Tracer.new() -> Tracer { Tracer {} }
+
+pub fn starts_tract(clue: Clue) -> Bool { clue.kind is :word(:beginning | :commencing) }
+
+// Returns the course that this clue ends, unless that's a tie.
+pub fn Tracer.read(edit self, clue: Clue) -> Course? {
+  @latest = @latest.after(clue.gap)
+  match clue.kind {
+    :word(keyword) => return @read_word(keyword, clue.offset)
+    :bearing(bearing) => return @read_bearing(bearing, clue.offset)
+    :distance(distance, singular) => @read_distance(distance, singular)
+    :end_of_piece => {}
+  }
+
+  none
+}
+
+// Returns the file's last course, and gets ready for another file.
+pub fn Tracer.end_file(edit self) -> Course? {
+  @latest = :other
+  replace(edit @open, :nothing).finished()
+}
+
+fn Latest.after(self, gap: Gap) -> Latest {
+  if gap.ends_in_distance_of { return :expects_distance }
+  reaches_over = match self {
+    :other => false
+    :bears | :expects_distance => gap.is_lead
+    :parallel_or_angles => gap.is_blank
+    :part(_, _) => gap.is_link
+  }
+
+  if reaches_over { self } else { :other }
+}
+
+fn Tracer.read_word(edit self, keyword: Keyword, offset: Size) -> Course? {
+  before = replace(edit @latest, :other)
+  match keyword {
+    :beginning | :commencing => return replace(edit @open, :nothing).finished()
+    :thence => return replace(edit @open, :thence(offset)).finished()
+    :bears => @latest = :bears
+    :parallel | :angles => @latest = :parallel_or_angles
+    :to => if before is not :parallel_or_angles and edit @open is :course(draft) {
+      draft.has_to = true
+    }
+    :from => if edit @open is :course(draft) and not draft.has_to { draft.is_tie = true }
+  }
+
+  none
+}
+
+fn Tracer.read_bearing(edit self, bearing: Bearing?, offset: Size) -> Course? {
+  has_thence = @open is :thence(_)
+  draft = Draft { offset, bearing, has_thence, is_tie: @latest is :bears }
+  @latest = :expects_distance
+  ended = replace(edit @open, :course(draft))
+  if has_thence { none } else { ended.finished() }
+}
+
+fn Tracer.read_distance(edit self, distance: Distance?, singular: Unit?) {
+  length = distance.map(listed => lengths.of(listed))
+  unit = distance?.unit else singular
+  before = replace(edit @latest, :other)
+  if edit @open is not :course(draft) { return }
+
+  counts_alone = before is :expects_distance or (not draft.has_to and singular is none)
+  if before is :part(some(larger), counts)
+      and length is some(part)
+      and part < lengths.of_unit(larger) {
+    if counts and edit draft.counted is :one(sum) { sum += part }
+    @latest = :part(unit, counts)
+    return
+  }
+
+  counts = counts_alone or (length is none and before is :part(_, true))
+  if counts { draft.counted = draft.counted.and_another(length) }
+  @latest = :part(unit, counts)
+}
+
+fn Counted.and_another(self, length: Length?) -> Counted {
+  listed = length else return :unclear
+  match self {
+    :nothing => :one(listed)
+    :one(_) | :several => :several
+    :unclear => :unclear
+  }
+}
+
+fn Open.finished(self) -> Course? {
+  match self {
+    :nothing => none
+    :thence(offset) => Course { offset, bearing: none, length: none, problem: :no_bearing }
+    :course(draft) => if draft.is_tie and not draft.has_thence { none } else { draft.finished() }
+  }
+}
+
+fn Draft.finished(self) -> Course {
+  (length, problem): (Length?, Problem?) = match @counted {
+    :one(length) if length <= lengths.million_feet => (length, none)
+    :one(_) | :unclear => (none, :unclear_distance)
+    :nothing => (none, :no_distance)
+    :several => (none, :several_distances)
+  }
+
+  Course {
+    offset: @offset,
+    bearing: @bearing,
+    length,
+    problem: if @bearing is none { :unclear_bearing } else { problem },
+  }
+}
