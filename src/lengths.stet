@@ -35,6 +35,12 @@ pub fn of(distance: Distance) -> Length {
 
 pub fn in_feet(length: Length) -> F64 { F64(length) / F64(grains_per_foot) }
 
+pub fn of_feet(feet: F64) -> Length {
+  whole = feet.to_int() else panic("no file has enough courses to go that far")
+  grains = (feet - F64(whole)) * F64(grains_per_foot)
+  i128(whole) * grains_per_foot + (grains.to_int() else panic("it's less than a foot"))
+}
+
 // A length as it's printed, in hundredths of a foot. As an integer, it can't be -0.00.
 pub data Rounded { hundredths: Int }
 

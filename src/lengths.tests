@@ -34,6 +34,11 @@ test "an amount's last place tells it from a limit" {
   expect length_of(999_999_999_999_999_999, :links, places: 16) < of_unit(:chains)
 }
 
+test "feet come back as they were" {
+  feet = each(0.0, 0.25, -1320.5, 1e15)
+  expect (in_feet(of_feet(feet)) - feet).abs() <= feet.abs() * F64.epsilon()
+}
+
 fn printed(thousandths: Int) -> Text { "{rounded(of_unit(:feet) / 1000 * thousandths)}" }
 
 test printed {
