@@ -1,6 +1,7 @@
 // What one job has found, ready to be printed.
 import cpu/simd512
 import ./calls { Call, Refusal }
+import ./clues { Clue }
 import ./encoding
 import ./findings { Collector, Scanner }
 import ./hand_scanner { HandScanner }
@@ -12,18 +13,21 @@ import ./table_scanner { TableScanner }
 // A file's warnings are printed after all of its rows, which may take up many batches.
 pub data Batch {
   rows: Rows,
+  clues: List<Clue> = [],  // `courses` and `tracts` have these in place of rows.
+  latest_file: Size = 0,   // The file of any clues after the last file's end.
   warnings: Warnings,
   file_ends: List<FileEnd> = [],
   failure: Text? = none,  // Why the next file can't be read.
 }
 
-// How many bytes of rows and of warnings the batch had when a file ended.
-pub data FileEnd { file: Size, rows: Size, warnings: Size }
+// How many clues, and how many bytes of rows and of warnings, the batch had when a file ended.
+pub data FileEnd { file: Size, rows: Size, clues: Size, warnings: Size }
 
 pub fn Batch.new() -> Batch { Batch { rows: Rows.new(), warnings: Warnings.new() } }
 
 pub fn Batch.clear(edit self) {
   @rows.clear()
+  @clues.clear()
   @warnings.clear()
   @file_ends.clear()
 }
@@ -69,6 +73,21 @@ Batch is Collector {
   }
 }
 
+// Adds the clues of a text, and the warnings that `scan` would.
+pub fn Batch.find_clues(edit self, file: Size, origin: Size, text: [u8], scanner: Scanner) {
+  changed = encoding.with_plain_spaces(text)
+  plain = changed else text
+  found = findings.scan(plain, scanner)
+  @clues.append(clues.find(origin, plain, found))
+  @latest_file = file
+  for refusal in found.refusals { @warnings.add(origin, plain, refusal) }
+}
+
 pub fn Batch.end_file(edit self, file: Size) {
-  @file_ends.push(FileEnd { file, rows: @rows.bytes().size, warnings: @warnings.size() })
+  @file_ends.push(FileEnd {
+    file,
+    rows: @rows.bytes().size,
+    clues: @clues.size,
+    warnings: @warnings.size(),
+  })
 }

@@ -1,5 +1,6 @@
-// The `scan` command. Each core reads a piece of text, scans it and writes out its rows, and the
-// cores take turns to print them.
+// The `scan`, `courses` and `tracts` commands. Each core reads a piece of text, scans it and writes
+// out its rows, and the cores take turns to print them. For courses and tracts a piece only gives
+// clues, and the core that's printing makes the rows.
 import cli { FileOrDash }
 import cores
 import io
@@ -10,6 +11,7 @@ import ./encoding { refuse_utf16 }
 import ./findings { Scanner }
 import ./pieces
 import ./report { Warnings }
+import ./survey { Subject, Survey }
 
 pub type Failure = read_failed(Text) | write_failed(Text)
 
@@ -29,17 +31,19 @@ pub fn usual_sizes() -> Sizes {
 }
 
 // With no files, it reads standard input.
-pub fn list_calls(files: [FileOrDash], scanner: Scanner, sizes: Sizes) {
-  print(report.header)
+pub fn list(subject: Subject, files: [FileOrDash], scanner: Scanner, sizes: Sizes) {
+  print(subject.header)
   first: Job = if files.is_empty() {
     :stream(Stream { file: 0, reader: none })
   } else {
     :files(0, files.size)
   }
 
-  with Jobs = Agenda.new(first, sizes), Held = HeldWarnings {} {
-    if not take_turns(files, scanner, sizes, turns_alone) {
-      cores.each(core_count(), _ => { _ = take_turns(files, scanner, sizes, Int.max_value()) })
+  with Jobs = Agenda.new(first, sizes), Held = HeldWarnings {}, Surveyor = Survey.new(subject) {
+    if not take_turns(subject, files, scanner, sizes, turns_alone) {
+      cores.each(core_count(), _ => {
+        _ = take_turns(subject, files, scanner, sizes, Int.max_value())
+      })
     }
   }
 }
@@ -56,8 +60,14 @@ fn warn(lines: Str) {
 }
 
 // Returns whether all the work has ended.
-fn take_turns(files: [FileOrDash], scanner: Scanner, sizes: Sizes, count: Int) -> Bool {
-  var worker = Worker { files, scanner, piece_bytes: sizes.piece_bytes }
+fn take_turns(
+  subject: Subject,
+  files: [FileOrDash],
+  scanner: Scanner,
+  sizes: Sizes,
+  count: Int,
+) -> Bool {
+  var worker = Worker { subject, files, scanner, piece_bytes: sizes.piece_bytes }
   for _ in 0..count {
     match take wait_for_turn() {
       :fill(ticket, job, spare) => {
@@ -67,7 +77,13 @@ fn take_turns(files: [FileOrDash], scanner: Scanner, sizes: Sizes, count: Int) -
       }
       :print(full) => {
         var batch = full
-        print_batch(files, batch)
+        if subject is :calls {
+          print_batch(files, batch.rows.bytes(), batch)
+        } else {
+          rows = survey_batch(files, edit batch)
+          print_batch(files, rows, batch)
+        }
+
         batch.clear()
         Jobs.recycle(batch)
       }
@@ -99,8 +115,23 @@ fn HeldWarnings.add(edit self, others: Warnings, start: Size, end: Size) {
 
 fn HeldWarnings.take_all(edit self) -> Warnings { replace(edit @warnings, Warnings.new()) }
 
-fn print_batch(files: [FileOrDash], batch: Batch) {
-  (rows, warnings) = (batch.rows.bytes(), batch.warnings)
+locked port Surveyor = Survey { read, end_file }
+
+// Returns the rows that the batch's clues give, and notes where each file's rows end.
+fn survey_batch(files: [FileOrDash], edit batch: Batch) -> Text {
+  var rows = "", start = 0
+  for edit end in batch.file_ends {
+    Surveyor.read(name_of(files, end.file), batch.clues[start..end.clues], edit rows)
+    Surveyor.end_file(name_of(files, end.file), edit rows)
+    (start, end.rows) = (end.clues, rows.size)
+  }
+
+  Surveyor.read(name_of(files, batch.latest_file), batch.clues[start..], edit rows)
+  rows
+}
+
+fn print_batch(files: [FileOrDash], rows: [u8], batch: Batch) {
+  warnings = batch.warnings
   var printed = 0, warned = 0
   for end in batch.file_ends {
     Held.add(warnings, warned, end.warnings)
@@ -119,6 +150,7 @@ fn print_batch(files: [FileOrDash], batch: Batch) {
 
 // One core's state. It keeps its buffer from job to job, and a large file open.
 type Worker {
+  subject: Subject,
   files: [FileOrDash],
   scanner: Scanner,
   piece_bytes: Size,
@@ -141,7 +173,7 @@ fn Worker.fill(edit self, ticket: Ticket, take job: Job, edit batch: Batch) {
 
 // Scans a file that's no larger than a piece. For any other, returns the job of scanning it.
 fn Worker.scan_if_small(edit self, file: Size, edit batch: Batch) -> Job? {
-  claim before Batch.scan(_, _, origin, text, _) {
+  claim before Worker.scan_piece(_, _, origin, text, _) {
     every contents: List<u8> {
       if reads_agree(contents) { origin == 0 and appears_at(contents, text, 0) }
     }
@@ -180,18 +212,27 @@ fn read_into(edit buffer: List<u8>, file: io.File, at: Size, size: Size) -> Bool
 }
 
 fn Worker.scan_piece(self, file: Size, origin: Size, text: [u8], edit batch: Batch) {
-  batch.scan(name_of(@files, file), origin, text, @scanner)
+  // The piece is passed on as it is, so what's claimed of these calls holds of what's scanned.
+  claim before Batch.scan(_, _, at, piece, _) { at == origin and piece == text }
+  claim before Batch.find_clues(_, _, at, piece, _) { at == origin and piece == text }
+  claim if @subject is :calls { Batch.scan called } else { Batch.find_clues called }
+
+  if @subject is :calls {
+    batch.scan(name_of(@files, file), origin, text, @scanner)
+  } else {
+    batch.find_clues(file, origin, text, @scanner)
+  }
 }
 
 fn Worker.scan_range(edit self, file: Size, stat: Stat, from: Size, to: Size, edit batch: Batch) {
-  claim before Batch.scan(_, _, at, piece, _) {
+  claim before Worker.scan_piece(_, _, at, piece, _) {
     every contents: List<u8> {
       if reads_agree(contents) { appears_at(contents, piece, at) }
     }
   }
 
   // The piece runs from one range's boundary to the next, so the pieces neither overlap nor skip.
-  claim before Batch.scan(_, _, at, piece, _) {
+  claim before Worker.scan_piece(_, _, at, piece, _) {
     every contents: List<u8> {
       if reads_agree(contents) and contents.size == stat.size and from < to <= stat.size {
         pieces.is_boundary(contents, from, at) and pieces.is_boundary(contents, to, at + piece.size)
@@ -199,7 +240,7 @@ fn Worker.scan_range(edit self, file: Size, stat: Stat, from: Size, to: Size, ed
     }
   }
 
-  claim if succeeds and Batch.scan never called {
+  claim if succeeds and Worker.scan_piece never called {
     every contents: List<u8> {
       if reads_agree(contents) and contents.size == stat.size and from < to <= stat.size {
         from > 0 and pieces.has_no_cut(contents, from, to)
@@ -259,7 +300,7 @@ fn Worker.scan_range(edit self, file: Size, stat: Stat, from: Size, to: Size, ed
 
 // Reads a piece, and lets another core go on reading while this one scans it.
 fn Worker.scan_stream(edit self, ticket: Ticket, take stream: Stream, edit batch: Batch) {
-  claim before Batch.scan(_, _, at, piece, _) {
+  claim before Worker.scan_piece(_, _, at, piece, _) {
     at == (old stream).origin and every contents: List<u8> {
       if reads_agree(contents) and is_from(old stream, contents) { appears_at(contents, piece, at) }
     }
@@ -272,7 +313,7 @@ fn Worker.scan_stream(edit self, ticket: Ticket, take stream: Stream, edit batch
     }
   }
 
-  claim before Batch.scan(_, _, at, piece, _) {
+  claim before Worker.scan_piece(_, _, at, piece, _) {
     every Jobs.put_back(_, job) returned _ {
       job is :stream(rest) and rest.origin == at + piece.size
     }

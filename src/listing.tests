@@ -13,7 +13,7 @@ Options is cli.Cli {
 fn small_scan() -> u8 {
   options = cli.read<Options>("scan") catch e { return cli.report(e) }
   sizes = Sizes { piece_bytes: options.piece_bytes, files_per_job: 2, batches_ahead: 4 }
-  list_calls(options.files, options.scanner, sizes) catch _ { return 2 }
+  list(:calls, options.files, options.scanner, sizes) catch _ { return 2 }
   0
 }
 

@@ -11,8 +11,10 @@ import ./listing { Failure, print }
 data Options { command: Command }
 
 type Command =
-  | scan(files: List<cli.FileOrDash>, Scan)    // list the calls in files or standard input, as CSV
-  | bench(files: List<cli.FileOrDash>, Bench)  // check that the scanners agree, and time them
+  | scan(files: List<cli.FileOrDash>, Scan)     // list the calls in files or standard input, as CSV
+  | courses(files: List<cli.FileOrDash>, Scan)  // list each tract's courses, as CSV
+  | tracts(files: List<cli.FileOrDash>, Scan)   // list the tracts, and how well each closes, as CSV
+  | bench(files: List<cli.FileOrDash>, Bench)   // check that the scanners agree, and time them
 
 data Scan {
   scanner: Scanner = :hand,  // which scanner to use
@@ -66,8 +68,11 @@ fn compare_scanners(files: [cli.FileOrDash], rounds: bench.Rounds) {
 }
 
 fn run(command: Command) {
+  sizes = listing.usual_sizes()
   match command {
-    :scan(files, options) => listing.list_calls(files, options.scanner, listing.usual_sizes())
+    :scan(files, options) => listing.list(:calls, files, options.scanner, sizes)
+    :courses(files, options) => listing.list(:courses, files, options.scanner, sizes)
+    :tracts(files, options) => listing.list(:tracts, files, options.scanner, sizes)
     :bench(files, options) => compare_scanners(files, options.rounds)
   }
 }

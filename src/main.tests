@@ -307,3 +307,136 @@ test "a call with no-break spaces is found, and covers both bytes of each" with 
   warning = "-: byte 79: unclear distance: 1 320 feet\n"
   with_tool(() => expect_scan(input.replace("_", "\u{a0}"), rows, warning))
 }
+
+// Checks the rows of `courses` or `tracts`. The warnings and the exit code have to be as `scan`'s.
+fn expect_survey(
+  command: Str,
+  input: Str,
+  rows: [Str],
+  files: [(Str, Str)] = [],
+  names: Str = "-",
+) {
+  header = if command == "courses" {
+    "file,tract,offset,bearing,feet,north,east,problem\n"
+  } else {
+    "file,tract,offset,courses,problems,perimeter,gap,precision,acres\n"
+  }
+
+  stdout = header + rows.map(row => "{row}\n").join("")
+  scenarios.run(
+    main,
+    autostart: false,
+    files: files.map(((name, text)) => (name, text.bytes)),
+    () => {
+      expected = CommandResult { ..run_command("scan {names}", input: input), stdout }
+      for options in ["", " --scanner table"] {
+        expect run_command("{command}{options} {names}", input: input) == expected
+      }
+    },
+  )
+}
+
+const rectangle =
+  "BEGINNING at a point N 10° W 55 feet from the corner of Lot 3; thence N 3O*00' E "
+    + "along a 50 foot road 3OO.00 feet to a 1/2 inch pin;\nthence S 60° E, a distance of 4OO feet "
+    + "to a stake, from which an oak bears N 20° E 15 links; thence S 30° W parallel to\nsaid road "
+    + "300 feet to a pin 10 feet from the fence; thence N 60° W 400' to the place of beginning.\n"
+
+test "courses leaves out ties, and the sizes of roads and pins" with scenarios {
+  expect_survey("courses", rectangle, [
+    `-,1,71,"N 30°00'00"" E",300.00,259.81,150.00,`,
+    `-,1,141,"S 60°00'00"" E",400.00,59.81,496.41,`,
+    `-,1,236,"S 30°00'00"" W",300.00,-200.00,346.41,`,
+    `-,1,316,"N 60°00'00"" W",400.00,0.00,0.00,`,
+  ])
+}
+
+test "a tract with a 3 misread as 8 doesn't close" with scenarios {
+  expect_survey("tracts", rectangle + rectangle.replace("300 feet", "800 feet"), [
+    "-,1,71,4,0,1400.00,0.00,,2.755",
+    "-,2,428,4,0,1900.00,500.00,3,7.346",
+  ])
+}
+
+test "courses converts each unit, and adds up the parts of a length" with scenarios {
+  input = "Beginning at a stone and running N 0° E 12 chs. 5O lks.; N 90° E 5 chains, 2 rods and "
+    + "10 links; S 0° E 25 feet 6 inches;\nS 90° W 36 varas; N 0° W 30.48 meters; N 90° E 1/4 mile; "
+    + "S 0° W 11 yds.; S 90° W 2 perches; N 0° E 1 foot, 24 inch oak.\n"
+  expect_survey("courses", input, [
+    `-,1,33,"N 00°00'00"" E",825.00,825.00,0.00,`,
+    `-,1,58,"N 90°00'00"" E",369.60,825.00,369.60,`,
+    `-,1,98,"S 00°00'00"" E",25.50,799.50,369.60,`,
+    `-,1,124,"S 90°00'00"" W",100.00,799.50,269.60,`,
+    `-,1,143,"N 00°00'00"" W",100.00,899.50,269.60,`,
+    `-,1,165,"N 90°00'00"" E",1320.00,899.50,1589.60,`,
+    `-,1,184,"S 00°00'00"" W",33.00,866.50,1589.60,`,
+    `-,1,201,"S 90°00'00"" W",33.00,866.50,1556.60,`,
+    `-,1,221,"N 00°00'00"" E",1.00,867.50,1556.60,`,
+  ])
+}
+
+test "courses names each problem, and gives no position from the first one on" with scenarios {
+  input =
+    "Beginning at a post; thence N 45° E 100 feet to a stone; thence with the creek 40 poles; "
+      + "thence N 95° W 20 poles;\nthence S 10° E to a pin, a distance of 12 chains 5 0 links; thence "
+      + "S 20° W 12O.5 fcet to a pin 10 feet from the road;\nthence S 30° W 10 chains (660 feet); "
+      + "thence S 40° W 200 miles; thence N 5° W 80 feet; thence to the beginning.\n"
+  expect_survey("courses", input, [
+    `-,1,28,"N 45°00'00"" E",100.00,70.71,70.71,`,
+    `-,1,58,,,,,no bearing`,
+    `-,1,97,,330.00,,,unclear bearing`,
+    `-,1,123,"S 10°00'00"" E",,,,unclear distance`,
+    `-,1,184,"S 20°00'00"" W",,,,no distance`,
+    `-,1,243,"S 30°00'00"" W",,,,several distances`,
+    `-,1,281,"S 40°00'00"" W",,,,unclear distance`,
+    `-,1,308,"N 05°00'00"" W",80.00,,,`,
+    `-,1,325,,,,,no bearing`,
+  ])
+}
+
+test "the tracts that have courses are numbered from 1 in each file" with scenarios {
+  first = "Commencing at the section corner; thence S 89°30' E 660 feet to the point of beginning; "
+    + "thence N 0° E 20 chains;\nthence S 90° E 20 chains; thence S 45° W 28.25 chains to the point "
+    + "of beginning.\n"
+  files = [
+    ("a.txt", first[..]),
+    ("none.txt", "Beginning with Lot 5, which is 120 feet wide.\n"),
+    ("b.txt", "thence N 4S° E 100 feet; thence S 45° E 1S0 feet; thence S 90° W 141.42 feet\n"),
+  ]
+
+  rows = [
+    "a.txt,1,41,1,0,660.00,660.00,1,0.000",
+    "a.txt,2,96,3,0,4504.50,2.26,1993,20.000",
+    "b.txt,1,0,3,2,,,,",
+  ]
+
+  expect_survey("tracts", "", rows, files, "a.txt none.txt b.txt")
+}
+
+test "the words of the rules match whole, in any case, and may be broken" with scenarios {
+  input = "THENCE N 45° E 10 RODS FROM SAID STONE TO A PIN THAT IS S 5° E 4 FEET FROM AN OAK; TH-\n"
+    + "ENCE S 45° E AT RIGHT ANGLES TO THE\nROAD 10 RODS TO THE BEGIN-\nNING. Also, thenceforth, "
+    + "S 60° W into the wood 50 feet to a stone, whence an elm bears\nN 1° E 3 feet.\n"
+  expect_survey("courses", input, [
+    `-,1,7,"N 45°00'00"" E",165.00,116.67,116.67,`,
+    `-,1,94,"S 45°00'00"" E",165.00,0.00,233.35,`,
+    `-,2,178,"S 60°00'00"" W",50.00,-25.00,-43.30,`,
+  ])
+}
+
+test "a file that can't be read comes after the last course of the one before" with scenarios {
+  files = [("a,b.txt", "thence S 0° W 10 poles\n")]
+  rows = [`"a,b.txt",1,7,"S 00°00'00"" W",165.00,-165.00,0.00,`]
+  expect_survey("courses", "", rows, files, "a,b.txt missing.txt a,b.txt")
+}
+
+test "an empty input has no courses or tracts" with scenarios {
+  expect_survey(each("courses", "tracts"), "", [], names: each("", "-"))
+}
+
+test "nothing carries over from one file to the next" with scenarios {
+  files = [("a", "thence N 0° E 1 chain. An oak bears"), ("b", "N 0° E 5 links; thence")]
+  first = `a,1,7,"N 00°00'00"" E",66.00,66.00,0.00,`
+  second = [`b,1,0,"N 00°00'00"" E",3.30,3.30,0.00,`, "b,1,17,,,,,no bearing"]
+  expect_survey("courses", "", [first, second[0], second[1], second[0], second[1]], files, "a b b")
+}

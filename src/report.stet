@@ -95,7 +95,7 @@ pub inline fn Rows.add(edit self, text: [u8], call: Call) {
 }
 
 // The file's name, quoted if it has to be, and a comma.
-fn first_cell(file_name: Str) -> Text {
+pub fn first_cell(file_name: Str) -> Text {
   var writer = csv.Writer.for_programs(',', :lf)
   writer.write_cell(file_name)
   writer.write_cell("")
