@@ -76,6 +76,15 @@ test "a word after a cut is read the same whatever came before it" {
   }
 }
 
+test "a fraction after a number in words gets the same warning however it's cut" {
+  for word in vocabulary.number_words {
+    for (before, after) in [("N 0 E ", " 1/2' to"), ("N 0 E 5 ", " and 1/2 inch to")] {
+      text = concat([before, word, after])
+      expect_same_in_pieces(text, scan(text, :hand))
+    }
+  }
+}
+
 test "a cut changes nothing at any place in a call, whatever letter its word begins with" {
   set_time_limit(120s)
   sample = each(samples + ["a dis-\ntance of 1 20 feet", "N 4 E 12 and 1/ 2 rods"]).bytes

@@ -17,6 +17,7 @@ pub spec fn has_cut(text: [u8], at: Int) -> Bool {
 
   lookback <= at < text.size
     and first_letters.has(text[at])
+    and not could_be_number(text[at], text.get(at + 1), text.get(at + 2))
     and ((text[at - 1] is ' ' | '\n' and not could_end_gap(text[at - 2]))
       or (text[at - 2] == 0xc2 and text[at - 1] == 0xa0 and not could_end_gap(text[at - 3])))
     and any end in at..min(at + lookahead, text.size) {
@@ -24,6 +25,14 @@ pub spec fn has_cut(text: [u8], at: Int) -> Bool {
           or (end + 1 < at + lookahead and text[end] == 0xc2 and text.get(end + 1) == 0xa0))
         and every k in at..end { text[k].is_letter() }
     }
+}
+
+// A reader goes on back from a number in words, as in "N 4 E 5 two 1/2 rods".
+fn could_be_number(first: u8, second: u8?, third: u8?) -> Bool {
+  match (first.lower_ascii(), (second else 0).lower_ascii(), (third else 0).lower_ascii()) {
+    ('t', 'w' | 'e', _) | ('t', 'h', 'i' | 'o' | 'r') | ('n', 'i', _) | ('h', 'u', _) => true
+    else => false
+  }
 }
 
 // A no-break space is the bytes c2 a0.
@@ -84,6 +93,8 @@ fn is_cut(text: [u8], at: Size) -> Bool {
 
   // After a hyphen or more space, the word could be the second half of a broken one.
   if could_end_gap(text[at - 2 - Int(follows_no_break)]) { return false }
+
+  if could_be_number(text[at], text.get(at + 1), text.get(at + 2)) { return false }
 
   // With a figure in it, it could be the damaged whole number of "N2 1/2 rods".
   window = text[at..].first_items(lookahead)

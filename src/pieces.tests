@@ -6,6 +6,14 @@ test "no word that goes on with a phrase, or that a reader looks for, begins at 
   for word in words { expect next_cut(concat(["12 ", word, " "]), 0) is none }
 }
 
+test "no number in words begins at a cut" {
+  for word in vocabulary.number_words {
+    for spelling in [word, word.upper_ascii(), concat([word, "and"])] {
+      expect next_cut(concat(["12 ", spelling, " "]), 0) is none
+    }
+  }
+}
+
 test "a text is cut before a plain word, but not inside a broken one" {
   expect next_cut("5 feet to the North", each(0..=7)) == 7
   expect next_cut("5 feet\nthence\n", 0) == 7
