@@ -93,7 +93,7 @@
 - Each part of a sum is compared with the unit of the part just before it, so
   `5 chains 2 rods 30 links` is two distances. A sum counts if its first part does, so
   `25 feet 6 inch` is 25.5 feet.
-- A refused distance is taken to start where its warning does, or where its number does if that
-  would make it count. After a distance that counts, it could be added whatever its unit.
+- A refused distance may start anywhere in the word that its warning quotes first, so one is
+  expected in `distance of |20 feet`. It could be added to a distance whatever its unit.
 - A tie ends the course before it, and its own problems aren't counted. It still gets its warnings.
 - If a file fails part of the way through, the course or tract that was being read gets no row.

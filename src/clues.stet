@@ -106,18 +106,19 @@ fn keyword_at(text: [u8], start: Size, run_end: Size) -> (Keyword, Size)? {
   none
 }
 
-// The refused distance of "|20 feet" starts with its word, but that of "distance of:1S0 feet"
-// doesn't, so it may start at either place.
+// A refused distance may start anywhere in the word that its warning quotes, as that of
+// "distance of:|20 feet" does.
 fn gap_before(text: [u8], start: Size, mark: Mark) -> Gap {
-  gap = Gap.of(text[start..max(mark.span.start, start)])
+  var gap = Gap.of(text[start..max(mark.span.start, start)])
   if mark.kind is not :distance(none, _) { return gap }
-  shorter = Gap.of(text[start..max(mark.offset, start)])
-  Gap {
-    ..gap,
-    is_lead: gap.is_lead or shorter.is_lead,
-    is_link: gap.is_link or shorter.is_link,
-    ends_in_distance_of: gap.ends_in_distance_of or shorter.ends_in_distance_of,
+  for end in max(mark.offset, start)..mark.span.start {
+    shorter = Gap.of(text[start..end])
+    gap.is_lead = gap.is_lead or shorter.is_lead
+    gap.is_link = gap.is_link or shorter.is_link
+    gap.ends_in_distance_of = gap.ends_in_distance_of or shorter.ends_in_distance_of
   }
+
+  gap
 }
 
 fn Gap.of(between: [u8]) -> Gap {

@@ -56,5 +56,6 @@ test gap_in {
   "1 rod and |5 links"              => "link"
   "1 rod and 10-20 feet"            => "link"
   "a distance of |20 feet"          => "distance of"
+  "a distance of,!5 inch"           => "distance of"
   "a distance of:1S0 feet"          => "distance of"
 }

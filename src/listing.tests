@@ -4,16 +4,21 @@ import sim
 import server/scenarios { CommandResult, run_command }
 import ./plain_report
 
-data Options { files: List<FileOrDash>, piece_bytes: u16, scanner: Scanner }
+data Options {
+  files: List<FileOrDash>,
+  piece_bytes: u16,
+  scanner: Scanner,
+  subject: Subject = :calls,
+}
 
 Options is cli.Cli {
-  files as "FILE", piece_bytes as "--piece", scanner as "--scanner"
+  files as "FILE", piece_bytes as "--piece", scanner as "--scanner", subject as "--subject"
 }
 
 fn small_scan() -> u8 {
   options = cli.read<Options>("scan") catch e { return cli.report(e) }
   sizes = Sizes { piece_bytes: options.piece_bytes, files_per_job: 2, batches_ahead: 4 }
-  list(:calls, options.files, options.scanner, sizes) catch _ { return 2 }
+  list(options.subject, options.files, options.scanner, sizes) catch _ { return 2 }
   0
 }
 
@@ -108,4 +113,41 @@ test "an input is refused just when it begins as UTF-16 does, however it's read"
 test "many warnings are printed whole, and in order" with scenarios {
   text = "the N 95 E ".repeat(1000)
   with_files([("a", text)], () => expect_from_both("--piece 4000 a", plain_scan([("a", text)])))
+}
+
+// What reading each text whole gives. survey.tests compares that with a plain version.
+fn whole_survey(subject: Subject, named_texts: [(Text, Text)]) -> CommandResult {
+  var stdout: Text = subject.header
+  for (name, text) in named_texts {
+    var batch = Batch.new(), whole = Survey(subject)
+    batch.find_clues(0, 0, text, :hand)
+    whole.read(name, batch.clues, edit stdout)
+    whole.end_file(name, edit stdout)
+  }
+
+  CommandResult { ..plain_scan(named_texts), stdout }
+}
+
+const tract_passages: List<Text> = [
+  "to the beginning ",
+  "an oak bears ",
+  "N 5 W parallel to the road 2 rods ",
+  "from it ",
+]
+
+fn any_deed() -> Text {
+  List.filled_by(Sim.below(9), _ => sim.one_of(passages + tract_passages)).join("")
+}
+
+test "courses and tracts are listed in order, however the cores share the pieces" (count: u8)
+    with scenarios {
+  var texts = List.filled_by(count % 6, index => ("{index}.txt", any_deed()))
+  with_files(copy texts, () => {
+    input = any_deed()
+    texts.insert(Sim.below(texts.size + 1), ("-", input))
+    names = texts.map(((name, _)) => name).join(" ")
+    subject = sim.one_of([Subject.courses, :tracts])
+    command = "--subject {subject.name} --piece {sim.one_of([1, 7, 20, 64, 1000])} {names}"
+    expect_from_both(command, whole_survey(subject, texts), input)
+  })
 }
