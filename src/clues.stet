@@ -107,15 +107,15 @@ fn keyword_at(text: [u8], start: Size, run_end: Size) -> (Keyword, Size)? {
 }
 
 // A refused distance may start anywhere in the word that its warning quotes, as that of
-// "distance of:|20 feet" does.
+// "distance of:|20 feet" does. In "distance of,two 1/2 rods", its span even takes in the "of".
 fn gap_before(text: [u8], start: Size, mark: Mark) -> Gap {
   var gap = Gap.of(text[start..max(mark.span.start, start)])
   if mark.kind is not :distance(none, _) { return gap }
-  for end in max(mark.offset, start)..mark.span.start {
-    shorter = Gap.of(text[start..end])
-    gap.is_lead = gap.is_lead or shorter.is_lead
-    gap.is_link = gap.is_link or shorter.is_link
-    gap.ends_in_distance_of = gap.ends_in_distance_of or shorter.ends_in_distance_of
+  for end in max(mark.offset, start)..=mark.span.start + "of".size {
+    other = Gap.of(text[start..end])
+    gap.is_lead = gap.is_lead or other.is_lead
+    gap.is_link = gap.is_link or other.is_link
+    gap.ends_in_distance_of = gap.ends_in_distance_of or other.ends_in_distance_of
   }
 
   gap

@@ -107,7 +107,9 @@ test "what one clue says of the next holds across a cut" {
 }
 
 test "a refused distance may start anywhere in its word, but not before a keyword" {
-  expect_plain_rows("N 0° E {each("to,1 feet", "1 feet to the distance of,!5 inch")}")
+  expect_plain_rows(
+    "N 0° E {each("to,1 feet", "1 feet to the distance of,!5 inch", "1 feet distance of,two 1/2 inch")}"
+  )
 }
 
 test "a number in words is part of its refused distance, however the text is cut" {
