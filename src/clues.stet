@@ -1,6 +1,6 @@
 // Reduces a piece of text to what its courses depend on: its calls, listed or refused, a few words,
 // and what kind of text is between them. Each piece is done by itself, on any core.
-import ./calls { Bearing, Call, Distance, Refusal }
+import ./calls { Bearing, Call, Distance, Refusal, Value }
 import ./distances
 import ./findings { Findings }
 import ./numbers { run_start }
@@ -30,18 +30,82 @@ pub data Gap {
 
 // `origin` is the text's offset in its file, and its spaces are all plain.
 pub fn find(origin: Size, text: [u8], found: Findings) -> List<Clue> {
-  var marks = found.calls.map(call => mark_of_call(text, call))
-  marks.append(found.refusals.map(refusal => mark_of_refusal(text, refusal)))
-  marks.append(keywords_in(text))
-  marks.push(Mark.at(Span { start: text.size, end: text.size }, :end_of_piece))
+  // Each listed call is one clue, and no other clue has a bearing or a distance.
+  claim is_permutation(
+    result.map(clue => listed_at(clue.offset - origin, clue.kind)).filter(call => call is not none),
+    found.calls.map(call => some((Int(call.span.start), call.value))),
+  )
+
+  var marks = marks_in(text, found)
+  spec unsorted = marks
 
   // A refused amount may take in the word before it, as in "thence,twelve and 1/2 rods".
   marks.sort_by_int(mark => mark.span.end)
-  List.filled_by(marks.size, index => {
+  clues = List.filled_by(marks.size, index => {
     gap_start = if index == 0 { 0 } else { marks[index - 1].span.end }
     mark = marks[index]
     Clue { gap: gap_before(text, gap_start, mark), offset: origin + mark.offset, kind: mark.kind }
   })
+
+  proof same_calls(clues, marks, origin)
+  proof permutation_map(marks, unsorted, mark => listed_at(mark.offset, mark.kind))
+  proof permutation_filter(
+    marks.map(mark => listed_at(mark.offset, mark.kind)),
+    unsorted.map(mark => listed_at(mark.offset, mark.kind)),
+    call => call is not none,
+  )
+  clues
+}
+
+fn marks_in(text: [u8], found: Findings) -> List<Mark> {
+  claim calls_in(result) == found.calls.map(call => some((Int(call.span.start), call.value)))
+
+  var marks = List<Mark>()
+  for index, call in found.calls {
+    invariant calls_in(marks)
+      == found.calls[..index].map(done => some((Int(done.span.start), done.value)))
+
+    marks.push(mark_of_call(text, call))
+  }
+
+  spec listed = calls_in(marks)
+  for refusal in found.refusals {
+    invariant calls_in(marks) == listed
+
+    marks.push(mark_of_refusal(text, refusal))
+  }
+
+  marks.append(keywords_in(text))
+  marks.push(Mark.at(Span { start: text.size, end: text.size }, :end_of_piece))
+  marks
+}
+
+spec fn listed_at(offset: Int, kind: Kind) -> (Int, Value)? {
+  match kind {
+    :bearing(some(bearing)) => (offset, Value.bearing(bearing))
+    :distance(some(distance), _) => (offset, Value.distance(distance))
+    else => none
+  }
+}
+
+spec fn calls_in(marks: [Mark]) -> [(Int, Value)?] {
+  marks.map(mark => listed_at(mark.offset, mark.kind)).filter(call => call is not none)
+}
+
+proof fn same_calls(clues: [Clue], marks: [Mark], origin: Int) {
+  require clues.size == marks.size
+  require every at, clue in clues {
+    clue.offset == origin + marks[at].offset and clue.kind == marks[at].kind
+  }
+
+  claim clues
+      .map(clue => listed_at(clue.offset - origin, clue.kind))
+      .filter(call => call is not none)
+    == calls_in(marks)
+
+  if clues.size > 0 {
+    same_calls(clues[..clues.size - 1], marks[..marks.size - 1], origin)
+  }
 }
 
 // A clue in its piece. Its offset is only before its span if that of its warning is.
@@ -79,8 +143,12 @@ fn ends_with_word(text: [u8], end: Size, word: [u8]) -> Bool {
 }
 
 fn keywords_in(text: [u8]) -> List<Mark> {
+  claim calls_in(result) == []
+
   var marks = List<Mark>(), at = 0
   while text[at..].find_in(letters) is some(skipped) {
+    invariant calls_in(marks) == []
+
     start = at + skipped
     at = text.skip(start, letters)
     (keyword, end) = keyword_at(text, start, at) else continue

@@ -13,6 +13,7 @@ pub table Problem   | message: Str {
 }
 
 pub data Course { offset: Size, bearing: Bearing?, length: Length?, problem: Problem? }
+  where problem is not none or (bearing is not none and length is not none)
 
 pub type Tracer { open: Open = :nothing, latest: Latest = :other }
 
@@ -45,6 +46,26 @@ pub fn starts_tract(clue: Clue) -> Bool { clue.kind is :word(:beginning | :comme
 
 // Returns the course that this clue ends, unless that's a tie.
 pub fn Tracer.read(edit self, clue: Clue) -> Course? {
+  // Each "thence" is owed a course of its own until it has had one, and none outlasts its tract.
+  claim Int(result is not none) + Int(@open.is_owed())
+    >= Int((old @open).is_owed()) + Int(clue.kind is :word(:thence))
+  claim if starts_tract(clue) { @open is :nothing }
+
+  // A course has only what was open, and none of that is left for another.
+  claim if result is some(course) {
+    (old @open).gives(course) and @open.length() is none and @open.bearing() == bearing_in(clue)
+  }
+
+  // Nothing comes into the open course but this clue's call, and that only once.
+  claim @open.bearing() is none
+    or @open.bearing()
+      == if clue.kind is :bearing(_) { bearing_in(clue) } else { (old @open).bearing() }
+  claim if @open.length() is some(length) {
+    (length == (old @open).length() and clue.kind is not :bearing(_))
+      or (clue.kind is :distance(some(distance), _)
+        and length == ((old @open).length() else 0) + lengths.of(distance))
+  }
+
   @latest = @latest.after(clue.gap)
   match clue.kind {
     :word(keyword) => return @read_word(keyword, clue.offset)
@@ -58,8 +79,35 @@ pub fn Tracer.read(edit self, clue: Clue) -> Course? {
 
 // Returns the file's last course, and gets ready for another file.
 pub fn Tracer.end_file(edit self) -> Course? {
+  claim if result is some(course) { (old @open).gives(course) } else { not (old @open).is_owed() }
+  claim self == Tracer.new()
+
   @latest = :other
   replace(edit @open, :nothing).finished()
+}
+
+spec fn Open.is_owed(self) -> Bool { self is :thence(_) | :course(Draft { has_thence: true, .. }) }
+
+// A listed bearing and its offset.
+spec fn Open.bearing(self) -> (Size, Bearing)? {
+  if self is :course(Draft { offset, bearing: some(bearing), .. }) {
+    (offset, bearing)
+  } else {
+    none
+  }
+}
+
+spec fn bearing_in(clue: Clue) -> (Size, Bearing)? {
+  if clue.kind is :bearing(some(bearing)) { (clue.offset, bearing) } else { none }
+}
+
+spec fn Open.length(self) -> Length? {
+  if self is :course(Draft { counted: :one(length), .. }) { length } else { none }
+}
+
+spec fn Open.gives(self, course: Course) -> Bool {
+  (if course.bearing is some(bearing) { @bearing() == (course.offset, bearing) })
+    and (if course.length is some(length) { @length() == length })
 }
 
 fn Latest.after(self, gap: Gap) -> Latest {

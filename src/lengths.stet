@@ -24,10 +24,26 @@ table ticks_in(unit: Unit) -> Int {
   :miles                      => ticks_per_foot * 5280
 }
 
-pub fn of_unit(unit: Unit) -> Length { i128(ticks_in(unit)) * grains_per_tick }
+pub fn of_unit(unit: Unit) -> Length {
+  claim match unit {
+    :inches => result * 12 == grains_per_foot
+    :links => result * 100 == 66 * grains_per_foot
+    :feet => result == grains_per_foot
+    :varas => result * 9 == 25 * grains_per_foot
+    :yards => result == 3 * grains_per_foot
+    :meters => result * 3048 == 10_000 * grains_per_foot
+    :rods | :poles | :perches => result * 10 == 165 * grains_per_foot
+    :chains => result == 66 * grains_per_foot
+    :miles => result == 5280 * grains_per_foot
+  }
+
+  i128(ticks_in(unit)) * grains_per_tick
+}
 
 // This rounds down, which only an amount with more than nine places needs.
 pub fn of(distance: Distance) -> Length {
+  claim never panics
+
   var length = of_unit(distance.unit) * distance.amount.scaled
   for _ in 0..distance.amount.places { length /= 10 }
   length

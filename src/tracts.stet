@@ -15,6 +15,7 @@ pub type Tract {
   pub readonly problems: Size = 0,
   traverse: Traverse? = Traverse {},  // It's dropped at the first problem.
 }
+  claim (@traverse is none) == (@problems > 0)
 
 // The area is in square feet, and has a sign.
 data Traverse { end: Point = Point { north: 0, east: 0 }, perimeter: Length = 0, area: F64 = 0.0 }
@@ -25,6 +26,10 @@ pub fn Tract.new(number: Size, offset: Size) -> Tract { Tract { number, offset }
 
 // Returns where the course ends, unless it or an earlier one has a problem.
 pub fn Tract.add(edit self, course: Course) -> Point? {
+  claim @courses == old @courses + 1
+    and @problems == old @problems + Int(course.problem is not none)
+  claim (result is none) == (@problems > 0)
+
   @courses += 1
   Course { bearing: some(bearing), length: some(length), problem: none, .. } = course else {
     @problems += 1
@@ -53,6 +58,8 @@ fn Traverse.extend(edit self, bearing: Bearing, length: Length) {
 
 // Returns none if a course has a problem.
 pub fn Tract.closure(self) -> Closure? {
+  claim (result is none) == (@problems > 0)
+
   Traverse { end, perimeter, area } = try @traverse
   Closure {
     perimeter: lengths.rounded(perimeter),
