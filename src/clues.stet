@@ -1,5 +1,7 @@
 // Reduces a piece of text to what its courses depend on: its calls, listed or refused, a few words,
 // and what kind of text is between them. Each piece is done by itself, on any core.
+part proofs/clues
+
 import ./calls { Bearing, Call, Distance, Refusal, Value }
 import ./distances
 import ./findings { Findings }
@@ -48,7 +50,6 @@ pub fn find(origin: Size, text: [u8], found: Findings) -> List<Clue> {
   })
 
   proof same_calls(clues, marks, origin)
-  proof permutation_map(marks, unsorted, mark => listed_at(mark.offset, mark.kind))
   proof permutation_filter(
     marks.map(mark => listed_at(mark.offset, mark.kind)),
     unsorted.map(mark => listed_at(mark.offset, mark.kind)),
@@ -78,34 +79,6 @@ fn marks_in(text: [u8], found: Findings) -> List<Mark> {
   marks.append(keywords_in(text))
   marks.push(Mark.at(Span { start: text.size, end: text.size }, :end_of_piece))
   marks
-}
-
-spec fn listed_at(offset: Int, kind: Kind) -> (Int, Value)? {
-  match kind {
-    :bearing(some(bearing)) => (offset, Value.bearing(bearing))
-    :distance(some(distance), _) => (offset, Value.distance(distance))
-    else => none
-  }
-}
-
-spec fn calls_in(marks: [Mark]) -> [(Int, Value)?] {
-  marks.map(mark => listed_at(mark.offset, mark.kind)).filter(call => call is not none)
-}
-
-proof fn same_calls(clues: [Clue], marks: [Mark], origin: Int) {
-  require clues.size == marks.size
-  require every at, clue in clues {
-    clue.offset == origin + marks[at].offset and clue.kind == marks[at].kind
-  }
-
-  claim clues
-      .map(clue => listed_at(clue.offset - origin, clue.kind))
-      .filter(call => call is not none)
-    == calls_in(marks)
-
-  if clues.size > 0 {
-    same_calls(clues[..clues.size - 1], marks[..marks.size - 1], origin)
-  }
 }
 
 // A clue in its piece. Its offset is only before its span if that of its warning is.
@@ -147,8 +120,6 @@ fn keywords_in(text: [u8]) -> List<Mark> {
 
   var marks = List<Mark>(), at = 0
   while text[at..].find_in(letters) is some(skipped) {
-    invariant calls_in(marks) == []
-
     start = at + skipped
     at = text.skip(start, letters)
     (keyword, end) = keyword_at(text, start, at) else continue

@@ -1,0 +1,31 @@
+// What the claims about clues need.
+part of clues
+
+// The listed call that a clue stands for, if any, and its offset in the piece.
+spec fn listed_at(offset: Int, kind: Kind) -> (Int, Value)? {
+  match kind {
+    :bearing(some(bearing)) => (offset, Value.bearing(bearing))
+    :distance(some(distance), _) => (offset, Value.distance(distance))
+    else => none
+  }
+}
+
+spec fn calls_in(marks: [Mark]) -> [(Int, Value)?] {
+  marks.map(mark => listed_at(mark.offset, mark.kind)).filter(call => call is not none)
+}
+
+proof fn same_calls(clues: [Clue], marks: [Mark], origin: Int) {
+  require clues.size == marks.size
+  require every at, clue in clues {
+    clue.offset == origin + marks[at].offset and clue.kind == marks[at].kind
+  }
+
+  claim clues
+      .map(clue => listed_at(clue.offset - origin, clue.kind))
+      .filter(call => call is not none)
+    == calls_in(marks)
+
+  if clues.size > 0 {
+    same_calls(clues[..clues.size - 1], marks[..marks.size - 1], origin)
+  }
+}
