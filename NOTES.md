@@ -71,8 +71,8 @@
   the amount is its point, so `E .120 feet` and `E..120 feet` are 0.120 feet, but `E.120` is 120.
 - A range (`10-20 feet`), an improper fraction (`121/2`), misplaced commas (`0,500`), or an amount
   with more digits than 63 bits hold is refused. A fraction is rounded to six places.
-- Units aren't converted or added up: `12 chains 50 links` is two rows. Any length is listed, even
-  the size of a monument, as in `1/2 inch pin`.
+- `scan` doesn't convert or add up units: `12 chains 50 links` is two rows. Any length is listed,
+  even the size of a monument, as in `1/2 inch pin`.
 - A foot mark (`120.5'`) counts only where a distance is expected. One that's followed by decimals
   (`120'.50`) or by a second mark is refused.
 - Feet are refused before inches that are written with a mark, `in` or `ins` (`10' 6½"`,

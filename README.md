@@ -2,8 +2,8 @@
 
 Finds the bearings and distances in text that was recognized from scanned deeds, and lists them as
 CSV for plotting. It repairs O for 0, l for 1 and misread degree signs, but only within a call's
-numbers. It has two scanners, one table-driven and one written by hand, and can time them on your
-own files.
+numbers. It can also pair them into each tract's courses, and check that the tract closes. It has
+two scanners, one table-driven and one written by hand, and can time them on your own files.
 
 Build it with `stet release -o out/deedscan`.
 
@@ -48,6 +48,54 @@ in `N 45° E (120.5')`, and a split number is refused. `N 45° E 120. 50 feet` g
 a warning that quotes `120. 50 feet`. Split links or inches are also refused after a listed
 distance, as in `12 chains 5 0 links`, but a foot mark doesn't count there.
 
+## Courses and tracts
+These two commands have the options, inputs, warnings and exit codes of `scan`.
+
+    $ out/deedscan courses samples/deed.txt 2> /dev/null
+    file,tract,offset,bearing,feet,north,east,problem
+    samples/deed.txt,1,120,"N 40°30'15"" E",1320.50,1004.05,857.67,
+    samples/deed.txt,1,166,"S 12°45'00"" E",825.00,199.40,1039.74,
+    samples/deed.txt,1,237,"S 67°15'00"" W",338.25,68.59,727.81,
+    samples/deed.txt,1,283,,,,,unclear bearing
+
+The offset is that of the bearing, its warning or a lone "thence". North and east place the course's
+end from the tract's start, with south and west negative. They're empty from the tract's first
+problem on. The problem is the first of these that applies, and the last three leave feet empty:
+- `no bearing`
+- `unclear bearing`: it was refused. Feet are still given if known.
+- `unclear distance`: a refused distance counts, or stands where it could be added to one that does.
+  Or the length is over a million feet.
+- `no distance`
+- `several distances`
+
+`tracts` has a row for each tract:
+
+    $ echo 'N 0° E 20 chains; S 90° E 20 chains; S 45° W 28.25 chains' | out/deedscan tracts
+    file,tract,offset,courses,problems,perimeter,gap,precision,acres
+    -,1,0,3,0,4504.50,2.26,1993,20.000
+
+The offset is the first course's. The gap is the straight line from the last course's end to the
+start. Precision is perimeter over gap, both as printed, rounded down, and is empty if the gap is
+0.00. Acres is the area with the gap closed. With any problem, these four figures are empty. Figures
+are rounded only as they're printed.
+
+These are the rules. Quoted words match whole, in any case, and may be broken like a call's.
+1. Each file, and each "beginning" or "commencing", starts a tract. Those with courses are numbered
+   from 1 in each file.
+2. Each bearing, listed or refused, starts a course, which runs to the next bearing, "thence" or
+   tract.
+3. A course is a tie to a landmark, and is left out, if it comes straight after "bears", or has a
+   "from" before any "to". The first bearing after a "thence" of its tract is never a tie.
+4. A "thence" with no bearing before the next "thence" or tract is a course with no bearing or
+   length.
+5. A distance is added to the one before it, as in `12 chains and 50 links`, if it's less than one
+   of that one's unit, and only spaces, line breaks, periods, commas or "and" come between.
+6. A course's length is its one distance that counts. One counts where a distance is expected. So
+   does any other before the course's first "to", unless it's written with "foot" or "inch"
+   (`a 50 foot road`). Here and in 3, the "to" of "parallel to" and "angles to" is ignored.
+7. In feet, an inch is 1/12, a link 0.66, a vara 25/9, a yard 3, a meter 1/0.3048, a rod, pole or
+   perch 16.5, a chain 66 and a mile 5,280.
+
 ## Limits
 Some damage can't be told from sound text, and gives a wrong call with no warning:
 - Where no distance is expected, a split number looks like two numbers, so only its last piece is
@@ -68,6 +116,29 @@ and no row.
 
 A large file that's rewritten during a scan gives rows of both texts, and exit code 0.
 
+The rules for courses misjudge some deeds. These give wrong figures with no problem named, though
+the tract will then seldom close:
+- Any wrong call from the list above goes into its course.
+- Any "beginning" or "commencing" starts a tract, even in `the beginning of a curve`. The lines from
+  "commencing" to the point of beginning are a tract of their own. Two tracts with neither word
+  between them are one.
+- A curve is taken as a straight line, with any one length that counts, be it the arc or the radius.
+- A tie that's worded another way, as in `an oak bearing N 20° E 15 links`, is a course. A true
+  course with a "from" and no "thence", as in `N 5° E 100 feet from the oak to a pin`, is left out.
+- A course is lost if its bearing isn't found, and it has no "thence" that can be read.
+- A size may be taken as a length, or added to one. `N 5° E along a 50 ft. road to a pin` is 50
+  feet, and `100 feet, 1/2 inch pin` is 100.04.
+- A part of a sum that isn't found is left out, so `12 chains 50 lmks` is 12 chains.
+- The units have one size each, though varas and poles differed from place to place.
+- A boundary that crosses itself has the area of one loop taken from that of the other.
+
+These name a problem where the deed may have none:
+- `thence due north 100 feet` and `thence with the creek` have no bearing.
+- A length before its bearing, as in `thence 100 feet N 5° E`, is no distance. So is one after a tie,
+  or after another "to" (`next to the road 100 feet`, `in-⏎to the wood 100 feet`).
+- A length that's given twice, as in `10 chains (660 feet)`, is several distances. So are a length
+  and a width (`along a road 50 feet wide 100 feet`), and `1 chain 100 links`.
+
 ## Speed
 `scan` uses up to eight cores. On four, with AVX-512, it lists the calls in 500 MB of generated
 deeds in about these times. Without AVX-512 it's slower.
@@ -78,6 +149,9 @@ deeds in about these times. Without AVX-512 it's slower.
 | 20,000 files | 0.29 s       | 0.31 s       | 20 MB  |
 
 `python3 bench/make_deeds.py FOLDER` writes those deeds.
+
+`courses` and `tracts` take about 2 s on them, in much the same memory. A stretch with no plain word
+such as "the" or "to" is held whole, and if it's all calls, that takes up to 50 times its size.
 
 ## Timing the scanners
 
@@ -135,11 +209,22 @@ These are proved of the steps around that:
 - Scanning a text with the hand-written scanner, as `bench` does, never panics, and always ends. The
   same goes for the full readers, which both scanners use, and for finding a cut.
 
+These are proved of each step of `courses` and `tracts`. Finding the quoted words, passing each
+step's results on to the next and writing the rows are only tested.
+- Their pieces are read as those of `scan` are. Each listed call of a piece is passed on just once,
+  and no other bearing or distance is.
+- Each "thence" that's found gives a course of its own, by the end of its tract.
+- A course's bearing, and each part of its length, is a call that was passed on while that course
+  was open. None is added twice, or kept for another course.
+- A tract has no position from its first problem on, and no perimeter, gap or area if it has any.
+  Otherwise it has them all.
+- Each unit is exactly the number of feet that rule 7 gives.
+
 ## What's checked as it runs
 - That a scanner's numbers and marks are in order, and inside their phrase. A quick reader leaves a
   call that fails this to the full reader, and there it would stop the run.
 - The indexes and sums that aren't proved: in the table-driven scanner, in writing rows and
-  warnings, and in sharing the work among cores.
+  warnings, in courses and tracts, and in sharing the work among cores.
 
 ## What's only tested
 A scan that listed nothing would keep the rules above, so finding the calls is only tested.
@@ -170,4 +255,7 @@ A scan that listed nothing would keep the rules above, so finding the calls is o
 - That a split or misread word doesn't turn a bearing from West to East, apart from the style of
   `N45DEGE`, which is among the limits above.
 - The file's name in the CSV, the warnings, the timing report, and that UTF-16 is refused.
-- That no input crashes the `scan` command or the table-driven scanner, or makes a scan slow.
+- That `courses` and `tracts` follow their rules, and that their figures are right. They're compared
+  with a slow, plain version on generated deeds, with either scanner, whole and at every cut. Runs
+  on one core and on several are compared too.
+- That no input crashes `scan`, `courses`, `tracts` or the table-driven scanner, or makes them slow.
