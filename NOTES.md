@@ -1,12 +1,12 @@
 # Notes
 
 ## Open questions
-- What may come between "bears" and its bearing? I took "straight after" to allow what may come
-  between a bearing and its distance, so `an oak bears: N 20° E` is a tie too.
-- Should a quoted word count if it's half of some other broken word? A hyphen only joins the words
-  that the program knows, so that `feet-⏎thence` has its "thence". So `in-⏎to` has a "to".
-- If a course has two distances that count, and one is over a million feet, which is its problem? It
-  has no length, so I give `several distances`.
+- Does a refused distance "come next" after a direction if it's only refused because the direction
+  is a bearing? I took it so, as for a foot mark. So `thence North 1 320 feet` gives a bearing and a
+  warning, and not 320 feet.
+- Where does a refused distance start, when it has to come next? I take in the damaged start of its
+  word, as in `thence North |20 feet`, but not two letters in a row that touch no figure. So
+  `thence north-east,150 feet` has no bearing.
 
 ## Rules that must always hold
 1. Both scanners give me the same calls, offsets and repairs, whatever the input.
@@ -29,6 +29,8 @@
     serves one course at most.
 15. `courses` and `tracts` answer the same with either scanner, however the input is cut, and on any
     number of cores.
+16. A direction with no angle is a bearing only in the places that README.md gives.
+17. A text that has no such bearing gives the answers that it would if directions weren't read.
 
 ## Other rules
 - Settled: anything past 90°00'00" is refused, though SPEC.md's wording would let 90°30' through.
@@ -78,7 +80,7 @@
 - Feet are refused before inches that are written with a mark, `in` or `ins` (`10' 6½"`,
   `25 ft. 6 in.`). A comma may come before `in` or `ins`, but `120 feet, 1/2" pipe` is 120 feet.
   `25 feet 6 inches` is two rows.
-- Numbers in words, and `due north`, aren't read. `one hundred (100) feet` is read by its figures.
+- Numbers in words aren't read. `one hundred (100) feet` is read by its figures.
   A fraction after a number in words (`twelve and 1/2 rods`) is refused.
 - A file that can't be read stops the run, after the rows of the files before it. If it fails or
   shrinks part of the way through, some of its own rows may have been printed too.
@@ -87,7 +89,18 @@
   A stretch with no such word is held whole. `bench` holds all its files, and times them as one
   batch.
 
+## Other rules of directions with no angle
+- Their words are whole if no ASCII letter touches them, so `thence North330 feet` has a bearing.
+  Only spaces and line breaks may part the words of "a distance of".
+- What may come between a bearing and its distance may also come before "along", "with", "parallel"
+  or "to".
+- A direction's distance isn't looked for past the next direction that follows "due" or "thence".
+
 ## Other rules of `courses` and `tracts`
+- Settled: what may come between a bearing and its distance may follow "bears", so
+  `an oak bears: N 20° E` is a tie.
+- Settled: a quoted word counts even if it's half of some other broken word, so `in-⏎to` has a "to".
+- Settled: two distances that count are `several distances`, even if one is over a million feet.
 - A quoted word is whole if no ASCII letter touches it. Only spaces and line breaks may part
   "parallel" or "angles" from its "to".
 - Each part of a sum is compared with the unit of the part just before it, so
