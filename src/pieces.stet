@@ -2,22 +2,26 @@
 //
 // A cut comes just before a plain word such as "the" or "North". No phrase goes on over a space
 // into such a word, and a reader that looks back from a number stops at it, or at the space before
-// it.
+// it. No cut parts a direction from the words that make it a bearing, as in "due North to".
 import ./vocabulary { angle_gap }
 
 // No number, mark, side or unit begins with these, and nor do "and", "of", "distance" and "grees".
 const first_letters = ascii_set("bhjknqtuxzBHJKNQTUXZ")
 
 // Whether an offset is a cut depends on just this many bytes before it, and from it on.
-pub const lookback = 3
+pub const lookback = 6
 pub const lookahead = 8
+
+// There's room before a cut for a word's last byte and a no-break space.
+const earliest_cut = 3
 
 pub spec fn has_cut(text: [u8], at: Int) -> Bool {
   opaque
 
-  lookback <= at < text.size
+  earliest_cut <= at < text.size
     and first_letters.has(text[at])
     and not could_be_number(text[at], text.get(at + 1), text.get(at + 2))
+    and not could_split_direction(text, at)
     and ((text[at - 1] is ' ' | '\n' and not could_end_gap(text[at - 2]))
       or (text[at - 2] == 0xc2 and text[at - 1] == 0xa0 and not could_end_gap(text[at - 3])))
     and any end in at..min(at + lookahead, text.size) {
@@ -34,6 +38,25 @@ fn could_be_number(first: u8, second: u8?, third: u8?) -> Bool {
     else => false
   }
 }
+
+// Whether this could be the "North" after "due" or "thence", or the "to" after a direction and any
+// "for". The end of the word before it tells, if that's near enough.
+fn could_split_direction(text: [u8], at: Size) -> Bool {
+  is_north = lower_at(text, at) == 'n' and lower_at(text, at + 1) == 'o'
+  is_to = lower_at(text, at) == 't' and lower_at(text, at + 1) == 'o'
+  for back in 2..lookback {
+    if not vocabulary.is_letter_or_digit(lower_at(text, at - back)) { continue }
+    return match (lower_at(text, at - back - 1), lower_at(text, at - back)) {
+      ('u' | 'c', 'e') => is_north
+      ('t', 'h') | ('s', 't') | ('o', 'r') => is_to
+      else => false
+    }
+  }
+
+  is_north or is_to
+}
+
+fn lower_at(text: [u8], at: Int) -> u8 { (text.get(at) else 0).lower_ascii() }
 
 // A no-break space is the bytes c2 a0.
 fn could_end_gap(byte: u8) -> Bool { angle_gap.has(byte) or byte == 0xa0 }
@@ -73,7 +96,7 @@ pub fn next_cut(text: [u8], from: Size) -> Size? {
   claim has_no_cut(text, from, result else text.size)
   claim if result is some(at) { from <= at < text.size and has_cut(text, at) }
 
-  var at = max(from, lookback)
+  var at = max(from, earliest_cut)
   while at < text.size {
     at += try text[at..].find_in(first_letters)
     if is_cut(text, at) { return at }
@@ -85,7 +108,7 @@ pub fn next_cut(text: [u8], from: Size) -> Size? {
 
 // The byte at this offset is one of the first letters.
 fn is_cut(text: [u8], at: Size) -> Bool {
-  proved require lookback <= at < text.size and first_letters.has(text[at])
+  proved require earliest_cut <= at < text.size and first_letters.has(text[at])
   claim result == has_cut(text, at)
 
   follows_no_break = text[at - 2] == 0xc2 and text[at - 1] == 0xa0
@@ -95,6 +118,7 @@ fn is_cut(text: [u8], at: Size) -> Bool {
   if could_end_gap(text[at - 2 - Int(follows_no_break)]) { return false }
 
   if could_be_number(text[at], text.get(at + 1), text.get(at + 2)) { return false }
+  if could_split_direction(text, at) { return false }
 
   // With a figure in it, it could be the damaged whole number of "N2 1/2 rods".
   window = text[at..].first_items(lookahead)

@@ -2,7 +2,8 @@ test "no word that goes on with a phrase, or that a reader looks for, begins at 
   words = vocabulary.sides.map(word => word.bytes)
     + vocabulary.marks.map(word => word.bytes)
     + vocabulary.units.map(word => word.bytes)
-    + "and of distance grees O l".bytes.words().map(word => copy word)
+    + "and of distance grees O l due for a along with parallel south".bytes.words()
+      .map(word => copy word)
   for word in words { expect next_cut(concat(["12 ", word, " "]), 0) is none }
 }
 
@@ -26,4 +27,28 @@ test "a text is cut at no-break spaces as it is at plain ones" {
   expect next_cut("5_feet_to_the".replace("_", "\u{a0}"), 0) == 9
   text = each("Nor-\n_th_", "Nor-\n_ th ", "Nor-\n__th ", "12_to½_", "12àto_")
   expect next_cut(text.replace("_", "\u{a0}"), 0) is none
+}
+
+test "no cut parts a direction from its due or thence, or from a to" {
+  gap = each(" ", "\n", ", ", "\u{a0}", ",\u{a0}", ",,,,,,, ")
+  for opener in ["due", "THENCE", "then-\nce"] {
+    expect next_cut("{opener}{gap}North 5 feet", 0) is none
+  }
+
+  for direction in ["North", "SOUTH", "Ea-\nst", "west.", "West —", "West for"] {
+    expect next_cut("due {direction}{gap}to it", 0) is none
+  }
+}
+
+test "a text is still cut before North and to, after other words" {
+  before = each("5 feet ", "5 ft., ", "5 rods,\u{a0}", "a stake; ", "N 4 E 120.50' ")
+  expect next_cut(before + each("North 4 East", "to it"), 0) == before.size
+}
+
+test "the bytes beyond the lookback have no say in a cut" {
+  before = each("due", "West") + ",".repeat(each(0..8)) + " "
+  text = before + each("North ", "to ")
+  origin = max(before.size - lookback, 0)
+  expect next_cut(text[origin..], before.size - origin).map(at => origin + at)
+    == next_cut(text, before.size)
 }
