@@ -44,6 +44,17 @@ pub spec fn could_start_bearing(text: [u8], at: Int) -> Bool {
       or starts_word(text, at, "south", true))
 }
 
+// Whether "East" or "West" starts here, after what could be the end of "due" or "thence".
+pub spec fn could_start_direction(text: [u8], at: Int) -> Bool {
+  (starts_word(text, at, "east", true) or starts_word(text, at, "west", true))
+    and text.get(at - 1) is some(',' | ' ' | '\t' | '\r' | '\n' | 0x0c)
+    and text.get(at - 2) is some('e' | 'E' | ',' | ' ' | '\t' | '\r' | '\n' | 0x0c)
+}
+
+pub spec fn could_be_place(text: [u8], at: Int) -> Bool {
+  could_start_bearing(text, at) or could_start_direction(text, at) or could_start_unit(text, at)
+}
+
 pub spec fn could_start_number(text: [u8], at: Int) -> Bool {
   text.get(at) is some('0'..='9' | 'O' | 'l' | 0xc2 | 0xe2)
 }
@@ -86,7 +97,7 @@ pub inline fn place_at(text: [u8], at: Size, last_end: Size) -> Place? {
   claim if result is some(place) { last_end <= place.start() and place.is_number_in(text) }
 
   if at < last_end { return none }
-  if text[at] | 0x20 is 'n' | 's' { return :bearing(at) }
+  if text[at] | 0x20 is 'n' | 's' | 'e' | 'w' { return :bearing(at) }
   number = try number_before(text, at)
   if number.start < last_end { none } else { :distance(number, at) }
 }
@@ -99,6 +110,9 @@ const lookahead = 2
 const bearing_groups: u8 = 0b0000_0111
 const unit_groups: u8 = 0b1111_1000
 
+// There's no bit to spare, so East and West share a group with "feet" and "foot".
+const direction_group: u8 = 0b0010_0000
+
 // Bytes above 127 are all treated as 127 is, except the one that the foot marks ’ and ′ begin with.
 // Otherwise every byte of Greek or Russian text would be a place.
 const high_byte: u8 = 127
@@ -110,8 +124,8 @@ fn stand_in(byte: u8) -> u8 {
 
 // The groups that a byte fits, at each offset from a place.
 data Fit {
-  two_before: u8,  // This only counts where the byte before is in `after_number`.
-  after_number: u8,
+  two_before: u8,  // This only counts where the byte before is in `separator`.
+  separator: u8,
   before: u8,
   first: u8,
   second: u8,
@@ -126,16 +140,21 @@ fn fit_of(byte: u8) -> Fit {
 
   // The three groups of bearings are for N4, for N 4 and for North.
   Fit {
-    two_before: groups_if(ends_number or spaces.has(byte), unit_groups),
-    after_number: groups_if(spaces.has(byte), unit_groups),
+    two_before: groups_if(ends_number or spaces.has(byte), unit_groups)
+      | groups_if(lower is 'e' | ',', direction_group),
+    separator: groups_if(spaces.has(byte), unit_groups) | groups_if(byte == ',', direction_group),
     before: groups_if(ends_number, unit_groups)
       | groups_if(not vocabulary.is_letter_or_digit(byte), bearing_groups),
-    first: units_with(byte, 0) | groups_if(lower is 'n' | 's', bearing_groups),
+    first: units_with(byte, 0)
+      | groups_if(lower is 'n' | 's', bearing_groups)
+      | groups_if(lower is 'e' | 'w', direction_group),
     second: units_with(byte, 1)
+      | groups_if(lower is 'a' | 'e', direction_group)
       | groups_if(starts_number, 0b001)
       | groups_if(is_gap, 0b010)
       | groups_if(lower == 'o', 0b100),
     third: units_with(byte, 2)
+      | groups_if(lower is 's' | '-', direction_group)
       | 0b001
       | groups_if(is_gap or starts_number, 0b010)
       | groups_if(lower is 'r' | 'u' | '-', 0b100),
@@ -198,7 +217,7 @@ const low_classes: [Class; 64] = table_of(byte => class_of(byte))
 const high_classes: [Class; 64] = table_of(byte => class_of(64 + byte))
 const mark_class = class_of(mark_byte)
 const two_before = by_class(fit => fit.two_before)
-const after_number = by_class(fit => fit.after_number)
+const separator = by_class(fit => fit.separator)
 const before = by_class(fit => fit.before)
 const first = by_class(fit => fit.first)
 const second = by_class(fit => fit.second)
@@ -231,9 +250,7 @@ simd fn Section.sift(edit self, text: [u8], start: Size) -> Size {
 
   // It misses none.
   claim every offset in 0..min(text.size - start, section_size) {
-    if could_start_bearing(text, start + offset) or could_start_unit(text, start + offset) {
-      is_listed(@offsets, result, offset)
-    }
+    if could_be_place(text, start + offset) { is_listed(@offsets, result, offset) }
   }
 
   simd512.enable()
@@ -241,9 +258,7 @@ simd fn Section.sift(edit self, text: [u8], start: Size) -> Size {
   classify_section(edit @classes, text, start, size)
   mark_places(edit @places, @classes, size)
   prove every offset in 0..size {
-    if could_start_bearing(text, start + offset) or could_start_unit(text, start + offset) {
-      is_marked(@places, offset)
-    }
+    if could_be_place(text, start + offset) { is_marked(@places, offset) }
   } by {
     tables_pass(text, start + offset)
   }
@@ -295,7 +310,7 @@ inline fn mark_places(edit places: [u64; 65], classes: Classes, size: Size) {
 
 // Whether five bytes in a row, of these classes, fit some group. The third is the place's own.
 inline fn passes(earlier: Class, previous: Class, own: Class, next: Class, later: Class) -> Bool {
-  lead = before[previous] | (after_number[previous] & two_before[earlier])
+  lead = before[previous] | (separator[previous] & two_before[earlier])
   lead & first[own] & second[next] & third[later] != 0
 }
 

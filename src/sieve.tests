@@ -32,6 +32,12 @@ test "every unit is let through after a number, in any case, whole or broken" {
   }
 }
 
+test "each direction is let through after due or thence, whole or broken" {
+  before = each("due", "THENCE") + each(" ", ",", ", ", " ,", "\r\n")
+  word = each("North", "south", "East", "EAST", "west", "Ea-\nst", "WE-\nST")
+  expect starts_in(before + word) == [before.size]
+}
+
 test "most prose is passed over" {
   expect starts_in("on the 4th day of May, 1901, said John Smith sold all of Lot 12 for $300") == []
   expect starts_in("от дуба 12 шагов, καὶ 1 δύο") == []

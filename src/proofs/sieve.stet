@@ -21,9 +21,10 @@ spec fn passes_in(text: [u8], at: Int) -> Bool {
 
 proof fn tables_pass(text: [u8], at: Int) {
   require 0 <= at < text.size <= 1 << 48
-  claim if could_start_bearing(text, at) or could_start_unit(text, at) { passes_in(text, at) }
+  claim if could_be_place(text, at) { passes_in(text, at) }
 
   if could_start_bearing(text, at) { bearing_passes(text, at) }
+  if could_start_direction(text, at) { direction_passes(text, at) }
   prove every index, unit in vocabulary.units {
     if follows_number(text, at)
         and starts_word(text, at, unit.bytes, unit.may_break)
@@ -44,6 +45,14 @@ proof fn bearing_passes(text: [u8], at: Int) {
   if starts_word(text, at, "south", true) { word_begins(text, at, "south", true) }
 }
 
+proof fn direction_passes(text: [u8], at: Int) {
+  require 0 <= at < text.size <= 1 << 48 and could_start_direction(text, at)
+  claim passes_in(text, at)
+
+  if starts_word(text, at, "east", true) { word_begins(text, at, "east", true) }
+  if starts_word(text, at, "west", true) { word_begins(text, at, "west", true) }
+}
+
 proof fn unit_passes(text: [u8], at: Int, index: Int) {
   require 0 <= at < text.size <= 1 << 48 and 0 <= index < vocabulary.units.size
   require follows_number(text, at)
@@ -55,7 +64,7 @@ proof fn unit_passes(text: [u8], at: Int, index: Int) {
   unit = vocabulary.units[index]
   word_begins(text, at, unit.bytes, unit.may_break)
   lead = before[class_at(text, at - 1)]
-    | (after_number[class_at(text, at - 1)] & two_before[class_at(text, at - 2)])
+    | (separator[class_at(text, at - 1)] & two_before[class_at(text, at - 2)])
   prove lead & unit_groups == unit_groups
   prove first[class_at(text, at)]
       & second[class_at(text, at + 1)]
