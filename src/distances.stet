@@ -339,6 +339,18 @@ pub fn lead_start(text: [u8], end: Size) -> Size {
   start
 }
 
+// Goes forward over the same.
+pub fn lead_end(text: [u8], start: Size) -> Size {
+  require start <= text.size
+
+  var end = text.skip(start, lead_bytes)
+  while lead_words.first_where(word => text[end..].starts_with_no_case_ascii(word)) is some(word) {
+    end = text.skip(end + word.size, lead_bytes)
+  }
+
+  end
+}
+
 pub fn ends_distance_of(text: [u8], at: Size) -> Bool {
   claim if rules.ends_distance_of(text, at) { result }
 

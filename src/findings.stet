@@ -1,6 +1,7 @@
 // Turns a scanner's phrases into the list of calls.
 import ./bearings
 import ./calls { Call, Reading, Refusal, no_call }
+import ./directions
 import ./distances { Landmark }
 import ./encoding
 import ./hand_scanner { HandScanner }
@@ -83,9 +84,17 @@ pub inline fn collect<S: Parser, C: Collector>(text: [u8], take scanner: S, edit
       return
     }
 
-    phrase = parser.phrase_at(text, place) else return
-    end = phrase.span().end
-    match read_in_full(text, phrase, edit latest, edit landmark) {
+    var outcome = Outcome.prose
+    if parser.phrase_at(text, place) is some(phrase) {
+      end = phrase.span().end
+      outcome = read_in_full(text, phrase, edit latest, edit landmark)
+    }
+
+    if outcome is :prose and place is :bearing(start) and read_direction(text, start, edit latest) {
+      (outcome, end) = (:listed, latest.span.end)
+    }
+
+    match outcome {
       :listed => found.add_call(text, latest)
       :refused(refusal) => found.add_refusal(text, refusal)
       :prose => {}
@@ -141,4 +150,12 @@ fn read_in_full(text: [u8], phrase: Phrase, edit latest: Call, edit landmark: La
     }
     :prose => :prose
   }
+}
+
+// Returns false, and leaves the latest call alone, unless a direction here is a bearing.
+fn read_direction(text: [u8], at: Size, edit latest: Call) -> Bool {
+  candidate = directions.candidate_at(text, at) else return false
+  if not candidate.has_words_next(text) { return false }
+  latest = candidate.call
+  true
 }

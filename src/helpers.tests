@@ -7,6 +7,7 @@ import ./hand_scanner { HandScanner }
 import ./parsers { Parser }
 import ./phrases { Phrase }
 import ./pieces
+import ./plain_directions
 import ./plain_report
 import ./plain_scanner
 import ./sieve
@@ -33,10 +34,30 @@ pub fn unsifted_phrases_in<S: Parser>(text: [u8], edit parser: S) -> List<Phrase
   found
 }
 
-// The plain version of a scan, in which every phrase is parsed and read in full.
+// The plain version of a scan. It settles which directions are bearings, and then reads the text.
 fn plain_scan(text: [u8]) -> Findings {
-  var found = Findings {}, landmark = Landmark {}
-  for phrase in phrases_in(text, HandScanner {}) {
+  without = read_in_full(text, [])
+  spans = without.calls.map(call => call.span) + without.refusals.map(refusal => refusal.span)
+  directions = plain_directions.candidates(text).filter(call => {
+    has_angle = spans.any(span => call.span.start <= span.start < call.span.end)
+    not has_angle and plain_directions.has_words_next(text, call.span)
+  })
+
+  if directions.is_empty() { without } else { read_in_full(text, directions) }
+}
+
+// Lists these directions, and parses and reads in full every phrase between them.
+fn read_in_full(text: [u8], directions: [Call]) -> Findings {
+  var found = Findings {}, landmark = Landmark {}, parser = HandScanner {}, end = 0, listed = 0
+  sieve.each_offset(text, at => {
+    while directions.get(listed) is some(direction) and direction.span.start <= at {
+      found.calls.push(direction)
+      (end, listed) = (direction.span.end, listed + 1)
+    }
+
+    place = sieve.place_at(text, at, end) else return
+    phrase = parser.phrase_at(text, place) else return
+    end = phrase.span().end
     outcome: Reading = match phrase {
       :bearing(bearing) => bearings.read(text, bearing)
       :distance(distance) =>
@@ -51,8 +72,9 @@ fn plain_scan(text: [u8]) -> Findings {
       }
       :prose => {}
     }
-  }
+  })
 
+  found.calls.extend(directions[listed..])
   found
 }
 

@@ -4,6 +4,7 @@ import ./calls { Bearing, Distance }
 import ./findings
 import ./phrases { Span }
 import ./plain_report
+import ./plain_words { has_only, lead, spellings, words }
 import ./vocabulary { Unit }
 
 // A call, listed or refused. Its offset is that of its row or its warning.
@@ -40,41 +41,6 @@ fn Deed.of(original: [u8]) -> Deed {
   deed
 }
 
-// Each place where one of the words is spelled, whole or broken, whatever touches it.
-fn Deed.spellings(self, words: Str) -> List<Span> {
-  var found = List<Span>()
-  for word in words.bytes.words() {
-    for start in 0..@text.size {
-      if @text[start] != word[0] { continue }
-      rest = @text[start..]
-      if rest.starts_with(word) { found.push(Span { start, end: start + word.size }) }
-      for split in 2..word.size - 1 {
-        after = rest.strip_prefix(word[..split]) else break
-        line = after.strip_prefix("-\n") else after.strip_prefix("-\r\n") else continue
-        beyond = line[line.skip(0, ascii_set(" \t"))..].strip_prefix(word[split..]) else continue
-        found.push(Span { start, end: @text.size - beyond.size })
-      }
-    }
-  }
-
-  found.sorted_by(span => span.start)
-}
-
-fn Deed.words(self, words: Str) -> List<Span> {
-  @spellings(words).filter(span => {
-    [span.start - 1, span.end].all(at => @text.get(at) is not some('a'..='z'))
-  })
-}
-
-// Whether a stretch has nothing but spaces, line breaks and these.
-fn Deed.has_only(self, start: Size, end: Size, allowed: Str = "") -> Bool {
-  var rest = copy @text[start..max(start, end)]
-  for piece in allowed.words() { rest = rest.replace(piece, " ") }
-  rest.trim().is_empty()
-}
-
-const lead = "for . , ; : ( - – —"
-
 const keywords = "beginning commencing thence bears from to parallel angles"
 
 // Whether only these come between an offset and a distance. A refused one may start anywhere from
@@ -82,24 +48,26 @@ const keywords = "beginning commencing thence bears from to parallel angles"
 fn Deed.reaches(self, end: Size, item: Item, allowed: Str) -> Bool {
   if end >= item.span.end { return false }
   starts = List.filled_by(item.span.start - item.offset + 1, at => item.offset + at)
-  if not starts.any(at => (at >= end or at == item.span.start) and @has_only(end, at, allowed)) {
+  if not starts.any(
+    at => (at >= end or at == item.span.start) and has_only(@text, end, at, allowed)
+  ) {
     return false
   }
 
-  others = @words(keywords) + (@bearings + @distances).map(other => other.span)
+  others = words(@text, keywords) + (@bearings + @distances).map(other => other.span)
   not others.any(other => end < other.end < item.span.end)
 }
 
 fn Deed.is_expected(self, item: Item) -> Bool {
   @bearings.any(bearing => @reaches(bearing.span.end, item, lead))
-    or @spellings("distance").any(word => @spellings("of").any(of => {
-      word.end <= of.start and @has_only(word.end, of.start) and @reaches(of.end, item, lead)
+    or spellings(@text, "distance").any(word => spellings(@text, "of").any(of => {
+      word.end <= of.start and has_only(@text, word.end, of.start) and @reaches(of.end, item, lead)
     }))
 }
 
 fn Deed.singular(self, item: Item) -> Unit? {
-  if @spellings("foot").any(word => word.end == item.span.end) { return :feet }
-  if @spellings("inch").any(word => word.end == item.span.end) { :inches } else { none }
+  if spellings(@text, "foot").any(word => word.end == item.span.end) { return :feet }
+  if spellings(@text, "inch").any(word => word.end == item.span.end) { :inches } else { none }
 }
 
 table feet_in(unit: Unit) -> (Int, Int) {
@@ -157,12 +125,13 @@ fn Deed.length(self, items: [Item], first_to: Size) -> (F64?, Text) {
 
 // The courses of the tract between these offsets.
 fn Deed.courses(self, start: Size, end: Size) -> List<Course> {
-  thences = @words("thence").filter(word => start < word.end <= end)
+  thences = words(@text, "thence").filter(word => start < word.end <= end)
   bearings = @bearings.filter(item => start < item.span.end <= end)
   starts = (thences + bearings.map(item => item.span)).sorted_by(span => span.start)
-  ignored = @words("parallel angles")
-  tos = @words("to")
-    .filter(to => not ignored.any(word => word.end <= to.start and @has_only(word.end, to.start)))
+  ignored = words(@text, "parallel angles")
+  tos = words(@text, "to").filter(
+    to => not ignored.any(word => word.end <= to.start and has_only(@text, word.end, to.start))
+  )
 
   var found = List<Course>()
   for index, span in starts {
@@ -177,9 +146,9 @@ fn Deed.courses(self, start: Size, end: Size) -> List<Course> {
 
     course_end = next?.start else end
     first_to = tos.first_where(to => span.end <= to.start < course_end)?.start else course_end
-    is_tie = @words("bears")
-        .any(word => word.end <= span.start and @has_only(word.end, span.start, lead))
-      or @words("from").any(word => span.end <= word.start < first_to)
+    is_tie = words(@text, "bears")
+        .any(word => word.end <= span.start and has_only(@text, word.end, span.start, lead))
+      or words(@text, "from").any(word => span.end <= word.start < first_to)
     if is_tie and not (index > 0 and thences.has(starts[index - 1])) { continue }
 
     (feet, problem) =
@@ -197,7 +166,7 @@ fn Deed.courses(self, start: Size, end: Size) -> List<Course> {
 
 fn Deed.tracts(self) -> List<List<Course>> {
   var bounds: List<Size> = [0]
-  for word in @words("beginning commencing") { bounds.push(word.start) }
+  for word in words(@text, "beginning commencing") { bounds.push(word.start) }
   bounds.push(@text.size)
   List
     .filled_by(bounds.size - 1, at => @courses(bounds[at], bounds[at + 1]))

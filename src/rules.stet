@@ -1,6 +1,6 @@
 // What's proved of every list of calls. This is written from the requirements, and spells out its
 // own sets of bytes, so that a slip in the readers or the vocabulary can't change it too.
-import ./calls { Angle, Call, Repair }
+import ./calls { Angle, Bearing, Call, Repair }
 import ./numbers { Amount, Fraction }
 import ./numerals { is_digit, is_sum, spells_decimal, spells_fraction, spells_whole, value_of }
 import ./phrases { Span }
@@ -61,14 +61,53 @@ pub spec fn bytes_at(text: [u8], span: Span) -> [u8] {
   if span.end <= text.size { text[span.start..span.end] } else { [] }
 }
 
-// The call's value is what some numbers in it spell, and its repairs are just those that it took.
+// The call's value is what some numbers in it spell, and its repairs are just those that it took. A
+// bearing with no number is a direction.
 pub spec fn is_read_right(call: Call, text: [u8]) -> Bool {
   opaque
 
   match call.value {
-    :bearing(bearing) => any fields: Fields { is_angle_in(call, bearing.angle, text, fields) }
+    :bearing(bearing) => is_direction(call, bearing, text)
+      or any fields: Fields { is_angle_in(call, bearing.angle, text, fields) }
     :distance(distance) => any parts: Parts { is_amount_in(call, distance.amount, text, parts) }
   }
+}
+
+// The call is the word for its bearing, after a "due" that it covers or a "thence" that it doesn't.
+pub spec fn is_direction(call: Call, bearing: Bearing, text: [u8]) -> Bool {
+  word = word_for(bearing) else return false
+  call.repairs == [] and any start in 0..call.span.end {
+    is_word(text, start, call.span.end, word)
+      and (leads_to(text, call.span.start, "due", start)
+        or (call.span.start == start
+          and any before in 0..start { leads_to(text, before, "thence", start) }))
+  }
+}
+
+pub spec fn word_for(bearing: Bearing) -> [u8]? {
+  match (bearing.meridian, bearing.angle, bearing.side) {
+    (:north, Angle { degrees: 0, minutes: 0, seconds: 0 }, :east) => "north".bytes
+    (:south, Angle { degrees: 0, minutes: 0, seconds: 0 }, :east) => "south".bytes
+    (:north, Angle { degrees: 90, minutes: 0, seconds: 0 }, :east) => "east".bytes
+    (:north, Angle { degrees: 90, minutes: 0, seconds: 0 }, :west) => "west".bytes
+    else => none
+  }
+}
+
+// Whether the word starts here, and has only spaces, line breaks and commas from its end to `next`.
+pub spec fn leads_to(text: [u8], start: Int, word: [u8], next: Int) -> Bool {
+  any end in start..next + 1 {
+    is_word(text, start, end, word)
+      and every at in end..next { text.get(at) is some(' ' | '\t' | '\r' | '\n' | 0x0c | ',') }
+  }
+}
+
+// Whether this stretch is the word, perhaps broken, and no letter touches it.
+pub spec fn is_word(text: [u8], start: Int, end: Int, word: [u8]) -> Bool {
+  text.get(start - 1) is not some('a'..='z' | 'A'..='Z')
+    and text.get(end) is not some('a'..='z' | 'A'..='Z')
+    and ((end == start + word.size and has_word(text, start, word))
+      or any split in 0..word.size { is_broken(text, start, split, end, word) })
 }
 
 // Where a bearing's numbers are. One that's left out is empty. A fraction of a degree takes the

@@ -1,0 +1,91 @@
+// Reads a direction that has no angle, as in "due North" or "thence East 330 feet". The words
+// around it decide whether it's a bearing, so the scanners share this.
+import ./calls { Angle, Bearing, Call }
+import ./distances
+import ./numbers { run_start }
+import ./phrases { Span }
+import ./vocabulary { Meridian, Side, is_word_end, letters, spaces }
+import ./word_breaks
+
+table Direction | meridian: Meridian | degrees: Int | side: Side {
+  north         | :north             | 0            | :east
+  south         | :south             | 0            | :east
+  east          | :north             | 90           | :east
+  west          | :north             | 90           | :west
+}
+
+const spaces_or_comma = ascii_set_where(byte => spaces.has(byte) or byte == ',')
+const guide_words: List<Text> = ["along", "with", "parallel", "to"]
+
+// A direction that follows "due" or "thence", and the call that it is if the right thing comes
+// next.
+pub data Candidate { call: Call, is_due: Bool }
+
+pub fn candidate_at(text: [u8], at: Size) -> Candidate? {
+  require at <= text.size
+
+  (direction, end) = try direction_at(text, at)
+  gap = run_start(text, at, spaces_or_comma)
+  due = word_start(text, gap, "due")
+  if due is none and word_start(text, gap, "thence") is none { return none }
+
+  angle = Angle { degrees: direction.degrees, minutes: 0, seconds: 0 }
+  bearing = Bearing.checked(direction.meridian, angle, direction.side)
+    else panic("every direction is in range")
+  call = Call { span: Span { start: due else at, end }, value: :bearing(bearing), repairs: [] }
+  Candidate { call, is_due: due is not none }
+}
+
+// Whether "a distance of" comes next, or a word such as "along" if it has a "due".
+pub fn Candidate.has_words_next(self, text: [u8]) -> Bool {
+  require @call.span.end <= text.size
+
+  next = distances.lead_end(text, @call.span.end)
+  starts_a_distance_of(text, next)
+    or (@is_due and guide_words.any(word => word_end(text, next, word) is not none))
+}
+
+fn direction_at(text: [u8], at: Size) -> (Direction, Size)? {
+  for direction in Direction.all {
+    if word_end(text, at, direction.name) is some(end) { return (direction, end) }
+  }
+
+  none
+}
+
+fn starts_a_distance_of(text: [u8], start: Size) -> Bool {
+  var at = start
+  for word in ["a", "distance", "of"] {
+    at = text.skip(word_end(text, at, word) else return false, spaces)
+  }
+
+  true
+}
+
+// If the word starts at this offset, perhaps broken, and no letter touches it, returns its end.
+fn word_end(text: [u8], start: Size, word: [u8]) -> Size? {
+  require start <= text.size and word.size > 0
+
+  if start > 0 and text[start - 1].is_letter() { return none }
+  end = if text[start..].starts_with_no_case_ascii(word) {
+    start + word.size
+  } else {
+    try word_breaks.broken_end(text, start, word)
+  }
+
+  if is_word_end(text, end) { end } else { none }
+}
+
+// If such a word ends at this offset, returns its start.
+fn word_start(text: [u8], end: Size, word: [u8]) -> Size? {
+  require end <= text.size and word.size > 0
+
+  last = run_start(text, end, letters)
+  start = if end - last == word.size {
+    last
+  } else {
+    try word_breaks.broken_at(text, last, [word])?.start
+  }
+
+  if word_end(text, start, word) == end { start } else { none }
+}
