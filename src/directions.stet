@@ -1,6 +1,6 @@
 // Reads a direction that has no angle, as in "due North" or "thence East 330 feet". The words
 // around it decide whether it's a bearing, so the scanners share this.
-import ./calls { Angle, Bearing, Call }
+import ./calls { Angle, Bearing, Call, Refusal }
 import ./distances
 import ./numbers { run_start }
 import ./phrases { Span }
@@ -43,6 +43,26 @@ pub fn Candidate.has_words_next(self, text: [u8]) -> Bool {
   next = distances.lead_end(text, @call.span.end)
   starts_a_distance_of(text, next)
     or (@is_due and guide_words.any(word => word_end(text, next, word) is not none))
+}
+
+// Whether a call that starts at this offset comes next.
+pub fn Candidate.reaches(self, text: [u8], start: Size) -> Bool {
+  require @call.span.end <= text.size
+
+  start <= distances.lead_end(text, @call.span.end)
+}
+
+// A refused distance may start earlier in the word that its warning quotes, as that of "|20 feet"
+// does. But the "east" of "north-east,150 feet" is no piece of it.
+pub fn Candidate.reaches_refusal(self, text: [u8], refusal: Refusal) -> Bool {
+  require @call.span.end <= text.size and refusal.span.end <= text.size
+
+  next = distances.lead_end(text, @call.span.end)
+  for at in next + 1..refusal.span.start {
+    if text[at - 1].is_letter() and text[at].is_letter() { return false }
+  }
+
+  refusal.warning_start(text) <= next
 }
 
 fn direction_at(text: [u8], at: Size) -> (Direction, Size)? {

@@ -63,3 +63,63 @@ test "any of the words may be broken" {
 test "a distance is expected after a direction" {
   expect reading("due North, a distance of 12'") == "{north}; 12 feet"
 }
+
+test "a distance may come next, past what may come after any bearing" {
+  gap = each("", " ", "\n", ".", ",", ", ", "; ", ": ", " - ", " — ", " for ", " (")
+  expect reading("{each("due", "thence")} North{gap}330 feet") == "{north}; 330 feet"
+}
+
+test "a distance is read after a direction as after any bearing" {
+  distance = each(
+    "660'",
+    "(100) feet",
+    "1/2 mile",
+    "12 and ½ rods",
+    ".5 chains",
+    "12 chains 50 links",
+    "1S0 feet",
+    "S0 feet",
+    "|20 feet",
+    "1|0 feet",
+    "1 320 feet",
+    "10-20 rods",
+    ". 5 chains",
+    "twelve and 1/2 rods",
+    "25 ft. 6 in.",
+    "120'.50",
+    "1e0 feet",
+  )
+
+  expect reading("thence North {distance}") == reading("N 0° E {distance}")
+}
+
+test "a direction is no bearing if anything else is before the distance" {
+  rest = each(
+    " about 5 rods",
+    " and 5 rods",
+    ") 5 rods",
+    " one hundred (100) feet",
+    " 4S° East 100 feet",
+    " 45°30' 100 feet",
+    "-east,150 feet",
+    " ea-\nst,150 feet",
+    " 5 1/2 acres",
+    " all rods",
+    "; N 4 E 5 rods",
+    " N 95 E 5 rods",
+    "; thence 5 rods",
+    " x |20 feet",
+  )
+
+  expect checked_scan("thence North{rest}") == checked_scan("whence North{rest}")
+}
+
+test "a distance serves only the direction that's just before it" {
+  text = "thence North{each("; ", ",", " 1")}due,East,1 5 feet"
+  expect bearings_in(text) == ["due,East"]
+}
+
+test "a bearing with an angle keeps its reading, listed or refused" {
+  bearing = each("North 45° East", "South 45' E", "North 95 30' W", "South 45 de grees West")
+  expect checked_scan("due {bearing} 5 rods") == checked_scan("the {bearing} 5 rods")
+}

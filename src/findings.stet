@@ -1,12 +1,13 @@
 // Turns a scanner's phrases into the list of calls.
 import ./bearings
 import ./calls { Call, Reading, Refusal, no_call }
-import ./directions
+import ./directions { Candidate }
 import ./distances { Landmark }
 import ./encoding
 import ./hand_scanner { HandScanner }
 import ./parsers { Parser }
 import ./phrases { Phrase }
+import ./pieces
 import ./rules
 import ./sieve { Place }
 import ./table_scanner { TableScanner }
@@ -90,7 +91,9 @@ pub inline fn collect<S: Parser, C: Collector>(text: [u8], take scanner: S, edit
       outcome = read_in_full(text, phrase, edit latest, edit landmark)
     }
 
-    if outcome is :prose and place is :bearing(start) and read_direction(text, start, edit latest) {
+    if outcome is :prose
+        and place is :bearing(start)
+        and read_direction(text, start, edit parser, edit latest) {
       (outcome, end) = (:listed, latest.span.end)
     }
 
@@ -153,9 +156,34 @@ fn read_in_full(text: [u8], phrase: Phrase, edit latest: Call, edit landmark: La
 }
 
 // Returns false, and leaves the latest call alone, unless a direction here is a bearing.
-fn read_direction(text: [u8], at: Size, edit latest: Call) -> Bool {
+fn read_direction<S: Parser>(text: [u8], at: Size, edit parser: S, edit latest: Call) -> Bool {
   candidate = directions.candidate_at(text, at) else return false
-  if not candidate.has_words_next(text) { return false }
+  if not candidate.has_words_next(text) and not has_distance_next(text, candidate, edit parser) {
+    return false
+  }
+
   latest = candidate.call
   true
+}
+
+// A bearing changes how a distance after it is read, so this reads on as if it were listed. It
+// stops at the next candidate, so that no text is read more than twice.
+fn has_distance_next<S: Parser>(text: [u8], candidate: Candidate, edit parser: S) -> Bool {
+  var latest = copy candidate.call, landmark = Landmark {}, end = latest.span.end
+  for at in candidate.call.span.end..text.size {
+    if pieces.is_cut(text, at) { break }
+    if not sieve.lets_through(text, at) { continue }
+    if directions.candidate_at(text, at) is not none { break }
+    place = sieve.place_at(text, at, end) else continue
+    phrase = parser.phrase_at(text, place) else continue
+    end = phrase.span().end
+    match read_in_full(text, phrase, edit latest, edit landmark) {
+      :listed => return phrase is :distance(_) and candidate.reaches(text, latest.span.start)
+      :refused(refusal) =>
+        return phrase is :distance(_) and candidate.reaches_refusal(text, refusal)
+      :prose => {}
+    }
+  }
+
+  false
 }

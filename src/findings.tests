@@ -2,11 +2,10 @@ import sim
 import ./calls { Fix, Repair }
 import ./helpers { expect_agreement, expect_same_in_pieces }
 import ./phrases { Span }
-import ./pieces as cuts
 import ./plain_scanner
 import ./vocabulary { Unit }
 
-const pieces: List<Text> = [
+const scraps: List<Text> = [
   "N|S|north|SOUTH|E|w|East| | |\n|-|.|,|/|(|)|0|4|45|95|O|l|o|½|1/2|°|*|'|\"|’|d|deg|min|sec|secOnds",
   "feet|ft|links|inks|inch|ch|rOd|and|x|é| a plain run of words |-\n|\r| to | N|\nth|th",
   "!|·|—|twelve|U|in|de|\u{a0}|for|;",
@@ -23,7 +22,7 @@ const samples: List<Text> = [
   "N 4 3 2 sec-\nOnds E 1 ch-\n\tains",
 ]
 
-// Writes some samples, with random pieces in them and between them.
+// Writes some samples, with random scraps in them and between them.
 fn damaged(originals: [Text], count: u8) -> List<u8> {
   var text = List<u8>()
   for _ in 0..=count % 8 {
@@ -31,11 +30,11 @@ fn damaged(originals: [Text], count: u8) -> List<u8> {
     for _ in 0..Sim.below(4) {
       start = Sim.below(sample.size + 1)
       end = min(start + Sim.below(3), sample.size)
-      sample = concat([sample[..start], sim.one_of(pieces), sample[end..]])
+      sample = concat([sample[..start], sim.one_of(scraps), sample[end..]])
     }
 
     text.extend(sample)
-    text.extend(sim.one_of(pieces))
+    text.extend(sim.one_of(scraps))
   }
 
   text
@@ -53,7 +52,7 @@ test "the scanners agree on every small change to a sample" {
   for at in 0..=sample.size {
     expect_agreement(sample[..at])
     expect_agreement(sample[at..])
-    for piece in pieces {
+    for piece in scraps {
       for end in at..=min(at + 1, sample.size) {
         expect_agreement(concat([sample[..at], piece, sample[end..]]))
       }
@@ -94,7 +93,7 @@ test "a cut changes nothing at any place in a call, whatever letter its word beg
         concat([sample[..at], " ", [letter], " ", sample[at..]]),
         concat([sample[..at], "\n", [letter], sample[at..], " "]),
       ] {
-        if cuts.next_cut(text, 0) is not none { expect_same_in_pieces(text, scan(text, :hand)) }
+        if pieces.next_cut(text, 0) is not none { expect_same_in_pieces(text, scan(text, :hand)) }
       }
     }
   }

@@ -39,8 +39,9 @@ fn plain_scan(text: [u8]) -> Findings {
   without = read_in_full(text, [])
   spans = without.calls.map(call => call.span) + without.refusals.map(refusal => refusal.span)
   directions = plain_directions.candidates(text).filter(call => {
-    has_angle = spans.any(span => call.span.start <= span.start < call.span.end)
-    not has_angle and plain_directions.has_words_next(text, call.span)
+    if spans.any(span => call.span.start <= span.start < call.span.end) { return false }
+    plain_directions.has_words_next(text, call.span)
+      or plain_directions.has_distance_next(text, call.span, read_in_full(text, [call]))
   })
 
   if directions.is_empty() { without } else { read_in_full(text, directions) }
@@ -147,6 +148,11 @@ fn expect_calls_lead_back(text: [u8], found: [Call]) {
     }
 
     repaired.extend(text[at..call.span.end])
+    is_direction = repaired.all(byte => byte < 0x80 and not byte.is_digit())
+    if is_direction {
+      repaired = concat(["thence ", call.span.of_text(text), " a distance of"])
+    }
+
     expect findings.scan(repaired, :hand).calls.map(again => (again.value, again.repairs.size))
       == [(call.value, 0)]
   }

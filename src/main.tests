@@ -440,3 +440,99 @@ test "nothing carries over from one file to the next" with scenarios {
   second = [`b,1,0,"N 00°00'00"" E",3.30,3.30,0.00,`, "b,1,17,,,,,no bearing"]
   expect_survey("courses", "", [first, second[0], second[1], second[0], second[1]], files, "a b b")
 }
+
+test "a rectangle with no angles has four bearings" with scenarios {
+  input = "BEGINNING at an iron pin; thence North 33O feet to a stone; thence due East along "
+    + "the road 660 feet to a post;\nthence South, a distance of 330 feet to a pin; thence "
+    + "West 660' to the place of beginning.\n"
+  with_tool(() => expect_scan(input, [
+    `-,33,5,bearing,"N 00°00'00"" E",NE,0,0,0,,,`,
+    `-,39,8,distance,330 feet,,,,,330,feet,41:O>0`,
+    `-,67,8,bearing,"N 90°00'00"" E",NE,90,0,0,,,`,
+    `-,91,8,distance,660 feet,,,,,660,feet,`,
+    `-,118,5,bearing,"S 00°00'00"" E",SE,0,0,0,,,`,
+    `-,139,8,distance,330 feet,,,,,330,feet,`,
+    `-,165,4,bearing,"N 90°00'00"" W",NW,90,0,0,,,`,
+    `-,170,4,distance,660 feet,,,,,660,feet,`,
+  ]))
+}
+
+test "a rectangle with no angles closes" with scenarios {
+  input = "BEGINNING at an iron pin; thence North 33O feet to a stone; thence due East along "
+    + "the road 660 feet to a post;\nthence South, a distance of 330 feet to a pin; thence "
+    + "West 660' to the place of beginning.\n"
+  expect_survey("tracts", input, [`-,1,33,4,0,1980.00,0.00,,5.000`])
+}
+
+test "a direction may be in any case, and have words or a distance after it" with scenarios {
+  input = "THENCE, SOUTH 12 chains 50 links; thence due\nwest, with the fence; thence east for "
+    + "20 rods; Due North to a stone;\nthence due south parallel to the road; thence\nWest "
+    + "(100) feet.\n"
+  with_tool(() => expect_scan(input, [
+    `-,8,5,bearing,"S 00°00'00"" E",SE,0,0,0,,,`,
+    `-,14,9,distance,12 chains,,,,,12,chains,`,
+    `-,24,8,distance,50 links,,,,,50,links,`,
+    `-,41,8,bearing,"N 90°00'00"" W",NW,90,0,0,,,`,
+    `-,74,4,bearing,"N 90°00'00"" E",NE,90,0,0,,,`,
+    `-,83,7,distance,20 rods,,,,,20,rods,`,
+    `-,92,9,bearing,"N 00°00'00"" E",NE,0,0,0,,,`,
+    `-,121,9,bearing,"S 00°00'00"" E",SE,0,0,0,,,`,
+    `-,160,4,bearing,"N 90°00'00"" W",NW,90,0,0,,,`,
+    `-,165,10,distance,100 feet,,,,,100,feet,`,
+  ]))
+}
+
+test "a direction anywhere else is no bearing" with scenarios {
+  input = "a pin 20 feet due North of the oak; thence northerly 330 feet; thence N. 40 rods; "
+    + "thence North along the road 5 rods;\nthence north-east 6 rods; the West 33 feet; a "
+    + "due north and south line; taxes due North Carolina; residue East 7 feet;\nwhence "
+    + "South 8 links; thence; West 9 feet; thence due East together 10 feet; thence "
+    + "North.\n"
+  with_tool(() => expect_scan(input, [
+    `-,6,7,distance,20 feet,,,,,20,feet,`,
+    `-,53,8,distance,330 feet,,,,,330,feet,`,
+    `-,73,7,distance,40 rods,,,,,40,rods,`,
+    `-,110,6,distance,5 rods,,,,,5,rods,`,
+    `-,136,6,distance,6 rods,,,,,6,rods,`,
+    `-,153,7,distance,33 feet,,,,,33,feet,`,
+    `-,229,6,distance,7 feet,,,,,7,feet,`,
+    `-,250,7,distance,8 links,,,,,8,links,`,
+    `-,272,6,distance,9 feet,,,,,9,feet,`,
+    `-,305,7,distance,10 feet,,,,,10,feet,`,
+  ]))
+}
+
+test "a direction's course may have a problem, and a damaged angle isn't dropped" with scenarios {
+  input = "thence North 45° East 100 feet; thence South 4S° East 100 feet; thence South forty "
+    + "degrees West 100 feet;\nthence North 95° West 100 feet; thence due West to a stone; "
+    + "thence East 1S0 feet.\n"
+  expect_survey("courses", input, [
+    `-,1,7,"N 45°00'00"" E",100.00,70.71,70.71,`,
+    `-,1,33,,,,,no bearing`,
+    `-,1,66,,,,,no bearing`,
+    `-,1,115,,100.00,,,unclear bearing`,
+    `-,1,148,"N 90°00'00"" W",,,,no distance`,
+    `-,1,176,"N 90°00'00"" E",,,,unclear distance`,
+  ])
+}
+
+test "a direction may be a tie" with scenarios {
+  input = "Beginning at a point due South 40 feet from the corner; thence due North 4 rods to a"
+    + " stake, from which an oak\nbears due West 15 links; thence West 3 rods to a pin 10 "
+    + "feet due East of the wall; thence S 36°52' E 5 rods to the beginning.\n"
+  expect_survey("courses", input, [
+    `-,1,63,"N 00°00'00"" E",66.00,66.00,0.00,`,
+    `-,1,142,"N 90°00'00"" W",49.50,66.00,-49.50,`,
+    `-,1,200,"S 36°52'00"" E",82.50,0.00,0.00,`,
+  ])
+}
+
+test "a damaged distance after a direction gets its warning" with scenarios {
+  with_tool(
+    () => expect_scan(
+      "thence East 1S0 feet",
+      [`-,7,4,bearing,"N 90°00'00"" E",NE,90,0,0,,,`],
+      "-: byte 12: unclear distance: 1S0 feet\n",
+    )
+  )
+}

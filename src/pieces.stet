@@ -106,11 +106,11 @@ pub fn next_cut(text: [u8], from: Size) -> Size? {
   none
 }
 
-// The byte at this offset is one of the first letters.
-fn is_cut(text: [u8], at: Size) -> Bool {
-  proved require earliest_cut <= at < text.size and first_letters.has(text[at])
+pub fn is_cut(text: [u8], at: Size) -> Bool {
+  proved require at < text.size
   claim result == has_cut(text, at)
 
+  if at < earliest_cut or not first_letters.has(text[at]) { return false }
   follows_no_break = text[at - 2] == 0xc2 and text[at - 1] == 0xa0
   if not follows_no_break and text[at - 1] is not ' ' | '\n' { return false }
 

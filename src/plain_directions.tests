@@ -1,5 +1,6 @@
 // The slow and obvious way to find the directions that are bearings, written from README.md.
 import ./calls { Angle, Bearing, Call }
+import ./findings { Findings }
 import ./phrases { Span }
 import ./plain_words { has_only, lead, words }
 
@@ -39,6 +40,26 @@ pub fn has_words_next(original: [u8], candidate: Span) -> Bool {
 
   if text[candidate.start] == 'd' { next.extend(words(text, "along with parallel to")) }
   next.any(word => is_just_before(text, candidate, word, lead))
+}
+
+// `found` is what a scan finds if the candidate is a bearing.
+pub fn has_distance_next(original: [u8], candidate: Span, found: Findings) -> Bool {
+  text = original.lower_ascii()
+  listed = found.calls.filter(call => call.value is :distance(_)).map(call => call.span)
+  refused = found.refusals.filter(refusal => refusal.reason is :unclear_distance)
+  all = found.calls.map(call => call.span) + found.refusals.map(refusal => refusal.span)
+  next = all.filter(span => span.end > candidate.end).min_by(span => span.end) else return false
+  if candidates(text).any(other => candidate.end < other.span.end < next.end) { return false }
+  if listed.has(next) { return is_just_before(text, candidate, next, lead) }
+
+  refusal = refused.first_where(each_refused => each_refused.span == next) else return false
+  for start in refusal.warning_start(text)..=next.start {
+    damage = Span { start, end: next.start }
+    shape = damage.of_text(text).map(byte => if byte.is_letter() { u8('x') } else { ' ' })
+    if is_just_before(text, candidate, damage, lead) and not shape.contains("xx") { return true }
+  }
+
+  false
 }
 
 fn is_just_before(text: [u8], first: Span, second: Span, allowed: Str = "") -> Bool {

@@ -91,6 +91,19 @@ pub inline fn each_offset(text: [u8], visit: fn(Size)) {
   }
 }
 
+// Whether this is such an offset. It's much slower for each byte.
+pub fn lets_through(text: [u8], at: Size) -> Bool {
+  require at < text.size
+
+  passes(
+    class_at(text, at - 2),
+    class_at(text, at - 1),
+    class_at(text, at),
+    class_at(text, at + 1),
+    class_at(text, at + 2),
+  )
+}
+
 // Returns the place at such an offset, unless its phrase would start before the last one's end.
 pub inline fn place_at(text: [u8], at: Size, last_end: Size) -> Place? {
   require at < text.size

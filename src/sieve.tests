@@ -38,6 +38,13 @@ test "each direction is let through after due or thence, whole or broken" {
   expect starts_in(before + word) == [before.size]
 }
 
+test "one offset is let through just as it is among the rest" (noise: List<u8>) {
+  text = concat([noise, " due West 1 ft, N1E ", noise])
+  var offsets = List<Size>()
+  each_offset(text, at => offsets.push(at))
+  expect offsets == List.filled_by(text.size, at => at).filter(at => lets_through(text, at))
+}
+
 test "most prose is passed over" {
   expect starts_in("on the 4th day of May, 1901, said John Smith sold all of Lot 12 for $300") == []
   expect starts_in("от дуба 12 шагов, καὶ 1 δύο") == []
