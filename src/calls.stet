@@ -36,6 +36,8 @@ const max_lead_bytes = 16
 // A warning goes back to the start of the word if that's near, so as to show "1S0 feet" and not
 // just "0 feet".
 pub fn Refusal.warning_start(self, text: [u8]) -> Size {
+  require @span.start <= text.size
+
   lead = text[..@span.start].last_items(max_lead_bytes)
   word_start = if lead.find_last_where(byte => byte.is_space()) is some(at) { at + 1 } else { 0 }
   @span.start - lead.size + word_start

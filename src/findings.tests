@@ -3,6 +3,7 @@ import ./calls { Fix, Repair }
 import ./helpers { expect_agreement, expect_same_in_pieces }
 import ./phrases { Span }
 import ./plain_scanner
+import ./plain_words
 import ./vocabulary { Unit }
 
 const scraps: List<Text> = [
@@ -305,6 +306,60 @@ test "a damaged deed reads the same with no-break spaces" (count: u8) {
   text = damaged(samples + spelled_out_samples + spaced_samples, count)
   trace(text.utf8_lossy())
   expect_same_with_no_break(text, _ => Sim.below(2) == 0)
+}
+
+const direction_samples: List<Text> = [
+  " thence North 33O feet to it",
+  " thence, due South , along the",
+  " THENCE EAST 1 20' ",
+  " due West for a distance of 12' ",
+  " thence due North to the",
+  " due East. parallel with |20 rods",
+  " thence West twelve and 1/2 rods",
+  " thence North 45 East 5 rods",
+]
+
+test "directions that are damaged at random are read as the plain version reads them" (count: u8) {
+  text = damaged(direction_samples, count)
+  trace(text.utf8_lossy())
+  expect_agreement(text)
+  expect_same_with_no_break(text, _ => Sim.below(2) == 0)
+}
+
+test "every small change to a direction is read as the plain version reads it" {
+  set_time_limit(120s)
+  sample = each(direction_samples).bytes
+  for at in 0..=sample.size {
+    expect_agreement(sample[..at])
+    expect_agreement(sample[at..])
+    for scrap in [
+      "",
+      " ",
+      ",",
+      ";",
+      "-\n",
+      "\u{a0}",
+      "x",
+      "1",
+      "|",
+      " to ",
+      " the ",
+      " due West ",
+    ] {
+      for end in at..=min(at + 1, sample.size) {
+        expect_agreement(concat([sample[..at], scrap, sample[end..]]))
+      }
+    }
+  }
+}
+
+test "a direction reads the same wherever its words are broken" {
+  text = each(direction_samples + ["thence North-east,150 feet"]).bytes.lower_ascii()
+  for word in plain_words.words(text, "thence north south east west along with parallel distance") {
+    for split in word.start + 2..word.end - 1 {
+      for word_break in word_breaks { expect_same_when_broken(text, [split], word_break) }
+    }
+  }
 }
 
 fn is_read_quickly<S: Parser>(phrase: Str, take scanner: S) -> Bool {

@@ -4,6 +4,7 @@ import ./calls { Call, Reading, no_call }
 import ./distances { Landmark }
 import ./findings { Findings, Scanner }
 import ./hand_scanner { HandScanner }
+import ./numbers
 import ./parsers { Parser }
 import ./phrases { Phrase }
 import ./pieces
@@ -37,9 +38,12 @@ pub fn unsifted_phrases_in<S: Parser>(text: [u8], edit parser: S) -> List<Phrase
 // The plain version of a scan. It settles which directions are bearings, and then reads the text.
 fn plain_scan(text: [u8]) -> Findings {
   without = read_in_full(text, [])
-  spans = without.calls.map(call => call.span) + without.refusals.map(refusal => refusal.span)
+  angles = without.calls.filter(call => call.value is :bearing(_)).map(call => call.span)
+    + without.refusals
+      .filter(refusal => refusal.reason is not :unclear_distance)
+      .map(refusal => refusal.span)
   directions = plain_directions.candidates(text).filter(call => {
-    if spans.any(span => call.span.start <= span.start < call.span.end) { return false }
+    if angles.any(span => call.span.start <= span.start < call.span.end) { return false }
     plain_directions.has_words_next(text, call.span)
       or plain_directions.has_distance_next(text, call.span, read_in_full(text, [call]))
   })
@@ -148,7 +152,7 @@ fn expect_calls_lead_back(text: [u8], found: [Call]) {
     }
 
     repaired.extend(text[at..call.span.end])
-    is_direction = repaired.all(byte => byte < 0x80 and not byte.is_digit())
+    is_direction = numbers.has_no_true_digit(repaired.replace("\u{a0}", " "))
     if is_direction {
       repaired = concat(["thence ", call.span.of_text(text), " a distance of"])
     }

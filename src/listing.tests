@@ -81,6 +81,17 @@ test "a piece may end at any byte" with scenarios {
   )
 }
 
+test "a direction keeps its words, whichever byte a piece could end at" with scenarios {
+  text = "thence North 5 feet to the oak; thence due\u{a0}North, to the wall; due West for to it "
+  with_files(
+    [("a", text)],
+    () => for size in 1..=24 {
+      expect_from_both("--piece {size} a", plain_scan([("a", text)]))
+      expect_from_both("--piece {size}", plain_scan([("-", text)]), input: text)
+    },
+  )
+}
+
 test "nothing is listed after a file that can't be read" with scenarios {
   text = passages.join("")
   with_files([("a", text)], () => {

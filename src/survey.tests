@@ -1,6 +1,7 @@
 import sim
 import ./batches { Batch }
 import ./findings { Scanner }
+import ./helpers
 import ./pieces
 import ./plain_survey
 import ./vocabulary { Unit }
@@ -92,6 +93,18 @@ test "tracts that are mostly sound give the plain version's rows" (count: u8) {
 
   trace(text)
   expect_plain_rows(text)
+}
+
+fn any_direction() -> Text {
+  opener = sim.one_of(choices("thence |thence, |thence due |bears due |due\u{a0}|the "))
+  opener + sim.one_of(choices("North|North|south|EAST|We-\nst")) + sim.one_of(gaps)
+}
+
+test "tracts with directions among their courses give the plain version's rows" (count: u8) {
+  text = List.filled_by(1 + count % 12, _ => any_direction() + any_phrases(Sim.below(4))).join("")
+  trace(text)
+  expect_plain_rows(text)
+  helpers.expect_agreement(text)
 }
 
 test "what one clue says of the next holds across a cut" {
