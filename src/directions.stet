@@ -21,11 +21,19 @@ const guide_words: List<Text> = ["along", "with", "parallel", "to"]
 // next.
 pub data Candidate { call: Call, is_due: Bool }
 
-pub fn candidate_at(text: [u8], at: Size) -> Candidate? {
+pub inline fn candidate_at(text: [u8], at: Size) -> Candidate? {
   require at <= text.size
 
-  (direction, end) = try direction_at(text, at)
+  // Two letters rule out nearly all places, such as that of "the south line".
   gap = run_start(text, at, spaces_or_comma)
+  some(['u' | 'U' | 'c' | 'C', 'e' | 'E']) = text.slice(gap - 2, gap) else return none
+  candidate_after(text, gap, at)
+}
+
+fn candidate_after(text: [u8], gap: Size, at: Size) -> Candidate? {
+  require gap <= at <= text.size
+
+  (direction, end) = try direction_at(text, at)
   due = word_start(text, gap, "due")
   if due is none and word_start(text, gap, "thence") is none { return none }
 
