@@ -4,6 +4,7 @@ import ./calls { Angle, Bearing, Call, Refusal }
 import ./distances
 import ./numbers { run_start }
 import ./phrases { Span }
+import ./rules
 import ./vocabulary { Meridian, Side, is_word_end, letters, spaces }
 import ./word_breaks
 
@@ -21,8 +22,15 @@ const guide_words: List<Text> = ["along", "with", "parallel", "to"]
 // next.
 pub data Candidate { call: Call, is_due: Bool }
 
+pub spec fn Candidate.is_at(self, text: [u8], at: Size) -> Bool {
+  at < @call.span.end <= text.size
+    and @call.value is :bearing(bearing)
+    and rules.is_direction(@call, bearing, text)
+}
+
 pub inline fn candidate_at(text: [u8], at: Size) -> Candidate? {
   require at <= text.size
+  claim if result is some(candidate) { candidate.is_at(text, at) }
 
   // Two letters rule out nearly all places, such as that of "the south line".
   gap = run_start(text, at, spaces_or_comma)
@@ -31,7 +39,10 @@ pub inline fn candidate_at(text: [u8], at: Size) -> Candidate? {
 }
 
 fn candidate_after(text: [u8], gap: Size, at: Size) -> Candidate? {
-  require gap <= at <= text.size
+  proved require gap <= at <= text.size and every k in gap..at { spaces_or_comma.has(text[k]) }
+  claim never panics
+  claim terminates
+  claim if result is some(candidate) { candidate.is_at(text, at) }
 
   (direction, end) = try direction_at(text, at)
   due = word_start(text, gap, "due")
@@ -93,6 +104,9 @@ fn starts_a_distance_of(text: [u8], start: Size) -> Bool {
 // If the word starts at this offset, perhaps broken, and no letter touches it, returns its end.
 fn word_end(text: [u8], start: Size, word: [u8]) -> Size? {
   require start <= text.size and word.size > 0
+  claim if result is some(end) {
+    start < end <= text.size and rules.is_word(text, start, end, word)
+  }
 
   if start > 0 and text[start - 1].is_letter() { return none }
   end = if text[start..].starts_with_no_case_ascii(word) {
@@ -107,6 +121,7 @@ fn word_end(text: [u8], start: Size, word: [u8]) -> Size? {
 // If such a word ends at this offset, returns its start.
 fn word_start(text: [u8], end: Size, word: [u8]) -> Size? {
   require end <= text.size and word.size > 0
+  claim if result is some(start) { start < end and rules.is_word(text, start, end, word) }
 
   last = run_start(text, end, letters)
   start = if end - last == word.size {

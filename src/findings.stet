@@ -157,7 +157,13 @@ fn read_in_full(text: [u8], phrase: Phrase, edit latest: Call, edit landmark: La
 
 // Returns false, and leaves the latest call alone, unless a direction here is a bearing.
 fn read_direction<S: Parser>(text: [u8], at: Size, edit parser: S, edit latest: Call) -> Bool {
+  require at <= text.size
+  claim if result { rules.may_follow(latest, old latest, text) } else { latest == old latest }
+
   candidate = directions.candidate_at(text, at) else return false
+
+  // No call ends in "due", but that isn't proved.
+  if candidate.call.span.start < latest.span.end { return false }
   if not candidate.has_words_next(text) and not has_distance_next(text, candidate, edit parser) {
     return false
   }

@@ -116,7 +116,8 @@ pub data Fields { degrees: Span, minutes: Span, seconds: Span, fraction: Fractio
 
 pub spec fn is_angle_in(call: Call, angle: Angle, text: [u8], fields: Fields) -> Bool {
   (degrees, minutes, seconds) = (fields.degrees, fields.minutes, fields.seconds)
-  call.span.start <= degrees.start
+  (degrees.start < degrees.end or fields.fraction is not none)
+    and call.span.start <= degrees.start
     and degrees.end <= minutes.start
     and minutes.end <= seconds.start
     and seconds.end <= call.span.end
