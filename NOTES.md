@@ -94,6 +94,8 @@
   Only spaces and line breaks may part the words of "a distance of".
 - What may come between a bearing and its distance may also come before "along", "with", "parallel"
   or "to".
+- A direction also counts where it begins text that only has a bearing's shape, and is passed over,
+  as in `thence North 1e0 feet`.
 - A direction's distance isn't looked for past the next direction that follows "due" or "thence".
 
 ## Other rules of `courses` and `tracts`

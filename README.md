@@ -48,6 +48,20 @@ in `N 45° E (120.5')`, and a split number is refused. `N 45° E 120. 50 feet` g
 a warning that quotes `120. 50 feet`. Split links or inches are also refused after a listed
 distance, as in `12 chains 5 0 links`, but a foot mark doesn't count there.
 
+## Directions with no angle
+The word North, South, East or West is a bearing if both of these hold:
+1. It follows "due" or "thence", with only spaces, line breaks or commas between.
+2. A distance, listed or refused, or "a distance of" comes next, past whatever may come between a
+   bearing and its distance. After "due", one of "along", "with", "parallel" or "to" will do too.
+
+These words match whole, in any case, and may be broken like a call's. Where the word begins a
+bearing with an angle, listed or refused, it's read as that.
+
+North is listed as `N 00°00'00" E`, South as `S 00°00'00" E`, East as `N 90°00'00" E` and West as
+`N 90°00'00" W`, with no repairs. The offset and length cover the word and any "due", but never the
+"thence". Otherwise it's a bearing like any other, so a foot mark counts in `thence West 660'`, and
+`an oak bears due West 15 links` is a tie.
+
 ## Courses and tracts
 These two commands have the options, inputs, warnings and exit codes of `scan`.
 
@@ -111,6 +125,18 @@ Some damage can't be told from sound text, and gives a wrong call with no warnin
   `E 12-and 1/2 rods`, `E land 1/2 rods` (which could be 1 and 1/2) and `12 chains and 5 0 links`.
 - `25 ft., 6"` is 25 feet, as `120 feet, 1/2" pipe` is 120. So is `25'. 6 in.`.
 
+The rules for directions with no angle misjudge some text too:
+- A general direction is taken as exact, as in `thence North 100 feet along the winding creek`.
+- A badly damaged bearing can look like a direction and a distance. `thence North 30' Fast` is due
+  North for 30 feet. `thence North 4S 30' East` and `thence North 45 E100 feet` are due North too,
+  though with a warning of an unclear distance.
+- Any "due" counts, as in `rent due West to pay` and `the resi-⏎due East 7 feet`.
+- These have no bearing: `thence N. 330 feet`, `thence northerly 330 feet`,
+  `thence running North 330 feet`, `thence North about 330 feet`, `thence North along the road`,
+  `thence due North on the line` and `thence North one hundred (100) feet`. Nor has the West of
+  `thence North 20 feet to a pin, and West 30 feet`, so that course is lost.
+- `thence North 10' east of the wall` is refused as an unclear bearing.
+
 An amount that touches a refused bearing, as in `N 95° E.120 feet` or `N95°E;120'`, gets a warning
 and no row.
 
@@ -123,8 +149,9 @@ the tract will then seldom close:
   "commencing" to the point of beginning are a tract of their own. Two tracts with neither word
   between them are one.
 - A curve is taken as a straight line, with any one length that counts, be it the arc or the radius.
-- A tie that's worded another way, as in `an oak bearing N 20° E 15 links`, is a course. A true
-  course with a "from" and no "thence", as in `N 5° E 100 feet from the oak to a pin`, is left out.
+- A tie that's worded another way, as in `an oak bearing N 20° E 15 links` or
+  `a point due South 40 feet of the corner`, is a course. A true course with a "from" and no
+  "thence", as in `N 5° E 100 feet from the oak to a pin`, is left out.
 - A course is lost if its bearing isn't found, and it has no "thence" that can be read.
 - A size may be taken as a length, or added to one. `N 5° E along a 50 ft. road to a pin` is 50
   feet, and `100 feet, 1/2 inch pin` is 100.04.
@@ -133,7 +160,7 @@ the tract will then seldom close:
 - A boundary that crosses itself has the area of one loop taken from that of the other.
 
 These name a problem where the deed may have none:
-- `thence due north 100 feet` and `thence with the creek` have no bearing.
+- `thence northerly 100 feet` and `thence with the creek` have no bearing.
 - A length before its bearing, as in `thence 100 feet N 5° E`, is no distance. So is one after a tie,
   or after another "to" (`next to the road 100 feet`, `in-⏎to the wood 100 feet`).
 - A length that's given twice, as in `10 chains (660 feet)`, is several distances. So are a length
@@ -148,10 +175,12 @@ deeds in about these times. Without AVX-512 it's slower.
 | One file     | 0.17 s       | 0.20 s       | 6 MB   |
 | 20,000 files | 0.29 s       | 0.31 s       | 20 MB  |
 
-`python3 bench/make_deeds.py FOLDER` writes those deeds.
+`python3 bench/make_deeds.py FOLDER` writes those deeds. They have no directions without an angle,
+which are slower to read: 500 MB with 12 million of them takes about 2 s.
 
-`courses` and `tracts` take about 2 s on them, in much the same memory. A stretch with no plain word
-such as "the" or "to" is held whole, and if it's all calls, that takes up to 50 times its size.
+`courses` and `tracts` take about 2 s on the generated deeds, in much the same memory. A stretch with
+no plain word such as "the" or "to" is held whole, and if it's all calls, that takes up to 50 times
+its size.
 
 ## Timing the scanners
 
@@ -165,8 +194,8 @@ such as "the" or "to" is held whole, and if it's all calls, that takes up to 50 
 That was 26 MB of generated deeds. Your figures will depend on your machine and your text. Each is
 the median of 20 rounds (`--rounds N`) on one core, and covers finding, reading and repairing the
 calls, but not reading files or printing. A megabyte is a million bytes. The scanners share a first
-pass that picks out the places where a call could be, and the code that reads a call's numbers. They
-differ in how they recognize a call and mark its fields.
+pass that picks out the places where a call could be, and the code that reads a call's numbers or a
+direction with no angle. They differ in how they recognize a call and mark its fields.
 
 The exit code is 0 even if there were warnings, 1 if `bench` finds that the scanners disagree, 2 for
 a wrong option, a file that can't be read or no text to time, and 3 if a row or a warning
@@ -180,10 +209,13 @@ each no-break space as two plain ones.
   that is within those limits.
 - Every call lies within the text, and every repair within its call. The calls are in the order of
   the text, and don't overlap.
-- A bearing's angle is what the numbers that the scanner marked in it spell. A distance's amount is
-  what the figures from its start to the end of the marked number spell, with any fraction added to
-  the nearest millionth. A whole number before a fraction is read up to that fraction, or to a
-  space, a line break, a hyphen or an &.
+- A bearing with no number is a whole North, South, East or West, after a whole "due" or "thence"
+  and only spaces, line breaks or commas. It has that word's angle and quadrant, and no repairs, and
+  covers just the word or runs from its "due". What has to come next is only tested.
+- Any other bearing's angle is what the numbers that the scanner marked in it spell.
+- A distance's amount is what the figures from its start to the end of the marked number spell, with
+  any fraction added to the nearest millionth. A whole number before a fraction is read up to that
+  fraction, or to a space, a line break, a hyphen or an &.
 - A repair to 0 is at an O, and a repair to 1 is at an l. Each is inside one of those numbers, and
   every O and l in them has a repair.
 - A degree sign is only repaired in a bearing, after its degrees and before any minutes. The repair
@@ -199,7 +231,7 @@ each no-break space as two plain ones.
 
 These are proved of the steps around that:
 - The first pass, which the scanners share, misses no place where the grammar lets a bearing start,
-  or a unit follow a number. It lists them in order.
+  a direction follow "due" or "thence", or a unit follow a number. It lists them in order.
 - Each piece that `scan` scans is the text that it read at that piece's offset. In a large file, a
   piece runs from the file's start or the first cut in its range to the first cut beyond that range,
   and a range is only skipped if it has no cut. In a stream, the rest starts where the piece ends.
@@ -223,6 +255,8 @@ step's results on to the next and writing the rows are only tested.
 ## What's checked as it runs
 - That a scanner's numbers and marks are in order, and inside their phrase. A quick reader leaves a
   call that fails this to the full reader, and there it would stop the run.
+- That the "due" of a direction isn't part of the call before it. If it were, the direction would be
+  passed over.
 - The indexes and sums that aren't proved: in the table-driven scanner, in writing rows and
   warnings, in courses and tracts, and in sharing the work among cores.
 
@@ -238,6 +272,9 @@ A scan that listed nothing would keep the rules above, so finding the calls is o
 - That calls are found and told apart from words, that all of their numbers are marked, that the
   quadrant and the unit are right, and that each offset and length covers just the call. Generated
   deeds with planted misreads check these, and every spelling of a unit or a mark is tried.
+- That a direction is a bearing just where the right thing comes next and no angle does, and that a
+  text with no such bearing is read as if directions weren't. Scans are compared with a slow, plain
+  version, on damaged deeds with directions and without.
 - That the quick readers, which take the calls of a usual shape, accept nothing that the full ones
   would refuse, and give the same calls.
 - That cutting the input changes nothing, with either scanner. Each piece is proved by itself, so
