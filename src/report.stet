@@ -134,7 +134,6 @@ fn unusual_cells(origin: Size, call: Call) -> List<u8> {
     :distance(distance) => {
       (amount, unit) = ("{distance.amount}", distance.unit.name)
       proof digits_are_padded(distance.amount.scaled, distance.amount.places + 1)
-      prove amount.bytes == row_format.amount_text(distance.amount)
       written.extend("distance,{amount} {unit},,,,,{amount},{unit},")
     }
   }

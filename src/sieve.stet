@@ -344,6 +344,8 @@ inline fn list_places(edit offsets: Offsets, places: [u64; 65]) -> Size {
     invariant every k in 0..64 { has_bit(busy_blocks, k) == (k >= done and places[k] != 0) }
 
     block = busy_blocks.trailing_zeros()
+
+    // The blocks that were skipped have no places.
     prove every offset in done * block_size..block * block_size { not is_marked(places, offset) }
     count = list_block(edit offsets, count, places, block)
     busy_blocks = masks.clear_first_set_bit(busy_blocks)
