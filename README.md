@@ -178,9 +178,9 @@ deeds in about these times. Without AVX-512 it's slower.
 `python3 bench/make_deeds.py FOLDER` writes those deeds. They have no directions without an angle,
 which are slower to read: 500 MB with 12 million of them takes about 2 s.
 
-`courses` and `tracts` take about 2 s on the generated deeds, in much the same memory. A stretch with
-no plain word such as "the" or "to" is held whole, and if it's all calls, that takes up to 50 times
-its size.
+`courses` and `tracts` take about 2 s on the generated deeds, in much the same memory. A stretch
+with no plain word such as "the" or "to" is held whole, and if it's all calls, that takes up to 50
+times its size.
 
 ## Timing the scanners
 
