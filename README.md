@@ -202,9 +202,13 @@ a wrong option, a file that can't be read or no text to time, and 3 if a row or 
 was lost. An input that begins with UTF-16's byte-order mark, FF FE or FE FF, can't be read.
 
 ## What's proved
-These hold for every input and either scanner, for the whole list that `bench` times, and for the
-rows that `scan` makes of each piece of its input. src/rules.stet states most of them. They take
-each no-break space as two plain ones.
+These hold for every input and either scanner: for the calls that `bench` times, and for those that
+`scan` lists in each piece of its input. (It cuts a large input into pieces, and scans each by
+itself.) src/rules.stet states most of them. They take each no-break space as two plain ones.
+
+They show that a call's numbers are read correctly, but not that it's the call that the deed meant.
+Its quadrant, its unit, and that the scanner marked all of its numbers are only tested, except as
+given below. REVIEWS.md has misread text that gives a wrong call.
 - No bearing is over 90°, or has 60 or more minutes or seconds. The range check refuses no angle
   that is within those limits.
 - Every call lies within the text, and every repair within its call. The calls are in the order of
@@ -212,45 +216,45 @@ each no-break space as two plain ones.
 - A bearing with no number is a whole North, South, East or West, after a whole "due" or "thence"
   and only spaces, line breaks or commas. It has that word's angle and quadrant, and no repairs, and
   covers just the word or runs from its "due". What has to come next is only tested.
-- Any other bearing's angle is what the numbers that the scanner marked in it spell.
-- A distance's amount is what the figures from its start to the end of the marked number spell, with
-  any fraction added to the nearest millionth. A whole number before a fraction is read up to that
-  fraction, or to a space, a line break, a hyphen or an &.
-- A repair to 0 is at an O, and a repair to 1 is at an l. Each is inside one of those numbers, and
-  every O and l in them has a repair.
+- Any other bearing's angle is the value of the numbers that the scanner marked in it.
+- A distance's amount is the value of its figures, with any fraction added to the nearest millionth.
+- A repair to 0 is at an O, and a repair to 1 is at an l. Each is inside one of a call's numbers,
+  and every O and l in those numbers has a repair.
 - A degree sign is only repaired in a bearing, after its degrees and before any minutes. The repair
-  covers one of ``* ^ ~ ? % # @ ' ` " o O 0``, or `''`, or bytes that aren't ASCII. The readers
-  check those bytes on every call, since the scanners aren't proved to mark them correctly.
-- No distance is the last piece of a split number, after a listed bearing or "distance of" and
-  whatever may come between. Nor are links or inches, after a listed distance. The pieces here are
-  digits, O and l, parted by spaces, line breaks or any of `. , ; : / -`. The word "distance" may be
-  broken. This leaves out an amount in brackets, and a "distance of" that a listed call has come
-  after.
+  covers one of ``* ^ ~ ? % # @ ' ` " o O 0``, or `''`, or bytes that aren't ASCII. Which bytes it
+  covers is checked on every call, since the scanners aren't proved to mark them correctly.
+- The last piece of a split number, such as the 50 of `E 120. 50 feet`, is never listed as the
+  distance that comes next after a listed bearing or "distance of". Nor is it listed as the links or
+  inches that come next after a listed distance. This is proved where the pieces are digits, O and
+  l, parted by spaces, line breaks or any of `. , ; : / -`, and the amount isn't in brackets.
 - No distance starts straight after a letter, a digit or one of `| ! ] ? � ·`, as the 0 of
   `1S0 feet` does, unless a listed bearing ends there or the amount is in brackets.
 
-These are proved of the steps around that:
-- The first pass, which the scanners share, misses no place where the grammar lets a bearing start,
-  a direction follow "due" or "thence", or a unit follow a number. It lists them in order.
-- Each piece that `scan` scans is the text that it read at that piece's offset. In a large file, a
-  piece runs from the file's start or the first cut in its range to the first cut beyond that range,
-  and a range is only skipped if it has no cut. In a stream, the rest starts where the piece ends.
-  This supposes that the input doesn't change meanwhile.
+These are proved of the steps before and after that:
+- The first pass, which the scanners share, misses no place where a bearing could start, a direction
+  follow "due" or "thence", or a unit follow a number. It lists them in order.
+- Each piece is the input's own text at that piece's offset, if the input doesn't change meanwhile.
+  A large file is shared among the cores in ranges, and the pieces of neighboring ranges meet. In a
+  stream, each piece starts where the last one ended. That the whole input is scanned, right to its
+  end, is only tested.
 - A piece gets one row for each of its calls, in order. Every cell after the file's name is as
-  src/row_format.stet says, with the piece's offset added to the call's and to each repair's.
-- Scanning a text with the hand-written scanner, as `bench` does, never panics, and always ends. The
-  same goes for the full readers, which both scanners use, and for finding a cut.
+  src/row_format.stet says, and the offsets count from the start of the file.
+- Scanning a text with the hand-written scanner, as `bench` does, never crashes, and always ends.
+  The same goes for finding where to cut a text, and for the full readers, which read the numbers of
+  any unusual call for both scanners.
 
-These are proved of each step of `courses` and `tracts`. Finding the quoted words, passing each
-step's results on to the next and writing the rows are only tested.
-- Their pieces are read as those of `scan` are. Each listed call of a piece is passed on just once,
-  and no other bearing or distance is.
+For `courses` and `tracts`, what's proved is the bookkeeping within each step. No figure that they
+print is proved right. These are only tested: finding the quoted words, keeping the calls in order,
+deciding what is a tie or a problem and which distances count, working out lengths, positions, gaps
+and acres, passing results from step to step, and writing the rows.
+- The input is cut and scanned as it is for `scan`. Each call that's found goes just once into the
+  list that courses are made from, and no other bearing or distance does.
 - Each "thence" that's found gives a course of its own, by the end of its tract.
-- A course's bearing, and each part of its length, is a call that was passed on while that course
-  was open. None is added twice, or kept for another course.
-- A tract has no position from its first problem on, and no perimeter, gap or area if it has any.
-  Otherwise it has them all.
-- Each unit is exactly the number of feet that rule 7 gives.
+- A course's bearing, and each part of its length, is a call that came while that course was being
+  read. None is added twice, or used for another course.
+- A tract has no position from its first problem on, and no perimeter, gap or area if it has any
+  problem. Otherwise it has them all.
+- The table of units has exactly the sizes that rule 7 gives.
 
 ## What's checked as it runs
 - That a scanner's numbers and marks are in order, and inside their phrase. A quick reader leaves a
@@ -281,7 +285,8 @@ A scan that listed nothing would keep the rules above, so finding the calls is o
   that includes a split number across a cut. Dealing the ranges out to the cores, and printing the
   rows in order, are only tested too.
 - That breaking words changes nothing but offsets and lengths. Each word is tried at every place
-  where it can break, and damaged deeds are broken at random.
+  where it can break, and damaged deeds are broken at random. The tests miss a word such as "along"
+  that touches a figure, which is in REVIEWS.md.
 - That no-break spaces change nothing but offsets and lengths, which is that two spaces read as one
   does. Each space of many samples is tried, and those of damaged deeds at random.
 - That a split number gets a warning with all of its pieces, and that it's also refused after a
@@ -290,7 +295,8 @@ A scan that listed nothing would keep the rules above, so finding the calls is o
   feet with inches after them, an amount after a loose period, and a fraction after a number in
   words.
 - That a split or misread word doesn't turn a bearing from West to East, apart from the style of
-  `N45DEGE`, which is among the limits above.
+  `N45DEGE`, which is among the limits above. The tests miss `55 degreeE 38 minutes West`, and a
+  figure that's misread as E. REVIEWS.md has both.
 - The file's name in the CSV, the warnings, the timing report, and that UTF-16 is refused.
 - That `courses` and `tracts` follow their rules, and that their figures are right. They're compared
   with a slow, plain version on generated deeds, with either scanner, whole and at every cut. Runs
