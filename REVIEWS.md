@@ -88,3 +88,90 @@ README.md or NOTES.md gives each of these. I tried them, and none has a warning 
 
 One quibble: a length that ends in half a hundredth can be rounded two ways in one row.
 `thence North 10.25 links` has 6.77 for feet and 6.76 for north.
+
+## 2027-01-07, a second review, of d0a7045
+The code is the same, so the bugs above still stand. These are numbered on from them.
+
+### What I tried
+- Prose that resembles a call: 14,000 words in three cases, after `Smith's`, `north` and `N.`, and
+  with and without `West`. About 100 phrases by hand, most of them fractions, ties and page breaks.
+- Five sound courses, with each of 58 marks, spaces and breaks inserted at each place.
+- 20,000 random tracts in every unit, against my own arithmetic. Every length, position, gap,
+  precision and area was right.
+- `bench` on 1 byte to 2 GB, with few rounds and many.
+- 500 MB of deeds with CR LF and with doubled spaces, and as 20,000 files with a limit of 20 open.
+  Also 100 named pipes, streams that are closed or non-blocking, and a reader or writer that stalls
+  for 100 s. No answer changed, nothing hung, and each failure had the right exit code.
+
+### Bugs, worst first
+Each gives exit code 0. Bugs 6 to 8 are the same with either scanner.
+
+**6. The word "Old" is altered to 01°, and makes a bearing, with no warning.**
+
+    $ echo "thence along Smith's Old West line 120 feet" | deedscan courses
+    -,1,19,"S 01°00'00"" W",120.00,-119.98,-2.09,
+
+The text has no bearing, so the row should say `no bearing`. SPEC.md and rule 2 of NOTES.md both
+name "Old" as a word that's never altered, but `scan` lists the repairs `21:O>0 22:l>1`. These are
+listed as bearings of 1° too: `North Old West Road`, `120 S. Old West Highway`, `King's Olde Road`
+and `N. Ole Hanson`. In `thence N 5° E along Smith's Old West line 120 feet`, the false bearing
+takes the true one's length. A possessive's s is also read as South in `Smith's 2d West line`.
+
+**7. A fraction is listed without its whole number, with no warning.**
+
+| After `thence N 45° E`            | The deed says | Listed   |
+| --------------------------------- | ------------- | -------- |
+| `one hundred (100) and 5/10 feet` | 100.5 feet    | 0.5 feet |
+| `twelve (12) and ½ rods`          | 12.5 rods     | 0.5 rods |
+| `12, and 1/2 rods`                | 12.5 rods     | 0.5 rods |
+| `12 and a 1/2 rods`               | 12.5 rods     | 0.5 rods |
+| `four-⏎teen and 1/2 rods`         | 14.5 rods     | 0.5 rods |
+| `one hun-⏎dred and 5/10 feet`     | 100.5 feet    | 0.5 feet |
+
+Each should be read whole, as `12 and 1/2 rods` is, or refused, as `fourteen and 1/2 rods` is.
+NOTES.md says that a fraction after a number in words is refused, and rule 8 that a piece is never
+listed as the whole. Unlike bug 3, nothing here is misread. README.md's limits have only
+`12 (1/2) feet`, where it's the fraction that's in brackets. `courses` plots the half, and names no
+problem.
+
+**8. "low" and "lowest" are taken for a bearing, and a sound tract loses its gap and acres.**
+
+    $ echo "thence North 660 feet to the river's low water mark; thence East 660 feet;
+        thence South 660 feet; thence West 660 feet" | deedscan tracts
+    -,1,7,5,1,,,,
+    -: byte 29: unclear bearing: river's low
+
+It should be 4 courses, no problem and 10.000 acres, as it is with `to low water mark`. These are
+plain words with no figure in them, and README.md's limits don't have them. `the river's lowest
+point`, `the south low water line` and `N. Olde Towne Road` each add a course in the same way.
+
+**9. `bench` runs fewer rounds than it's asked for, and doesn't say so.** README.md says that each
+figure is the median of 20 rounds, or of `--rounds N`, and the help says "time each scanner N
+times". On 26 MB, `--rounds 10000` should take about 12 minutes at the speeds that it reports. It
+ends in 2.4 s. On 500 MB, `--rounds 5`, `20` and `200` all take 14 s, which is time for about six
+rounds. So a user who's told "These rounds don't show which scanner is faster" gains nothing by
+asking for more. It should run them, or say how many it ran.
+
+**10. A file with two spaces between its words is held whole in memory.** Some recognizers write
+text that way. I ran the generated deeds through `sed 's/ /  /g; s/[^-]$/& /'`, which makes 593 MB.
+`scan` then takes 818 MB and 4 s, and `tracts` 2.3 GB and 8 s. Before, they took at most 13 MB, and
+0.3 s and 1.6 s. README.md and NOTES.md say that only a stretch with no plain word such as "the" is
+held whole, and this text is full of them. The tracts' figures are the same.
+
+### More known gaps that could hurt a user, for the owner to decide
+Each follows from a rule or a limit in README.md or NOTES.md. None has a warning or names a problem.
+- A tie hides a course that has no bearing, since the first bearing after a "thence" is never a tie.
+  `thence northerly 100 feet to a stake from which an oak bears N 20° E 15 links` is plotted as
+  N 20° E for 9.90 feet. README.md's limits say only that such a course has no bearing.
+- A length that's given twice is doubled if it's less than one of the first unit.
+  `thence North 1/4 mile, 80 rods` is 2,640 feet, though the limits call this `several distances`.
+- "from thence" drops the course before it, if that has no "thence" or "to". So the first course of
+  `Beginning at a stake and running N 5° E 100 poles, and from thence S 85° E 50 poles` has no row.
+- A page's number is read into a call that runs over the page break. `N 45°⏎- 12 -⏎E` is 45°12', and
+  `E 120⏎Book 41 Page 312⏎feet` is 312 feet.
+- A period after a whole number loses it, so `12. chains 50 links` is 50 links.
+- A number that's split by another kind of hyphen, or by a speck, lists its last piece.
+  `distance of 1,¬⏎320.5 ft.` is 320.5 feet, as it is with U+00AD or U+2010 for the ¬.
+  `W 120. | 50 feet` is 50.
+- In text that was encoded twice, `Â°` is repaired, but `12 Â½ rods` is 0.5 rods.
+- A foot mark counts after a word, so `N 45° E, Ol' Mill Road` has a length of 1 foot.
