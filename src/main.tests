@@ -536,3 +536,22 @@ test "a damaged distance after a direction gets its warning" with scenarios {
     )
   )
 }
+
+test "the names of roads and neighbors add no course to a tract" with scenarios {
+  input = "Beginning on North Old West Road; thence North 660 feet to N. Ole Hanson's corner; "
+    + "thence due East along Smith's Old West line 660 feet; thence South 660 feet to Jones’s 2d "
+    + "West line; thence West 660 feet to the beginning\n"
+  expect_survey("tracts", input, ["-,1,41,4,0,2640.00,0.00,,10.000"])
+}
+
+test "a possessive isn't South, but degrees in letters are read" with scenarios {
+  input = "by Smith's 45° W; thence N lO° E 5 rods; thence N lOo30' E 6 rods; 'S 45° W' 7 rods\n"
+  with_tool(() => expect_scan(input, [
+    `-,26,8,bearing,"N 10°00'00"" E",NE,10,0,0,,,28:l>1 29:O>0`,
+    `-,35,6,distance,5 rods,,,,,5,rods,`,
+    `-,50,10,bearing,"N 10°30'00"" E",NE,10,30,0,,,52:l>1 53:O>0 54:o>°`,
+    `-,61,6,distance,6 rods,,,,,6,rods,`,
+    `-,70,8,bearing,"S 45°00'00"" W",SW,45,0,0,,,`,
+    `-,80,6,distance,7 rods,,,,,7,rods,`,
+  ]))
+}
