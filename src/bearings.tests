@@ -192,3 +192,33 @@ test "a bearing with no marks is found after a dash, a quote or a byte-order mar
   expect reading("{each("thence—", "“", "\u{feff}", "thence-", "to a stake.")}N 45 E")
     == "N 45°00'00\" E"
 }
+
+test "no word is read as degrees, whatever its letters and whatever is around it" {
+  set_time_limit(120s)
+  before = each("North ", "the south ", "N. ", "S-")
+  for size in 2..=4 {
+    for code in 0..7.pow(size) {
+      word = List.filled_by(size, at => "OlodeWw"[code / 7.pow(at) % 7])
+      if word.all(byte => byte is 'O' | 'l') { continue }
+      for after in [" Road", " West", "st", "egrees East", " 5 E"] {
+        expect reading(concat([before, word, after])) == ""
+      }
+    }
+  }
+}
+
+test "the s of a possessive starts no bearing, listed or refused" {
+  owner = each("Smith", "JONES", "O", "José") + each("'", "’") + each("s", "S")
+  for angle in ["45°", "2d", "4O*3O'l5\"", "95°", "30'", "12 1/2 degrees"] {
+    for gap in ["", " ", ". ", "\n"] { expect reading("{owner}{gap}{angle} West") == "" }
+  }
+}
+
+test "an apostrophe only stops an S, and only after a letter" {
+  quote = each("'", "’")
+  for before in ["", "by ", "120"] {
+    expect reading("{before}{quote}S 45°30' W") == "S 45°30'00\" W"
+  }
+
+  expect reading("by{quote}N 45°30' W") == "N 45°30'00\" W"
+}
