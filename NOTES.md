@@ -54,6 +54,10 @@
   three letters, unless the next letter after `DE` is a g.
 - Degrees that are all letters and touch the N or S need a true degree sign, or another mark and
   then marked minutes. A lone letter needs a mark or minutes, because of `N O W`.
+- Degrees with no true digit that run straight on into another letter are a word, and get no
+  warning, unless marked minutes follow. So `North Old West Road` is no bearing, and `N lOo30' E` is.
+- An s or S after a letter and ' or ’ never starts a bearing, even if it begins "South". That letter
+  may be any character from À to ÿ, as in `José's`.
 - A bearing with no marks is passed over if it looks like a road (`U. S. 40 East`) or part of a
   section (`N 1/2 E 1/2`, `N2 E2`). It also has to start a word, or follow a word's period or
   hyphen.

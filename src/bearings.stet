@@ -100,12 +100,16 @@ spec fn is_in_number(phrase: BearingPhrase, span: Span) -> Bool {
 fn is_prose(text: [u8], phrase: BearingPhrase) -> Bool {
   first = phrase.first
   degrees = first.number.of_text(text)
+  if vocabulary.is_possessive(text, phrase.span.start) { return true }
   if first.mark?.kind == :degree_sign { return false }
   if first.mark is not none and has_marked_minutes(phrase) { return false }
 
   if numbers.has_no_true_digit(degrees) {
     // NOW, Slow, or LOT NO 5 EAST
     if first.number.start > 0 and text[first.number.start - 1].is_letter() { return true }
+
+    // North Old West Road, or N. Ole Hanson
+    if not vocabulary.is_word_end(text, first.number.end) { return true }
 
     // N O W, in a heading
     if degrees.size == 1 and first.mark is none and phrase.second is none { return true }

@@ -73,6 +73,9 @@ pub inline fn read_bearing(
 
   (degrees, minutes, seconds) = (layout.degrees, layout.minutes, layout.seconds)
 
+  // The S of "Smith's" comes after one of these bytes. The second is the last of ’.
+  if window[0] is '\'' | 0x99 { return false }
+
   // 4o could be 4° or 40.
   if layout.sign is :letter_o and degrees.size() == 1 { return false }
 

@@ -116,6 +116,23 @@ pub fn is_letter_or_digit(byte: u8) -> Bool { byte.is_letter() or byte.is_digit(
 // Whether a word can end just before this offset.
 pub fn is_word_end(text: [u8], at: Size) -> Bool { at >= text.size or not text[at].is_letter() }
 
+// Whether a character from À to ÿ ends at this offset.
+pub fn ends_accented_letter(text: [u8], end: Int) -> Bool {
+  text.get(end - 2) == 0xc3 and text.get(end - 1) is some(0x80..=0xbf)
+}
+
+pub fn ends_letter(text: [u8], end: Int) -> Bool {
+  text.get(end - 1) is some('a'..='z' | 'A'..='Z') or ends_accented_letter(text, end)
+}
+
+// Whether the s of a word such as "Smith's" is at this offset.
+pub fn is_possessive(text: [u8], at: Size) -> Bool {
+  require at <= text.size
+
+  owner = text[..at].strip_suffix("'") else text[..at].strip_suffix("’") else return false
+  text.get(at) is some('s' | 'S') and ends_letter(text, owner.size)
+}
+
 const before_a_word = ascii_set(" \t\r\n\u{c}([,;:\"")
 
 // The last is a byte-order mark.
