@@ -555,3 +555,14 @@ test "a possessive isn't South, but degrees in letters are read" with scenarios 
     `-,80,6,distance,7 rods,,,,,7,rods,`,
   ]))
 }
+
+test "a damaged angle isn't a direction and its feet" with scenarios {
+  input = "thence North 45c30'15\" East 100.5 feet; thence South 45'|0'15\" East 80 feet; "
+    + "thence North 660'; "
+  with_tool(() => expect_scan(input, [
+    `-,28,10,distance,100.5 feet,,,,,100.5,feet,`,
+    `-,68,7,distance,80 feet,,,,,80,feet,`,
+    `-,84,5,bearing,"N 00°00'00"" E",NE,0,0,0,,,`,
+    `-,90,4,distance,660 feet,,,,,660,feet,`,
+  ]))
+}
