@@ -86,11 +86,11 @@ test "a distance is read after a direction as after any bearing" {
     ". 5 chains",
     "twelve and 1/2 rods",
     "25 ft. 6 in.",
-    "120'.50",
     "1e0 feet",
   )
 
   expect reading("thence North {distance}") == reading("N 0° E {distance}")
+  expect reading("thence East 120'.50") == reading("N 90° E 120'.50")
 }
 
 test "a direction is no bearing if anything else is before the distance" {
@@ -122,4 +122,28 @@ test "a distance serves only the direction that's just before it" {
 test "a bearing with an angle keeps its reading, listed or refused" {
   bearing = each("North 45° East", "South 45' E", "North 95 30' W", "South 45 de grees West")
   expect checked_scan("due {bearing} 5 rods") == checked_scan("the {bearing} 5 rods")
+}
+
+test "no misread character makes a direction of an angle that has a minute mark" {
+  (meridian, minute) = (each("North", "South"), each("'", "’", "′"))
+  for byte in u8('!')..=u8('~') {
+    for angle in ["45_30'15\"", "45'_0'15\"", "45'3_'15\"", "4_d30'15\""] {
+      damaged = angle.replace("'", minute).replace("_", "{Char(byte)}")
+      expect not bearings_in("thence {meridian} {damaged} East 100 feet").has(meridian)
+    }
+  }
+}
+
+test "a foot mark is only doubted after \"thence North\" and \"thence South\"" {
+  distance = each("10' 6\"", "120'.50", "1S0'", "1 320'", "45'|0'", "660',5")
+  for opening in ["thence East", "thence West", "due North", "thence due South"] {
+    expect bearings_in("{opening} {distance}") == [opening.trim_prefix("thence ")]
+  }
+
+  for opening in ["thence North", "THENCE, south"] { expect reading("{opening} {distance}") == "" }
+}
+
+test "a sound foot mark makes a bearing if its word has no more digits" {
+  expect reading("thence North 660'{each("", ";", " 5", "\n5", "\u{a0}5", ",along", ";Old")}")
+    == "{north}; 660 feet"
 }

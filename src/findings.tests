@@ -317,6 +317,7 @@ const direction_samples: List<Text> = [
   " due East. parallel with |20 rods",
   " thence West twelve and 1/2 rods",
   " thence North 45 East 5 rods",
+  " thence South 45'|0' ",
 ]
 
 test "directions that are damaged at random are read as the plain version reads them" (count: u8) {

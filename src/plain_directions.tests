@@ -50,6 +50,12 @@ pub fn has_distance_next(original: [u8], candidate: Span, found: Findings) -> Bo
   all = found.calls.map(call => call.span) + found.refusals.map(refusal => refusal.span)
   next = all.filter(span => span.end > candidate.end).min_by(span => span.end) else return false
   if candidates(text).any(other => candidate.end < other.span.end < next.end) { return false }
+  if text[candidate.start] is 'n' | 's' and not text[next.end - 1].is_letter() {
+    word_end = text[next.end..].find_where(byte => byte.is_space()) else (text.size - next.end)
+    has_digit = text[next.end..][..word_end].any(byte => byte.is_digit())
+    if has_digit or not listed.has(next) { return false }
+  }
+
   if listed.has(next) { return is_just_before(text, candidate, next, lead) }
 
   refusal = refused.first_where(each_refused => each_refused.span == next) else return false

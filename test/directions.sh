@@ -25,7 +25,7 @@ run tracts many.txt
 
 # A scan that read on to the end from each direction, or back to the start, would take hours.
 for piece in 'due West ' 'due,East,1' 'due,East,1-1/2ft,' 'due West 1 ' 'due West lft1 ' 'due ' \
-  'th-|ence East for ' ', ' 'for ' '1 ' "1'" 'West ' '!'; do
+  'th-|ence East for ' ', ' 'for ' '1 ' "1'" 'West ' '!' "thence,North;l';"; do
   { printf 'thence North '; repeat 200000 "$piece"; printf ' West 1 feet'; } > hard.txt
   run scan hard.txt
   run courses hard.txt
