@@ -1,13 +1,5 @@
 # Notes
 
-## Open questions
-- Does a refused distance "come next" after a direction if it's only refused because the direction
-  is a bearing? I took it so, as for a foot mark. So `thence North 1 320 feet` gives a bearing and a
-  warning, and not 320 feet.
-- Where does a refused distance start, when it has to come next? I take in the damaged start of its
-  word, as in `thence North |20 feet`, but not two letters in a row that touch no figure. So
-  `thence north-east,150 feet` has no bearing.
-
 ## Rules that must always hold
 1. Both scanners give me the same calls, offsets and repairs, whatever the input.
 2. A letter becomes a digit only inside a number of a call. Words such as "lot", "Old" and "NOW"
@@ -94,6 +86,14 @@
   batch.
 
 ## Other rules of directions with no angle
+- Settled: a refused distance "comes next" even if it's only refused because the direction is a
+  bearing. So `thence North 1 320 feet` gives a bearing and a warning, and not 320 feet.
+- Settled: a refused distance that has to come next takes in the damaged start of its word, as in
+  `thence North |20 feet`, but not two letters in a row that touch no figure. So
+  `thence north-east,150 feet` has no bearing.
+- After "thence North" or "thence South", a distance with a foot mark makes no bearing if it's
+  refused, or if a true digit follows the mark before the next space or line break. Its mark then
+  doesn't count, so it gets no row or warning either.
 - Their words are whole if no ASCII letter touches them, so `thence North330 feet` has a bearing.
   Only spaces and line breaks may part the words of "a distance of".
 - What may come between a bearing and its distance may also come before "along", "with", "parallel"

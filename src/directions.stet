@@ -19,8 +19,8 @@ const spaces_or_comma = ascii_set_where(byte => spaces.has(byte) or byte == ',')
 const guide_words: List<Text> = ["along", "with", "parallel", "to"]
 
 // A direction that follows "due" or "thence", and the call that it is if the right thing comes
-// next.
-pub data Candidate { call: Call, is_due: Bool }
+// next. After "thence", a North or South may also be the start of a damaged bearing with an angle.
+pub data Candidate { call: Call, is_due: Bool, may_have_angle: Bool }
 
 pub spec fn Candidate.is_at(self, text: [u8], at: Size) -> Bool {
   at < @call.span.end <= text.size
@@ -52,7 +52,11 @@ fn candidate_after(text: [u8], gap: Size, at: Size) -> Candidate? {
   bearing = Bearing.checked(direction.meridian, angle, direction.side)
     else panic("every direction is in range")
   call = Call { span: Span { start: due else at, end }, value: :bearing(bearing), repairs: [] }
-  Candidate { call, is_due: due is not none }
+  Candidate {
+    call,
+    is_due: due is not none,
+    may_have_angle: due is none and direction is :north | :south,
+  }
 }
 
 // Whether "a distance of" comes next, or a word such as "along" if it has a "due".
@@ -82,6 +86,18 @@ pub fn Candidate.reaches_refusal(self, text: [u8], refusal: Refusal) -> Bool {
   }
 
   refusal.warning_start(text) <= next
+}
+
+// Whether a digit comes after this offset and before any space, as in 45'|0'. `searched` is where
+// the last such search stopped, so that a long word is only gone through once.
+pub fn has_digit_next(text: [u8], at: Size, edit searched: Size) -> Bool {
+  searched = max(searched, at)
+  while text.get(searched) is some(byte) {
+    if byte.is_digit() or spaces.has(byte) { return byte.is_digit() }
+    searched += 1
+  }
+
+  false
 }
 
 fn direction_at(text: [u8], at: Size) -> (Direction, Size)? {

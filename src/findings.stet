@@ -12,6 +12,7 @@ import ./rules
 import ./sieve { Place }
 import ./table_scanner { TableScanner }
 import ./usual
+import ./vocabulary
 
 // Both lists are in the order of the text.
 pub data Findings { calls: List<Call> = [], refusals: List<Refusal> = [] }
@@ -73,7 +74,7 @@ pub inline fn collect<S: Parser, C: Collector>(text: [u8], take scanner: S, edit
   proved require found.listed() == [] and found.is_right_for(text)
   claim rules.is_sound(found.listed(), text) and found.is_right_for(text)
 
-  var parser = scanner, latest = no_call(), landmark = Landmark {}, end = 0
+  var parser = scanner, latest = no_call(), landmark = Landmark {}, end = 0, searched: Size = 0
   sieve.each_offset(text, at => {
     invariant rules.is_sound(found.listed(), text) and found.is_right_for(text)
     invariant latest == (found.listed().last() else no_call()) and latest.span.end <= end
@@ -93,7 +94,7 @@ pub inline fn collect<S: Parser, C: Collector>(text: [u8], take scanner: S, edit
 
     if outcome is :prose
         and place is :bearing(start)
-        and read_direction(text, start, edit parser, edit latest) {
+        and read_direction(text, start, edit parser, edit latest, edit searched) {
       (outcome, end) = (:listed, latest.span.end)
     }
 
@@ -156,7 +157,13 @@ fn read_in_full(text: [u8], phrase: Phrase, edit latest: Call, edit landmark: La
 }
 
 // Returns false, and leaves the latest call alone, unless a direction here is a bearing.
-fn read_direction<S: Parser>(text: [u8], at: Size, edit parser: S, edit latest: Call) -> Bool {
+fn read_direction<S: Parser>(
+  text: [u8],
+  at: Size,
+  edit parser: S,
+  edit latest: Call,
+  edit searched: Size,
+) -> Bool {
   require at <= text.size
   claim if result { rules.may_follow(latest, old latest, text) } else { latest == old latest }
 
@@ -164,7 +171,8 @@ fn read_direction<S: Parser>(text: [u8], at: Size, edit parser: S, edit latest: 
 
   // No call ends in "due", but that isn't proved.
   if candidate.call.span.start < latest.span.end { return false }
-  if not candidate.has_words_next(text) and not has_distance_next(text, candidate, edit parser) {
+  if not candidate.has_words_next(text)
+      and not has_distance_next(text, candidate, edit parser, edit searched) {
     return false
   }
 
@@ -174,7 +182,12 @@ fn read_direction<S: Parser>(text: [u8], at: Size, edit parser: S, edit latest: 
 
 // A bearing changes how a distance after it is read, so this reads on as if it were listed. It
 // stops at the next candidate, so that no text is read more than twice.
-fn has_distance_next<S: Parser>(text: [u8], candidate: Candidate, edit parser: S) -> Bool {
+fn has_distance_next<S: Parser>(
+  text: [u8],
+  candidate: Candidate,
+  edit parser: S,
+  edit searched: Size,
+) -> Bool {
   var latest = copy candidate.call, landmark = Landmark {}, end = latest.span.end
   for at in candidate.call.span.end..text.size {
     if pieces.is_cut(text, at) { break }
@@ -183,10 +196,16 @@ fn has_distance_next<S: Parser>(text: [u8], candidate: Candidate, edit parser: S
     place = sieve.place_at(text, at, end) else continue
     phrase = parser.phrase_at(text, place) else continue
     end = phrase.span().end
+
+    // The foot mark of "thence North 45c30'" could be the minute mark of a damaged angle.
+    could_be_minutes = candidate.may_have_angle and not vocabulary.ends_letter(text, end)
     match read_in_full(text, phrase, edit latest, edit landmark) {
-      :listed => return phrase is :distance(_) and candidate.reaches(text, latest.span.start)
-      :refused(refusal) =>
-        return phrase is :distance(_) and candidate.reaches_refusal(text, refusal)
+      :listed => return phrase is :distance(_)
+        and candidate.reaches(text, latest.span.start)
+        and not (could_be_minutes and directions.has_digit_next(text, end, edit searched))
+      :refused(refusal) => return phrase is :distance(_)
+        and candidate.reaches_refusal(text, refusal)
+        and not could_be_minutes
       :prose => {}
     }
   }
