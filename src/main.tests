@@ -566,3 +566,18 @@ test "a damaged angle isn't a direction and its feet" with scenarios {
     `-,90,4,distance,660 feet,,,,,660,feet,`,
   ]))
 }
+
+test "a 5 that's misread as S doesn't turn a bearing south" with scenarios {
+  input = "thence N S5°38'15\" W 120 feet; thence North S5 degrees 38 minutes West 80 feet; "
+    + "thence South S45°E 60 feet\n"
+  rows = [
+    `-,22,8,distance,120 feet,,,,,120,feet,`,
+    `-,72,7,distance,80 feet,,,,,80,feet,`,
+    `-,94,6,bearing,"S 45°00'00"" E",SE,45,0,0,,,`,
+    `-,101,7,distance,60 feet,,,,,60,feet,`,
+  ]
+
+  warnings = "-: byte 7: unclear bearing: N S5°38'15\" W\n"
+    + "-: byte 39: unclear bearing: North S5 degrees 38 minutes West\n"
+  with_tool(() => expect_scan(input, rows, warnings))
+}
