@@ -1,3 +1,4 @@
+import sim
 import ./findings
 import ./helpers { reading }
 
@@ -221,4 +222,76 @@ test "an apostrophe only stops an S, and only after a letter" {
   }
 
   expect reading("by{quote}N 45°30' W") == "N 45°30'00\" W"
+}
+
+const mark_styles: List<List<Text>> = [
+  ["°", "'", "\""],
+  ["*", "’", "”"],
+  ["º", "′", "''"],
+  ["d", "'", "\""],
+  ["deg", "min", "sec"],
+  ["deg.", "min.", "sec."],
+  ["degree", "minute", "second"],
+  ["de-\ngrees", "min-\r\n utes", "seconds"],
+]
+
+// A bearing whose every field has its mark, in any style and with any spacing.
+fn any_marked_bearing() -> Text {
+  gap = sim.one_of([" ", " ", "", "\r\n", "-", "\u{a0}"])
+  var fields = [90, 60, 60].map(limit => "{Sim.below(sim.one_of([10, limit]))}")
+  fields.truncate(1 + Sim.below(3))
+  if fields.size == 1 { fields[0] += sim.one_of(["", "", "½", " ¾", " 1/2", "-3/4"]) }
+
+  var text = sim.one_of(["N", "s", "N.", "North", "SOUTH", "Sou-\nth."]) + gap
+  marks = sim.one_of(mark_styles)
+  for index, figures in fields {
+    text += figures + sim.one_of(["", gap]) + marks[index] + sim.one_of([gap, " ", ", "])
+  }
+
+  text + sim.one_of(["E", "W", "w", "East", "WEST", "We-\nst"])
+}
+
+// Misreads each figure of some such bearings as each of the letters, in turn.
+fn expect_no_bearing_with_misread(letters: [u8]) {
+  for _ in 0..10 {
+    bearing = any_marked_bearing().bytes
+    for at, byte in bearing {
+      if not byte.is_digit() { continue }
+      for letter in letters {
+        text = concat(["thence ", bearing[..at], [letter], bearing[at + 1..], " to it"])
+        trace(text.utf8_lossy())
+        found = helpers.checked_scan(text)
+        expect not found.calls.any(call => call.value is :bearing(_))
+        helpers.expect_same_in_pieces(text, found)
+      }
+    }
+  }
+}
+
+test "no bearing is listed if one of its figures is misread as N or S" (_seed: u8) {
+  expect_no_bearing_with_misread("NSn")
+}
+
+// The text of each refusal, which has to be the same however the text is cut.
+fn refused_in(text: Str) -> List<Text> {
+  found = helpers.checked_scan(text)
+  helpers.expect_same_in_pieces(text, found)
+  found.refusals.map(refusal => "{text[refusal.span.start..refusal.span.end]}")
+}
+
+test "a bearing that could be the degrees of an earlier N or S is refused from that one on" {
+  earlier = each("N", "s", "North", "SOUTH", "Nor-\r\n th")
+  for gap in [" ", ".", ". ", "-", "\r\n", "\u{a0}", ".\u{a0}"] {
+    for rest in ["S5° W", "s5°30' W", "N5°68' E", "Nl deg E", "NOd 30' E", "S5½° E", "N ½° E"] {
+      expect refused_in("by {earlier}{gap}{rest} to it") == ["{earlier}{gap}{rest}"]
+    }
+  }
+}
+
+test "a bearing is read if its N or S can't be the first figure of another's degrees" {
+  for before in ["N, ", "N; ", "N . ", "E ", "then ", "5N ", "Smith's ", "Ramón ", "Northern "] {
+    expect reading("{before}S5°30' W") == "S 05°30'00\" W"
+  }
+
+  expect reading("N {each("S 5", "S.5", "S05", "South5")}°30' W") == "S 05°30'00\" W"
 }
