@@ -23,6 +23,7 @@
     number of cores.
 16. A direction with no angle is a bearing only in the places that README.md gives.
 17. A text that has no such bearing gives the answers that it would if directions weren't read.
+18. If one figure of a bearing with all its marks is misread as N or S, no bearing is listed for it.
 
 ## Other rules
 - Settled: anything past 90°00'00" is refused, though SPEC.md's wording would let 90°30' through.
@@ -37,6 +38,12 @@
   no-break space, the byte A0 by itself, isn't. A warning quotes U+00A0 as a plain space.
 - A quote counts as a degree sign only before marked minutes. So does a 0 or an O after two digits
   of degrees, as in `450 30'` and `45030'`. A lower-case o counts after two digits.
+- A bearing is unclear if its lone N or S touches degrees of one figure, and stands where degrees
+  would after another N, S, North or South (`N S5° W`). The warning starts at that earlier one, which
+  can't be the end of a word such as "Smith's". `South S45°E` is read.
+- So that rule 18 holds, the same goes for degrees that are only a fraction (`N S½° W`, `N S 1/2° W`).
+  A bearing is also unclear if a mark's capital S is between a small letter and a number of one
+  figure (`N 45degS5' W`).
 - A bearing is refused if a field has the wrong mark (`45°15"`), a decimal point, or a padded third
   digit (`045`). A fraction of a degree has to come to a whole number of seconds.
 - A `d` that doesn't touch its number, with an `e` straight after it, is an unclear bearing, because

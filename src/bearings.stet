@@ -2,6 +2,7 @@
 import ./calls { Angle, Bearing, Call, Reading, Refusal, Repair }
 import ./numbers
 import ./phrases { BearingPhrase, Marked, Part, Span }
+import ./quadrants
 import ./rules { Fields }
 import ./vocabulary { Mark, angle_gap, lone_signs }
 
@@ -34,10 +35,18 @@ pub fn read(text: [u8], found: BearingPhrase) -> Reading {
   span = found.span
   phrase = split_off_degree_sign(text, found)
   if is_prose(text, phrase) { return :prose }
+  if quadrants.earlier_start(text, phrase) is some(start) {
+    return :refused(Refusal { span: Span { ..span, start }, reason: :unclear_bearing })
+  }
+
   unclear = Reading.refused(Refusal { span, reason: :unclear_bearing })
   (angle, degree_mark) =
     whole_angle(text, phrase) else fractional_angle(text, phrase) else return unclear
   if is_side_in_doubt(text, phrase) { return unclear }
+  if is_plural_in_doubt(text, phrase.second) or is_plural_in_doubt(text, phrase.third) {
+    return unclear
+  }
+
   if degree_mark is some(mark) and is_misread(mark) and not is_stand_in(mark.span.of_text(text)) {
     return unclear
   }
@@ -158,6 +167,12 @@ fn is_side_in_doubt(text: [u8], phrase: BearingPhrase) -> Bool {
     and vocabulary.is_word_end(text, phrase.span.start + 1)
     and is_same_case(text[phrase.span.start], side)
   not is_terse or (is_d and next_letter(text[phrase.span.end..]) is some('g' | 'G'))
+}
+
+// Whether the S that ends a mark could be the first figure of the next part, as in "45degS5'".
+fn is_plural_in_doubt(text: [u8], next: Part?) -> Bool {
+  number = next?.number else return false
+  number.size() == 1 and text.slice(number.start - 2, number.start) is some(['a'..='z', 'S'])
 }
 
 fn next_letter(text: [u8]) -> u8? { text.first_where(byte => byte.is_letter()) }

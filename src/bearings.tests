@@ -282,7 +282,7 @@ fn refused_in(text: Str) -> List<Text> {
 test "a bearing that could be the degrees of an earlier N or S is refused from that one on" {
   earlier = each("N", "s", "North", "SOUTH", "Nor-\r\n th")
   for gap in [" ", ".", ". ", "-", "\r\n", "\u{a0}", ".\u{a0}"] {
-    for rest in ["S5° W", "s5°30' W", "N5°68' E", "Nl deg E", "NOd 30' E", "S5½° E", "N ½° E"] {
+    for rest in ["S5° W", "s5°30' W", "N5°68' E", "Nl d 5' E", "NOd 30' E", "S5½° E", "N ½° E"] {
       expect refused_in("by {earlier}{gap}{rest} to it") == ["{earlier}{gap}{rest}"]
     }
   }
@@ -294,4 +294,9 @@ test "a bearing is read if its N or S can't be the first figure of another's deg
   }
 
   expect reading("N {each("S 5", "S.5", "S05", "South5")}°30' W") == "S 05°30'00\" W"
+}
+
+test "a capital S after a small letter could be a figure, and not the plural of a mark" {
+  expect reading("N {each("45degS5'", "45°30minuteS5sec")} W") == "unclear bearing"
+  expect reading("N 45{each("degs5", "DEGS5", "degS05", "degS 5")}' W") == "N 45°05'00\" W"
 }

@@ -2,7 +2,8 @@
 //
 // A cut comes just before a plain word such as "the" or "North". No phrase goes on over a space
 // into such a word, and a reader that looks back from a number stops at it, or at the space before
-// it. No cut parts a direction from the words that make it a bearing, as in "due North to".
+// it. No cut parts a direction from the words that make it a bearing, as in "due North to", or
+// a lone N from an N or S before it.
 import ./vocabulary { angle_gap }
 
 // No number, mark, side or unit begins with these, and nor do "and", "of", "distance" and "grees".
@@ -21,7 +22,7 @@ pub spec fn has_cut(text: [u8], at: Int) -> Bool {
   earliest_cut <= at < text.size
     and first_letters.has(text[at])
     and not could_be_number(text[at], text.get(at + 1), text.get(at + 2))
-    and not could_split_direction(text, at)
+    and not could_need_word_before(text, at)
     and ((text[at - 1] is ' ' | '\n' and not could_end_gap(text[at - 2]))
       or (text[at - 2] == 0xc2 and text[at - 1] == 0xa0 and not could_end_gap(text[at - 3])))
     and any end in at..min(at + lookahead, text.size) {
@@ -39,16 +40,20 @@ fn could_be_number(first: u8, second: u8?, third: u8?) -> Bool {
   }
 }
 
-// Whether this could be the "North" after "due" or "thence", or the "to" after a direction and any
-// "for". The end of the word before it tells, if that's near enough.
-fn could_split_direction(text: [u8], at: Size) -> Bool {
+// Whether this could be the "North" after "due" or "thence", the "to" after a direction and any
+// "for", or the N of "South N ½° E". The end of the word before it tells, if that's near enough.
+fn could_need_word_before(text: [u8], at: Size) -> Bool {
   is_north = lower_at(text, at) == 'n' and lower_at(text, at + 1) == 'o'
   is_to = lower_at(text, at) == 't' and lower_at(text, at + 1) == 'o'
+  is_lone_n = lower_at(text, at) == 'n'
+    and (text.get(at + 1) is some('O' | 'l') or not lower_at(text, at + 1).is_letter())
   for back in 2..lookback {
     if not vocabulary.is_letter_or_digit(lower_at(text, at - back)) { continue }
     return match (lower_at(text, at - back - 1), lower_at(text, at - back)) {
       ('u' | 'c', 'e') => is_north
-      ('t', 'h') | ('s', 't') | ('o', 'r') => is_to
+      ('t', 'h') => is_to or is_lone_n
+      ('s', 't') | ('o', 'r') => is_to
+      (before, 'n' | 's') => is_lone_n and not before.is_letter()
       else => false
     }
   }
@@ -118,7 +123,7 @@ pub fn is_cut(text: [u8], at: Size) -> Bool {
   if could_end_gap(text[at - 2 - Int(follows_no_break)]) { return false }
 
   if could_be_number(text[at], text.get(at + 1), text.get(at + 2)) { return false }
-  if could_split_direction(text, at) { return false }
+  if could_need_word_before(text, at) { return false }
 
   // With a figure in it, it could be the damaged whole number of "N2 1/2 rods".
   window = text[at..].first_items(lookahead)

@@ -45,9 +45,17 @@ test "a text is still cut before North and to, after other words" {
   expect next_cut(before + each("North 4 East", "to it"), 0) == before.size
 }
 
+test "a text is cut before a lone N, unless an N or S is before it" {
+  word = each("N ", "Nl ", "NOdeg ")
+  for before in ["S ", "by n.\n", "South.\u{a0}"] { expect next_cut(before + word, 0) is none }
+  for before in ["5 rods ", "a pin. ", "5 feet; "] {
+    expect next_cut(before + word, 0) == before.size
+  }
+}
+
 test "the bytes beyond the lookback have no say in a cut" {
-  before = each("due", "West") + ",".repeat(each(0..8)) + " "
-  text = before + each("North ", "to ")
+  before = each("due", "West", "S", "rods") + ",".repeat(each(0..8)) + " "
+  text = before + each("North ", "to ", "N ")
   origin = max(before.size - lookback, 0)
   expect next_cut(text[origin..], before.size - origin).map(at => origin + at)
     == next_cut(text, before.size)

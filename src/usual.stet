@@ -7,6 +7,7 @@ import ./numbers
 import ./packed
 import ./phrases { DistancePhrase, Span }
 import ./numerals
+import ./quadrants
 import ./rules { Fields, Parts }
 import ./vocabulary { Mark, Meridian, Side, Word, digits, spaces }
 
@@ -75,6 +76,10 @@ pub inline fn read_bearing(
 
   // The S of "Smith's" comes after one of these bytes. The second is the last of ’.
   if window[0] is '\'' | 0x99 { return false }
+
+  // The S of N S5°38' W, or of 45degS5', could be a misread figure.
+  if degrees.end == 3 and quadrants.meridian_before(text, start) is not none { return false }
+  if (window[minutes.start - 1] == 'S') | (window[seconds.start - 1] == 'S') { return false }
 
   // 4o could be 4° or 40.
   if layout.sign is :letter_o and degrees.size() == 1 { return false }
