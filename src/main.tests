@@ -581,3 +581,20 @@ test "a 5 that's misread as S doesn't turn a bearing south" with scenarios {
     + "-: byte 39: unclear bearing: North S5 degrees 38 minutes West\n"
   with_tool(() => expect_scan(input, rows, warnings))
 }
+
+test "a figure that's misread as E doesn't turn a bearing east" with scenarios {
+  input = "thence N45°E 30' West of the fence; thence N 4e°30' W 120'; thence N 45°3E'15\" W 90 "
+    + "feet; thence North 55 degreeE 38 minutes West 2 chains; thence N S5° W 10 feet\n"
+  expect_survey("courses", input, [
+    `-,1,7,"N 45°00'00"" E",30.00,21.21,21.21,`,
+    `-,1,44,,120.00,,,unclear bearing`,
+    `-,1,69,,90.00,,,unclear bearing`,
+    `-,1,100,,132.00,,,unclear bearing`,
+    `-,1,150,,10.00,,,unclear bearing`,
+  ])
+}
+
+test "the warning for a side that could be a figure runs to the second side" with scenarios {
+  bearing = "North 55 degrees E8 minutes West"
+  with_tool(() => expect_scan(bearing, [], "-: byte 0: unclear bearing: {bearing}\n"))
+}
