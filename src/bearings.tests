@@ -158,7 +158,7 @@ test "no misread letter in the middle or at the end of a word turns a bearing to
   for bearing in ["South {angle} West", "S {angle} W", "South {angle} West".upper_ascii()] {
     for at in 1..bearing.size {
       if not (bearing[at - 1].is_letter() and bearing[at].is_letter()) { continue }
-      for misread in ["", " ", ".", "9", "c", if bearing[at] < 'a' { "E" } else { "e" }] {
+      for misread in ["", " ", ".", "9", "c", "E", "e"] {
         text = concat([bearing[..at], misread, bearing[at + 1..]])
         expect not reading(text).contains("\" E")
       }
@@ -272,6 +272,10 @@ test "no bearing is listed if one of its figures is misread as N or S" (_seed: u
   expect_no_bearing_with_misread("NSn")
 }
 
+test "no bearing is listed if one of its figures is misread as E or W" (_seed: u8) {
+  expect_no_bearing_with_misread("EWew")
+}
+
 // The text of each refusal, which has to be the same however the text is cut.
 fn refused_in(text: Str) -> List<Text> {
   found = helpers.checked_scan(text)
@@ -299,4 +303,52 @@ test "a bearing is read if its N or S can't be the first figure of another's deg
 test "a capital S after a small letter could be a figure, and not the plural of a mark" {
   expect reading("N {each("45degS5'", "45°30minuteS5sec")} W") == "unclear bearing"
   expect reading("N 45{each("degs5", "DEGS5", "degS05", "degS 5")}' W") == "N 45°05'00\" W"
+}
+
+test "a bearing that goes on to a second side is refused as far as that" {
+  start = each(
+    "N 4e°30'",
+    "N 4W degrees, lO min. 5 sec-\nonds",
+    "N 4E deglOmin",
+    "N 45E",
+    "N 45½E 30'",
+    "N 45° E½'",
+    "N 45°3E'15\"",
+    "N 95°3E'15\"",
+    "N 45°30'E5\"",
+    "N 45°30'1E.5\"",
+    "N 45°30 minW",
+    "N 45°30' E seconds",
+    "N 55 degreeE, 38 minutes",
+    "N 55 degreee 38 minutes",
+  )
+
+  for side in ["E", "w", "East", "WEST", "We-\nst"] {
+    for gap in [" ", "\r\n", " - ", "\u{a0}"] {
+      bearing = "{start}{gap}{side}"
+      expect refused_in("by {bearing} to it") == [bearing]
+      expect reading("{bearing} 120'") == "120 feet; unclear bearing"
+    }
+  }
+}
+
+test "a side is trusted if it stands clear, is spelled out, or has no second one after it" {
+  text = each(
+    "N45°E 30' West of it",
+    "N 45° E.30' West",
+    "N 45East 30' West",
+    "N 45° East'15\" W",
+    "N 45° E \"West line\"",
+    "N45E 30 feet West",
+    "N45E 30' Westerly",
+    "N45E; West",
+    "N45E, West",
+    "N45E. West",
+    "N45E Old West Road",
+    "N45E low water",
+    "N45E mine",
+    "N45E DE LA CRUZ",
+  )
+
+  expect reading(text).starts_with("N 45°00'00\" E") and refused_in(text) == []
 }
