@@ -23,7 +23,8 @@
     number of cores.
 16. A direction with no angle is a bearing only in the places that README.md gives.
 17. A text that has no such bearing gives the answers that it would if directions weren't read.
-18. If one figure of a bearing with all its marks is misread as N or S, no bearing is listed for it.
+18. If one figure of a bearing with all its marks is misread as N, S, E or W, no bearing is listed
+    for it.
 
 ## Other rules
 - Settled: anything past 90°00'00" is refused, though SPEC.md's wording would let 90°30' through.
@@ -44,6 +45,12 @@
 - So that rule 18 holds, the same goes for degrees that are only a fraction (`N S½° W`, `N S 1/2° W`).
   A bearing is also unclear if a mark's capital S is between a small letter and a number of one
   figure (`N 45degS5' W`).
+- A bearing is unclear if its lone E or W touches a figure or letter before it, or a figure or mark
+  after it, and a second E, W, East or West follows (`N 4e°30' W`). Only figures, marks, their words,
+  spaces, line breaks and hyphens may come between, and commas after a mark. Words such as "Old" and
+  "mine" are none of those. The warning runs to the second side. `N45°E 30' West` is read.
+- So that rule 18 holds, the same goes for a lone E or W that touches nothing, but has the next
+  field's mark after it (`North 55 degrees E minutes West`).
 - A bearing is refused if a field has the wrong mark (`45°15"`), a decimal point, or a padded third
   digit (`045`). A fraction of a degree has to come to a whole number of seconds.
 - A `d` that doesn't touch its number, with an `e` straight after it, is an unclear bearing, because

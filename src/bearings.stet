@@ -35,8 +35,8 @@ pub fn read(text: [u8], found: BearingPhrase) -> Reading {
   span = found.span
   phrase = split_off_degree_sign(text, found)
   if is_prose(text, phrase) { return :prose }
-  if quadrants.earlier_start(text, phrase) is some(start) {
-    return :refused(Refusal { span: Span { ..span, start }, reason: :unclear_bearing })
+  if quadrants.longer_bearing(text, phrase) is some(longer) {
+    return :refused(Refusal { span: longer, reason: :unclear_bearing })
   }
 
   unclear = Reading.refused(Refusal { span, reason: :unclear_bearing })

@@ -100,7 +100,10 @@ pub inline fn collect<S: Parser, C: Collector>(text: [u8], take scanner: S, edit
 
     match outcome {
       :listed => found.add_call(text, latest)
-      :refused(refusal) => found.add_refusal(text, refusal)
+      :refused(refusal) => {
+        found.add_refusal(text, refusal)
+        end = max(end, refusal.span.end)  // A refused bearing may run on past its phrase.
+      }
       :prose => {}
     }
   })

@@ -73,6 +73,7 @@ fn read_in_full(text: [u8], directions: [Call]) -> Findings {
       :call(call) => found.calls.push(call)
       :refused(refusal) => {
         if phrase is :bearing(_) { landmark = distances.after_refused_bearing(refusal) }
+        end = refusal.span.end
         found.refusals.push(refusal)
       }
       :prose => {}

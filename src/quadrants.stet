@@ -2,16 +2,28 @@
 // letter beyond it.
 import ./lexicon { Lexicon }
 import ./numbers { run_start }
-import ./phrases { BearingPhrase }
-import ./vocabulary { angle_gap, letters }
+import ./phrases { BearingPhrase, Span }
+import ./vocabulary { Mark, angle_figures, angle_gap, digits, gap_after_mark, letters }
 import ./word_breaks
 
 const meridians = Lexicon.of(vocabulary.meridians)
+const sides = Lexicon.of(vocabulary.sides)
+const marks = Lexicon.of(vocabulary.marks)
+const glyphs = Lexicon.of(vocabulary.glyphs)
 const spelled_meridians: List<List<u8>> = [copy "north".bytes, copy "south".bytes]
+
+// If a letter of the bearing could be a figure of a longer one, returns where that one is.
+pub fn longer_bearing(text: [u8], phrase: BearingPhrase) -> Span? {
+  require phrase.span.end <= text.size
+
+  (start, end) = (earlier_start(text, phrase), later_end(text, phrase))
+  if start is none and end is none { return none }
+  Span { start: start else phrase.span.start, end: end else phrase.span.end }
+}
 
 // If the bearing's N or S could be the first figure of another's degrees, as in N S5° W and
 // N S½° W, returns where that other starts.
-pub fn earlier_start(text: [u8], phrase: BearingPhrase) -> Size? {
+fn earlier_start(text: [u8], phrase: BearingPhrase) -> Size? {
   require phrase.span.end <= text.size
   claim if result is some(start) { start <= phrase.span.start }
 
@@ -39,3 +51,67 @@ pub fn meridian_before(text: [u8], degrees: Size) -> Size? {
     or vocabulary.is_possessive(text, start)
   if ends_word { none } else { start }
 }
+
+// If the bearing's E or W could be a figure or a letter of a longer bearing, as in N 4e°30' W and
+// N 55 degreeE 38' W, returns where that one ends.
+fn later_end(text: [u8], phrase: BearingPhrase) -> Size? {
+  require phrase.span.end <= text.size
+
+  end = phrase.span.end
+  some([before, 'e' | 'E' | 'w' | 'W']) = text.slice(end - 2, end) else return none
+  touches = vocabulary.is_letter_or_digit(before)
+    or numbers.final_glyph(text[..end - 1]) is not none
+    or (figures_end(text, end) is not none and text.get(end) != '.')
+    or mark_at(text, end) is not none
+  if not touches and not has_next_mark(text, phrase) { return none }
+
+  // A comma may only follow a mark, whose last letter the side could be.
+  second_side_end(text, text.skip(end, if before.is_letter() { gap_after_mark } else { angle_gap }))
+}
+
+// Whether the side is followed by the mark of the next field, as in "55 degrees E minutes".
+fn has_next_mark(text: [u8], phrase: BearingPhrase) -> Bool {
+  (mark, _) = mark_at(text, text.skip(phrase.span.end, angle_gap)) else return false
+  if phrase.third is not none or (phrase.second else phrase.first).mark is none { return false }
+  if phrase.second is none {
+    mark is :single_quote | :minute_word
+  } else {
+    mark is :double_quote | :second_word
+  }
+}
+
+// Goes on over figures, marks and the spacing of a bearing. If a side is next, returns its end.
+fn second_side_end(text: [u8], start: Size) -> Size? {
+  var at = start, has_figures = false
+  while at < text.size {
+    if sides.find(text, at, end => vocabulary.is_word_end(text, end)) is some((_, end)) {
+      // With no figure before it, "mine" is a word, and not minutes East.
+      ends_word = text.slice(end - 2, end) is some(['a'..='z', 'e'] | ['A'..='Z', 'E'])
+      return if ends_word and not has_figures { none } else { end }
+    }
+
+    if figures_end(text, at) is some(end) {
+      (at, has_figures) = (text.skip(end, angle_gap), true)
+    } else {
+      at = text.skip((try mark_at(text, at)).1, gap_after_mark)
+    }
+  }
+
+  none
+}
+
+// If figures start at this offset, returns their end. The Ol of "Old" and the l of "low" are none.
+fn figures_end(text: [u8], start: Size) -> Size? {
+  require start <= text.size
+  claim if result is some(end) { start < end <= text.size }
+
+  if glyphs.find(text, start, _ => true) is some((_, end)) { return end }
+  end = text.skip(start, angle_figures)
+  figures = text[start..end]
+  is_word = numbers.has_no_true_digit(figures)
+    and not vocabulary.is_word_end(text, end)
+    and mark_at(text, end) is not some((:minute_word | :second_word, _))
+  if is_word or figures.find_in(digits) is none { none } else { end }
+}
+
+fn mark_at(text: [u8], start: Size) -> (Mark, Size)? { marks.find(text, start, _ => true) }

@@ -84,8 +84,7 @@ pub inline fn read_bearing(
   // 4o could be 4° or 40.
   if layout.sign is :letter_o and degrees.size() == 1 { return false }
 
-  // The e of "30 minutee" could belong to the word.
-  if window[layout.end - 2].is_letter() & (window[layout.end - 1] | 0x20 == 'e') { return false }
+  if could_go_on(window, layout) { return false }
   is_misread = layout.sign is not :degree_sign | :degree_word
   if is_misread & (not is_stand_in(window, layout.sign_at)) { return false }
   angle = Angle {
@@ -134,6 +133,32 @@ pub inline fn read_bearing(
   prove rules.is_angle_in(call, angle, text, fields)
   true
 }
+
+// Whether the side could belong to a word, as the e of "30 minutee" could, or be a figure, as in
+// 45°3E'15" and 45°30' E seconds.
+inline fn could_go_on(window: [u8], layout: Layout) -> Bool {
+  proved require window.size == window_size and layout.is_in_order()
+
+  (next, later) = (after_side[window[layout.end]], after_side[window[layout.end + 1]])
+  could_be_seconds =
+    (layout.seconds.size() == 0) & (next & is_gap != 0) & (later & is_gap_or_mark != 0)
+  is_lone = window[layout.end - 1] | 0x20 != 't'
+  is_lone
+    & (window[layout.end - 2].is_letter() | (next & is_figure_or_mark != 0) | could_be_seconds)
+}
+
+// What a byte after a side could start.
+const is_gap: u8 = 1
+const is_gap_or_mark: u8 = 2
+const is_figure_or_mark: u8 = 4
+
+const after_side: [u8; 256] = table_of(index => match u8(index) {
+  byte if vocabulary.angle_gap.has(byte) => is_gap | is_gap_or_mark
+  byte if vocabulary.marks.any(mark => mark.bytes[0] == byte.lower_ascii()) =>
+    is_gap_or_mark | is_figure_or_mark
+  '0'..='9' | '/' | 0x80..=0xff => is_figure_or_mark
+  else => 0
+})
 
 // Where the numbers are in the text, if the bearing starts at this offset.
 spec fn Layout.fields(self, start: Size) -> Fields {
