@@ -598,3 +598,16 @@ test "the warning for a side that could be a figure runs to the second side" wit
   bearing = "North 55 degrees E8 minutes West"
   with_tool(() => expect_scan(bearing, [], "-: byte 0: unclear bearing: {bearing}\n"))
 }
+
+test "a tie doesn't stand in for a missing bearing" with scenarios {
+  input = "Beginning at a stone; thence along a curve to the left, whose chord bears N 30° E 200 "
+    + "feet; thence northerly 100 feet to a stake from which an oak bears N 20° E 15 links; thence "
+    + "N 4S° E 70 feet to a post N 10° W 5 feet from an elm; thence along a line parallel to the "
+    + "road, which bears S 5° E 50 feet\n"
+  expect_survey("courses", input, [
+    `-,1,74,"N 30°00'00"" E",200.00,173.21,100.00,`,
+    `-,1,93,,,,,no bearing`,
+    `-,1,173,,,,,no bearing`,
+    `-,1,290,"S 05°00'00"" E",50.00,,,`,
+  ])
+}
