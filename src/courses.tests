@@ -43,6 +43,20 @@ test "these aren't ties" {
   expect traced("from it N 1 E 5 feet thence from it") == "1° 5.00; no bearing"
 }
 
+test "a tie beyond a \"to\" never gives its bearing or its length to a \"thence\"" {
+  line = each("northerly 100 feet", "N 4S E 70 feet", "with the creek", "parallel to it", "")
+  tie = each("an oak bears N 1 E 5 feet", "it bears due West 5 feet", "N 95 E 5 feet from an oak")
+  expect traced("thence {line} to a post, {tie}") == "no bearing"
+  expect traced("thence {line} to a post, {tie}; N 2 E 6 feet") == "no bearing; 2° 6.00"
+  expect traced("thence by a chord; thence {line} to a post, {tie}") == "no bearing; no bearing"
+}
+
+test "the first bearing after a \"thence\" is no tie after a \"chord\", or with no \"to\"" {
+  between = each("to it, whose chord", "CHO-\nRD to it", "parallel to it", "at angles to it")
+  expect traced("thence {between} bears N 1 E 5 feet from it") == "1° 5.00"
+  expect traced("thence to the left N 1 E 5 feet") == "1° 5.00"
+}
+
 fn length_in(text: Str) -> Text { copy traced("N 1 E {text}").trim_prefix("1° ") }
 
 test length_in {

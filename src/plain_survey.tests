@@ -41,7 +41,7 @@ fn Deed.of(original: [u8]) -> Deed {
   deed
 }
 
-const keywords = "beginning commencing thence bears from to parallel angles"
+const keywords = "beginning commencing thence bears from to parallel angles chord"
 
 // Whether only these come between an offset and a distance. A refused one may start anywhere from
 // its warning on, but not before a keyword or another call.
@@ -149,7 +149,15 @@ fn Deed.courses(self, start: Size, end: Size) -> List<Course> {
     is_tie = words(@text, "bears")
         .any(word => word.end <= span.start and has_only(@text, word.end, span.start, lead))
       or words(@text, "from").any(word => span.end <= word.start < first_to)
-    if is_tie and not (index > 0 and thences.has(starts[index - 1])) { continue }
+    if is_tie {
+      some(thence) = starts.get(index - 1) else continue
+      if not thences.has(thence) { continue }
+      if tos.any(to => thence.end < to.end < span.end)
+          and not words(@text, "chord").any(chord => thence.end < chord.end < span.end) {
+        found.push(Course { offset: thence.start, problem: "no bearing" })
+        continue
+      }
+    }
 
     (feet, problem) =
       @length(@distances.filter(other => span.end < other.span.end <= course_end), first_to)

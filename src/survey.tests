@@ -40,6 +40,7 @@ fn choices(listed: Str) -> List<Text> { listed.split('|').map(choice => "{choice
 const words = choices(
   "thence|THENCE|th-\nence|beginning|Com-\r\n  mencing|bears|from|fr-\nom|to|to|TO|parallel to|angles to"
     + "|parallel|an-\ngles|distance of|dis-\ntance of|and|for|the|a pin|into|thenceforth|5"
+    + "|chord|CH-\nORD|chords"
 )
 
 const damaged_calls = choices(
@@ -105,6 +106,19 @@ test "tracts with directions among their courses give the plain version's rows" 
   trace(text)
   expect_plain_rows(text)
   helpers.expect_agreement(text)
+}
+
+test "any words between a \"thence\" and a tie give the plain version's rows" (count: u8) {
+  between = choices("to|to|parallel to|angles to|chord|cho-\nrd|chords|from|5 feet|beginning|it")
+  var text = ""
+  for _ in 0..=count % 8 {
+    text += "thence " + List.filled_by(Sim.below(4), _ => sim.one_of(between) + " ").join("")
+    text += sim.one_of(["", "bears "]) + sim.one_of([any_bearing(), "N 95 E", "due West"])
+    text += " 9 rods " + sim.one_of(["", "from it ", "to it from it ", any_phrases(2)])
+  }
+
+  trace(text)
+  expect_plain_rows(text)
 }
 
 test "what one clue says of the next holds across a cut" {
