@@ -128,5 +128,7 @@
   `25 feet 6 inch` is 25.5 feet.
 - A refused distance may start anywhere in the word that its warning quotes first, so one is
   expected in `distance of |20 feet`. It could be added to a distance whatever its unit.
+- The first bearing after a "thence" is only a tie if a "to" and no "chord" comes between them, in
+  either order. The "thence" then has no bearing, whatever bearings follow the tie.
 - A tie ends the course before it, and its own problems aren't counted. It still gets its warnings.
 - If a file fails part of the way through, the course or tract that was being read gets no row.

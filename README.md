@@ -99,9 +99,10 @@ These are the rules. Quoted words match whole, in any case, and may be broken li
 2. Each bearing, listed or refused, starts a course, which runs to the next bearing, "thence" or
    tract.
 3. A course is a tie to a landmark, and is left out, if it comes straight after "bears", or has a
-   "from" before any "to". The first bearing after a "thence" of its tract is never a tie.
-4. A "thence" with no bearing before the next "thence" or tract is a course with no bearing or
-   length.
+   "from" before any "to". The first bearing after a "thence" of its tract can only be a tie if a
+   "to" and no "chord" comes between them.
+4. A "thence" is a course with no bearing or length if it has no bearing before the next "thence" or
+   tract, or if its first is a tie.
 5. A distance is added to the one before it, as in `12 chains and 50 links`, if it's less than one
    of that one's unit, and only spaces, line breaks, periods, commas or "and" come between.
 6. A course's length is its one distance that counts. One counts where a distance is expected. So

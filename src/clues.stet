@@ -20,7 +20,7 @@ pub type Kind =
   | distance(Distance?, singular: Unit?)  // It has that unit if it's written with "foot" or "inch".
   | end_of_piece                          // The next piece goes on with this clue's gap.
 
-pub type Keyword = beginning | commencing | thence | bears | from | to | parallel | angles
+pub type Keyword = beginning | commencing | thence | bears | from | to | parallel | angles | chord
 
 // The first three hold of a whole gap just if they hold on both sides of a cut in it.
 pub data Gap {

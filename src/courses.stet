@@ -18,12 +18,15 @@ pub data Course { offset: Size, bearing: Bearing?, length: Length?, problem: Pro
 pub type Tracer { open: Open = :nothing, latest: Latest = :other }
 
 // What has started and hasn't been given as a course. A "thence" is waiting for its bearing.
-type Open = nothing | thence(offset: Size) | course(Draft)
+type Open = nothing | thence(Thence) | course(Draft)
+
+// A "thence", and the words that came between it and its bearing.
+data Thence { offset: Size, has_to: Bool = false, has_chord: Bool = false }
 
 data Draft {
   offset: Size,
   bearing: Bearing?,
-  has_thence: Bool,
+  thence: Thence?,
   is_tie: Bool,
   has_to: Bool = false,
   counted: Counted = :nothing,
@@ -44,7 +47,7 @@ pub fn Tracer.new() -> Tracer { Tracer {} }
 
 pub fn starts_tract(clue: Clue) -> Bool { clue.kind is :word(:beginning | :commencing) }
 
-// Returns the course that this clue ends, unless that's a tie.
+// Returns the course that this clue ends. A tie gives none, or just its "thence".
 pub fn Tracer.read(edit self, clue: Clue) -> Course? {
   // Each "thence" is owed a course of its own until it has had one, and none outlasts its tract.
   claim Int(result is not none) + Int(@open.is_owed())
@@ -86,7 +89,7 @@ pub fn Tracer.end_file(edit self) -> Course? {
   replace(edit @open, :nothing).finished()
 }
 
-spec fn Open.is_owed(self) -> Bool { self is :thence(_) | :course(Draft { has_thence: true, .. }) }
+spec fn Open.is_owed(self) -> Bool { self is :thence(_) | :course(Draft { thence: some(_), .. }) }
 
 // A listed bearing and its offset.
 spec fn Open.bearing(self) -> (Size, Bearing)? {
@@ -126,12 +129,14 @@ fn Tracer.read_word(edit self, keyword: Keyword, offset: Size) -> Course? {
   before = replace(edit @latest, :other)
   match keyword {
     :beginning | :commencing => return replace(edit @open, :nothing).finished()
-    :thence => return replace(edit @open, :thence(offset)).finished()
+    :thence => return replace(edit @open, :thence(Thence { offset })).finished()
     :bears => @latest = :bears
     :parallel | :angles => @latest = :parallel_or_angles
-    :to => if before is not :parallel_or_angles and edit @open is :course(draft) {
-      draft.has_to = true
+    :to => if before is not :parallel_or_angles {
+      if edit @open is :thence(thence) { thence.has_to = true }
+      if edit @open is :course(draft) { draft.has_to = true }
     }
+    :chord => if edit @open is :thence(thence) { thence.has_chord = true }
     :from => if edit @open is :course(draft) and not draft.has_to { draft.is_tie = true }
   }
 
@@ -139,11 +144,11 @@ fn Tracer.read_word(edit self, keyword: Keyword, offset: Size) -> Course? {
 }
 
 fn Tracer.read_bearing(edit self, bearing: Bearing?, offset: Size) -> Course? {
-  has_thence = @open is :thence(_)
-  draft = Draft { offset, bearing, has_thence, is_tie: @latest is :bears }
+  thence: Thence? = if @open is :thence(waiting) { waiting } else { none }
+  draft = Draft { offset, bearing, thence, is_tie: @latest is :bears }
   @latest = :expects_distance
   ended = replace(edit @open, :course(draft))
-  if has_thence { none } else { ended.finished() }
+  if thence is none { ended.finished() } else { none }
 }
 
 fn Tracer.read_distance(edit self, distance: Distance?, singular: Unit?) {
@@ -178,9 +183,23 @@ fn Counted.and_another(self, length: Length?) -> Counted {
 fn Open.finished(self) -> Course? {
   match self {
     :nothing => none
-    :thence(offset) => Course { offset, bearing: none, length: none, problem: :no_bearing }
-    :course(draft) => if draft.is_tie and not draft.has_thence { none } else { draft.finished() }
+    :thence(thence) => thence.with_no_bearing()
+    :course(draft) => {
+      if not draft.is_tie { return draft.finished() }
+
+      // After a "to", the line has reached its corner, unless it's a curve "to the left".
+      thence = try draft.thence
+      if thence.has_to and not thence.has_chord {
+        thence.with_no_bearing()
+      } else {
+        draft.finished()
+      }
+    }
   }
+}
+
+fn Thence.with_no_bearing(self) -> Course {
+  Course { offset: @offset, bearing: none, length: none, problem: :no_bearing }
 }
 
 fn Draft.finished(self) -> Course {
