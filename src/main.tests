@@ -611,3 +611,28 @@ test "a tie doesn't stand in for a missing bearing" with scenarios {
     `-,1,290,"S 05°00'00"" E",50.00,,,`,
   ])
 }
+
+test "a fraction isn't listed without the whole number before its \"and\"" with scenarios {
+  input = "N 45° E one hundred (100) and 5/10 feet; S 1° E 12 and a 1/2 rods; S 2° E four-\nteen "
+    + "and 1/2 rods; S 3° E twelve (12) and one-half (1/2) rods; S 4° E 12 and 1/2 rods; S 5° E 12 "
+    + "chains and 1/2 link; S 6° E one-half (1/2) mile\n"
+  rows = [
+    `-,0,8,bearing,"N 45°00'00"" E",NE,45,0,0,,,`,
+    `-,42,7,bearing,"S 01°00'00"" E",SE,1,0,0,,,`,
+    `-,69,7,bearing,"S 02°00'00"" E",SE,2,0,0,,,`,
+    `-,102,7,bearing,"S 03°00'00"" E",SE,3,0,0,,,`,
+    `-,147,7,bearing,"S 04°00'00"" E",SE,4,0,0,,,`,
+    `-,155,15,distance,12.5 rods,,,,,12.5,rods,`,
+    `-,172,7,bearing,"S 05°00'00"" E",SE,5,0,0,,,`,
+    `-,180,9,distance,12 chains,,,,,12,chains,`,
+    `-,194,8,distance,0.5 links,,,,,0.5,links,`,
+    `-,204,7,bearing,"S 06°00'00"" E",SE,6,0,0,,,`,
+    `-,221,10,distance,0.5 miles,,,,,0.5,miles,`,
+  ]
+
+  warnings = "-: byte 31: unclear distance: 5/10 feet\n"
+    + "-: byte 59: unclear distance: 1/2 rods\n"
+    + "-: byte 92: unclear distance: 1/2 rods\n"
+    + "-: byte 135: unclear distance: (1/2) rods\n"
+  with_tool(() => expect_scan(input, rows, warnings))
+}
