@@ -40,9 +40,8 @@ test "a fraction is added to the whole number before it" {
     "{each("12½", "12 ½", "12 1/2", "12-1/2", "12 and 1/2", "12 & ½", "(12 1/2)")} rods"
   ) == "12.5 rods"
   expect reading("33 1/3 varas, 16⅔ feet") == "33.333333 varas; 16.666667 feet"
-  expect reading(
-    "{each("the well", "we'll", "Lot 5,", "stake and", "a stone", "one-half")} 1/2 mile"
-  ) == "0.5 miles"
+  expect reading("{each("the well", "we'll", "Lot 5,", "a stone", "one-half")} 1/2 mile")
+    == "0.5 miles"
   expect reading("10ft 1/2 inch") == "10 feet; 0.5 inches"
 }
 
@@ -86,7 +85,9 @@ test "no whole number of two figures or more is left behind when it touches its 
 test "a fraction is read by itself after any word that ends as one of ours does" {
   for letter in "abcdefghijklmnopqrstuvwxyzO".bytes {
     for ending in ["and", "AND", "of", "distance", "feet"] {
-      expect reading(concat(["the ", [letter], ending, " 1/2 mile"])) == "0.5 miles"
+      is_and = letter == 'O' and ending.equals_no_case_ascii("and")
+      expect reading(concat(["the ", [letter], ending, " 1/2 mile"]))
+        == if is_and { "unclear distance" } else { "0.5 miles" }
     }
   }
 }
@@ -109,6 +110,54 @@ test "no number in words is left behind by its fraction" {
       }
     }
   }
+}
+
+const fractions_in_words: List<Text> = [
+  "a",
+  "half",
+  "a half",
+  "one-half",
+  "ONE HALF,",
+  "three quarters",
+  "two-\nthirds",
+  "a quar-\n ter",
+  "five tenths",
+  "nine thirty-seconds",
+  "twenty-five one hun-\r\ndredths",
+  "four-\nteen thousandths",
+]
+
+test "whatever comes before an \"and\", the fraction after it is read whole or refused" {
+  set_time_limit(120s)
+  place = each("", "N 45° E ", "5 chains to ")
+  joint = each(" and ", " AND\n", ", and ", "-and-", " & ", "&", " !and ", " Oand ", " and, ")
+  before = findings.scan(place, :hand).calls.map(call => "{call.value}")
+  for whole in ["12", "twelve (12)", "four-\nteen", "a dozen", "1S", "XII", "12 rcds", "a stake"] {
+    for words in [""] + fractions_in_words.map(fraction => "{fraction} ") {
+      for fraction in ["1/2", "(l/2)", "½"] {
+        text = "{place}{whole}{joint}{words}{fraction} rods to it"
+        found = helpers.checked_scan(text)
+        expect found.calls.map(call => "{call.value}")
+          == if found.refusals.is_empty() { before + ["12.5 rods"] } else { before }
+        helpers.expect_same_in_pieces(text, found)
+      }
+    }
+  }
+}
+
+test "a fraction is read after an \"and\" that follows a listed distance" {
+  joint = each(" and ", ", and ", ". & ", ";\nAND ")
+  for words in [""] + fractions_in_words.map(fraction => "{fraction} ") {
+    expect reading("12 chains{joint}{words}(1/2) link") == "12 chains; 0.5 links"
+    expect reading("1S2 feet{joint}{words}1/2 inch") == "unclear distance; unclear distance"
+    expect reading("N 45° E{joint}{words}1/2 mile") == "N 45°00'00\" E; unclear distance"
+  }
+}
+
+test "a fraction is read if there's no \"and\", or other words come between" {
+  before = each("a ", "one-half (", "the island a ", "and the ", "and about ", "and by a ", "and; ")
+  expect reading("{before}1/2 mile") == "0.5 miles"
+  expect reading("a stake and {each("", "a ")}5 rods") == "5 rods"
 }
 
 test "a bearing's punctuation isn't part of the amount" {
