@@ -92,6 +92,11 @@
   `25 feet 6 inches` is two rows.
 - Numbers in words aren't read. `one hundred (100) feet` is read by its figures.
   A fraction after a number in words (`twelve and 1/2 rods`) is refused.
+- A fraction after "and" or "&" is refused, even with "a" or a fraction in words between, unless it's
+  read with its whole number or the "and" follows a listed distance. Spaces, line breaks, hyphens,
+  commas and "(" may part those words, and what may come between a bearing and its distance may come
+  before that "and". An "and" that ends a word, as in "land", is none, unless it's after an O. The
+  warning quotes the fraction and its unit.
 - A file that can't be read stops the run, after the rows of the files before it. If it fails or
   shrinks part of the way through, some of its own rows may have been printed too.
 - A file's warnings come after all of its rows, and are held in memory until then.

@@ -18,6 +18,7 @@ const point_or_comma = ascii_set(".,")
 const between_pieces = ascii_set(" \t\r\n\u{c}.,;:-/")
 const in_split_number = ascii_set_where(byte => digits.has(byte) or between_pieces.has(byte))
 const after_integer = ascii_set_where(byte => angle_gap.has(byte) or byte == '&')
+const after_and = ascii_set_where(byte => angle_gap.has(byte) or byte is ',' | '(')
 const in_inches = ascii_set_where(byte => vocabulary.angle_figures.has(byte) or angle_gap.has(byte))
 const single_quotes = vocabulary.marks.filter(mark => mark.meaning is :single_quote)
 const double_quotes = vocabulary.marks.filter(mark => mark.meaning is :double_quote)
@@ -90,7 +91,8 @@ pub fn read(
     return :refused(Refusal { span: pieces, reason: :unclear_distance })
   }
 
-  if is_closed and not is_bracketed { return :prose }
+  lacks_integer = start == phrase.number.start and is_loose_fraction(text, number, previous)
+  if is_closed and not is_bracketed and not lacks_integer { return :prose }
 
   // A foot mark is also a minute mark and a quote, so it only counts where a distance is expected.
   has_foot_mark = not text[span.end - 1].is_letter()
@@ -110,6 +112,7 @@ pub fn read(
   }
 
   refusal = Reading.refused(Refusal { span, reason: :unclear_distance })
+  if lacks_integer { return refusal }
   if not touches_bearing and not is_bracketed and continues_something(text, start, previous) {
     return refusal
   }
@@ -164,6 +167,63 @@ fn integer_before_fraction(text: [u8], number: Span, previous: Call) -> Size? {
   is_number = could_be_integer(text, start, end, previous)
     or (touches_and and could_be_integer(text, start, end - "and".size, previous))
   if is_number { start } else { none }
+}
+
+// Whether a number is a fraction whose whole number could be anything before an "and", as in
+// "twelve (12) and one-half (1/2)". That of "12 chains and 1/2" has none.
+fn is_loose_fraction(text: [u8], number: Span, previous: Call) -> Bool {
+  proved require number.end <= text.size
+  claim never panics
+  claim terminates
+
+  if numbers.final_fraction(number.of_text(text)) is not some((_, 0)) { return false }
+  before = text[..before_spelled_fraction(text, number.start)]
+  if before.ends_with("&") { return not follows_distance(text, before.size - 1, previous) }
+  if not before.ends_with_no_case_ascii("and") { return false }
+
+  // The O of "Oand" is a stray figure, but "land" is a word.
+  start = before.size - "and".size
+  ends_word = vocabulary.ends_letter(text, start) and text.get(start - 1) != 'O'
+  not ends_word and not follows_distance(text, start, previous)
+}
+
+fn follows_distance(text: [u8], at: Size, previous: Call) -> Bool {
+  proved require at <= text.size
+
+  previous.value is :distance(_)
+    and 0 < previous.span.end
+    and lead_start(text, at) <= previous.span.end
+}
+
+// Goes back from this offset over any "a" or fraction in words, and what parts them.
+fn before_spelled_fraction(text: [u8], end: Size) -> Size {
+  proved require end <= text.size
+  claim result <= end
+
+  var at = run_start(text, end, after_and)
+  if before_one_of(text, at, vocabulary.denominators) is some(earlier) {
+    at = earlier
+    while before_one_of(text, at, vocabulary.number_words) is some(further) { at = further }
+  }
+
+  before_one_of(text, at, [copy "a".bytes]) else at
+}
+
+// If one of the words ends at this offset, whole or broken, returns where the gap before it starts.
+fn before_one_of(text: [u8], end: Size, words: [List<u8>]) -> Size? {
+  proved require end <= text.size
+  claim if result is some(start) { start < end }
+
+  last = run_start(text, end, letters)
+  if last == end { return none }
+  for word in words {
+    if word_breaks.broken_at(text, last, [word]) is some(span) and span.end == end {
+      return run_start(text, span.start, after_and)
+    }
+  }
+
+  is_whole = words.any(word => text[last..end].equals_no_case_ascii(word))
+  if is_whole { run_start(text, last, after_and) } else { none }
 }
 
 fn could_be_integer(text: [u8], start: Size, end: Size, previous: Call) -> Bool {

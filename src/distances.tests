@@ -154,6 +154,10 @@ test "a fraction is read after an \"and\" that follows a listed distance" {
   }
 }
 
+test "a fraction is refused after an \"and\" that's inside its brackets" {
+  expect reading("({each("12 and a", "a dozen &")} 1/2) rods") == "unclear distance"
+}
+
 test "a fraction is read if there's no \"and\", or other words come between" {
   before = each("a ", "one-half (", "the island a ", "and the ", "and about ", "and by a ", "and; ")
   expect reading("{before}1/2 mile") == "0.5 miles"

@@ -32,10 +32,12 @@ pub spec fn has_cut(text: [u8], at: Int) -> Bool {
     }
 }
 
-// A reader goes on back from a number in words, as in "N 4 E 5 two 1/2 rods".
+// A reader goes on back from a number in words, as in "N 4 E 5 two 1/2 rods" and
+// "12 and a half (1/2) rods".
 fn could_be_number(first: u8, second: u8?, third: u8?) -> Bool {
   match (first.lower_ascii(), (second else 0).lower_ascii(), (third else 0).lower_ascii()) {
     ('t', 'w' | 'e', _) | ('t', 'h', 'i' | 'o' | 'r') | ('n', 'i', _) | ('h', 'u', _) => true
+    ('h', 'a', 'l') | ('q', 'u', 'a') => true
     else => false
   }
 }

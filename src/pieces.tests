@@ -8,7 +8,7 @@ test "no word that goes on with a phrase, or that a reader looks for, begins at 
 }
 
 test "no number in words begins at a cut" {
-  for word in vocabulary.number_words {
+  for word in vocabulary.number_words + vocabulary.denominators {
     for spelling in [word, word.upper_ascii(), concat([word, "and"])] {
       expect next_cut(concat(["12 ", spelling, " "]), 0) is none
     }

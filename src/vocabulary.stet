@@ -75,6 +75,16 @@ const spelled_numbers = """
 
 pub const number_words = spelled_numbers.bytes.words().map(word => copy word)
 
+// A fraction in words ends in one of these, or in its plural.
+const spelled_parts = """
+  half quarter second third fourth fifth sixth seventh eighth ninth tenth eleventh twelfth thirteenth
+  fourteenth fifteenth sixteenth seventeenth eighteenth nineteenth twentieth thirtieth fortieth
+  fiftieth sixtieth seventieth eightieth ninetieth hundredth thousandth
+  """
+
+pub const denominators =
+  spelled_parts.bytes.words().list().flat_map(word => [copy word, concat([word, "s"])])
+
 // These words may be broken at the end of a line. An abbreviation may not.
 const spelled_out = """
   north south east west degree degrees minute minutes second seconds distance
