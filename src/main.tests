@@ -556,15 +556,18 @@ test "a possessive isn't South, but degrees in letters are read" with scenarios 
   ]))
 }
 
-test "a damaged angle isn't a direction and its feet" with scenarios {
+test "a damaged angle isn't a direction, and an amount after é isn't whole" with scenarios {
   input = "thence North 45c30'15\" East 100.5 feet; thence South 45'|0'15\" East 80 feet; "
-    + "thence North 660'; "
-  with_tool(() => expect_scan(input, [
+    + "thence North 660'; thence N 45° E é20.50 feet\n"
+  rows = [
     `-,28,10,distance,100.5 feet,,,,,100.5,feet,`,
     `-,68,7,distance,80 feet,,,,,80,feet,`,
     `-,84,5,bearing,"N 00°00'00"" E",NE,0,0,0,,,`,
     `-,90,4,distance,660 feet,,,,,660,feet,`,
-  ]))
+    `-,103,8,bearing,"N 45°00'00"" E",NE,45,0,0,,,`,
+  ]
+
+  with_tool(() => expect_scan(input, rows, "-: byte 112: unclear distance: é20.50 feet\n"))
 }
 
 test "a 5 that's misread as S doesn't turn a bearing south" with scenarios {
