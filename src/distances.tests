@@ -221,6 +221,15 @@ test "no distance is listed from an amount with any one of its figures misread" 
   }
 }
 
+test "an amount after any character from À to ÿ is read as it is after an ASCII letter" {
+  place = each("", "by the road ", "N 45° E ", "N 45° E 1", "a distance of (", "thence East ")
+  for last in u8(0x80)..=u8(0xbf) {
+    for rest in ["20.50 feet", ".5 rods", "2 1/2 rods", "20'", "20) feet", "ll rods", "(2) feet"] {
+      expect reading(concat([place, [0xc3, last], rest])) == reading("{place}x{rest}")
+    }
+  }
+}
+
 test "no distance is listed from the end of a word that has a digit in it" {
   for byte in u8('!')..=u8('~') {
     if not vocabulary.digits.has(byte) { expect_no_distance(concat(["12S", [byte], "5"])) }

@@ -221,6 +221,7 @@ pub spec fn is_expected(unit: Unit, previous: Call, text: [u8], at: Int) -> Bool
 // Whether a figure or a decimal point ends here, or something that one could be misread as.
 pub spec fn could_end_figure(text: [u8], end: Int) -> Bool {
   text.get(end - 1) is some('0'..='9' | 'a'..='z' | 'A'..='Z' | '|' | '!' | ']' | '?')
+    or text.slice(end - 2, end) is some([0xc3, 0x80..=0xbf])  // À to ÿ
     or text.slice(end - 2, end) == "·".bytes
     or text.slice(end - 3, end) == "�".bytes
 }
