@@ -69,10 +69,11 @@
   hyphen.
 - A word starts after a space, a dash (`—`, `–`, `--`), a byte-order mark or one of `( [ , ; : " “`.
 - An amount that is all letters, as in `lO feet`, has to be a word of its own, and more than zero.
-- An amount is refused if it comes straight after a letter or one of `| ! ] ? � ·`, or if its word
-  has an earlier figure that's in no listed call (`12S-5`). A fraction is refused after a word that
-  is made of those marks, figures and I (`I 1/2 rods`), and after a number that touches its "and"
-  (`lOand 1/2 rods`), unless that's a single letter, as in `said land 1/2 mile`.
+- An amount is refused if it comes straight after an ASCII letter, a character from À to ÿ in UTF-8,
+  or one of `| ! ] ? � ·`, or if its word has an earlier figure that's in no listed call (`12S-5`).
+  A fraction is refused after a word that is made of those marks, figures and I (`I 1/2 rods`), and
+  after a number that touches its "and" (`lOand 1/2 rods`), unless that's a single letter other than
+  O, as in `said land 1/2 mile`.
 - A number is split if other pieces stand before its amount, with only spaces, line breaks or any of
   `. , ; : / -` among them. A piece is made of digits, O, l and fractions such as ½, or is any run
   of letters and digits with a true digit in it, apart from a bearing or a listed distance.

@@ -72,7 +72,7 @@ pub fn read(
   number = if touches_bearing { without_punctuation(text, found) } else { found }
 
   // The ll of "all rods" is no amount, whatever comes before it.
-  ends_word = not touches_bearing and number.start > 0 and text[number.start - 1].is_letter()
+  ends_word = not touches_bearing and vocabulary.ends_letter(text, number.start)
   if ends_word and numbers.has_no_true_digit(number.of_text(text)) { return :prose }
 
   // Deeds often give a number twice, as in "one hundred (100) feet".
@@ -264,7 +264,9 @@ fn blot_start(text: [u8], end: Size) -> Size? {
 fn could_end_figure(text: [u8], end: Size) -> Bool {
   claim if rules.could_end_figure(text, end) { result }
 
-  (end > 0 and is_letter_or_digit(text[end - 1])) or blot_start(text, end) is not none
+  (end > 0 and is_letter_or_digit(text[end - 1]))
+    or vocabulary.ends_accented_letter(text, end)
+    or blot_start(text, end) is not none
 }
 
 // If the word ends at this offset, returns where the spaces before it start.
@@ -287,7 +289,9 @@ fn before_split_number(text: [u8], start: Size, previous: Call, landmark: Landma
   claim terminates
   claim result.at <= start and shows_pieces(result, text, start, previous)
 
-  before = before_pieces(text, start, previous, landmark)
+  // The é of "é20" is a piece, as the S of "S20" is.
+  last = if vocabulary.ends_accented_letter(text, start) { start - "é".size } else { start }
+  before = before_pieces(text, max(last, previous.span.end), previous, landmark)
   if before.expected is not :nothing or not text[before.at..start].has('/') { return before }
 
   // A split fraction may come after its whole number and a word, as in "12 and 1/ 2".
