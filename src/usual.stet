@@ -139,12 +139,13 @@ pub inline fn read_bearing(
 inline fn could_go_on(window: [u8], layout: Layout) -> Bool {
   proved require window.size == window_size and layout.is_in_order()
 
-  (next, later) = (after_side[window[layout.end]], after_side[window[layout.end + 1]])
-  could_be_seconds =
-    (layout.seconds.size() == 0) & (next & is_gap != 0) & (later & is_gap_or_mark != 0)
-  is_lone = window[layout.end - 1] | 0x20 != 't'
-  is_lone
-    & (window[layout.end - 2].is_letter() | (next & is_figure_or_mark != 0) | could_be_seconds)
+  if window[layout.end - 1] | 0x20 == 't' { return false }
+  next = after_side[window[layout.end]]
+  window[layout.end - 2].is_letter()
+    or next & is_figure_or_mark != 0
+    or (layout.seconds.size() == 0
+      and next & is_gap != 0
+      and after_side[window[layout.end + 1]] & is_gap_or_mark != 0)
 }
 
 // What a byte after a side could start.
