@@ -31,7 +31,7 @@ fn earlier_start(text: [u8], phrase: BearingPhrase) -> Size? {
   figures = degrees.of_text(text)
   has_one_figure =
     degrees.start == start + 1 and (numbers.final_fraction(figures)?.1 else figures.size) == 1
-  is_fraction = degrees.start == text.skip(start + 1, angle_gap)
+  is_fraction = run_start(text, degrees.start, angle_gap) == start + 1
     and numbers.final_fraction(figures) is some((_, 0))
   if has_one_figure or is_fraction { meridian_before(text, start) } else { none }
 }
