@@ -363,6 +363,46 @@ test "a direction reads the same wherever its words are broken" {
   }
 }
 
+// Each has something that's only refused or passed over for what's around it.
+const doubtful_samples: List<Text> = [
+  " South N5°38' W 9' to ",
+  " by S. N ½° E 9' to ",
+  " N 45°3E'15\" West 9' to ",
+  " North 5 degrees 6' E seconds West 9' to ",
+  " Jones’s 2d 3' West, North Old West ",
+  " (12) and a half (1/2) rods to ",
+  " 2 chains & nine thirty-seconds 9/32 link ",
+  " N 4 E é20' to ",
+]
+
+test "doubtful calls that are damaged at random are read alike in every way" (count: u8) {
+  text = damaged(doubtful_samples, count)
+  trace(text.utf8_lossy())
+  expect_agreement(text)
+  expect_same_with_no_break(text, _ => Sim.below(2) == 0)
+}
+
+test "every small change to a doubtful call is read alike in every way" {
+  set_time_limit(120s)
+  sample = each(doubtful_samples).bytes
+  for at in 0..sample.size {
+    for scrap in ["", " ", ",", ".", "-", "\u{a0}", "S", "l", "1", "/", "'", " the ", " N "] {
+      for end in at..=at + 1 {
+        expect_agreement(concat([sample[..at], scrap, sample[end..]]))
+      }
+    }
+  }
+}
+
+test "a doubtful call reads the same wherever its words are broken" {
+  text = each(doubtful_samples).bytes
+  for word in plain_words.words(text.lower_ascii(), breakable.join(" ") + " half nine thirty") {
+    for split in word.start + 2..word.end - 1 {
+      for word_break in word_breaks { expect_same_when_broken(text, [split], word_break) }
+    }
+  }
+}
+
 fn is_read_quickly<S: Parser>(phrase: Str, take scanner: S) -> Bool {
   text = concat(["thence to a stake ", phrase, " and words after it".repeat(4)])
   var parser = scanner, call = no_call()

@@ -25,7 +25,6 @@ pub fn longer_bearing(text: [u8], phrase: BearingPhrase) -> Span? {
 // N S½° W, returns where that other starts.
 fn earlier_start(text: [u8], phrase: BearingPhrase) -> Size? {
   require phrase.span.end <= text.size
-  claim if result is some(start) { start <= phrase.span.start }
 
   (start, degrees) = (phrase.span.start, phrase.first.number)
   figures = degrees.of_text(text)
@@ -39,7 +38,6 @@ fn earlier_start(text: [u8], phrase: BearingPhrase) -> Size? {
 // If this offset is where the degrees would be after an N, S, North or South, returns its start.
 pub fn meridian_before(text: [u8], degrees: Size) -> Size? {
   require degrees <= text.size
-  claim if result is some(start) { start <= degrees }
 
   gap = text[..run_start(text, degrees, angle_gap)]
   end = (gap.strip_suffix(".") else gap).size

@@ -77,3 +77,9 @@ for amount in 1/2ft ½ft "1'"; do
     done
   done
 done
+
+# And for one that looks for a second side, an earlier N, or the "and" before a fraction in words.
+for piece in "1' " 'deg ' '-' 'N1E1 ' 'S1E ' 'N S1E' 'one ' 'one half 1/2 ft ' 'hal-|f ' 'é1ft'; do
+  { printf 'N 4E and '; repeat 300000 "$piece"; printf ' half 1/2 rod S1°E'; } > hard.txt
+  scan_with_both hard.txt
+done
