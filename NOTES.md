@@ -1,5 +1,13 @@
 # Notes
 
+## Open questions
+- May rule 18 have these three exceptions? `N45DEGS5MIN W` is also a sound bearing, so I left it.
+  `N 45 S5/16° W` and `thence North 4SdegW 100 feet` would each need a new rule that changes other
+  text. README.md gives all three as limits.
+- Should rule 18 win over "other text gives the same answers as before"? I took it so for three
+  forms that the ticket's own rules miss: `N S½° W`, `N 45degS5' W` and
+  `North 55 degrees E minutes West`. The cost is that `N 45°30' E "West line"` is refused.
+
 ## Rules that must always hold
 1. Both scanners give me the same calls, offsets and repairs, whatever the input.
 2. A letter becomes a digit only inside a number of a call. Words such as "lot", "Old" and "NOW"
@@ -24,7 +32,7 @@
 16. A direction with no angle is a bearing only in the places that README.md gives.
 17. A text that has no such bearing gives the answers that it would if directions weren't read.
 18. If one figure of a bearing with all its marks is misread as N, S, E or W, no bearing is listed
-    for it.
+    for it, apart from the exceptions above.
 
 ## Other rules
 - Settled: anything past 90°00'00" is refused, though SPEC.md's wording would let 90°30' through.
@@ -40,15 +48,15 @@
 - A quote counts as a degree sign only before marked minutes. So does a 0 or an O after two digits
   of degrees, as in `450 30'` and `45030'`. A lower-case o counts after two digits.
 - A bearing is unclear if its lone N or S touches degrees of one figure, and stands where degrees
-  would after another N, S, North or South (`N S5° W`). The warning starts at that earlier one, which
-  can't be the end of a word such as "Smith's". `South S45°E` is read.
-- So that rule 18 holds, the same goes for degrees that are only a fraction (`N S½° W`, `N S 1/2° W`).
-  A bearing is also unclear if a mark's capital S is between a small letter and a number of one
-  figure (`N 45degS5' W`).
+  would after another N, S, North or South (`N S5° W`). The warning starts at that earlier one,
+  which can't be the end of a word such as "Smith's". `South S45°E` is read.
+- So that rule 18 holds, the same goes for degrees that are only a fraction (`N S½° W`,
+  `N S 1/2° W`). A bearing is also unclear if a mark's capital S is between a small letter and a
+  number of one figure (`N 45degS5' W`).
 - A bearing is unclear if its lone E or W touches a figure or letter before it, or a figure or mark
-  after it, and a second E, W, East or West follows (`N 4e°30' W`). Only figures, marks, their words,
-  spaces, line breaks and hyphens may come between, and commas after a mark. Words such as "Old" and
-  "mine" are none of those. The warning runs to the second side. `N45°E 30' West` is read.
+  after it, and a second E, W, East or West follows (`N 4e°30' W`). Only figures, marks, their
+  words, spaces, line breaks and hyphens may come between, and commas after a mark. Words such as
+  "Old" and "mine" are none of those. The warning runs to the second side. `N45°E 30' West` is read.
 - So that rule 18 holds, the same goes for a lone E or W that touches nothing, but has the next
   field's mark after it (`North 55 degrees E minutes West`).
 - A bearing is refused if a field has the wrong mark (`45°15"`), a decimal point, or a padded third
@@ -61,7 +69,8 @@
 - Degrees that are all letters and touch the N or S need a true degree sign, or another mark and
   then marked minutes. A lone letter needs a mark or minutes, because of `N O W`.
 - Degrees with no true digit that run straight on into another letter are a word, and get no
-  warning, unless marked minutes follow. So `North Old West Road` is no bearing, and `N lOo30' E` is.
+  warning, unless marked minutes follow. So `North Old West Road` is no bearing, and `N lOo30' E`
+  is.
 - An s or S after a letter and ' or ’ never starts a bearing, even if it begins "South". That letter
   may be any character from À to ÿ, as in `José's`.
 - A bearing with no marks is passed over if it looks like a road (`U. S. 40 East`) or part of a
@@ -93,11 +102,11 @@
   `25 feet 6 inches` is two rows.
 - Numbers in words aren't read. `one hundred (100) feet` is read by its figures.
   A fraction after a number in words (`twelve and 1/2 rods`) is refused.
-- A fraction after "and" or "&" is refused, even with "a" or a fraction in words between, unless it's
-  read with its whole number or the "and" follows a listed distance. Spaces, line breaks, hyphens,
-  commas and "(" may part those words, and what may come between a bearing and its distance may come
-  before that "and". An "and" that ends a word, as in "land", is none, unless it's after an O. The
-  warning quotes the fraction and its unit.
+- A fraction after "and" or "&" is refused, even with "a" or a fraction in words between, unless
+  it's read with its whole number or the "and" follows a listed distance. Spaces, line breaks,
+  hyphens, commas and "(" may part those words, and what may come between a bearing and its distance
+  may come before that "and". An "and" that ends a word, as in "land", is none, unless it's after an
+  O. The warning quotes the fraction and its unit.
 - A file that can't be read stops the run, after the rows of the files before it. If it fails or
   shrinks part of the way through, some of its own rows may have been printed too.
 - A file's warnings come after all of its rows, and are held in memory until then.

@@ -48,11 +48,25 @@ in `N 45° E (120.5')`, and a split number is refused. `N 45° E 120. 50 feet` g
 a warning that quotes `120. 50 feet`. Split links or inches are also refused after a listed
 distance, as in `12 chains 5 0 links`, but a foot mark doesn't count there.
 
+These are refused too, since a letter or an "and" may hide part of a number:
+- A bearing whose N or S could be the first figure of another's degrees, as in `N S5°38' W`.
+- One whose E or W could be a figure or the end of a word, if a second side follows, as in
+  `N 4e°30' W` and `North 55 degreeE 38 minutes West`.
+- A fraction after "and" or "&", as in `twelve (12) and one-half (1/2) rods`, unless it's read with
+  its whole number (`12 and 1/2 rods`) or the "and" follows a listed distance.
+- An amount straight after a letter, or any character from À to ÿ, as in `é20.50 feet`.
+
+`Smith's 45° W` and `North Old West Road` are just words, and get no row or warning.
+
 ## Directions with no angle
 The word North, South, East or West is a bearing if both of these hold:
 1. It follows "due" or "thence", with only spaces, line breaks or commas between.
 2. A distance, listed or refused, or "a distance of" comes next, past whatever may come between a
    bearing and its distance. After "due", one of "along", "with", "parallel" or "to" will do too.
+
+After "thence North" or "thence South", a distance with a foot mark won't do if it's refused, or if
+a digit follows the mark before the next space or line break. It could be a damaged angle, as in
+`thence North 45c30'15" East`.
 
 These words match whole, in any case, and may be broken like a call's. Where the word begins a
 bearing with an angle, listed or refused, it's read as that.
@@ -120,17 +134,38 @@ Some damage can't be told from sound text, and gives a wrong call with no warnin
 - `N 50 30' E` is taken as written, 50°30', though it could be 5°30' with its degree sign read as 0.
 - Bearings with no marks are listed, so `N 4 5 E` is 4°05', and `Township 5 North 12 West` and
   `the North 40 East` are bearings.
-- `S 45 DEGE W` is East, since it begins as `N45DEGE` does.
+- A figure that's misread as a letter can still give a bearing if there's other damage too.
+  `N S50 38' W` (55°38') is South, and `N 4e°30' Fast` is East. So it can in `N45DEGS5MIN W`, where
+  the S looks like a plural, and in `N 45 S5/16° W`, which is listed from that S on.
+- A word is still taken for degrees before marked minutes, as in `North Old 30' West`, or if it's
+  all O and l, as in `North lO West Road`.
 - A whole number that's misread as other letters looks like a word, so `S 1/2 rods` is 0.5 rods.
 - These list the last piece of a split number: `E 1|0. 50 feet`, `E 120 — 50 feet`,
-  `E 12-and 1/2 rods`, `E land 1/2 rods` (which could be 1 and 1/2) and `12 chains and 5 0 links`.
+  `E land 1/2 rods` (which could be 1 and 1/2) and `12 chains and 5 0 links`.
+- A fraction still loses its whole number if the "and" is misread, or has other words after it.
+  `12 ard 1/2 rods`, `12 land 1/2 rods` and `12 and about 1/2 rods` are 0.5 rods.
+- A figure that's misread as a letter beyond ÿ is lost, so `ą20 feet` is 20 feet. So is the é of
+  `12é 1/2 rods`, which doesn't touch the fraction.
 - `25 ft., 6"` is 25 feet, as `120 feet, 1/2" pipe` is 120. So is `25'. 6 in.`.
+
+Some sound text looks like damage. These are refused, with a warning:
+- `South N5°E`, `Lot N S5°E` and `U.S. N5°E`, where the first letter could begin the bearing.
+- `N45E 30' West of the fence`, `N45E W. Smith's line` and `N 45°30' E "West line"`, where the E
+  could be a figure. The 30' is part of the warning, and gets no row.
+- `a stake and a 1/2 inch pin` and `by a wall and 1/2 mile post`, which have no whole number.
+- `×20 feet`, since × is among the characters from À to ÿ.
+
+These are passed over, with no warning:
+- `N lOE` and `N lOdeg E`, whose degrees look like a word.
+- A bearing whose S comes after a letter and a stray apostrophe, as in `thence'S 45° W`.
 
 The rules for directions with no angle misjudge some text too:
 - A general direction is taken as exact, as in `thence North 100 feet along the winding creek`.
 - A badly damaged bearing can look like a direction and a distance. `thence North 30' Fast` is due
-  North for 30 feet. `thence North 4S 30' East` and `thence North 45 E100 feet` are due North too,
-  though with a warning of an unclear distance.
+  North for 30 feet, and `thence North 45' 3S' West` for 45. `thence North 45 E100 feet` and
+  `thence North 4SdegW 100 feet` are due North too, though with a warning of an unclear distance.
+- A true direction is lost, with its distance and with no warning, where that looks like a damaged
+  angle, as in `thence North 10' 6"` and `thence South 1 320'`.
 - Any "due" counts, as in `rent due West to pay` and `the resi-⏎due East 7 feet`.
 - These have no bearing: `thence N. 330 feet`, `thence northerly 330 feet`,
   `thence running North 330 feet`, `thence North about 330 feet`, `thence North along the road`,
@@ -153,6 +188,8 @@ the tract will then seldom close:
 - A tie that's worded another way, as in `an oak bearing N 20° E 15 links` or
   `a point due South 40 feet of the corner`, is a course. A true course with a "from" and no
   "thence", as in `N 5° E 100 feet from the oak to a pin`, is left out.
+- A tie still stands in for a missing bearing if no "to" comes before it, or a "chord" does.
+  `thence northerly 100 feet, an oak bears N 20° E 15 links` is N 20° E for 9.90 feet.
 - A course is lost if its bearing isn't found, and it has no "thence" that can be read.
 - A size may be taken as a length, or added to one. `N 5° E along a 50 ft. road to a pin` is 50
   feet, and `100 feet, 1/2 inch pin` is 100.04.
@@ -162,6 +199,8 @@ the tract will then seldom close:
 
 These name a problem where the deed may have none:
 - `thence northerly 100 feet` and `thence with the creek` have no bearing.
+- Nor has a course whose own bearing comes after a "to" and is worded like a tie, as in
+  `thence on a curve to the left, which bears N 5° E` and `thence to a pin N 5° E 9 feet from here`.
 - A length before its bearing, as in `thence 100 feet N 5° E`, is no distance. So is one after a tie,
   or after another "to" (`next to the road 100 feet`, `in-⏎to the wood 100 feet`).
 - A length that's given twice, as in `10 chains (660 feet)`, is several distances. So are a length
@@ -181,7 +220,7 @@ which are slower to read: 500 MB with 12 million of them takes about 2 s.
 
 `courses` and `tracts` take about 2 s on the generated deeds, in much the same memory. A stretch
 with no plain word such as "the" or "to" is held whole, and if it's all calls, that takes up to 50
-times its size.
+times its size. So is one with two spaces between all of its words.
 
 ## Timing the scanners
 
@@ -194,9 +233,10 @@ times its size.
 
 That was 26 MB of generated deeds. Your figures will depend on your machine and your text. Each is
 the median of 20 rounds (`--rounds N`) on one core, and covers finding, reading and repairing the
-calls, but not reading files or printing. A megabyte is a million bytes. The scanners share a first
-pass that picks out the places where a call could be, and the code that reads a call's numbers or a
-direction with no angle. They differ in how they recognize a call and mark its fields.
+calls, but not reading files or printing. It may run fewer rounds than that without saying so, which
+is bug 9 in REVIEWS.md. A megabyte is a million bytes. The scanners share a first pass that picks
+out the places where a call could be, and the code that reads a call's numbers or a direction with
+no angle. They differ in how they recognize a call and mark its fields.
 
 The exit code is 0 even if there were warnings, 1 if `bench` finds that the scanners disagree, 2 for
 a wrong option, a file that can't be read or no text to time, and 3 if a row or a warning
@@ -209,7 +249,7 @@ itself.) src/rules.stet states most of them. They take each no-break space as tw
 
 They show that a call's numbers are read correctly, but not that it's the call that the deed meant.
 Its quadrant, its unit, and that the scanner marked all of its numbers are only tested, except as
-given below. REVIEWS.md has misread text that gives a wrong call.
+given below. The limits above, and REVIEWS.md, have misread text that gives a wrong call.
 - No bearing is over 90°, or has 60 or more minutes or seconds. The range check refuses no angle
   that is within those limits.
 - Every call lies within the text, and every repair within its call. The calls are in the order of
@@ -228,8 +268,9 @@ given below. REVIEWS.md has misread text that gives a wrong call.
   distance that comes next after a listed bearing or "distance of". Nor is it listed as the links or
   inches that come next after a listed distance. This is proved where the pieces are digits, O and
   l, parted by spaces, line breaks or any of `. , ; : / -`, and the amount isn't in brackets.
-- No distance starts straight after a letter, a digit or one of `| ! ] ? � ·`, as the 0 of
-  `1S0 feet` does, unless a listed bearing ends there or the amount is in brackets.
+- No distance starts straight after an ASCII letter, a character from À to ÿ, a digit or one of
+  `| ! ] ? � ·`, as the 0 of `1S0 feet` does, unless a listed bearing ends there or the amount is in
+  brackets.
 
 These are proved of the steps before and after that:
 - The first pass, which the scanners share, misses no place where a bearing could start, a direction
@@ -295,9 +336,13 @@ A scan that listed nothing would keep the rules above, so finding the calls is o
 - That other damaged numbers, such as `10-20` and `12S 1/2`, are refused. So are misplaced commas,
   feet with inches after them, an amount after a loose period, and a fraction after a number in
   words.
-- That a split or misread word doesn't turn a bearing from West to East, apart from the style of
-  `N45DEGE`, which is among the limits above. The tests miss `55 degreeE 38 minutes West`, and a
-  figure that's misread as E. REVIEWS.md has both.
+- That a fraction after "and" is read whole or refused. Many kinds of whole number, "and" and
+  fraction in words are tried together.
+- That a split or misread word doesn't turn a bearing from West to East.
+- That no bearing is listed if one figure of a bearing with all its marks is misread as N, S, E or
+  W, apart from the limits above. Each figure of generated bearings is misread in turn.
+- That a possessive's s starts no bearing, and that words such as "Old" aren't degrees. Every short
+  word of the letters that could be taken for them is tried.
 - The file's name in the CSV, the warnings, the timing report, and that UTF-16 is refused.
 - That `courses` and `tracts` follow their rules, and that their figures are right. They're compared
   with a slow, plain version on generated deeds, with either scanner, whole and at every cut. Runs

@@ -1,4 +1,6 @@
 # Reviews
+Bugs 1, 2, 6, 7 and 8 below have been fixed, and so has the gap in which a tie after a "to" hides a
+missing bearing. Bugs 3, 4, 5, 9 and 10 are open.
 
 ## 2027-01-07, of 084194f
 
