@@ -78,7 +78,8 @@ pub inline fn read_bearing(
   if window[0] is '\'' | 0x99 { return false }
 
   // The S of N S5°38' W, or of 45degS5', could be a misread figure.
-  if degrees.end == 3 and quadrants.meridian_before(text, start) is not none { return false }
+  is_one_touching_figure = degrees.end == 3  // The N or S is at 1.
+  if is_one_touching_figure and quadrants.meridian_before(text, start) is not none { return false }
   if (window[minutes.start - 1] == 'S') | (window[seconds.start - 1] == 'S') { return false }
 
   // 4o could be 4° or 40.

@@ -77,9 +77,9 @@ pub const number_words = spelled_numbers.bytes.words().map(word => copy word)
 
 // A fraction in words ends in one of these, or in its plural.
 const spelled_parts = """
-  half quarter second third fourth fifth sixth seventh eighth ninth tenth eleventh twelfth thirteenth
-  fourteenth fifteenth sixteenth seventeenth eighteenth nineteenth twentieth thirtieth fortieth
-  fiftieth sixtieth seventieth eightieth ninetieth hundredth thousandth
+  half quarter second third fourth fifth sixth seventh eighth ninth tenth eleventh twelfth
+  thirteenth fourteenth fifteenth sixteenth seventeenth eighteenth nineteenth twentieth thirtieth
+  fortieth fiftieth sixtieth seventieth eightieth ninetieth hundredth thousandth
   """
 
 pub const denominators =
