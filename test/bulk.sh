@@ -2,11 +2,7 @@
 # Runs the built program on about 10,000 pages of deeds, and on texts that are made to stall it.
 set -eu
 export LC_ALL=C
-
-# Prints a text this many times, with nothing between. A | in it becomes a line break.
-repeat() {
-  yes "$2" | head -n "$1" | tr -d '\n' | tr '|' '\n'
-}
+. "$(dirname "$0")/helpers.sh"
 
 # Scans a file with both scanners, which must be quick and print the same.
 scan_with_both() {

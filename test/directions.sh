@@ -2,11 +2,7 @@
 # Runs the built program on many tracts with no angles, and on directions that are made to stall it.
 set -eu
 export LC_ALL=C
-
-# Prints a text this many times, with nothing between. A | in it becomes a line break.
-repeat() {
-  yes "$2" | head -n "$1" | tr -d '\n' | tr '|' '\n'
-}
+. "$(dirname "$0")/helpers.sh"
 
 # Runs a command, which must be quick, and print the same with the other scanner on one core.
 run() {

@@ -2,11 +2,7 @@
 # Runs `courses` and `tracts` on many tracts, on one very long one, and on texts made to stall them.
 set -eu
 export LC_ALL=C
-
-# Prints a text this many times, with nothing between. A | in it becomes a line break.
-repeat() {
-  yes "$2" | head -n "$1" | tr -d '\n' | tr '|' '\n'
-}
+. "$(dirname "$0")/helpers.sh"
 
 # Runs both commands, which must be quick, warn as `scan` does, and print the same with either
 # scanner, on one core and from a pipe.
