@@ -29,7 +29,7 @@ fn expect_from_both(arguments: Str, expected: CommandResult, input: [u8] = []) {
 }
 
 // What scanning each text whole gives.
-fn plain_scan(named_texts: [(Text, Text)]) -> CommandResult {
+fn whole_scan(named_texts: [(Text, Text)]) -> CommandResult {
   var stdout: Text = report.header, stderr = ""
   for (name, text) in named_texts {
     found = findings.scan(text, :hand)
@@ -66,7 +66,7 @@ test "files and standard input are listed in order, however they're cut" (count:
     texts.insert(Sim.below(texts.size + 1), ("-", input))
     names = texts.map(((name, _)) => name).join(" ")
     command = "--piece {sim.one_of([7, 20, 64, 1000])} {names} -"
-    expect_from_both(command, plain_scan(texts), input)
+    expect_from_both(command, whole_scan(texts), input)
   })
 }
 
@@ -75,8 +75,8 @@ test "a piece may end at any byte" with scenarios {
   with_files(
     [("a", text)],
     () => for size in 1..=24 {
-      expect_from_both("--piece {size} a", plain_scan([("a", text)]))
-      expect_from_both("--piece {size}", plain_scan([("-", text)]), input: text)
+      expect_from_both("--piece {size} a", whole_scan([("a", text)]))
+      expect_from_both("--piece {size}", whole_scan([("-", text)]), input: text)
     },
   )
 }
@@ -86,8 +86,8 @@ test "a direction keeps its words, whichever byte a piece could end at" with sce
   with_files(
     [("a", text)],
     () => for size in 1..=24 {
-      expect_from_both("--piece {size} a", plain_scan([("a", text)]))
-      expect_from_both("--piece {size}", plain_scan([("-", text)]), input: text)
+      expect_from_both("--piece {size} a", whole_scan([("a", text)]))
+      expect_from_both("--piece {size}", whole_scan([("-", text)]), input: text)
     },
   )
 }
@@ -97,7 +97,7 @@ test "nothing is listed after a file that can't be read" with scenarios {
   with_files([("a", text)], () => {
     before = each(0..=3)
     expect_from_both("--piece 40 {"a ".repeat(before)}{each("missing", ".")} a a", CommandResult {
-      ..plain_scan(List.filled(before, ("a", text))),
+      ..whole_scan(List.filled(before, ("a", text))),
       exit_code: 2,
     })
   })
@@ -113,7 +113,7 @@ test "an input is refused just when it begins as UTF-16 does, however it's read"
       expected = if is_utf16 {
         CommandResult { exit_code: 2, stdout: report.header }
       } else {
-        plain_scan([(name, "  " + rest)])
+        whole_scan([(name, "  " + rest)])
       }
 
       for size in [1, 20, 1000] { expect_from_both("--piece {size} {name}", expected, text) }
@@ -123,7 +123,7 @@ test "an input is refused just when it begins as UTF-16 does, however it's read"
 
 test "many warnings are printed whole, and in order" with scenarios {
   text = "the N 95 E ".repeat(1000)
-  with_files([("a", text)], () => expect_from_both("--piece 4000 a", plain_scan([("a", text)])))
+  with_files([("a", text)], () => expect_from_both("--piece 4000 a", whole_scan([("a", text)])))
 }
 
 // What reading each text whole gives. survey.tests compares that with a plain version.
@@ -136,7 +136,7 @@ fn whole_survey(subject: Subject, named_texts: [(Text, Text)]) -> CommandResult 
     whole.end_file(name, edit stdout)
   }
 
-  CommandResult { ..plain_scan(named_texts), stdout }
+  CommandResult { ..whole_scan(named_texts), stdout }
 }
 
 const tract_passages: List<Text> = [
