@@ -128,6 +128,34 @@ test "bench needs some text, and at least one round" with scenarios {
 
 // Bearings
 
+test "misread degree signs and fractions of a degree are read, up to 90°" with scenarios {
+  input = "N 450 30' E; S 45O3O'l5\" W; N 12\"05' W; S 45½ E; N 7 3/4º W; N 90°00'00\" E; "
+    + "N 90°00'01\" E; S 5°60' W\n"
+  rows = [
+    `-,0,11,bearing,"N 45°30'00"" E",NE,45,30,0,,,4:0>°`,
+    `-,13,13,bearing,"S 45°30'15"" W",SW,45,30,15,,,17:O>° 19:O>0 21:l>1`,
+    `-,28,10,bearing,"N 12°05'00"" W",NW,12,5,0,,,"32:"">°"`,
+    `-,40,8,bearing,"S 45°30'00"" E",SE,45,30,0,,,`,
+    `-,50,11,bearing,"N 07°45'00"" W",NW,7,45,0,,,57:º>°`,
+    `-,63,14,bearing,"N 90°00'00"" E",NE,90,0,0,,,`,
+  ]
+
+  warnings = "-: byte 79: bearing out of range: N 90°00'01\" E\n"
+    + "-: byte 95: bearing out of range: S 5°60' W\n"
+  expect_rows("scan", input, rows, warnings)
+}
+
+test "words, roads and parts of a section aren't calls" with scenarios {
+  input = "NOW, all rods of LOT NO 5 EAST, sold to John O Miles, in the N 1/2 E 1/2 on "
+    + "U. S. 40 East; thence-N 4O 3O W lO rods\n"
+  rows = [
+    `-,98,9,bearing,"N 40°30'00"" W",NW,40,30,0,,,101:O>0 104:O>0`,
+    `-,108,7,distance,10 rods,,,,,10,rods,108:l>1 109:O>0`,
+  ]
+
+  expect_rows("scan", input, rows)
+}
+
 test "a possessive isn't South, but degrees in letters are read" with scenarios {
   input = "by Smith's 45° W; thence N lO° E 5 rods; thence N lOo30' E 6 rods; 'S 45° W' 7 rods\n"
   expect_rows("scan", input, [
@@ -189,6 +217,26 @@ test "the first half of \"de grees\" isn't degrees East" with scenarios {
   expect_rows("scan", "South 45 de grees West 120 feet; N45dE 10 feet\n", rows, warning)
 }
 
+test "a bearing is refused if its letters are in doubt, and its distance is listed" with scenarios {
+  input = "N S½° W 10 feet; N 45degS5' W 20 feet; North 55 degrees E minutes West 30 feet; "
+    + "S 45 degreee West 40 feet; N45DEGE 50 feet; N 45° E \"West line\"\n"
+  rows = [
+    `-,10,7,distance,10 feet,,,,,10,feet,`,
+    `-,32,7,distance,20 feet,,,,,20,feet,`,
+    `-,73,7,distance,30 feet,,,,,30,feet,`,
+    `-,100,7,distance,40 feet,,,,,40,feet,`,
+    `-,109,7,bearing,"N 45°00'00"" E",NE,45,0,0,,,`,
+    `-,117,7,distance,50 feet,,,,,50,feet,`,
+    `-,126,8,bearing,"N 45°00'00"" E",NE,45,0,0,,,`,
+  ]
+
+  warnings = "-: byte 0: unclear bearing: N S½° W\n"
+    + "-: byte 19: unclear bearing: N 45degS5' W\n"
+    + "-: byte 41: unclear bearing: North 55 degrees E minutes West\n"
+    + "-: byte 82: unclear bearing: S 45 degreee West\n"
+  expect_rows("scan", input, rows, warnings)
+}
+
 // Distances
 
 test "a distance fills the columns that a bearing leaves empty" with scenarios {
@@ -245,6 +293,28 @@ test "a fraction isn't listed without the whole number before its \"and\"" with 
   expect_rows("scan", input, rows, warnings)
 }
 
+test "a fraction after \"and\" or \"&\" is read whole or refused" with scenarios {
+  input = "N 1° E 12 & 1/2 rods; N 2° E 12 Oand 1/2 rods; N 3° E twelve and 1/2 rods; "
+    + "N 4° E 12 and 1/ 2 rods; N 5° E 12 chains; and one-half (1/2) link; N 6° E 12-3/4 poles\n"
+  rows = [
+    `-,0,7,bearing,"N 01°00'00"" E",NE,1,0,0,,,`,
+    `-,8,13,distance,12.5 rods,,,,,12.5,rods,`,
+    `-,23,7,bearing,"N 02°00'00"" E",NE,2,0,0,,,`,
+    `-,49,7,bearing,"N 03°00'00"" E",NE,3,0,0,,,`,
+    `-,78,7,bearing,"N 04°00'00"" E",NE,4,0,0,,,`,
+    `-,104,7,bearing,"N 05°00'00"" E",NE,5,0,0,,,`,
+    `-,112,9,distance,12 chains,,,,,12,chains,`,
+    `-,136,10,distance,0.5 links,,,,,0.5,links,`,
+    `-,148,7,bearing,"N 06°00'00"" E",NE,6,0,0,,,`,
+    `-,156,12,distance,12.75 poles,,,,,12.75,poles,`,
+  ]
+
+  warnings = "-: byte 39: unclear distance: 1/2 rods\n"
+    + "-: byte 57: unclear distance: twelve and 1/2 rods\n"
+    + "-: byte 86: unclear distance: 12 and 1/ 2 rods\n"
+  expect_rows("scan", input, rows, warnings)
+}
+
 test "feet in a word aren't listed without the inches after them" with scenarios {
   input = "N 45° E 25 ft. 6 in. to a stake; S 4° W 25 feet 6\" to a wall; S 5° W 25 ft., 6 in.; "
     + "N 6° W 25 feet 6 inches; N 7° E 120 feet, 1/2\" pipe\n"
@@ -289,6 +359,24 @@ test "a warning quotes the whole of a damaged number" with scenarios {
     expect run_command("scan", input: "thence 1S0 feet")
       == CommandResult { stdout: header("scan"), stderr: "-: byte 7: unclear distance: 1S0 feet\n" }
   })
+}
+
+test "ranges, improper fractions and misplaced commas are refused" with scenarios {
+  input = "to a pin 10-20 feet off; to a wall 121/2 rods; to an elm 0,500 feet; "
+    + "to a post |20 feet; to a well 2⅓ chains; N 5° E 120'.50; S 5° W 120.5’\n"
+  rows = [
+    `-,99,11,distance,2.333333 chains,,,,,2.333333,chains,`,
+    `-,112,7,bearing,"N 05°00'00"" E",NE,5,0,0,,,`,
+    `-,129,7,bearing,"S 05°00'00"" W",SW,5,0,0,,,`,
+    `-,137,8,distance,120.5 feet,,,,,120.5,feet,`,
+  ]
+
+  warnings = "-: byte 9: unclear distance: 10-20 feet\n"
+    + "-: byte 35: unclear distance: 121/2 rods\n"
+    + "-: byte 57: unclear distance: 0,500 feet\n"
+    + "-: byte 79: unclear distance: |20 feet\n"
+    + "-: byte 120: unclear distance: 120'\n"
+  expect_rows("scan", input, rows, warnings)
 }
 
 test "a split number gets a warning and no row" with scenarios {
@@ -653,6 +741,21 @@ test "the tracts that have courses are numbered from 1 in each file" with scenar
 
   warning = "b.txt: byte 42: unclear distance: 1S0 feet\n"
   expect_rows("tracts", "", rows, warning, files, "a.txt none.txt b.txt")
+}
+
+test "a course may be a million feet long, and no more" with scenarios {
+  square = "thence North 660 feet to the river's low water mark; thence due East paral-\nlel with"
+    + " the road 660 feet; thence South 10 chains; thence West 40 rods\n"
+  far = "Beginning at a pin; thence North 1,000,000 feet. Commencing at a pin; thence North "
+    + "1,000,000.01 feet\n"
+  files = [("a,b.txt", square.bytes), ("far.txt", far.bytes)]
+  rows = [
+    `"a,b.txt",1,7,4,0,2640.00,0.00,,10.000`,
+    `far.txt,1,27,1,0,1000000.00,1000000.00,1,0.000`,
+    `far.txt,2,77,1,1,,,,`,
+  ]
+
+  expect_rows("tracts", "", rows, files: files, names: "a,b.txt far.txt")
 }
 
 test "nothing carries over from one file to the next" with scenarios {
