@@ -23,6 +23,85 @@ const samples: List<Text> = [
   "N 4 3 2 sec-\nOnds E 1 ch-\n\tains",
 ]
 
+const spelled_out_samples: List<Text> = [
+  " North 4O degrees l5 minutes 30 seconds West 12 perches ",
+  " SOUTH 1 DEGREE, 1 MINUTE, 1 SECOND EAST, a distance of 120.5' ",
+  " south 45degrees east 12chains 1/2 link ",
+  " North 95 degrees West 1S0feet 1/2 inches ",
+]
+
+// These have a space in each place where a reader looks for one.
+const spaced_samples: List<Text> = [
+  "along U. S. 40 East to N 45 E for 120' by a stake , lO rods",
+  "South 45 de grees West ( 120. 50 feet to N 95 E ; 1S 0 feet",
+  "the Nor-\n  th 4 W . 5 chains 5 0 links to twelve and 1/2 rods",
+  "a dis-\r\n tance of 25 ft. , 6 in. to the 12 and 1/ 2 rods à 10 ft 6 \" ",
+]
+
+const direction_samples: List<Text> = [
+  " thence North 33O feet to it",
+  " thence, due South , along the",
+  " THENCE EAST 1 20' ",
+  " due West for a distance of 12' ",
+  " thence due North to the",
+  " due East. parallel with |20 rods",
+  " thence West twelve and 1/2 rods",
+  " thence North 45 East 5 rods",
+  " thence South 45'|0' ",
+]
+
+// Each has something that's only refused or passed over for what's around it.
+const doubtful_samples: List<Text> = [
+  " South N5°38' W 9' to ",
+  " by S. N ½° E 9' to ",
+  " N 45°3E'15\" West 9' to ",
+  " North 5 degrees 6' E seconds West 9' to ",
+  " Jones’s 2d 3' West, North Old West ",
+  " (12) and a half (1/2) rods to ",
+  " 2 chains & nine thirty-seconds 9/32 link ",
+  " N 4 E é20' to ",
+]
+
+const direction_scraps: List<Text> = [
+  "",
+  " ",
+  ",",
+  ";",
+  "-\n",
+  "\u{a0}",
+  "x",
+  "1",
+  "|",
+  " to ",
+  " the ",
+  " due West ",
+]
+
+const doubtful_scraps: List<Text> = [
+  "",
+  " ",
+  ",",
+  ".",
+  "-",
+  "\u{a0}",
+  "S",
+  "l",
+  "1",
+  "/",
+  "'",
+  " the ",
+  " N ",
+]
+
+// Each family of samples gets the same checks. Its small changes are those that could sway it.
+data Family { samples: List<Text>, changes: List<Text> }
+
+const families: List<Family> = [
+  Family { samples, changes: scraps },
+  Family { samples: direction_samples, changes: direction_scraps },
+  Family { samples: doubtful_samples, changes: doubtful_scraps },
+]
+
 // Writes some samples, with random scraps in them and between them.
 fn damaged(originals: [Text], count: u8) -> List<u8> {
   var text = List<u8>()
@@ -41,21 +120,26 @@ fn damaged(originals: [Text], count: u8) -> List<u8> {
   text
 }
 
-test "the scanners agree on samples that are damaged at random" (count: u8) {
-  text = damaged(samples, count)
-  trace(text.utf8_lossy())
-  expect_agreement(text)
+test "samples that are damaged at random are read alike in every way" (count: u8) {
+  set_time_limit(120s)
+  for family in families {
+    text = damaged(family.samples, count)
+    trace(text.utf8_lossy())
+    expect_agreement(text)
+    expect_same_with_no_break(text, _ => Sim.below(2) == 0)
+  }
 }
 
-test "the scanners agree on every small change to a sample" {
+test "every small change to a sample is read alike in every way" {
   set_time_limit(120s)
-  sample = each(samples).bytes
+  family = each(families)
+  sample = each(family.samples).bytes
   for at in 0..=sample.size {
     expect_agreement(sample[..at])
     expect_agreement(sample[at..])
-    for piece in scraps {
+    for scrap in family.changes {
       for end in at..=min(at + 1, sample.size) {
-        expect_agreement(concat([sample[..at], piece, sample[end..]]))
+        expect_agreement(concat([sample[..at], scrap, sample[end..]]))
       }
     }
   }
@@ -227,17 +311,30 @@ const settings: List<(Text, Text)> = [
   ("a ", " of 12.5'"),
 ]
 
+// Puts each kind of break at each place where this word of the text can have one.
+fn expect_same_wherever_broken(text: [u8], word: Span) {
+  for split in word.start + 2..word.end - 1 {
+    for word_break in word_breaks { expect_same_when_broken(text, [split], word_break) }
+  }
+}
+
 test "a word reads the same wherever it's broken" {
   word = each(breakable)
   for (before, after) in settings {
+    span = Span { start: before.size, end: before.size + word.size }
     for spelling in [word, word.upper_ascii()] {
-      for split in 2..word.size - 1 {
-        for word_break in word_breaks {
-          text = concat([before, spelling, after])
-          expect_same_when_broken(text, [before.size + split], word_break)
-        }
-      }
+      expect_same_wherever_broken(concat([before, spelling, after]), span)
     }
+  }
+}
+
+test "a direction or a doubtful call reads the same wherever its words are broken" {
+  sample = each(direction_samples + doubtful_samples + ["thence North-east,150 feet"]).bytes
+  lower = sample.lower_ascii()
+  wanted = breakable.join(" ") + " thence along with parallel half nine thirty"
+  for word in plain_words.words(lower, wanted) {
+    expect_same_wherever_broken(sample, word)
+    expect_same_wherever_broken(lower, word)
   }
 }
 
@@ -246,13 +343,6 @@ test "a second break isn't joined, so the call ends with the word before it" {
   expect found.calls.map(call => (call.span, "{call.value}"))
     == [(Span { start: 0, end: 9 }, "12 inches")]
 }
-
-const spelled_out_samples: List<Text> = [
-  " North 4O degrees l5 minutes 30 seconds West 12 perches ",
-  " SOUTH 1 DEGREE, 1 MINUTE, 1 SECOND EAST, a distance of 120.5' ",
-  " south 45degrees east 12chains 1/2 link ",
-  " North 95 degrees West 1S0feet 1/2 inches ",
-]
 
 test "a damaged deed reads the same with its words broken" (count: u8) {
   text = damaged(spelled_out_samples, count)
@@ -288,14 +378,6 @@ fn expect_same_with_no_break(text: [u8], is_chosen: fn(Size) -> Bool) {
   expect_same_in_pieces(changed, expected)
 }
 
-// These have a space in each place where a reader looks for one.
-const spaced_samples: List<Text> = [
-  "along U. S. 40 East to N 45 E for 120' by a stake , lO rods",
-  "South 45 de grees West ( 120. 50 feet to N 95 E ; 1S 0 feet",
-  "the Nor-\n  th 4 W . 5 chains 5 0 links to twelve and 1/2 rods",
-  "a dis-\r\n tance of 25 ft. , 6 in. to the 12 and 1/ 2 rods à 10 ft 6 \" ",
-]
-
 test "a text reads the same with any one of its spaces a no-break one, or all of them" {
   sample = each(samples + spelled_out_samples + spaced_samples).bytes
   for chosen in 0..sample.size { expect_same_with_no_break(sample, at => at == chosen) }
@@ -306,101 +388,6 @@ test "a damaged deed reads the same with no-break spaces" (count: u8) {
   text = damaged(samples + spelled_out_samples + spaced_samples, count)
   trace(text.utf8_lossy())
   expect_same_with_no_break(text, _ => Sim.below(2) == 0)
-}
-
-const direction_samples: List<Text> = [
-  " thence North 33O feet to it",
-  " thence, due South , along the",
-  " THENCE EAST 1 20' ",
-  " due West for a distance of 12' ",
-  " thence due North to the",
-  " due East. parallel with |20 rods",
-  " thence West twelve and 1/2 rods",
-  " thence North 45 East 5 rods",
-  " thence South 45'|0' ",
-]
-
-test "directions that are damaged at random are read as the plain version reads them" (count: u8) {
-  text = damaged(direction_samples, count)
-  trace(text.utf8_lossy())
-  expect_agreement(text)
-  expect_same_with_no_break(text, _ => Sim.below(2) == 0)
-}
-
-test "every small change to a direction is read as the plain version reads it" {
-  set_time_limit(120s)
-  sample = each(direction_samples).bytes
-  for at in 0..=sample.size {
-    expect_agreement(sample[..at])
-    expect_agreement(sample[at..])
-    for scrap in [
-      "",
-      " ",
-      ",",
-      ";",
-      "-\n",
-      "\u{a0}",
-      "x",
-      "1",
-      "|",
-      " to ",
-      " the ",
-      " due West ",
-    ] {
-      for end in at..=min(at + 1, sample.size) {
-        expect_agreement(concat([sample[..at], scrap, sample[end..]]))
-      }
-    }
-  }
-}
-
-test "a direction reads the same wherever its words are broken" {
-  text = each(direction_samples + ["thence North-east,150 feet"]).bytes.lower_ascii()
-  for word in plain_words.words(text, "thence north south east west along with parallel distance") {
-    for split in word.start + 2..word.end - 1 {
-      for word_break in word_breaks { expect_same_when_broken(text, [split], word_break) }
-    }
-  }
-}
-
-// Each has something that's only refused or passed over for what's around it.
-const doubtful_samples: List<Text> = [
-  " South N5°38' W 9' to ",
-  " by S. N ½° E 9' to ",
-  " N 45°3E'15\" West 9' to ",
-  " North 5 degrees 6' E seconds West 9' to ",
-  " Jones’s 2d 3' West, North Old West ",
-  " (12) and a half (1/2) rods to ",
-  " 2 chains & nine thirty-seconds 9/32 link ",
-  " N 4 E é20' to ",
-]
-
-test "doubtful calls that are damaged at random are read alike in every way" (count: u8) {
-  text = damaged(doubtful_samples, count)
-  trace(text.utf8_lossy())
-  expect_agreement(text)
-  expect_same_with_no_break(text, _ => Sim.below(2) == 0)
-}
-
-test "every small change to a doubtful call is read alike in every way" {
-  set_time_limit(120s)
-  sample = each(doubtful_samples).bytes
-  for at in 0..sample.size {
-    for scrap in ["", " ", ",", ".", "-", "\u{a0}", "S", "l", "1", "/", "'", " the ", " N "] {
-      for end in at..=at + 1 {
-        expect_agreement(concat([sample[..at], scrap, sample[end..]]))
-      }
-    }
-  }
-}
-
-test "a doubtful call reads the same wherever its words are broken" {
-  text = each(doubtful_samples).bytes
-  for word in plain_words.words(text.lower_ascii(), breakable.join(" ") + " half nine thirty") {
-    for split in word.start + 2..word.end - 1 {
-      for word_break in word_breaks { expect_same_when_broken(text, [split], word_break) }
-    }
-  }
 }
 
 fn is_read_quickly<S: Parser>(phrase: Str, take scanner: S) -> Bool {
