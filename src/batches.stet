@@ -1,14 +1,15 @@
 // What one job has found, ready to be printed.
 import cpu/simd512
+import ./call_rows { Rows }
 import ./calls { Call, Refusal }
 import ./clues { Clue }
 import ./encoding
 import ./findings { Collector, Scanner }
 import ./hand_scanner { HandScanner }
-import ./report { Rows, Warnings }
 import ./row_format
 import ./rules
 import ./table_scanner { TableScanner }
+import ./warnings { Warnings }
 
 // A file's warnings are printed after all of its rows, which may take up many batches.
 pub data Batch {

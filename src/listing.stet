@@ -8,8 +8,8 @@ import system
 import ./agenda { Agenda, Job, Jobs, Sizes, Stream, Turn }
 import ./batches { Batch }
 import ./findings { Scanner }
-import ./report { Warnings }
 import ./survey { Subject, Survey }
+import ./warnings { Warnings }
 import ./worker { Worker, name_of }
 
 pub type Failure = read_failed(Text) | write_failed(Text)

@@ -2,6 +2,7 @@
 // work.
 import sim
 import server/scenarios { CommandResult, run_command }
+import ./call_rows
 import ./plain_report
 
 data Options {
@@ -30,7 +31,7 @@ fn expect_from_both(arguments: Str, expected: CommandResult, input: [u8] = []) {
 
 // What scanning each text whole gives.
 fn whole_scan(named_texts: [(Text, Text)]) -> CommandResult {
-  var stdout: Text = report.header, stderr = ""
+  var stdout: Text = call_rows.header, stderr = ""
   for (name, text) in named_texts {
     found = findings.scan(text, :hand)
     stdout += plain_report.rows(name, 0, text, found.calls)
@@ -111,7 +112,7 @@ test "an input is refused just when it begins as UTF-16 does, however it's read"
   scenarios.run(small_scan, autostart: false, files: [("a", text[..])], () => {
     for name in ["a", "-"] {
       expected = if is_utf16 {
-        CommandResult { exit_code: 2, stdout: report.header }
+        CommandResult { exit_code: 2, stdout: call_rows.header }
       } else {
         whole_scan([(name, "  " + rest)])
       }

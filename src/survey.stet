@@ -1,14 +1,14 @@
 // Writes the rows of `courses` and `tracts`. A course or a tract may run over many pieces, so this
 // is given all of the clues in order.
+import ./call_rows
 import ./clues { Clue }
 import ./courses { Course, Tracer }
 import ./lengths { Length }
-import ./report
 import ./tracts { Point, Tract }
 
 // What a command has a row for.
 pub table Subject | header: Str {
-  calls           | report.header
+  calls           | call_rows.header
   courses         | "file,tract,offset,bearing,feet,north,east,problem\n"
   tracts          | "file,tract,offset,courses,problems,perimeter,gap,precision,acres\n"
 }
@@ -25,7 +25,7 @@ pub fn Survey.new(subject: Subject) -> Survey { Survey { subject } }
 
 // Adds the rows of what these clues bring to an end.
 pub fn Survey.read(edit self, file_name: Str, found: [Clue], edit rows: Text) {
-  lead = report.first_cell(file_name)
+  lead = call_rows.first_cell(file_name)
   for clue in found {
     if @tracer.read(clue) is some(course) { @add(lead, course, edit rows) }
     if courses.starts_tract(clue) { @end_tract(lead, edit rows) }
@@ -33,7 +33,7 @@ pub fn Survey.read(edit self, file_name: Str, found: [Clue], edit rows: Text) {
 }
 
 pub fn Survey.end_file(edit self, file_name: Str, edit rows: Text) {
-  lead = report.first_cell(file_name)
+  lead = call_rows.first_cell(file_name)
   if @tracer.end_file() is some(course) { @add(lead, course, edit rows) }
   @end_tract(lead, edit rows)
   @tracts_in_file = 0

@@ -1,11 +1,11 @@
-// Writes calls as CSV, and words the warnings about refused ones.
+// Writes the rows of `scan`, as CSV.
 //
 // A row is put together from stores of a fixed size, each of which may run on past its own text.
 // The next one overwrites the excess, so few branches depend on how long a cell is.
-part proofs/report
+part proofs/call_rows
 
 import csv
-import ./calls { Bearing, Call, Distance, Fix, Reason, Refusal, Repair, Value }
+import ./calls { Bearing, Call, Distance, Fix, Repair, Value }
 import ./lookup { table_of }
 import ./packed { byte_of }
 import ./row_format { digits_of }
@@ -397,50 +397,4 @@ inline fn eight_bytes(text: [u8], start: Size) -> u64 {
   claim every k in 0..8 { byte_of(result, k) == (text.get(start + k) else 0) }
 
   text.le64(start) else text[start..].load_le64_padded()
-}
-
-// A large file's warnings are all held until its rows have been printed, so they're kept short.
-// Each is its offset in 7 bytes, its reason in one, its quote, and a line break.
-pub type Warnings { records: List<u8> = [] }
-
-pub fn Warnings.new() -> Warnings { Warnings {} }
-pub fn Warnings.size(self) -> Size { @records.size }
-pub fn Warnings.clear(edit self) { @records.clear() }
-
-// Copies in the warnings that another list got between two of its sizes.
-pub fn Warnings.add_from(edit self, other: Warnings, start: Size, end: Size) {
-  @records.extend(other.records[start..end])
-}
-
-// Quotes the original text on one line, even if it was broken over several.
-pub fn Warnings.add(edit self, origin: Size, text: [u8], refusal: Refusal) {
-  start = refusal.warning_start(text)
-  @records.put_le64(u64(origin + start) << 8 | u64(Int(refusal.reason)))
-  for word in text[start..refusal.span.end].words() {
-    @records.extend(word)
-    @records.push(' ')
-  }
-
-  // The quote has a word, since a call does. Its last space becomes the line break.
-  @records[@records.size - 1] = '\n'
-}
-
-const paragraph_bytes = 16 * 1024
-
-// Words the warnings, and passes them on many lines at a time, with no line break after the last.
-pub fn Warnings.each_paragraph<E>(self, file_name: Str, visit: fn(Str) fails E) {
-  var lines = "", rest = @records[..]
-  while rest.le64(0) is some(head) {
-    (quote, after) = rest[8..].cut('\n')
-    rest = after else panic("a record ends with a line break")
-    reason = Reason.all[Int(head & 0xff)]
-    lines.add("{file_name}: byte {head >> 8}: {reason.message}: ")
-    if quote.utf8() is some(valid) { lines.add(valid) } else { lines.add(quote.utf8_lossy()) }
-    if lines.size < paragraph_bytes and not rest.is_empty() {
-      lines.push('\n')
-    } else {
-      visit(lines)
-      lines.clear()
-    }
-  }
 }

@@ -1,5 +1,5 @@
 // Why the stores of a fixed size leave the right text.
-part of report
+part of call_rows
 
 // Whether the text was put at `start` and runs to `end`, with all before it left alone.
 spec fn is_put(row: [u8], before: [u8], start: Int, end: Int, text: [u8]) -> Bool {
