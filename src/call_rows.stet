@@ -5,7 +5,7 @@
 part proofs/call_rows
 
 import csv
-import ./calls { Bearing, Call, Distance, Fix, Repair, Value }
+import ./calls { Bearing, Call, Distance, Fix, Repair }
 import ./lookup { table_of }
 import ./packed { byte_of }
 import ./row_format { digits_of }
@@ -259,7 +259,10 @@ inline fn put_short_number(edit row: [u8], at: Size, number: Int) -> Size {
   padding = count_padding(digits, 1)
   proof digits_without_padding(digits, number, 1)
   proof shift_drops_bytes(digits | ascii_zeros, padding)
-  put_word(edit row, at, Word { bytes: (digits | ascii_zeros) >> (8 * padding), size: 8 - padding })
+  put_short_text(edit row, at, ShortText {
+    bytes: (digits | ascii_zeros) >> (8 * padding),
+    size: 8 - padding,
+  })
 }
 
 type LongSize = Int where 1 <= it <= 9
@@ -280,7 +283,7 @@ inline fn put_offset(edit row: [u8], offset: Size) -> Size {
   digits = spread_digits(u32(offset % eight_digits))
   proof digits_without_padding(digits, offset % eight_digits, 8)
   proof digits_join(high, offset % eight_digits, 8, eight_digits)
-  put_word(edit row, at, Word { bytes: digits | ascii_zeros, size: 8 })
+  put_short_text(edit row, at, ShortText { bytes: digits | ascii_zeros, size: 8 })
 }
 
 fn put_long_number(edit row: [u8], number: Size) -> LongSize {
@@ -294,18 +297,21 @@ fn put_long_number(edit row: [u8], number: Size) -> LongSize {
   }
 }
 
-type Word { bytes: u64, size: Int } where 0 <= size <= 8
+// Up to eight bytes of text, which one store can put.
+type ShortText { bytes: u64, size: Int } where 0 <= size <= 8
 
-fn Word.of(text: [u8]) -> Word { Word { bytes: text.load_le64_padded(), size: text.size } }
+fn ShortText.of(text: [u8]) -> ShortText {
+  ShortText { bytes: text.load_le64_padded(), size: text.size }
+}
 
-const unit_names = Unit.all.map(unit => Word.of(unit.name))
-const fix_endings = Fix.all.map(fix => Word.of(">{fix.text} "))
+const unit_names = Unit.all.map(unit => ShortText.of(unit.name))
+const fix_endings = Fix.all.map(fix => ShortText.of(">{fix.text} "))
 
-inline fn put_word(edit row: [u8], at: Size, word: Word) -> Size {
-  claim is_put(row, old row, at, result, word.text())
+inline fn put_short_text(edit row: [u8], at: Size, short: ShortText) -> Size {
+  claim is_put(row, old row, at, result, short.text())
 
-  row.store_le64(at, word.bytes)
-  at + word.size
+  row.store_le64(at, short.bytes)
+  at + short.size
 }
 
 inline fn put_distance(edit row: [u8], start: Size, distance: Distance) -> Size? {
@@ -317,8 +323,8 @@ inline fn put_distance(edit row: [u8], start: Size, distance: Distance) -> Size?
   if scaled >= eight_digits or places >= 8 { return none }
   digits = spread_digits(u32(scaled))
   padding = count_padding(digits, places + 1)
-  integer = Word { bytes: (digits | ascii_zeros) >> (8 * padding), size: 8 - places - padding }
-  fraction = Word {
+  integer = ShortText { bytes: (digits | ascii_zeros) >> (8 * padding), size: 8 - places - padding }
+  fraction = ShortText {
     bytes: (((digits | ascii_zeros) >> (56 - 8 * places)) & ~u64(0xff)) | '.',
     size: places + Int(places > 0),
   }
@@ -338,12 +344,12 @@ inline fn put_distance(edit row: [u8], start: Size, distance: Distance) -> Size?
   prove integer.text() + fraction.text() == row_format.amount_text(distance.amount)
   prove unit.text() == distance.unit.name.bytes by { cases distance.unit }
   call = put(edit row, start, "distance,")
-  space = put_word(edit row, put_word(edit row, call, integer), fraction)
+  space = put_short_text(edit row, put_short_text(edit row, call, integer), fraction)
   row[space] = ' '
-  amount = put(edit row, put_word(edit row, space + 1, unit), ",,,,,,,,") - 3
-  comma = put_word(edit row, put_word(edit row, amount, integer), fraction)
+  amount = put(edit row, put_short_text(edit row, space + 1, unit), ",,,,,,,,") - 3
+  comma = put_short_text(edit row, put_short_text(edit row, amount, integer), fraction)
   row[comma] = ','
-  put(edit row, put_word(edit row, comma + 1, unit), ",")
+  put(edit row, put_short_text(edit row, comma + 1, unit), ",")
 }
 
 // For example, 17:O>0 says that the O at byte 17 was read as 0.
@@ -384,12 +390,12 @@ inline fn put_repair(edit row: [u8], origin: Size, text: [u8], repair: Repair) -
   row[colon] = ':'
 
   // A mark has up to six bytes. A quote is doubled by starting the row's copy one byte later.
-  original = Word { bytes: eight_bytes(text, repair.span.start), size: repair.span.size() }
+  original = ShortText { bytes: eight_bytes(text, repair.span.start), size: repair.span.size() }
   row[colon + 1] = '"'
   at = colon + 1 + Int(u8.wrap(original.bytes) == '"')
   ending = fix_endings[Int(repair.fix)]
   prove ending.text() == ">".bytes + repair.fix.text + " "
-  put_word(edit row, put_word(edit row, at, original), ending)
+  put_short_text(edit row, put_short_text(edit row, at, original), ending)
 }
 
 inline fn eight_bytes(text: [u8], start: Size) -> u64 {

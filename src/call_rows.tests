@@ -1,4 +1,5 @@
 import sim
+import ./calls { Value }
 import ./findings
 import ./numbers { Amount }
 import ./phrases { Span }

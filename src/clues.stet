@@ -38,68 +38,73 @@ pub fn find(origin: Size, text: [u8], found: Findings) -> List<Clue> {
     found.calls.map(call => some((Int(call.span.start), call.value))),
   )
 
-  var marks = marks_in(text, found)
-  spec unsorted = marks
+  var sightings = sightings_in(text, found)
+  spec unsorted = sightings
 
   // A refused amount may take in the word before it, as in "thence,twelve and 1/2 rods".
-  marks.sort_by_int(mark => mark.span.end)
-  clues = List.filled_by(marks.size, index => {
-    gap_start = if index == 0 { 0 } else { marks[index - 1].span.end }
-    mark = marks[index]
-    Clue { gap: gap_before(text, gap_start, mark), offset: origin + mark.offset, kind: mark.kind }
+  sightings.sort_by_int(sighting => sighting.span.end)
+  clues = List.filled_by(sightings.size, index => {
+    gap_start = if index == 0 { 0 } else { sightings[index - 1].span.end }
+    sighting = sightings[index]
+    Clue {
+      gap: gap_before(text, gap_start, sighting),
+      offset: origin + sighting.offset,
+      kind: sighting.kind,
+    }
   })
 
-  proof same_calls(clues, marks, origin)
+  proof same_calls(clues, sightings, origin)
   proof permutation_filter(
-    marks.map(mark => listed_at(mark.offset, mark.kind)),
-    unsorted.map(mark => listed_at(mark.offset, mark.kind)),
+    sightings.map(sighting => listed_at(sighting.offset, sighting.kind)),
+    unsorted.map(sighting => listed_at(sighting.offset, sighting.kind)),
     call => call is not none,
   )
   clues
 }
 
-fn marks_in(text: [u8], found: Findings) -> List<Mark> {
+fn sightings_in(text: [u8], found: Findings) -> List<Sighting> {
   claim calls_in(result) == found.calls.map(call => some((Int(call.span.start), call.value)))
 
-  var marks = List<Mark>()
+  var sightings = List<Sighting>()
   for index, call in found.calls {
-    invariant calls_in(marks)
+    invariant calls_in(sightings)
       == found.calls[..index].map(done => some((Int(done.span.start), done.value)))
 
-    marks.push(mark_of_call(text, call))
+    sightings.push(sighting_of_call(text, call))
   }
 
-  spec listed = calls_in(marks)
+  spec listed = calls_in(sightings)
   for refusal in found.refusals {
-    invariant calls_in(marks) == listed
+    invariant calls_in(sightings) == listed
 
-    marks.push(mark_of_refusal(text, refusal))
+    sightings.push(sighting_of_refusal(text, refusal))
   }
 
-  marks.append(keywords_in(text))
-  marks.push(Mark.at(Span { start: text.size, end: text.size }, :end_of_piece))
-  marks
+  sightings.append(keywords_in(text))
+  sightings.push(Sighting.at(Span { start: text.size, end: text.size }, :end_of_piece))
+  sightings
 }
 
-// A clue in its piece. Its offset is only before its span if that of its warning is.
-data Mark { span: Span, offset: Size, kind: Kind }
+// A clue in its piece, before its gap is known. Its offset is only before its span if that of its
+// warning is.
+data Sighting { span: Span, offset: Size, kind: Kind }
 
-fn Mark.at(span: Span, kind: Kind) -> Mark { Mark { span, offset: span.start, kind } }
+fn Sighting.at(span: Span, kind: Kind) -> Sighting { Sighting { span, offset: span.start, kind } }
 
-fn mark_of_call(text: [u8], call: Call) -> Mark {
-  Mark.at(call.span, match call.value {
+fn sighting_of_call(text: [u8], call: Call) -> Sighting {
+  Sighting.at(call.span, match call.value {
     :bearing(bearing) => :bearing(bearing)
     :distance(distance) => :distance(distance, singular_unit(text, call.span.end))
   })
 }
 
-fn mark_of_refusal(text: [u8], refusal: Refusal) -> Mark {
+fn sighting_of_refusal(text: [u8], refusal: Refusal) -> Sighting {
   kind: Kind = match refusal.reason {
     :out_of_range | :unclear_bearing => :bearing(none)
     :unclear_distance => :distance(none, singular_unit(text, refusal.span.end))
   }
 
-  Mark { span: refusal.span, offset: refusal.warning_start(text), kind }
+  Sighting { span: refusal.span, offset: refusal.warning_start(text), kind }
 }
 
 fn singular_unit(text: [u8], end: Size) -> Unit? {
@@ -115,19 +120,19 @@ fn ends_with_word(text: [u8], end: Size, word: [u8]) -> Bool {
       and word_breaks.broken_at(text, half, [word])?.end == end)
 }
 
-fn keywords_in(text: [u8]) -> List<Mark> {
+fn keywords_in(text: [u8]) -> List<Sighting> {
   claim calls_in(result) == []
 
-  var marks = List<Mark>(), at = 0
+  var sightings = List<Sighting>(), at = 0
   while text[at..].find_in(letters) is some(skipped) {
     start = at + skipped
     at = text.skip(start, letters)
     (keyword, end) = keyword_at(text, start, at) else continue
-    marks.push(Mark.at(Span { start, end }, :word(keyword)))
+    sightings.push(Sighting.at(Span { start, end }, :word(keyword)))
     at = end
   }
 
-  marks
+  sightings
 }
 
 // If this run of letters is a keyword, or the first half of one, returns it and its end.
@@ -147,10 +152,10 @@ fn keyword_at(text: [u8], start: Size, run_end: Size) -> (Keyword, Size)? {
 
 // A refused distance may start anywhere in the word that its warning quotes, as that of
 // "distance of:|20 feet" does. In "distance of,two 1/2 rods", its span even takes in the "of".
-fn gap_before(text: [u8], start: Size, mark: Mark) -> Gap {
-  var gap = Gap.of(text[start..max(mark.span.start, start)])
-  if mark.kind is not :distance(none, _) { return gap }
-  for end in max(mark.offset, start)..=mark.span.start + "of".size {
+fn gap_before(text: [u8], start: Size, sighting: Sighting) -> Gap {
+  var gap = Gap.of(text[start..max(sighting.span.start, start)])
+  if sighting.kind is not :distance(none, _) { return gap }
+  for end in max(sighting.offset, start)..=sighting.span.start + "of".size {
     other = Gap.of(text[start..end])
     gap.is_lead = gap.is_lead or other.is_lead
     gap.is_link = gap.is_link or other.is_link

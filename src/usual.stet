@@ -302,12 +302,12 @@ pub inline fn read_distance(text: [u8], phrase: DistancePhrase, edit call: Call)
   true
 }
 
-// What a byte before a number tells us: that no figures come before it, or to look further back.
+// What a byte tells a search for figures beside a number: that there are none, or to look further.
 const ends_search: u8 = 1
 const goes_on: u8 = 2
 const is_space: u8 = 4
 
-const lookback: [u8; 256] = table_of(index => match u8(index) {
+const search_step: [u8; 256] = table_of(index => match u8(index) {
   byte if spaces.has(byte) => goes_on | is_space
   '.' | ',' | ';' | ':' | '-' => goes_on
   byte if digits.has(byte) or byte == '/' or byte >= 0x80 => 0
@@ -316,13 +316,13 @@ const lookback: [u8; 256] = table_of(index => match u8(index) {
 
 // Whether these four bytes end in a space, and show that no figure or loose period is before it.
 inline fn stands_alone(before: [u8]) -> Bool {
-  var is_clear = lookback[before[0]]
+  var is_clear = search_step[before[0]]
   for at in 1..3 {
-    is_clear = lookback[before[at]] | ((lookback[before[at]] >> 1) & is_clear)
+    is_clear = search_step[before[at]] | ((search_step[before[at]] >> 1) & is_clear)
   }
 
-  has_loose_period = (lookback[before[1]] & is_space != 0) & (before[2] == '.')
-  (is_clear & (lookback[before[3]] >> 2) & ends_search != 0) & (not has_loose_period)
+  has_loose_period = (search_step[before[1]] & is_space != 0) & (before[2] == '.')
+  (is_clear & (search_step[before[3]] >> 2) & ends_search != 0) & (not has_loose_period)
 }
 
 // Whether the last word of these sixteen bytes could be a piece of a number, as 1S is. It could if
@@ -332,15 +332,15 @@ inline fn could_be_piece(before: [u8]) -> Bool {
   gap = letters.leading_zeros()
   start = 16 - gap - (~(letters <<% (gap % 16))).leading_zeros()
   (earlier, last) = (before[max(start, 2) - 2], before[max(start, 2) - 1])
-  could_be_broken =
-    (lookback[last] & is_space != 0) & ((lookback[earlier] & is_space != 0) | (earlier == '-'))
+  could_be_broken = (search_step[last] & is_space != 0)
+    & ((search_step[earlier] & is_space != 0) | (earlier == '-'))
   (start < 2) | last.is_digit() | could_be_broken
 }
 
 // Whether anything like a figure comes next, after any spaces and punctuation.
 inline fn could_have_inches(after_feet: [u8]) -> Bool {
   for byte in after_feet {
-    if lookback[byte] & goes_on == 0 { return lookback[byte] != ends_search }
+    if search_step[byte] & goes_on == 0 { return search_step[byte] != ends_search }
   }
 
   false

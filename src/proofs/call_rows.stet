@@ -19,7 +19,7 @@ spec fn bytes_of(word: u64) -> [u8] {
   ]
 }
 
-spec fn Word.text(self) -> [u8] { bytes_of(@bytes)[..@size] }
+spec fn ShortText.text(self) -> [u8] { bytes_of(@bytes)[..@size] }
 
 spec fn has_digits(digits: u64, number: Int) -> Bool {
   0 <= number < eight_digits

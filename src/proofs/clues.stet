@@ -10,22 +10,24 @@ spec fn listed_at(offset: Int, kind: Kind) -> (Int, Value)? {
   }
 }
 
-spec fn calls_in(marks: [Mark]) -> [(Int, Value)?] {
-  marks.map(mark => listed_at(mark.offset, mark.kind)).filter(call => call is not none)
+spec fn calls_in(sightings: [Sighting]) -> [(Int, Value)?] {
+  sightings
+    .map(sighting => listed_at(sighting.offset, sighting.kind))
+    .filter(call => call is not none)
 }
 
-proof fn same_calls(clues: [Clue], marks: [Mark], origin: Int) {
-  require clues.size == marks.size
+proof fn same_calls(clues: [Clue], sightings: [Sighting], origin: Int) {
+  require clues.size == sightings.size
   require every at, clue in clues {
-    clue.offset == origin + marks[at].offset and clue.kind == marks[at].kind
+    clue.offset == origin + sightings[at].offset and clue.kind == sightings[at].kind
   }
 
   claim clues
       .map(clue => listed_at(clue.offset - origin, clue.kind))
       .filter(call => call is not none)
-    == calls_in(marks)
+    == calls_in(sightings)
 
   if clues.size > 0 {
-    same_calls(clues[..clues.size - 1], marks[..marks.size - 1], origin)
+    same_calls(clues[..clues.size - 1], sightings[..sightings.size - 1], origin)
   }
 }
