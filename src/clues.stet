@@ -5,8 +5,8 @@ part proofs/clues
 import ./calls { Bearing, Call, Distance, Refusal, Value }
 import ./distances
 import ./findings { Findings }
-import ./numbers { run_start }
 import ./phrases { Span }
+import ./runs { run_start }
 import ./vocabulary { Unit, is_word_end, letters, spaces }
 import ./word_breaks
 

@@ -2,9 +2,9 @@
 // around it decide whether it's a bearing, so the scanners share this.
 import ./calls { Angle, Bearing, Call, Refusal }
 import ./distances
-import ./numbers { run_start }
 import ./phrases { Span }
 import ./rules
+import ./runs { run_start }
 import ./vocabulary { Meridian, Side, is_word_end, letters, spaces }
 import ./word_breaks
 

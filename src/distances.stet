@@ -2,10 +2,11 @@
 part proofs/distances
 
 import ./calls { Call, Distance, Reading, Refusal, Repair }
-import ./numbers { Amount, run_start }
+import ./numbers { Amount }
 import ./numerals
 import ./phrases { DistancePhrase, Span }
 import ./rules { Parts }
+import ./runs { run_start }
 import ./vocabulary {
   Unit, Word, amount_figures, angle_gap, digits, is_letter_or_digit, letters, spaces,
 }

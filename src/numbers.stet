@@ -1,5 +1,6 @@
 // Reads numbers in which O may stand for 0, and l for 1.
 import ./numerals { spells_decimal, spells_fraction, spells_whole, value_after, value_of }
+import ./runs { run_start }
 import ./vocabulary { Glyph, digits }
 
 pub data Fraction { numerator: Int, denominator: Int } where 0 < numerator < denominator
@@ -123,16 +124,6 @@ pub fn final_fraction(bytes: [u8]) -> (Fraction, Size)? {
 pub fn final_glyph(bytes: [u8]) -> Glyph? {
   if (try bytes.last()) < 0x80 { return none }
   Glyph.all.first_where(glyph => bytes.ends_with(glyph.spellings))
-}
-
-// Returns where the run of a set's bytes that ends at this offset starts.
-pub inline fn run_start(bytes: [u8], end: Size, set: AsciiSet) -> Size {
-  require end <= bytes.size
-  claim result <= end
-
-  var start = end
-  while start > 0 and set.has(bytes[start - 1]) { start -= 1 }
-  start
 }
 
 // Whether nothing but letters says that this is a number, so that it could as well be a word.

@@ -1,8 +1,9 @@
 // Tells where a letter of a bearing's quadrant could be a misread figure, by finding the true
 // letter beyond it.
 import ./lexicon { Lexicon }
-import ./numbers { run_start }
+import ./numbers
 import ./phrases { BearingPhrase, Span }
+import ./runs { run_start }
 import ./vocabulary { Mark, angle_figures, angle_gap, digits, gap_after_mark, letters }
 import ./word_breaks
 

@@ -5,9 +5,10 @@ part proofs/sieve
 import masks
 import cpu/simd512
 import ./lookup { table_of }
-import ./numbers { run_start }
+import ./numbers
 import ./phrases { Span }
 import ./rules { has_word, is_broken }
+import ./runs { run_start }
 import ./vocabulary { amount_figures, angle_gap, digits, spaces }
 
 // Where a bearing may start, or a number and what may be its unit.

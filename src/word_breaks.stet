@@ -1,8 +1,8 @@
 // Finds words that are broken at the end of a line, as in "de-⏎grees". A break is a hyphen, then LF
 // or CR LF, then any indent.
-import ./numbers { run_start }
 import ./phrases { Span }
 import ./rules { is_break, is_broken }
+import ./runs { run_start }
 import ./vocabulary { indent, min_half }
 
 // If the word starts at this offset and has one break in it, returns where it ends.
