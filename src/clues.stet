@@ -6,9 +6,8 @@ import ./calls { Bearing, Call, Distance, Refusal, Value }
 import ./distances
 import ./findings { Findings }
 import ./phrases { Span }
-import ./runs { run_start }
-import ./vocabulary { Unit, is_word_end, letters, spaces }
-import ./word_breaks
+import ./vocabulary { Unit, letters, spaces }
+import ./words { ends_with_word, word_end }
 
 // The offset is in the file, and the gap is the text since the last clue.
 pub data Clue { gap: Gap, offset: Size, kind: Kind }
@@ -112,14 +111,6 @@ fn singular_unit(text: [u8], end: Size) -> Unit? {
   if ends_with_word(text, end, "inch") { :inches } else { none }
 }
 
-fn ends_with_word(text: [u8], end: Size, word: [u8]) -> Bool {
-  half = run_start(text, end, letters)
-  text[..end].ends_with_no_case_ascii(word)
-    or (half > 0
-      and spaces.has(text[half - 1])
-      and word_breaks.broken_at(text, half, [word])?.end == end)
-}
-
 fn keywords_in(text: [u8]) -> List<Sighting> {
   claim calls_in(result) == []
 
@@ -141,10 +132,10 @@ fn keyword_at(text: [u8], start: Size, run_end: Size) -> (Keyword, Size)? {
     if text[start..run_end].equals_no_case_ascii(keyword.name) { return (keyword, run_end) }
   }
 
+  // This is asked of every word in a text, so only one before a hyphen gets the full search.
   if text.get(run_end) != '-' { return none }
   for keyword in Keyword.all {
-    end = word_breaks.broken_end(text, start, keyword.name) else continue
-    if is_word_end(text, end) { return (keyword, end) }
+    if word_end(text, start, keyword.name) is some(end) { return (keyword, end) }
   }
 
   none

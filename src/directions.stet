@@ -5,8 +5,8 @@ import ./distances
 import ./phrases { Span }
 import ./rules
 import ./runs { run_start }
-import ./vocabulary { Meridian, Side, is_word_end, letters, spaces }
-import ./word_breaks
+import ./vocabulary { Meridian, Side, spaces }
+import ./words { word_end, word_start }
 
 table Direction | meridian: Meridian | degrees: Int | side: Side {
   north         | :north             | 0            | :east
@@ -115,36 +115,4 @@ fn starts_a_distance_of(text: [u8], start: Size) -> Bool {
   }
 
   true
-}
-
-// If the word starts at this offset, perhaps broken, and no letter touches it, returns its end.
-fn word_end(text: [u8], start: Size, word: [u8]) -> Size? {
-  require start <= text.size and word.size > 0
-  claim if result is some(end) {
-    start < end <= text.size and rules.is_word(text, start, end, word)
-  }
-
-  if start > 0 and text[start - 1].is_letter() { return none }
-  end = if text[start..].starts_with_no_case_ascii(word) {
-    start + word.size
-  } else {
-    try word_breaks.broken_end(text, start, word)
-  }
-
-  if is_word_end(text, end) { end } else { none }
-}
-
-// If such a word ends at this offset, returns its start.
-fn word_start(text: [u8], end: Size, word: [u8]) -> Size? {
-  require end <= text.size and word.size > 0
-  claim if result is some(start) { start < end and rules.is_word(text, start, end, word) }
-
-  last = run_start(text, end, letters)
-  start = if end - last == word.size {
-    last
-  } else {
-    try word_breaks.broken_at(text, last, [word])?.start
-  }
-
-  if word_end(text, start, word) == end { start } else { none }
 }

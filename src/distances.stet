@@ -1,6 +1,4 @@
 // Decides whether a phrase is a distance, reads its amount, and lists the repairs that took.
-part proofs/distances
-
 import ./calls { Call, Distance, Reading, Refusal, Repair }
 import ./numbers { Amount }
 import ./numerals
@@ -11,6 +9,7 @@ import ./vocabulary {
   Unit, Word, amount_figures, angle_gap, digits, is_letter_or_digit, letters, spaces,
 }
 import ./word_breaks
+import ./words { ends_with_word, last_word_start }
 
 const letters_and_hyphen = ascii_set_where(byte => byte.is_letter() or byte == '-')
 const lead_bytes = ascii_set(" \t\r\n\u{c}.,;:(-")
@@ -159,7 +158,7 @@ fn integer_before_fraction(text: [u8], number: Span, previous: Call) -> Size? {
   end = if before_and(text, gap) is some(at) and not text[at].is_letter() { at } else { gap }
   if end == number.start { return none }
 
-  start = max(word_start(text, end), previous.span.end)
+  start = max(damaged_word_start(text, end), previous.span.end)
   if start >= end { return none }
 
   // In "lOand" it has lost its space, but one letter before it is no sign of that.
@@ -215,16 +214,7 @@ fn before_one_of(text: [u8], end: Size, words: [List<u8>]) -> Size? {
   proved require end <= text.size
   claim if result is some(start) { start < end }
 
-  last = run_start(text, end, letters)
-  if last == end { return none }
-  for word in words {
-    if word_breaks.broken_at(text, last, [word]) is some(span) and span.end == end {
-      return run_start(text, span.start, after_and)
-    }
-  }
-
-  is_whole = words.any(word => text[last..end].equals_no_case_ascii(word))
-  if is_whole { run_start(text, last, after_and) } else { none }
+  run_start(text, try last_word_start(text, end, words), after_and)
 }
 
 fn could_be_integer(text: [u8], start: Size, end: Size, previous: Call) -> Bool {
@@ -243,7 +233,7 @@ fn ends_in_number(word: [u8]) -> Bool {
 
 // Returns where the letters, figures and blots that end at this offset start. A broken word is one
 // word.
-fn word_start(text: [u8], end: Size) -> Size {
+fn damaged_word_start(text: [u8], end: Size) -> Size {
   var start = run_start(text, end, word_or_figures)
   while (blot_start(text, start) else broken_word_start(text, start)) is some(earlier) {
     start = run_start(text, earlier, word_or_figures)
@@ -419,26 +409,7 @@ pub fn lead_end(text: [u8], start: Size) -> Size {
 pub fn ends_distance_of(text: [u8], at: Size) -> Bool {
   claim if rules.ends_distance_of(text, at) { result }
 
-  before_word(text, at, "of") is some(end) and ends_distance(text, end)
-}
-
-// Whether the word "distance" ends at this offset, whole or broken.
-fn ends_distance(text: [u8], end: Size) -> Bool {
-  claim if rules.ends_distance(text, end) { result }
-
-  word = "distance".bytes
-  prove every start in 0..end {
-    every split in 2..7 {
-      if rules.is_broken(text, start, split, end, word) {
-        word_breaks.broken_at(text, run_start(text, end, letters), [word])?.end == end
-      }
-    }
-  } by {
-    broken_word_is_found(text, start, split, end)
-  }
-
-  text[..end].ends_with_no_case_ascii(word)
-    or word_breaks.broken_at(text, run_start(text, end, letters), [word])?.end == end
+  before_word(text, at, "of") is some(end) and ends_with_word(text, end, "distance")
 }
 
 fn ends_bearing(previous: Call, at: Size) -> Bool {

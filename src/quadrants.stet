@@ -4,14 +4,13 @@ import ./lexicon { Lexicon }
 import ./numbers
 import ./phrases { BearingPhrase, Span }
 import ./runs { run_start }
-import ./vocabulary { Mark, angle_figures, angle_gap, digits, gap_after_mark, letters }
-import ./word_breaks
+import ./vocabulary { Mark, angle_figures, angle_gap, digits, gap_after_mark }
+import ./words { last_word_start }
 
-const meridians = Lexicon.of(vocabulary.meridians)
 const sides = Lexicon.of(vocabulary.sides)
 const marks = Lexicon.of(vocabulary.marks)
 const glyphs = Lexicon.of(vocabulary.glyphs)
-const spelled_meridians: List<List<u8>> = [copy "north".bytes, copy "south".bytes]
+const meridian_spellings = vocabulary.meridians.map(word => word.bytes)
 
 // If a letter of the bearing could be a figure of a longer one, returns where that one is.
 pub fn longer_bearing(text: [u8], phrase: BearingPhrase) -> Span? {
@@ -42,9 +41,7 @@ pub fn meridian_before(text: [u8], degrees: Size) -> Size? {
 
   gap = text[..run_start(text, degrees, angle_gap)]
   end = (gap.strip_suffix(".") else gap).size
-  last = run_start(text, end, letters)
-  start = word_breaks.broken_at(text, last, spelled_meridians)?.start else last
-  _ = try meridians.find(text, start, word_end => word_end == end)
+  start = try last_word_start(text, end, meridian_spellings)
   ends_word = vocabulary.ends_letter(text, start)
     or text.get(start - 1) is some('0'..='9')
     or vocabulary.is_possessive(text, start)

@@ -85,7 +85,10 @@ const spelled_parts = """
 pub const denominators =
   spelled_parts.bytes.words().list().flat_map(word => [copy word, concat([word, "s"])])
 
-// These words may be broken at the end of a line. An abbreviation may not.
+// The words of a call that a scanner reads even if they're broken at the end of a line, as it
+// doesn't an abbreviation. Words around a call, such as "thence" and "twelve", needn't be listed,
+// since words.stet lets any word break. "distance" is here so that a reader that goes back over
+// damaged text takes its halves as one word.
 const spelled_out = """
   north south east west degree degrees minute minutes second seconds distance
   feet foot inch inches yard yards mile miles chain chains link links rods pole poles
@@ -122,6 +125,9 @@ pub const units = words_of(Unit.all, unit => unit.spellings)
 pub const glyphs = words_of(Glyph.all, glyph => glyph.spellings)
 
 pub fn is_letter_or_digit(byte: u8) -> Bool { byte.is_letter() or byte.is_digit() }
+
+// Whether a word can start at this offset.
+pub fn is_word_start(text: [u8], at: Size) -> Bool { at == 0 or not text[at - 1].is_letter() }
 
 // Whether a word can end just before this offset.
 pub fn is_word_end(text: [u8], at: Size) -> Bool { at >= text.size or not text[at].is_letter() }

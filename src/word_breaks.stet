@@ -3,7 +3,7 @@
 import ./phrases { Span }
 import ./rules { is_break, is_broken }
 import ./runs { run_start }
-import ./vocabulary { indent, min_half }
+import ./vocabulary { indent, letters, min_half }
 
 // If the word starts at this offset and has one break in it, returns where it ends.
 pub fn broken_end(text: [u8], start: Size, word: [u8]) -> Size? {
@@ -32,6 +32,28 @@ pub fn broken_end(text: [u8], start: Size, word: [u8]) -> Size? {
   } else {
     none
   }
+}
+
+// If the word ends at this offset and has one break in it, returns where it starts.
+pub fn broken_start(text: [u8], end: Size, word: [u8]) -> Size? {
+  require end <= text.size and word.size > 0
+  claim if result is some(start) {
+    start < end and any split in 0..word.size { is_broken(text, start, split, end, word) }
+  }
+
+  claim if are_letters(word) {
+    every split in 0..word.size {
+      every start in 0..end {
+        if is_broken(text, start, split, end, word) { result == start }
+      }
+    }
+  }
+
+  half = run_start(text, end, letters)
+  hyphen = try hyphen_before(text, half)
+  split = word.size - (end - half)
+  if not 0 < split <= hyphen { return none }
+  if broken_end(text, hyphen - split, word) == end { hyphen - split } else { none }
 }
 
 // If a break ends at this offset and stands in one of the words, returns where that word is.
