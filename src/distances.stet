@@ -1,17 +1,15 @@
 // Decides whether a phrase is a distance, reads its amount, and lists the repairs that took.
 import ./calls { Call, Distance, Reading, Refusal, Repair }
+import ./inches { goes_on_after_feet }
 import ./numbers { Amount }
 import ./numerals
 import ./phrases { DistancePhrase, Span }
 import ./rules { Parts }
 import ./runs { run_start }
-import ./vocabulary {
-  Unit, Word, amount_figures, angle_gap, digits, is_letter_or_digit, letters, spaces,
-}
+import ./vocabulary { Unit, amount_figures, angle_gap, digits, is_letter_or_digit, letters, spaces }
 import ./word_breaks
 import ./words { ends_with_word, last_word_start }
 
-const letters_and_hyphen = ascii_set_where(byte => byte.is_letter() or byte == '-')
 const lead_bytes = ascii_set(" \t\r\n\u{c}.,;:(-")
 const lead_words: List<Text> = ["for", "–", "—"]
 const point_or_comma = ascii_set(".,")
@@ -19,9 +17,6 @@ const between_pieces = ascii_set(" \t\r\n\u{c}.,;:-/")
 const in_split_number = ascii_set_where(byte => digits.has(byte) or between_pieces.has(byte))
 const after_integer = ascii_set_where(byte => angle_gap.has(byte) or byte == '&')
 const after_and = ascii_set_where(byte => angle_gap.has(byte) or byte is ',' | '(')
-const in_inches = ascii_set_where(byte => vocabulary.angle_figures.has(byte) or angle_gap.has(byte))
-const single_quotes = vocabulary.marks.filter(mark => mark.meaning is :single_quote)
-const double_quotes = vocabulary.marks.filter(mark => mark.meaning is :double_quote)
 
 const word_or_figures =
   ascii_set_where(byte => is_letter_or_digit(byte) or amount_figures.has(byte))
@@ -414,47 +409,6 @@ pub fn ends_distance_of(text: [u8], at: Size) -> Bool {
 
 fn ends_bearing(previous: Call, at: Size) -> Bool {
   previous.value is :bearing(_) and previous.span.end == at
-}
-
-// Whether the amount goes on after its unit, as 10 ft. 6 in., 10' 6½" and 120'.50 do. That part
-// isn't read, and the feet alone would be too short. 10'' is inches.
-fn goes_on_after_feet(rest: [u8], has_foot_mark: Bool) -> Bool {
-  if not has_foot_mark { return has_inches(rest.strip_prefix(".") else rest) }
-  decimals = rest.strip_prefix(".") else []
-  rest.first() is some('0'..='9')
-    or not numbers.has_no_true_digit(decimals[..decimals.skip(0, digits)])
-    or after_word(rest, single_quotes) is not none
-    or has_inches(rest)
-}
-
-// After a comma, inches in a mark are the size of something else, as in 120 feet, 1/2" pipe.
-fn has_inches(after_feet: [u8]) -> Bool {
-  rest = after_feet[after_feet.skip(0, angle_gap)..]
-  after_comma = rest.strip_prefix(",") else return leading_inches(rest) is not none
-  leading_inches(after_comma[after_comma.skip(0, angle_gap)..]) is some(:in_word)
-}
-
-type Inches = in_mark | in_word
-
-fn leading_inches(text: [u8]) -> Inches? {
-  size = if text.skip(0, digits) > 0 { text.skip(0, in_inches) } else { 0 }
-  rest = after_word(text[size..], vocabulary.glyphs) else text[size..]
-  figures = text[..text.size - rest.size]
-  mark = rest[rest.skip(0, spaces)..]
-  is_quote = after_word(mark, double_quotes) is not none
-    or (after_word(mark, single_quotes) is some(second)
-      and after_word(second, single_quotes) is not none)
-
-  // The l of "lin." is no figure, and the "in" of "in-⏎ches" is no word.
-  word = mark[..mark.skip(0, letters_and_hyphen)]
-  is_word = word.equals_no_case_ascii("in") or word.equals_no_case_ascii("ins")
-  if is_quote and not figures.is_empty() { return :in_mark }
-  if is_word and not numbers.has_no_true_digit(figures) { :in_word } else { none }
-}
-
-// If the text starts with one of the words, returns the rest of it.
-fn after_word<T>(text: [u8], words: [Word<T>]) -> [u8]? {
-  text[(try words.first_where(word => text.starts_with(word.bytes))).bytes.size..]
 }
 
 // Tells a fraction from its whole number, and leaves out the space or the "and" between them.
