@@ -3,8 +3,8 @@
 part proofs/clues
 
 import ./calls { Bearing, Call, Distance, Refusal, Value }
-import ./distances
 import ./findings { Findings }
+import ./leads
 import ./phrases { Span }
 import ./vocabulary { Unit, letters, spaces }
 import ./words { ends_with_word, word_end }
@@ -157,12 +157,12 @@ fn gap_before(text: [u8], start: Size, sighting: Sighting) -> Gap {
 }
 
 fn Gap.of(between: [u8]) -> Gap {
-  lead_start = distances.lead_start(between, between.size)
+  lead_start = leads.lead_start(between, between.size)
   Gap {
     is_blank: between.skip(0, spaces) == between.size,
     is_lead: lead_start == 0,
     is_link: is_link(between),
-    ends_in_distance_of: distances.ends_distance_of(between, lead_start),
+    ends_in_distance_of: leads.ends_distance_of(between, lead_start),
   }
 }
 

@@ -1,7 +1,7 @@
 // Reads a direction that has no angle, as in "due North" or "thence East 330 feet". The words
 // around it decide whether it's a bearing, so the scanners share this.
 import ./calls { Angle, Bearing, Call, Refusal }
-import ./distances
+import ./leads
 import ./phrases { Span }
 import ./rules
 import ./runs { run_start }
@@ -63,7 +63,7 @@ fn candidate_after(text: [u8], gap: Size, at: Size) -> Candidate? {
 pub fn Candidate.has_words_next(self, text: [u8]) -> Bool {
   require @call.span.end <= text.size
 
-  next = distances.lead_end(text, @call.span.end)
+  next = leads.lead_end(text, @call.span.end)
   starts_a_distance_of(text, next)
     or (@is_due and guide_words.any(word => word_end(text, next, word) is not none))
 }
@@ -72,7 +72,7 @@ pub fn Candidate.has_words_next(self, text: [u8]) -> Bool {
 pub fn Candidate.reaches(self, text: [u8], start: Size) -> Bool {
   require @call.span.end <= text.size
 
-  start <= distances.lead_end(text, @call.span.end)
+  start <= leads.lead_end(text, @call.span.end)
 }
 
 // A refused distance may start earlier in the word that its warning quotes, as that of "|20 feet"
@@ -80,7 +80,7 @@ pub fn Candidate.reaches(self, text: [u8], start: Size) -> Bool {
 pub fn Candidate.reaches_refusal(self, text: [u8], refusal: Refusal) -> Bool {
   require @call.span.end <= text.size and refusal.span.end <= text.size
 
-  next = distances.lead_end(text, @call.span.end)
+  next = leads.lead_end(text, @call.span.end)
   for at in next + 1..refusal.span.start {
     if text[at - 1].is_letter() and text[at].is_letter() { return false }
   }

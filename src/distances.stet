@@ -1,6 +1,7 @@
 // Decides whether a phrase is a distance, reads its amount, and lists the repairs that took.
 import ./calls { Call, Distance, Reading, Refusal, Repair }
 import ./inches { goes_on_after_feet }
+import ./leads { ends_distance_of, lead_start }
 import ./numbers { Amount }
 import ./numerals
 import ./phrases { DistancePhrase, Span }
@@ -8,10 +9,8 @@ import ./rules { Parts }
 import ./runs { run_start }
 import ./vocabulary { Unit, amount_figures, angle_gap, digits, is_letter_or_digit, letters, spaces }
 import ./word_breaks
-import ./words { ends_with_word, last_word_start }
+import ./words { last_word_start }
 
-const lead_bytes = ascii_set(" \t\r\n\u{c}.,;:(-")
-const lead_words: List<Text> = ["for", "–", "—"]
 const point_or_comma = ascii_set(".,")
 const between_pieces = ascii_set(" \t\r\n\u{c}.,;:-/")
 const in_split_number = ascii_set_where(byte => digits.has(byte) or between_pieces.has(byte))
@@ -255,19 +254,6 @@ fn could_end_figure(text: [u8], end: Size) -> Bool {
     or blot_start(text, end) is not none
 }
 
-// If the word ends at this offset, returns where the spaces before it start.
-fn before_word(text: [u8], end: Size, word: Str) -> Size? {
-  claim (result is not none) == rules.has_word(text, end - word.size, word)
-  claim if result is some(start) {
-    start <= end - word.size
-      and (start == 0 or not spaces.has(text[start - 1]))
-      and every at in start..end - word.size { spaces.has(text[at]) }
-  }
-
-  if not text[..end].ends_with_no_case_ascii(word) { return none }
-  run_start(text, end - word.size, spaces)
-}
-
 // Goes back from an amount over any other pieces of its number, and says what's expected there.
 fn before_split_number(text: [u8], start: Size, previous: Call, landmark: Landmark) -> Landmark {
   proved require previous.span.end <= start <= text.size
@@ -351,8 +337,10 @@ fn figures_start(text: [u8], end: Size) -> Size {
   start
 }
 
+// If "and" or "&" ends at this offset, returns where the spaces before it start.
 fn before_and(text: [u8], end: Size) -> Size? {
-  before_word(text, end, "and") else before_word(text, end, "&")
+  joint = try ["and", "&"].first_where(word => text[..end].ends_with_no_case_ascii(word))
+  run_start(text, end - joint.size, spaces)
 }
 
 // A distance is expected after a bearing or "distance of", and links or inches after a distance.
@@ -371,40 +359,6 @@ fn expected_at(text: [u8], end: Size, previous: Call, landmark: Landmark) -> Exp
   if ends_bearing(previous, start) or ends_distance_of(text, start) { return :distance }
   if 0 < start == previous.span.end { return :links_or_inches }
   if start <= landmark.at { landmark.expected } else { :nothing }
-}
-
-// Goes back from this offset over spaces, punctuation and the word "for".
-pub fn lead_start(text: [u8], end: Size) -> Size {
-  proved require end <= text.size
-  claim result <= end and rules.is_lead(text, result, end)
-  claim every at in 0..result { not rules.is_lead(text, at, end) }
-
-  var start = run_start(text, end, lead_bytes)
-  while lead_words.first_where(word => text[..start].ends_with_no_case_ascii(word)) is some(word) {
-    invariant start == 0 or not lead_bytes.has(text[start - 1])
-
-    start = run_start(text, start - word.size, lead_bytes)
-  }
-
-  start
-}
-
-// Goes forward over the same.
-pub fn lead_end(text: [u8], start: Size) -> Size {
-  require start <= text.size
-
-  var end = text.skip(start, lead_bytes)
-  while lead_words.first_where(word => text[end..].starts_with_no_case_ascii(word)) is some(word) {
-    end = text.skip(end + word.size, lead_bytes)
-  }
-
-  end
-}
-
-pub fn ends_distance_of(text: [u8], at: Size) -> Bool {
-  claim if rules.ends_distance_of(text, at) { result }
-
-  before_word(text, at, "of") is some(end) and ends_with_word(text, end, "distance")
 }
 
 fn ends_bearing(previous: Call, at: Size) -> Bool {

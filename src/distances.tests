@@ -293,13 +293,16 @@ test "a unit or \"distance of\" that is broken in another way isn't read" {
 
 const places_for_distance: List<Text> = ["N 45° E ", "N.45°E.", "N 4 Ea-\nst,\n", "a distance of "]
 const openings: List<Text> = ["N 45° E", "N 95° E", "N 45.5 East", "a distance of"]
-const leads: List<Text> = [" ", "\r\n", " for ", " FOR\n", ". ", ",", ";", ":", "(", "-", "–", "—"]
+
+const lead_marks: List<Text> = [
+  " ", "\r\n", " for ", " FOR\n", ". ", ",", ";", ":", "(", "-", "–", "—",
+]
 
 // Any opening, and up to three things that may come between it and its distance. A period that's
 // last touches what's before it, since a loose one could be the amount's point.
 fn any_place() -> Text {
   if Sim.below(4) == 0 { return sim.one_of(places_for_distance) }
-  between = List.filled_by(Sim.below(4), _ => sim.one_of(leads)).join("")
+  between = List.filled_by(Sim.below(4), _ => sim.one_of(lead_marks)).join("")
   if between.trim_end().strip_suffix(".") is some(rest) {
     return sim.one_of(openings) + rest.trim_end() + ". "
   }
@@ -308,8 +311,8 @@ fn any_place() -> Text {
 }
 
 test "a foot mark counts, and a split number is refused, after anything that may lead up to it" {
-  (opening, first) = (each(openings), each(leads))
-  for second in leads {
+  (opening, first) = (each(openings), each(lead_marks))
+  for second in lead_marks {
     place = "{opening}{first}{second} "
     expect reading("{place}120.5'") == reading("{opening} 120.5 feet")
     expect reading("{place}120. 50 feet") == reading("{opening} 1S0 feet")
@@ -370,7 +373,7 @@ test "only a loose period, where a distance is expected, puts an amount with no 
 test "split links or inches are never listed after a distance" (number: u16) {
   whole = "{Int(number) + 10}".bytes
   at = 1 + Sim.below(whole.size - 1)
-  between = List.filled_by(Sim.below(3), _ => sim.one_of(leads)).join("")
+  between = List.filled_by(Sim.below(3), _ => sim.one_of(lead_marks)).join("")
   place = sim.one_of(["12 chains", "N 4 E 25 ft.", "N 4 E 25'", "(2) rods"]) + between + " "
   pieces = concat([whole[..at], sim.one_of(splits), whole[at..]])
   expect_no_piece(place, whole, pieces, sim.one_of([" links", " lks", " inches"]))
