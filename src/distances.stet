@@ -1,5 +1,8 @@
 // Decides whether a phrase is a distance, reads its amount, and lists the repairs that took.
 import ./calls { Call, Distance, Reading, Refusal, Repair }
+import ./damaged_words {
+  broken_word_start, continues_something, could_end_figure, damaged_word_start,
+}
 import ./inches { goes_on_after_feet }
 import ./leads { ends_distance_of, lead_start }
 import ./numbers { Amount }
@@ -7,8 +10,7 @@ import ./numerals
 import ./phrases { DistancePhrase, Span }
 import ./rules { Parts }
 import ./runs { run_start }
-import ./vocabulary { Unit, amount_figures, angle_gap, digits, is_letter_or_digit, letters, spaces }
-import ./word_breaks
+import ./vocabulary { Unit, angle_gap, digits, letters, spaces }
 import ./words { last_word_start }
 
 const point_or_comma = ascii_set(".,")
@@ -16,9 +18,6 @@ const between_pieces = ascii_set(" \t\r\n\u{c}.,;:-/")
 const in_split_number = ascii_set_where(byte => digits.has(byte) or between_pieces.has(byte))
 const after_integer = ascii_set_where(byte => angle_gap.has(byte) or byte == '&')
 const after_and = ascii_set_where(byte => angle_gap.has(byte) or byte is ',' | '(')
-
-const word_or_figures =
-  ascii_set_where(byte => is_letter_or_digit(byte) or amount_figures.has(byte))
 
 // What's expected at an offset. A scan keeps one for the last refused bearing or amount, which the
 // listed calls don't show, so that the next amount needn't look back any further.
@@ -225,35 +224,6 @@ fn ends_in_number(word: [u8]) -> Bool {
   vocabulary.number_words.any(number => last.equals_no_case_ascii(number))
 }
 
-// Returns where the letters, figures and blots that end at this offset start. A broken word is one
-// word.
-fn damaged_word_start(text: [u8], end: Size) -> Size {
-  var start = run_start(text, end, word_or_figures)
-  while (blot_start(text, start) else broken_word_start(text, start)) is some(earlier) {
-    start = run_start(text, earlier, word_or_figures)
-  }
-
-  start
-}
-
-fn broken_word_start(text: [u8], half: Size) -> Size? {
-  word_breaks.broken_at(text, half, vocabulary.breakable)?.start
-}
-
-// If a blot ends at this offset, returns where it starts.
-fn blot_start(text: [u8], end: Size) -> Size? {
-  end - (try vocabulary.blots.first_where(blot => text[..end].ends_with(blot))).size
-}
-
-// Whether a figure ends at this offset, or something that one could be misread as.
-fn could_end_figure(text: [u8], end: Size) -> Bool {
-  claim if rules.could_end_figure(text, end) { result }
-
-  (end > 0 and is_letter_or_digit(text[end - 1]))
-    or vocabulary.ends_accented_letter(text, end)
-    or blot_start(text, end) is not none
-}
-
 // Goes back from an amount over any other pieces of its number, and says what's expected there.
 fn before_split_number(text: [u8], start: Size, previous: Call, landmark: Landmark) -> Landmark {
   proved require previous.span.end <= start <= text.size
@@ -402,30 +372,4 @@ fn is_word(text: [u8], number: Span, amount: Amount?) -> Bool {
   not vocabulary.stands_apart(text, number.start)
     or text[number.end].is_letter()
     or amount?.scaled == 0
-}
-
-// Whether a number is the rest of something else, as the last numbers of 1S0, |20, 10-20 and 12S-5
-// are.
-fn continues_something(text: [u8], start: Size, previous: Call) -> Bool {
-  claim if rules.could_end_figure(text, start) { result }
-
-  if could_end_figure(text, start) { return true }
-  at = text[..start].find_last_where(byte => is_letter_or_digit(byte) or spaces.has(byte))
-  (at is some(last) and digits.has(text[last]))
-    or has_figure_in_word(text, previous.span.end, start)
-}
-
-// Whether the last word of this stretch has a true digit, or a fraction such as ½.
-fn has_figure_in_word(text: [u8], start: Size, end: Size) -> Bool {
-  require end <= text.size
-  claim never panics
-  claim terminates
-
-  var at = end
-  while at > start {
-    if text[at - 1].is_digit() or numbers.final_glyph(text[..at]) is not none { return true }
-    at = if spaces.has(text[at - 1]) { broken_word_start(text, at) else break } else { at - 1 }
-  }
-
-  false
 }
