@@ -1,8 +1,7 @@
 // Decides whether a phrase is a distance, reads its amount, and lists the repairs that took.
 import ./calls { Call, Distance, Reading, Refusal, Repair }
-import ./damaged_words {
-  broken_word_start, continues_something, could_end_figure, damaged_word_start,
-}
+import ./damaged_words { broken_word_start, continues_something }
+import ./fractions
 import ./inches { goes_on_after_feet }
 import ./leads { ends_distance_of, lead_start }
 import ./numbers { Amount }
@@ -11,13 +10,10 @@ import ./phrases { DistancePhrase, Span }
 import ./rules { Parts }
 import ./runs { run_start }
 import ./vocabulary { Unit, angle_gap, digits, letters, spaces }
-import ./words { last_word_start }
 
-const point_or_comma = ascii_set(".,")
 const between_pieces = ascii_set(" \t\r\n\u{c}.,;:-/")
 const in_split_number = ascii_set_where(byte => digits.has(byte) or between_pieces.has(byte))
 const after_integer = ascii_set_where(byte => angle_gap.has(byte) or byte == '&')
-const after_and = ascii_set_where(byte => angle_gap.has(byte) or byte is ',' | '(')
 
 // What's expected at an offset. A scan keeps one for the last refused bearing or amount, which the
 // listed calls don't show, so that the next amount needn't look back any further.
@@ -59,7 +55,8 @@ pub fn read(
     every repair in call.repairs { repair.span.end <= phrase.number.end }
   }
 
-  start = integer_before_fraction(text, phrase.number, previous) else phrase.number.start
+  whole = fractions.whole_number_before(text, phrase.number, previous)
+  start = if whole is :starts_at(at) { at } else { phrase.number.start }
   touches_bearing = ends_bearing(previous, start)
   found = Span { start, end: phrase.number.end }
   number = if touches_bearing { without_punctuation(text, found) } else { found }
@@ -84,7 +81,7 @@ pub fn read(
     return :refused(Refusal { span: pieces, reason: :unclear_distance })
   }
 
-  lacks_integer = start == phrase.number.start and is_loose_fraction(text, number, previous)
+  lacks_integer = whole is :lost
   if is_closed and not is_bracketed and not lacks_integer { return :prose }
 
   // A foot mark is also a minute mark and a quote, so it only counts where a distance is expected.
@@ -136,94 +133,6 @@ fn loose_period_before(text: [u8], at: Size) -> Size? {
   if end < at and spaces.has(before) { end - 1 } else { none }
 }
 
-// If a number is only a fraction, finds the start of the whole number that goes with it: the 12 of
-// "12 1/2" or "12 and ½". One such as 12S or "twelve" counts, so that the amount is refused.
-fn integer_before_fraction(text: [u8], number: Span, previous: Call) -> Size? {
-  proved require previous.span.end <= number.start and number.end <= text.size
-  claim never panics
-  claim terminates
-  claim if result is some(start) { previous.span.end <= start < number.start }
-
-  if numbers.final_fraction(number.of_text(text)) is not some((_, 0)) { return none }
-  gap = run_start(text, number.start, angle_gap)
-
-  // The "and" has to be a word of its own, unlike that of "land".
-  end = if before_and(text, gap) is some(at) and not text[at].is_letter() { at } else { gap }
-  if end == number.start { return none }
-
-  start = max(damaged_word_start(text, end), previous.span.end)
-  if start >= end { return none }
-
-  // In "lOand" it has lost its space, but one letter before it is no sign of that.
-  word = text[start..end].trim_start_chars(point_or_comma)
-  touches_and = word.size > "land".size and word.ends_with_no_case_ascii("and")
-  is_number = could_be_integer(text, start, end, previous)
-    or (touches_and and could_be_integer(text, start, end - "and".size, previous))
-  if is_number { start } else { none }
-}
-
-// Whether a number is a fraction whose whole number could be anything before an "and", as in
-// "twelve (12) and one-half (1/2)". That of "12 chains and 1/2" has none.
-fn is_loose_fraction(text: [u8], number: Span, previous: Call) -> Bool {
-  proved require number.end <= text.size
-  claim never panics
-  claim terminates
-
-  if numbers.final_fraction(number.of_text(text)) is not some((_, 0)) { return false }
-  before = text[..before_spelled_fraction(text, number.start)]
-  if before.ends_with("&") { return not follows_distance(text, before.size - 1, previous) }
-  if not before.ends_with_no_case_ascii("and") { return false }
-
-  // The O of "Oand" is a stray figure, but "land" is a word.
-  start = before.size - "and".size
-  ends_word = vocabulary.ends_letter(text, start) and text.get(start - 1) != 'O'
-  not ends_word and not follows_distance(text, start, previous)
-}
-
-fn follows_distance(text: [u8], at: Size, previous: Call) -> Bool {
-  proved require at <= text.size
-
-  previous.value is :distance(_)
-    and 0 < previous.span.end
-    and lead_start(text, at) <= previous.span.end
-}
-
-// Goes back from this offset over any "a" or fraction in words, and what parts them.
-fn before_spelled_fraction(text: [u8], end: Size) -> Size {
-  proved require end <= text.size
-  claim result <= end
-
-  var at = run_start(text, end, after_and)
-  if before_one_of(text, at, vocabulary.denominators) is some(earlier) {
-    at = earlier
-    while before_one_of(text, at, vocabulary.number_words) is some(further) { at = further }
-  }
-
-  before_one_of(text, at, [copy "a".bytes]) else at
-}
-
-// If one of the words ends at this offset, whole or broken, returns where the gap before it starts.
-fn before_one_of(text: [u8], end: Size, words: [List<u8>]) -> Size? {
-  proved require end <= text.size
-  claim if result is some(start) { start < end }
-
-  run_start(text, try last_word_start(text, end, words), after_and)
-}
-
-fn could_be_integer(text: [u8], start: Size, end: Size, previous: Call) -> Bool {
-  if not could_end_figure(text, end) { return false }
-  word = text[start..end]
-  is_apart = start == previous.span.end or vocabulary.stands_apart(text, start)
-  could_be_figures = word.all(byte => not byte.is_letter() or byte is 'O' | 'l' | 'I')
-  word.any(byte => byte.is_digit()) or (is_apart and could_be_figures) or ends_in_number(word)
-}
-
-// Whether its last letters spell a number, as those of "stake,twelve" do.
-fn ends_in_number(word: [u8]) -> Bool {
-  last = word[run_start(word, word.size, letters)..]
-  vocabulary.number_words.any(number => last.equals_no_case_ascii(number))
-}
-
 // Goes back from an amount over any other pieces of its number, and says what's expected there.
 fn before_split_number(text: [u8], start: Size, previous: Call, landmark: Landmark) -> Landmark {
   proved require previous.span.end <= start <= text.size
@@ -237,7 +146,8 @@ fn before_split_number(text: [u8], start: Size, previous: Call, landmark: Landma
   if before.expected is not :nothing or not text[before.at..start].has('/') { return before }
 
   // A split fraction may come after its whole number and a word, as in "12 and 1/ 2".
-  end = max(before_and(text, before.at) else return before, previous.span.end)
+  joint = fractions.joint_before(text, before.at) else return before
+  end = max(run_start(text, joint.start, spaces), previous.span.end)
   integer = before_pieces(text, end, previous, landmark)
   if text.skip(integer.at, between_pieces) < end { integer } else { before }
 }
@@ -305,12 +215,6 @@ fn figures_start(text: [u8], end: Size) -> Size {
   }
 
   start
-}
-
-// If "and" or "&" ends at this offset, returns where the spaces before it start.
-fn before_and(text: [u8], end: Size) -> Size? {
-  joint = try ["and", "&"].first_where(word => text[..end].ends_with_no_case_ascii(word))
-  run_start(text, end - joint.size, spaces)
 }
 
 // A distance is expected after a bearing or "distance of", and links or inches after a distance.

@@ -81,7 +81,7 @@ pub fn broken_at(text: [u8], half: Size, words: [List<u8>]) -> Span? {
 }
 
 // If a break ends at this offset, returns where it starts.
-fn hyphen_before(text: [u8], half: Size) -> Size? {
+pub fn hyphen_before(text: [u8], half: Size) -> Size? {
   claim if result is some(hyphen) { hyphen < half }
   claim every at in 0..half {
     if is_break(text, at, half) { result == at }

@@ -7,7 +7,7 @@
 import ./rules
 import ./runs { run_start }
 import ./vocabulary { is_word_end, is_word_start, letters }
-import ./word_breaks { broken_end, broken_start }
+import ./word_breaks { broken_end, broken_start, hyphen_before }
 
 // If the word starts at this offset, and no letter touches it, returns its end.
 pub fn word_end(text: [u8], start: Size, word: [u8]) -> Size? {
@@ -48,9 +48,11 @@ pub fn last_word_start(text: [u8], end: Size, words: [List<u8>]) -> Size? {
 
   last = run_start(text, end, letters)
   if last == end { return none }
+  follows_break = hyphen_before(text, last) is not none
   for word in words {
     if text[last..end].equals_no_case_ascii(word) { return last }
-    if end - last < word.size and broken_start(text, end, word) is some(start) { return start }
+    could_be_half = follows_break and end - last < word.size
+    if could_be_half and broken_start(text, end, word) is some(start) { return start }
   }
 
   none
