@@ -2,7 +2,7 @@
 import ./bearings
 import ./calls { Call, Reading, Refusal, no_call }
 import ./directions { Candidate }
-import ./distances { Landmark }
+import ./distances
 import ./encoding
 import ./hand_scanner { HandScanner }
 import ./parsers { Parser }
@@ -10,6 +10,7 @@ import ./phrases { Phrase }
 import ./pieces
 import ./rules
 import ./sieve { Place }
+import ./split_numbers { Landmark }
 import ./table_scanner { TableScanner }
 import ./usual
 import ./vocabulary
@@ -152,7 +153,7 @@ fn read_in_full(text: [u8], phrase: Phrase, edit latest: Call, edit landmark: La
       :listed
     }
     :refused(refusal) => {
-      if phrase is :bearing(_) { landmark = distances.after_refused_bearing(refusal) }
+      if phrase is :bearing(_) { landmark = split_numbers.after_refused_bearing(refusal) }
       :refused(refusal)
     }
     :prose => :prose

@@ -1,7 +1,7 @@
 import ./batches { Batch }
 import ./bearings
 import ./calls { Call, Reading, no_call }
-import ./distances { Landmark }
+import ./distances
 import ./findings { Findings, Scanner }
 import ./hand_scanner { HandScanner }
 import ./numbers
@@ -12,6 +12,7 @@ import ./plain_directions
 import ./plain_report
 import ./plain_scanner
 import ./sieve
+import ./split_numbers { Landmark }
 import ./table_scanner { TableScanner }
 
 pub fn phrases_in<S: Parser>(text: [u8], take scanner: S) -> List<Phrase> {
@@ -72,7 +73,7 @@ fn read_in_full(text: [u8], directions: [Call]) -> Findings {
     match take outcome {
       :call(call) => found.calls.push(call)
       :refused(refusal) => {
-        if phrase is :bearing(_) { landmark = distances.after_refused_bearing(refusal) }
+        if phrase is :bearing(_) { landmark = split_numbers.after_refused_bearing(refusal) }
         end = refusal.span.end
         found.refusals.push(refusal)
       }
