@@ -1,10 +1,10 @@
 // Decides whether a phrase is a bearing, reads its angle, and lists the repairs that took.
 import ./calls { Angle, Bearing, Call, Reading, Refusal, Repair }
+import ./letter_doubts
 import ./numbers
 import ./phrases { BearingPhrase, Marked, Part, Span }
-import ./quadrants
 import ./rules { Fields }
-import ./vocabulary { Mark, angle_gap, lone_signs }
+import ./vocabulary { Mark, lone_signs }
 
 pub fn read(text: [u8], found: BearingPhrase) -> Reading {
   require found.span.end <= text.size
@@ -35,18 +35,14 @@ pub fn read(text: [u8], found: BearingPhrase) -> Reading {
   span = found.span
   phrase = split_off_degree_sign(text, found)
   if is_prose(text, phrase) { return :prose }
-  if quadrants.longer_bearing(text, phrase) is some(longer) {
+  if letter_doubts.longer_bearing(text, phrase) is some(longer) {
     return :refused(Refusal { span: longer, reason: :unclear_bearing })
   }
 
   unclear = Reading.refused(Refusal { span, reason: :unclear_bearing })
   (angle, degree_mark) =
     whole_angle(text, phrase) else fractional_angle(text, phrase) else return unclear
-  if is_side_in_doubt(text, phrase) { return unclear }
-  if is_plural_in_doubt(text, phrase.second) or is_plural_in_doubt(text, phrase.third) {
-    return unclear
-  }
-
+  if letter_doubts.is_mark_in_doubt(text, phrase) { return unclear }
   if degree_mark is some(mark) and is_misread(mark) and not is_stand_in(mark.span.of_text(text)) {
     return unclear
   }
@@ -109,7 +105,7 @@ spec fn is_in_number(phrase: BearingPhrase, span: Span) -> Bool {
 fn is_prose(text: [u8], phrase: BearingPhrase) -> Bool {
   first = phrase.first
   degrees = first.number.of_text(text)
-  if vocabulary.is_possessive(text, phrase.span.start) { return true }
+  if letter_doubts.is_possessive(text, phrase.span.start) { return true }
   if first.mark?.kind == :degree_sign { return false }
   if first.mark is not none and has_marked_minutes(phrase) { return false }
 
@@ -151,32 +147,6 @@ fn ends_us(text: [u8], at: Size) -> Bool {
     and text.get(at) == 'S'
     and vocabulary.is_word_end(text, at + 1)
 }
-
-// Whether the side is an e that could belong to the word before it, as in "45 de grees West" and
-// "45 degreee West". That of N45dE doesn't.
-fn is_side_in_doubt(text: [u8], phrase: BearingPhrase) -> Bool {
-  mark = (phrase.third else phrase.second else phrase.first).mark?.span else return false
-  some([letter, side]) = text.slice(mark.end - 1, mark.end + 1) else return false
-  if not letter.is_letter() or side is not 'e' | 'E' { return false }
-  is_d = letter is 'd' | 'D' and mark.size() == 1
-  if is_d and text.get(mark.start - 1) is some(gap) and angle_gap.has(gap) { return true }
-
-  // A lone E is told from the word by its case, unless the bearing is in the style of N45DEGE.
-  if mark.end + 1 < phrase.span.end or not is_same_case(letter, side) { return false }
-  is_terse = mark.size() <= 3
-    and vocabulary.is_word_end(text, phrase.span.start + 1)
-    and is_same_case(text[phrase.span.start], side)
-  not is_terse or (is_d and next_letter(text[phrase.span.end..]) is some('g' | 'G'))
-}
-
-// Whether the S that ends a mark could be the first figure of the next part, as in "45degS5'".
-fn is_plural_in_doubt(text: [u8], next: Part?) -> Bool {
-  number = next?.number else return false
-  number.size() == 1 and text.slice(number.start - 2, number.start) is some(['a'..='z', 'S'])
-}
-
-fn next_letter(text: [u8]) -> u8? { text.first_where(byte => byte.is_letter()) }
-fn is_same_case(letter: u8, other: u8) -> Bool { (letter < 'a') == (other < 'a') }
 
 fn has_marked_minutes(phrase: BearingPhrase) -> Bool {
   phrase.second?.mark is some(mark) and is_minute_mark(mark.kind)

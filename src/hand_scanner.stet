@@ -1,6 +1,7 @@
 // The hand-written scanner. It parses a bearing from each place where one could start, and looks
 // for a unit after each number that could have one.
 import ./lexicon { Lexicon }
+import ./lexicons { glyphs, marks, meridians, sides, units }
 import ./lookup { table_of }
 import ./parsers { Parser }
 import ./phrases { BearingPhrase, DistancePhrase, Marked, Part, Phrase, Span }
@@ -124,12 +125,6 @@ fn bearing_at(text: [u8], start: Size) -> BearingPhrase? {
   if not is_word_end(text, cursor.at) { return none }
   BearingPhrase { span: Span { start, end: cursor.at }, meridian, first, second, third, side }
 }
-
-const meridians = Lexicon.of(vocabulary.meridians)
-const sides = Lexicon.of(vocabulary.sides)
-const marks = Lexicon.of(vocabulary.marks)
-const glyphs = Lexicon.of(vocabulary.glyphs)
-const units = Lexicon.of(vocabulary.units)
 
 type Cursor { text: [u8], at: Size } where at <= text.size
 

@@ -2,12 +2,12 @@
 // allocation. Each function gives what the full reader would, or leaves the phrase to it.
 import masks
 import ./calls { Angle, Bearing, Call, Distance, Fix, Repair }
+import ./letter_doubts
 import ./lookup { table_of }
 import ./numbers
+import ./numerals
 import ./packed
 import ./phrases { DistancePhrase, Span }
-import ./numerals
-import ./quadrants
 import ./rules { Fields, Parts }
 import ./vocabulary { Mark, Meridian, Side, Word, digits, spaces }
 
@@ -79,7 +79,10 @@ pub inline fn read_bearing(
 
   // The S of N S5°38' W, or of 45degS5', could be a misread figure.
   is_one_touching_figure = degrees.end == 3  // The N or S is at 1.
-  if is_one_touching_figure and quadrants.meridian_before(text, start) is not none { return false }
+  if is_one_touching_figure and letter_doubts.meridian_before(text, start) is not none {
+    return false
+  }
+
   if (window[minutes.start - 1] == 'S') | (window[seconds.start - 1] == 'S') { return false }
 
   // 4o could be 4° or 40.

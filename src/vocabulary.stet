@@ -141,14 +141,6 @@ pub fn ends_letter(text: [u8], end: Int) -> Bool {
   text.get(end - 1) is some('a'..='z' | 'A'..='Z') or ends_accented_letter(text, end)
 }
 
-// Whether the s of a word such as "Smith's" is at this offset.
-pub fn is_possessive(text: [u8], at: Size) -> Bool {
-  require at <= text.size
-
-  owner = text[..at].strip_suffix("'") else text[..at].strip_suffix("’") else return false
-  text.get(at) is some('s' | 'S') and ends_letter(text, owner.size)
-}
-
 const before_a_word = ascii_set(" \t\r\n\u{c}([,;:\"")
 
 // The last is a byte-order mark.

@@ -1,16 +1,24 @@
-// Tells where a letter of a bearing's quadrant could be a misread figure, by finding the true
-// letter beyond it.
-import ./lexicon { Lexicon }
+// The doubts about a bearing's letters. An N, S, E or W could be a misread figure, or belong to a
+// word beside it, and trusting it would give the wrong quadrant or angle.
+//
+// usual.stet has a quick test for each of these, which leaves the bearing to the full reader. A new
+// doubt needs one too, if a bearing of the usual shape can have it.
+import ./lexicons { glyphs, marks, sides }
 import ./numbers
-import ./phrases { BearingPhrase, Span }
+import ./phrases { BearingPhrase, Part, Span }
 import ./runs { run_start }
 import ./vocabulary { Mark, angle_figures, angle_gap, digits, gap_after_mark }
 import ./words { last_word_start }
 
-const sides = Lexicon.of(vocabulary.sides)
-const marks = Lexicon.of(vocabulary.marks)
-const glyphs = Lexicon.of(vocabulary.glyphs)
 const meridian_spellings = vocabulary.meridians.map(word => word.bytes)
+
+// Whether the s of a word such as "Smith's" is at this offset.
+pub fn is_possessive(text: [u8], at: Size) -> Bool {
+  require at <= text.size
+
+  owner = text[..at].strip_suffix("'") else text[..at].strip_suffix("’") else return false
+  text.get(at) is some('s' | 'S') and vocabulary.ends_letter(text, owner.size)
+}
 
 // If a letter of the bearing could be a figure of a longer one, returns where that one is.
 pub fn longer_bearing(text: [u8], phrase: BearingPhrase) -> Span? {
@@ -44,7 +52,7 @@ pub fn meridian_before(text: [u8], degrees: Size) -> Size? {
   start = try last_word_start(text, end, meridian_spellings)
   ends_word = vocabulary.ends_letter(text, start)
     or text.get(start - 1) is some('0'..='9')
-    or vocabulary.is_possessive(text, start)
+    or is_possessive(text, start)
   if ends_word { none } else { start }
 }
 
@@ -111,3 +119,38 @@ fn figures_end(text: [u8], start: Size) -> Size? {
 }
 
 fn mark_at(text: [u8], start: Size) -> (Mark, Size)? { marks.find(text, start, _ => true) }
+
+// Whether it's unclear where one of the marks that are words ends.
+pub fn is_mark_in_doubt(text: [u8], phrase: BearingPhrase) -> Bool {
+  require phrase.span.end <= text.size
+
+  could_side_end_word(text, phrase)
+    or could_plural_be_figure(text, phrase.second)
+    or could_plural_be_figure(text, phrase.third)
+}
+
+// Whether the side is an e that could belong to the word before it, as in "45 de grees West" and
+// "45 degreee West". That of N45dE doesn't.
+fn could_side_end_word(text: [u8], phrase: BearingPhrase) -> Bool {
+  mark = (phrase.third else phrase.second else phrase.first).mark?.span else return false
+  some([letter, side]) = text.slice(mark.end - 1, mark.end + 1) else return false
+  if not letter.is_letter() or side is not 'e' | 'E' { return false }
+  is_d = letter is 'd' | 'D' and mark.size() == 1
+  if is_d and text.get(mark.start - 1) is some(gap) and angle_gap.has(gap) { return true }
+
+  // A lone E is told from the word by its case, unless the bearing is in the style of N45DEGE.
+  if mark.end + 1 < phrase.span.end or not is_same_case(letter, side) { return false }
+  is_terse = mark.size() <= 3
+    and vocabulary.is_word_end(text, phrase.span.start + 1)
+    and is_same_case(text[phrase.span.start], side)
+  not is_terse or (is_d and next_letter(text[phrase.span.end..]) is some('g' | 'G'))
+}
+
+// Whether the S that ends a mark could be the first figure of the next part, as in "45degS5'".
+fn could_plural_be_figure(text: [u8], next: Part?) -> Bool {
+  number = next?.number else return false
+  number.size() == 1 and text.slice(number.start - 2, number.start) is some(['a'..='z', 'S'])
+}
+
+fn next_letter(text: [u8]) -> u8? { text.first_where(byte => byte.is_letter()) }
+fn is_same_case(letter: u8, other: u8) -> Bool { (letter < 'a') == (other < 'a') }
