@@ -13,6 +13,7 @@ import ./vocabulary { Mark, Meridian, Side, Word, digits, spaces }
 
 // The byte before a bearing, and enough after it to load a word from any offset up to 64.
 pub const window_size = 72
+const meridian_at = 1  // Where the bearing starts in its window.
 
 pub inline fn window_at(text: [u8], start: Size) -> [u8]? {
   text.slice(start - 1, start - 1 + window_size)
@@ -38,7 +39,7 @@ pub data Layout {
 
 // Whether the fields come one after another, inside the bearing, and the numbers are short.
 pub inline fn Layout.is_in_order(self) -> Bool {
-  1 < @degrees.start < @degrees.end <= @sign_at.start < @sign_at.end <= @minutes.start
+  meridian_at < @degrees.start < @degrees.end <= @sign_at.start < @sign_at.end <= @minutes.start
     and @minutes.start < @minutes.end <= @seconds.start <= @seconds.end < @end
     and @degrees.size() <= 2
     and @minutes.size() <= 2
@@ -74,21 +75,15 @@ pub inline fn read_bearing(
 
   (degrees, minutes, seconds) = (layout.degrees, layout.minutes, layout.seconds)
 
-  // The S of "Smith's" comes after one of these bytes. The second is the last of ’.
-  if window[0] is '\'' | 0x99 { return false }
+  // Each of these holds wherever the rule of letter_doubts.stet that it names could.
+  if could_be_possessive(window) { return false }
+  if has_earlier_meridian(text, start, layout) { return false }
+  if could_have_plural(window, layout) { return false }
+  if could_go_on(window, layout) { return false }
 
-  // The S of N S5°38' W, or of 45degS5', could be a misread figure.
-  is_one_touching_figure = degrees.end == 3  // The N or S is at 1.
-  if is_one_touching_figure and letter_doubts.meridian_before(text, start) is not none {
-    return false
-  }
-
-  if (window[minutes.start - 1] == 'S') | (window[seconds.start - 1] == 'S') { return false }
-
-  // 4o could be 4° or 40.
+  // 4o could be 4° or 40, so bearings.has_degree_mark refuses it.
   if layout.sign is :letter_o and degrees.size() == 1 { return false }
 
-  if could_go_on(window, layout) { return false }
   is_misread = layout.sign is not :degree_sign | :degree_word
   if is_misread & (not is_stand_in(window, layout.sign_at)) { return false }
   angle = Angle {
@@ -138,12 +133,36 @@ pub inline fn read_bearing(
   true
 }
 
-// Whether the side could belong to a word, as the e of "30 minutee" could, or be a figure, as in
-// 45°3E'15" and 45°30' E seconds.
+const curly_apostrophe_end: u8 = "’".bytes["’".size - 1]
+
+// This defers to `is_possessive`, for the S of "Smith's".
+inline fn could_be_possessive(window: [u8]) -> Bool {
+  proved require window.size == window_size
+
+  before = window[meridian_at - 1]
+  before == '\'' or before == curly_apostrophe_end
+}
+
+// This defers to `earlier_start`, for the S of N S5°38' W. Usual degrees have no fraction.
+inline fn has_earlier_meridian(text: [u8], start: Size, layout: Layout) -> Bool {
+  is_one_touching_figure = layout.degrees.end == meridian_at + "S5".size
+  is_one_touching_figure and letter_doubts.meridian_before(text, start) is not none
+}
+
+// This defers to `could_plural_be_figure`, for the S of 45degS5'.
+inline fn could_have_plural(window: [u8], layout: Layout) -> Bool {
+  proved require window.size == window_size and layout.is_in_order()
+
+  (window[layout.minutes.start - 1] == 'S') | (window[layout.seconds.start - 1] == 'S')
+}
+
+// This defers to `could_side_end_word`, for the e of "30 minutee", and to `later_end`, for an E
+// that could be a figure, as in 45°3E'15" and 45°30' E seconds. Both only doubt a lone E or W.
 inline fn could_go_on(window: [u8], layout: Layout) -> Bool {
   proved require window.size == window_size and layout.is_in_order()
 
-  if window[layout.end - 1] | 0x20 == 't' { return false }
+  is_spelled_out = window[layout.end - 1] is 't' | 'T'  // East or West
+  if is_spelled_out { return false }
   next = after_side[window[layout.end]]
   window[layout.end - 2].is_letter()
     or next & is_figure_or_mark != 0
