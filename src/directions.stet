@@ -5,7 +5,7 @@ import ./leads
 import ./phrases { Span }
 import ./rules
 import ./runs { run_start }
-import ./vocabulary { Meridian, Side, spaces }
+import ./vocabulary { Meridian, Opener, Side, guide_words, spaces }
 import ./words { word_end, word_start }
 
 table Direction | meridian: Meridian | degrees: Int | side: Side {
@@ -16,7 +16,6 @@ table Direction | meridian: Meridian | degrees: Int | side: Side {
 }
 
 const spaces_or_comma = ascii_set_where(byte => spaces.has(byte) or byte == ',')
-const guide_words: List<Text> = ["along", "with", "parallel", "to"]
 
 // A direction that follows "due" or "thence", and the call that it is if the right thing comes
 // next. After "thence", a North or South may also be the start of a damaged bearing with an angle.
@@ -32,7 +31,7 @@ pub inline fn candidate_at(text: [u8], at: Size) -> Candidate? {
   require at <= text.size
   claim if result is some(candidate) { candidate.is_at(text, at) }
 
-  // Two letters rule out nearly all places, such as that of "the south line".
+  // The last two letters of an opener rule out nearly all places, such as that of "the south line".
   gap = run_start(text, at, spaces_or_comma)
   some(['u' | 'U' | 'c' | 'C', 'e' | 'E']) = text.slice(gap - 2, gap) else return none
   candidate_after(text, gap, at)
@@ -45,8 +44,8 @@ fn candidate_after(text: [u8], gap: Size, at: Size) -> Candidate? {
   claim if result is some(candidate) { candidate.is_at(text, at) }
 
   (direction, end) = try direction_at(text, at)
-  due = word_start(text, gap, "due")
-  if due is none and word_start(text, gap, "thence") is none { return none }
+  due = word_start(text, gap, Opener.due.name)
+  if due is none and word_start(text, gap, Opener.thence.name) is none { return none }
 
   angle = Angle { degrees: direction.degrees, minutes: 0, seconds: 0 }
   bearing = Bearing.checked(direction.meridian, angle, direction.side)

@@ -150,7 +150,10 @@ test "a word after a cut is read the same whatever came before it" {
     "N 4 E", "N 4 E 1", "N 4", "1'", "1 and", "distance of", "distance", "1Nor-", "N 95 E", "1 ft",
   ] {
     for gap in [" ", "\n", "\r\n", "\n ", "\u{a0}", "\n\u{a0}", "\n\u{a0} "] {
-      for word in ["th", "b", "band", "hof", "N", "N 4 E", "tdistance of", "t1", "th-\nfe-\net"] {
+      for word in [
+        "th", "b", "band", "hof", "N", "N 4 E", "tdistance of", "t1", "th-\nfe-\net", "tw",
+        "teOand", "night",
+      ] {
         for after in [" 1/2 rod", " 1 2'", "1 ft", ".1 ft", " l rod", " 6\""] {
           text = concat([before, gap, word, after])
           expect_same_in_pieces(text, scan(text, :hand))

@@ -5,12 +5,11 @@ import ./leads { lead_start }
 import ./numbers
 import ./phrases { Span }
 import ./runs { run_start }
-import ./vocabulary { angle_gap, denominators, number_words, spaces }
+import ./vocabulary { angle_gap, articles, denominators, number_words, spaces }
 import ./words { last_word_start }
 
 const point_or_comma = ascii_set(".,")
 const after_and = ascii_set_where(byte => angle_gap.has(byte) or byte is ',' | '(')
-const articles: List<List<u8>> = [copy "a".bytes]
 
 pub type WholeNumber =
   | not_needed  // The amount stands by itself, as in "a 1/2 mile" and "12 chains and 1/2 link".

@@ -2,11 +2,10 @@
 // bearing and the distance itself.
 import ./rules
 import ./runs { run_start }
-import ./vocabulary { spaces }
+import ./vocabulary { lead_words, spaces }
 import ./words { ends_with_word }
 
 const lead_bytes = ascii_set(" \t\r\n\u{c}.,;:(-")
-const lead_words: List<Text> = ["for", "–", "—"]
 
 // Goes back from this offset over spaces, punctuation and the word "for".
 pub fn lead_start(text: [u8], end: Size) -> Size {

@@ -2,12 +2,62 @@
 //
 // A cut comes just before a plain word such as "the" or "North". No phrase goes on over a space
 // into such a word, and a reader that looks back from a number stops at it, or at the space before
-// it. No cut parts a direction from the words that make it a bearing, as in "due North to", or
-// a lone N from an N or S before it.
-import ./vocabulary { angle_gap }
+// it. Three rules keep cuts away from the other words, and each is worked out from the words that
+// the readers use. They go by a few letters only, since it does no harm to miss a cut.
+import ./vocabulary { Opener, Word, angle_gap, guide_words, lead_words, min_half }
 
-// No number, mark, side or unit begins with these, and nor do "and", "of", "distance" and "grees".
-const first_letters = ascii_set("bhjknqtuxzBHJKNQTUXZ")
+// Rule 1. A phrase or a reader goes on over a space into each of these, so no cut comes before a
+// word with the same first letter.
+const joined_words = [
+  spellings(vocabulary.sides),
+  spellings(vocabulary.marks),
+  spellings(vocabulary.units),
+  as_bytes(["O", "l"]),          // A number may begin with these.
+  as_bytes(["and"]),             // fractions.stet goes back over this,
+  vocabulary.articles,           // and over these.
+  as_bytes(["distance", "of"]),  // leads.stet goes back over these,
+  as_bytes(lead_words),          // and over these.
+  as_bytes(["grees"]),           // letter_doubts.stet looks for this after "45DE".
+].flatten()
+
+const first_letters = ascii_set_where(byte => {
+  byte.is_letter() and joined_words.all(word => word[0].lower_ascii() != byte.lower_ascii())
+})
+
+// Rule 2. fractions.stet goes on back from a number in words, as in "N 4 E 5 two 1/2 rods" and
+// "12 and a half (1/2) rods". It takes three letters to tell "three" from "the".
+const number_starts: List<[u8; 3]> = distinct(
+  (vocabulary.number_words + vocabulary.denominators)
+    .filter(word => first_letters.has(word[0]))
+    .map(word => [word[0], word[1], word[2]])
+)
+
+// Rule 3. Some words only need to stay with certain words before them. Each is known by two letters
+// at the end that's nearer the cut, which a break never parts.
+type Letters = [u8; min_half]
+
+const directions = spellings(vocabulary.meridians.filter(word => word.may_break))
+  + spellings(vocabulary.sides.filter(word => word.may_break))
+
+// directions.stet reads "due North" and "thence North".
+const opener_ends = ends_of(Opener.all.map(opener => copy opener.name.bytes))
+const direction_starts = starts_of(directions)
+
+// It reads on to the "to" of "due North to" and "due North for to".
+const ends_before_guide = ends_of(directions + as_bytes(lead_words))
+const guide_starts = starts_of(as_bytes(guide_words))
+
+// letter_doubts.stet looks for an N or S before a lone N, as in "South N ½° E".
+const meridian_ends = ends_of(spellings(vocabulary.meridians))
+
+fn spellings<T>(words: [Word<T>]) -> List<List<u8>> { words.map(word => word.bytes) }
+fn as_bytes(words: [Text]) -> List<List<u8>> { words.map(word => copy word.bytes) }
+fn distinct<T: Key + Copy>(items: [T]) -> List<T> { Set.of(items).keys() }
+fn starts_of(words: [List<u8>]) -> List<Letters> { distinct(words.map(word => start_at(word, 0))) }
+
+fn ends_of(words: [List<u8>]) -> List<Letters> {
+  distinct(words.map(word => end_at(word, word.size)))
+}
 
 // Whether an offset is a cut depends on just this many bytes before it, and from it on.
 pub const lookback = 6
@@ -32,35 +82,47 @@ pub spec fn has_cut(text: [u8], at: Int) -> Bool {
     }
 }
 
-// A reader goes on back from a number in words, as in "N 4 E 5 two 1/2 rods" and
-// "12 and a half (1/2) rods".
+// Whether rule 2 applies to a word that begins with these bytes.
 fn could_be_number(first: u8, second: u8?, third: u8?) -> Bool {
-  match (first.lower_ascii(), (second else 0).lower_ascii(), (third else 0).lower_ascii()) {
-    ('t', 'w' | 'e', _) | ('t', 'h', 'i' | 'o' | 'r') | ('n', 'i', _) | ('h', 'u', _) => true
-    ('h', 'a', 'l') | ('q', 'u', 'a') => true
-    else => false
-  }
+  number_starts.has([
+    first.lower_ascii(),
+    (second else 0).lower_ascii(),
+    (third else 0).lower_ascii(),
+  ])
 }
 
-// Whether this could be the "North" after "due" or "thence", the "to" after a direction and any
-// "for", or the N of "South N ½° E". The end of the word before it tells, if that's near enough.
+// Whether rule 3 applies to the word at this offset.
 fn could_need_word_before(text: [u8], at: Size) -> Bool {
-  is_north = lower_at(text, at) == 'n' and lower_at(text, at + 1) == 'o'
-  is_to = lower_at(text, at) == 't' and lower_at(text, at + 1) == 'o'
-  is_lone_n = lower_at(text, at) == 'n'
-    and (text.get(at + 1) is some('O' | 'l') or not lower_at(text, at + 1).is_letter())
+  start = start_at(text, at)
+  (is_direction, is_guide) = (direction_starts.has(start), guide_starts.has(start))
+  is_lone_n = start[0] == 'n' and (text.get(at + 1) is some('O' | 'l') or not start[1].is_letter())
+  if not (is_direction or is_guide or is_lone_n) { return false }
+
+  // If the word before is too far off to see, it could be any. But a lone N only looks past a
+  // period.
+  end = end_before(text, at) else return is_direction or is_guide
+  (is_direction and opener_ends.has(end))
+    or (is_guide and ends_before_guide.has(end))
+    or (is_lone_n and meridian_ends.has(end))
+}
+
+// The end of the word or number before the space at a cut, if that's within the lookback.
+fn end_before(text: [u8], at: Size) -> Letters? {
   for back in 2..lookback {
-    if not vocabulary.is_letter_or_digit(lower_at(text, at - back)) { continue }
-    return match (lower_at(text, at - back - 1), lower_at(text, at - back)) {
-      ('u' | 'c', 'e') => is_north
-      ('t', 'h') => is_to or is_lone_n
-      ('s', 't') | ('o', 'r') => is_to
-      (before, 'n' | 's') => is_lone_n and not before.is_letter()
-      else => false
+    if vocabulary.is_letter_or_digit(lower_at(text, at - back)) {
+      return end_at(text, at - back + 1)
     }
   }
 
-  is_north or is_to
+  none
+}
+
+fn start_at(text: [u8], at: Int) -> Letters { [lower_at(text, at), lower_at(text, at + 1)] }
+
+// A word of one letter has a 0 before that.
+fn end_at(text: [u8], end: Int) -> Letters {
+  before = lower_at(text, end - 2)
+  [if before.is_letter() { before } else { 0 }, lower_at(text, end - 1)]
 }
 
 fn lower_at(text: [u8], at: Int) -> u8 { (text.get(at) else 0).lower_ascii() }

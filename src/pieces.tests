@@ -15,6 +15,13 @@ test "no number in words begins at a cut" {
   }
 }
 
+// A new word that took one of these away would make some pieces much longer.
+test "a cut may come before a word with any of these first letters" {
+  for letter in "bhjknqtuxzBHJKNQTUXZ".bytes {
+    expect next_cut(concat(["12 ", [letter], "x "]), 0) == 3
+  }
+}
+
 test "a text is cut before a plain word, but not inside a broken one" {
   expect next_cut("5 feet to the North", each(0..=7)) == 7
   expect next_cut("5 feet\nthence\n", 0) == 7

@@ -1,4 +1,8 @@
-// The bytes and words that calls are made of. Both scanners take them from here.
+// The bytes and words that calls are made of, and the words around them. Both scanners and the
+// readers take them from here.
+//
+// No cut may part a call from a word that its reader looks at, so pieces.stet works out the cuts
+// from these lists. If you give a reader a new list, or a word of its own, add it there too.
 
 // A true digit, or a letter that is misread for one: O for 0, or l for 1.
 pub const digits = ascii_set("0123456789Ol")
@@ -66,6 +70,18 @@ pub table Glyph | spellings: [u8] | numerator: Int | denominator: Int {
   five_eighths  | "⅝"             | 5              | 8
   seven_eighths | "⅞"             | 7              | 8
 }
+
+// One of these has to come before a direction with no angle.
+pub type Opener = due | thence
+
+// After "due" and a direction, one of these will do in place of a distance.
+pub const guide_words: List<Text> = ["along", "with", "parallel", "to"]
+
+// These may come between a bearing and its distance, as spaces and punctuation may.
+pub const lead_words: List<Text> = ["for", "–", "—"]
+
+// This may come between an "and" and its fraction.
+pub const articles: List<List<u8>> = [copy "a".bytes]
 
 // A number in words isn't read, so a fraction after one of these is refused.
 const spelled_numbers = """
