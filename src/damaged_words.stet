@@ -9,8 +9,8 @@ import ./word_breaks
 const word_or_figures =
   ascii_set_where(byte => is_letter_or_digit(byte) or amount_figures.has(byte))
 
-// Returns where the letters, figures and blots that end at this offset start. A broken word is one
-// word.
+// Returns where the letters, figures and blots that end at this offset start. The halves of a
+// call's broken word are one word.
 pub fn damaged_word_start(text: [u8], end: Size) -> Size {
   var start = run_start(text, end, word_or_figures)
   while (blot_start(text, start) else broken_word_start(text, start)) is some(earlier) {

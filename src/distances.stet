@@ -74,11 +74,11 @@ fn unclear(span: Span) -> Reading { :refused(Refusal { span, reason: :unclear_di
 
 // A phrase with the rest of its amount. `number` takes in a fraction's whole number, and `span` any
 // opening bracket too.
-data Written { span: Span, number: Span, unit: Unit, setting: Setting, has_lost_whole: Bool }
+data Written { span: Span, number: Span, unit: Unit, placement: Placement, has_lost_whole: Bool }
   where span.holds(number) and number.end < span.end
 
 // What parts an amount from the text before it.
-type Setting =
+type Placement =
   | after_bearing  // It touches a listed bearing, as in "N45°E120 feet".
   | in_brackets    // Deeds often give a number twice, as in "one hundred (100) feet".
   | in_text        // Nothing does, so it could be the rest of what's before it.
@@ -88,15 +88,15 @@ fn Written.of(text: [u8], phrase: DistancePhrase, previous: Call) -> Written {
 
   whole = fractions.whole_number_before(text, phrase.number, previous)
   start = if whole is :starts_at(at) { at } else { phrase.number.start }
-  var number = Span { start, end: phrase.number.end }, setting = Setting.in_text
+  var number = Span { start, end: phrase.number.end }, placement = Placement.in_text
   if ends_bearing(previous, start) {
-    (number, setting) = (without_punctuation(text, number), :after_bearing)
+    (number, placement) = (without_punctuation(text, number), :after_bearing)
   } else if text[number.end] == ')' and text[previous.span.end..start].ends_with("(") {
-    setting = :in_brackets
+    placement = :in_brackets
   }
 
-  span = Span { start: number.start - Int(setting is :in_brackets), end: phrase.span.end }
-  Written { span, number, unit: phrase.unit, setting, has_lost_whole: whole is :lost }
+  span = Span { start: number.start - Int(placement is :in_brackets), end: phrase.span.end }
+  Written { span, number, unit: phrase.unit, placement, has_lost_whole: whole is :lost }
 }
 
 // In N.45°E.120 feet, the last period is the bearing's, and isn't a decimal point.
@@ -109,7 +109,7 @@ fn without_punctuation(text: [u8], number: Span) -> Span {
 
 // Whether the amount is all letters, and is the end of a word.
 fn Written.ends_word(self, text: [u8]) -> Bool {
-  @setting is not :after_bearing
+  @placement is not :after_bearing
     and vocabulary.ends_letter(text, @number.start)
     and numbers.has_no_true_digit(@number.of_text(text))
 }
@@ -122,7 +122,8 @@ fn Written.with_earlier_pieces(self, text: [u8], previous: Call, edit landmark: 
   before = before_split_number(text, @span.start, previous, landmark)
   landmark = Landmark { at: @span.start, expected: before.expected }
   first = text.skip(before.at, between_pieces)
-  is_split = @setting is not :in_brackets and first < @span.start and before.expected.covers(@unit)
+  is_split =
+    @placement is not :in_brackets and first < @span.start and before.expected.covers(@unit)
   if is_split { Span { start: first, end: @span.end } } else { none }
 }
 
@@ -130,7 +131,7 @@ fn Written.is_prose(self, text: [u8], previous: Call, landmark: Landmark) -> Boo
   proved require previous.span.end <= @span.start and @span.end <= text.size
 
   // The bracket of "(see note 5) links" closes something else, but "(12 and a 1/2) rods" is meant.
-  if text[@number.end] == ')' and @setting is not :in_brackets and not @has_lost_whole {
+  if text[@number.end] == ')' and @placement is not :in_brackets and not @has_lost_whole {
     return true
   }
 
@@ -139,7 +140,7 @@ fn Written.is_prose(self, text: [u8], previous: Call, landmark: Landmark) -> Boo
     return true
   }
 
-  @setting is not :after_bearing and is_word(text, @number)
+  @placement is not :after_bearing and is_word(text, @number)
 }
 
 fn Written.has_foot_mark(self, text: [u8]) -> Bool { not text[@span.end - 1].is_letter() }
@@ -174,7 +175,7 @@ fn loose_period_before(text: [u8], at: Size) -> Size? {
 // Whether the length starts before the amount's figures, or goes on after its unit.
 fn Written.is_incomplete(self, text: [u8], previous: Call) -> Bool {
   @has_lost_whole
-    or (@setting is :in_text and continues_something(text, @number.start, previous))
+    or (@placement is :in_text and continues_something(text, @number.start, previous))
     or (@unit is :feet and goes_on_after_feet(text[@span.end..], @has_foot_mark(text)))
 }
 

@@ -75,15 +75,15 @@ fn number_just_before(text: [u8], fraction: Size, previous: Call) -> Size? {
   if end == fraction { return none }
   start = max(damaged_word_start(text, end), previous.span.end)
   if start >= end { return none }
-  if could_be_number(text, start, end, previous) { return start }
+  if could_be_integer(text, start, end, previous) { return start }
 
   // In "lOand" it has lost the space before its joint, but one letter is no sign of that.
   joint = try joint_before(text, end)
   is_long = text[start..end].trim_start_chars(point_or_comma).size > "land".size
-  if is_long and could_be_number(text, start, joint.start, previous) { start } else { none }
+  if is_long and could_be_integer(text, start, joint.start, previous) { start } else { none }
 }
 
-fn could_be_number(text: [u8], start: Size, end: Size, previous: Call) -> Bool {
+fn could_be_integer(text: [u8], start: Size, end: Size, previous: Call) -> Bool {
   if not could_end_figure(text, end) { return false }
   word = text[start..end]
   is_apart = start == previous.span.end or vocabulary.stands_apart(text, start)

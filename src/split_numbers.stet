@@ -81,7 +81,7 @@ fn before_pieces(text: [u8], end: Size, previous: Call, landmark: Landmark) -> L
 }
 
 // If there are letters before this offset that touch a true digit, as the S of 1S0 does, returns
-// where they start. A broken word is one word.
+// where they start. The halves of a call's broken word are one word.
 fn misread_letters_start(text: [u8], end: Size) -> Size? {
   proved require end <= text.size
   claim never panics

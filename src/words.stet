@@ -2,7 +2,7 @@
 // one break. The searches differ in which way they go, and in what may touch the word:
 //
 //   word_end, word_start  No letter may, so "residue" has no "due".
-//   last_word_start       What follows is left to the caller, so "twelve" is found in "twelveand".
+//   last_word_start       A letter may follow, so "twelveand" has a "twelve", but "stone" no "one".
 //   ends_with_word        Anything may, since "120foot" and "adistance" have only lost a space.
 import ./rules
 import ./runs { run_start }
