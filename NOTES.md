@@ -10,8 +10,8 @@ There are no open questions about the spec. ⏎ stands for a line break.
    limits say are taken for numbers, as in `North Old 30' West` and `N 45° E, Ol' Mill Road`.
 3. No bearing in my list is past 90°00'00", or has 60 or more minutes or seconds. So 90°30' is
    refused, though SPEC.md's wording would let it through.
-4. Each offset and length points back to the call's original text. The calls are in the order of
-   the text, and don't overlap.
+4. Each offset and length points back to the call's original text, unless the file is rewritten
+   during the scan. The calls are in the order of the text, and don't overlap.
 5. A piece of a number is never passed off as the whole. That goes for a damaged word anywhere
    (`1S0 feet` isn't 0 feet), and for a split number where a distance is expected. The exceptions
    are the pieces that README.md's limits list, such as those of `1$ 20 feet` and `ą20 feet`.
@@ -20,8 +20,9 @@ There are no open questions about the spec. ⏎ stands for a line break.
    three exceptions: `N45DEGS5MIN W`, which is also a sound bearing, `N 45 S5/16° W` and
    `thence North 4SdegW 100 feet`.
 7. A text gives the same bearings and distances with no-break spaces as with plain ones, and with
-   its words broken, as README.md describes, as with them unbroken. The exception is a broken word
-   that touches a figure, as in `alo-⏎ng1 320 feet`.
+   its words broken, as README.md describes, as with them unbroken. The exceptions are a broken word
+   that touches a figure (`alo-⏎ng1 320 feet`), and a broken number in words with no "and" before
+   its fraction (`twel-⏎ve 1/2 rods`).
 8. A direction with no angle is a bearing only in the places that README.md gives. Anywhere else
    it's a plain word, and changes no other answer.
 9. Every "thence" gives a row in `courses`, unless its file fails before that course has ended.
@@ -102,8 +103,7 @@ There are no open questions about the spec. ⏎ stands for a line break.
 - Feet are refused before inches that are written with a mark, `in` or `ins` (`10' 6½"`,
   `25 ft. 6 in.`). A comma may come before inches with `in` or `ins`, but not those with a mark.
 - Numbers in words aren't read. `one hundred (100) feet` is read by its figures. A fraction after a
-  number in words (`twelve 1/2 rods`) is refused, except as README.md's limits say of
-  `twel-⏎ve 1/2 rods`.
+  number in words (`twelve 1/2 rods`) is refused, apart from rule 7's exception.
 - A fraction counts as coming after "and" or "&" even with "a" or a fraction in words between.
   Spaces, line breaks, hyphens, commas and "(" may part those words. The "and" follows a listed
   distance if only what may come between a bearing and its distance comes before it. An "and" that
